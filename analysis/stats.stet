@@ -1,0 +1,36 @@
+// Statistics that a few wild values can't drag around.
+
+// Turns the median distance from the middle into a standard deviation, for normal noise.
+pub const deviations_per_median_distance = 1.4826
+
+// At least half of the values are at or below the middle, and at least half are at or above it.
+pub spec fn is_median(values: [F64], middle: F64) -> Bool {
+  2 * values.count(value => value <= middle) >= values.size
+    and 2 * values.count(value => value >= middle) >= values.size
+}
+
+// Returns the middle value, or the point halfway between the two middle ones.
+pub fn median(values: [F64]) -> F64 {
+  require values.size > 0
+  claim if values.all(value => not value.is_nan()) { is_median(values, result) }
+
+  ordered = values.sorted()
+  halfway(ordered[(ordered.size - 1) / 2], ordered[ordered.size / 2])
+}
+
+fn halfway(low: F64, high: F64) -> F64 {
+  claim if low <= high { low <= result <= high }
+
+  // Each is halved first, since their sum could overflow. Halving rounds the very smallest floats,
+  // which could otherwise take the answer outside the pair.
+  middle = low / 2.0 + high / 2.0
+  if low <= middle <= high { middle } else { low }
+}
+
+// Estimates the standard deviation of the values around their median.
+pub fn spread(values: [F64]) -> F64 {
+  require values.size > 0
+
+  middle = median(values)
+  deviations_per_median_distance * median(values.map(value => (value - middle).abs()))
+}

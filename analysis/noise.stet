@@ -1,0 +1,41 @@
+// Estimates how much a benchmark wobbles from one build to the next.
+//
+// It goes by the differences between neighboring builds. A lasting shift spoils only one of those,
+// so the noise can be measured before the shifts are known.
+import ./stats
+
+// Even identical timings get this much noise, so that it's always safe to divide by.
+pub const least_noise = 1e-9
+
+// A difference of more than this many standard deviations is a shift or an outlier, and not noise.
+const wild_deviations = 3.5
+
+// Estimates the standard deviation of values around their level, where the level may shift.
+pub fn noise_of(values: [F64]) -> F64 {
+  if values.size < 2 { return least_noise }
+
+  gaps = List.filled_by(values.size - 1, i => (values[i + 1] - values[i]).abs())
+  max(max(wobble(gaps), flicker(values, gaps)), least_noise)
+}
+
+// The median says which gaps are ordinary. Their mean square then gives a much steadier estimate
+// than the median alone would.
+fn wobble(gaps: [F64]) -> F64 {
+  limit = wild_deviations * stats.deviations_per_median_distance * stats.median(gaps)
+  ordinary = gaps.filter(gap => gap <= limit)
+
+  // Each gap holds the noise of two builds.
+  (ordinary.sum(gap => gap * gap) / F64(2 * ordinary.size)).sqrt()
+}
+
+// A coarse timer gives the same reading for most builds, and so no wobble, but flickers by a tick
+// now and then. This is the noise of those flickers. The first is let off as an outlier.
+fn flicker(values: [F64], gaps: [F64]) -> F64 {
+  tick = gaps.filter(gap => gap > 0.0).min() else return 0.0
+  var flickers = 0
+  for i in 1..values.size - 1 {
+    if (values[i] - values[i - 1]) * (values[i] - values[i + 1]) > 0.0 { flickers += 1 }
+  }
+
+  tick * (F64(max(flickers - 1, 0)) / F64(values.size)).sqrt()
+}

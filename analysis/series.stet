@@ -1,0 +1,73 @@
+// One benchmark's time in each build, arranged for looking at ranges of builds.
+//
+// Shifts and noise are proportions, so they're worked out on the logarithms of the times. There, a
+// difference of 0.01 is about 1%.
+import ./noise { noise_of }
+import ./stats
+
+// The noise of a range is estimated from at least this many builds, where there are that many.
+const noise_sample = 30
+
+// A median of normal noise is this much less certain than a mean: the square root of pi / 2.
+const median_error_ratio = 1.2533
+
+pub type Series {
+  // One for each build, which is none if the benchmark wasn't measured there.
+  pub readonly times: List<F64?>,
+  // The builds that were measured, in order, and the logarithms of their times.
+  pub readonly builds: List<Size>,
+  pub readonly logs: List<F64>,
+}
+
+// A quantity in logarithms, and its standard error.
+pub data Estimate { value: F64, error: F64 }
+
+pub fn Estimate.minus(self, other: Estimate) -> Estimate {
+  Estimate { value: @value - other.value, error: @error.hypot(other.error) }
+}
+
+// Each time has to be positive and finite.
+pub fn Series.new(take times: List<F64?>) -> Series {
+  claim identical(result.times, old times)
+
+  var builds = List<Size>(), logs = List<F64>()
+  for build, measured in times {
+    if measured is some(time) {
+      builds.push(build)
+      logs.push(time.ln())
+    }
+  }
+
+  Series { times, builds, logs }
+}
+
+// Counts the measured builds before this one, which gives its position in `builds` and `logs`.
+pub fn Series.position(self, build: Size) -> Size {
+  @builds.partition_point(measured => measured < build)
+}
+
+// Returns the logarithms of the times in builds start..end.
+pub fn Series.logs_in(self, start: Size, end: Size) -> [F64] {
+  @logs[@position(start)..@position(end)]
+}
+
+// Estimates the noise in builds start..end. A short range borrows builds from around it, since a
+// few builds can agree by luck.
+pub fn Series.noise_in(self, start: Size, end: Size) -> F64 {
+  (from, to) = (@position(start), @position(end))
+  count = min(max(to - from, noise_sample), @logs.size)
+  first = ((from + to - count) / 2).clamp(0, @logs.size - count)
+  noise_of(@logs[first..first + count])
+}
+
+// Estimates the level of some builds from their logarithms.
+pub fn estimate_level(logs: [F64], noise: F64) -> Estimate {
+  require logs.size > 0
+
+  Estimate { value: stats.median(logs), error: median_error(noise, logs.size) }
+}
+
+// Returns the standard error of the median of `count` builds.
+pub fn median_error(noise: F64, count: Size) -> F64 {
+  median_error_ratio * noise / F64(count).sqrt()
+}

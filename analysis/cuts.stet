@@ -1,0 +1,93 @@
+// Proposes places to cut a history. It only proposes: stretches.stet decides which cuts stand.
+//
+// The method is seeded binary segmentation (Kovács and others, 2023). It finds the best cut in each
+// of many overlapping windows of every size, so a short excursion is seen as well as a long shift,
+// in about n log n steps.
+import ./noise { noise_of }
+import ./stats
+
+// A value is pulled in to within this many standard deviations of the builds around it.
+const pull_deviations = 2.5
+
+// The best cut in values start..end. Its score is the difference between the means of the two
+// sides, over the standard error that they'd have if the noise were 1.
+data Candidate { start: Size, end: Size, cut: Size, score: F64 }
+
+// Returns the positions where a new level seems to begin, in order. Each piece between them has at
+// least `min_size` values, and each cut scored at least `threshold` standard errors.
+pub fn propose_cuts(values: [F64], min_size: Size, threshold: F64) -> List<Size> {
+  require min_size > 0
+
+  if values.size / 2 < min_size { return [] }
+  noise = noise_of(values)
+  sums = running_sums(without_spikes(values, min_size, noise))
+  var candidates = windows(values.size, min_size)
+    .map(((start, end)) => best_cut(sums, start, end))
+    .filter(candidate => candidate.score >= threshold * noise and candidate.leaves(min_size))
+
+  candidates.sort_by(candidate => -candidate.score)
+
+  // A window with a cut inside it has been explained already.
+  var cuts = List<Size>()
+  for candidate in candidates {
+    at = cuts.partition_point(cut => cut <= candidate.start)
+    if at == cuts.size or cuts[at] >= candidate.end { cuts.insert(at, candidate.cut) }
+  }
+
+  cuts
+}
+
+// Flattens each excursion of fewer than `min_size` values, so that it can't drag a mean. A running
+// median of this width passes anything longer through, with its edges sharp.
+fn without_spikes(values: [F64], min_size: Size, noise: F64) -> List<F64> {
+  width = 2 * min_size - 1
+  List.filled_by(values.size, i => {
+    first = (i - (min_size - 1)).clamp(0, values.size - width)
+    around = stats.median(values[first..first + width])
+    values[i].clamp(around - pull_deviations * noise, around + pull_deviations * noise)
+  })
+}
+
+// Item i is the sum of the first i values. They're measured from the first, to keep rounding small.
+fn running_sums(values: [F64]) -> List<F64> {
+  var sums: List<F64> = [0.0]
+  for i, value in values { sums.push(sums[i] + (value - values[0])) }
+  sums
+}
+
+// Returns windows from the smallest that can be cut, at every position, up to the whole history.
+fn windows(count: Size, min_size: Size) -> List<(Size, Size)> {
+  var found = List<(Size, Size)>(), width = 2 * min_size, stride = 1
+  while width < count {
+    var start = 0
+    while start + width < count {
+      found.push((start, start + width))
+      start += stride
+    }
+
+    found.push((count - width, count))
+    width += width / 2
+    stride = max(width / 4, 1)
+  }
+
+  found.push((0, count))
+  found
+}
+
+fn best_cut(sums: [F64], start: Size, end: Size) -> Candidate {
+  var best = Candidate { start, end, cut: start, score: 0.0 }
+  for cut in start + 1..end {
+    (before, after) = (F64(cut - start), F64(end - cut))
+    difference = (sums[end] - sums[cut]) / after - (sums[cut] - sums[start]) / before
+    score = difference.abs() * (before * after / (before + after)).sqrt()
+    if score > best.score { best = Candidate { start, end, cut, score } }
+  }
+
+  best
+}
+
+// A cut that's too near its window's edge is left for another window to find. Settling for the best
+// one further in would put a cut where there's no step.
+fn Candidate.leaves(self, min_size: Size) -> Bool {
+  @cut - @start >= min_size and @end - @cut >= min_size
+}

@@ -11,9 +11,11 @@ const noise_sample = 30
 // A median of normal noise is this much less certain than a mean: the square root of pi / 2.
 const median_error_ratio = 1.2533
 
+pub type Time = F64 where 0.0 < it <= F64.max_value()
+
 pub type Series {
   // One for each build, which is none if the benchmark wasn't measured there.
-  pub readonly times: List<F64?>,
+  pub readonly times: List<Time?>,
   // The builds that were measured, in order, and the logarithms of their times.
   pub readonly builds: List<Size>,
   pub readonly logs: List<F64>,
@@ -26,8 +28,7 @@ pub fn Estimate.minus(self, other: Estimate) -> Estimate {
   Estimate { value: @value - other.value, error: @error.hypot(other.error) }
 }
 
-// Each time has to be positive and finite.
-pub fn Series.new(take times: List<F64?>) -> Series {
+pub fn Series.new(take times: List<Time?>) -> Series {
   claim identical(result.times, old times)
 
   var builds = List<Size>(), logs = List<F64>()
@@ -44,6 +45,11 @@ pub fn Series.new(take times: List<F64?>) -> Series {
 // Counts the measured builds before this one, which gives its position in `builds` and `logs`.
 pub fn Series.position(self, build: Size) -> Size {
   @builds.partition_point(measured => measured < build)
+}
+
+// Returns the times that were measured in builds start..end.
+pub fn Series.times_in(self, start: Size, end: Size) -> List<F64> {
+  @times[start..end].filter_map(time => time)
 }
 
 // Returns the logarithms of the times in builds start..end.

@@ -1,0 +1,150 @@
+// Divides a benchmark's history into steady stretches.
+import ./cuts { propose_cuts }
+import ./series { Estimate, Series, Time, median_error }
+import ./stats
+
+// How many builds a new level has to last. It takes three for a median to ignore an outlier.
+pub type MinBuilds = Size where it >= 3
+
+// Builds start..end, which leaves out `end`. The benchmark was run in `measured` of them. `noise`
+// is the standard deviation from build to build, as a fraction of the median.
+pub data Stretch { start: Size, end: Size, measured: Size, median: F64, noise: F64 }
+
+// The stretches follow one another from the first build to the last, and none is empty.
+pub spec fn cover(stretches: [Stretch], builds: Int) -> Bool {
+  stretches.size > 0
+    and stretches[0].start == 0
+    and stretches[stretches.size - 1].end == builds
+    and (every stretch in stretches { stretch.start < stretch.end <= builds })
+    and every i in 1..stretches.size { stretches[i - 1].end == stretches[i].start }
+}
+
+// The stretch counts its measured builds rightly, and its median is theirs.
+pub spec fn describes(stretch: Stretch, times: [Time?]) -> Bool {
+  if not (stretch.start <= stretch.end <= times.size) { return false }
+  own = times[stretch.start..stretch.end]
+  stretch.measured == own.count(time => time is not none)
+    and 2 * own.count(time => time is some(t) and t <= stretch.median) >= stretch.measured
+    and 2 * own.count(time => time is some(t) and t >= stretch.median) >= stretch.measured
+}
+
+// The series has to have a measured build. Any that weren't measured join the stretch before them,
+// or the first stretch.
+pub fn divide(series: Series, min_builds: MinBuilds) -> List<Stretch> {
+  claim cover(result, series.times.size)
+  claim every stretch in result { describes(stretch, series.times) }
+  claim result.size == 1 or every stretch in result { stretch.measured >= min_builds }
+
+  var stretches = proposed_stretches(series, min_builds)
+  var strengths = List.filled_by(stretches.size - 1, i => {
+    strength(series, stretches[i], stretches[i + 1], min_builds)
+  })
+
+  // Remove the weakest border until all that are left stand clear of the noise.
+  needed = threshold(series)
+  while strengths.any(score => score < needed) {
+    invariant cover(stretches, series.times.size) and strengths.size == stretches.size - 1
+    invariant every stretch in stretches { describes(stretch, series.times) }
+    invariant every j in 0..strengths.size {
+      strengths[j] == 0.0 or min(stretches[j].measured, stretches[j + 1].measured) >= min_builds
+    }
+
+    i = strengths.find_min_by(score => score) else panic("a weak border was just seen")
+    stretches[i] = summarize(series, stretches[i].start, stretches[i + 1].end)
+    _ = stretches.remove(i + 1)
+    _ = strengths.remove(i)
+    if i > 0 {
+      strengths[i - 1] = strength(series, stretches[i - 1], stretches[i], min_builds)
+    }
+
+    if i < strengths.size {
+      strengths[i] = strength(series, stretches[i], stretches[i + 1], min_builds)
+    }
+  }
+
+  prove every j in 0..strengths.size { strengths[j] != 0.0 }
+  prove every j in 1..stretches.size { stretches[j].measured >= min_builds }
+  stretches
+}
+
+fn proposed_stretches(series: Series, min_builds: MinBuilds) -> List<Stretch> {
+  claim cover(result, series.times.size)
+  claim every stretch in result { describes(stretch, series.times) }
+
+  var stretches = List<Stretch>(), start = 0
+  for cut in propose_cuts(series.logs, min_builds, threshold(series)) {
+    invariant if stretches.is_empty() { start == 0 } else { cover(stretches, start) }
+    invariant every stretch in stretches { describes(stretch, series.times) }
+
+    end = series.builds[cut]
+    stretches.push(summarize(series, start, end))
+    start = end
+  }
+
+  stretches.push(summarize(series, start, series.times.size))
+  stretches
+}
+
+fn summarize(series: Series, start: Size, end: Size) -> Stretch {
+  require start < end <= series.times.size
+  claim result.start == start and result.end == end and describes(result, series.times)
+
+  times = series.times_in(start, end)
+  noise = series.noise_in(start, end)
+  median = stats.median(times)
+  proof counts_agree(series.times[start..end], median)
+  Stretch { start, end, measured: times.size, median, noise }
+}
+
+// Leaving out the builds that weren't measured changes no count of those that were.
+proof fn counts_agree(times: [Time?], level: F64) {
+  spec measured = times.filter_map(time => time)
+  claim measured.count(t => t <= level) == times.count(time => time is some(t) and t <= level)
+  claim measured.count(t => t >= level) == times.count(time => time is some(t) and t >= level)
+
+  if times.size > 0 { counts_agree(times[..times.size - 1], level) }
+}
+
+// How many standard errors two medians have to differ by. A longer history gives chance more tries,
+// and the largest of n normal values is about the square root of 2 ln n.
+pub fn threshold(series: Series) -> F64 {
+  claim result >= 4.0
+
+  (1.0 + (2.0 * F64(series.builds.size).ln()).sqrt()).max_ignoring_nan(4.0)
+}
+
+// Returns how many standard errors apart two stretches' medians are.
+pub fn separation(before: Stretch, after: Stretch) -> F64 {
+  difference = after.level().minus(before.level())
+  difference.value.abs() / difference.error
+}
+
+fn Stretch.level(self) -> Estimate {
+  Estimate { value: @median.ln(), error: median_error(@noise, @measured) }
+}
+
+// Neighbors are only as distinct as their medians if each one's level lasts. Otherwise a few
+// outliers that fell close together could pass for a stretch.
+fn strength(series: Series, before: Stretch, after: Stretch, min_builds: MinBuilds) -> F64 {
+  claim result == 0.0 or min(before.measured, after.measured) >= min_builds
+
+  if lasts(series, before, after, min_builds) and lasts(series, after, before, min_builds) {
+    separation(before, after)
+  } else {
+    0.0
+  }
+}
+
+// Whether `min_builds` measured builds in a row are nearer to their own stretch's level than to the
+// other's.
+fn lasts(series: Series, own: Stretch, other: Stretch, min_builds: MinBuilds) -> Bool {
+  if own.measured < min_builds { return false }
+  (here, there) = (own.median.ln(), other.median.ln())
+  var run = 0
+  for log in series.logs_in(own.start, own.end) {
+    run = if (log - here).abs() < (log - there).abs() { run + 1 } else { 0 }
+    if run == min_builds { return true }
+  }
+
+  false
+}

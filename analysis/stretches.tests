@@ -1,0 +1,50 @@
+import ./samples { noisy, series_of, steps }
+
+fn ranges(times: [F64], min_builds: MinBuilds = 3) -> List<(Size, Size)> {
+  divide(series_of(times), min_builds).map(stretch => (stretch.start, stretch.end))
+}
+
+test "a steady history is one stretch" {
+  expect ranges(noisy(steps([(200, 100.0)]), 0.03, each(0..10))) == [(0, 200)]
+  expect ranges([5.0]) == [(0, 1)]
+}
+
+test "each level gets a stretch, with its median and its noise" {
+  times = noisy(steps([(60, 100.0), (40, 120.0), (50, 90.0)]), 0.01, 1)
+  expect ranges(times) == [(0, 60), (60, 100), (100, 150)]
+
+  middle = divide(series_of(times), 3)[1]
+  expect middle.measured == 40
+  expect middle.median.is_near(120.0, 1.0) and middle.noise.is_near(0.01, 0.003)
+}
+
+test "a level has to last for min_builds" {
+  expect ranges(steps([(10, 100.0), (2, 200.0)])) == [(0, 12)]
+  expect ranges(steps([(10, 100.0), (3, 200.0)])) == [(0, 10), (10, 13)]
+  expect ranges(steps([(10, 100.0), (4, 200.0), (10, 100.0)]), 5) == [(0, 24)]
+  expect ranges(steps([(10, 100.0), (5, 200.0), (10, 100.0)]), 5) == [(0, 10), (10, 15), (15, 25)]
+}
+
+test "outliers that fall close together aren't a stretch" {
+  calm = steps([(40, 100.0)])
+  expect ranges(calm + [150.0, 150.0, 100.0, 150.0, 150.0] + calm) == [(0, 85)]
+}
+
+test "builds that weren't measured join the stretch before them, or the first" {
+  times = steps([(2, 0.0), (4, 100.0), (3, 0.0), (4, 200.0), (1, 0.0)])
+  expect ranges(times) == [(0, 9), (9, 14)]
+  expect divide(series_of(times), 3).map(stretch => stretch.measured) == [4, 4]
+}
+
+test "a benchmark that only gets noisier stays in one stretch" {
+  times = noisy(steps([(200, 100.0)]), 0.005, 1) + noisy(steps([(100, 100.0)]), 0.05, 2)
+  expect ranges(times) == [(0, 300)]
+}
+
+test "a burst of noise is cut in many places, and then joined up again" {
+  calm = noisy(steps([(150, 100.0)]), 0.002, 1)
+  times = calm + noisy(steps([(100, 100.0)]), 0.05, 2) + calm.map(time => 2.0 * time)
+  series = series_of(times)
+  expect proposed_stretches(series, 3).size > 5
+  expect ranges(times) == [(0, 250), (250, 400)]
+}

@@ -1,9 +1,134 @@
-// Write the library here. Stet code can use whatever it marks `pub`, and other languages each
-// `export fn`. If only other languages will call it, remove the line `pub module`.
+// Finds lasting shifts in noisy benchmark histories, and uses control benchmarks to tell slower
+// code from a slower machine. Start with `analyze`.
+//
+// Results refer to a build by its position in the list of builds, counting from 0.
 
 pub module
 
+import ./analysis/series { Series }
+import ./analysis/stretches { cover, describes }
 import ./analysis/warm_up
 
+pub type Time = series.Time
 pub type WarmUp = warm_up.WarmUp
-pub type Level = warm_up.Level
+pub type MinBuilds = stretches.MinBuilds
+pub type Stretch = stretches.Stretch
+
+// `measurements` has a list for each build, with that build's timings in the order they were taken.
+// The list is empty if the benchmark wasn't run there. Any unit will do, if bigger means slower.
+// A control is a benchmark whose code never changes.
+pub data Benchmark { name: Text, measurements: List<List<F64>>, is_control: Bool = false }
+
+pub data Options {
+  // A new level has to hold for this many measured builds in a row.
+  min_builds: MinBuilds = 3,
+  warm_up: WarmUp = :automatic,
+}
+
+// What was found in one benchmark.
+pub data History {
+  name: Text,
+  is_control: Bool,
+  // For each build, the median of its warm measurements, or none if it had no measurements.
+  times: List<Time?>,
+  // For each build, how many measurements were discarded as warm-up.
+  discarded: List<Size>,
+  stretches: List<Stretch>,
+}
+
+// The histories are in the same order as the benchmarks.
+pub data Report { builds: List<Text>, histories: List<History> }
+
+// Why a benchmark was refused.
+pub data Problem { benchmark: Text, reason: Reason }
+
+pub type Reason =
+  | repeated_name
+  | wrong_number_of_builds
+  | never_measured
+  // A timing in this build is zero, negative, infinite or NaN, so it has no proportion to another.
+  | bad_timing(Size)
+  // The warm-up `first(n)` would leave nothing of this build.
+  | only_warm_up(Size)
+
+Problem is Shown {
+  fn text(self) -> Text {
+    why = match @reason {
+      :repeated_name => "has the same name as another"
+      :wrong_number_of_builds => "doesn't have one list of measurements for each build"
+      :never_measured => "has no measurements in any build"
+      :bad_timing(build) => "has a timing that isn't positive and finite, at build index {build}"
+      :only_warm_up(build) => "has no measurements after the warm-up, at build index {build}"
+    }
+
+    "benchmark \"{@benchmark}\" {why}"
+  }
+}
+
+// Analyzes every benchmark. `builds` names the builds, oldest first.
+pub fn analyze(builds: [Text], benchmarks: [Benchmark], options: Options = Options {}) -> Report
+    fails Problem {
+  claim if succeeds { result.histories.size == benchmarks.size }
+  claim if succeeds {
+    every history in result.histories { is_divided(history, builds.size, options) }
+  }
+
+  var names = Set<Text>(), histories = List<History>()
+  for benchmark in benchmarks {
+    if names.has(benchmark.name) { fail benchmark.problem(:repeated_name) }
+    if benchmark.measurements.size != builds.size {
+      fail benchmark.problem(:wrong_number_of_builds)
+    }
+
+    names.add(benchmark.name)
+    histories.push(divided_history(benchmark, options))
+  }
+
+  Report { builds, histories }
+}
+
+// Returns the history of the benchmark with that name, or none if there was no such benchmark.
+pub fn Report.history(self, name: Str) -> read History? {
+  @histories.first_where(history => history.name == name)
+}
+
+fn divided_history(benchmark: Benchmark, options: Options) -> History {
+  claim if succeeds { is_divided(result, benchmark.measurements.size, options) }
+
+  var times = List<Time?>(), discarded = List<Size>()
+  for build in 0..benchmark.measurements.size {
+    level = benchmark.level_in(build, options.warm_up)
+    times.push(level?.time)
+    discarded.push(level?.discarded else 0)
+  }
+
+  if times.all(time => time is none) { fail benchmark.problem(:never_measured) }
+  History {
+    name: benchmark.name,
+    is_control: benchmark.is_control,
+    times,
+    discarded,
+    stretches: stretches.divide(Series(times), options.min_builds),
+  }
+}
+
+// Returns none if the benchmark wasn't run in that build.
+fn Benchmark.level_in(self, build: Size, rule: WarmUp) -> warm_up.Level? {
+  timings = @measurements[build]
+  if timings.is_empty() { return none }
+  if timings.any(timing => Time.of(timing) is none) { fail @problem(:bad_timing(build)) }
+  warm_up.level_of(timings, rule) else fail @problem(:only_warm_up(build))
+}
+
+fn Benchmark.problem(self, reason: Reason) -> Problem { Problem { benchmark: @name, reason } }
+
+// The history's stretches cover the builds, and each has the median of its own builds. If there are
+// several, then each has at least `min_builds` measured builds.
+pub spec fn is_divided(history: History, builds: Int, options: Options) -> Bool {
+  history.times.size == builds
+    and cover(history.stretches, builds)
+    and every stretch in history.stretches {
+      describes(stretch, history.times)
+        and (history.stretches.size == 1 or stretch.measured >= options.min_builds)
+    }
+}

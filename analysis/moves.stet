@@ -1,0 +1,88 @@
+// Decides which differences between stretches are worth flagging.
+import ./stretches { Stretch, separation }
+
+// The smallest change that matters, as a fraction of the earlier time, so 0.05 is 5%.
+pub type MinSize = F64 where 0.0 <= it <= F64.max_value()
+
+// A gradual move takes in one more step only if that makes it at most this many times as long.
+// Otherwise it had ended, and the step is a separate matter.
+const max_growth = 3
+
+// A change from one stretch to a later one, by their positions. It's gradual if it skips any.
+pub data Move { from: Size, to: Size }
+
+// Returns the change as a fraction of the earlier time. It's positive if the benchmark got slower.
+pub fn change(before: Stretch, after: Stretch) -> F64 {
+  (after.median - before.median) / before.median
+}
+
+// Finds each step that's at least `min_size`, and each run of smaller steps that adds up to that.
+// The ends of such a run have to be `threshold` standard errors apart, as neighbors already are.
+pub fn find_moves(stretches: [Stretch], min_size: MinSize, threshold: F64) -> List<Move> {
+  claim every move in result {
+    move.from < move.to < stretches.size and move.is_big(stretches, min_size)
+  }
+
+  claim every i in 1..result.size { result[i - 1].to <= result[i].from }
+  claim every to in 1..stretches.size {
+    step = Move { from: to - 1, to }
+    if step.is_big(stretches, min_size) { result.has(step) }
+  }
+
+  var moves = List<Move>()
+  for to in 1..stretches.size {
+    step = Move { from: to - 1, to }
+    if step.is_big(stretches, min_size) {
+      moves.push(step)
+    } else if moves.last() is some(last)
+        and last.grows_to(Move { ..last, to }, stretches, min_size) {
+      moves[moves.size - 1].to = to
+    } else if drift(stretches, moves.last()?.to else 0, to, min_size, threshold) is some(move) {
+      moves.push(move)
+    }
+  }
+
+  moves
+}
+
+// Looks for a gradual move that ends at `to`, and starts no earlier than `first`.
+fn drift(stretches: [Stretch], first: Size, to: Size, min_size: MinSize, threshold: F64) -> Move? {
+  claim if result is some(move) {
+    first <= move.from < to and move.to == to and move.is_big(stretches, min_size)
+  }
+
+  for from in reverse first..to {
+    var move = Move { from, to }
+    if not move.is_big(stretches, min_size) { continue }
+    if separation(stretches[from], stretches[to]) < threshold { continue }
+
+    // That's the shortest move that's big enough, but the drift may have begun before it.
+    while move.from > first
+        and move.grows_to(Move { from: move.from - 1, to }, stretches, min_size) {
+      move.from -= 1
+    }
+
+    return move
+  }
+
+  none
+}
+
+pub fn Move.is_big(self, stretches: [Stretch], min_size: MinSize) -> Bool {
+  @size(stretches).abs() >= min_size
+}
+
+// Whether a longer move carries this one on, further in the same direction and without a long
+// pause.
+fn Move.grows_to(self, longer: Move, stretches: [Stretch], min_size: MinSize) -> Bool {
+  (size, longer_size) = (@size(stretches), longer.size(stretches))
+  @to - @from > 1
+    and (if size > 0.0 { longer_size > size } else { longer_size < size })
+    and longer.is_big(stretches, min_size)
+    and longer.duration(stretches) <= max_growth * @duration(stretches)
+}
+
+fn Move.size(self, stretches: [Stretch]) -> F64 { change(stretches[@from], stretches[@to]) }
+
+// Counts the builds from the move's first step to its last.
+fn Move.duration(self, stretches: [Stretch]) -> Int { stretches[@to].start - stretches[@from].end }

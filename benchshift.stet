@@ -5,14 +5,18 @@
 
 pub module
 
+import ./analysis/moves
 import ./analysis/series { Series }
+import ./analysis/shifts { find_shifts, has_every_step, is_between }
 import ./analysis/stretches { cover, describes }
 import ./analysis/warm_up
 
 pub type Time = series.Time
 pub type WarmUp = warm_up.WarmUp
 pub type MinBuilds = stretches.MinBuilds
+pub type MinSize = moves.MinSize
 pub type Stretch = stretches.Stretch
+pub type Shift = shifts.Shift
 
 // `measurements` has a list for each build, with that build's timings in the order they were taken.
 // The list is empty if the benchmark wasn't run there. Any unit will do, if bigger means slower.
@@ -20,6 +24,8 @@ pub type Stretch = stretches.Stretch
 pub data Benchmark { name: Text, measurements: List<List<F64>>, is_control: Bool = false }
 
 pub data Options {
+  // The smallest shift to flag, as a fraction of the earlier time.
+  min_size: MinSize = 0.05,
   // A new level has to hold for this many measured builds in a row.
   min_builds: MinBuilds = 3,
   warm_up: WarmUp = :automatic,
@@ -34,6 +40,7 @@ pub data History {
   // For each build, how many measurements were discarded as warm-up.
   discarded: List<Size>,
   stretches: List<Stretch>,
+  shifts: List<Shift>,
 }
 
 // The histories are in the same order as the benchmarks.
@@ -70,7 +77,9 @@ pub fn analyze(builds: [Text], benchmarks: [Benchmark], options: Options = Optio
     fails Problem {
   claim if succeeds { result.histories.size == benchmarks.size }
   claim if succeeds {
-    every history in result.histories { is_divided(history, builds.size, options) }
+    every history in result.histories {
+      is_divided(history, builds.size, options) and is_flagged(history, options)
+    }
   }
 
   var names = Set<Text>(), histories = List<History>()
@@ -81,7 +90,7 @@ pub fn analyze(builds: [Text], benchmarks: [Benchmark], options: Options = Optio
     }
 
     names.add(benchmark.name)
-    histories.push(divided_history(benchmark, options))
+    histories.push(history_of(benchmark, options))
   }
 
   Report { builds, histories }
@@ -92,8 +101,9 @@ pub fn Report.history(self, name: Str) -> read History? {
   @histories.first_where(history => history.name == name)
 }
 
-fn divided_history(benchmark: Benchmark, options: Options) -> History {
+fn history_of(benchmark: Benchmark, options: Options) -> History {
   claim if succeeds { is_divided(result, benchmark.measurements.size, options) }
+  claim if succeeds { is_flagged(result, options) }
 
   var times = List<Time?>(), discarded = List<Size>()
   for build in 0..benchmark.measurements.size {
@@ -103,12 +113,15 @@ fn divided_history(benchmark: Benchmark, options: Options) -> History {
   }
 
   if times.all(time => time is none) { fail benchmark.problem(:never_measured) }
+  own = Series(times)
+  steady = stretches.divide(own, options.min_builds)
   History {
     name: benchmark.name,
     is_control: benchmark.is_control,
     times,
     discarded,
-    stretches: stretches.divide(Series(times), options.min_builds),
+    stretches: steady,
+    shifts: find_shifts(benchmark.name, own, steady, options.min_size),
   }
 }
 
@@ -131,4 +144,10 @@ pub spec fn is_divided(history: History, builds: Int, options: Options) -> Bool 
       describes(stretch, history.times)
         and (history.stretches.size == 1 or stretch.measured >= options.min_builds)
     }
+}
+
+// No shift is below the minimum size, and no step between stretches that reaches it is left out.
+pub spec fn is_flagged(history: History, options: Options) -> Bool {
+  history.shifts.all(shift => is_between(shift, history.stretches, options.min_size))
+    and has_every_step(history.shifts, history.stretches, options.min_size)
 }

@@ -1,0 +1,61 @@
+// Finding shifts in one benchmark.
+import benchshift { Options, Shift }
+import ../analysis/samples { noisy, ramp, steps }
+import ./helpers { benchmark, report_on }
+
+fn shifts_in(times: [F64], options: Options = Options {}) -> List<Shift> {
+  report_on([benchmark("parse", times)], options).histories[0].shifts
+}
+
+test "a shift has its start and its size" {
+  [slower, faster] = shifts_in(steps([(10, 100.0), (10, 125.0), (10, 100.0)])) else panic("not two")
+  expect slower.benchmark == "parse" and not slower.is_gradual
+  expect (slower.earliest, slower.began, slower.latest) == (10, 10, 10)
+  expect (slower.before.median, slower.after.median, slower.size) == (100.0, 125.0, 0.25)
+  expect (faster.began, faster.size) == (20, -0.2)
+}
+
+test "a shift below the minimum size divides the history, but isn't flagged" {
+  times = steps([(10, 100.0), (10, 103.0)])
+  expect report_on([benchmark("parse", times)]).histories[0].stretches.size == 2
+  expect shifts_in(times).is_empty()
+  expect shifts_in(times, Options { min_size: 0.03 }).map(shift => shift.size) == [0.03]
+}
+
+test "one outlying build is never a shift, wherever it is and however wild" {
+  var times = noisy(steps([(each(3, 6, 7, 20), 100.0)]), each(0.0, 0.01), 1)
+  times[each(0..20) % times.size] = each(1e-300, 90.0, 110.0, 1e300)
+  expect shifts_in(times, Options { min_size: 0.0 }).is_empty()
+}
+
+test "an outlier doesn't hide a shift, or change its size" {
+  var times = steps([(10, 100.0), (10, 110.0)])
+  times[each(0..20)] = each(1.0, 1000.0)
+  expect shifts_in(times).map(shift => shift.size) == [0.1]
+}
+
+test "a slow decline is one gradual shift" {
+  times = steps([(50, 100.0)]) + ramp(150, 100.0, 115.0) + steps([(50, 115.0)])
+  [shift] = shifts_in(noisy(times, each(0.0, 0.005), 1)) else panic("not one shift")
+  expect shift.is_gradual and shift.size.is_near(0.15, 0.01)
+  expect 50 <= shift.began <= 70 and 180 <= shift.latest <= 210
+}
+
+test "the unit doesn't matter" {
+  unit = each(1e-300, 1e-9, 1e9, 1e300)
+  times = noisy(steps([(30, 100.0 * unit), (30, 120.0 * unit)]), 0.01, 1)
+  expect shifts_in(times).map(shift => shift.began) == [30]
+}
+
+type Level = Int where 0 <= it <= 8
+type Length = Int where 1 <= it <= 8
+
+test "a shift's start is within its range" (pieces: List<(Length, Level)>, seed: u8) {
+  times = [100.0] + steps(pieces.map(((builds, level)) => {
+    (builds, if level == 0 { 0.0 } else { 100.0 + 2.0 * F64(level) })
+  }))
+
+  for shift in shifts_in(noisy(times, 0.005, seed)) {
+    expect shift.before.start < shift.earliest <= shift.began <= shift.latest < shift.after.end
+  }
+}

@@ -1,0 +1,107 @@
+// Decides whether a shift came from the code or from the environment.
+import ./moves { MinSize }
+
+// A control's change counts as real from this many standard errors.
+const clear_errors = 3.0
+
+// How one control compares with a shift.
+pub type Verdict =
+  // It moved the same way by at least half as much, and what's left over is below the minimum size
+  // or within the noise.
+  | matched
+  // It moved the same way by an amount that matters, but too little to explain the shift.
+  | partly_matched
+  // It stayed put, nearly so, or went the other way.
+  | unmatched
+  // It's too noisy to tell, or wasn't measured enough on both sides of the shift.
+  | unclear
+
+// `size` is the control's own change across the shift, as a fraction. It's none if the control
+// wasn't measured enough.
+pub data Reading { control: Text, size: F64?, verdict: Verdict }
+
+pub type Cause =
+  // No control moved with it, and at least one would have shown it.
+  | code
+  // The controls matched it, or the benchmark is itself a control.
+  | environment
+  // The controls moved with it, but too few of them or not far enough.
+  | mixed
+  // There's no control that can tell.
+  | unknown
+
+// A change as a fraction of the earlier time, and the standard error of its logarithm.
+pub data Change { size: F64, error: F64 }
+
+// The control moved in the shift's direction, by at least half as much.
+pub spec fn follows(control: F64, shift: F64) -> Bool {
+  if shift > 0.0 { control >= shift / 2.0 } else { control <= shift / 2.0 }
+}
+
+pub fn judge(shift: Change, control: Change, min_size: MinSize) -> Verdict {
+  // A control that didn't move with the shift never excuses it.
+  claim if result is :matched { follows(control.size, shift.size) }
+
+  // One that clearly moved at least as far always does.
+  claim if control.is_clear()
+      and (0.0 < shift.size <= control.size or control.size <= shift.size < 0.0) {
+    result is :matched
+  }
+
+  // From here on, a positive amount is in the shift's direction.
+  is_slower = shift.size > 0.0
+  shortfall = toward(is_slower, shift.size.log1p() - control.size.log1p())
+  if control.is_clear() {
+    if reaches(is_slower, control.size, shift.size) { return :matched }
+    if reaches(is_slower, control.size, shift.size / 2.0) {
+      left_over = toward(is_slower, (shift.size - control.size) / (1.0 + control.size))
+      is_noise = shortfall < clear_errors * shift.error.hypot(control.error)
+      return if left_over < min_size or is_noise { :matched } else { :partly_matched }
+    }
+
+    if toward(is_slower, control.size) >= min_size { return :partly_matched }
+  }
+
+  if shortfall >= clear_errors * control.error { :unmatched } else { :unclear }
+}
+
+fn toward(is_slower: Bool, amount: F64) -> F64 {
+  if is_slower { amount } else { -amount }
+}
+
+fn reaches(is_slower: Bool, size: F64, target: F64) -> Bool {
+  if is_slower { size >= target } else { size <= target }
+}
+
+pub fn Change.is_clear(self) -> Bool { @size.log1p().abs() >= clear_errors * @error }
+
+// More of the controls matched the shift than fell short of it.
+pub spec fn most_match(readings: [Reading]) -> Bool {
+  votes(readings, :matched) > votes(readings, :partly_matched) + votes(readings, :unmatched)
+}
+
+pub spec fn votes(readings: [Reading], verdict: Verdict) -> Int {
+  readings.count(reading => reading.verdict == verdict)
+}
+
+// Puts the controls' verdicts to a vote, in which those that can't tell abstain.
+pub fn cause_from(readings: [Reading]) -> Cause {
+  claim (result is :environment) == most_match(readings)
+  claim (result is :unknown) == readings.all(reading => reading.verdict is :unclear)
+  claim if result is :code {
+    readings.all(reading => reading.verdict is :unmatched | :unclear)
+  }
+
+  matched = readings.count(reading => reading.verdict == :matched)
+  partly = readings.count(reading => reading.verdict == :partly_matched)
+  unmatched = readings.count(reading => reading.verdict == :unmatched)
+  if matched > partly + unmatched {
+    :environment
+  } else if matched + partly > 0 {
+    :mixed
+  } else if unmatched > 0 {
+    :code
+  } else {
+    :unknown
+  }
+}

@@ -5,31 +5,28 @@
 
 pub module
 
-import ./analysis/moves
-import ./analysis/series { Series }
-import ./analysis/shifts { find_shifts, has_every_step, is_between }
+import ./analysis/blame
+import ./analysis/options as choices
+import ./analysis/series { Series, Subject }
+import ./analysis/shifts { find_shifts, has_every_step, is_attributed, is_between }
 import ./analysis/stretches { cover, describes }
 import ./analysis/warm_up
 
 pub type Time = series.Time
 pub type WarmUp = warm_up.WarmUp
-pub type MinBuilds = stretches.MinBuilds
-pub type MinSize = moves.MinSize
+pub type Options = choices.Options
+pub type MinSize = choices.MinSize
+pub type MinBuilds = choices.MinBuilds
 pub type Stretch = stretches.Stretch
 pub type Shift = shifts.Shift
+pub type Cause = blame.Cause
+pub type Reading = blame.Reading
+pub type Verdict = blame.Verdict
 
 // `measurements` has a list for each build, with that build's timings in the order they were taken.
 // The list is empty if the benchmark wasn't run there. Any unit will do, if bigger means slower.
 // A control is a benchmark whose code never changes.
 pub data Benchmark { name: Text, measurements: List<List<F64>>, is_control: Bool = false }
-
-pub data Options {
-  // The smallest shift to flag, as a fraction of the earlier time.
-  min_size: MinSize = 0.05,
-  // A new level has to hold for this many measured builds in a row.
-  min_builds: MinBuilds = 3,
-  warm_up: WarmUp = :automatic,
-}
 
 // What was found in one benchmark.
 pub data History {
@@ -77,23 +74,24 @@ pub fn analyze(builds: [Text], benchmarks: [Benchmark], options: Options = Optio
     fails Problem {
   claim if succeeds { result.histories.size == benchmarks.size }
   claim if succeeds {
-    every history in result.histories {
-      is_divided(history, builds.size, options) and is_flagged(history, options)
+    every i, history in result.histories {
+      history.name == benchmarks[i].name
+        and history.is_control == benchmarks[i].is_control
+        and is_divided(history, builds.size, options)
+        and is_flagged(history, options)
+        and is_explained(history, benchmarks.count(benchmark => benchmark.is_control))
     }
   }
 
-  var names = Set<Text>(), histories = List<History>()
-  for benchmark in benchmarks {
-    if names.has(benchmark.name) { fail benchmark.problem(:repeated_name) }
-    if benchmark.measurements.size != builds.size {
-      fail benchmark.problem(:wrong_number_of_builds)
-    }
+  subjects = subjects_of(benchmarks, builds.size, options.warm_up)
+  controls = subjects.filter(subject => subject.is_control)
+  Report { builds, histories: subjects.map(subject => history_of(subject, controls, options)) }
+}
 
-    names.add(benchmark.name)
-    histories.push(history_of(benchmark, options))
-  }
-
-  Report { builds, histories }
+// Returns the slowdowns that the environment doesn't explain, benchmark by benchmark. That includes
+// those whose cause is mixed or unknown.
+pub fn Report.regressions(self) -> List<Shift> {
+  @histories.flat_map(history => history.shifts.filter(shift => shift.is_regression()))
 }
 
 // Returns the history of the benchmark with that name, or none if there was no such benchmark.
@@ -101,28 +99,53 @@ pub fn Report.history(self, name: Str) -> read History? {
   @histories.first_where(history => history.name == name)
 }
 
-fn history_of(benchmark: Benchmark, options: Options) -> History {
-  claim if succeeds { is_divided(result, benchmark.measurements.size, options) }
-  claim if succeeds { is_flagged(result, options) }
+fn history_of(subject: Subject, controls: [Subject], options: Options) -> History {
+  claim result.name == subject.name and result.is_control == subject.is_control
+  claim is_divided(result, subject.series.times.size, options)
+  claim is_flagged(result, options) and is_explained(result, controls.size)
 
+  steady = stretches.divide(subject.series, options.min_builds)
+  History {
+    name: subject.name,
+    is_control: subject.is_control,
+    times: subject.series.times,
+    discarded: subject.discarded,
+    stretches: steady,
+    shifts: find_shifts(subject, steady, controls, options),
+  }
+}
+
+// Checks the benchmarks, and reduces each to a time for each build.
+fn subjects_of(benchmarks: [Benchmark], builds: Size, rule: WarmUp) -> List<Subject> {
+  claim if succeeds {
+    result.size == benchmarks.size and every i, subject in result {
+      subject.name == benchmarks[i].name
+        and subject.is_control == benchmarks[i].is_control
+        and subject.series.times.size == builds
+    }
+  }
+
+  var names = Set<Text>(), subjects = List<Subject>()
+  for benchmark in benchmarks {
+    if names.has(benchmark.name) { fail benchmark.problem(:repeated_name) }
+    if benchmark.measurements.size != builds { fail benchmark.problem(:wrong_number_of_builds) }
+    names.add(benchmark.name)
+    subjects.push(benchmark.subject(rule))
+  }
+
+  subjects
+}
+
+fn Benchmark.subject(self, rule: WarmUp) -> Subject {
   var times = List<Time?>(), discarded = List<Size>()
-  for build in 0..benchmark.measurements.size {
-    level = benchmark.level_in(build, options.warm_up)
+  for build in 0..@measurements.size {
+    level = @level_in(build, rule)
     times.push(level?.time)
     discarded.push(level?.discarded else 0)
   }
 
-  if times.all(time => time is none) { fail benchmark.problem(:never_measured) }
-  own = Series(times)
-  steady = stretches.divide(own, options.min_builds)
-  History {
-    name: benchmark.name,
-    is_control: benchmark.is_control,
-    times,
-    discarded,
-    stretches: steady,
-    shifts: find_shifts(benchmark.name, own, steady, options.min_size),
-  }
+  if times.all(time => time is none) { fail @problem(:never_measured) }
+  Subject { name: @name, is_control: @is_control, series: Series(times), discarded }
 }
 
 // Returns none if the benchmark wasn't run in that build.
@@ -150,4 +173,8 @@ pub spec fn is_divided(history: History, builds: Int, options: Options) -> Bool 
 pub spec fn is_flagged(history: History, options: Options) -> Bool {
   history.shifts.all(shift => is_between(shift, history.stretches, options.min_size))
     and has_every_step(history.shifts, history.stretches, options.min_size)
+}
+
+pub spec fn is_explained(history: History, control_count: Int) -> Bool {
+  history.shifts.all(shift => is_attributed(shift, history.is_control, control_count))
 }

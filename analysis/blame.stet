@@ -1,5 +1,5 @@
 // Decides whether a shift came from the code or from the environment.
-import ./moves { MinSize }
+import ./options { MinSize }
 
 // A control's change counts as real from this many standard errors.
 const clear_errors = 3.0

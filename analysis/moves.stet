@@ -1,8 +1,6 @@
 // Decides which differences between stretches are worth flagging.
+import ./options { MinSize }
 import ./stretches { Stretch, separation }
-
-// The smallest change that matters, as a fraction of the earlier time, so 0.05 is 5%.
-pub type MinSize = F64 where 0.0 <= it <= F64.max_value()
 
 // A gradual move takes in one more step only if that makes it at most this many times as long.
 // Otherwise it had ended, and the step is a separate matter.

@@ -21,6 +21,9 @@ pub type Series {
   pub readonly logs: List<F64>,
 }
 
+// A benchmark, reduced to a time for each build. `discarded` counts each build's warm-up.
+pub data Subject { name: Text, is_control: Bool, series: Series, discarded: List<Size> }
+
 // A quantity in logarithms, and its standard error.
 pub data Estimate { value: F64, error: F64 }
 

@@ -1,7 +1,10 @@
 // Describes the shifts in one benchmark.
-import ./moves { MinSize, Move, change, find_moves }
+import ./blame { Cause, Reading, cause_from, follows, most_match }
+import ./controls { read_control }
+import ./moves { Move, change, find_moves }
 import ./onset
-import ./series { Series }
+import ./options { Options }
+import ./series { Subject }
 import ./stretches { Stretch, threshold }
 
 // A lasting change in one benchmark's time.
@@ -19,6 +22,9 @@ pub data Shift {
   after: Stretch,
   // The change in the median, as a fraction: 0.1 is 10% slower, and -0.1 is 10% less time.
   size: F64,
+  cause: Cause,
+  // How each control moved at the same time. This is empty if the benchmark is itself a control.
+  controls: List<Reading>,
 }
 
 // The shift goes from one of these stretches to a later one, and has the size of the change in
@@ -42,30 +48,62 @@ pub spec fn has_every_step(shifts: [Shift], stretches: [Stretch], min_size: F64)
   }
 }
 
-// Returns the shifts between a series' stretches, oldest first.
-pub fn find_shifts(
-  name: Str,
-  series: Series,
-  stretches: [Stretch],
-  min_size: MinSize,
-) -> List<Shift> {
-  claim every shift in result { is_between(shift, stretches, min_size) }
-  claim has_every_step(result, stretches, min_size)
-
-  find_moves(stretches, min_size, threshold(series))
-    .map(move => { shift_of(name, series, stretches, move) })
+// A control's own shift is the environment's. Any other is compared with every control, and is the
+// environment's just when most of those that can tell match it. To match, a control has to have
+// moved the same way by at least half as much.
+pub spec fn is_attributed(shift: Shift, is_control: Bool, control_count: Int) -> Bool {
+  if is_control { return shift.cause is :environment }
+  shift.controls.size == control_count
+    and (shift.cause is :environment) == most_match(shift.controls)
+    and every reading in shift.controls {
+      if reading.verdict is :matched { reading.size is some(size) and follows(size, shift.size) }
+    }
 }
 
-fn shift_of(name: Str, series: Series, stretches: [Stretch], move: Move) -> Shift {
+// Returns the shifts between a benchmark's stretches, oldest first.
+pub fn find_shifts(
+  subject: Subject,
+  stretches: [Stretch],
+  controls: [Subject],
+  options: Options,
+) -> List<Shift> {
+  claim every shift in result { is_between(shift, stretches, options.min_size) }
+  claim every shift in result { is_attributed(shift, subject.is_control, controls.size) }
+  claim has_every_step(result, stretches, options.min_size)
+
+  moves = find_moves(stretches, options.min_size, threshold(subject.series))
+  moves.map(move => shift_of(subject, stretches, move, controls, options))
+}
+
+fn shift_of(
+  subject: Subject,
+  stretches: [Stretch],
+  move: Move,
+  controls: [Subject],
+  options: Options,
+) -> Shift {
+  claim is_attributed(result, subject.is_control, controls.size)
+
   (before, after) = (stretches[move.from], stretches[move.to])
+  readings: List<Reading> = if subject.is_control {
+    []
+  } else {
+    controls.map(control => read_control(control, subject.series, before, after, options))
+  }
+
   Shift {
-    benchmark: name,
+    benchmark: subject.name,
     began: before.end,
-    earliest: onset.earliest(series, before, stretches[move.from + 1]),
-    latest: onset.latest(series, stretches[move.to - 1], after),
+    earliest: onset.earliest(subject.series, before, stretches[move.from + 1]),
+    latest: onset.latest(subject.series, stretches[move.to - 1], after),
     is_gradual: move.to - move.from > 1,
     before,
     after,
     size: change(before, after),
+    cause: if subject.is_control { :environment } else { cause_from(readings) },
+    controls: readings,
   }
 }
+
+// Whether it's a slowdown that the environment doesn't explain.
+pub fn Shift.is_regression(self) -> Bool { @size > 0.0 and @cause is not :environment }

@@ -1,10 +1,8 @@
 // Divides a benchmark's history into steady stretches.
 import ./cuts { propose_cuts }
+import ./options { MinBuilds }
 import ./series { Estimate, Series, Time, median_error }
 import ./stats
-
-// How many builds a new level has to last. It takes three for a median to ignore an outlier.
-pub type MinBuilds = Size where it >= 3
 
 // Builds start..end, which leaves out `end`. The benchmark was run in `measured` of them. `noise`
 // is the standard deviation from build to build, as a fraction of the median.
@@ -115,8 +113,12 @@ pub fn threshold(series: Series) -> F64 {
 
 // Returns how many standard errors apart two stretches' medians are.
 pub fn separation(before: Stretch, after: Stretch) -> F64 {
-  difference = after.level().minus(before.level())
+  difference = log_change(before, after)
   difference.value.abs() / difference.error
+}
+
+pub fn log_change(before: Stretch, after: Stretch) -> Estimate {
+  after.level().minus(before.level())
 }
 
 fn Stretch.level(self) -> Estimate {

@@ -1,0 +1,78 @@
+// Measures how a control changed across another benchmark's shift.
+import ./blame { Change, Reading, follows, judge }
+import ./moves { change }
+import ./options { MinBuilds, Options }
+import ./series { Estimate, Series, Subject, estimate_level }
+import ./stretches { Stretch, log_change }
+
+// With fewer builds than this on a side, one outlier in the control could excuse a regression.
+const min_control_builds = 3
+
+// Two estimates agree if they're within this many standard errors.
+const agreement_errors = 3.0
+
+// A series' logarithms and their noise, in the stretches before and after a shift.
+type Sides { before: [F64], after: [F64], noise_before: F64, noise_after: F64 }
+
+// Compares a control with the shift that `series` made between two of its stretches.
+pub fn read_control(
+  control: Subject,
+  series: Series,
+  before: Stretch,
+  after: Stretch,
+  options: Options,
+) -> Reading {
+  claim result.control == control.name
+  claim if result.verdict is :matched {
+    result.size is some(size) and follows(size, change(before, after))
+  }
+
+  theirs = sides(control.series, before, after)
+  if min(theirs.before.size, theirs.after.size) < min_control_builds {
+    return Reading { control: control.name, size: none, verdict: :unclear }
+  }
+
+  estimate = control_change(sides(series, before, after), theirs, options.min_builds)
+  moved = Change { size: estimate.value.expm1(), error: estimate.error }
+  shift = Change { size: change(before, after), error: log_change(before, after).error }
+  Reading {
+    control: control.name,
+    size: moved.size,
+    verdict: judge(shift, moved, options.min_size),
+  }
+}
+
+// The builds nearest the shift say best what the control did at that moment, but more builds give a
+// steadier answer. So this widens the view for as long as it tells the same story of how the two
+// differ (Lepski's method). It stops short of a later or earlier move by the control alone, which
+// would otherwise be taken for a match.
+fn control_change(own: Sides, control: Sides, min_builds: MinBuilds) -> Estimate {
+  var builds: Size = min_builds, best = control.change(builds)
+  var low = -F64.infinity(), high = F64.infinity()
+  loop {
+    moved = control.change(builds)
+    gap = own.change(builds).minus(moved)
+    if gap.value < low or gap.value > high { return best }
+    if builds >= max(control.before.size, control.after.size) { return moved }
+
+    best = moved
+    low = max(low, gap.value - agreement_errors * gap.error)
+    high = min(high, gap.value + agreement_errors * gap.error)
+    builds *= 2
+  }
+}
+
+fn sides(series: Series, before: Stretch, after: Stretch) -> Sides {
+  Sides {
+    before: series.logs_in(before.start, before.end),
+    after: series.logs_in(after.start, after.end),
+    noise_before: series.noise_in(before.start, before.end),
+    noise_after: series.noise_in(after.start, after.end),
+  }
+}
+
+// Estimates the change from up to that many builds on each side, taking those nearest the shift.
+fn Sides.change(self, builds: Size) -> Estimate {
+  estimate_level(@after.first_items(builds), @noise_after)
+    .minus(estimate_level(@before.last_items(builds), @noise_before))
+}

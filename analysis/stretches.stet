@@ -125,28 +125,45 @@ fn Stretch.level(self) -> Estimate {
   Estimate { value: @median.ln(), error: median_error(@noise, @measured) }
 }
 
-// Neighbors are only as distinct as their medians if each one's level lasts. Otherwise a few
-// outliers that fell close together could pass for a stretch.
+// Neighbors are only as distinct as their medians if each has a level of its own.
 fn strength(series: Series, before: Stretch, after: Stretch, min_builds: MinBuilds) -> F64 {
   claim result == 0.0 or min(before.measured, after.measured) >= min_builds
 
-  if lasts(series, before, after, min_builds) and lasts(series, after, before, min_builds) {
-    separation(before, after)
-  } else {
-    0.0
-  }
+  if min(before.measured, after.measured) < min_builds { return 0.0 }
+  (earlier, later) = (at_home(series, before, after), at_home(series, after, before))
+  if not lasts(earlier, min_builds) or not lasts(later, min_builds) { return 0.0 }
+  if min(surprise(earlier, later), surprise(later, earlier)) < threshold(series) { return 0.0 }
+  separation(before, after)
 }
 
-// Whether `min_builds` measured builds in a row are nearer to their own stretch's level than to the
-// other's.
-fn lasts(series: Series, own: Stretch, other: Stretch, min_builds: MinBuilds) -> Bool {
-  if own.measured < min_builds { return false }
+// Says of each of a stretch's measured builds whether it's nearer to that stretch's level than to
+// the other's.
+fn at_home(series: Series, own: Stretch, other: Stretch) -> List<Bool> {
   (here, there) = (own.median.ln(), other.median.ln())
-  var run = 0
-  for log in series.logs_in(own.start, own.end) {
-    run = if (log - here).abs() < (log - there).abs() { run + 1 } else { 0 }
-    if run == min_builds { return true }
+  series.logs_in(own.start, own.end).map(log => (log - here).abs() < (log - there).abs())
+}
+
+// Without this, a few outliers that fell close together could pass for a stretch.
+fn lasts(builds: [Bool], min_builds: MinBuilds) -> Bool {
+  builds.split_where(is_home => not is_home).any(run => run.size >= min_builds)
+}
+
+// Some benchmarks have two speeds, and pick one by chance in each build. A few slow builds in a row
+// mean nothing there, however far they are from the median. So this asks how unlikely a stretch's
+// builds are, given how often the other stretch strays to their level. The answer is a likelihood
+// ratio, in standard errors. The first stray is let off as an outlier.
+fn surprise(own: [Bool], other: [Bool]) -> F64 {
+  strays = other.count(is_home => not is_home) - 1
+  if strays <= 0 { return F64.infinity() }
+
+  chance = F64(strays) / F64(other.size)
+  share = F64(own.count(is_home => is_home)) / F64(own.size)
+  if share <= chance { return 0.0 }
+
+  var divergence = share * (share / chance).ln()
+  if share < 1.0 {
+    divergence += (1.0 - share) * ((1.0 - share) / (1.0 - chance)).ln()
   }
 
-  false
+  (2.0 * F64(own.size) * divergence).sqrt()
 }

@@ -1,3 +1,4 @@
+import random
 import ./samples { noisy, series_of, steps }
 
 fn ranges(times: [F64], min_builds: MinBuilds = 3) -> List<(Size, Size)> {
@@ -47,4 +48,11 @@ test "a burst of noise is cut in many places, and then joined up again" {
   series = series_of(times)
   expect proposed_stretches(series, 3).size > 5
   expect ranges(times) == [(0, 250), (250, 400)]
+}
+
+test "a benchmark with two speeds is steady, until it keeps to the slow one" {
+  var rng = random.new(each(0..10))
+  either = noisy(List.filled_by(200, _ => if rng.chance(0.3) { 120.0 } else { 100.0 }), 0.01, 1)
+  expect ranges(either) == [(0, 200)]
+  expect ranges(either + noisy(steps([(20, 120.0)]), 0.01, 2)).size == 2
 }

@@ -3,7 +3,7 @@
 // The method is seeded binary segmentation (Kovács and others, 2023). It finds the best cut in each
 // of many overlapping windows of every size, so a short excursion is seen as well as a long shift,
 // in about n log n steps.
-import ./noise { noise_of }
+import ./noise { misfit, noise_of }
 import ./stats
 
 // A value is pulled in to within this many standard deviations of the builds around it.
@@ -34,7 +34,34 @@ pub fn propose_cuts(values: [F64], min_size: Size, threshold: F64) -> List<Size>
     if at == cuts.size or cuts[at] >= candidate.end { cuts.insert(at, candidate.cut) }
   }
 
+  for i in 0..cuts.size {
+    start = if i == 0 { 0 } else { cuts[i - 1] }
+    end = if i == cuts.size - 1 { values.size } else { cuts[i + 1] }
+    cuts[i] = start + sharpened(values[start..end], cuts[i] - start, min_size, noise)
+  }
+
   cuts
+}
+
+// Flattening a spike that's near a step can move the step by a few builds. This returns the nearby
+// cut that best fits the real values.
+fn sharpened(values: [F64], cut: Size, min_size: Size, noise: F64) -> Size {
+  (before, after) = (stats.median(values[..cut]), stats.median(values[cut..]))
+  first = max(cut - (min_size - 1), min_size)
+  last = min(cut + (min_size - 1), values.size - min_size)
+
+  // Item i is the misfit that's added by cutting at first + i, and not at first.
+  var costs: List<F64> = [0.0]
+  for i, value in values[first..last] {
+    costs.push(costs[i] + misfit(value - before, noise) - misfit(value - after, noise))
+  }
+
+  var best = cut
+  for i, cost in costs {
+    if cost < costs[best - first] { best = first + i }
+  }
+
+  best
 }
 
 // Flattens each excursion of fewer than `min_size` values, so that it can't drag a mean. A running

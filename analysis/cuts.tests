@@ -40,3 +40,9 @@ test "steps that come close together are each cut" {
   values = [0.0, 5.0, 3.0, 2.0, 1.0].flat_map(height => List.filled(3, height))
   expect propose_cuts(values, 3, 4.0) == [3, 6, 9, 12]
 }
+
+test "a spike just before or after a step doesn't move its cut" {
+  var values = List.filled(10, 1.0) + List.filled(10, 2.0)
+  values[each(7, 8, 11, 12)] = each(-50.0, 50.0)
+  expect propose_cuts(values, 3, 4.0) == [10]
+}

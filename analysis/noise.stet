@@ -10,6 +10,12 @@ pub const least_noise = 1e-9
 // A difference of more than this many standard deviations is a shift or an outlier, and not noise.
 const wild_deviations = 3.5
 
+// No build's squared error counts for more than this, so an outlier favors no level over another.
+const worst_misfit = 16.0
+
+// Returns how badly a value fits a level that it's `error` away from.
+pub fn misfit(error: F64, noise: F64) -> F64 { min((error / noise).powi(2), worst_misfit) }
+
 // Estimates the standard deviation of values around their level, where the level may shift.
 pub fn noise_of(values: [F64]) -> F64 {
   if values.size < 2 { return least_noise }

@@ -1,14 +1,12 @@
 // Works out how far the noise could have misplaced the border between two stretches.
+import ./noise { misfit }
 import ./series { Series }
 import ./stretches { Stretch }
 
 // A border is plausible if it adds no more than this to the squared errors, in units of the noise.
-// That makes about a 99% confidence interval for a change point (Siegmund, 1988).
+// That makes about a 99% confidence interval for a change point (Siegmund, 1988). It has to be less
+// than noise.worst_misfit, or not even a clean step could be pinned to one build.
 const plausible_misfit = 10.6
-
-// No build's squared error counts for more than this, so an outlier favors neither stretch. It has
-// to be more than plausible_misfit, or not even a clean step could be pinned to one build.
-const worst_misfit = 16.0
 
 // Returns the earliest build that could be the first at the later stretch's level.
 pub fn earliest(series: Series, before: Stretch, after: Stretch) -> Size {
@@ -38,5 +36,3 @@ fn reach(logs: [F64], own: Stretch, other: Stretch) -> Size {
 
   count
 }
-
-fn misfit(error: F64, noise: F64) -> F64 { min((error / noise).powi(2), worst_misfit) }

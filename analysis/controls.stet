@@ -47,7 +47,8 @@ pub fn read_control(
 // differ (Lepski's method). It stops short of a later or earlier move by the control alone, which
 // would otherwise be taken for a match.
 fn control_change(own: Sides, control: Sides, min_builds: MinBuilds) -> Estimate {
-  var builds: Size = min_builds, best = control.change(builds)
+  // It takes min_builds outliers to sway a median of this many, just as it does to make a shift.
+  var builds: Size = 2 * min_builds - 1, best = control.change(builds)
   var low = -F64.infinity(), high = F64.infinity()
   loop {
     moved = control.change(builds)

@@ -50,6 +50,12 @@ test "one outlier in a control changes no cause" {
   expect cause(step(50, 1.2, 1), [times]) == expected
 }
 
+test "two slow builds in a control don't excuse a regression" {
+  var times = step(50, 1.0, 2)
+  times[50..52].fill(130.0)
+  expect cause(step(50, 1.2, 1), [times]) == :code
+}
+
 test "one flaky control is outvoted" {
   (moved, still) = (step(50, 1.2, 2), step(50, 1.0, 3))
   expect cause(step(50, 1.2, 1), [moved, still]) == :mixed

@@ -6,6 +6,7 @@
 pub module
 
 import ./analysis/blame
+import ./analysis/groups { group_shifts }
 import ./analysis/options as choices
 import ./analysis/series { Series, Subject }
 import ./analysis/shifts { find_shifts, has_every_step, is_attributed, is_between }
@@ -19,6 +20,7 @@ pub type MinSize = choices.MinSize
 pub type MinBuilds = choices.MinBuilds
 pub type Stretch = stretches.Stretch
 pub type Shift = shifts.Shift
+pub type Group = groups.Group
 pub type Cause = blame.Cause
 pub type Reading = blame.Reading
 pub type Verdict = blame.Verdict
@@ -40,8 +42,9 @@ pub data History {
   shifts: List<Shift>,
 }
 
-// The histories are in the same order as the benchmarks.
-pub data Report { builds: List<Text>, histories: List<History> }
+// The histories are in the same order as the benchmarks. The groups have all of their shifts,
+// arranged by when they came, oldest first.
+pub data Report { builds: List<Text>, histories: List<History>, groups: List<Group> }
 
 // Why a benchmark was refused.
 pub data Problem { benchmark: Text, reason: Reason }
@@ -85,7 +88,8 @@ pub fn analyze(builds: [Text], benchmarks: [Benchmark], options: Options = Optio
 
   subjects = subjects_of(benchmarks, builds.size, options.warm_up)
   controls = subjects.filter(subject => subject.is_control)
-  Report { builds, histories: subjects.map(subject => history_of(subject, controls, options)) }
+  histories = subjects.map(subject => history_of(subject, controls, options))
+  Report { builds, histories, groups: group_shifts(histories.flat_map(history => history.shifts)) }
 }
 
 // Returns the slowdowns that the environment doesn't explain, benchmark by benchmark. That includes

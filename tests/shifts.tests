@@ -59,3 +59,16 @@ test "a shift's start is within its range" (pieces: List<(Length, Level)>, seed:
     expect shift.before.start < shift.earliest <= shift.began <= shift.latest < shift.after.end
   }
 }
+
+test "benchmarks that moved in the same build are grouped, whichever way they went" {
+  report = report_on([
+    benchmark("late", noisy(steps([(40, 100.0), (20, 120.0)]), 0.01, 1)),
+    benchmark("slower", noisy(steps([(20, 100.0), (40, 120.0)]), 0.01, 2)),
+    benchmark("steady", noisy(steps([(60, 100.0)]), 0.01, 3)),
+    benchmark("faster", noisy(steps([(20, 100.0), (40, 70.0)]), 0.01, 4)),
+  ])
+
+  [first, second] = report.groups else panic("not two groups")
+  expect first.earliest == 20 and first.shifts.map(shift => shift.benchmark) == ["slower", "faster"]
+  expect second.earliest == 40 and second.shifts.map(shift => shift.benchmark) == ["late"]
+}

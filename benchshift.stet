@@ -12,6 +12,7 @@ import ./analysis/series { Series, Subject }
 import ./analysis/shifts { find_shifts, has_every_step, is_attributed, is_between }
 import ./analysis/stretches { cover, describes }
 import ./analysis/warm_up
+import ./analysis/wording
 
 pub type Time = series.Time
 pub type WarmUp = warm_up.WarmUp
@@ -45,6 +46,10 @@ pub data History {
 // The histories are in the same order as the benchmarks. The groups have all of their shifts,
 // arranged by when they came, oldest first.
 pub data Report { builds: List<Text>, histories: List<History>, groups: List<Group> }
+
+Report is Shown {
+  fn text(self) -> Text { wording.describe(@groups, @builds) }
+}
 
 // Why a benchmark was refused.
 pub data Problem { benchmark: Text, reason: Reason }

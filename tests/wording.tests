@@ -1,0 +1,36 @@
+// A report as text.
+import ../analysis/samples { noisy, steps }
+import ./helpers { benchmark, control, report_on }
+
+test "a steady history says so" {
+  expect "{report_on([benchmark("parse", [1.0, 1.0])])}" == "No lasting shifts."
+}
+
+test "each group has a heading, and each shift a line" {
+  report = report_on([
+    benchmark("parse", steps([(10, 100.0), (2, 0.0), (8, 80.0), (10, 120.0)])),
+    control("spin", steps([(20, 100.0), (10, 120.0)])),
+  ])
+
+  expect "{report}" == """
+    Somewhere from b10 to b12:
+      parse -20.0% since b12, due to the code (spin 0.0%)
+    At b20:
+      parse +50.0% since b20, only partly matched by the controls (spin +20.0%)
+      spin +20.0% since b20, due to the environment
+    """
+}
+
+test "it says why a control can't tell" {
+  report = report_on([
+    benchmark("parse", steps([(10, 100.0), (10, 103.0), (10, 106.0)])),
+    control("retired", steps([(10, 100.0), (20, 0.0)])),
+    control("jumpy", List.filled_by(30, build => if build % 2 == 0 { 100.0 } else { 150.0 })),
+  ])
+
+  expect "{report}".lines() == [
+    "Gradually, from b10 to b20:",
+    "  parse +6.0% since b10, with no control that can tell why "
+      + "(retired not measured enough, jumpy 0.0% but too noisy)",
+  ]
+}

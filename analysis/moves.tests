@@ -1,12 +1,16 @@
 // Finds the moves of at least 5% among stretches that have these lengths and medians.
-fn moves_in(pieces: [(Size, F64)], noise: F64 = 0.001) -> List<(Size, Size)> {
+fn moves_in(
+  pieces: [(Size, F64)],
+  noise: F64 = 0.001,
+  is_sudden: Bool = true,
+) -> List<(Size, Size)> {
   var stretches = List<Stretch>()
   for (builds, median) in pieces {
     start = stretches.last()?.end else 0
     stretches.push(Stretch { start, end: start + builds, measured: builds, median, noise })
   }
 
-  find_moves(stretches, 0.05, 4.0).map(move => (move.from, move.to))
+  find_moves(stretches, 0.05, 4.0, _ => is_sudden).map(move => (move.from, move.to))
 }
 
 fn even(medians: [F64]) -> List<(Size, F64)> { medians.map(median => (10, median)) }
@@ -47,4 +51,9 @@ test "a long pause separates a drift from other steps" {
 
 test "a drift has to stand clear of the noise" {
   expect moves_in(even([100.0, 103.0, 106.0]), noise: 0.05).is_empty()
+}
+
+test "a big step that's part of a slope joins the steps around it" {
+  expect moves_in(even([100.0, 102.0, 110.0, 112.0]), is_sudden: false) == [(0, 3)]
+  expect moves_in(even([100.0, 110.0, 100.0]), is_sudden: false) == [(0, 1), (1, 2)]
 }

@@ -1,4 +1,4 @@
-// Works out how far the noise could have misplaced the border between two stretches.
+// Works out when the change between two neighboring stretches may really have come.
 import ./noise { misfit }
 import ./series { Series }
 import ./stretches { Stretch }
@@ -8,20 +8,61 @@ import ./stretches { Stretch }
 // than noise.worst_misfit, or not even a clean step could be pinned to one build.
 const plausible_misfit = 10.6
 
-// Returns the earliest build that could be the first at the later stretch's level.
+// A slope has to fit this much better than a step, and take at least this many builds on each side
+// of the border. Noise alone often makes a step look a little rounded.
+const slope_margin = 3.0
+const least_slope = 3
+
+// Whether the change came all at once. A slope is cut into stretches too, but it fits the builds
+// around the border better than a step does.
+pub fn is_sudden(series: Series, before: Stretch, after: Stretch) -> Bool {
+  slope_width(series, before, after) is none
+}
+
+// Returns the earliest build that could be the first to leave the earlier stretch's level.
 pub fn earliest(series: Series, before: Stretch, after: Stretch) -> Size {
   // A stretch keeps at least one of its builds.
   doubtful = series.logs_in(before.start, before.end)[1..].reversed()
-  first_new = series.position(after.start) - reach(doubtful, before, after)
+  builds = max(reach(doubtful, before, after), slope_reach(series, before, after))
 
   // The change may have come in any build since the last one that was measured.
-  series.builds[first_new - 1] + 1
+  series.builds[series.position(after.start) - builds - 1] + 1
 }
 
 // Returns the latest build that could be the first at the later stretch's level.
 pub fn latest(series: Series, before: Stretch, after: Stretch) -> Size {
   logs = series.logs_in(after.start, after.end)
-  series.builds[series.position(after.start) + reach(logs[..logs.size - 1], after, before)]
+  doubtful = logs[..logs.size - 1]
+  builds = max(reach(doubtful, after, before), slope_reach(series, before, after))
+  series.builds[series.position(after.start) + builds]
+}
+
+// A slope that joins two medians runs on past them, about as far again.
+fn slope_reach(series: Series, before: Stretch, after: Stretch) -> Size {
+  width = slope_width(series, before, after) else return 0
+  min(2 * width, min(before.measured, after.measured) - 1)
+}
+
+// Finds the straight line from one stretch's level to the other's that fits best, and returns how
+// many builds it takes on each side of the border. Returns none if a step fits about as well.
+fn slope_width(series: Series, before: Stretch, after: Stretch) -> Size? {
+  border = series.position(after.start)
+  noise = max(before.noise, after.noise)
+  (from, to) = (before.median.ln(), after.median.ln())
+  var best: Size? = none, best_gain = slope_margin, width: Size = least_slope
+  while width <= min(before.measured, after.measured) {
+    var gain = 0.0
+    for i, log in series.logs[border - width..border + width] {
+      on_step = if i < width { from } else { to }
+      on_slope = from + (to - from) * (F64(i) + 0.5) / F64(2 * width)
+      gain += misfit(log - on_step, noise) - misfit(log - on_slope, noise)
+    }
+
+    if gain > best_gain { (best, best_gain) = (width, gain) }
+    width += width / 2
+  }
+
+  best
 }
 
 // Counts how many of a stretch's builds, going away from the border, could belong to the other one.

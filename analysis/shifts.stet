@@ -5,7 +5,7 @@ import ./moves { Move, change, find_moves }
 import ./onset
 import ./options { Options }
 import ./series { Subject }
-import ./stretches { Stretch, threshold }
+import ./stretches { Stretch, cover, cover_is_ordered, threshold }
 
 // A lasting change in one benchmark's time.
 pub data Shift {
@@ -16,7 +16,7 @@ pub data Shift {
   // measured. If the shift is gradual, they span all of its steps.
   earliest: Size,
   latest: Size,
-  // Whether it came in several steps, each smaller than the minimum size.
+  // Whether it came as a slope, or in several steps that were each below the minimum size.
   is_gradual: Bool,
   before: Stretch,
   after: Stretch,
@@ -38,12 +38,13 @@ pub spec fn is_between(shift: Shift, stretches: [Stretch], min_size: F64) -> Boo
     and shift.size.abs() >= min_size
 }
 
-// Wherever a stretch's median differs from the one before by at least `min_size`, there's a shift.
+// Wherever a stretch's median differs from the one before by at least `min_size`, a shift
+// takes in that step.
 pub spec fn has_every_step(shifts: [Shift], stretches: [Stretch], min_size: F64) -> Bool {
   every i in 1..stretches.size {
     (before, after) = (stretches[i - 1], stretches[i])
     if ((after.median - before.median) / before.median).abs() >= min_size {
-      shifts.any(shift => identical(shift.before, before) and identical(shift.after, after))
+      shifts.any(shift => shift.before.end <= before.end and after.start <= shift.after.start)
     }
   }
 }
@@ -67,12 +68,26 @@ pub fn find_shifts(
   controls: [Subject],
   options: Options,
 ) -> List<Shift> {
+  proved require cover(stretches, subject.series.times.size)
   claim every shift in result { is_between(shift, stretches, options.min_size) }
   claim every shift in result { is_attributed(shift, subject.is_control, controls.size) }
   claim has_every_step(result, stretches, options.min_size)
 
-  moves = find_moves(stretches, options.min_size, threshold(subject.series))
-  moves.map(move => shift_of(subject, stretches, move, controls, options))
+  moves = find_moves(stretches, options.min_size, threshold(subject.series), to => {
+    onset.is_sudden(subject.series, stretches[to - 1], stretches[to])
+  })
+
+  shifts = moves.map(move => shift_of(subject, stretches, move, controls, options))
+  proof cover_is_ordered(stretches)
+  prove every i in 1..stretches.size {
+    every j, move in moves {
+      if move.from < i <= move.to {
+        shifts[j].before.end <= stretches[i - 1].end and stretches[i].start <= shifts[j].after.start
+      }
+    }
+  }
+
+  shifts
 }
 
 fn shift_of(
@@ -82,6 +97,8 @@ fn shift_of(
   controls: [Subject],
   options: Options,
 ) -> Shift {
+  claim identical(result.before, stretches[move.from])
+    and identical(result.after, stretches[move.to])
   claim is_attributed(result, subject.is_control, controls.size)
 
   (before, after) = (stretches[move.from], stretches[move.to])
@@ -96,7 +113,7 @@ fn shift_of(
     began: before.end,
     earliest: onset.earliest(subject.series, before, stretches[move.from + 1]),
     latest: onset.latest(subject.series, stretches[move.to - 1], after),
-    is_gradual: move.to - move.from > 1,
+    is_gradual: move.is_gradual,
     before,
     after,
     size: change(before, after),

@@ -167,3 +167,14 @@ fn surprise(own: [Bool], other: [Bool]) -> F64 {
 
   (2.0 * F64(own.size) * divergence).sqrt()
 }
+
+// Stretches that follow one another are in order, so no build is in two of them.
+pub proof fn cover_is_ordered(stretches: [Stretch]) {
+  require every stretch in stretches { stretch.start < stretch.end }
+  require every i in 1..stretches.size { stretches[i - 1].end == stretches[i].start }
+  claim every j in 0..stretches.size {
+    every i in 0..j { stretches[i].end <= stretches[j].start }
+  }
+
+  if stretches.size > 1 { cover_is_ordered(stretches[..stretches.size - 1]) }
+}

@@ -72,3 +72,13 @@ test "benchmarks that moved in the same build are grouped, whichever way they we
   expect first.earliest == 20 and first.shifts.map(shift => shift.benchmark) == ["slower", "faster"]
   expect second.earliest == 40 and second.shifts.map(shift => shift.benchmark) == ["late"]
 }
+
+test "a steep, noisy slope isn't pinned on one build" {
+  times = steps([(15, 100.0)]) + ramp(30, 100.0, 115.0) + steps([(15, 115.0)])
+  var whole = 0
+  for seed in 0..100 {
+    whole += Int(shifts_in(noisy(times, 0.01, seed)) is [shift] and shift.is_gradual)
+  }
+
+  expect whole >= 85
+}

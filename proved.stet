@@ -1,0 +1,84 @@
+// This file is only here for its proofs. It has no "pub module" line, so the package's users can't
+// import it.
+import ./analysis/stretches { describes }
+import ./benchshift { Benchmark, Options, Report, Stretch, Time, analyze }
+
+// Every measured build, except perhaps `odd`, took from `low` to `high`.
+pub spec fn others_within(times: [Time?], odd: Int, low: F64, high: F64) -> Bool {
+  every build, time in times { build == odd or time is not some(t) or low <= t <= high }
+}
+
+// A single outlying build never counts as a lasting shift. Pick any one build, and any range that
+// holds all of the others. However wild that build is, no shift starts or ends outside the range.
+pub fn analyze_with_outlier(
+  builds: [Text],
+  benchmarks: [Benchmark],
+  options: Options,
+  odd: Int,
+  low: F64,
+  high: F64,
+) -> Report fails benchshift.Problem {
+  claim if succeeds {
+    every history in result.histories {
+      if others_within(history.times, odd, low, high) {
+        every shift in history.shifts {
+          low <= shift.before.median <= high and low <= shift.after.median <= high
+        }
+      }
+    }
+  }
+
+  report = analyze(builds, benchmarks, options)
+  prove every history in report.histories {
+    if others_within(history.times, odd, low, high) and history.stretches.size > 1 {
+      every stretch in history.stretches { low <= stretch.median <= high }
+    }
+  } by {
+    medians_within(history.stretches, history.times, odd, low, high)
+  }
+
+  report
+}
+
+proof fn medians_within(stretches: [Stretch], times: [Time?], odd: Int, low: F64, high: F64) {
+  claim every stretch in stretches {
+    if describes(stretch, times)
+        and stretch.measured >= 3
+        and others_within(times, odd, low, high) {
+      low <= stretch.median <= high
+    }
+  } by {
+    median_within(stretch, times, odd, low, high)
+  }
+}
+
+// At least two builds are on each side of the median, and only one of them can be the odd one.
+proof fn median_within(stretch: Stretch, times: [Time?], odd: Int, low: F64, high: F64) {
+  claim if describes(stretch, times)
+      and stretch.measured >= 3
+      and others_within(times, odd, low, high) {
+    low <= stretch.median <= high
+  }
+
+  if describes(stretch, times) and others_within(times, odd, low, high) {
+    at_most_one_beyond(
+      times[stretch.start..stretch.end],
+      odd - stretch.start,
+      low,
+      high,
+      stretch.median,
+    )
+  }
+}
+
+proof fn at_most_one_beyond(times: [Time?], odd: Int, low: F64, high: F64, level: F64) {
+  require others_within(times, odd, low, high)
+
+  spec allowed = if 0 <= odd < times.size { 1 } else { 0 }
+  claim low <= level or times.count(time => time is some(t) and t <= level) <= allowed
+  claim level <= high or times.count(time => time is some(t) and t >= level) <= allowed
+
+  if times.size > 0 {
+    at_most_one_beyond(times[..times.size - 1], odd, low, high, level)
+  }
+}

@@ -47,7 +47,7 @@ pub fn divide(series: Series, min_builds: MinBuilds) -> List<Stretch> {
       strengths[j] == 0.0 or min(stretches[j].measured, stretches[j + 1].measured) >= min_builds
     }
 
-    i = strengths.find_min_by(score => score) else panic("a weak border was just seen")
+    i = weakest(strengths, stretches)
     stretches[i] = summarize(series, stretches[i].start, stretches[i + 1].end)
     _ = stretches.remove(i + 1)
     _ = strengths.remove(i)
@@ -63,6 +63,27 @@ pub fn divide(series: Series, min_builds: MinBuilds) -> List<Stretch> {
   prove every j in 0..strengths.size { strengths[j] != 0.0 }
   prove every j in 1..stretches.size { stretches[j].measured >= min_builds }
   stretches
+}
+
+// Of borders that tie, the one between the shortest stretches goes first. Otherwise one long
+// stretch would swallow the others in turn, and be sorted again for each.
+fn weakest(strengths: [F64], stretches: [Stretch]) -> Size {
+  require strengths.size > 0
+  claim result < strengths.size
+
+  var best = 0
+  for i, score in strengths {
+    if score > strengths[best] { continue }
+    if score < strengths[best] or joined_size(stretches, i) < joined_size(stretches, best) {
+      best = i
+    }
+  }
+
+  best
+}
+
+fn joined_size(stretches: [Stretch], border: Size) -> Int {
+  stretches[border].measured + stretches[border + 1].measured
 }
 
 fn proposed_stretches(series: Series, min_builds: MinBuilds) -> List<Stretch> {

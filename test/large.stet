@@ -1,0 +1,54 @@
+// Runs large histories through the package, and checks what it finds. Each takes a few seconds at
+// most, so a step that had become quadratic would show up as a script that seems to hang.
+import benchshift { Benchmark, Report }
+import random
+
+// Makes a benchmark with 1% noise around the level that each build should have.
+fn made_up(name: Str, builds: Size, repeats: Size, seed: Int, level: fn(Size) -> F64) -> Benchmark {
+  var rng = random.new(seed)
+  measurements = List.filled_by(builds, build => {
+    List.filled_by(repeats, _ => level(build) * (1.0 + 0.01 * rng.normal()))
+  })
+
+  Benchmark { name, measurements, is_control: name.starts_with("control") }
+}
+
+fn timed(title: Str, benchmarks: [Benchmark]) -> Report {
+  builds = List.filled_by(benchmarks[0].measurements.size, build => "b{build}")
+  start = Clock.monotonic()
+  report = benchshift.analyze(builds, benchmarks)
+  Console.print("{title}: {Clock.monotonic() - start}")
+  report
+}
+
+// The machine slows down at build 1000, and each benchmark's own code does at a build before that.
+fn check_suite() {
+  benchmarks = List.filled_by(205, i => {
+    is_control = i >= 200
+    made_up("{if is_control { "control" } else { "benchmark" }} {i}", 2000, 10, i, build => {
+      code = if not is_control and build >= 100 + i { 1.2 } else { 1.0 }
+      code * (if build >= 1000 { 1.1 } else { 1.0 })
+    })
+  })
+
+  report = timed("205 benchmarks of 2,000 builds", benchmarks)
+  if report.regressions().map(shift => shift.began) != List.filled_by(200, i => 100 + i) {
+    panic("the regressions aren't the planted ones")
+  }
+
+  if report.groups.last()?.shifts.size != 205 { panic("the machine's shift isn't one group") }
+}
+
+fn check_long_histories() {
+  steps = made_up("steps", 100_000, 1, 1, build => 100.0 + 20.0 * F64(build / 50 % 2))
+  if timed("100,000 builds with steps", [steps]).groups.size != 1999 { panic("missed a step") }
+
+  var rng = random.new(2)
+  either = made_up("either", 100_000, 1, 3, _ => if rng.chance(0.3) { 120.0 } else { 100.0 })
+  if timed("100,000 builds with two speeds", [either]).groups.size != 0 { panic("false alarm") }
+}
+
+fn main() {
+  check_suite()
+  check_long_histories()
+}

@@ -1,0 +1,62 @@
+// How often the analysis is right, over many made-up histories. The seeds are fixed, and each bound
+// leaves a little room for changes that only move the borderline cases.
+import benchshift { Cause }
+import random
+import ../analysis/samples { noisy, ramp, steps }
+import ./helpers { benchmark, control, report_on }
+
+const trials = 200
+
+type Noise = normal | spiky | skewed | two_speeds | coarse_timer
+
+fn steady(builds: Size, noise: Noise, seed: Int) -> List<F64> {
+  var rng = random.new(seed)
+  List.filled_by(builds, _ => {
+    match noise {
+      :normal => 100.0 + 5.0 * rng.normal()
+      :spiky => (if rng.chance(0.05) { 130.0 } else { 100.0 }) + rng.normal()
+      :skewed => 100.0 - 5.0 * (1.0 - rng.float()).ln()
+      :two_speeds => (if rng.chance(0.3) { 120.0 } else { 100.0 }) + rng.normal()
+      :coarse_timer => (10.2 + 0.3 * rng.normal()).round()
+    }
+  })
+}
+
+test "a steady history seldom raises an alarm, whatever its noise" {
+  set_time_limit(120s)
+  noise = each(Noise.all)
+  var alarms = 0
+  for seed in 0..trials {
+    alarms += Int(not report_on([benchmark("parse", steady(200, noise, seed))]).groups.is_empty())
+  }
+
+  expect alarms <= trials * 3 / 100
+}
+
+test "a 10% step in 3% noise is nearly always found, placed and blamed rightly" {
+  set_time_limit(120s)
+  (machine, expected) = each((100.0, Cause.code), (110.0, Cause.environment))
+  var right = 0
+  for seed in 0..trials {
+    report = report_on([
+      benchmark("parse", noisy(steps([(50, 100.0), (50, 110.0)]), 0.03, seed)),
+      control("spin", noisy(steps([(50, 100.0), (50, machine)]), 0.03, trials + seed)),
+    ])
+
+    [shift] = report.histories[0].shifts else continue
+    right += Int(shift.earliest <= 50 <= shift.latest and shift.cause == expected)
+  }
+
+  expect right >= trials * 98 / 100
+}
+
+test "an 8% decline over 200 builds in 1% noise is nearly always found" {
+  set_time_limit(120s)
+  var found = 0
+  for seed in 0..trials {
+    report = report_on([benchmark("parse", noisy(ramp(200, 100.0, 108.0), 0.01, seed))])
+    found += Int(report.regressions() is [shift] and shift.is_gradual)
+  }
+
+  expect found >= trials * 98 / 100
+}

@@ -1,0 +1,74 @@
+// The rules in NOTES.md, on generated histories.
+import benchshift { Benchmark, MinSize, Options, Time }
+import ../analysis/samples { noisy, steps }
+import ./helpers { benchmark, control, report_on }
+
+type Length = Size where 3 <= it <= 12
+type Level = Int where 0 <= it <= 6
+
+// Each level is at least 10% from every other.
+fn staircase(pieces: [(Length, Level)]) -> List<F64> {
+  steps([(3, 100.0)] + pieces.map(((builds, level)) => (Size(builds), 100.0 + 20.0 * F64(level))))
+}
+
+test "with exact timings, the shifts are just the builds that differ from the one before" (
+  pieces: List<(Length, Level)>,
+) {
+  times = staircase(pieces)
+  var expected = List<(Size, F64)>()
+  for build in 1..times.size {
+    (before, after) = (times[build - 1], times[build])
+    if after != before { expected.push((build, (after - before) / before)) }
+  }
+
+  shifts = report_on([benchmark("parse", times)]).histories[0].shifts
+  expect shifts.map(shift => (shift.began, shift.size)) == expected
+}
+
+test "a control that does just what the benchmark does leaves no regression" (
+  pieces: List<(Length, Level)>,
+  seed: u8,
+) {
+  times = noisy(staircase(pieces), 0.02, seed)
+  report = report_on([benchmark("parse", times), control("spin", times.map(time => time / 7.0))])
+  expect report.histories[0].shifts.all(shift => shift.cause == :environment)
+  expect report.regressions().is_empty()
+}
+
+test "a control that never moves excuses nothing" (pieces: List<(Length, Level)>, seed: u8) {
+  times = noisy(staircase(pieces), 0.02, seed)
+  report = report_on([benchmark("parse", times), control("spin", steps([(times.size, 5.0)]))])
+  expect report.histories[0].shifts.all(shift => shift.cause == :code)
+}
+
+test "any timings at all get a sound report" (
+  pieces: List<(Length, Time?, Time?)>,
+  min_size: MinSize,
+) {
+  var own: List<F64> = [1.0], theirs: List<F64> = [1.0]
+  for (builds, time, control_time) in pieces {
+    own.grow_by(builds, time else 0.0)
+    theirs.grow_by(builds, control_time else 0.0)
+  }
+
+  report = report_on([benchmark("parse", own), control("spin", theirs)], Options { min_size })
+  expect not "{report}".contains("NaN")
+  expect report.groups.sum(group => group.shifts.size)
+    == report.histories.sum(history => history.shifts.size)
+
+  for history in report.histories {
+    for build in 0..own.size {
+      expect history.stretches.count(stretch => stretch.start <= build < stretch.end) == 1
+    }
+
+    expect history.shifts.all(shift => shift.size.abs() >= min_size)
+  }
+}
+
+test "any measurements at all get a time that's among them" (first: Time, rest: List<Time>) {
+  timings = [F64(first)] + rest.map(time => F64(time))
+  history = report_on([Benchmark { name: "parse", measurements: [timings] }]).histories[0]
+  time = history.times[0] else panic("no time")
+  warm = timings[history.discarded[0]..]
+  expect warm.any(timing => timing <= time) and warm.any(timing => timing >= time)
+}

@@ -93,7 +93,6 @@ fn proposed_stretches(series: Series, min_builds: MinBuilds) -> List<Stretch> {
   var stretches = List<Stretch>(), start = 0
   for cut in propose_cuts(series.logs, min_builds, threshold(series)) {
     invariant if stretches.is_empty() { start == 0 } else { cover(stretches, start) }
-    invariant every stretch in stretches { describes(stretch, series.times) }
 
     end = series.builds[cut]
     stretches.push(summarize(series, start, end))

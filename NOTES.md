@@ -17,3 +17,23 @@
 5. A regression is never put down to the environment when the controls didn't move with it.
 6. A lasting shift that's big enough and clear of the noise is reported, even if it came slowly.
 7. Warm-up is only ever taken from the start of a build's measurements, and never takes them all.
+
+## Other rules that a user would notice
+- Two stretches are distinct only if their medians are at least 4 standard errors apart. That rises
+  slowly with the length of the history, so adding builds can change a borderline result.
+- A new level in the last few builds isn't reported until it has lasted for `min_builds`. It takes
+  longer if the benchmark has often strayed to that level before.
+- A step below the minimum size still divides two stretches. It just isn't flagged.
+- A shift of exactly the minimum size is flagged. Speedups are flagged as slowdowns are, and both are
+  measured against the earlier time.
+- A build that wasn't measured belongs to the stretch before it, or to the first stretch.
+- A gradual shift ends at a sudden one, and doesn't take in a step that comes after a long pause.
+- A control matches if it clearly moved the same way by at least half as much, and what's left of the
+  shift is below the minimum size or within the noise. Moving further than the shift matches too.
+- A control's move counts as at the same time if it's fewer than `min_builds` builds from the shift,
+  or if the noise hides the difference.
+- A control abstains if it's too noisy to tell, or has fewer than three measured builds on either side.
+- A control's own shift is always the environment's.
+- Shifts are together if they could have come in the same build, whatever their direction or cause.
+  Gradual ones are only grouped with each other, and have to share at least half of their builds.
+- A build that a fixed warm-up would leave empty is refused, and not skipped.

@@ -10,7 +10,7 @@ import ./stretches { Stretch, cover, cover_is_ordered, threshold }
 // A lasting change in one benchmark's time.
 pub data Shift {
   benchmark: Text,
-  // The likeliest build to be the first that left the old level.
+  // The first build that was seen to have left the old level.
   began: Size,
   // The change came in builds earliest..=latest, allowing for noise and for builds that weren't
   // measured. If the shift is gradual, they span all of its steps.

@@ -3,7 +3,7 @@
 import benchshift { Cause }
 import random
 import ../analysis/samples { noisy, ramp, steps }
-import ./helpers { benchmark, control, report_on }
+import ./helpers { benchmark, control, on_machine, report_on }
 
 const trials = 200
 
@@ -59,4 +59,29 @@ test "an 8% decline over 200 builds in 1% noise is nearly always found" {
   }
 
   expect found >= trials * 98 / 100
+}
+
+const two_spells: List<F64> = steps([(97, 1.0), (6, 1.2), (94, 1.0), (6, 1.2), (97, 1.0)])
+
+test "a 12% decline in 1% noise is nearly always found, despite two slow spells" {
+  set_time_limit(120s)
+  var found = 0
+  for seed in 0..trials {
+    report = on_machine(ramp(299, 100.0, 112.0) + [112.0], two_spells, 0.01, seed)
+    found += Int(report.regressions().any(shift => shift.is_gradual))
+  }
+
+  expect found >= trials * 95 / 100
+}
+
+test "two slow spells alone are seldom a regression" {
+  set_time_limit(120s)
+  noise = each(0.01, 0.03)
+  var alarms = 0
+  for seed in 0..trials {
+    report = on_machine(steps([(300, 100.0)]), two_spells, noise, seed)
+    alarms += Int(not report.regressions().is_empty())
+  }
+
+  expect alarms <= trials * 3 / 100
 }

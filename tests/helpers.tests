@@ -1,4 +1,5 @@
 import benchshift { Benchmark, Options, Report }
+import ../analysis/samples { noisy }
 
 // Makes a benchmark with one measurement in each build. A time of 0 stands for none.
 pub fn benchmark(name: Str, times: [F64]) -> Benchmark {
@@ -18,4 +19,14 @@ pub fn control(name: Str, times: [F64]) -> Benchmark {
 pub fn report_on(benchmarks: [Benchmark], options: Options = Options {}) -> Report {
   builds = List.filled_by(benchmarks[0].measurements.size, build => "b{build}")
   benchshift.analyze(builds, benchmarks, options)
+}
+
+// Analyzes `parse`, whose code has those costs, and the control `spin`, on a machine that
+// multiplies each build's times by that factor. Each benchmark has noise of its own.
+pub fn on_machine(costs: [F64], factors: [F64], noise: F64 = 0.0, seed: Int = 0) -> Report {
+  parse = List.filled_by(costs.size, build => costs[build] * factors[build])
+  report_on([
+    benchmark("parse", noisy(parse, noise, 2 * seed)),
+    control("spin", noisy(factors.map(factor => 50.0 * factor), noise, 2 * seed + 1)),
+  ])
 }

@@ -1,7 +1,7 @@
 // The rules in NOTES.md, on generated histories.
-import benchshift { Benchmark, MinSize, Options, Time }
+import benchshift { Benchmark, MinSize, Options, Shift, Time }
 import ../analysis/samples { noisy, steps }
-import ./helpers { benchmark, control, report_on }
+import ./helpers { benchmark, control, on_machine, report_on }
 
 type Length = Size where 3 <= it <= 12
 type Level = Int where 0 <= it <= 6
@@ -39,6 +39,45 @@ test "a control that never moves excuses nothing" (pieces: List<(Length, Level)>
   times = noisy(staircase(pieces), 0.02, seed)
   report = report_on([benchmark("parse", times), control("spin", steps([(times.size, 5.0)]))])
   expect report.histories[0].shifts.all(shift => shift.cause == :code)
+}
+
+// The code gets that many small steps slower, or the machine goes to a level.
+type Event = code(Nudge) | machine(Level)
+type Nudge = Int where -1 <= it <= 2
+
+// Returns the code's cost and the machine's factor in each build. A small step is 2%, or -2% if the
+// code is improving, and each of the machine's levels is at least 9% from every other.
+fn play(events: [(Length, Event)], is_improving: Bool) -> (List<F64>, List<F64>) {
+  var costs = steps([(3, 100.0)]), factors = steps([(3, 1.0)]), nudges = 0, factor = 1.0
+  for (builds, event) in events {
+    match event {
+      :code(nudge) => nudges += if is_improving { -nudge } else { nudge }
+      :machine(level) => factor = (1.1).pow(F64(level - 3))
+    }
+
+    costs.grow_by(builds, 100.0 * (1.02).pow(F64(nudges)))
+    factors.grow_by(builds, factor)
+  }
+
+  (costs, factors)
+}
+
+fn outline(shifts: [Shift]) -> List<Text> {
+  shifts.map(shift => {
+    "{shift.began}-{shift.latest} {shift.size.to_fixed(6)} {shift.is_gradual} {shift.cause.name}"
+  })
+}
+
+test "the code's shifts and the machine's are each reported just as they'd be alone" (
+  events: List<(Length, Event)>,
+  is_improving: Bool,
+) {
+  (costs, factors) = play(events, is_improving)
+  code_alone = on_machine(costs, factors.map(_ => 1.0)).histories[0].shifts
+  machine_alone = on_machine(costs.map(_ => 100.0), factors).histories[0].shifts
+  expect machine_alone.all(shift => shift.cause == :environment)
+  expect outline(on_machine(costs, factors).histories[0].shifts)
+    == outline((code_alone + machine_alone).sorted_by(shift => shift.began))
 }
 
 test "any timings at all get a sound report" (

@@ -9,7 +9,7 @@ import ./analysis/blame
 import ./analysis/groups { group_shifts }
 import ./analysis/options as choices
 import ./analysis/series { Series, Subject }
-import ./analysis/shifts { find_shifts, has_every_step, is_attributed, is_between }
+import ./analysis/shifts { find_shifts, has_every_step, is_attributed, is_between, is_sized }
 import ./analysis/stretches { cover, describes }
 import ./analysis/warm_up
 import ./analysis/wording
@@ -181,6 +181,7 @@ pub spec fn is_divided(history: History, builds: Int, options: Options) -> Bool 
 // No shift is below the minimum size, and no step between stretches that reaches it is left out.
 pub spec fn is_flagged(history: History, options: Options) -> Bool {
   history.shifts.all(shift => is_between(shift, history.stretches, options.min_size))
+    and history.shifts.all(shift => is_sized(shift, history.shifts))
     and has_every_step(history.shifts, history.stretches, options.min_size)
 }
 

@@ -1,9 +1,8 @@
 // Measures how a control changed across another benchmark's shift.
 import ./blame { Change, Reading, follows, judge }
-import ./moves { change }
 import ./options { MinBuilds, Options }
 import ./series { Estimate, Series, Subject, estimate_level }
-import ./stretches { Stretch, log_change }
+import ./stretches { Stretch }
 
 // With fewer builds than this on a side, one outlier in the control could excuse a regression.
 const min_control_builds = 3
@@ -14,27 +13,29 @@ const agreement_errors = 3.0
 // A series' logarithms and their noise, in the stretches before and after a shift.
 type Sides { before: [F64], after: [F64], noise_before: F64, noise_after: F64 }
 
-// Compares a control with the shift that `series` made between two of its stretches.
+// Compares a control with a shift that `series` made. The shift came in one or more legs, each from
+// one stretch to a later one, and what the control did between the legs is left out.
 pub fn read_control(
   control: Subject,
   series: Series,
-  before: Stretch,
-  after: Stretch,
+  legs: [(Stretch, Stretch)],
+  shift: Change,
   options: Options,
 ) -> Reading {
   claim result.control == control.name
-  claim if result.verdict is :matched {
-    result.size is some(size) and follows(size, change(before, after))
+  claim if result.verdict is :matched { result.size is some(size) and follows(size, shift.size) }
+
+  var total = Estimate { value: 0.0, error: 0.0 }
+  for (before, after) in legs {
+    theirs = sides(control.series, before, after)
+    if min(theirs.before.size, theirs.after.size) < min_control_builds {
+      return Reading { control: control.name, size: none, verdict: :unclear }
+    }
+
+    total = total.plus(control_change(sides(series, before, after), theirs, options.min_builds))
   }
 
-  theirs = sides(control.series, before, after)
-  if min(theirs.before.size, theirs.after.size) < min_control_builds {
-    return Reading { control: control.name, size: none, verdict: :unclear }
-  }
-
-  estimate = control_change(sides(series, before, after), theirs, options.min_builds)
-  moved = Change { size: estimate.value.expm1(), error: estimate.error }
-  shift = Change { size: change(before, after), error: log_change(before, after).error }
+  moved = Change { size: total.value.expm1(), error: total.error }
   Reading {
     control: control.name,
     size: moved.size,

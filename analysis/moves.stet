@@ -1,75 +1,75 @@
-// Decides which differences between stretches are worth flagging.
+// Decides which runs of steps between stretches are worth flagging as gradual shifts.
+import ./course { Course }
 import ./options { MinSize }
-import ./stretches { Stretch, separation }
 
-// A gradual move takes in one more step only if that makes it at most this many times as long.
-// Otherwise it had ended, and the step is a separate matter.
+// A move takes in one more step only if that makes it at most this many times as long. Otherwise it
+// had ended, and the step is a separate matter.
 const max_growth = 3
 
 // A change from one stretch to a later one, by their positions.
 pub data Move { from: Size, to: Size, is_gradual: Bool }
 
-// Returns the change as a fraction of the earlier time. It's positive if the benchmark got slower.
-pub fn change(before: Stretch, after: Stretch) -> F64 {
-  (after.median - before.median) / before.median
-}
-
-// Finds each step that's at least `min_size`, and each run of smaller steps that adds up to that.
-// The ends of such a run have to be `threshold` standard errors apart, as neighbors already are.
-// `is_sudden(i)` says whether the step into stretch i came all at once, and so stands alone if it's
-// big.
-pub fn find_moves(
-  stretches: [Stretch],
+// Finds each run of steps that adds up to `min_size`, leaving out the machine's jumps. Its ends
+// have to be `threshold` standard errors apart, as neighbors already are. `is_sudden(i)` says
+// whether step i is a sudden shift. That ends a move, unless it's a jump.
+pub fn find_drifts(
+  course: Course,
   min_size: MinSize,
   threshold: F64,
-  is_sudden: fn(Size) -> Bool,
+  is_sudden: pure fn(Size) -> Bool,
 ) -> List<Move> {
   claim every move in result {
-    move.from < move.to < stretches.size and move.is_big(stretches, min_size)
+    move.from < move.to < course.stretches.size
+      and move.is_gradual
+      and move.is_big(course, min_size)
   }
 
   claim every i in 1..result.size { result[i - 1].to <= result[i].from }
-  claim every i in 1..stretches.size {
-    if change(stretches[i - 1], stretches[i]).abs() >= min_size {
+  claim every i in 1..course.stretches.size {
+    if not is_sudden(i) and not course.is_jump(i) and course.size(i - 1, i).abs() >= min_size {
       result.any(move => move.from < i <= move.to)
     }
   }
 
-  var moves = List<Move>()
-  for to in 1..stretches.size {
-    step = Move { from: to - 1, to, is_gradual: false }
-    if step.is_big(stretches, min_size) and is_sudden(to) {
-      moves.push(step)
+  var moves = List<Move>(), first = 0
+  for to in 1..course.stretches.size {
+    if is_sudden(to) and not course.is_jump(to) {
+      first = to
     } else if moves.last() is some(last)
-        and last.grows_to(Move { ..last, to }, stretches, min_size) {
+        and last.to == first
+        and last.grows_to(Move { ..last, to }, course, min_size) {
       moves[moves.size - 1].to = to
-    } else if drift(stretches, moves.last()?.to else 0, to, min_size, threshold) is some(move) {
+      first = to
+    } else if drift(course, first, to, min_size, threshold) is some(move) {
       moves.push(move)
+      first = to
     }
   }
 
   moves
 }
 
-// Looks for a gradual move that ends at `to`, and starts no earlier than `first`.
-fn drift(stretches: [Stretch], first: Size, to: Size, min_size: MinSize, threshold: F64) -> Move? {
+// Looks for a move that ends at `to`, and starts no earlier than `first`.
+fn drift(course: Course, first: Size, to: Size, min_size: MinSize, threshold: F64) -> Move? {
   claim if result is some(move) {
-    first <= move.from < to and move.to == to and move.is_big(stretches, min_size)
+    first <= move.from < to and move.to == to and move.is_gradual and move.is_big(course, min_size)
   }
 
-  claim if first < to and change(stretches[to - 1], stretches[to]).abs() >= min_size {
+  claim if first < to and not course.is_jump(to) and course.size(to - 1, to).abs() >= min_size {
     result is not none
   }
 
   for from in reverse first..to {
     var move = Move { from, to, is_gradual: true }
-    if not move.is_big(stretches, min_size) { continue }
-    if from < to - 1 and separation(stretches[from], stretches[to]) < threshold { continue }
+    if not move.is_big(course, min_size) or not move.is_clear(course, threshold) { continue }
 
     // That's the shortest move that's big enough, but the drift may have begun before it.
-    while move.from > first
-        and move.grows_to(Move { ..move, from: move.from - 1 }, stretches, min_size) {
-      move.from -= 1
+    for earlier in reverse first..from {
+      if move.grows_to(Move { ..move, from: earlier }, course, min_size) {
+        move.from = earlier
+      } else if not course.is_jump(earlier + 1) {
+        break
+      }
     }
 
     return move
@@ -78,26 +78,33 @@ fn drift(stretches: [Stretch], first: Size, to: Size, min_size: MinSize, thresho
   none
 }
 
-pub fn Move.is_big(self, stretches: [Stretch], min_size: MinSize) -> Bool {
-  @size(stretches).abs() >= min_size
+pub fn Move.is_big(self, course: Course, min_size: MinSize) -> Bool {
+  course.size(@from, @to).abs() >= min_size
+}
+
+fn Move.is_clear(self, course: Course, threshold: F64) -> Bool {
+  if @to - @from == 1 and not course.is_jump(@to) { return true }
+  change = course.change(@from, @to)
+  change.size.log1p().abs() >= threshold * change.error
 }
 
 // Whether a longer move carries this one on, further in the same direction and without a long
 // pause.
-fn Move.grows_to(self, longer: Move, stretches: [Stretch], min_size: MinSize) -> Bool {
-  (size, longer_size) = (@size(stretches), longer.size(stretches))
-  @is_gradual
-    and (if size > 0.0 { longer_size > size } else { longer_size < size })
-    and longer.is_big(stretches, min_size)
-    and longer.duration(stretches) <= max_growth * @duration(stretches)
+fn Move.grows_to(self, longer: Move, course: Course, min_size: MinSize) -> Bool {
+  (size, longer_size) = (course.size(@from, @to), course.size(longer.from, longer.to))
+
+  // Leaving out a jump is inexact, so what's gained across one has to be more than the error.
+  crosses_jump = course.has_jump(longer.from, @from) or course.has_jump(@to, longer.to)
+  margin = if crosses_jump { course.change(longer.from, longer.to).error } else { 0.0 }
+  (if size > 0.0 { longer_size > size + margin } else { longer_size < size - margin })
+    and longer.is_big(course, min_size)
+    and longer.duration(course) <= max_growth * @duration(course)
 }
 
-fn Move.size(self, stretches: [Stretch]) -> F64 { change(stretches[@from], stretches[@to]) }
-
-// Counts the builds from the move's first step to its last. A gradual move of one step took about
-// as long as the shorter of its stretches.
-fn Move.duration(self, stretches: [Stretch]) -> Int {
-  (before, after) = (stretches[@from], stretches[@to])
+// Counts the builds from the move's first step to its last. A move of one step took about as long
+// as the shorter of its stretches.
+fn Move.duration(self, course: Course) -> Int {
+  (before, after) = (course.stretches[@from], course.stretches[@to])
   if @to - @from > 1 { return after.start - before.end }
   min(before.end - before.start, after.end - after.start)
 }

@@ -1,4 +1,6 @@
-// Finds the moves of at least 5% among stretches that have these lengths and medians.
+import ./stretches { Stretch, change }
+
+// Finds the gradual moves of at least 5% among stretches that have these lengths and medians.
 fn moves_in(
   pieces: [(Size, F64)],
   noise: F64 = 0.001,
@@ -10,13 +12,16 @@ fn moves_in(
     stretches.push(Stretch { start, end: start + builds, measured: builds, median, noise })
   }
 
-  find_moves(stretches, 0.05, 4.0, _ => is_sudden).map(move => (move.from, move.to))
+  course = Course(stretches, _ => false)
+  find_drifts(course, 0.05, 4.0, to => {
+    is_sudden and change(stretches[to - 1], stretches[to]).abs() >= 0.05
+  }).map(move => (move.from, move.to))
 }
 
 fn even(medians: [F64]) -> List<(Size, F64)> { medians.map(median => (10, median)) }
 
 test "a step is flagged from the minimum size up, in either direction" {
-  expect moves_in(even([100.0, each(105.0, 95.0, 300.0)])) == [(0, 1)]
+  expect moves_in(even([100.0, each(105.0, 95.0, 300.0)]), is_sudden: false) == [(0, 1)]
   expect moves_in(even([100.0, each(104.99, 95.01)])).is_empty()
 }
 
@@ -39,8 +44,8 @@ test "a drift and its recovery are two moves" {
 }
 
 test "a big step isn't blurred by the small ones around it" {
-  expect moves_in(even([100.0, 102.0, 120.0, 122.0])) == [(1, 2)]
-  expect moves_in(even([100.0, 103.0, 106.0, 130.0, 133.0])) == [(0, 2), (2, 3)]
+  expect moves_in(even([100.0, 102.0, 120.0, 122.0])).is_empty()
+  expect moves_in(even([100.0, 103.0, 106.0, 130.0, 133.0])) == [(0, 2)]
 }
 
 test "a long pause separates a drift from other steps" {

@@ -27,6 +27,10 @@ pub data Subject { name: Text, is_control: Bool, series: Series, discarded: List
 // A quantity in logarithms, and its standard error.
 pub data Estimate { value: F64, error: F64 }
 
+pub fn Estimate.plus(self, other: Estimate) -> Estimate {
+  Estimate { value: @value + other.value, error: @error.hypot(other.error) }
+}
+
 pub fn Estimate.minus(self, other: Estimate) -> Estimate {
   Estimate { value: @value - other.value, error: @error.hypot(other.error) }
 }

@@ -1,7 +1,8 @@
 // Describes the shifts in one benchmark.
 import ./blame { Cause, Reading, cause_from, follows, most_match }
 import ./controls { read_control }
-import ./moves { Move, change, find_moves }
+import ./course { Course }
+import ./moves { Move, find_drifts }
 import ./onset
 import ./options { Options }
 import ./series { Subject }
@@ -20,22 +21,33 @@ pub data Shift {
   is_gradual: Bool,
   before: Stretch,
   after: Stretch,
-  // The change in the median, as a fraction: 0.1 is 10% slower, and -0.1 is 10% less time.
+  // The change in the median, as a fraction: 0.1 is 10% slower, and -0.1 is 10% less time. A
+  // gradual shift leaves out the machine's sudden moves, here and in its controls' changes.
   size: F64,
   cause: Cause,
   // How each control moved at the same time. This is empty if the benchmark is itself a control.
   controls: List<Reading>,
 }
 
-// The shift goes from one of these stretches to a later one, and has the size of the change in
-// their medians, which is at least `min_size`.
+// The shift goes from one of these stretches to a later one, and its size is at least `min_size`.
 pub spec fn is_between(shift: Shift, stretches: [Stretch], min_size: F64) -> Bool {
   stretches.size > 1
     and stretches.any(stretch => identical(stretch, shift.before))
     and stretches.any(stretch => identical(stretch, shift.after))
     and shift.began == shift.before.end
-    and identical(shift.size, (shift.after.median - shift.before.median) / shift.before.median)
     and shift.size.abs() >= min_size
+}
+
+// A shift's size is the change between its stretches' medians, unless it's gradual and takes in one
+// of these shifts that's sudden and the environment's.
+pub spec fn is_sized(shift: Shift, shifts: [Shift]) -> Bool {
+  identical(shift.size, (shift.after.median - shift.before.median) / shift.before.median)
+    or (shift.is_gradual and shifts.any(jump => {
+      not jump.is_gradual
+        and jump.cause is :environment
+        and shift.before.end <= jump.before.end
+        and jump.after.start <= shift.after.start
+    }))
 }
 
 // Wherever a stretch's median differs from the one before by at least `min_size`, a shift
@@ -70,53 +82,68 @@ pub fn find_shifts(
 ) -> List<Shift> {
   proved require cover(stretches, subject.series.times.size)
   claim every shift in result { is_between(shift, stretches, options.min_size) }
+  claim every shift in result { is_sized(shift, result) }
   claim every shift in result { is_attributed(shift, subject.is_control, controls.size) }
   claim has_every_step(result, stretches, options.min_size)
 
-  moves = find_moves(stretches, options.min_size, threshold(subject.series), to => {
-    onset.is_sudden(subject.series, stretches[to - 1], stretches[to])
+  // The sudden shifts come first, since their causes say what the gradual ones leave out.
+  whole = Course(stretches, _ => false)
+  sudden = List.filled_by(stretches.size, to => sudden_shift(subject, whole, to, controls, options))
+  course = Course(stretches, to => sudden[to]?.cause == :environment)
+  moves = find_drifts(course, options.min_size, threshold(subject.series), to => {
+    sudden[to] is not none
   })
 
-  shifts = moves.map(move => shift_of(subject, stretches, move, controls, options))
-  proof cover_is_ordered(stretches)
-  prove every i in 1..stretches.size {
-    every j, move in moves {
-      if move.from < i <= move.to {
-        shifts[j].before.end <= stretches[i - 1].end and stretches[i].start <= shifts[j].after.start
-      }
-    }
+  gradual = moves.map(move => shift_of(subject, course, move, controls, options))
+  (sudden.filter_map(step => step) + gradual).sorted_by(shift => shift.began)
+}
+
+// Returns the step into stretch `to` as a shift, if it's big enough and came all at once.
+fn sudden_shift(
+  subject: Subject,
+  course: Course,
+  to: Size,
+  controls: [Subject],
+  options: Options,
+) -> Shift? {
+  if to == 0 { return none }
+  step = Move { from: to - 1, to, is_gradual: false }
+  if not step.is_big(course, options.min_size) { return none }
+  if not onset.is_sudden(subject.series, course.stretches[to - 1], course.stretches[to]) {
+    return none
   }
 
-  shifts
+  shift_of(subject, course, step, controls, options)
 }
 
 fn shift_of(
   subject: Subject,
-  stretches: [Stretch],
+  course: Course,
   move: Move,
   controls: [Subject],
   options: Options,
 ) -> Shift {
-  claim identical(result.before, stretches[move.from])
-    and identical(result.after, stretches[move.to])
+  claim identical(result.before, course.stretches[move.from])
+    and identical(result.after, course.stretches[move.to])
   claim is_attributed(result, subject.is_control, controls.size)
 
-  (before, after) = (stretches[move.from], stretches[move.to])
+  (before, after) = (course.stretches[move.from], course.stretches[move.to])
+  (moved, legs) = (course.change(move.from, move.to), course.legs(move.from, move.to))
   readings: List<Reading> = if subject.is_control {
     []
   } else {
-    controls.map(control => read_control(control, subject.series, before, after, options))
+    controls.map(control => read_control(control, subject.series, legs, moved, options))
   }
 
   Shift {
     benchmark: subject.name,
     began: before.end,
-    earliest: onset.earliest(subject.series, before, stretches[move.from + 1]),
-    latest: onset.latest(subject.series, stretches[move.to - 1], after),
+    earliest: onset.earliest(subject.series, before, course.stretches[move.from + 1]),
+    latest: onset.latest(subject.series, course.stretches[move.to - 1], after),
     is_gradual: move.is_gradual,
     before,
     after,
-    size: change(before, after),
+    size: moved.size,
     cause: if subject.is_control { :environment } else { cause_from(readings) },
     controls: readings,
   }

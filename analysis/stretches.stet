@@ -131,8 +131,13 @@ pub fn threshold(series: Series) -> F64 {
   (1.0 + (2.0 * F64(series.builds.size).ln()).sqrt()).max_ignoring_nan(4.0)
 }
 
+// Returns the change as a fraction of the earlier time. It's positive if the benchmark got slower.
+pub fn change(before: Stretch, after: Stretch) -> F64 {
+  (after.median - before.median) / before.median
+}
+
 // Returns how many standard errors apart two stretches' medians are.
-pub fn separation(before: Stretch, after: Stretch) -> F64 {
+fn separation(before: Stretch, after: Stretch) -> F64 {
   difference = log_change(before, after)
   difference.value.abs() / difference.error
 }
@@ -141,9 +146,10 @@ pub fn log_change(before: Stretch, after: Stretch) -> Estimate {
   after.level().minus(before.level())
 }
 
-fn Stretch.level(self) -> Estimate {
-  Estimate { value: @median.ln(), error: median_error(@noise, @measured) }
-}
+fn Stretch.level(self) -> Estimate { Estimate { value: @median.ln(), error: level_error(self) } }
+
+// Returns the standard error of the logarithm of the stretch's median.
+pub fn level_error(stretch: Stretch) -> F64 { median_error(stretch.noise, stretch.measured) }
 
 // Neighbors are only as distinct as their medians if each has a level of its own.
 fn strength(series: Series, before: Stretch, after: Stretch, min_builds: MinBuilds) -> F64 {

@@ -1,7 +1,7 @@
 // Slow declines on a machine that shifts partway through them.
 import benchshift { Report }
 import ../analysis/samples { ramp, steps }
-import ./helpers { on_machine }
+import ./helpers { benchmark, control, on_machine, report_on }
 
 const stairs: List<F64> = steps([(10, 100.0), (10, 102.0), (20, 104.0), (10, 106.0), (10, 108.0)])
 
@@ -72,4 +72,28 @@ test "a slope is found across a move that's only flagged with the slope's help" 
   report = on_machine(ramp(39, 100.0, 112.0) + [112.0], steps([(20, 1.0), (20, 1.04)]))
   [shift] = report.regressions() else panic("not one regression")
   expect shift.is_gradual and shift.cause == :code and 0.09 <= shift.size <= 0.12
+}
+
+test "a total of exactly the minimum size is flagged" {
+  report = on_machine(steps([(15, 100.0), (30, 102.5), (15, 105.0)]), from_30(1.25))
+  expect report.regressions().map(shift => shift.size) == [0.05]
+}
+
+// Analyzes 60 builds in which the benchmark and the control needn't jump as far as each other.
+fn jumping(costs: [F64], own: [F64], controls: [F64]) -> Report {
+  report_on([
+    benchmark("parse", List.filled_by(60, build => costs[build] * own[build])),
+    control("spin", controls),
+  ])
+}
+
+test "a sudden shift that isn't the environment's still ends a gradual one" {
+  (spin, cause) = each((from_30(1.0), "code"), (from_30(1.1), "mixed"), (from_30(0.0), "unknown"))
+  expect regressions(jumping(stairs, from_30(1.25), spin)) == ["parse sudden 30 25.0 {cause}"]
+}
+
+test "a control that jumps further than the benchmark takes nothing from a decline" {
+  (own, spin) = each((1.25, 1.3), (1.25, 2.0), (0.75, 0.5))
+  report = jumping(stairs, from_30(own), from_30(spin))
+  expect regressions(report) == ["parse gradual 10 8.0 code"]
 }

@@ -22,6 +22,21 @@ test "a shift below the minimum size divides the history, but isn't flagged" {
   expect shifts_in(times, Options { min_size: 0.03 }).map(shift => shift.size) == [0.03]
 }
 
+// Returns where each shift began and ended, in a history that has ten builds at each level.
+fn spans(levels: [F64]) -> List<(Size, Size)> {
+  shifts_in(steps(levels.map(level => (10, level)))).map(shift => (shift.began, shift.latest))
+}
+
+test "a sudden shift is flagged from the minimum size up, in either direction" {
+  expect spans([100.0, each(105.0, 95.0, 300.0)]) == [(10, 10)]
+  expect spans([100.0, each(104.99, 95.01)]).is_empty()
+}
+
+test "a sudden shift stands apart from the small steps around it" {
+  expect spans([100.0, 102.0, 120.0, 122.0]) == [(20, 20)]
+  expect spans([100.0, 103.0, 106.0, 130.0, 133.0]) == [(10, 20), (30, 30)]
+}
+
 test "one outlying build is never a shift, wherever it is and however wild" {
   var times = noisy(steps([(each(3, 6, 7, 20), 100.0)]), each(0.0, 0.01), 1)
   times[each(0..20) % times.size] = each(1e-300, 90.0, 110.0, 1e300)

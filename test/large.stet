@@ -48,7 +48,23 @@ fn check_long_histories() {
   if timed("100,000 builds with two speeds", [either]).groups.size != 0 { panic("false alarm") }
 }
 
+// The code gets 2% slower every 10,000 builds, and the machine flips between two speeds all along.
+fn check_restless_machine() {
+  parse = made_up("parse", 100_000, 1, 4, build => {
+    (100.0 + 2.0 * F64(build / 10_000)) * flipping(build)
+  })
+
+  spin = made_up("control", 100_000, 1, 5, flipping)
+  report = timed("100,000 builds on a restless machine", [parse, spin])
+  if not report.regressions().any(shift => shift.is_gradual and shift.size > 0.15) {
+    panic("missed the decline")
+  }
+}
+
+fn flipping(build: Size) -> F64 { 1.0 + 0.2 * F64(build / 50 % 2) }
+
 fn main() {
   check_suite()
   check_long_histories()
+  check_restless_machine()
 }

@@ -61,25 +61,36 @@ test "an 8% decline over 200 builds in 1% noise is nearly always found" {
   expect found >= trials * 98 / 100
 }
 
-const two_spells: List<F64> = steps([(97, 1.0), (6, 1.2), (94, 1.0), (6, 1.2), (97, 1.0)])
+type Machine = one_shift | two_spells | ten_spells | four_shifts_one_way
 
-test "a 12% decline in 1% noise is nearly always found, despite two slow spells" {
+// Returns the machine's factor in each of 300 builds.
+fn factors(machine: Machine) -> List<F64> {
+  match machine {
+    :one_shift => steps([(150, 1.0), (150, 1.2)])
+    :two_spells => steps([(97, 1.0), (6, 1.2), (94, 1.0), (6, 1.2), (97, 1.0)])
+    :ten_spells => List.filled_by(300, build => if 12 <= build % 30 < 18 { 1.2 } else { 1.0 })
+    :four_shifts_one_way => List.filled_by(300, build => (0.85).pow(F64(build / 60)))
+  }
+}
+
+test "a 12% decline in 1% noise is nearly always found, however the machine shifts" {
   set_time_limit(120s)
+  machine = factors(each(Machine.all))
   var found = 0
   for seed in 0..trials {
-    report = on_machine(ramp(299, 100.0, 112.0) + [112.0], two_spells, 0.01, seed)
+    report = on_machine(ramp(299, 100.0, 112.0) + [112.0], machine, 0.01, seed)
     found += Int(report.regressions().any(shift => shift.is_gradual))
   }
 
   expect found >= trials * 95 / 100
 }
 
-test "two slow spells alone are seldom a regression" {
+test "the machine's shifts alone are seldom a regression" {
   set_time_limit(120s)
-  noise = each(0.01, 0.03)
+  (machine, noise) = (factors(each(Machine.all)), each(0.01, 0.03))
   var alarms = 0
   for seed in 0..trials {
-    report = on_machine(steps([(300, 100.0)]), two_spells, noise, seed)
+    report = on_machine(steps([(300, 100.0)]), machine, noise, seed)
     alarms += Int(not report.regressions().is_empty())
   }
 

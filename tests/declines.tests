@@ -1,6 +1,6 @@
 // Slow declines on a machine that shifts partway through them.
 import benchshift { Report }
-import ../analysis/samples { ramp, steps }
+import ../analysis/samples { noisy, ramp, steps }
 import ./helpers { benchmark, control, on_machine, report_on }
 
 const stairs: List<F64> = steps([(10, 100.0), (10, 102.0), (20, 104.0), (10, 106.0), (10, 108.0)])
@@ -96,4 +96,54 @@ test "a control that jumps further than the benchmark takes nothing from a decli
   (own, spin) = each((1.25, 1.3), (1.25, 2.0), (0.75, 0.5))
   report = jumping(stairs, from_30(own), from_30(spin))
   expect regressions(report) == ["parse gradual 10 8.0 code"]
+}
+
+test "a step that the code makes just as the machine shifts still counts" {
+  (at, factor) = (each(3..=57), each(1.25, 0.75))
+  report = on_machine(stairs, steps([(at, 1.0), (60 - at, factor)]))
+  expect report.regressions().map(shift => shift.size.to_fixed(3)) == ["0.080"]
+}
+
+test "so do steps at the ends of slow spells" {
+  factors = each(
+    steps([(20, 1.0), (20, 1.25), (20, 1.0)]),
+    steps([(10, 1.0), (10, 1.25), (20, 1.0), (10, 1.25), (10, 1.0)]),
+  )
+
+  report = on_machine(stairs, factors)
+  expect report.regressions().map(shift => shift.size.to_fixed(3)) == ["0.080"]
+}
+
+test "a decline is found wherever a slow spell falls" {
+  set_time_limit(120s)
+  (start, builds) = (each(3..=40), each(3, 5, 10, 17))
+  report = on_machine(stairs, steps([(start, 1.0), (builds, 1.25), (60 - start - builds, 1.0)]))
+  expect report.regressions() is [shift] and shift.is_gradual and shift.cause == :code
+}
+
+test "a benchmark that feels the machine more than the control does is no regression" {
+  creep = each(steps([(60, 1.0)]), steps([(20, 1.0), (20, 1.01), (20, 1.02)]))
+  jumps = each(from_30(1.25), steps([(15, 1.0), (15, 1.2), (15, 1.44), (15, 1.728)]))
+  machine = List.filled_by(60, build => creep[build] * jumps[build])
+  report = jumping(steps([(60, 100.0)]), machine.map(factor => factor.pow(1.17)), machine)
+  expect regressions(report).is_empty()
+}
+
+test "nor does a spell that it feels more carry a small decline past the minimum size" {
+  spell = steps([(20, 1.0), (30, 1.25), (10, 1.0)])
+  costs = steps([(15, 100.0), (30, 102.0), (15, 104.0)])
+  expect regressions(jumping(costs, spell.map(factor => factor.pow(1.1)), spell)).is_empty()
+}
+
+test "one outlying build near the machine's shift changes no decline" {
+  var costs = copy stairs
+  costs[each(26..34)] *= each(0.5, 1.04, 2.0)
+  expect regressions(on_machine(costs, from_30(1.25))) == ["parse gradual 10 8.0 code"]
+}
+
+test "a machine that only comes partway back is no regression, even if noise makes it a spell" {
+  tail = steps([(11, 220.0), (7, 120.0), (4, 220.0), (8, 200.0), (11, 100.0), (4, 220.0)])
+  times = noisy(steps([(563, 100.0)]) + tail, 0.02, 142)
+  report = report_on([benchmark("parse", times), control("spin", times.map(time => time / 7.0))])
+  expect report.histories[0].shifts.all(shift => shift.cause == :environment)
 }

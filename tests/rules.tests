@@ -80,6 +80,22 @@ test "the code's shifts and the machine's are each reported just as they'd be al
     == outline((code_alone + machine_alone).sorted_by(shift => shift.began))
 }
 
+// The benchmark's change is the machine's to the power of this many hundredths. The controls match
+// every one of these.
+type Sensitivity = Int where 60 <= it <= 107
+
+test "the machine's shifts alone are no regression, however much the benchmark feels them" (
+  pieces: List<(Length, Level)>,
+  sensitivity: Sensitivity,
+) {
+  (_, factors) = play(pieces.map(((builds, level)) => (builds, Event.machine(level))), false)
+  times = factors.map(factor => factor.pow(F64(sensitivity) / 100.0))
+  report = report_on([benchmark("parse", times), control("spin", factors)])
+  expect report.histories[0].shifts.all(
+    shift => shift.cause == :environment and not shift.is_gradual
+  )
+}
+
 test "any timings at all get a sound report" (
   pieces: List<(Length, Time?, Time?)>,
   min_size: MinSize,

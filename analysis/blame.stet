@@ -2,7 +2,7 @@
 import ./options { MinSize }
 
 // A control's change counts as real from this many standard errors.
-const clear_errors = 3.0
+pub const clear_errors = 3.0
 
 // How one control compares with a shift.
 pub type Verdict =

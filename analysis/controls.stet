@@ -13,29 +13,36 @@ const agreement_errors = 3.0
 // A series' logarithms and their noise, in the stretches before and after a shift.
 type Sides { before: [F64], after: [F64], noise_before: F64, noise_after: F64 }
 
-// Compares a control with a shift that `series` made. The shift came in one or more legs, each from
-// one stretch to a later one, and what the control did between the legs is left out.
+// The machine's jump between two neighboring stretches, or else the move back from it.
+pub data LeftOut { before: Stretch, after: Stretch, is_reversed: Bool }
+
+// Compares a control with the shift that `series` made between two of its stretches. `jumps` are
+// left out of the control's change, as they were from the shift.
 pub fn read_control(
   control: Subject,
   series: Series,
-  legs: [(Stretch, Stretch)],
+  before: Stretch,
+  after: Stretch,
+  jumps: [LeftOut],
   shift: Change,
   options: Options,
 ) -> Reading {
   claim result.control == control.name
   claim if result.verdict is :matched { result.size is some(size) and follows(size, shift.size) }
 
-  var total = Estimate { value: 0.0, error: 0.0 }
-  for (before, after) in legs {
-    theirs = sides(control.series, before, after)
-    if min(theirs.before.size, theirs.after.size) < min_control_builds {
-      return Reading { control: control.name, size: none, verdict: :unclear }
-    }
+  unmeasured = Reading { control: control.name, size: none, verdict: :unclear }
+  theirs = sides(control.series, before, after)
+  if not theirs.can_tell() { return unmeasured }
 
-    total = total.plus(control_change(sides(series, before, after), theirs, options.min_builds))
+  var estimate = control_change(sides(series, before, after), theirs, options.min_builds)
+  for jump in jumps {
+    part = border_change(control.series, jump.before, jump.after, options.min_builds)
+      else return unmeasured
+
+    estimate = if jump.is_reversed { estimate.plus(part) } else { estimate.minus(part) }
   }
 
-  moved = Change { size: total.value.expm1(), error: total.error }
+  moved = Change { size: estimate.value.expm1(), error: estimate.error }
   Reading {
     control: control.name,
     size: moved.size,
@@ -43,13 +50,28 @@ pub fn read_control(
   }
 }
 
+// Estimates the change at the border between two neighboring stretches. It goes by the nearest
+// quarter of their builds, which leaves out most of any slope. Returns none if there are too few.
+pub fn border_change(
+  series: Series,
+  before: Stretch,
+  after: Stretch,
+  min_builds: MinBuilds,
+) -> Estimate? {
+  both = sides(series, before, after)
+  if not both.can_tell() { return none }
+  both.change(max(max(both.before.size, both.after.size) / 4, least_view(min_builds)))
+}
+
+// It takes min_builds outliers to sway a median of this many, just as it does to make a shift.
+fn least_view(min_builds: MinBuilds) -> Size { 2 * min_builds - 1 }
+
 // The builds nearest the shift say best what the control did at that moment, but more builds give a
 // steadier answer. So this widens the view for as long as it tells the same story of how the two
 // differ (Lepski's method). It stops short of a later or earlier move by the control alone, which
 // would otherwise be taken for a match.
 fn control_change(own: Sides, control: Sides, min_builds: MinBuilds) -> Estimate {
-  // It takes min_builds outliers to sway a median of this many, just as it does to make a shift.
-  var builds: Size = 2 * min_builds - 1, best = control.change(builds)
+  var builds = least_view(min_builds), best = control.change(builds)
   var low = -F64.infinity(), high = F64.infinity()
   loop {
     moved = control.change(builds)
@@ -72,6 +94,8 @@ fn sides(series: Series, before: Stretch, after: Stretch) -> Sides {
     noise_after: series.noise_in(after.start, after.end),
   }
 }
+
+fn Sides.can_tell(self) -> Bool { min(@before.size, @after.size) >= min_control_builds }
 
 // Estimates the change from up to that many builds on each side, taking those nearest the shift.
 fn Sides.change(self, builds: Size) -> Estimate {

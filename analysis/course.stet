@@ -1,40 +1,55 @@
-// Follows a benchmark's level from stretch to stretch, leaving out the machine's jumps.
-//
-// Step i is the one into stretch i. A jump is a step that's a sudden shift, and that's put down to
-// the environment.
+// Follows a benchmark's level from stretch to stretch, leaving out the machine's jumps. Step i is
+// the one into stretch i.
 import ./blame { Change }
-import ./stretches { Stretch, change, level_error, log_change }
+import ./controls { LeftOut }
+import ./jumps { Jump }
+import ./stretches { Stretch, change, log_change }
 
-pub type Course { pub readonly stretches: List<Stretch>, points: List<Point> }
+pub type Course { pub readonly stretches: List<Stretch>, jumps: List<Jump?>, points: List<Point> }
 
 // Where the benchmark had got to by one stretch. These are running totals, so that measuring a
 // change takes no longer for having many steps in it.
 data Point {
   // The latest step that was a jump, or 0 if there's been none.
   last_jump: Size = 0,
-  // The stretch's median, with the jumps so far divided out.
-  level: F64,
-  // The squared errors of the earlier stretches at which a run of jumps began or ended. A stretch
-  // between two jumps adds none, since an error in its median cancels.
+  // The factor by which the jumps so far have changed the benchmark's time.
+  machine: F64 = 1.0,
+  // The squared errors in that, from the jumps that lasted and from a spell that isn't over yet.
   variance: F64 = 0.0,
+  spell_variance: F64 = 0.0,
 }
 
-pub fn Course.new(stretches: [Stretch], is_jump: fn(Size) -> Bool) -> Course {
-  var points: List<Point> = [Point { level: stretches[0].median }], machine = 1.0
-  for to in 1..stretches.size {
-    var point = points[to - 1]
-    if is_jump(to) {
-      point.last_jump = to
-      machine = stretches[to].median / point.level
-    } else {
-      point.level = stretches[to].median / machine
+// `jumps` has an item for each step.
+pub fn Course.new(stretches: [Stretch], jumps: [Jump?]) -> Course {
+  var points: List<Point> = [Point {}]
+  for step in 1..stretches.size {
+    var point = points[step - 1]
+    if jumps[step] is some(jump) {
+      if jump.partner is some(start) and start < step {
+        // A spell that's over leaves nothing behind, however well it was measured.
+        point = points[start - 1]
+      } else {
+        point.take_in(jump, stretches[step - 1], stretches[step])
+      }
+
+      point.last_jump = step
     }
 
-    if is_jump(to) != is_jump(to - 1) { point.variance += level_error(stretches[to - 1]).powi(2) }
     points.push(point)
   }
 
-  Course { stretches, points }
+  Course { stretches, jumps, points }
+}
+
+fn Point.take_in(edit self, jump: Jump, before: Stretch, after: Stretch) {
+  // Starting from the medians keeps this exact when the machine made the whole step, so that a
+  // total of just the minimum size isn't lost to rounding.
+  @machine *= after.median / before.median * jump.moved.minus(log_change(before, after)).value.exp()
+  if jump.partner is none {
+    @variance += jump.moved.error.powi(2)
+  } else {
+    @spell_variance = jump.moved.error.powi(2)
+  }
 }
 
 // Whether any step on the way from one stretch to a later one is a jump.
@@ -45,26 +60,38 @@ pub fn Course.is_jump(self, step: Size) -> Bool { @has_jump(step - 1, step) }
 // Returns the change from one stretch to a later one, as a fraction of the earlier time.
 pub fn Course.size(self, from: Size, to: Size) -> F64 {
   if not @has_jump(from, to) { return change(@stretches[from], @stretches[to]) }
-  (@points[to].level - @points[from].level) / @points[from].level
+  (@level(to) - @level(from)) / @level(from)
 }
 
-// Returns that change with its error, which grows with each run of jumps that's left out.
+fn Course.level(self, at: Size) -> F64 { @stretches[at].median / @points[at].machine }
+
+// Returns that change with its error, which grows with each jump that has to be measured.
 pub fn Course.change(self, from: Size, to: Size) -> Change {
-  ends = log_change(@stretches[from], @stretches[to]).error
-  between = (@points[to].variance - @points[from + 1].variance).sqrt()
-  Change { size: @size(from, to), error: ends.hypot(between) }
-}
-
-// Returns the parts of the way between the jumps, each as the stretches that it goes from and to.
-pub fn Course.legs(self, from: Size, to: Size) -> List<(Stretch, Stretch)> {
-  var legs = List<(Stretch, Stretch)>(), start = from
-  for step in from + 1..=to {
-    if @is_jump(step) {
-      start = step
-    } else if step == to or @is_jump(step + 1) {
-      legs.push((@stretches[start], @stretches[step]))
-    }
+  var error = log_change(@stretches[from], @stretches[to]).error
+  if @has_jump(from, to) {
+    (first, last) = (@points[from], @points[to])
+    variance = last.variance - first.variance + first.spell_variance + last.spell_variance
+    error = error.hypot(variance.sqrt())
   }
 
-  legs
+  Change { size: @size(from, to), error }
+}
+
+// Returns the jumps that `size` leaves out, so that the controls can leave out just the same.
+pub fn Course.left_out(self, from: Size, to: Size) -> List<LeftOut> {
+  var found = List<LeftOut>()
+  for step in from + 1..=to {
+    jump = @jumps[step] else continue
+    if jump.partner is some(partner) and from < partner <= to { continue }
+
+    // The end of a spell counts as its start, in reverse.
+    at = min(step, jump.partner else step)
+    found.push(LeftOut {
+      before: @stretches[at - 1],
+      after: @stretches[at],
+      is_reversed: at < step,
+    })
+  }
+
+  found
 }

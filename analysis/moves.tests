@@ -12,7 +12,7 @@ fn moves_in(
     stretches.push(Stretch { start, end: start + builds, measured: builds, median, noise })
   }
 
-  course = Course(stretches, _ => false)
+  course = Course(stretches, stretches.map(_ => none))
   find_drifts(course, 0.05, 4.0, to => {
     is_sudden and change(stretches[to - 1], stretches[to]).abs() >= 0.05
   }).map(move => (move.from, move.to))

@@ -2,6 +2,7 @@
 import ./blame { Cause, Reading, cause_from, follows, most_match }
 import ./controls { read_control }
 import ./course { Course }
+import ./jumps { measure_jumps }
 import ./moves { Move, find_drifts }
 import ./onset
 import ./options { Options }
@@ -87,9 +88,19 @@ pub fn find_shifts(
   claim has_every_step(result, stretches, options.min_size)
 
   // The sudden shifts come first, since their causes say what the gradual ones leave out.
-  whole = Course(stretches, _ => false)
+  whole = Course(stretches, stretches.map(_ => none))
   sudden = List.filled_by(stretches.size, to => sudden_shift(subject, whole, to, controls, options))
-  course = Course(stretches, to => sudden[to]?.cause == :environment)
+  readings = sudden.map(step => {
+    if step is some(shift) and shift.cause is :environment { some(shift.controls) } else { none }
+  })
+
+  jumps = measure_jumps(subject.series, stretches, readings, options, to => {
+    if sudden[to] is not none { return none }
+    step = Move { from: to - 1, to, is_gradual: true }
+    some(shift_of(subject, whole, step, controls, options).cause)
+  })
+
+  course = Course(stretches, jumps)
   moves = find_drifts(course, options.min_size, threshold(subject.series), to => {
     sudden[to] is not none
   })
@@ -128,11 +139,14 @@ fn shift_of(
   claim is_attributed(result, subject.is_control, controls.size)
 
   (before, after) = (course.stretches[move.from], course.stretches[move.to])
-  (moved, legs) = (course.change(move.from, move.to), course.legs(move.from, move.to))
+  moved = course.change(move.from, move.to)
+  jumps = course.left_out(move.from, move.to)
   readings: List<Reading> = if subject.is_control {
     []
   } else {
-    controls.map(control => read_control(control, subject.series, legs, moved, options))
+    controls.map(
+      control => read_control(control, subject.series, before, after, jumps, moved, options)
+    )
   }
 
   Shift {

@@ -21,8 +21,20 @@ data Point {
 
 // `jumps` has an item for each step.
 pub fn Course.new(stretches: [Stretch], jumps: [Jump?]) -> Course {
+  require stretches.size > 0 and jumps.size == stretches.size
+  claim identical(result.stretches, stretches)
+  claim every to in 0..stretches.size {
+    last = result.last_jump(to)
+    last <= to and (last == 0 or jumps[last] is not none)
+  }
+
   var points: List<Point> = [Point {}]
   for step in 1..stretches.size {
+    invariant points.size == step
+    invariant every to, earlier in points {
+      earlier.last_jump <= to and (earlier.last_jump == 0 or jumps[earlier.last_jump] is not none)
+    }
+
     var point = points[step - 1]
     if jumps[step] is some(jump) {
       if jump.partner is some(start) and start < step {
@@ -52,8 +64,10 @@ fn Point.take_in(edit self, jump: Jump, before: Stretch, after: Stretch) {
   }
 }
 
+pub fn Course.last_jump(self, at: Size) -> Size { @points[at].last_jump }
+
 // Whether any step on the way from one stretch to a later one is a jump.
-pub fn Course.has_jump(self, from: Size, to: Size) -> Bool { @points[to].last_jump > from }
+pub fn Course.has_jump(self, from: Size, to: Size) -> Bool { @last_jump(to) > from }
 
 pub fn Course.is_jump(self, step: Size) -> Bool { @has_jump(step - 1, step) }
 

@@ -30,6 +30,9 @@ pub fn measure_jumps(
   options: Options,
   cause_of: fn(Size) -> Cause?,
 ) -> List<Jump?> {
+  claim result.size == stretches.size
+  claim every step, jump in result { jump is none or readings[step] is not none }
+
   measured = List.filled_by(stretches.size, step => {
     seen = try readings[step]
     some(measure(series, stretches[step - 1], stretches[step], seen, options))

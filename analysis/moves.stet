@@ -33,6 +33,8 @@ pub fn find_drifts(
 
   var moves = List<Move>(), first = 0
   for to in 1..course.stretches.size {
+    invariant first < to and every move in moves { move.to <= first }
+
     if is_sudden(to) and not course.is_jump(to) {
       first = to
     } else if moves.last() is some(last)

@@ -2,12 +2,12 @@
 import ./blame { Cause, Reading, cause_from, follows, most_match }
 import ./controls { read_control }
 import ./course { Course }
-import ./jumps { measure_jumps }
+import ./jumps { Jump, measure_jumps }
 import ./moves { Move, find_drifts }
 import ./onset
 import ./options { Options }
 import ./series { Subject }
-import ./stretches { Stretch, cover, cover_is_ordered, threshold }
+import ./stretches { Stretch, change, cover, cover_is_ordered, threshold }
 
 // A lasting change in one benchmark's time.
 pub data Shift {
@@ -46,8 +46,7 @@ pub spec fn is_sized(shift: Shift, shifts: [Shift]) -> Bool {
     or (shift.is_gradual and shifts.any(jump => {
       not jump.is_gradual
         and jump.cause is :environment
-        and shift.before.end <= jump.before.end
-        and jump.after.start <= shift.after.start
+        and takes_in(shift, jump.before, jump.after)
     }))
 }
 
@@ -57,9 +56,14 @@ pub spec fn has_every_step(shifts: [Shift], stretches: [Stretch], min_size: F64)
   every i in 1..stretches.size {
     (before, after) = (stretches[i - 1], stretches[i])
     if ((after.median - before.median) / before.median).abs() >= min_size {
-      shifts.any(shift => shift.before.end <= before.end and after.start <= shift.after.start)
+      shifts.any(shift => takes_in(shift, before, after))
     }
   }
+}
+
+// The step from one stretch to another is within the shift.
+spec fn takes_in(shift: Shift, before: Stretch, after: Stretch) -> Bool {
+  shift.before.end <= before.end and after.start <= shift.after.start
 }
 
 // A control's own shift is the environment's. Any other is compared with every control, and is the
@@ -90,23 +94,96 @@ pub fn find_shifts(
   // The sudden shifts come first, since their causes say what the gradual ones leave out.
   whole = Course(stretches, stretches.map(_ => none))
   sudden = List.filled_by(stretches.size, to => sudden_shift(subject, whole, to, controls, options))
-  readings = sudden.map(step => {
-    if step is some(shift) and shift.cause is :environment { some(shift.controls) } else { none }
-  })
+  gradual = gradual_shifts(sudden, subject, whole, controls, options)
+  shifts = oldest_first(sudden, gradual)
+  proof cover_is_ordered(stretches)
+  prove every shift in gradual { is_sized(shift, shifts) }
+  prove every step in sudden { step is not some(shift) or is_sized(shift, shifts) }
+  shifts
+}
 
-  jumps = measure_jumps(subject.series, stretches, readings, options, to => {
-    if sudden[to] is not none { return none }
-    step = Move { from: to - 1, to, is_gradual: true }
-    some(shift_of(subject, whole, step, controls, options).cause)
-  })
+fn oldest_first(sudden: [Shift?], gradual: [Shift]) -> List<Shift> {
+  claim every shift in result {
+    gradual.any(other => identical(other, shift))
+      or sudden.any(step => step is some(other) and identical(other, shift))
+  }
 
-  course = Course(stretches, jumps)
+  claim every shift in gradual { result.any(other => identical(other, shift)) }
+  claim every step in sudden {
+    step is not some(shift) or result.any(other => identical(other, shift))
+  }
+
+  (sudden.filter_map(step => step) + gradual).sorted_by(shift => shift.began)
+}
+
+// `sudden` has an item for the step into each stretch, and `whole` leaves out no jumps.
+fn gradual_shifts(
+  sudden: [Shift?],
+  subject: Subject,
+  whole: Course,
+  controls: [Subject],
+  options: Options,
+) -> List<Shift> {
+  spec stretches = whole.stretches
+  proved require cover(stretches, subject.series.times.size)
+  claim every shift in result {
+    is_between(shift, stretches, options.min_size)
+      and is_attributed(shift, subject.is_control, controls.size)
+      and shift.is_gradual
+  }
+
+  claim every shift in result {
+    identical(shift.size, change(shift.before, shift.after)) or any i in 1..stretches.size {
+      sudden[i] is some(jump)
+        and jump.cause is :environment
+        and takes_in(shift, stretches[i - 1], stretches[i])
+    }
+  }
+
+  claim every i in 1..stretches.size {
+    if sudden[i] is none and change(stretches[i - 1], stretches[i]).abs() >= options.min_size {
+      result.any(shift => takes_in(shift, stretches[i - 1], stretches[i]))
+    }
+  }
+
+  course = Course(whole.stretches, jumps_among(sudden, subject, whole, controls, options))
   moves = find_drifts(course, options.min_size, threshold(subject.series), to => {
     sudden[to] is not none
   })
 
-  gradual = moves.map(move => shift_of(subject, course, move, controls, options))
-  (sudden.filter_map(step => step) + gradual).sorted_by(shift => shift.began)
+  shifts = moves.map(move => shift_of(subject, course, move, controls, options))
+  proof cover_is_ordered(stretches)
+  prove every i in 1..stretches.size {
+    every j, move in moves {
+      if move.from < i <= move.to { takes_in(shifts[j], stretches[i - 1], stretches[i]) }
+    }
+  }
+
+  shifts
+}
+
+// Measures those of the sudden shifts that are the environment's.
+fn jumps_among(
+  sudden: [Shift?],
+  subject: Subject,
+  whole: Course,
+  controls: [Subject],
+  options: Options,
+) -> List<Jump?> {
+  claim result.size == whole.stretches.size
+  claim every step, jump in result {
+    jump is none or (sudden[step] is some(shift) and shift.cause is :environment)
+  }
+
+  readings = sudden.map(step => {
+    if step is some(shift) and shift.cause is :environment { some(shift.controls) } else { none }
+  })
+
+  measure_jumps(subject.series, whole.stretches, readings, options, to => {
+    if sudden[to] is not none { return none }
+    step = Move { from: to - 1, to, is_gradual: true }
+    some(shift_of(subject, whole, step, controls, options).cause)
+  })
 }
 
 // Returns the step into stretch `to` as a shift, if it's big enough and came all at once.
@@ -117,6 +194,13 @@ fn sudden_shift(
   controls: [Subject],
   options: Options,
 ) -> Shift? {
+  claim if result is some(shift) {
+    to > 0
+      and describes_move(shift, course, Move { from: to - 1, to, is_gradual: false })
+      and shift.size.abs() >= options.min_size
+      and is_attributed(shift, subject.is_control, controls.size)
+  }
+
   if to == 0 { return none }
   step = Move { from: to - 1, to, is_gradual: false }
   if not step.is_big(course, options.min_size) { return none }
@@ -127,6 +211,14 @@ fn sudden_shift(
   shift_of(subject, course, step, controls, options)
 }
 
+spec fn describes_move(shift: Shift, course: Course, move: Move) -> Bool {
+  identical(shift.before, course.stretches[move.from])
+    and identical(shift.after, course.stretches[move.to])
+    and shift.began == shift.before.end
+    and shift.is_gradual == move.is_gradual
+    and identical(shift.size, course.size(move.from, move.to))
+}
+
 fn shift_of(
   subject: Subject,
   course: Course,
@@ -134,8 +226,7 @@ fn shift_of(
   controls: [Subject],
   options: Options,
 ) -> Shift {
-  claim identical(result.before, course.stretches[move.from])
-    and identical(result.after, course.stretches[move.to])
+  claim describes_move(result, course, move)
   claim is_attributed(result, subject.is_control, controls.size)
 
   (before, after) = (course.stretches[move.from], course.stretches[move.to])

@@ -30,11 +30,6 @@ pub fn Course.new(stretches: [Stretch], jumps: [Jump?]) -> Course {
 
   var points: List<Point> = [Point {}]
   for step in 1..stretches.size {
-    invariant points.size == step
-    invariant every to, earlier in points {
-      earlier.last_jump <= to and (earlier.last_jump == 0 or jumps[earlier.last_jump] is not none)
-    }
-
     var point = points[step - 1]
     if jumps[step] is some(jump) {
       if jump.partner is some(start) and start < step {

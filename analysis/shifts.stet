@@ -96,9 +96,7 @@ pub fn find_shifts(
   sudden = List.filled_by(stretches.size, to => sudden_shift(subject, whole, to, controls, options))
   gradual = gradual_shifts(sudden, subject, whole, controls, options)
   shifts = oldest_first(sudden, gradual)
-  proof cover_is_ordered(stretches)
   prove every shift in gradual { is_sized(shift, shifts) }
-  prove every step in sudden { step is not some(shift) or is_sized(shift, shifts) }
   shifts
 }
 

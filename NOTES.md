@@ -1,13 +1,14 @@
 # Notes
 
 ## Open questions about the spec
-- **Do small steps add up?** The spec wants a slow decline found, and a shift below the minimum size
-  never flagged. So steps that are each too small are flagged as one gradual shift, once their total
-  reaches the minimum.
-- **How many controls have to match?** More than half of those that can tell. Blaming the machine for
-  a real regression is the worse mistake, so one control out of two isn't enough.
-- **Is a shift that the environment caused still reported?** Yes, with that cause. It's left out of
-  the regressions.
+- **What if the benchmark jumps a little further than the controls?** The code may have stepped in
+  that very build, or the benchmark may just feel the machine more, and the timings can't say which.
+  The rest counts toward a gradual shift if it's still there when the machine comes back. If the
+  machine stays, it counts only beside a small step of the code's that goes the same way and is at
+  least half as big. Otherwise it's the machine's.
+- **Should a move of the machine that's below the minimum size be left out too?** It isn't, since it's
+  not reported as a shift, and only a gradual shift with a reported one inside may differ from its
+  medians. So a machine that gets 4% faster hides half of an 8% decline.
 
 ## Rules that must always hold
 1. A benchmark's stretches cover every build exactly once, and in order.
@@ -17,8 +18,15 @@
 5. A regression is never put down to the environment when the controls didn't move with it.
 6. A lasting shift that's big enough and clear of the noise is reported, even if it came slowly.
 7. Warm-up is only ever taken from the start of a build's measurements, and never takes them all.
+8. A decline in my code that's big enough and clear of the noise is a regression, even if the machine
+   shifted partway through it.
+9. A change in the machine alone, which the controls match, is never a regression.
 
 ## Other rules that a user would notice
+- Steps that are each too small are flagged as one gradual shift, once their total reaches the minimum.
+- More than half of the controls that can tell have to match. Blaming the machine for a real
+  regression is the worse mistake, so one control out of two isn't enough.
+- A shift that the environment caused is reported with that cause, and left out of the regressions.
 - Two stretches are distinct only if their medians are at least 4 standard errors apart. That rises
   slowly with the length of the history, so adding builds can change a borderline result.
 - A new level in the last few builds isn't reported until it has lasted for `min_builds`. It takes
@@ -27,12 +35,14 @@
 - A shift of exactly the minimum size is flagged. Speedups are flagged as slowdowns are, and both are
   measured against the earlier time.
 - A build that wasn't measured belongs to the stretch before it, or to the first stretch.
-- A gradual shift ends at a sudden one, and doesn't take in a step that comes after a long pause.
+- A gradual shift doesn't take in a step that comes after a long pause.
+- A control's own gradual shift runs across its sudden ones, since those are the environment's.
 - A control matches if it clearly moved the same way by at least half as much, and what's left of the
   shift is below the minimum size or within the noise. Moving further than the shift matches too.
 - A control's move counts as at the same time if it's fewer than `min_builds` builds from the shift,
   or if the noise hides the difference.
-- A control abstains if it's too noisy to tell, or has fewer than three measured builds on either side.
+- A control abstains if it's too noisy to tell, or has fewer than three measured builds on either side
+  of the shift, or of a move of the machine's that has to be measured to leave it out.
 - A control's own shift is always the environment's.
 - Shifts are together if they could have come in the same build, whatever their direction or cause.
   Gradual ones are only grouped with each other, and have to share at least half of their builds.

@@ -61,7 +61,7 @@ test "an 8% decline over 200 builds in 1% noise is nearly always found" {
   expect found >= trials * 98 / 100
 }
 
-type Machine = one_shift | two_spells | ten_spells | four_shifts_one_way
+type Machine = one_shift | two_spells | ten_spells | four_shifts_one_way | three_speeds
 
 // Returns the machine's factor in each of 300 builds.
 fn factors(machine: Machine) -> List<F64> {
@@ -70,6 +70,7 @@ fn factors(machine: Machine) -> List<F64> {
     :two_spells => steps([(97, 1.0), (6, 1.2), (94, 1.0), (6, 1.2), (97, 1.0)])
     :ten_spells => List.filled_by(300, build => if 12 <= build % 30 < 18 { 1.2 } else { 1.0 })
     :four_shifts_one_way => List.filled_by(300, build => (0.85).pow(F64(build / 60)))
+    :three_speeds => List.filled_by(300, build => 1.0 + 0.2 * F64(build / 15 % 3))
   }
 }
 

@@ -79,9 +79,9 @@ Where the stretches are cut, which timings are warm-up, that each build's time c
 On made-up histories (tests/accuracy.tests):
 - At most 3% of steady histories of 200 builds raise an alarm, whether their noise is normal, spiky, skewed, from two speeds or from a coarse timer.
 - At least 98% of 10% steps in 3% noise, with 50 builds on each side, are found, placed and blamed rightly. The same share of 8% declines over 200 builds in 1% noise are found.
-- At least 95% of 12% declines over 300 builds in 1% noise are found on a machine that shifts once, shifts four times, or has two or ten slow spells. With steady code on those machines, in 1% or 3% noise, at most 3% of histories have a regression.
+- At least 95% of 12% declines over 300 builds in 1% noise are found on a machine that shifts once, shifts four times, rotates among three speeds, or has two or ten slow spells. With steady code on those machines, in 1% or 3% noise, at most 3% of histories have a regression.
 
-A thousand benchmarks with 2,000 builds of ten timings take about six seconds, and one benchmark with a million builds takes one or two.
+A thousand benchmarks with 2,000 builds of ten timings take about six seconds, and one benchmark with a million builds takes one or two. With a control, on a machine that shifts 20,000 times, a million builds take about eight.
 
 ## Limits
 - Noise is taken to be independent from build to build. If your machine wanders by more than `min_size` for several builds at a time, those are shifts. Add a control, or raise `min_size` or `min_builds`.

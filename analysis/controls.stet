@@ -13,8 +13,9 @@ const agreement_errors = 3.0
 // A series' logarithms and their noise, in the stretches before and after a shift.
 type Sides { before: [F64], after: [F64], noise_before: F64, noise_after: F64 }
 
-// The machine's jump between two neighboring stretches, or else the move back from it.
-pub data LeftOut { before: Stretch, after: Stretch, is_reversed: Bool }
+// The machine's jump between two neighboring stretches, or else the move back from it. `error` is
+// from measuring it in the benchmark.
+pub data LeftOut { before: Stretch, after: Stretch, error: F64, is_reversed: Bool }
 
 // Compares a control with the shift that `series` made between two of its stretches. `jumps` are
 // left out of the control's change, as they were from the shift.

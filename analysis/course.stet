@@ -3,20 +3,20 @@
 import ./blame { Change }
 import ./controls { LeftOut }
 import ./jumps { Jump }
+import ./series { Estimate }
 import ./stretches { Stretch, change, log_change }
 
-pub type Course { pub readonly stretches: List<Stretch>, jumps: List<Jump?>, points: List<Point> }
+pub type Course { pub readonly stretches: List<Stretch>, points: List<Point> }
 
-// Where the benchmark had got to by one stretch. These are running totals, so that measuring a
-// change takes no longer for having many steps in it.
+// What the machine had done by one stretch.
 data Point {
   // The latest step that was a jump, or 0 if there's been none.
   last_jump: Size = 0,
+  // The latest jump that hasn't been undone, or 0, and the error in measuring it.
+  standing: Size = 0,
+  error: F64 = 0.0,
   // The factor by which the jumps so far have changed the benchmark's time.
   machine: F64 = 1.0,
-  // The squared errors in that, from the jumps that lasted and from a spell that isn't over yet.
-  variance: F64 = 0.0,
-  spell_variance: F64 = 0.0,
 }
 
 // `jumps` has an item for each step.
@@ -30,33 +30,25 @@ pub fn Course.new(stretches: [Stretch], jumps: [Jump?]) -> Course {
 
   var points: List<Point> = [Point {}]
   for step in 1..stretches.size {
-    var point = points[step - 1]
-    if jumps[step] is some(jump) {
-      if jump.partner is some(start) and start < step {
-        // A spell that's over leaves nothing behind, however well it was measured.
-        point = points[start - 1]
-      } else {
-        point.take_in(jump, stretches[step - 1], stretches[step])
+    points.push(match jumps[step] {
+      none => points[step - 1]
+      some(:back_to(stretch)) => Point { ..points[stretch], last_jump: step }
+      some(:by(moved)) => Point {
+        last_jump: step,
+        standing: step,
+        error: moved.error,
+        machine: points[step - 1].machine * factor(moved, stretches[step - 1], stretches[step]),
       }
-
-      point.last_jump = step
-    }
-
-    points.push(point)
+    })
   }
 
-  Course { stretches, jumps, points }
+  Course { stretches, points }
 }
 
-fn Point.take_in(edit self, jump: Jump, before: Stretch, after: Stretch) {
-  // Starting from the medians keeps this exact when the machine made the whole step, so that a
-  // total of just the minimum size isn't lost to rounding.
-  @machine *= after.median / before.median * jump.moved.minus(log_change(before, after)).value.exp()
-  if jump.partner is none {
-    @variance += jump.moved.error.powi(2)
-  } else {
-    @spell_variance = jump.moved.error.powi(2)
-  }
+// Starting from the medians keeps this exact when the machine made the whole step, so that a total
+// of just the minimum size isn't lost to rounding.
+fn factor(moved: Estimate, before: Stretch, after: Stretch) -> F64 {
+  after.median / before.median * moved.minus(log_change(before, after)).value.exp()
 }
 
 pub fn Course.last_jump(self, at: Size) -> Size { @points[at].last_jump }
@@ -77,29 +69,25 @@ fn Course.level(self, at: Size) -> F64 { @stretches[at].median / @points[at].mac
 // Returns that change with its error, which grows with each jump that has to be measured.
 pub fn Course.change(self, from: Size, to: Size) -> Change {
   var error = log_change(@stretches[from], @stretches[to]).error
-  if @has_jump(from, to) {
-    (first, last) = (@points[from], @points[to])
-    variance = last.variance - first.variance + first.spell_variance + last.spell_variance
-    error = error.hypot(variance.sqrt())
-  }
-
+  for jump in @left_out(from, to) { error = error.hypot(jump.error) }
   Change { size: @size(from, to), error }
 }
 
 // Returns the jumps that `size` leaves out, so that the controls can leave out just the same.
+// They're those that stand at one end and not at the other.
 pub fn Course.left_out(self, from: Size, to: Size) -> List<LeftOut> {
-  var found = List<LeftOut>()
-  for step in from + 1..=to {
-    jump = @jumps[step] else continue
-    if jump.partner is some(partner) and from < partner <= to { continue }
-
-    // The end of a spell counts as its start, in reverse.
-    at = min(step, jump.partner else step)
+  var found = List<LeftOut>(), earlier = @points[from].standing, later = @points[to].standing
+  while earlier != later {
+    step = max(earlier, later)
     found.push(LeftOut {
-      before: @stretches[at - 1],
-      after: @stretches[at],
-      is_reversed: at < step,
+      before: @stretches[step - 1],
+      after: @stretches[step],
+      error: @points[step].error,
+      is_reversed: step == earlier,
     })
+
+    previous = @points[step - 1].standing
+    if step == earlier { earlier = previous } else { later = previous }
   }
 
   found

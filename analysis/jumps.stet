@@ -14,9 +14,11 @@ import ./stretches { Stretch, log_change }
 // A step that's hidden in a jump is at most this many times the size of one beside it.
 const max_step_ratio = 2.0
 
-// `moved` is what the machine did to the benchmark. If a jump undoes the one before, the two make a
-// spell, and each has the other's step as its partner.
-pub data Jump { moved: Estimate, partner: Size? = none }
+pub type Jump =
+  // The machine went to a new speed, which moved the benchmark by this much.
+  | by(Estimate)
+  // It's back at the speed that it had in this stretch, so the jumps since then cancel out.
+  | back_to(Size)
 
 // How far the benchmark and the controls moved at a jump, in logarithms.
 data Measured { own: Estimate, controls: F64 }
@@ -38,16 +40,15 @@ pub fn measure_jumps(
     some(measure(series, stretches[step - 1], stretches[step], seen, options))
   })
 
-  partners = pair_spells(measured, options.min_size)
+  (returns, lasting) = find_returns(measured, options.min_size)
   List.filled_by(stretches.size, step => {
     jump = try measured[step]
-    if partners[step] is some(partner) and measured[partner] is some(other) {
-      // It's only known to be a spell as well as both of its ends were measured.
-      some(Jump { moved: Estimate { ..jump.own, error: jump.own.plus(other.own).error }, partner })
-    } else if jump.hides_step(step, stretches, options.min_size, cause_of) {
-      some(Jump { moved: Estimate { ..jump.own, value: jump.controls } })
+    if returns[step] is some(stretch) {
+      some(Jump.back_to(stretch))
+    } else if lasting.has(step) and jump.hides_step(step, stretches, options.min_size, cause_of) {
+      some(Jump.by(Estimate { ..jump.own, value: jump.controls }))
     } else {
-      some(Jump { moved: jump.own })
+      some(Jump.by(jump.own))
     }
   })
 }
@@ -68,30 +69,45 @@ fn measure(
   Measured { own, controls: if sizes.is_empty() { own.value } else { stats.median(sizes).log1p() } }
 }
 
-// Returns the partner of each step that begins or ends a spell.
-fn pair_spells(jumps: [Measured?], min_size: MinSize) -> List<Size?> {
-  var partners = List<Size?>.filled(jumps.size, none)
-  var unpaired: Size? = none
-  for step, jump in jumps {
-    second = jump else continue
-    if unpaired is some(start) and jumps[start] is some(first) and second.undoes(first, min_size) {
-      (partners[start], partners[step]) = (step, start)
-      unpaired = none
+// Returns the stretch that each step takes the machine back to, if any, and the steps of the jumps
+// that are never undone.
+fn find_returns(jumps: [Measured?], min_size: MinSize) -> (List<Size?>, List<Size>) {
+  var returns = List<Size?>.filled(jumps.size, none)
+  var steps = List<Size>(), standing = List<Measured>()
+  for step, measured in jumps {
+    jump = measured else continue
+    if jump.undoes(standing, min_size) is some(first) {
+      returns[step] = steps[first] - 1
+      steps.truncate(first)
+      standing.truncate(first)
     } else {
-      unpaired = step
+      steps.push(step)
+      standing.push(jump)
     }
   }
 
-  partners
+  (returns, steps)
 }
 
-// Whether the machine is back where it was. Either the benchmark shows that, or the controls do and
-// the rest could be a small step of the code's at each end.
-fn Measured.undoes(self, first: Measured, min_size: MinSize) -> Bool {
-  net = first.own.plus(@own)
-  tolerance = clear_errors * net.error
-  net.value.abs() <= tolerance
-    or ((first.controls + @controls).abs() <= tolerance and is_small(net.value / 2.0, min_size))
+// If this jump undoes the last few of those, returns the position of the first of them. Either the
+// benchmark is back where it was and the controls nearly are, or the controls are back and the rest
+// could be a small step of the code's at each jump.
+fn Measured.undoes(self, earlier: [Measured], min_size: MinSize) -> Size? {
+  var own = @own.value, controls = @controls
+  for i, first in reverse earlier {
+    own += first.own.value
+    controls += first.controls
+
+    // What's let off here stays in a gradual shift, so it has to be well short of one.
+    tolerance = min(clear_errors * first.own.error.hypot(@own.error), min_size / 2.0)
+    each_step = own / F64(earlier.size - i + 1)
+    if (own.abs() <= tolerance and is_small(controls, min_size))
+        or (controls.abs() <= tolerance and is_small(each_step, min_size)) {
+      return i
+    }
+  }
+
+  none
 }
 
 // Whether what the controls leave over is one of a run of the code's small steps. It has to be like

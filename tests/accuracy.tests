@@ -97,3 +97,16 @@ test "the machine's shifts alone are seldom a regression" {
 
   expect alarms <= trials * 3 / 100
 }
+
+test "nor are shifts that leave the machine near an earlier speed, but not at it" {
+  set_time_limit(120s)
+  var alarms = 0
+  for seed in 0..trials {
+    var rng = random.new(1000 + seed)
+    machine = steps(List.filled_by(10, i => (30, 1.0 + 0.15 * rng.float() + 0.25 * F64(i % 2))))
+    report = on_machine(steps([(300, 100.0)]), machine, 0.03, seed)
+    alarms += Int(not report.regressions().is_empty())
+  }
+
+  expect alarms <= trials * 3 / 100
+}

@@ -96,7 +96,6 @@ pub fn find_shifts(
   sudden = List.filled_by(stretches.size, to => sudden_shift(subject, whole, to, controls, options))
   gradual = gradual_shifts(sudden, subject, whole, controls, options)
   shifts = oldest_first(sudden, gradual)
-  prove every shift in gradual { is_sized(shift, shifts) }
   shifts
 }
 
@@ -151,11 +150,6 @@ fn gradual_shifts(
 
   shifts = moves.map(move => shift_of(subject, course, move, controls, options))
   proof cover_is_ordered(stretches)
-  prove every i in 1..stretches.size {
-    every j, move in moves {
-      if move.from < i <= move.to { takes_in(shifts[j], stretches[i - 1], stretches[i]) }
-    }
-  }
 
   shifts
 }

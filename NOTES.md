@@ -29,6 +29,8 @@
 - A shift that the environment caused is reported with that cause, and left out of the regressions.
 - Two stretches are distinct only if their medians are at least 4 standard errors apart. That rises
   slowly with the length of the history, so adding builds can change a borderline result.
+- They also have to be that far apart without their outliers, which are the builds that are more than
+  3.5 times the noise from their stretch's median. A size is still from the medians of all the builds.
 - A new level in the last few builds isn't reported until it has lasted for `min_builds`. It takes
   longer if the benchmark has often strayed to that level before.
 - A step below the minimum size still divides two stretches. It just isn't flagged.

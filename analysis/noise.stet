@@ -8,7 +8,7 @@ import ./stats
 pub const least_noise = 1e-9
 
 // A difference of more than this many standard deviations is a shift or an outlier, and not noise.
-const wild_deviations = 3.5
+pub const wild_deviations = 3.5
 
 // No build's squared error counts for more than this, so an outlier favors no level over another.
 const worst_misfit = 16.0

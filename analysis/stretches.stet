@@ -1,5 +1,6 @@
 // Divides a benchmark's history into steady stretches.
 import ./cuts { propose_cuts }
+import ./noise { wild_deviations }
 import ./options { MinBuilds }
 import ./series { Estimate, Series, Time, median_error }
 import ./stats
@@ -159,7 +160,23 @@ fn strength(series: Series, before: Stretch, after: Stretch, min_builds: MinBuil
   (earlier, later) = (at_home(series, before, after), at_home(series, after, before))
   if not lasts(earlier, min_builds) or not lasts(later, min_builds) { return 0.0 }
   if min(surprise(earlier, later), surprise(later, earlier)) < threshold(series) { return 0.0 }
-  separation(before, after)
+  score = separation(before, after)
+  if score < threshold(series) { return score }
+
+  // An outlier pulls a short stretch's median to the edge of its other builds, and counts as
+  // evidence for it too. So the border has to stand without any.
+  min(score, separation(without_outliers(series, before), without_outliers(series, after)))
+}
+
+// Returns the stretch as it would be if its outlying builds hadn't been measured. If none of its
+// builds is near its median, then they're all kept.
+fn without_outliers(series: Series, stretch: Stretch) -> Stretch {
+  reach = (wild_deviations * stretch.noise).exp()
+  usual = series.times_in(stretch.start, stretch.end)
+    .filter(time => stretch.median / reach <= time <= stretch.median * reach)
+
+  if usual.is_empty() or usual.size == stretch.measured { return stretch }
+  Stretch { ..stretch, measured: usual.size, median: stats.median(usual) }
 }
 
 // Says of each of a stretch's measured builds whether it's nearer to that stretch's level than to

@@ -22,15 +22,30 @@ fn steady(builds: Size, noise: Noise, seed: Int) -> List<F64> {
   })
 }
 
+fn has_alarm(times: [F64]) -> Bool { not report_on([benchmark("parse", times)]).groups.is_empty() }
+
 test "a steady history seldom raises an alarm, whatever its noise" {
   set_time_limit(120s)
   noise = each(Noise.all)
   var alarms = 0
-  for seed in 0..trials {
-    alarms += Int(not report_on([benchmark("parse", steady(200, noise, seed))]).groups.is_empty())
-  }
+  for seed in 0..trials { alarms += Int(has_alarm(steady(200, noise, seed))) }
 
   expect alarms <= trials * 3 / 100
+}
+
+// Short histories are where one build has the most say. About one in 500 raises an alarm anyway.
+test "one outlier makes a steady history no likelier to raise an alarm" {
+  set_time_limit(120s)
+  var without = 0, too_slow = 0, too_fast = 0
+  for seed in 0..20_000 {
+    times = noisy(steps([(6 + seed % 10, 100.0)]), 0.03, seed)
+    at = seed / 10 % times.size
+    without += Int(has_alarm(times))
+    too_slow += Int(has_alarm(times[..at] + [1000.0] + times[at + 1..]))
+    too_fast += Int(has_alarm(times[..at] + [10.0] + times[at + 1..]))
+  }
+
+  expect max(too_slow, too_fast) <= without + without / 5
 }
 
 test "a 10% step in 3% noise is nearly always found, placed and blamed rightly" {

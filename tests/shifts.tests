@@ -43,6 +43,20 @@ test "one outlying build is never a shift, wherever it is and however wild" {
   expect shifts_in(times, Options { min_size: 0.0 }).is_empty()
 }
 
+test "an outlier doesn't turn a difference that's within the noise into a shift" {
+  var times = [104.8, 108.5, each(0.0, 104.0, 130.0, 1026.0, 1e300), 103.3, 101.1, 100.9]
+  if each(false, true) { times.reverse() }
+  expect shifts_in(times).is_empty()
+
+  // The same goes for a build that's far too fast.
+  expect shifts_in(times.map(time => if time == 0.0 { 0.0 } else { 1.0 / time })).is_empty()
+}
+
+test "a clear shift is reported even if its few builds are far from one another" {
+  later = each([120.0, 120.0, 1000.0], [120.0, 140.0, 200.0])
+  expect shifts_in(steps([(10, 100.0)]) + later).map(shift => shift.began) == [10]
+}
+
 test "an outlier doesn't hide a shift, or change its size" {
   var times = steps([(10, 100.0), (10, 110.0)])
   times[each(0..20)] = each(1.0, 1000.0)

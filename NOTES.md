@@ -1,6 +1,10 @@
 # Notes
 
 ## Open questions about the spec
+- **Is it a regression if the machine moved, but the controls are too noisy to show it?** It is, since
+  blaming the machine for a real regression is the worse mistake. So rule 9 only holds as far as the
+  noise lets a control match. In 3% noise, a move of 6% to 12% is sometimes clear in the benchmark and
+  not in its one control, and is then a regression, most often with an unknown cause.
 - **What if the benchmark jumps a little further than the controls?** The code may have stepped in
   that very build, or the benchmark may just feel the machine more, and the timings can't say which.
   The rest counts toward a gradual shift if it's still there when the machine comes back. If the
@@ -45,6 +49,9 @@
   or if the noise hides the difference.
 - A control abstains if it's too noisy to tell, or has fewer than three measured builds on either side
   of the shift, or of a move of the machine's that has to be measured to leave it out.
+- If it's only too noisy because the machine's moves had to be measured, it can still match a gradual
+  shift. It has to have changed just as the benchmark did, moves and all, to within 2 standard errors.
+  Its reported change then leaves out the moves as they were measured in the benchmark.
 - A control's own shift is always the environment's.
 - Shifts are together if they could have come in the same build, whatever their direction or cause.
   Gradual ones are only grouped with each other, and have to share at least half of their builds.

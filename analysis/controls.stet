@@ -1,14 +1,18 @@
 // Measures how a control changed across another benchmark's shift.
 import ./blame { Change, Reading, follows, judge }
-import ./options { MinBuilds, Options }
+import ./options { MinBuilds, MinSize, Options }
 import ./series { Estimate, Series, Subject, estimate_level }
-import ./stretches { Stretch }
+import ./stretches { Stretch, log_change }
 
 // With fewer builds than this on a side, one outlier in the control could excuse a regression.
 const min_control_builds = 3
 
 // Two estimates agree if they're within this many standard errors.
 const agreement_errors = 3.0
+
+// A control kept pace with the benchmark if their changes are within this many standard errors.
+// It's stricter than agreeing, since it can excuse a regression.
+const pace_errors = 2.0
 
 // A series' logarithms and their noise, in the stretches before and after a shift.
 type Sides { before: [F64], after: [F64], noise_before: F64, noise_after: F64 }
@@ -35,7 +39,8 @@ pub fn read_control(
   theirs = sides(control.series, before, after)
   if not theirs.can_tell() { return unmeasured }
 
-  var estimate = control_change(sides(series, before, after), theirs, options.min_builds)
+  whole = control_change(sides(series, before, after), theirs, options.min_builds)
+  var estimate = whole
   for jump in jumps {
     part = border_change(control.series, jump.before, jump.after, options.min_builds)
       else return unmeasured
@@ -43,12 +48,25 @@ pub fn read_control(
     estimate = if jump.is_reversed { estimate.plus(part) } else { estimate.minus(part) }
   }
 
-  moved = Change { size: estimate.value.expm1(), error: estimate.error }
-  Reading {
-    control: control.name,
-    size: moved.size,
-    verdict: judge(shift, moved, options.min_size),
+  reading = reading_of(control.name, estimate, shift, options.min_size)
+  if jumps.is_empty() or reading.verdict is not :unclear { return reading }
+
+  // The errors in measuring the jumps can hide a match. But if the control kept pace with the
+  // benchmark, jumps and all, then it felt them alike. So the benchmark's jumps can be left out of
+  // both, and those errors cancel.
+  lead = log_change(before, after).minus(whole)
+  if lead.value.abs() <= pace_errors * lead.error {
+    alike = Estimate { ..whole, value: shift.size.log1p() - lead.value }
+    second = reading_of(control.name, alike, shift, options.min_size)
+    if second.verdict is :matched { return second }
   }
+
+  reading
+}
+
+fn reading_of(control: Str, estimate: Estimate, shift: Change, min_size: MinSize) -> Reading {
+  moved = Change { size: estimate.value.expm1(), error: estimate.error }
+  Reading { control, size: moved.size, verdict: judge(shift, moved, min_size) }
 }
 
 // Estimates the change at the border between two neighboring stretches. It goes by the nearest

@@ -125,3 +125,58 @@ test "nor are shifts that leave the machine near an earlier speed, but not at it
 
   expect alarms <= trials * 3 / 100
 }
+
+// Returns the factors of a machine that gets from 6% to 35% slower or faster every 10 to 30 builds.
+fn wandering(seed: Int) -> List<F64> {
+  var rng = random.new(5_000_000 + seed), found = List<F64>(), factor = 1.0
+  while found.size < 300 {
+    found.grow_by(10 + rng.below(21), factor)
+    step = 1.06 + 0.29 * rng.float()
+    factor = if rng.chance(0.5) { factor * step } else { factor / step }
+  }
+
+  found[..300]
+}
+
+// In 3% noise, the machine's smallest moves are sometimes clear in the benchmark and not in the
+// control. Those are the sudden regressions, and they're the first open question in NOTES.md.
+test "a machine that wanders from speed to speed is seldom a regression" {
+  set_time_limit(120s)
+  (noise, most_gradual, most_sudden) = each((0.01, 10, 1), (0.03, 20, 30))
+  var gradual = 0, sudden = 0
+  for seed in 0..1000 {
+    regressions = on_machine(steps([(300, 100.0)]), wandering(seed), noise, seed).regressions()
+    gradual += Int(regressions.any(shift => shift.is_gradual))
+    sudden += Int(regressions.any(shift => not shift.is_gradual))
+  }
+
+  expect gradual <= most_gradual
+  expect sudden <= most_sudden
+}
+
+test "nor is a machine that creeps as well as jumps" {
+  set_time_limit(120s)
+  (machine, most) =
+    each((Machine.ten_spells, trials * 4 / 100), (Machine.three_speeds, trials / 10))
+  (jumps, creep) = (factors(machine), ramp(300, 1.0, 1.12))
+  both = List.filled_by(300, build => jumps[build] * creep[build])
+  var alarms = 0
+  for seed in 0..trials {
+    alarms += Int(not on_machine(steps([(300, 100.0)]), both, 0.03, seed).regressions().is_empty())
+  }
+
+  expect alarms <= most
+}
+
+// This is the other side of the last two: the machine mustn't get the blame for the code.
+test "a 12% decline in 3% noise is mostly found on a machine that keeps coming back" {
+  set_time_limit(120s)
+  machine = factors(each(Machine.two_spells, Machine.ten_spells, Machine.three_speeds))
+  var found = 0
+  for seed in 0..trials {
+    report = on_machine(ramp(299, 100.0, 112.0) + [112.0], machine, 0.03, seed)
+    found += Int(report.regressions().any(shift => shift.is_gradual))
+  }
+
+  expect found >= trials * 92 / 100
+}

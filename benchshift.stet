@@ -10,6 +10,7 @@ import ./analysis/groups { group_shifts }
 import ./analysis/options as choices
 import ./analysis/series { Series, Subject }
 import ./analysis/shifts { find_shifts, has_every_step, is_attributed, is_between, is_sized }
+import ./analysis/stats { is_median }
 import ./analysis/stretches { cover, describes }
 import ./analysis/warm_up
 import ./analysis/wording
@@ -80,11 +81,16 @@ Problem is Shown {
 // Analyzes every benchmark. `builds` names the builds, oldest first.
 pub fn analyze(builds: [Text], benchmarks: [Benchmark], options: Options = Options {}) -> Report
     fails Problem {
-  claim if succeeds { result.histories.size == benchmarks.size }
+  claim succeeds == are_usable(benchmarks, builds.size, options.warm_up)
+  claim if succeeds {
+    result.builds == builds and result.histories.size == benchmarks.size
+  }
+
   claim if succeeds {
     every i, history in result.histories {
       history.name == benchmarks[i].name
         and history.is_control == benchmarks[i].is_control
+        and are_warm_times(history.times, history.discarded, benchmarks[i], options.warm_up)
         and is_divided(history, builds.size, options)
         and is_flagged(history, options)
         and is_explained(history, benchmarks.count(benchmark => benchmark.is_control))
@@ -110,6 +116,7 @@ pub fn Report.history(self, name: Str) -> read History? {
 
 fn history_of(subject: Subject, controls: [Subject], options: Options) -> History {
   claim result.name == subject.name and result.is_control == subject.is_control
+  claim identical(result.times, subject.series.times) and result.discarded == subject.discarded
   claim is_divided(result, subject.series.times.size, options)
   claim is_flagged(result, options) and is_explained(result, controls.size)
 
@@ -126,16 +133,24 @@ fn history_of(subject: Subject, controls: [Subject], options: Options) -> Histor
 
 // Checks the benchmarks, and reduces each to a time for each build.
 fn subjects_of(benchmarks: [Benchmark], builds: Size, rule: WarmUp) -> List<Subject> {
+  claim succeeds == are_usable(benchmarks, builds, rule)
   claim if succeeds {
     result.size == benchmarks.size and every i, subject in result {
       subject.name == benchmarks[i].name
         and subject.is_control == benchmarks[i].is_control
         and subject.series.times.size == builds
+        and are_warm_times(subject.series.times, subject.discarded, benchmarks[i], rule)
     }
   }
 
   var names = Set<Text>(), subjects = List<Subject>()
-  for benchmark in benchmarks {
+  for at, benchmark in benchmarks {
+    invariant every name in names {
+      any j in 0..at { benchmarks[j].name == name }
+    }
+
+    invariant every j in 0..at { names.has(benchmarks[j].name) }
+
     if names.has(benchmark.name) { fail benchmark.problem(:repeated_name) }
     if benchmark.measurements.size != builds { fail benchmark.problem(:wrong_number_of_builds) }
     names.add(benchmark.name)
@@ -146,6 +161,13 @@ fn subjects_of(benchmarks: [Benchmark], builds: Size, rule: WarmUp) -> List<Subj
 }
 
 fn Benchmark.subject(self, rule: WarmUp) -> Subject {
+  claim succeeds == is_usable(self, rule)
+  claim if succeeds {
+    result.name == @name
+      and result.is_control == @is_control
+      and are_warm_times(result.series.times, result.discarded, self, rule)
+  }
+
   var times = List<Time?>(), discarded = List<Size>()
   for build in 0..@measurements.size {
     level = @level_in(build, rule)
@@ -159,6 +181,11 @@ fn Benchmark.subject(self, rule: WarmUp) -> Subject {
 
 // Returns none if the benchmark wasn't run in that build.
 fn Benchmark.level_in(self, build: Size, rule: WarmUp) -> warm_up.Level? {
+  claim succeeds == can_reduce(@measurements[build], rule)
+  claim if succeeds {
+    is_warm_time(result?.time, result?.discarded else 0, @measurements[build], rule)
+  }
+
   timings = @measurements[build]
   if timings.is_empty() { return none }
   if timings.any(timing => Time.of(timing) is none) { fail @problem(:bad_timing(build)) }
@@ -166,6 +193,49 @@ fn Benchmark.level_in(self, build: Size, rule: WarmUp) -> warm_up.Level? {
 }
 
 fn Benchmark.problem(self, reason: Reason) -> Problem { Problem { benchmark: @name, reason } }
+
+// The benchmarks have their own names, and a list of measurements for each build.
+pub spec fn are_usable(benchmarks: [Benchmark], builds: Int, rule: WarmUp) -> Bool {
+  every i, benchmark in benchmarks {
+    benchmark.measurements.size == builds
+      and is_usable(benchmark, rule)
+      and every j in 0..i { benchmarks[j].name != benchmark.name }
+  }
+}
+
+spec fn is_usable(benchmark: Benchmark, rule: WarmUp) -> Bool {
+  benchmark.measurements.any(timings => timings.size > 0)
+    and benchmark.measurements.all(timings => can_reduce(timings, rule))
+}
+
+// The timings are positive and finite, and a fixed warm-up doesn't take them all.
+spec fn can_reduce(timings: [F64], rule: WarmUp) -> Bool {
+  timings.all(timing => 0.0 < timing <= F64.max_value())
+    and not (rule is :first(n) and 0 < timings.size <= n)
+}
+
+pub spec fn are_warm_times(
+  times: [Time?],
+  discarded: [Size],
+  benchmark: Benchmark,
+  rule: WarmUp,
+) -> Bool {
+  times.size == benchmark.measurements.size
+    and discarded.size == times.size
+    and every build, timings in benchmark.measurements {
+      is_warm_time(times[build], discarded[build], timings, rule)
+    }
+}
+
+// A build has a time just when it was measured. That's the median of all but its first `discarded`
+// timings, which never takes them all.
+spec fn is_warm_time(time: F64?, discarded: Int, timings: [F64], rule: WarmUp) -> Bool {
+  median = time else return timings.size == 0 and discarded == 0
+  0 <= discarded < timings.size and is_median(timings[discarded..], median) and match rule {
+    :automatic => 2 * discarded <= timings.size
+    :first(n) => discarded == n
+  }
+}
 
 // The history's stretches cover the builds, and each has the median of its own builds. If there are
 // several, then each has at least `min_builds` measured builds.

@@ -106,6 +106,9 @@ pub fn analyze(builds: [Text], benchmarks: [Benchmark], options: Options = Optio
 // Returns the slowdowns that the environment doesn't explain, benchmark by benchmark. That includes
 // those whose cause is mixed or unknown.
 pub fn Report.regressions(self) -> List<Shift> {
+  spec shifts = @histories.flat_map(history => history.shifts)
+  claim identical(result, shifts.filter(shift => shift.size > 0.0 and shift.cause != :environment))
+
   @histories.flat_map(history => history.shifts.filter(shift => shift.is_regression()))
 }
 

@@ -6,7 +6,7 @@
 pub module
 
 import ./analysis/blame
-import ./analysis/groups { group_shifts }
+import ./analysis/groups { are_groups_of, group_shifts }
 import ./analysis/options as choices
 import ./analysis/series { Series, Subject }
 import ./analysis/shifts { find_shifts, has_every_step, is_attributed, is_between, is_sized }
@@ -95,6 +95,10 @@ pub fn analyze(builds: [Text], benchmarks: [Benchmark], options: Options = Optio
         and is_flagged(history, options)
         and is_explained(history, benchmarks.count(benchmark => benchmark.is_control))
     }
+  }
+
+  claim if succeeds {
+    are_groups_of(result.groups, result.histories.flat_map(history => history.shifts))
   }
 
   subjects = subjects_of(benchmarks, builds.size, options.warm_up)

@@ -21,6 +21,8 @@ pub fn is_sudden(series: Series, before: Stretch, after: Stretch) -> Bool {
 
 // Returns the earliest build that could be the first to leave the earlier stretch's level.
 pub fn earliest(series: Series, before: Stretch, after: Stretch) -> Size {
+  claim result <= after.start
+
   // A stretch keeps at least one of its builds.
   doubtful = series.logs_in(before.start, before.end)[1..].reversed()
   builds = max(reach(doubtful, before, after), slope_reach(series, before, after))
@@ -31,6 +33,8 @@ pub fn earliest(series: Series, before: Stretch, after: Stretch) -> Size {
 
 // Returns the latest build that could be the first at the later stretch's level.
 pub fn latest(series: Series, before: Stretch, after: Stretch) -> Size {
+  claim result >= after.start
+
   logs = series.logs_in(after.start, after.end)
   doubtful = logs[..logs.size - 1]
   builds = max(reach(doubtful, after, before), slope_reach(series, before, after))

@@ -20,6 +20,7 @@ pub type Series {
   pub readonly builds: List<Size>,
   pub readonly logs: List<F64>,
 }
+  claim @builds.is_sorted()
 
 // A benchmark, reduced to a time for each build. `discarded` counts each build's warm-up.
 pub data Subject { name: Text, is_control: Bool, series: Series, discarded: List<Size> }
@@ -40,6 +41,8 @@ pub fn Series.new(take times: List<Time?>) -> Series {
 
   var builds = List<Size>(), logs = List<F64>()
   for build, measured in times {
+    invariant builds.is_sorted() and builds.all(earlier => earlier < build)
+
     if measured is some(time) {
       builds.push(build)
       logs.push(time.ln())
@@ -51,6 +54,9 @@ pub fn Series.new(take times: List<Time?>) -> Series {
 
 // Counts the measured builds before this one, which gives its position in `builds` and `logs`.
 pub fn Series.position(self, build: Size) -> Size {
+  claim result <= @builds.size
+  claim every i, measured in @builds { (measured < build) == (i < result) }
+
   @builds.partition_point(measured => measured < build)
 }
 

@@ -30,12 +30,14 @@ pub data Shift {
   controls: List<Reading>,
 }
 
-// The shift goes from one of these stretches to a later one, and its size is at least `min_size`.
+// The shift goes from one of these stretches to a later one, within the builds to suspect. Its
+// size is at least `min_size`.
 pub spec fn is_between(shift: Shift, stretches: [Stretch], min_size: F64) -> Bool {
   stretches.size > 1
     and stretches.any(stretch => identical(stretch, shift.before))
     and stretches.any(stretch => identical(stretch, shift.after))
     and shift.began == shift.before.end
+    and shift.earliest <= shift.began <= shift.after.start <= shift.latest
     and shift.size.abs() >= min_size
 }
 
@@ -207,6 +209,8 @@ spec fn describes_move(shift: Shift, course: Course, move: Move) -> Bool {
   identical(shift.before, course.stretches[move.from])
     and identical(shift.after, course.stretches[move.to])
     and shift.began == shift.before.end
+    and shift.earliest <= course.stretches[move.from + 1].start
+    and shift.after.start <= shift.latest
     and shift.is_gradual == move.is_gradual
     and identical(shift.size, course.size(move.from, move.to))
 }

@@ -9,7 +9,9 @@ import ./analysis/blame
 import ./analysis/groups { are_groups_of, group_shifts }
 import ./analysis/options as choices
 import ./analysis/series { Series, Subject }
-import ./analysis/shifts { find_shifts, has_every_step, is_attributed, is_between, is_sized }
+import ./analysis/shifts {
+  are_apart, find_shifts, has_every_step, is_attributed, is_between, is_sized,
+}
 import ./analysis/stats { is_median }
 import ./analysis/stretches { cover, describes }
 import ./analysis/warm_up
@@ -256,9 +258,11 @@ pub spec fn is_divided(history: History, builds: Int, options: Options) -> Bool 
 }
 
 // No shift is below the minimum size, and no step between stretches that reaches it is left out.
+// A gradual shift stops at any sudden one that isn't the environment's.
 pub spec fn is_flagged(history: History, options: Options) -> Bool {
   history.shifts.all(shift => is_between(shift, history.stretches, options.min_size))
     and history.shifts.all(shift => is_sized(shift, history.shifts))
+    and are_apart(history.shifts)
     and has_every_step(history.shifts, history.stretches, options.min_size)
 }
 

@@ -24,7 +24,14 @@ pub fn find_drifts(
       and move.is_big(course, min_size)
   }
 
-  claim every i in 1..result.size { result[i - 1].to <= result[i].from }
+  claim every j in 0..result.size {
+    every i in 0..j { result[i].to <= result[j].from }
+  }
+
+  claim every move in result {
+    every step in move.from + 1..=move.to { not is_sudden(step) or course.is_jump(step) }
+  }
+
   claim every i in 1..course.stretches.size {
     if not is_sudden(i) and not course.is_jump(i) and course.size(i - 1, i).abs() >= min_size {
       result.any(move => move.from < i <= move.to)
@@ -34,6 +41,7 @@ pub fn find_drifts(
   var moves = List<Move>(), first = 0
   for to in 1..course.stretches.size {
     invariant first < to and every move in moves { move.to <= first }
+    invariant every step in first + 1..to { not is_sudden(step) or course.is_jump(step) }
 
     if is_sudden(to) and not course.is_jump(to) {
       first = to

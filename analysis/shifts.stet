@@ -1,4 +1,6 @@
 // Describes the shifts in one benchmark.
+part proofs/apart
+
 import ./blame { Cause, Reading, cause_from, follows, most_match }
 import ./controls { read_control }
 import ./course { Course }
@@ -45,11 +47,26 @@ pub spec fn is_between(shift: Shift, stretches: [Stretch], min_size: F64) -> Boo
 // of these shifts that's sudden and the environment's.
 pub spec fn is_sized(shift: Shift, shifts: [Shift]) -> Bool {
   identical(shift.size, (shift.after.median - shift.before.median) / shift.before.median)
-    or (shift.is_gradual and shifts.any(jump => {
-      not jump.is_gradual
-        and jump.cause is :environment
-        and takes_in(shift, jump.before, jump.after)
-    }))
+    or shifts.any(jump => can_cross(shift, jump) and takes_in(shift, jump.before, jump.after))
+}
+
+// The shifts are oldest first, and a sudden one is a single step. No step is in two of them, except
+// where a gradual one runs across a sudden one that's the environment's.
+pub spec fn are_apart(shifts: [Shift]) -> Bool {
+  shifts.all(shift => shift.is_gradual or shift.before.end == shift.after.start)
+    and every j in 0..shifts.size {
+      every i in 0..j {
+        shifts[i].began <= shifts[j].began and is_apart(shifts[i], shifts[j])
+      }
+    }
+}
+
+spec fn is_apart(a: Shift, b: Shift) -> Bool {
+  a.after.start < b.before.end or b.after.start < a.before.end or can_cross(a, b) or can_cross(b, a)
+}
+
+spec fn can_cross(shift: Shift, other: Shift) -> Bool {
+  shift.is_gradual and not other.is_gradual and other.cause is :environment
 }
 
 // Wherever a stretch's median differs from the one before by at least `min_size`, a shift
@@ -92,13 +109,15 @@ pub fn find_shifts(
   claim every shift in result { is_sized(shift, result) }
   claim every shift in result { is_attributed(shift, subject.is_control, controls.size) }
   claim has_every_step(result, stretches, options.min_size)
+  claim are_apart(result)
 
   // The sudden shifts come first, since their causes say what the gradual ones leave out.
   whole = Course(stretches, stretches.map(_ => none))
   sudden = List.filled_by(stretches.size, to => sudden_shift(subject, whole, to, controls, options))
   gradual = gradual_shifts(sudden, subject, whole, controls, options)
-  shifts = oldest_first(sudden, gradual)
-  shifts
+  proof cover_is_ordered(stretches)
+  prove are_all_apart(sudden, gradual)
+  oldest_first(sudden, gradual)
 }
 
 fn oldest_first(sudden: [Shift?], gradual: [Shift]) -> List<Shift> {
@@ -112,7 +131,15 @@ fn oldest_first(sudden: [Shift?], gradual: [Shift]) -> List<Shift> {
     step is not some(shift) or result.any(other => identical(other, shift))
   }
 
-  (sudden.filter_map(step => step) + gradual).sorted_by(shift => shift.began)
+  claim every j in 0..result.size {
+    every i in 0..j { result[i].began <= result[j].began }
+  }
+
+  claim if are_all_apart(sudden, gradual) { each_apart(result) }
+
+  ordered = (sudden.filter_map(step => step) + gradual).sorted_by(shift => shift.began)
+  proof apart_in_any_order(sudden, gradual, ordered)
+  ordered
 }
 
 // `sudden` has an item for the step into each stretch, and `whole` leaves out no jumps.
@@ -142,6 +169,18 @@ fn gradual_shifts(
   claim every i in 1..stretches.size {
     if sudden[i] is none and change(stretches[i - 1], stretches[i]).abs() >= options.min_size {
       result.any(shift => takes_in(shift, stretches[i - 1], stretches[i]))
+    }
+  }
+
+  claim every j in 0..result.size {
+    every i in 0..j { result[i].after.start < result[j].before.end }
+  }
+
+  claim every shift in result {
+    every i in 1..stretches.size {
+      if sudden[i] is some(other) and other.cause is not :environment {
+        stretches[i].start < shift.before.end or shift.after.start < stretches[i].start
+      }
     }
   }
 

@@ -5,12 +5,16 @@
 
 pub module
 
+part proofs/readings
+
 import ./analysis/blame
+import ./analysis/controls as readings { is_reading_of }
 import ./analysis/groups { are_groups_of, group_shifts }
 import ./analysis/options as choices
 import ./analysis/series { Series, Subject }
 import ./analysis/shifts {
-  are_apart, find_shifts, has_every_step, is_attributed, is_between, is_sized,
+  are_apart, crosses_jump, is_compared, find_shifts, has_every_step, is_attributed, is_between,
+  is_sized,
 }
 import ./analysis/stats { is_median }
 import ./analysis/stretches { cover, describes }
@@ -103,9 +107,14 @@ pub fn analyze(builds: [Text], benchmarks: [Benchmark], options: Options = Optio
     are_groups_of(result.groups, result.histories.flat_map(history => history.shifts))
   }
 
+  claim if succeeds {
+    every history in result.histories { is_read_from(history, result.histories) }
+  }
+
   subjects = subjects_of(benchmarks, builds.size, options.warm_up)
   controls = subjects.filter(subject => subject.is_control)
   histories = subjects.map(subject => history_of(subject, controls, options))
+  proof reads_histories(subjects, histories, builds.size, options)
   Report { builds, histories, groups: group_shifts(histories.flat_map(history => history.shifts)) }
 }
 
@@ -128,6 +137,8 @@ fn history_of(subject: Subject, controls: [Subject], options: Options) -> Histor
   claim identical(result.times, subject.series.times) and result.discarded == subject.discarded
   claim is_divided(result, subject.series.times.size, options)
   claim is_flagged(result, options) and is_explained(result, controls.size)
+
+  claim is_read_of(result, controls)
 
   steady = stretches.divide(subject.series, options.min_builds)
   History {
@@ -268,4 +279,24 @@ pub spec fn is_flagged(history: History, options: Options) -> Bool {
 
 pub spec fn is_explained(history: History, control_count: Int) -> Bool {
   history.shifts.all(shift => is_attributed(shift, history.is_control, control_count))
+}
+
+// Each shift has its benchmark's name. Unless that's a control, it has a reading of each control in
+// turn, which comes from that control's own times in the shift's two stretches.
+pub spec fn is_read_from(history: History, histories: [History]) -> Bool {
+  controls = histories.filter(other => other.is_control)
+  every shift in history.shifts {
+    shift.benchmark == history.name
+      and (history.is_control
+        or (shift.controls.size == controls.size and every k, reading in shift.controls {
+          reading.control == controls[k].name
+            and is_reading_of(
+              reading,
+              controls[k].times,
+              shift.before,
+              shift.after,
+              crosses_jump(shift, history.shifts),
+            )
+        }))
+  }
 }

@@ -1,7 +1,8 @@
 // Measures how a control changed across another benchmark's shift.
 import ./blame { Change, Reading, follows, judge }
 import ./options { MinBuilds, MinSize, Options }
-import ./series { Estimate, Series, Subject, estimate_level }
+import ./series { Estimate, Series, Subject, Time, estimate_level, logs_of }
+import ./stats
 import ./stretches { Stretch, log_change }
 
 // With fewer builds than this on a side, one outlier in the control could excuse a regression.
@@ -21,6 +22,61 @@ type Sides { before: [F64], after: [F64], noise_before: F64, noise_after: F64 }
 // from measuring it in the benchmark.
 pub data LeftOut { before: Stretch, after: Stretch, error: F64, is_reversed: Bool }
 
+// Returns the logarithms of those of the times that were measured in the stretch's builds.
+spec fn logs_during(stretch: Stretch, times: [Time?]) -> [F64] {
+  if stretch.start <= stretch.end <= times.size {
+    logs_of(times[stretch.start..stretch.end])
+  } else {
+    []
+  }
+}
+
+pub spec fn is_within(times: [Time?], before: Stretch, after: Stretch) -> Bool {
+  before.start <= before.end <= times.size and after.start <= after.end <= times.size
+}
+
+spec fn is_measured_in(times: [Time?], before: Stretch, after: Stretch) -> Bool {
+  logs_during(before, times).size >= 3 and logs_during(after, times).size >= 3
+}
+
+// `log` is how far the median of those times moved from one stretch to the other. It goes by the
+// same number of builds on each side, or all that there are: at least five, and the nearest ones.
+pub spec fn is_change_in(times: [Time?], before: Stretch, after: Stretch, log: F64) -> Bool {
+  opaque
+  is_measured_in(times, before, after) and any builds: Size {
+    builds >= 5
+      and identical(
+        log,
+        nearest_change(logs_during(before, times), logs_during(after, times), builds),
+      )
+  }
+}
+
+spec fn nearest_change(before: [F64], after: [F64], builds: Int) -> F64 {
+  if builds < 1 or before.size == 0 or after.size == 0 { return 0.0 }
+  stats.middle_of(after[..min(builds, after.size)])
+    - stats.middle_of(before[max(before.size - builds, 0)..])
+}
+
+// The reading is of a control with those times, from one stretch to another. A control that wasn't
+// measured three times in each abstains. Otherwise, its size is the change in its own median,
+// unless there are jumps to leave out.
+pub spec fn is_reading_of(
+  reading: Reading,
+  times: [Time?],
+  before: Stretch,
+  after: Stretch,
+  has_jumps: Bool,
+) -> Bool {
+  size = reading.size
+    else return reading.verdict is :unclear
+      and (has_jumps or not is_measured_in(times, before, after))
+  is_measured_in(times, before, after)
+    and (has_jumps or any log: F64 {
+      is_change_in(times, before, after, log) and identical(size, log.expm1())
+    })
+}
+
 // Compares a control with the shift that `series` made between two of its stretches. `jumps` are
 // left out of the control's change, as they were from the shift.
 pub fn read_control(
@@ -33,6 +89,10 @@ pub fn read_control(
   options: Options,
 ) -> Reading {
   claim result.control == control.name
+  claim if is_within(control.series.times, before, after) {
+    is_reading_of(result, control.series.times, before, after, not jumps.is_empty())
+  }
+
   claim if result.verdict is :matched { result.size is some(size) and follows(size, shift.size) }
 
   unmeasured = Reading { control: control.name, size: none, verdict: :unclear }
@@ -40,6 +100,10 @@ pub fn read_control(
   if not theirs.can_tell() { return unmeasured }
 
   whole = control_change(sides(series, before, after), theirs, options.min_builds)
+  prove if is_within(control.series.times, before, after) {
+    is_change_in(control.series.times, before, after, whole.value)
+  }
+
   var estimate = whole
   for jump in jumps {
     part = border_change(control.series, jump.before, jump.after, options.min_builds)
@@ -77,6 +141,10 @@ pub fn border_change(
   after: Stretch,
   min_builds: MinBuilds,
 ) -> Estimate? {
+  claim if is_within(series.times, before, after) and result is some(moved) {
+    is_change_in(series.times, before, after, moved.value)
+  }
+
   both = sides(series, before, after)
   if not both.can_tell() { return none }
   both.change(max(max(both.before.size, both.after.size) / 4, least_view(min_builds)))
@@ -90,15 +158,24 @@ fn least_view(min_builds: MinBuilds) -> Size { 2 * min_builds - 1 }
 // differ (Lepski's method). It stops short of a later or earlier move by the control alone, which
 // would otherwise be taken for a match.
 fn control_change(own: Sides, control: Sides, min_builds: MinBuilds) -> Estimate {
+  claim any view: Size {
+    view >= 5 and identical(result.value, nearest_change(control.before, control.after, view))
+  }
+
   var builds = least_view(min_builds), best = control.change(builds)
   var low = -F64.infinity(), high = F64.infinity()
+  spec var best_view = builds
   loop {
+    invariant builds >= 5 and best_view >= 5
+    invariant identical(best.value, nearest_change(control.before, control.after, best_view))
+
     moved = control.change(builds)
     gap = own.change(builds).minus(moved)
     if gap.value < low or gap.value > high { return best }
     if builds >= max(control.before.size, control.after.size) { return moved }
 
     best = moved
+    spec best_view = builds
     low = max(low, gap.value - agreement_errors * gap.error)
     high = min(high, gap.value + agreement_errors * gap.error)
     builds *= 2
@@ -118,6 +195,8 @@ fn Sides.can_tell(self) -> Bool { min(@before.size, @after.size) >= min_control_
 
 // Estimates the change from up to that many builds on each side, taking those nearest the shift.
 fn Sides.change(self, builds: Size) -> Estimate {
+  claim identical(result.value, nearest_change(@before, @after, builds))
+
   estimate_level(@after.first_items(builds), @noise_after)
     .minus(estimate_level(@before.last_items(builds), @noise_before))
 }

@@ -7,6 +7,10 @@ import ./series { Estimate }
 import ./stretches { Stretch, change, log_change }
 
 pub type Course { pub readonly stretches: List<Stretch>, points: List<Point> }
+  // Only a jump changes what the machine has done.
+  claim every to, point in @points {
+    every from in point.last_jump..to { @points[from].standing == point.standing }
+  }
 
 // What the machine had done by one stretch.
 data Point {
@@ -30,6 +34,10 @@ pub fn Course.new(stretches: [Stretch], jumps: [Jump?]) -> Course {
 
   var points: List<Point> = [Point {}]
   for step in 1..stretches.size {
+    invariant points.size == step and every to, point in points {
+      every from in point.last_jump..to { points[from].standing == point.standing }
+    }
+
     points.push(match jumps[step] {
       none => points[step - 1]
       some(:back_to(stretch)) => Point { ..points[stretch], last_jump: step }
@@ -76,8 +84,12 @@ pub fn Course.change(self, from: Size, to: Size) -> Change {
 // Returns the jumps that `size` leaves out, so that the controls can leave out just the same.
 // They're those that stand at one end and not at the other.
 pub fn Course.left_out(self, from: Size, to: Size) -> List<LeftOut> {
+  claim if from <= to and not @has_jump(from, to) { result.is_empty() }
+
   var found = List<LeftOut>(), earlier = @points[from].standing, later = @points[to].standing
   while earlier != later {
+    invariant if from <= to and not @has_jump(from, to) { earlier == later and found.is_empty() }
+
     step = max(earlier, later)
     found.push(LeftOut {
       before: @stretches[step - 1],

@@ -2,6 +2,8 @@
 //
 // Shifts and noise are proportions, so they're worked out on the logarithms of the times. There, a
 // difference of 0.01 is about 1%.
+part proofs/ranges
+
 import ./noise { noise_of }
 import ./stats
 
@@ -21,6 +23,20 @@ pub type Series {
   pub readonly logs: List<F64>,
 }
   claim @builds.is_sorted()
+  claim is_index_of(@times, @builds, @logs)
+
+// The logarithms of the times that were measured.
+pub spec fn logs_of(times: [Time?]) -> [F64] {
+  times.filter_map(time => time).map(time => time.ln())
+}
+
+// `logs` has all of those, and counting the `builds` before a build gives its position there.
+spec fn is_index_of(times: [Time?], builds: [Size], logs: [F64]) -> Bool {
+  opaque
+  identical(logs, logs_of(times)) and every end in 0..=times.size {
+    builds.count(build => build < end) == logs_of(times[..end]).size
+  }
+}
 
 // A benchmark, reduced to a time for each build. `discarded` counts each build's warm-up.
 pub data Subject { name: Text, is_control: Bool, series: Series, discarded: List<Size> }
@@ -42,7 +58,12 @@ pub fn Series.new(take times: List<Time?>) -> Series {
   var builds = List<Size>(), logs = List<F64>()
   for build, measured in times {
     invariant builds.is_sorted() and builds.all(earlier => earlier < build)
+    invariant identical(logs, logs_of(times[..build])) and builds.size == logs.size
+    invariant every end in 0..=build {
+      builds.count(earlier => earlier < end) == logs_of(times[..end]).size
+    }
 
+    proof logs_join(times[..build], [measured])
     if measured is some(time) {
       builds.push(build)
       logs.push(time.ln())
@@ -54,7 +75,7 @@ pub fn Series.new(take times: List<Time?>) -> Series {
 
 // Counts the measured builds before this one, which gives its position in `builds` and `logs`.
 pub fn Series.position(self, build: Size) -> Size {
-  claim result <= @builds.size
+  claim result == @builds.count(measured => measured < build)
   claim every i, measured in @builds { (measured < build) == (i < result) }
 
   @builds.partition_point(measured => measured < build)
@@ -67,6 +88,9 @@ pub fn Series.times_in(self, start: Size, end: Size) -> List<F64> {
 
 // Returns the logarithms of the times in builds start..end.
 pub fn Series.logs_in(self, start: Size, end: Size) -> [F64] {
+  claim if start <= end <= @times.size { identical(result, logs_of(@times[start..end])) }
+
+  proof finds_range(@times, @builds, @logs, start, end)
   @logs[@position(start)..@position(end)]
 }
 

@@ -2,7 +2,7 @@
 part proofs/apart
 
 import ./blame { Cause, Reading, cause_from, follows, most_match }
-import ./controls { read_control }
+import ./controls { is_reading_of, is_within, read_control }
 import ./course { Course }
 import ./jumps { Jump, measure_jumps }
 import ./moves { Move, find_drifts }
@@ -47,7 +47,11 @@ pub spec fn is_between(shift: Shift, stretches: [Stretch], min_size: F64) -> Boo
 // of these shifts that's sudden and the environment's.
 pub spec fn is_sized(shift: Shift, shifts: [Shift]) -> Bool {
   identical(shift.size, (shift.after.median - shift.before.median) / shift.before.median)
-    or shifts.any(jump => can_cross(shift, jump) and takes_in(shift, jump.before, jump.after))
+    or crosses_jump(shift, shifts)
+}
+
+pub spec fn crosses_jump(shift: Shift, shifts: [Shift]) -> Bool {
+  shifts.any(jump => can_cross(shift, jump) and takes_in(shift, jump.before, jump.after))
 }
 
 // The shifts are oldest first, and a sudden one is a single step. No step is in two of them, except
@@ -97,6 +101,16 @@ pub spec fn is_attributed(shift: Shift, is_control: Bool, control_count: Int) ->
     }
 }
 
+// The shift has a reading of each control in turn, from its own stretches.
+pub spec fn is_compared(shift: Shift, controls: [Subject], has_jumps: Bool) -> Bool {
+  shift.controls.size == controls.size and every k, control in controls {
+    shift.controls[k].control == control.name
+      and if is_within(control.series.times, shift.before, shift.after) {
+        is_reading_of(shift.controls[k], control.series.times, shift.before, shift.after, has_jumps)
+      }
+  }
+}
+
 // Returns the shifts between a benchmark's stretches, oldest first.
 pub fn find_shifts(
   subject: Subject,
@@ -108,6 +122,11 @@ pub fn find_shifts(
   claim every shift in result { is_between(shift, stretches, options.min_size) }
   claim every shift in result { is_sized(shift, result) }
   claim every shift in result { is_attributed(shift, subject.is_control, controls.size) }
+  claim every shift in result {
+    shift.benchmark == subject.name
+      and (subject.is_control or is_compared(shift, controls, crosses_jump(shift, result)))
+  }
+
   claim has_every_step(result, stretches, options.min_size)
   claim are_apart(result)
 
@@ -159,7 +178,11 @@ fn gradual_shifts(
   }
 
   claim every shift in result {
-    identical(shift.size, change(shift.before, shift.after)) or any i in 1..stretches.size {
+    shift.benchmark == subject.name and (subject.is_control or is_compared(shift, controls, true))
+  }
+
+  claim every shift in result {
+    is_plain(shift, subject, controls) or any i in 1..stretches.size {
       sudden[i] is some(jump)
         and jump.cause is :environment
         and takes_in(shift, stretches[i - 1], stretches[i])
@@ -231,6 +254,8 @@ fn sudden_shift(
     to > 0
       and describes_move(shift, course, Move { from: to - 1, to, is_gradual: false })
       and shift.size.abs() >= options.min_size
+      and shift.benchmark == subject.name
+      and (course.is_jump(to) or is_plain(shift, subject, controls))
       and is_attributed(shift, subject.is_control, controls.size)
   }
 
@@ -242,6 +267,12 @@ fn sudden_shift(
   }
 
   shift_of(subject, course, step, controls, options)
+}
+
+// Nothing is left out of the shift, or of its controls' changes.
+spec fn is_plain(shift: Shift, subject: Subject, controls: [Subject]) -> Bool {
+  identical(shift.size, change(shift.before, shift.after))
+    and (subject.is_control or is_compared(shift, controls, false))
 }
 
 spec fn describes_move(shift: Shift, course: Course, move: Move) -> Bool {
@@ -261,7 +292,12 @@ fn shift_of(
   controls: [Subject],
   options: Options,
 ) -> Shift {
-  claim describes_move(result, course, move)
+  claim describes_move(result, course, move) and result.benchmark == subject.name
+  claim subject.is_control or is_compared(result, controls, true)
+  claim if move.from < move.to and not course.has_jump(move.from, move.to) {
+    is_plain(result, subject, controls)
+  }
+
   claim is_attributed(result, subject.is_control, controls.size)
 
   (before, after) = (course.stretches[move.from], course.stretches[move.to])

@@ -9,10 +9,19 @@ pub spec fn is_median(values: [F64], middle: F64) -> Bool {
     and 2 * values.count(value => value >= middle) >= values.size
 }
 
+// What `median` returns, for the claims of code whose values could be NaN as far as a proof knows.
+pub spec fn middle_of(values: [F64]) -> F64 {
+  opaque
+  if values.size == 0 { return 0.0 }
+  ordered = values.sorted()
+  halfway(ordered[(values.size - 1) / 2], ordered[values.size / 2])
+}
+
 // Returns the middle value, or the point halfway between the two middle ones.
 pub fn median(values: [F64]) -> F64 {
   require values.size > 0
   claim if values.all(value => not value.is_nan()) { is_median(values, result) }
+  claim identical(result, middle_of(values))
 
   ordered = values.sorted()
   halfway(ordered[(ordered.size - 1) / 2], ordered[ordered.size / 2])

@@ -1,0 +1,29 @@
+// A range of a series' logarithms is just those of the times in that range of builds.
+part of series
+
+proof fn finds_range(times: [Time?], builds: [Size], logs: [F64], start: Size, end: Size) {
+  require is_index_of(times, builds, logs)
+
+  spec from = builds.count(build => build < start)
+  spec to = builds.count(build => build < end)
+  claim if start <= end <= times.size {
+    from <= to <= logs.size and identical(logs[from..to], logs_of(times[start..end]))
+  }
+
+  if start <= end <= times.size {
+    prove from == logs_of(times[..start]).size and to == logs_of(times[..end]).size by {
+      unfold is_index_of(times, builds, logs) 1
+    }
+
+    logs_join(times[..start], times[start..end])
+    logs_join(times[..end], times[end..])
+    prove identical(times[..start] + times[start..end], times[..end])
+    prove identical(times[..end] + times[end..], times)
+    prove identical(logs, logs_of(times[..end]) + logs_of(times[end..]))
+    prove identical(logs[..to], logs_of(times[..start]) + logs_of(times[start..end]))
+  }
+}
+
+proof fn logs_join(a: [Time?], b: [Time?]) {
+  claim identical(logs_of(a + b), logs_of(a) + logs_of(b))
+}

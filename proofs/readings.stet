@@ -1,0 +1,59 @@
+// What's known of the controls as subjects carries over to their histories.
+part of benchshift
+
+spec fn is_read_of(history: History, controls: [Subject]) -> Bool {
+  every shift in history.shifts {
+    shift.benchmark == history.name
+      and (history.is_control or is_compared(shift, controls, crosses_jump(shift, history.shifts)))
+  }
+}
+
+spec fn are_alike(subjects: [Subject], histories: [History]) -> Bool {
+  subjects.size == histories.size and every i, history in histories {
+    history.name == subjects[i].name
+      and history.is_control == subjects[i].is_control
+      and identical(history.times, subjects[i].series.times)
+  }
+}
+
+proof fn reads_histories(
+  subjects: [Subject],
+  histories: [History],
+  builds: Size,
+  options: Options,
+) {
+  spec controls = subjects.filter(subject => subject.is_control)
+
+  require are_alike(subjects, histories)
+  require every history in histories {
+    is_divided(history, builds, options)
+      and is_flagged(history, options)
+      and is_read_of(history, controls)
+  }
+
+  claim every history in histories { is_read_from(history, histories) }
+
+  controls_are_alike(subjects, histories)
+  prove every control in histories.filter(other => other.is_control) {
+    control.times.size == builds
+  }
+
+  prove every history in histories {
+    every shift in history.shifts {
+      shift.before.start <= shift.before.end <= builds
+        and shift.after.start <= shift.after.end <= builds
+    }
+  }
+}
+
+proof fn controls_are_alike(subjects: [Subject], histories: [History]) {
+  require are_alike(subjects, histories)
+  claim are_alike(
+    subjects.filter(subject => subject.is_control),
+    histories.filter(other => other.is_control),
+  )
+
+  if subjects.size > 0 {
+    controls_are_alike(subjects[..subjects.size - 1], histories[..histories.size - 1])
+  }
+}

@@ -14,7 +14,7 @@ import ./analysis/options as choices
 import ./analysis/series { Series, Subject }
 import ./analysis/shifts {
   are_apart, crosses_jump, is_compared, find_shifts, has_every_step, is_attributed, is_between,
-  is_sized,
+  is_sized, leave_out_jumps,
 }
 import ./analysis/stats { is_median }
 import ./analysis/stretches { cover, describes }
@@ -273,6 +273,7 @@ pub spec fn is_divided(history: History, builds: Int, options: Options) -> Bool 
 pub spec fn is_flagged(history: History, options: Options) -> Bool {
   history.shifts.all(shift => is_between(shift, history.stretches, options.min_size))
     and history.shifts.all(shift => is_sized(shift, history.shifts))
+    and leave_out_jumps(history.shifts, history.times, history.stretches, options.min_size)
     and are_apart(history.shifts)
     and has_every_step(history.shifts, history.stretches, options.min_size)
 }

@@ -23,6 +23,38 @@ data Point {
   machine: F64 = 1.0,
 }
 
+// The factor by which those jumps had changed the benchmark's time, by stretch `at`.
+pub spec fn machine_at(stretches: [Stretch], jumps: [Jump?], at: Int) -> F64 {
+  decreases max(at, 0)
+
+  if not (0 < at < min(stretches.size, jumps.size)) { return 1.0 }
+  (before, after) = (stretches[at - 1].median, stretches[at].median)
+  match jumps[at] {
+    none => machine_at(stretches, jumps, at - 1)
+    some(:back_to(stretch)) => if stretch < at {
+      machine_at(stretches, jumps, stretch)
+    } else {
+      1.0
+    }
+    // Apart from rounding, the second factor is just `moved.value.exp()`.
+    some(:by(moved)) => machine_at(stretches, jumps, at - 1)
+      * (after / before * (moved.value - (after.ln() - before.ln())).exp())
+  }
+}
+
+// The change between two stretches' medians, once each is divided by the machine's factor.
+pub spec fn size_without(jumps: [Jump?], stretches: [Stretch], from: Int, to: Int) -> F64 {
+  opaque
+  if not (0 <= from < to < min(stretches.size, jumps.size)) { return 0.0 }
+  if every step in from + 1..=to { jumps[step] is none } {
+    return change(stretches[from], stretches[to])
+  }
+
+  before = stretches[from].median / machine_at(stretches, jumps, from)
+  after = stretches[to].median / machine_at(stretches, jumps, to)
+  (after - before) / before
+}
+
 // `jumps` has an item for each step.
 pub fn Course.new(stretches: [Stretch], jumps: [Jump?]) -> Course {
   require stretches.size > 0 and jumps.size == stretches.size
@@ -32,10 +64,28 @@ pub fn Course.new(stretches: [Stretch], jumps: [Jump?]) -> Course {
     last <= to and (last == 0 or jumps[last] is not none)
   }
 
+  claim every to in 0..stretches.size {
+    every from in 0..to {
+      identical(result.size(from, to), size_without(jumps, stretches, from, to))
+    }
+  }
+
+  claim every to in 0..stretches.size {
+    every step in result.last_jump(to) + 1..=to { jumps[step] is none }
+  }
+
   var points: List<Point> = [Point {}]
   for step in 1..stretches.size {
     invariant points.size == step and every to, point in points {
       every from in point.last_jump..to { points[from].standing == point.standing }
+    }
+
+    invariant every at, point in points {
+      identical(point.machine, machine_at(stretches, jumps, at))
+    }
+
+    invariant every at, point in points {
+      every later in point.last_jump + 1..=at { jumps[later] is none }
     }
 
     points.push(match jumps[step] {

@@ -5,11 +5,11 @@
 // But a benchmark may feel the machine more or less than the controls do. So a jump is measured in
 // the benchmark's own times, and the controls' move is only used where something bears it out.
 import ./blame { Cause, Reading, clear_errors }
-import ./controls { border_change }
+import ./controls { border_change, is_change_in, is_within }
 import ./options { MinSize, Options }
-import ./series { Estimate, Series }
+import ./series { Estimate, Series, Time }
 import ./stats
-import ./stretches { Stretch, log_change }
+import ./stretches { Stretch, cover, log_change }
 
 // A step that's hidden in a jump is at most this many times the size of one beside it.
 const max_step_ratio = 2.0
@@ -23,6 +23,26 @@ pub type Jump =
 // How far the benchmark and the controls moved at a jump, in logarithms.
 data Measured { own: Estimate, controls: F64 }
 
+// A jump that isn't undone is the benchmark's own change at that border, apart from any part that's
+// below the minimum size. One that's undone goes back to just before an earlier jump.
+pub spec fn are_jumps_in(
+  jumps: [Jump?],
+  times: [Time?],
+  stretches: [Stretch],
+  min_size: F64,
+) -> Bool {
+  jumps.size == stretches.size and every step, jump in jumps {
+    match jump {
+      none => true
+      some(:back_to(stretch)) => stretch + 1 < step and jumps[stretch + 1] is not none
+      some(:by(moved)) => step > 0 and any own: F64 {
+        is_change_in(times, stretches[step - 1], stretches[step], own)
+          and (identical(moved.value, own) or (own - moved.value).expm1().abs() < min_size)
+      }
+    }
+  }
+}
+
 // Returns an item for each step, where step i is the one into stretch i. `readings` has an item
 // just where there's a jump. `cause_of(i)` is the cause of step i, unless that's a sudden shift.
 pub fn measure_jumps(
@@ -33,7 +53,10 @@ pub fn measure_jumps(
   cause_of: fn(Size) -> Cause?,
 ) -> List<Jump?> {
   claim result.size == stretches.size
-  claim every step, jump in result { jump is none or readings[step] is not none }
+  claim every step, jump in result { (jump is none) == (readings[step] is none) }
+  claim if cover(stretches, series.times.size) {
+    are_jumps_in(result, series.times, stretches, options.min_size)
+  }
 
   measured = List.filled_by(stretches.size, step => {
     seen = try readings[step]
@@ -60,6 +83,10 @@ fn measure(
   readings: [Reading],
   options: Options,
 ) -> Measured {
+  claim if is_within(series.times, before, after) {
+    is_change_in(series.times, before, after, result.own.value)
+  }
+
   own = border_change(series, before, after, options.min_builds)
     else panic("each stretch has min_builds measured builds")
 
@@ -72,9 +99,15 @@ fn measure(
 // Returns the stretch that each step takes the machine back to, if any, and the steps of the jumps
 // that are never undone.
 fn find_returns(jumps: [Measured?], min_size: MinSize) -> (List<Size?>, List<Size>) {
+  claim result.0.size == jumps.size and every step, back in result.0 {
+    back is not some(stretch) or (stretch + 1 < step and jumps[stretch + 1] is not none)
+  }
+
   var returns = List<Size?>.filled(jumps.size, none)
   var steps = List<Size>(), standing = List<Measured>()
   for step, measured in jumps {
+    invariant every earlier in steps { earlier < step and jumps[earlier] is not none }
+
     jump = measured else continue
     if jump.undoes(standing, min_size) is some(first) {
       returns[step] = steps[first] - 1
@@ -119,6 +152,8 @@ fn Measured.hides_step(
   min_size: MinSize,
   cause_of: fn(Size) -> Cause?,
 ) -> Bool {
+  claim if result { (@own.value - @controls).expm1().abs() < min_size }
+
   left_over = @own.value - @controls
   if left_over.abs() <= clear_errors * @own.error or not is_small(left_over, min_size) {
     return false

@@ -3,12 +3,12 @@ part proofs/apart
 
 import ./blame { Cause, Reading, cause_from, follows, most_match }
 import ./controls { is_reading_of, is_within, read_control }
-import ./course { Course }
-import ./jumps { Jump, measure_jumps }
+import ./course { Course, size_without }
+import ./jumps { Jump, are_jumps_in, measure_jumps }
 import ./moves { Move, find_drifts }
 import ./onset
 import ./options { Options }
-import ./series { Subject }
+import ./series { Subject, Time }
 import ./stretches { Stretch, change, cover, cover_is_ordered, threshold }
 
 // A lasting change in one benchmark's time.
@@ -52,6 +52,39 @@ pub spec fn is_sized(shift: Shift, shifts: [Shift]) -> Bool {
 
 pub spec fn crosses_jump(shift: Shift, shifts: [Shift]) -> Bool {
   shifts.any(jump => can_cross(shift, jump) and takes_in(shift, jump.before, jump.after))
+}
+
+// The machine made a jump at just those of the shifts that are sudden and the environment's. Each
+// gradual shift's size is the change in its medians with those jumps left out.
+pub spec fn leave_out_jumps(
+  shifts: [Shift],
+  times: [Time?],
+  stretches: [Stretch],
+  min_size: F64,
+) -> Bool {
+  opaque
+  any jumps: List<Jump?> {
+    are_jumps_in(jumps, times, stretches, min_size)
+      and are_at_shifts(jumps, stretches, shifts)
+      and shifts.all(shift => not shift.is_gradual or leaves_out(shift, jumps, stretches))
+  }
+}
+
+spec fn are_at_shifts(jumps: [Jump?], stretches: [Stretch], shifts: [Shift]) -> Bool {
+  jumps.size == stretches.size and every step, jump in jumps {
+    (jump is not none) == shifts.any(shift => {
+      not shift.is_gradual and shift.cause is :environment and shift.began == stretches[step].start
+    })
+  }
+}
+
+spec fn leaves_out(shift: Shift, jumps: [Jump?], stretches: [Stretch]) -> Bool {
+  any to in 0..stretches.size {
+    identical(shift.after, stretches[to]) and any from in 0..to {
+      identical(shift.before, stretches[from])
+        and identical(shift.size, size_without(jumps, stretches, from, to))
+    }
+  }
 }
 
 // The shifts are oldest first, and a sudden one is a single step. No step is in two of them, except
@@ -129,14 +162,24 @@ pub fn find_shifts(
 
   claim has_every_step(result, stretches, options.min_size)
   claim are_apart(result)
+  claim leave_out_jumps(result, subject.series.times, stretches, options.min_size)
 
   // The sudden shifts come first, since their causes say what the gradual ones leave out.
   whole = Course(stretches, stretches.map(_ => none))
   sudden = List.filled_by(stretches.size, to => sudden_shift(subject, whole, to, controls, options))
-  gradual = gradual_shifts(sudden, subject, whole, controls, options)
+  jumps = jumps_among(sudden, subject, whole, controls, options)
+  gradual = gradual_shifts(sudden, jumps, subject, stretches, controls, options)
   proof cover_is_ordered(stretches)
   prove are_all_apart(sudden, gradual)
-  oldest_first(sudden, gradual)
+  shifts = oldest_first(sudden, gradual)
+  prove every step, found in sudden {
+    found is not some(shift) or (not shift.is_gradual and shift.began == stretches[step].start)
+  }
+
+  prove are_at_shifts(jumps, stretches, shifts)
+  prove shifts.all(shift => not shift.is_gradual or leaves_out(shift, jumps, stretches))
+  prove are_jumps_in(jumps, subject.series.times, stretches, options.min_size)
+  shifts
 }
 
 fn oldest_first(sudden: [Shift?], gradual: [Shift]) -> List<Shift> {
@@ -161,20 +204,22 @@ fn oldest_first(sudden: [Shift?], gradual: [Shift]) -> List<Shift> {
   ordered
 }
 
-// `sudden` has an item for the step into each stretch, and `whole` leaves out no jumps.
+// `sudden` and `jumps` each have an item for the step into each stretch.
 fn gradual_shifts(
   sudden: [Shift?],
+  jumps: [Jump?],
   subject: Subject,
-  whole: Course,
+  stretches: [Stretch],
   controls: [Subject],
   options: Options,
 ) -> List<Shift> {
-  spec stretches = whole.stretches
   proved require cover(stretches, subject.series.times.size)
+  proved require jumps.size == stretches.size and are_the_machines(jumps, sudden)
   claim every shift in result {
     is_between(shift, stretches, options.min_size)
       and is_attributed(shift, subject.is_control, controls.size)
       and shift.is_gradual
+      and leaves_out(shift, jumps, stretches)
   }
 
   claim every shift in result {
@@ -207,7 +252,7 @@ fn gradual_shifts(
     }
   }
 
-  course = Course(whole.stretches, jumps_among(sudden, subject, whole, controls, options))
+  course = Course(stretches, jumps)
   moves = find_drifts(course, options.min_size, threshold(subject.series), to => {
     sudden[to] is not none
   })
@@ -218,7 +263,13 @@ fn gradual_shifts(
   shifts
 }
 
-// Measures those of the sudden shifts that are the environment's.
+spec fn are_the_machines(jumps: [Jump?], sudden: [Shift?]) -> Bool {
+  jumps.size == sudden.size and every step, jump in jumps {
+    (jump is not none) == (sudden[step] is some(shift) and shift.cause is :environment)
+  }
+}
+
+// Measures those of the sudden shifts that are the environment's. `whole` leaves out no jumps.
 fn jumps_among(
   sudden: [Shift?],
   subject: Subject,
@@ -226,10 +277,10 @@ fn jumps_among(
   controls: [Subject],
   options: Options,
 ) -> List<Jump?> {
-  claim result.size == whole.stretches.size
-  claim every step, jump in result {
-    jump is none or (sudden[step] is some(shift) and shift.cause is :environment)
-  }
+  proved require sudden.size == whole.stretches.size
+  proved require cover(whole.stretches, subject.series.times.size)
+  claim are_the_machines(result, sudden)
+  claim are_jumps_in(result, subject.series.times, whole.stretches, options.min_size)
 
   readings = sudden.map(step => {
     if step is some(shift) and shift.cause is :environment { some(shift.controls) } else { none }

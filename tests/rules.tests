@@ -1,5 +1,5 @@
 // The rules in NOTES.md, on generated histories.
-import benchshift { Benchmark, MinSize, Options, Shift, Time }
+import benchshift { Benchmark, MinSize, Options, Shift, Time, Verdict }
 import ../analysis/samples { noisy, steps }
 import ./helpers { benchmark, control, on_machine, report_on }
 
@@ -41,6 +41,36 @@ test "a control that never moves excuses nothing" (pieces: List<(Length, Level)>
   expect report.histories[0].shifts.all(shift => shift.cause == :code)
 }
 
+// The verdict that NOTES.md asks for if there's no noise, with both changes in percent.
+fn exact_verdict(shift: F64, control: F64) -> Verdict {
+  direction = if shift > 0.0 { 1.0 } else { -1.0 }
+  left_over = direction * 100.0 * ((100.0 + shift) / (100.0 + control) - 1.0)
+  if control / shift >= 0.5 {
+    if left_over < 5.0 { :matched } else { :partly_matched }
+  } else if direction * control >= 5.0 {
+    :partly_matched
+  } else {
+    :unmatched
+  }
+}
+
+// The fractions keep the changes off the exact borders between verdicts, where rounding decides.
+test "with exact timings, each control's reading is its own step, judged as NOTES.md says" {
+  set_time_limit(120s)
+  own = each(5.3, 8.3, 12.3, 30.3, 59.3, -5.3, -8.3, -12.3, -30.3, -59.3)
+  theirs = List.filled_by(141, i => F64(i - 70) + 0.07)
+  controls = List.filled_by(theirs.size, i => {
+    control("spin {i}", steps([(8, 100.0), (8, 100.0 + theirs[i])]))
+  })
+
+  report = report_on(controls + [benchmark("parse", steps([(8, 100.0), (8, 100.0 + own)]))])
+  [shift] = report.histories[theirs.size].shifts else panic("not one shift")
+  for i, reading in shift.controls {
+    expect reading.size is some(size) and size.is_near(theirs[i] / 100.0, 1e-9)
+    expect reading.verdict == exact_verdict(own, theirs[i])
+  }
+}
+
 // The code gets that many small steps slower, or the machine goes to a level.
 type Event = code(Nudge) | machine(Level)
 type Nudge = Int where -1 <= it <= 2
@@ -78,6 +108,32 @@ test "the code's shifts and the machine's are each reported just as they'd be al
   expect machine_alone.all(shift => shift.cause == :environment)
   expect outline(on_machine(costs, factors).histories[0].shifts)
     == outline((code_alone + machine_alone).sorted_by(shift => shift.began))
+}
+
+test "a gradual shift and its control's change are just the small steps inside it" (
+  events: List<(Length, Event, Bool)>,
+  is_improving: Bool,
+) {
+  // Each small step is either the code's or the machine's.
+  (small_steps, jumps) = play(events.map(((builds, event, _)) => (builds, event)), is_improving)
+  (creep, _) = play(
+    events.map(((builds, event, is_machine)) => {
+      (builds, if is_machine { event } else { Event.code(0) })
+    }),
+    is_improving,
+  )
+
+  report = report_on([
+    benchmark("parse", List.filled_by(jumps.size, build => small_steps[build] * jumps[build])),
+    control("spin", List.filled_by(jumps.size, build => creep[build] * jumps[build])),
+  ])
+
+  for shift in report.histories[0].shifts.filter(shift => shift.is_gradual) {
+    (from, to) = (shift.before.start, shift.after.start)
+    expect shift.size.is_near(small_steps[to] / small_steps[from] - 1.0, 1e-9)
+    size = shift.controls[0].size else panic("not measured")
+    expect size.is_near(creep[to] / creep[from] - 1.0, 1e-9)
+  }
 }
 
 // The benchmark's change is the machine's to the power of this many hundredths. The controls match

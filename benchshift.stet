@@ -17,7 +17,7 @@ import ./analysis/shifts {
   is_sized, leave_out_jumps,
 }
 import ./analysis/stats { is_median }
-import ./analysis/stretches { cover, describes }
+import ./analysis/stretches { are_distinct, cover, describes }
 import ./analysis/warm_up
 import ./analysis/wording
 
@@ -258,10 +258,13 @@ spec fn is_warm_time(time: F64?, discarded: Int, timings: [F64], rule: WarmUp) -
 }
 
 // The history's stretches cover the builds, and each has the median of its own builds. If there are
-// several, then each has at least `min_builds` measured builds.
+// several, then each has at least `min_builds` measured builds, and is distinct from the next.
 pub spec fn is_divided(history: History, builds: Int, options: Options) -> Bool {
   history.times.size == builds
     and cover(history.stretches, builds)
+    and (every i in 1..history.stretches.size {
+      are_distinct(history.stretches[i - 1], history.stretches[i], history.times)
+    })
     and every stretch in history.stretches {
       describes(stretch, history.times)
         and (history.stretches.size == 1 or stretch.measured >= options.min_builds)

@@ -1,15 +1,22 @@
 // This file is only here for its proofs. It has no "pub module" line, so the package's users can't
 // import it.
 import ./analysis/stretches { describes }
-import ./benchshift { Benchmark, Options, Report, Stretch, Time, analyze }
+import ./benchshift { Benchmark, History, Options, Report, Stretch, Time, analyze, is_flagged }
 
 // Every measured build, except perhaps `odd`, took from `low` to `high`.
 pub spec fn others_within(times: [Time?], odd: Int, low: F64, high: F64) -> Bool {
   every build, time in times { build == odd or time is not some(t) or low <= t <= high }
 }
 
+// The range is narrower than the minimum size. A proof about rounding needs a little room, and
+// limits on the numbers.
+pub spec fn is_narrow(low: F64, high: F64, min_size: F64) -> Bool {
+  1e-20 <= low <= high <= 1e20 and 1e-9 <= min_size <= 1e9 and high - low <= 0.999 * min_size * low
+}
+
 // A single outlying build never counts as a lasting shift. Pick any one build, and any range that
 // holds all of the others. However wild that build is, no shift starts or ends outside the range.
+// And if the range is narrower than the minimum size, there's no shift at all.
 pub fn analyze_with_outlier(
   builds: [Text],
   benchmarks: [Benchmark],
@@ -28,6 +35,12 @@ pub fn analyze_with_outlier(
     }
   }
 
+  claim if succeeds and is_narrow(low, high, options.min_size) {
+    every history in result.histories {
+      if others_within(history.times, odd, low, high) { history.shifts.is_empty() }
+    }
+  }
+
   report = analyze(builds, benchmarks, options)
   prove every history in report.histories {
     if others_within(history.times, odd, low, high) and history.stretches.size > 1 {
@@ -37,7 +50,33 @@ pub fn analyze_with_outlier(
     medians_within(history.stretches, history.times, odd, low, high)
   }
 
+  prove every history in report.histories {
+    if others_within(history.times, odd, low, high) and is_narrow(low, high, options.min_size) {
+      history.shifts.is_empty()
+    }
+  } by {
+    no_room_for_a_shift(history, options, low, high)
+  }
+
   report
+}
+
+proof fn no_room_for_a_shift(history: History, options: Options, low: F64, high: F64) {
+  require is_flagged(history, options), is_narrow(low, high, options.min_size)
+  require history.stretches.size <= 1
+    or every stretch in history.stretches { low <= stretch.median <= high }
+  claim history.shifts.is_empty()
+
+  prove every shift in history.shifts {
+    ((shift.after.median - shift.before.median) / shift.before.median).abs() < options.min_size
+  } by {
+    change_is_within(shift.before.median, shift.after.median, low, high, options.min_size)
+  }
+}
+
+proof fn change_is_within(before: F64, after: F64, low: F64, high: F64, limit: F64) {
+  require low <= before <= high, low <= after <= high, is_narrow(low, high, limit)
+  claim ((after - before) / before).abs() < limit
 }
 
 proof fn medians_within(stretches: [Stretch], times: [Time?], odd: Int, low: F64, high: F64) {

@@ -27,12 +27,40 @@ pub spec fn describes(stretch: Stretch, times: [Time?]) -> Bool {
     and 2 * own.count(time => time is some(t) and t >= stretch.median) >= stretch.measured
 }
 
+// Two neighbors' medians are clear of the noise, and still are without their outliers.
+pub spec fn are_distinct(before: Stretch, after: Stretch, times: [Time?]) -> Bool {
+  opaque
+  are_clear(before, after) and are_clear(usual_part(before, times), usual_part(after, times))
+}
+
+// The logarithms of the medians are at least four standard errors apart.
+spec fn are_clear(a: Stretch, b: Stretch) -> Bool {
+  error =
+    (1.2533 * b.noise / F64(b.measured).sqrt()).hypot(1.2533 * a.noise / F64(a.measured).sqrt())
+  (b.median.ln() - a.median.ln()).abs() / error >= 4.0
+}
+
+// The stretch's builds that are within 3.5 times its noise of its median, if there are any.
+spec fn usual_part(stretch: Stretch, times: [Time?]) -> Stretch {
+  if not (stretch.start <= stretch.end <= times.size) { return stretch }
+  reach = (3.5 * stretch.noise).exp()
+  usual =
+    times_within(times[stretch.start..stretch.end], stretch.median / reach, stretch.median * reach)
+  if not (0 < usual.size < stretch.measured) { return stretch }
+  Stretch { ..stretch, measured: usual.size, median: stats.middle_of(usual) }
+}
+
+spec fn times_within(times: [Time?], low: F64, high: F64) -> [F64] {
+  times.filter_map(time => if time is some(t) and low <= t <= high { some(F64(t)) } else { none })
+}
+
 // The series has to have a measured build. Any that weren't measured join the stretch before them,
 // or the first stretch.
 pub fn divide(series: Series, min_builds: MinBuilds) -> List<Stretch> {
   claim cover(result, series.times.size)
   claim every stretch in result { describes(stretch, series.times) }
   claim result.size == 1 or every stretch in result { stretch.measured >= min_builds }
+  claim every i in 1..result.size { are_distinct(result[i - 1], result[i], series.times) }
 
   var stretches = proposed_stretches(series, min_builds)
   var strengths = List.filled_by(stretches.size - 1, i => {
@@ -41,11 +69,15 @@ pub fn divide(series: Series, min_builds: MinBuilds) -> List<Stretch> {
 
   // Remove the weakest border until all that are left stand clear of the noise.
   needed = threshold(series)
-  while strengths.any(score => score < needed) {
+  while not strengths.all(score => score >= needed) {
     invariant cover(stretches, series.times.size) and strengths.size == stretches.size - 1
     invariant every stretch in stretches { describes(stretch, series.times) }
     invariant every j in 0..strengths.size {
       strengths[j] == 0.0 or min(stretches[j].measured, stretches[j + 1].measured) >= min_builds
+    }
+
+    invariant every j in 0..strengths.size {
+      if strengths[j] >= needed { are_distinct(stretches[j], stretches[j + 1], series.times) }
     }
 
     i = weakest(strengths, stretches)
@@ -139,6 +171,8 @@ pub fn change(before: Stretch, after: Stretch) -> F64 {
 
 // Returns how many standard errors apart two stretches' medians are.
 fn separation(before: Stretch, after: Stretch) -> F64 {
+  claim (result >= 4.0) == are_clear(before, after)
+
   difference = log_change(before, after)
   difference.value.abs() / difference.error
 }
@@ -155,6 +189,11 @@ pub fn level_error(stretch: Stretch) -> F64 { median_error(stretch.noise, stretc
 // Neighbors are only as distinct as their medians if each has a level of its own.
 fn strength(series: Series, before: Stretch, after: Stretch, min_builds: MinBuilds) -> F64 {
   claim result == 0.0 or min(before.measured, after.measured) >= min_builds
+  claim if result >= threshold(series)
+      and describes(before, series.times)
+      and describes(after, series.times) {
+    are_distinct(before, after, series.times)
+  }
 
   if min(before.measured, after.measured) < min_builds { return 0.0 }
   (earlier, later) = (at_home(series, before, after), at_home(series, after, before))
@@ -171,12 +210,23 @@ fn strength(series: Series, before: Stretch, after: Stretch, min_builds: MinBuil
 // Returns the stretch as it would be if its outlying builds hadn't been measured. If none of its
 // builds is near its median, then they're all kept.
 fn without_outliers(series: Series, stretch: Stretch) -> Stretch {
-  reach = (wild_deviations * stretch.noise).exp()
-  usual = series.times_in(stretch.start, stretch.end)
-    .filter(time => stretch.median / reach <= time <= stretch.median * reach)
+  claim if describes(stretch, series.times) { identical(result, usual_part(stretch, series.times)) }
 
+  reach = (wild_deviations * stretch.noise).exp()
+  usual = keep_within(
+    series.times[stretch.start..stretch.end],
+    stretch.median / reach,
+    stretch.median * reach,
+  )
   if usual.is_empty() or usual.size == stretch.measured { return stretch }
   Stretch { ..stretch, measured: usual.size, median: stats.median(usual) }
+}
+
+fn keep_within(times: [Time?], low: F64, high: F64) -> List<F64> {
+  claim identical(result, times_within(times, low, high))
+  claim result.size <= times.count(time => time is not none)
+
+  times.filter_map(time => if time is some(t) and low <= t <= high { some(F64(t)) } else { none })
 }
 
 // Says of each of a stretch's measured builds whether it's nearer to that stretch's level than to

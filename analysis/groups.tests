@@ -49,6 +49,12 @@ test "a drift is only together with drifts that mostly overlap it" {
   expect grouped([drift, shift("b", 50, 50, 50)]).size == 2
 }
 
+test "half of a drift's builds is just enough" {
+  drift = shift("a", 10, 10, 50, true)
+  expect grouped([drift, shift("b", 21, 21, 80, true)]) == ["21-50 a b"]
+  expect grouped([drift, shift("b", 22, 22, 81, true)]).size == 2
+}
+
 type Name = a | b | c
 type Few = Size where it <= 6
 

@@ -54,6 +54,11 @@ test "a long pause separates a drift from other steps" {
     == [(0, 2), (2, 4)]
 }
 
+test "a step joins a drift just if that makes it at most three times as long" {
+  expect moves_in([(10, 100.0), (10, 103.0), (20, 106.0), (10, 107.0)]) == [(0, 3)]
+  expect moves_in([(10, 100.0), (10, 103.0), (21, 106.0), (10, 107.0)]) == [(0, 2)]
+}
+
 test "a drift has to stand clear of the noise" {
   expect moves_in(even([100.0, 103.0, 106.0]), noise: 0.05).is_empty()
 }

@@ -31,6 +31,13 @@ test "outliers that fall close together aren't a stretch" {
   expect ranges(calm + [150.0, 150.0, 100.0, 150.0, 150.0] + calm) == [(0, 85)]
 }
 
+test "nor are they at either end of a history, or if they fall short of a longer min_builds" {
+  (min_builds, run) = each((MinBuilds(3), 2), (MinBuilds(5), 4))
+  burst = steps([(run, 150.0), (1, 100.0), (run, 150.0)])
+  calm = steps([(40, 100.0)])
+  expect ranges(each(burst + calm, calm + burst), min_builds).size == 1
+}
+
 test "builds that weren't measured join the stretch before them, or the first" {
   times = steps([(2, 0.0), (4, 100.0), (3, 0.0), (4, 200.0), (1, 0.0)])
   expect ranges(times) == [(0, 9), (9, 14)]

@@ -1,5 +1,5 @@
 // Telling slower code from a slower machine.
-import benchshift { Benchmark, Cause, Shift }
+import benchshift { Benchmark, Cause, Options, Shift }
 import ../analysis/samples { noisy, ramp, steps }
 import ./helpers { benchmark, control, report_on }
 
@@ -54,6 +54,14 @@ test "two slow builds in a control don't excuse a regression" {
   var times = step(50, 1.0, 2)
   times[50..52].fill(130.0)
   expect cause(step(50, 1.2, 1), [times]) == :code
+}
+
+test "nor do four, if a level has to last for five" {
+  var times = step(50, 1.0, 2)
+  times[50..54].fill(130.0)
+  benchmarks: List<Benchmark> = [benchmark("parse", step(50, 1.2, 1)), control("spin", times)]
+  report = report_on(benchmarks, Options { min_builds: 5 })
+  expect report.regressions().map(shift => shift.cause) == [Cause.code]
 }
 
 test "one flaky control is outvoted" {

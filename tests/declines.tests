@@ -98,6 +98,30 @@ test "a control that jumps further than the benchmark takes nothing from a decli
   expect regressions(report) == ["parse gradual 10 8.0 code"]
 }
 
+test "a control that wasn't measured around the machine's move abstains from the decline" {
+  report = report_on([
+    benchmark("parse", List.filled_by(60, build => stairs[build] * from_30(1.25)[build])),
+    control("spin", from_30(1.25)),
+    control("patchy", steps([(20, 1.0), (20, 0.0), (20, 1.25)])),
+  ])
+
+  expect regressions(report) == ["parse gradual 10 8.0 code"]
+  expect report.regressions()[0].controls[1].size is none
+}
+
+test "a control that's outvoted has no say in how far the machine moved" {
+  machine = steps([(20, 1.0), (40, 1.25)])
+  report = report_on([
+    benchmark("parse", List.filled_by(60, build => stairs[build] * machine[build])),
+    control("spin", machine),
+    control("sleep", machine.map(factor => factor.pow(1.02))),
+    control("deaf", from_30(1.0)),
+  ])
+
+  // The code's 8%, less half of the 0.45% by which `sleep` went further.
+  expect report.histories[0].shifts[0].size.to_fixed(3) == "0.078"
+}
+
 test "a step that the code makes just as the machine shifts still counts" {
   (at, factor) = (each(3..=57), each(1.25, 0.75))
   report = on_machine(stairs, steps([(at, 1.0), (60 - at, factor)]))

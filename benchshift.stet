@@ -137,7 +137,6 @@ fn history_of(subject: Subject, controls: [Subject], options: Options) -> Histor
   claim identical(result.times, subject.series.times) and result.discarded == subject.discarded
   claim is_divided(result, subject.series.times.size, options)
   claim is_flagged(result, options) and is_explained(result, controls.size)
-
   claim is_read_of(result, controls)
 
   steady = stretches.divide(subject.series, options.min_builds)

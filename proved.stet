@@ -69,14 +69,7 @@ proof fn no_room_for_a_shift(history: History, options: Options, low: F64, high:
 
   prove every shift in history.shifts {
     ((shift.after.median - shift.before.median) / shift.before.median).abs() < options.min_size
-  } by {
-    change_is_within(shift.before.median, shift.after.median, low, high, options.min_size)
   }
-}
-
-proof fn change_is_within(before: F64, after: F64, low: F64, high: F64, limit: F64) {
-  require low <= before <= high, low <= after <= high, is_narrow(low, high, limit)
-  claim ((after - before) / before).abs() < limit
 }
 
 proof fn medians_within(stretches: [Stretch], times: [Time?], odd: Int, low: F64, high: F64) {

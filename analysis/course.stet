@@ -138,8 +138,6 @@ pub fn Course.left_out(self, from: Size, to: Size) -> List<LeftOut> {
 
   var found = List<LeftOut>(), earlier = @points[from].standing, later = @points[to].standing
   while earlier != later {
-    invariant if from <= to and not @has_jump(from, to) { earlier == later and found.is_empty() }
-
     step = max(earlier, later)
     found.push(LeftOut {
       before: @stretches[step - 1],

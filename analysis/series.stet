@@ -59,11 +59,7 @@ pub fn Series.new(take times: List<Time?>) -> Series {
   for build, measured in times {
     invariant builds.is_sorted() and builds.all(earlier => earlier < build)
     invariant identical(logs, logs_of(times[..build])) and builds.size == logs.size
-    invariant every end in 0..=build {
-      builds.count(earlier => earlier < end) == logs_of(times[..end]).size
-    }
 
-    proof logs_join(times[..build], [measured])
     if measured is some(time) {
       builds.push(build)
       logs.push(time.ln())

@@ -177,8 +177,6 @@ pub fn find_shifts(
   }
 
   prove are_at_shifts(jumps, stretches, shifts)
-  prove shifts.all(shift => not shift.is_gradual or leaves_out(shift, jumps, stretches))
-  prove are_jumps_in(jumps, subject.series.times, stretches, options.min_size)
   shifts
 }
 

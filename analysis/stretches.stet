@@ -218,6 +218,7 @@ fn without_outliers(series: Series, stretch: Stretch) -> Stretch {
     stretch.median / reach,
     stretch.median * reach,
   )
+
   if usual.is_empty() or usual.size == stretch.measured { return stretch }
   Stretch { ..stretch, measured: usual.size, median: stats.median(usual) }
 }

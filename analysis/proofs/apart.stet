@@ -28,6 +28,7 @@ proof fn apart_in_any_order(sudden: [Shift?], gradual: [Shift], ordered: [Shift]
 
   claim if are_all_apart(sudden, gradual) { each_apart(ordered) }
 
+  // The sudden ones are apart, then so is the joined list, and sorting keeps every pair.
   if are_all_apart(sudden, gradual) {
     apart_without_gaps(sudden)
     prove every a in steps { gradual.all(b => is_apart(a, b)) }
@@ -40,6 +41,7 @@ proof fn apart_without_gaps(sudden: [Shift?]) {
   require steps_apart(sudden)
   claim each_apart(sudden.filter_map(step => step))
 
+  // This is an induction on the last step.
   if sudden.size > 0 {
     spec earlier = sudden[..sudden.size - 1]
     apart_without_gaps(earlier)

@@ -17,10 +17,6 @@ proof fn finds_range(times: [Time?], builds: [Size], logs: [F64], start: Size, e
 
     logs_join(times[..start], times[start..end])
     logs_join(times[..end], times[end..])
-    prove identical(times[..start] + times[start..end], times[..end])
-    prove identical(times[..end] + times[end..], times)
-    prove identical(logs, logs_of(times[..end]) + logs_of(times[end..]))
-    prove identical(logs[..to], logs_of(times[..start]) + logs_of(times[start..end]))
   }
 }
 

@@ -65,21 +65,37 @@ Builds are given by their position in your list, from 0.
 A gradual shift runs across any number of sudden shifts that are put down to the environment, and those are still reported, each at its own build. The machine's moves there are left out of the gradual shift's size and of its controls' changes, and `min_size` applies to what's left. So code that creeps up by 8% while the machine gets 25% slower is a regression of 8%.
 
 ## What's proved
-These hold for every call of `analyze` that returns a report:
-- Each benchmark's stretches cover every build exactly once and in order, and each has a median of its own builds' times.
-- One outlying build can't set a shift's level. However wild it is, every shift goes between two levels that are within the range of the other builds (proved.stet).
-- No shift is below `min_size`. Its size is the change between two of the stretches' medians, unless it's gradual and takes in a sudden shift that's reported as the environment's. Every step between neighboring stretches that reaches `min_size` is within a shift.
-- A shift is put down to the environment exactly when the benchmark is a control, or more controls match it than fall short. A control only matches if its reported change is the same way and at least half as large.
+`analyze` refuses just the inputs that "What you give it" lists, along with a build that a fixed warm-up would leave empty. These hold for every report that it returns:
+- **Times.** A build has a time just when it was measured, and that's a median of its timings after the warm-up. Warm-up is only taken from the start, and leaves at least one timing. It's exactly n for `:first(n)`, and otherwise at most half.
+- **Stretches.** They cover every build exactly once and in order, and each has a median of its own builds' times. If there are several, each has `min_builds` measured builds. Neighbors are at least 4 standard errors apart by their reported noise, with their outliers and without them.
+- **One outlying build** (proved.stet). However wild it is, every shift goes between two levels that are within the range of the other builds. If that range is at most 99.9% of `min_size`, there's no shift at all. That last part is proved for times from 1e-20 to 1e20, and a `min_size` from 1e-9 to 1e9.
+- **Shifts.** None is below `min_size`, and every step between neighboring stretches that reaches it is within a shift. They're oldest first, and each began within its builds to suspect. No step is in two shifts, except where a gradual one runs across a sudden one that's the environment's. So it stops at any other sudden shift.
+- **Sizes.** A size is the change between the medians of the shift's two stretches. If it runs across sudden shifts that are the environment's, each median is first divided by the machine's moves until then. Such a move either cancels the moves since an earlier one, or is the benchmark's own change at that border, to within `min_size`.
+- **Controls.** Unless the benchmark is a control, each of its shifts has a reading of every control. One that wasn't measured three times on each side abstains. Otherwise its change is that of its own median, over the nearest builds of the shift's two stretches: at least five on each side, or all that there are. The exception is a shift that runs across the environment's.
+- **Causes.** A shift is put down to the environment exactly when the benchmark is a control, or more controls match it than fall short. A control only matches if its reported change is the same way and at least half as large.
+- **`regressions()`** is exactly the shifts that are slowdowns and aren't put down to the environment, in order.
+- **Groups.** They hold every shift and no others, with no more in all than the histories have, and are oldest first. Each spans at least one build, and all of its builds are among those to suspect for each of its shifts. Sudden and gradual shifts are never together.
 
-It's also proved of the steps inside that a control matches if its change is clear of its noise and at least as large as the shift, and that warm-up is only taken from the start of a build, and leaves at least one timing.
+It's also proved of a step inside that a control matches if its change is clear of its noise and at least as large as the shift.
 
 ## What's only tested
-Where the stretches are cut, which timings are warm-up, that each build's time comes from its warm timings, the noise, the controls' changes, the builds to suspect, slow declines, their size once the machine's moves are left out, the groups, `regressions()` and the text are only tested. Indexes and arithmetic that the compiler couldn't prove safe are checked at run time.
+The proofs say that what's reported is sound. That a real shift is found is only tested, since it depends on where the stretches are cut. So are these:
+- The noise, in a benchmark and in a control. With it goes whether a control's change is clear, and so that the machine alone is no regression.
+- Which timings are warm-up, that a level is held for `min_builds` in a row, and that the median of an even number of values is halfway between the middle two.
+- Whether a step is sudden, which small steps add up to a gradual shift, and how wide the builds to suspect are.
+- Which of the machine's moves cancel, and how much of a move is the code's. So a size across them is proved to follow its formula, and only tested to be the code's real change.
+- A control's change across the machine's moves, and how many builds any change is measured from.
+- That shifts which could have come together are grouped, which `Problem` is given, and the text.
+
+Indexes and arithmetic that the compiler couldn't prove safe are checked at run time.
 
 On made-up histories (tests/accuracy.tests):
 - At most 3% of steady histories of 200 builds raise an alarm, whether their noise is normal, spiky, skewed, from two speeds or from a coarse timer.
+- In steady histories of 6 to 15 builds with 3% noise, about one in 500 raises an alarm, and a wild outlier adds at most a fifth to that.
 - At least 98% of 10% steps in 3% noise, with 50 builds on each side, are found, placed and blamed rightly. The same share of 8% declines over 200 builds in 1% noise are found.
 - At least 95% of 12% declines over 300 builds in 1% noise are found on a machine that shifts once, shifts four times, rotates among three speeds, or has two or ten slow spells. With steady code on those machines, in 1% or 3% noise, at most 3% of histories have a regression.
+- In 3% noise, at least 92% of those declines are found if the machine rotates or has slow spells.
+- With steady code on a machine that moves by 6% to 35% every 10 to 30 builds, at most 1.1% of histories of 300 builds have a regression in 1% noise, and 5% in 3% noise. If it creeps by 12% in 3% noise, at most 4% do with ten slow spells, and 10% with three speeds.
 
 A thousand benchmarks with 2,000 builds of ten timings take about six seconds, and one benchmark with a million builds takes one or two. With a control, on a machine that shifts 20,000 times, a million builds take about eight.
 
@@ -88,5 +104,7 @@ A thousand benchmarks with 2,000 builds of ten timings take about six seconds, a
 - A slope that's faint against the noise can look like one or more sudden steps, and measures less than its full rise if the history starts or ends partway along it.
 - A sudden shift that isn't put down to the environment ends a gradual one, so the small steps on its two sides don't add up. That includes one whose cause is mixed or unknown.
 - Each time the machine shifts and doesn't come back, its move has to be measured from the builds nearby. That adds noise and takes a little of a slope with it, so a faint decline across many such shifts is understated or missed.
+- A change in the machine alone can be a regression if the noise hides it in the controls. Its cause is then most often `:unknown`. In 3% noise with one control, that happens in about 4% of histories of 300 builds in which the machine moves every 20 or so.
+- The errors in measuring the machine's moves can also add up to a gradual shift that never happened, which is usually put down to the environment. In 3% noise they can make a faint decline in the code read that way too.
 - A move of the machine that's below `min_size` isn't left out, so it adds to a gradual shift or hides part of it.
 - If the machine gets faster just as the code gets slower by as much, the benchmark doesn't move, and only the controls' shifts are reported.

@@ -105,3 +105,15 @@ test "regressions leave out speedups, the environment and the controls" {
   expect report.histories[2].shifts.map(shift => shift.cause) == [Cause.environment]
   expect report.regressions().map(shift => "{shift.benchmark} {shift.began}") == ["slower 10"]
 }
+
+test "a benchmark that's only run now and then isn't blamed for the machine" {
+  at = each(41..=50)
+  machine = steps([(at, 1.0), (100 - at, 1.2)])
+  nightly = List.filled_by(100, build => if build % 10 == 0 { machine[build] } else { 0.0 })
+  expect cause(nightly, [machine]) == :environment
+}
+
+test "what the machine did while a benchmark wasn't run excuses nothing" {
+  times = steps([(20, 100.0), (10, 0.0), (20, 120.0)])
+  expect cause(times, [steps([(24, 1.0), (6, 0.8), (20, 1.0)])]) == :code
+}

@@ -1,5 +1,5 @@
 // The rules in NOTES.md, on generated histories.
-import benchshift { Benchmark, MinSize, Options, Shift, Time, Verdict }
+import benchshift { Benchmark, Cause, MinSize, Options, Reading, Shift, Time, Verdict }
 import ../analysis/samples { noisy, steps }
 import ./helpers { benchmark, control, on_machine, report_on }
 
@@ -39,6 +39,32 @@ test "a control that never moves excuses nothing" (pieces: List<(Length, Level)>
   times = noisy(staircase(pieces), 0.02, seed)
   report = report_on([benchmark("parse", times), control("spin", steps([(times.size, 5.0)]))])
   expect report.histories[0].shifts.all(shift => shift.cause == :code)
+}
+
+type Gap = Size where it <= 6
+
+fn blame_in(own: [F64], theirs: [F64]) -> List<(F64, Cause, List<Reading>)> {
+  report = report_on([benchmark("parse", own), control("spin", theirs)])
+  report.histories[0].shifts.map(shift => (shift.size, shift.cause, shift.controls))
+}
+
+test "builds in which a benchmark wasn't run have no say in why it shifted" (
+  pieces: List<(Length, Level, Level, Gap, Level)>,
+) {
+  own = staircase(pieces.map(((builds, level, _, _, _)) => (builds, level)))
+  theirs = staircase(pieces.map(((builds, _, level, _, _)) => (builds, level)))
+
+  // A gap comes before each of a piece's builds, and there the control is at any level.
+  var sparse = staircase([]), busy = staircase([]), at = 3
+  for (builds, _, _, gap, level) in pieces {
+    for _ in 0..builds {
+      sparse += steps([(gap, 0.0), (1, own[at])])
+      busy += steps([(gap, 100.0 + 20.0 * F64(level)), (1, theirs[at])])
+      at += 1
+    }
+  }
+
+  expect blame_in(sparse, busy) == blame_in(own, theirs)
 }
 
 // The verdict that NOTES.md asks for if there's no noise, with both changes in percent.

@@ -8,13 +8,13 @@ pub module
 part proofs/readings
 
 import ./analysis/blame
-import ./analysis/controls as readings { is_reading_of }
+import ./analysis/controls as readings { is_reading_of, is_within }
 import ./analysis/groups { are_groups_of, group_shifts }
 import ./analysis/options as choices
-import ./analysis/series { Series, Subject }
+import ./analysis/series { Series, Subject, times_alongside }
 import ./analysis/shifts {
-  are_apart, crosses_jump, is_compared, find_shifts, has_every_step, is_attributed, is_between,
-  is_sized, leave_out_jumps,
+  are_apart, crosses_jump, find_shifts, has_every_step, is_attributed, is_between, is_sized,
+  leave_out_jumps,
 }
 import ./analysis/stats { is_median }
 import ./analysis/stretches { are_distinct, cover, describes }
@@ -140,13 +140,14 @@ fn history_of(subject: Subject, controls: [Subject], options: Options) -> Histor
   claim is_read_of(result, controls)
 
   steady = stretches.divide(subject.series, options.min_builds)
+  alongside = controls.map(control => control.alongside(subject.series))
   History {
     name: subject.name,
     is_control: subject.is_control,
     times: subject.series.times,
     discarded: subject.discarded,
     stretches: steady,
-    shifts: find_shifts(subject, steady, controls, options),
+    shifts: find_shifts(subject, steady, alongside, options),
   }
 }
 
@@ -285,7 +286,8 @@ pub spec fn is_explained(history: History, control_count: Int) -> Bool {
 }
 
 // Each shift has its benchmark's name. Unless that's a control, it has a reading of each control in
-// turn, which comes from that control's own times in the shift's two stretches.
+// turn. That comes from the control's own times in the shift's two stretches, where they go with
+// one of the benchmark's.
 pub spec fn is_read_from(history: History, histories: [History]) -> Bool {
   controls = histories.filter(other => other.is_control)
   every shift in history.shifts {
@@ -295,7 +297,7 @@ pub spec fn is_read_from(history: History, histories: [History]) -> Bool {
           reading.control == controls[k].name
             and is_reading_of(
               reading,
-              controls[k].times,
+              times_alongside(controls[k].times, history.times),
               shift.before,
               shift.after,
               crosses_jump(shift, history.shifts),

@@ -69,6 +69,48 @@ pub fn Series.new(take times: List<Time?>) -> Series {
   Series { times, builds, logs }
 }
 
+// Those of a control's times that go with one of the benchmark's.
+pub spec fn times_alongside(control: [Time?], benchmark: [Time?]) -> [Time?] {
+  List.filled_by(control.size, build => {
+    if is_first_since_run(control, benchmark, build) { control[build] } else { none }
+  })
+}
+
+// The benchmark was run in this build, or in an earlier one and the control hasn't been since.
+spec fn is_first_since_run(control: [Time?], benchmark: [Time?], build: Int) -> Bool {
+  decreases max(build + 1, 0)
+
+  0 <= build < min(control.size, benchmark.size)
+    and (benchmark[build] is not none
+      or (build > 0
+        and control[build - 1] is none
+        and is_first_since_run(control, benchmark, build - 1)))
+}
+
+// Returns a control with just its first time from each of the benchmark's measured builds on. What
+// the machine did between those can't have moved the benchmark.
+pub fn Subject.alongside(self, benchmark: Series) -> Subject {
+  require @series.times.size == benchmark.times.size
+  claim result.name == @name
+  claim identical(result.series.times, times_alongside(@series.times, benchmark.times))
+
+  var times = List<Time?>(), is_due = false
+  for build, time in @series.times {
+    invariant times.size == build
+    invariant is_due
+      == (build > 0
+        and @series.times[build - 1] is none
+        and is_first_since_run(@series.times, benchmark.times, build - 1))
+    invariant identical(times, times_alongside(@series.times, benchmark.times)[..build])
+
+    if benchmark.times[build] is not none { is_due = true }
+    times.push(if is_due { time } else { none })
+    if time is not none { is_due = false }
+  }
+
+  Subject { name: @name, is_control: @is_control, series: Series(times), discarded: @discarded }
+}
+
 // Counts the measured builds before this one, which gives its position in `builds` and `logs`.
 pub fn Series.position(self, build: Size) -> Size {
   claim result == @builds.count(measured => measured < build)

@@ -4,7 +4,19 @@ part of benchshift
 spec fn is_read_of(history: History, controls: [Subject]) -> Bool {
   every shift in history.shifts {
     shift.benchmark == history.name
-      and (history.is_control or is_compared(shift, controls, crosses_jump(shift, history.shifts)))
+      and (history.is_control
+        or (shift.controls.size == controls.size and every k, control in controls {
+          shift.controls[k].control == control.name
+            and if is_within(control.series.times, shift.before, shift.after) {
+              is_reading_of(
+                shift.controls[k],
+                times_alongside(control.series.times, history.times),
+                shift.before,
+                shift.after,
+                crosses_jump(shift, history.shifts),
+              )
+            }
+        }))
   }
 }
 

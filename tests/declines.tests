@@ -171,3 +171,8 @@ test "a machine that only comes partway back is no regression, even if noise mak
   report = report_on([benchmark("parse", times), control("spin", times.map(time => time / 7.0))])
   expect report.histories[0].shifts.all(shift => shift.cause == :environment)
 }
+
+test "a control that jumps by itself doesn't excuse a decline" {
+  spin = each(from_30(1.2), steps([(50, 1.0), (4, 1.2), (6, 1.0)]))
+  expect regressions(jumping(stairs, from_30(1.0), spin)) == ["parse gradual 10 8.0 mixed"]
+}

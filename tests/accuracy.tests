@@ -180,3 +180,19 @@ test "a 12% decline in 3% noise is mostly found on a machine that keeps coming b
 
   expect found >= trials * 92 / 100
 }
+
+test "a 12% decline in 1% noise is nearly always a regression, though a control jumps by itself" {
+  set_time_limit(120s)
+  var found = 0
+  for seed in 0..trials {
+    at = 50 + seed
+    report = report_on([
+      benchmark("parse", noisy(ramp(300, 100.0, 112.0), 0.01, seed)),
+      control("spin", noisy(steps([(at, 100.0), (300 - at, 120.0)]), 0.01, trials + seed)),
+    ])
+
+    found += Int(not report.regressions().is_empty())
+  }
+
+  expect found >= trials * 95 / 100
+}

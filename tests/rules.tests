@@ -136,6 +136,15 @@ test "the code's shifts and the machine's are each reported just as they'd be al
     == outline((code_alone + machine_alone).sorted_by(shift => shift.began))
 }
 
+test "a control's jumps that the benchmark doesn't make excuse none of the code's shifts" (
+  events: List<(Length, Event)>,
+  is_improving: Bool,
+) {
+  (costs, factors) = play(events, is_improving)
+  report = report_on([benchmark("parse", costs), control("spin", factors)])
+  expect report.histories[0].shifts.all(shift => shift.cause != :environment)
+}
+
 test "a gradual shift and its control's change are just the small steps inside it" (
   events: List<(Length, Event, Bool)>,
   is_improving: Bool,
@@ -176,6 +185,17 @@ test "the machine's shifts alone are no regression, however much the benchmark f
   expect report.histories[0].shifts.all(
     shift => shift.cause == :environment and not shift.is_gradual
   )
+}
+
+type Faint = Int where 5 <= it < 60
+
+test "nor are they if the benchmark feels them so little that they only add up slowly" (
+  pieces: List<(Length, Level)>,
+  sensitivity: Faint,
+) {
+  (_, factors) = play(pieces.map(((builds, level)) => (builds, Event.machine(level))), false)
+  times = factors.map(factor => factor.pow(F64(sensitivity) / 100.0))
+  expect report_on([benchmark("parse", times), control("spin", factors)]).regressions().is_empty()
 }
 
 test "any timings at all get a sound report" (

@@ -50,6 +50,8 @@
   or if the noise hides the difference.
 - A control is only read where the benchmark was run. For each of the benchmark's measured builds, that's
   the control's time in the same build, or else its next one before the benchmark is run again.
+- A control only partly matches a gradual shift if it needs sudden steps that the benchmark clearly
+  didn't make. Such a step counts for just as much as the benchmark can have moved there.
 - A control abstains if it's too noisy to tell, or has fewer than three measured builds on either side
   of the shift, or of a move of the machine's that has to be measured to leave it out.
 - If it's only too noisy because the machine's moves had to be measured, it can still match a gradual

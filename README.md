@@ -60,7 +60,7 @@ Builds are given by their position in your list, from 0.
 | `shift.size`, `before`, `after` | The change in the median (0.1 is 10% slower), and the stretches that it's between. A gradual shift's size leaves out the machine's sudden moves. |
 | `shift.is_gradual` | Whether it came as a slope or as small steps that added up. |
 | `shift.controls` | Each control's own change at the time, and whether that matched. |
-| `shift.cause` | `:code` if no control moved with it, `:environment` if most matched it, `:mixed` if they moved but too few or too little, and `:unknown` if none can tell. |
+| `shift.cause` | `:code` if no control moved with it, `:environment` if most matched it, `:mixed` if they moved but too few, too little or in jumps that the benchmark didn't make, and `:unknown` if none can tell. |
 
 A gradual shift runs across any number of sudden shifts that are put down to the environment, and those are still reported, each at its own build. The machine's moves there are left out of the gradual shift's size and of its controls' changes, and `min_size` applies to what's left. So code that creeps up by 8% while the machine gets 25% slower is a regression of 8%.
 
@@ -76,7 +76,7 @@ A gradual shift runs across any number of sudden shifts that are put down to the
 - **`regressions()`** is exactly the shifts that are slowdowns and aren't put down to the environment, in order.
 - **Groups.** They hold every shift and no others, with no more in all than the histories have, and are oldest first. Each spans at least one build, and all of its builds are among those to suspect for each of its shifts. Sudden and gradual shifts are never together.
 
-It's also proved of a step inside that a control matches if its change is clear of its noise and at least as large as the shift.
+It's also proved of a step inside that a control matches if its change is clear of its noise and at least as large as the shift. For a gradual shift, a later step can take that back, if the control jumped where the benchmark didn't.
 
 ## What's only tested
 The proofs say that what's reported is sound. That a real shift is found is only tested, since it depends on where the stretches are cut. So are these:
@@ -84,7 +84,7 @@ The proofs say that what's reported is sound. That a real shift is found is only
 - Which timings are warm-up, that a level is held for `min_builds` in a row, and that the median of an even number of values is halfway between the middle two.
 - Whether a step is sudden, which small steps add up to a gradual shift, and how wide the builds to suspect are.
 - Which of the machine's moves cancel, and how much of a move is the code's. So a size across them is proved to follow its formula, and only tested to be the code's real change.
-- A control's change across the machine's moves, and how many builds any change is measured from.
+- Which steps a control made by itself, its change across the machine's moves, and how many builds any change is measured from.
 - That shifts which could have come together are grouped, which `Problem` is given, and the text.
 
 Indexes and arithmetic that the compiler couldn't prove safe are checked at run time.
@@ -94,6 +94,7 @@ On made-up histories (tests/accuracy.tests):
 - In steady histories of 6 to 15 builds with 3% noise, about one in 500 raises an alarm, and a wild outlier adds at most a fifth to that.
 - At least 98% of 10% steps in 3% noise, with 50 builds on each side, are found, placed and blamed rightly. The same share of 8% declines over 200 builds in 1% noise are found.
 - At least 95% of 12% declines over 300 builds in 1% noise are found on a machine that shifts once, shifts four times, rotates among three speeds, or has two or ten slow spells. With steady code on those machines, in 1% or 3% noise, at most 3% of histories have a regression.
+- At least 95% of those declines in 1% noise are regressions if the control jumps by 20% partway, and the benchmark doesn't.
 - In 3% noise, at least 92% of those declines are found if the machine rotates or has slow spells.
 - With steady code on a machine that moves by 6% to 35% every 10 to 30 builds, at most 1.1% of histories of 300 builds have a regression in 1% noise, and 5% in 3% noise. If it creeps by 12% in 3% noise, at most 4% do with ten slow spells, and 10% with three speeds.
 

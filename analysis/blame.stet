@@ -9,7 +9,8 @@ pub type Verdict =
   // It moved the same way by at least half as much, and what's left over is below the minimum size
   // or within the noise.
   | matched
-  // It moved the same way by an amount that matters, but too little to explain the shift.
+  // It moved the same way by an amount that matters, but too little to explain the shift, or in
+  // steps that the benchmark didn't make.
   | partly_matched
   // It stayed put, nearly so, or went the other way.
   | unmatched
@@ -25,7 +26,7 @@ pub type Cause =
   | code
   // The controls matched it, or the benchmark is itself a control.
   | environment
-  // The controls moved with it, but too few of them or not far enough.
+  // The controls moved with it, but too few of them, not far enough or in steps of their own.
   | mixed
   // There's no control that can tell.
   | unknown

@@ -16,7 +16,7 @@ const agreement_errors = 3.0
 const pace_errors = 2.0
 
 // A series' logarithms and their noise, in the stretches before and after a shift.
-type Sides { before: [F64], after: [F64], noise_before: F64, noise_after: F64 }
+pub data Sides { before: [F64], after: [F64], noise_before: F64, noise_after: F64 }
 
 // The machine's jump between two neighboring stretches, or else the move back from it. `error` is
 // from measuring it in the benchmark.
@@ -151,13 +151,13 @@ pub fn border_change(
 }
 
 // It takes min_builds outliers to sway a median of this many, just as it does to make a shift.
-fn least_view(min_builds: MinBuilds) -> Size { 2 * min_builds - 1 }
+pub fn least_view(min_builds: MinBuilds) -> Size { 2 * min_builds - 1 }
 
 // The builds nearest the shift say best what the control did at that moment, but more builds give a
 // steadier answer. So this widens the view for as long as it tells the same story of how the two
 // differ (Lepski's method). It stops short of a later or earlier move by the control alone, which
 // would otherwise be taken for a match.
-fn control_change(own: Sides, control: Sides, min_builds: MinBuilds) -> Estimate {
+pub fn control_change(own: Sides, control: Sides, min_builds: MinBuilds) -> Estimate {
   claim any view: Size {
     view >= 5 and identical(result.value, nearest_change(control.before, control.after, view))
   }
@@ -182,7 +182,7 @@ fn control_change(own: Sides, control: Sides, min_builds: MinBuilds) -> Estimate
   }
 }
 
-fn sides(series: Series, before: Stretch, after: Stretch) -> Sides {
+pub fn sides(series: Series, before: Stretch, after: Stretch) -> Sides {
   Sides {
     before: series.logs_in(before.start, before.end),
     after: series.logs_in(after.start, after.end),
@@ -194,7 +194,7 @@ fn sides(series: Series, before: Stretch, after: Stretch) -> Sides {
 fn Sides.can_tell(self) -> Bool { min(@before.size, @after.size) >= min_control_builds }
 
 // Estimates the change from up to that many builds on each side, taking those nearest the shift.
-fn Sides.change(self, builds: Size) -> Estimate {
+pub fn Sides.change(self, builds: Size) -> Estimate {
   claim identical(result.value, nearest_change(@before, @after, builds))
 
   estimate_level(@after.first_items(builds), @noise_after)

@@ -5,6 +5,7 @@ import ./blame { Cause, Reading, cause_from, follows, most_match }
 import ./controls { is_reading_of, is_within, read_control }
 import ./course { Course, size_without }
 import ./jumps { Jump, are_jumps_in, measure_jumps }
+import ./lone_steps { discount_lone_steps }
 import ./moves { Move, find_drifts }
 import ./onset
 import ./options { Options }
@@ -355,9 +356,14 @@ fn shift_of(
   readings: List<Reading> = if subject.is_control {
     []
   } else {
-    controls.map(
-      control => read_control(control, subject.series, before, after, jumps, moved, options)
-    )
+    controls.map(control => {
+      reading = read_control(control, subject.series, before, after, jumps, moved, options)
+      if move.is_gradual {
+        discount_lone_steps(reading, control.series, subject.series, before, after, moved, options)
+      } else {
+        reading
+      }
+    })
   }
 
   Shift {

@@ -176,3 +176,9 @@ test "a control that jumps by itself doesn't excuse a decline" {
   spin = each(from_30(1.2), steps([(50, 1.0), (4, 1.2), (6, 1.0)]))
   expect regressions(jumping(stairs, from_30(1.0), spin)) == ["parse gradual 10 8.0 mixed"]
 }
+
+test "nor does it get the credit for the code's steps just before and after it" {
+  costs = steps([(3, 100.0), (6, 102.0), (51, 106.0)])
+  report = jumping(costs, from_30(1.0), steps([(6, 1.0), (54, 1.2)]))
+  expect regressions(report) == ["parse gradual 3 6.0 mixed"]
+}

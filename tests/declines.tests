@@ -182,3 +182,15 @@ test "nor does it get the credit for the code's steps just before and after it" 
   report = jumping(costs, from_30(1.0), steps([(6, 1.0), (54, 1.2)]))
   expect regressions(report) == ["parse gradual 3 6.0 mixed"]
 }
+
+test "a big step that the code makes just as a slow spell ends is a regression" {
+  cost = each(1.12, 1.15)
+  report = on_machine(from_30(cost), steps([(20, 1.0), (10, 1.25), (30, 1.0)]))
+  [shift] = report.regressions() else panic("not one regression")
+  expect shift.cause == :code and shift.size.is_near(cost - 1.0, 1e-9)
+}
+
+test "a step that the code makes as a spell starts isn't pinned on the spell's end" {
+  report = on_machine(steps([(20, 100.0), (40, 108.0)]), steps([(20, 1.0), (10, 0.8), (30, 1.0)]))
+  expect report.regressions().map(shift => (shift.earliest, shift.latest)) == [(20, 30)]
+}

@@ -171,6 +171,26 @@ test "a gradual shift and its control's change are just the small steps inside i
   }
 }
 
+type Percent = Int where 6 <= it <= 80
+
+test "a step of the code's at either end of a spell is a regression, among its builds to suspect" (
+  builds: Length,
+  level: Level,
+  percent: Percent,
+  is_at_start: Bool,
+) {
+  (factor, cost) = ((1.2).pow(F64(level - 3)), 1.0 + F64(percent) / 100.0)
+  at = if is_at_start { 20 } else { 20 + builds }
+
+  // If the two cancel, the benchmark doesn't shift there. That's an open question in NOTES.md.
+  jump = if is_at_start { cost * factor } else { cost / factor }
+  if 0.949 < jump < 1.051 { return }
+
+  costs = steps([(at, 1.0), (60 - at, cost)])
+  report = on_machine(costs, steps([(20, 1.0), (builds, factor), (40 - builds, 1.0)]))
+  expect report.regressions().any(shift => shift.earliest <= at <= shift.latest)
+}
+
 // The benchmark's change is the machine's to the power of this many hundredths. The controls match
 // every one of these.
 type Sensitivity = Int where 60 <= it <= 107

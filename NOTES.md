@@ -43,6 +43,8 @@
   measured against the earlier time.
 - A build that wasn't measured belongs to the stretch before it, or to the first stretch.
 - A gradual shift doesn't take in a step that comes after a long pause.
+- If the controls come back to an earlier speed and the benchmark doesn't, the rest is a gradual shift,
+  however big it is. Its builds to suspect take in the whole spell, since it could be from either end.
 - A control's own gradual shift runs across its sudden ones, since those are the environment's.
 - A control matches if it clearly moved the same way by at least half as much, and what's left of the
   shift is below the minimum size or within the noise. Moving further than the shift matches too.

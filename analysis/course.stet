@@ -16,6 +16,8 @@ pub type Course { pub readonly stretches: List<Stretch>, points: List<Point> }
 data Point {
   // The latest step that was a jump, or 0 if there's been none.
   last_jump: Size = 0,
+  // The stretch whose speed that jump went back to, if it did.
+  back_to: Size? = none,
   // The latest jump that hasn't been undone, or 0, and the error in measuring it.
   standing: Size = 0,
   error: F64 = 0.0,
@@ -90,7 +92,7 @@ pub fn Course.new(stretches: [Stretch], jumps: [Jump?]) -> Course {
 
     points.push(match jumps[step] {
       none => points[step - 1]
-      some(:back_to(stretch)) => Point { ..points[stretch], last_jump: step }
+      some(:back_to(stretch)) => Point { ..points[stretch], last_jump: step, back_to: stretch }
       some(:by(moved)) => Point {
         last_jump: step,
         standing: step,
@@ -115,6 +117,11 @@ pub fn Course.last_jump(self, at: Size) -> Size { @points[at].last_jump }
 pub fn Course.has_jump(self, from: Size, to: Size) -> Bool { @last_jump(to) > from }
 
 pub fn Course.is_jump(self, step: Size) -> Bool { @has_jump(step - 1, step) }
+
+// If the step takes the machine back to its speed in an earlier stretch, returns that stretch.
+pub fn Course.back_to(self, step: Size) -> Size? {
+  if @is_jump(step) { @points[step].back_to } else { none }
+}
 
 // Returns the change from one stretch to a later one, as a fraction of the earlier time.
 pub fn Course.size(self, from: Size, to: Size) -> F64 {

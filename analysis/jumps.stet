@@ -123,8 +123,8 @@ fn find_returns(jumps: [Measured?], min_size: MinSize) -> (List<Size?>, List<Siz
 }
 
 // If this jump undoes the last few of those, returns the position of the first of them. Either the
-// benchmark is back where it was and the controls nearly are, or the controls are back and the rest
-// could be a small step of the code's at each jump.
+// controls are back where they were, and so any rest is the code's, or the benchmark is back and
+// the controls nearly are.
 fn Measured.undoes(self, earlier: [Measured], min_size: MinSize) -> Size? {
   var own = @own.value, controls = @controls
   for i, first in reverse earlier {
@@ -133,9 +133,7 @@ fn Measured.undoes(self, earlier: [Measured], min_size: MinSize) -> Size? {
 
     // What's let off here stays in a gradual shift, so it has to be well short of one.
     tolerance = min(clear_errors * first.own.error.hypot(@own.error), min_size / 2.0)
-    each_step = own / F64(earlier.size - i + 1)
-    if (own.abs() <= tolerance and is_small(controls, min_size))
-        or (controls.abs() <= tolerance and is_small(each_step, min_size)) {
+    if controls.abs() <= tolerance or (own.abs() <= tolerance and is_small(controls, min_size)) {
       return i
     }
   }

@@ -12,9 +12,8 @@ test "a jump undoes another if the benchmark is back, and the controls nearly ar
   expect not is_return(-0.2, each(-0.26, -0.14))
 }
 
-test "or if the controls are back, and each jump could hide a small step" {
-  expect is_return(each(-0.11, -0.29), -0.2)
-  expect not is_return(each(-0.09, -0.31), -0.2)
+test "or if the controls are back, wherever the benchmark is" {
+  expect is_return(each(-0.11, -0.29, -0.09, -0.31), -0.2)
 }
 
 test "it doesn't if neither is quite back" { expect not is_return(-0.18, -0.18) }

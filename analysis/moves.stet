@@ -82,10 +82,23 @@ fn drift(course: Course, first: Size, to: Size, min_size: MinSize, threshold: F6
       }
     }
 
-    return move
+    return move.with_whole_spell(course, first, min_size)
   }
 
   none
+}
+
+// What's left over when the machine comes back may have come at any jump since it went away. So a
+// move that starts with that reaches back over them all, though to no earlier than `first`.
+fn Move.with_whole_spell(self, course: Course, first: Size, min_size: MinSize) -> Move {
+  from = course.back_to(@from + 1) else return self
+  longer = Move { ..self, from }
+  is_same_way = (course.size(from, @to) > 0.0) == (course.size(@from, @to) > 0.0)
+  if first <= from < @from and is_same_way and longer.is_big(course, min_size) {
+    longer
+  } else {
+    self
+  }
 }
 
 pub fn Move.is_big(self, course: Course, min_size: MinSize) -> Bool {

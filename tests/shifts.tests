@@ -111,3 +111,9 @@ test "a steep, noisy slope isn't pinned on one build" {
 
   expect whole >= 85
 }
+
+test "two outliers don't hide a shift in exact timings" {
+  var times = steps([(40, 100.0), (40, 110.0)])
+  (times[10], times[20]) = (300.0, 300.0)
+  expect shifts_in(times).map(shift => (shift.began, shift.size)) == [(40, 0.1)]
+}

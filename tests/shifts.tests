@@ -1,5 +1,5 @@
 // Finding shifts in one benchmark.
-import benchshift { Options, Shift }
+import benchshift { Options, Shift, Time }
 import ../analysis/samples { noisy, ramp, steps }
 import ./helpers { benchmark, report_on }
 
@@ -116,4 +116,21 @@ test "two outliers don't hide a shift in exact timings" {
   var times = steps([(40, 100.0), (40, 110.0)])
   (times[10], times[20]) = (300.0, 300.0)
   expect shifts_in(times).map(shift => (shift.began, shift.size)) == [(40, 0.1)]
+}
+
+type Slot = Int where 0 <= it <= 15
+type Percent = Int where 6 <= it <= 60
+
+test "nor do any number that are apart, however wild" (
+  outliers: List<(Slot, Time)>,
+  percent: Percent,
+  place: Length,
+) {
+  later = 100.0 + F64(percent)
+  var times = steps([(80, 100.0), (80, later)])
+  for (slot, time) in outliers { times[10 * slot + place + 1] = time }
+
+  [shift] = shifts_in(times) else panic("not one shift")
+  expect shift.earliest <= 80 <= shift.latest
+  expect (shift.before.median, shift.after.median) == (100.0, later)
 }

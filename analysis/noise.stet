@@ -17,11 +17,17 @@ const worst_misfit = 16.0
 pub fn misfit(error: F64, noise: F64) -> F64 { min((error / noise).powi(2), worst_misfit) }
 
 // Estimates the standard deviation of values around their level, where the level may shift.
-pub fn noise_of(values: [F64]) -> F64 {
+pub fn noise_of(values: [F64]) -> F64 { noise_among(values, values) }
+
+// Does the same, where `nearby` has those values and perhaps some from around them.
+pub fn noise_among(values: [F64], nearby: [F64]) -> F64 {
   if values.size < 2 { return least_noise }
 
-  gaps = List.filled_by(values.size - 1, i => (values[i + 1] - values[i]).abs())
-  max(max(wobble(gaps), flicker(values, gaps)), least_noise)
+  max(max(wobble(gaps_in(values)), flicker(values, nearby)), least_noise)
+}
+
+fn gaps_in(values: [F64]) -> List<F64> {
+  List.filled_by(values.size - 1, i => (values[i + 1] - values[i]).abs())
 }
 
 // The median says which gaps are ordinary. Their mean square then gives a much steadier estimate
@@ -36,8 +42,10 @@ fn wobble(gaps: [F64]) -> F64 {
 
 // A coarse timer gives the same reading for most builds, and so no wobble, but flickers by a tick
 // now and then. This is the noise of those flickers. The first is let off as an outlier.
-fn flicker(values: [F64], gaps: [F64]) -> F64 {
-  tick = gaps.filter(gap => gap > 0.0).min() else return 0.0
+fn flicker(values: [F64], nearby: [F64]) -> F64 {
+  // No two readings are less than a tick apart. Without the next level's, an outlier could be the
+  // only other reading, and pass for a tick.
+  tick = gaps_in(nearby.sorted()).filter(gap => gap > 0.0).min() else return 0.0
   var flickers = 0
   for i in 1..values.size - 1 {
     if (values[i] - values[i - 1]) * (values[i] - values[i + 1]) > 0.0 { flickers += 1 }

@@ -4,11 +4,14 @@
 // difference of 0.01 is about 1%.
 part proofs/ranges
 
-import ./noise { noise_of }
+import ./noise { noise_among }
 import ./stats
 
 // The noise of a range is estimated from at least this many builds, where there are that many.
 const noise_sample = 30
+
+// This many builds beyond a range are enough to have one at the next level, despite an outlier.
+const border_sample = 3
 
 // A median of normal noise is this much less certain than a mean: the square root of pi / 2.
 const median_error_ratio = 1.2533
@@ -138,7 +141,8 @@ pub fn Series.noise_in(self, start: Size, end: Size) -> F64 {
   (from, to) = (@position(start), @position(end))
   count = min(max(to - from, noise_sample), @logs.size)
   first = ((from + to - count) / 2).clamp(0, @logs.size - count)
-  noise_of(@logs[first..first + count])
+  nearby = @logs[max(first - border_sample, 0)..min(first + count + border_sample, @logs.size)]
+  noise_among(@logs[first..first + count], nearby)
 }
 
 // Estimates the level of some builds from their logarithms.

@@ -134,3 +134,9 @@ test "nor do any number that are apart, however wild" (
   expect shift.earliest <= 80 <= shift.latest
   expect (shift.before.median, shift.after.median) == (100.0, later)
 }
+
+test "old noise doesn't hide a shift once the benchmark has calmed down" {
+  calm = noisy(steps([(80, 100.0), (5, 108.0)]), 0.002, 2)
+  times = noisy(steps([(200, 200.0)]), 0.08, 1) + calm
+  expect shifts_in(times).map(shift => shift.began) == [200, 280]
+}

@@ -196,3 +196,20 @@ test "a 12% decline in 1% noise is nearly always a regression, though a control 
 
   expect found >= trials * 95 / 100
 }
+
+test "a brief shift in the calm part of a history is found, however noisy the rest is" {
+  set_time_limit(120s)
+  (noise, is_calm_first) = (each(0.002, 0.03, 0.1), each(false, true))
+  var found = 0
+  for seed in 0..trials {
+    (lead, builds) = (70 + seed % 30, 3 + seed % 4)
+    calm = noisy(steps([(lead, 100.0), (builds, 108.0), (70, 100.0)]), 0.002, seed)
+    rest = noisy(steps([(300, 200.0)]), noise, trials + seed)
+    (times, at) = if is_calm_first { (calm + rest, lead) } else { (rest + calm, rest.size + lead) }
+    found += Int(
+      report_on([benchmark("parse", times)]).regressions().any(shift => shift.began == at)
+    )
+  }
+
+  expect found >= trials * 95 / 100
+}

@@ -93,6 +93,7 @@ On made-up histories (tests/accuracy.tests):
 - At most 3% of steady histories of 200 builds raise an alarm, whether their noise is normal, spiky, skewed, from two speeds or from a coarse timer.
 - In steady histories of 6 to 15 builds with 3% noise, about one in 500 raises an alarm, and a wild outlier adds at most a fifth to that.
 - At least 98% of 10% steps in 3% noise, with 50 builds on each side, are found, placed and blamed rightly. The same share of 8% declines over 200 builds in 1% noise are found.
+- At least 95% of brief 8% spells in 0.2% noise are found, even if the rest of the history has 10% noise.
 - At least 95% of 12% declines over 300 builds in 1% noise are found on a machine that shifts once, shifts four times, rotates among three speeds, or has two or ten slow spells. With steady code on those machines, in 1% or 3% noise, at most 3% of histories have a regression.
 - At least 95% of those declines in 1% noise are regressions if the control jumps by 20% partway, and the benchmark doesn't.
 - In 3% noise, at least 92% of those declines are found if the machine rotates or has slow spells.
@@ -102,6 +103,7 @@ A thousand benchmarks with 2,000 builds of ten timings take about six seconds, a
 
 ## Limits
 - Noise is taken to be independent from build to build. If your machine wanders by more than `min_size` for several builds at a time, those are shifts. Add a control, or raise `min_size` or `min_builds`.
+- It takes 30 to 60 calm builds before a benchmark that was noisy is judged by its new noise. A short burst of noise in a calm history can pass for a shift: twelve builds of 5% noise among builds of 0.2% do about one time in eight.
 - A slope that's faint against the noise can look like one or more sudden steps, and measures less than its full rise if the history starts or ends partway along it.
 - A sudden shift that isn't put down to the environment ends a gradual one, so the small steps on its two sides don't add up. That includes one whose cause is mixed or unknown.
 - Each time the machine shifts and doesn't come back, its move has to be measured from the builds nearby. That adds noise and takes a little of a slope with it, so a faint decline across many such shifts is understated or missed.

@@ -9,6 +9,11 @@ import ./stats
 // A value is pulled in to within this many standard deviations of the builds around it.
 const pull_deviations = 2.5
 
+// Noise is measured in blocks of this many values. One estimate can be low by luck, so a part of
+// the history only counts as calm if it has at most this share of the whole's noise.
+const block_size = 30
+const calm_share = 0.5
+
 // The best cut in values start..end. Its score is the difference between the means of the two
 // sides, over the standard error that they'd have if the noise were 1.
 data Candidate { start: Size, end: Size, cut: Size, score: F64 }
@@ -19,11 +24,11 @@ pub fn propose_cuts(values: [F64], min_size: Size, threshold: F64) -> List<Size>
   require min_size > 0
 
   if values.size / 2 < min_size { return [] }
-  noise = noise_of(values)
-  sums = running_sums(without_spikes(values, min_size, noise))
+  noises = local_noises(values)
+  sums = running_sums(without_spikes(values, min_size, noises))
   var candidates = windows(values.size, min_size)
     .map(((start, end)) => best_cut(sums, start, end))
-    .filter(candidate => candidate.score >= threshold * noise and candidate.leaves(min_size))
+    .filter(candidate => candidate.leaves(min_size) and candidate.is_clear(noises, threshold))
 
   candidates.sort_by(candidate => -candidate.score)
 
@@ -37,10 +42,26 @@ pub fn propose_cuts(values: [F64], min_size: Size, threshold: F64) -> List<Size>
   for i in 0..cuts.size {
     start = if i == 0 { 0 } else { cuts[i - 1] }
     end = if i == cuts.size - 1 { values.size } else { cuts[i + 1] }
-    cuts[i] = start + sharpened(values[start..end], cuts[i] - start, min_size, noise)
+    cuts[i] = start + sharpened(values[start..end], cuts[i] - start, min_size, noises[cuts[i]])
   }
 
   cuts
+}
+
+// Returns the noise at each value. That's the whole history's, except where it's far calmer in a
+// block and in both of its neighbors.
+fn local_noises(values: [F64]) -> List<F64> {
+  whole = noise_of(values)
+  blocks = List.filled_by(values.size.ceil_div(block_size), i => {
+    noise_of(values.first_items((i + 1) * block_size).last_items(block_size))
+  })
+
+  List.filled_by(values.size, i => {
+    block = i / block_size
+    near =
+      max(blocks[block], max(blocks[max(block - 1, 0)], blocks[min(block + 1, blocks.size - 1)]))
+    if near <= calm_share * whole { near } else { whole }
+  })
 }
 
 // Flattening a spike that's near a step can move the step by a few builds. This returns the nearby
@@ -66,12 +87,12 @@ fn sharpened(values: [F64], cut: Size, min_size: Size, noise: F64) -> Size {
 
 // Flattens each excursion of fewer than `min_size` values, so that it can't drag a mean. A running
 // median of this width passes anything longer through, with its edges sharp.
-fn without_spikes(values: [F64], min_size: Size, noise: F64) -> List<F64> {
+fn without_spikes(values: [F64], min_size: Size, noises: [F64]) -> List<F64> {
   width = 2 * min_size - 1
   List.filled_by(values.size, i => {
     first = (i - (min_size - 1)).clamp(0, values.size - width)
     around = stats.median(values[first..first + width])
-    values[i].clamp(around - pull_deviations * noise, around + pull_deviations * noise)
+    values[i].clamp(around - pull_deviations * noises[i], around + pull_deviations * noises[i])
   })
 }
 
@@ -111,6 +132,10 @@ fn best_cut(sums: [F64], start: Size, end: Size) -> Candidate {
   }
 
   best
+}
+
+fn Candidate.is_clear(self, noises: [F64], threshold: F64) -> Bool {
+  noises[@start..@end].all(noise => @score >= threshold * noise)
 }
 
 // A cut that's too near its window's edge is left for another window to find. Settling for the best

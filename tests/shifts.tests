@@ -140,3 +140,8 @@ test "old noise doesn't hide a shift once the benchmark has calmed down" {
   times = noisy(steps([(200, 200.0)]), 0.08, 1) + calm
   expect shifts_in(times).map(shift => shift.began) == [200, 280]
 }
+
+test "a long, clear shift is found if a level has to last for many builds" {
+  times = noisy(steps([(100, 100.0), (100, 110.0)]), 0.05, 1)
+  expect shifts_in(times, Options { min_builds: 30 }).size == 1
+}

@@ -1,6 +1,6 @@
 // How often the analysis is right, over many made-up histories. The seeds are fixed, and each bound
 // leaves a little room for changes that only move the borderline cases.
-import benchshift { Cause }
+import benchshift { Cause, MinBuilds, Options }
 import random
 import ../analysis/samples { noisy, ramp, steps }
 import ./helpers { benchmark, control, on_machine, report_on }
@@ -212,4 +212,23 @@ test "a brief shift in the calm part of a history is found, however noisy the re
   }
 
   expect found >= trials * 95 / 100
+}
+
+test "whatever min_builds is, a level is found if it lasts well past that, and not if it's short" {
+  set_time_limit(120s)
+  (min_builds, noise) = (each(6, 10, 20, 30), each(0.01, 0.03, 0.05))
+  var long = 0, short = 0
+  for seed in 0..trials {
+    long += Int(has_spell(100, min_builds, noise, seed))
+    short += Int(has_spell(min_builds / 2, min_builds, noise, seed))
+  }
+
+  expect long >= trials * 98 / 100
+  expect short <= trials * 3 / 100
+}
+
+// Whether a spell that's 10% slower for that many builds is a regression.
+fn has_spell(builds: Size, min_builds: MinBuilds, noise: F64, seed: Int) -> Bool {
+  times = noisy(steps([(100, 100.0), (builds, 110.0), (100, 100.0)]), noise, seed)
+  not report_on([benchmark("parse", times)], Options { min_builds }).regressions().is_empty()
 }

@@ -37,6 +37,8 @@
   3.5 times the noise from their stretch's median. A size is still from the medians of all the builds.
 - A new level in the last few builds isn't reported until it has lasted for `min_builds`. It takes
   longer if the benchmark has often strayed to that level before.
+- A level is held from three builds in a row that are nearer to it than to the other level, to the last
+  such three. A build in between that's nearer to the other only breaks that if it's an outlier.
 - Three slow builds in a row can be a lasting shift even if one of them is far slower than the others.
 - A step below the minimum size still divides two stretches. It just isn't flagged.
 - A shift of exactly the minimum size is flagged. Speedups are flagged as slowdowns are, and both are

@@ -5,6 +5,9 @@ import ./options { MinBuilds }
 import ./series { Estimate, Series, Time, median_error }
 import ./stats
 
+// This many builds in a row that are nearer to a level show that the benchmark is at it.
+const firm_run = 3
+
 // Builds start..end, which leaves out `end`. The benchmark was run in `measured` of them. `noise`
 // is the standard deviation from build to build, as a fraction of the median.
 pub data Stretch { start: Size, end: Size, measured: Size, median: F64, noise: F64 }
@@ -197,7 +200,8 @@ fn strength(series: Series, before: Stretch, after: Stretch, min_builds: MinBuil
 
   if min(before.measured, after.measured) < min_builds { return 0.0 }
   (earlier, later) = (at_home(series, before, after), at_home(series, after, before))
-  if not lasts(earlier, min_builds) or not lasts(later, min_builds) { return 0.0 }
+  if not lasts(series, before, earlier, min_builds) { return 0.0 }
+  if not lasts(series, after, later, min_builds) { return 0.0 }
   if min(surprise(earlier, later), surprise(later, earlier)) < threshold(series) { return 0.0 }
   score = separation(before, after)
   if score < threshold(series) { return score }
@@ -237,9 +241,20 @@ fn at_home(series: Series, own: Stretch, other: Stretch) -> List<Bool> {
   series.logs_in(own.start, own.end).map(log => (log - here).abs() < (log - there).abs())
 }
 
-// Without this, a few outliers that fell close together could pass for a stretch.
-fn lasts(builds: [Bool], min_builds: MinBuilds) -> Bool {
-  builds.split_where(is_home => not is_home).any(run => run.size >= min_builds)
+// Without this, a few outliers that fell close together could pass for a stretch. A level is held
+// from one firm run of builds that are at home to another. Ordinary noise takes some of those in
+// between nearer to the other level, so only an outlier breaks it.
+fn lasts(series: Series, stretch: Stretch, are_home: [Bool], min_builds: MinBuilds) -> Bool {
+  level = stretch.median.ln()
+  var run = 0, held = 0
+  for i, log in series.logs_in(stretch.start, stretch.end) {
+    run = if are_home[i] { run + 1 } else { 0 }
+    is_broken = run == 0 and (log - level).abs() > wild_deviations * stretch.noise
+    held = if held >= firm_run and not is_broken { held + 1 } else { run }
+    if run >= firm_run and held >= min_builds { return true }
+  }
+
+  false
 }
 
 // Some benchmarks have two speeds, and pick one by chance in each build. A few slow builds in a row

@@ -117,3 +117,8 @@ test "what the machine did while a benchmark wasn't run excuses nothing" {
   times = steps([(20, 100.0), (10, 0.0), (20, 120.0)])
   expect cause(times, [steps([(24, 1.0), (6, 0.8), (20, 1.0)])]) == :code
 }
+
+test "a machine whose moves are too big to divide out is no regression" {
+  times = steps([(5, 1e300), (5, 1e-300), (5, 1e300)])
+  expect report_on([benchmark("parse", times), control("spin", times)]).regressions().is_empty()
+}

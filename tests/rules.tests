@@ -242,6 +242,13 @@ test "any timings at all get a sound report" (
   }
 }
 
+test "whatever the timings, a control that has the same ones leaves no regression" (
+  pieces: List<(Length, Time)>,
+) {
+  times = steps([(3, 1.0)] + pieces.map(((builds, time)) => (Size(builds), F64(time))))
+  expect report_on([benchmark("parse", times), control("spin", times)]).regressions().is_empty()
+}
+
 test "any measurements at all get a time that's among them" (first: Time, rest: List<Time>) {
   timings = [F64(first)] + rest.map(time => F64(time))
   history = report_on([Benchmark { name: "parse", measurements: [timings] }]).histories[0]

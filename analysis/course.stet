@@ -23,6 +23,8 @@ data Point {
   error: F64 = 0.0,
   // The factor by which the jumps so far have changed the benchmark's time.
   machine: F64 = 1.0,
+  // Whether that was worked out without leaving the range in which a float has all of its digits.
+  is_precise: Bool = true,
 }
 
 // The factor by which those jumps had changed the benchmark's time, by stretch `at`.
@@ -93,11 +95,11 @@ pub fn Course.new(stretches: [Stretch], jumps: [Jump?]) -> Course {
     points.push(match jumps[step] {
       none => points[step - 1]
       some(:back_to(stretch)) => Point { ..points[stretch], last_jump: step, back_to: stretch }
-      some(:by(moved)) => Point {
-        last_jump: step,
-        standing: step,
-        error: moved.error,
-        machine: points[step - 1].machine * factor(moved, stretches[step - 1], stretches[step]),
+      some(:by(moved)) => {
+        jump = factor(moved, stretches[step - 1], stretches[step])
+        machine = points[step - 1].machine * jump
+        is_precise = points[step - 1].is_precise and is_normal(jump) and is_normal(machine)
+        Point { last_jump: step, standing: step, error: moved.error, machine, is_precise }
       }
     })
   }
@@ -110,6 +112,8 @@ pub fn Course.new(stretches: [Stretch], jumps: [Jump?]) -> Course {
 fn factor(moved: Estimate, before: Stretch, after: Stretch) -> F64 {
   after.median / before.median * moved.minus(log_change(before, after)).value.exp()
 }
+
+fn is_normal(ratio: F64) -> Bool { F64.smallest_normal() <= ratio <= F64.max_value() }
 
 pub fn Course.last_jump(self, at: Size) -> Size { @points[at].last_jump }
 
@@ -127,6 +131,12 @@ pub fn Course.back_to(self, step: Size) -> Size? {
 pub fn Course.size(self, from: Size, to: Size) -> F64 {
   if not @has_jump(from, to) { return change(@stretches[from], @stretches[to]) }
   (@level(to) - @level(from)) / @level(from)
+}
+
+// Whether the jumps between two stretches can be left out. They can't if they're beyond a float.
+pub fn Course.can_measure(self, from: Size, to: Size) -> Bool {
+  not @has_jump(from, to)
+    or (@points[from].is_precise and @points[to].is_precise and @level(to).is_finite())
 }
 
 fn Course.level(self, at: Size) -> F64 { @stretches[at].median / @points[at].machine }

@@ -102,7 +102,7 @@ fn Move.with_whole_spell(self, course: Course, first: Size, min_size: MinSize) -
 }
 
 pub fn Move.is_big(self, course: Course, min_size: MinSize) -> Bool {
-  course.size(@from, @to).abs() >= min_size
+  course.can_measure(@from, @to) and course.size(@from, @to).abs() >= min_size
 }
 
 fn Move.is_clear(self, course: Course, threshold: F64) -> Bool {

@@ -122,3 +122,10 @@ test "a machine whose moves are too big to divide out is no regression" {
   times = steps([(5, 1e300), (5, 1e-300), (5, 1e300)])
   expect report_on([benchmark("parse", times), control("spin", times)]).regressions().is_empty()
 }
+
+test "a control that moved in one of the builds to suspect matches" {
+  machine = steps([(100, 1.0), (100, 1.08)])
+  shift = only_shift(noisy(machine, 0.05, 130), [machine])
+  expect shift.earliest <= 100 and 110 <= shift.began
+  expect shift.cause == :environment
+}

@@ -232,3 +232,20 @@ fn has_spell(builds: Size, min_builds: MinBuilds, noise: F64, seed: Int) -> Bool
   times = noisy(steps([(100, 100.0), (builds, 110.0), (100, 100.0)]), noise, seed)
   not report_on([benchmark("parse", times)], Options { min_builds }).regressions().is_empty()
 }
+
+test "the machine's move is no regression if it's in the builds to suspect, and the control is calm" {
+  set_time_limit(120s)
+  (noise, control_noise) = (each(0.03, 0.05), each(0.0, 0.01))
+  machine = steps([(100, 1.0), (100, 1.08)])
+  var alarms = 0
+  for seed in 0..1000 {
+    report = report_on([
+      benchmark("parse", noisy(machine, noise, 2 * seed)),
+      control("spin", noisy(machine, control_noise, 2 * seed + 1)),
+    ])
+
+    alarms += Int(report.regressions().any(shift => shift.earliest <= 100 <= shift.latest))
+  }
+
+  expect alarms == 0
+}

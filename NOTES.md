@@ -51,7 +51,7 @@
 - A control matches if it clearly moved the same way by at least half as much, and what's left of the
   shift is below the minimum size or within the noise. Moving further than the shift matches too.
 - A control's move counts as at the same time if it's fewer than `min_builds` builds from the shift,
-  or if the noise hides the difference.
+  if it's no further off than the shift itself could be, or if the noise hides the difference.
 - A control is only read where the benchmark was run. For each of the benchmark's measured builds, that's
   the control's time in the same build, or else its next one before the benchmark is run again.
 - A control only partly matches a gradual shift if it needs sudden steps that the benchmark clearly

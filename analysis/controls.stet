@@ -1,5 +1,6 @@
 // Measures how a control changed across another benchmark's shift.
 import ./blame { Change, Reading, follows, judge }
+import ./onset
 import ./options { MinBuilds, MinSize, Options }
 import ./series { Estimate, Series, Subject, Time, estimate_level, logs_of }
 import ./stats
@@ -99,7 +100,9 @@ pub fn read_control(
   theirs = sides(control.series, before, after)
   if not theirs.can_tell() { return unmeasured }
 
-  whole = control_change(sides(series, before, after), theirs, options.min_builds)
+  // The control may have moved in any of the builds to suspect, so no view is too narrow for that.
+  doubt = if before.end == after.start { onset.doubt(series, before, after) } else { 0 }
+  whole = control_change(sides(series, before, after), theirs, max(options.min_builds, doubt + 1))
   prove if is_within(control.series.times, before, after) {
     is_change_in(control.series.times, before, after, whole.value)
   }

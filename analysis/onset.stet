@@ -41,6 +41,14 @@ pub fn latest(series: Series, before: Stretch, after: Stretch) -> Size {
   series.builds[series.position(after.start) + builds]
 }
 
+// Returns how many measured builds a step could be from the border, on one side or the other.
+pub fn doubt(series: Series, before: Stretch, after: Stretch) -> Size {
+  max(
+    reach(series.logs_in(before.start, before.end).reversed(), before, after),
+    reach(series.logs_in(after.start, after.end), after, before),
+  )
+}
+
 // A slope that joins two medians runs on past them, about as far again.
 fn slope_reach(series: Series, before: Stretch, after: Stretch) -> Size {
   width = slope_width(series, before, after) else return 0

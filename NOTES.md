@@ -12,7 +12,19 @@
   least half as big. Otherwise it's the machine's.
 - **Should a move of the machine that's below the minimum size be left out too?** It isn't, since it's
   not reported as a shift, and only a gradual shift with a reported one inside may differ from its
-  medians. So a machine that gets 4% faster hides half of an 8% decline.
+  medians. So a machine that gets 4% faster hides half of an 8% decline. And one that keeps going up by
+  5.1% and back, which is -4.9%, gives a gradual speedup that never happened, due to the environment.
+- **Is it a regression if the code gets slower just as the machine gets faster?** Only if the benchmark
+  still gets slower, or if it shifts there and the controls come back to an earlier speed. So code that
+  gets 20% slower as the machine gets 30% faster reads as a speedup due to the environment. The other
+  way is to flag whatever the controls leave over, which blames the code whenever a benchmark feels the
+  machine less than they do.
+- **Should a move of the machine that takes several builds be left out of a decline?** Only a sudden one
+  is, as measured at its border. So a machine that gets 25% faster over six builds can hide an 8% decline,
+  which rule 8 would want reported.
+- **How near in time does a control's move have to be?** As near as the benchmark's noise can tell. In 3%
+  noise, a calm control that moves by itself ten builds after an 8% regression excuses it one time in six.
+  Asking for a move within the builds to suspect would excuse fewer, and blame the code more often.
 
 ## Rules that must always hold
 1. A benchmark's stretches cover every build exactly once, and in order.
@@ -41,12 +53,13 @@
   such three. A build in between that's nearer to the other only breaks that if it's an outlier.
 - Three slow builds in a row can be a lasting shift even if one of them is far slower than the others.
 - A step below the minimum size still divides two stretches. It just isn't flagged.
-- A shift of exactly the minimum size is flagged. Speedups are flagged as slowdowns are, and both are
-  measured against the earlier time.
+- A shift of exactly the minimum size is flagged, as floats work it out: 20 to 21 is 5%, but 6 to 6.3
+  is just short. Speedups are flagged as slowdowns are, and both are measured against the earlier time.
 - A build that wasn't measured belongs to the stretch before it, or to the first stretch.
 - A gradual shift doesn't take in a step that comes after a long pause.
 - If the controls come back to an earlier speed and the benchmark doesn't, the rest is a gradual shift,
   however big it is. Its builds to suspect take in the whole spell, since it could be from either end.
+- No gradual shift is measured across a move of the machine's by a factor beyond about 1e308.
 - A control's own gradual shift runs across its sudden ones, since those are the environment's.
 - A control matches if it clearly moved the same way by at least half as much, and what's left of the
   shift is below the minimum size or within the noise. Moving further than the shift matches too.

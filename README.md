@@ -82,9 +82,10 @@ It's also proved of a step inside that a control matches if its change is clear 
 The proofs say that what's reported is sound. That a real shift is found is only tested, since it depends on where the stretches are cut. So are these:
 - The noise, in a benchmark and in a control. With it goes whether a control's change is clear, and so that the machine alone is no regression.
 - Which timings are warm-up, that a level is held for `min_builds` in a row, and that the median of an even number of values is halfway between the middle two.
-- Whether a step is sudden, which small steps add up to a gradual shift, and how wide the builds to suspect are.
+- Whether a step is sudden, and which small steps add up to a gradual shift.
 - Which of the machine's moves cancel, and how much of a move is the code's. So a size across them is proved to follow its formula, and only tested to be the code's real change.
 - Which steps a control made by itself, its change across the machine's moves, and how many builds any change is measured from.
+- That the builds to suspect take in the change. The claims would let them be the whole history, or just the borders.
 - That shifts which could have come together are grouped, which `Problem` is given, and the text.
 
 Indexes and arithmetic that the compiler couldn't prove safe are checked at run time.
@@ -93,13 +94,14 @@ On made-up histories (tests/accuracy.tests):
 - At most 3% of steady histories of 200 builds raise an alarm, whether their noise is normal, spiky, skewed, from two speeds or from a coarse timer.
 - In steady histories of 6 to 15 builds with 3% noise, about one in 500 raises an alarm, and a wild outlier adds at most a fifth to that.
 - At least 98% of 10% steps in 3% noise, with 50 builds on each side, are found, placed and blamed rightly. The same share of 8% declines over 200 builds in 1% noise are found.
+- With `min_builds` up to 30 and up to 5% noise, at least 98% of 10% spells of 100 builds are found, and at most 3% of those that last half of `min_builds`.
 - At least 95% of brief 8% spells in 0.2% noise are found, even if the rest of the history has 10% noise.
 - At least 95% of 12% declines over 300 builds in 1% noise are found on a machine that shifts once, shifts four times, rotates among three speeds, or has two or ten slow spells. With steady code on those machines, in 1% or 3% noise, at most 3% of histories have a regression.
 - At least 95% of those declines in 1% noise are regressions if the control jumps by 20% partway, and the benchmark doesn't.
 - In 3% noise, at least 92% of those declines are found if the machine rotates or has slow spells.
 - With steady code on a machine that moves by 6% to 35% every 10 to 30 builds, at most 1.1% of histories of 300 builds have a regression in 1% noise, and 5% in 3% noise. If it creeps by 12% in 3% noise, at most 4% do with ten slow spells, and 10% with three speeds.
 
-A thousand benchmarks with 2,000 builds of ten timings take about six seconds, and one benchmark with a million builds takes one or two. With a control, on a machine that shifts 20,000 times, a million builds take about eight.
+A thousand benchmarks with 2,000 builds of ten timings take about six seconds, or twelve if they all creep along with five controls. One benchmark with a million builds takes one or two. With a control, on a machine that shifts 20,000 times, a million builds take about eight. That time grows with the square of the number of shifts.
 
 ## Limits
 - Noise is taken to be independent from build to build. If your machine wanders by more than `min_size` for several builds at a time, those are shifts. Add a control, or raise `min_size` or `min_builds`.
@@ -110,4 +112,6 @@ A thousand benchmarks with 2,000 builds of ten timings take about six seconds, a
 - A change in the machine alone can be a regression if the noise hides it in the controls. Its cause is then most often `:unknown`. In 3% noise with one control, that happens in about 4% of histories of 300 builds in which the machine moves every 20 or so.
 - The errors in measuring the machine's moves can also add up to a gradual shift that never happened, which is usually put down to the environment. In 3% noise they can make a faint decline in the code read that way too.
 - A move of the machine that's below `min_size` isn't left out, so it adds to a gradual shift or hides part of it.
-- If the machine gets faster just as the code gets slower by as much, the benchmark doesn't move, and only the controls' shifts are reported.
+- If the machine gets faster just as the code gets slower by as much, the benchmark doesn't move, and only the controls' shifts are reported. If the machine gains more, that's a speedup due to the environment, unless the controls are back at an earlier speed.
+- A machine that gets faster over several builds can hide a slow decline around it. So can one that the controls feel far more than the benchmark does.
+- In a noisy benchmark, a control that moves by itself a few builds from a sudden shift can excuse it.

@@ -71,7 +71,7 @@ A gradual shift runs across any number of sudden shifts that are put down to the
 - **One outlying build** (proved.stet). However wild it is, every shift goes between two levels that are within the range of the other builds. If that range is at most 99.9% of `min_size`, there's no shift at all. That last part is proved for times from 1e-20 to 1e20, and a `min_size` from 1e-9 to 1e9.
 - **Shifts.** None is below `min_size`, and every step between neighboring stretches that reaches it is within a shift. They're oldest first, and each began within its builds to suspect. No step is in two shifts, except where a gradual one runs across a sudden one that's the environment's. So it stops at any other sudden shift.
 - **Sizes.** A size is the change between the medians of the shift's two stretches. If it runs across sudden shifts that are the environment's, each median is first divided by the machine's moves until then. Such a move either cancels the moves since an earlier one, or is the benchmark's own change at that border, to within `min_size`.
-- **Controls.** Unless the benchmark is a control, each of its shifts has a reading of every control. That goes by the control's first time from each of the benchmark's measured builds on. One that doesn't have three of those on each side abstains. Otherwise its change is that of its own median, over the nearest builds of the shift's two stretches: at least five on each side, or all that there are. The exception is a shift that runs across the environment's.
+- **Controls.** Unless the benchmark is a control, each of its shifts has a reading of every control. A control's time only counts if it's from a build in which the benchmark was run, or is its first since one that it missed. With fewer than three of those on either side, it abstains. Otherwise its change is that of its own median, over the nearest builds of the shift's two stretches: at least five on each side, or all that there are. The exception is a shift that runs across the environment's.
 - **Causes.** A shift is put down to the environment exactly when the benchmark is a control, or more controls match it than fall short. A control only matches if its reported change is the same way and at least half as large.
 - **`regressions()`** is exactly the shifts that are slowdowns and aren't put down to the environment, in order.
 - **Groups.** They hold every shift and no others, with no more in all than the histories have, and are oldest first. Each spans at least one build, and all of its builds are among those to suspect for each of its shifts. Sudden and gradual shifts are never together.

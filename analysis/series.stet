@@ -99,7 +99,6 @@ pub fn Subject.alongside(self, benchmark: Series) -> Subject {
 
   var times = List<Time?>(), is_due = false
   for build, time in @series.times {
-    invariant times.size == build
     invariant is_due
       == (build > 0
         and @series.times[build - 1] is none

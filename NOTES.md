@@ -56,7 +56,7 @@
 - A shift of exactly the minimum size is flagged, as floats work it out: 20 to 21 is 5%, but 6 to 6.3
   is just short. Speedups are flagged as slowdowns are, and both are measured against the earlier time.
 - A build that wasn't measured belongs to the stretch before it, or to the first stretch.
-- A gradual shift doesn't take in a step that comes after a long pause.
+- A gradual shift doesn't take in a step that comes after a long pause, counting unmeasured builds too.
 - If the controls come back to an earlier speed and the benchmark doesn't, the rest is a gradual shift,
   however big it is. Its builds to suspect take in the whole spell, since it could be from either end.
 - No gradual shift is measured across a move of the machine's by a factor beyond about 1e308.

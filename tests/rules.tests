@@ -43,9 +43,13 @@ test "a control that never moves excuses nothing" (pieces: List<(Length, Level)>
 
 type Gap = Size where it <= 6
 
-fn blame_in(own: [F64], theirs: [F64]) -> List<(F64, Cause, List<Reading>)> {
-  report = report_on([benchmark("parse", own), control("spin", theirs)])
-  report.histories[0].shifts.map(shift => (shift.size, shift.cause, shift.controls))
+fn shifts_beside(own: [F64], theirs: [F64]) -> List<Shift> {
+  report_on([benchmark("parse", own), control("spin", theirs)]).histories[0].shifts
+}
+
+fn sudden_blame(shifts: [Shift]) -> List<(F64, Cause, List<Reading>)> {
+  sudden = shifts.filter(shift => not shift.is_gradual)
+  sudden.map(shift => (shift.size, shift.cause, shift.controls))
 }
 
 test "builds in which a benchmark wasn't run have no say in why it shifted" (
@@ -64,7 +68,12 @@ test "builds in which a benchmark wasn't run have no say in why it shifted" (
     }
   }
 
-  expect blame_in(sparse, busy) == blame_in(own, theirs)
+  shifts = shifts_beside(sparse, busy)
+  idle = List.filled_by(busy.size, build => if sparse[build] == 0.0 { 0.0 } else { busy[build] })
+  expect shifts == shifts_beside(sparse, idle)
+
+  // Taking the gaps out shortens the pauses too, which can join two gradual shifts.
+  expect sudden_blame(shifts) == sudden_blame(shifts_beside(own, theirs))
 }
 
 // The verdict that NOTES.md asks for if there's no noise, with both changes in percent.

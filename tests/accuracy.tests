@@ -249,3 +249,29 @@ test "the machine's move is no regression if it's in the builds to suspect, and 
 
   expect alarms == 0
 }
+
+// Counts the histories, of 500, in which an 8% step at build 100 is a regression in 3% noise. The
+// control takes a step of 8% too, at that build.
+fn regressions_beside_step(at: Size) -> Int {
+  var found = 0
+  for seed in 0..500 {
+    report = report_on([
+      benchmark("parse", noisy(steps([(100, 100.0), (100, 108.0)]), 0.03, 2 * seed)),
+      control("spin", noisy(steps([(at, 50.0), (200 - at, 54.0)]), 0.03, 2 * seed + 1)),
+    ])
+
+    found += Int(not report.regressions().is_empty())
+  }
+
+  found
+}
+
+test "a control that steps ten or twenty builds away seldom excuses a regression" {
+  set_time_limit(120s)
+  expect regressions_beside_step(each(80, 90, 110, 120)) >= 500 * 90 / 100
+}
+
+test "one that steps in the same build nearly always does" {
+  set_time_limit(120s)
+  expect regressions_beside_step(100) <= 500 / 100
+}

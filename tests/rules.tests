@@ -265,3 +265,40 @@ test "any measurements at all get a time that's among them" (first: Time, rest: 
   warm = timings[history.discarded[0]..]
   expect warm.any(timing => timing <= time) and warm.any(timing => timing >= time)
 }
+
+type Spacing = Size where 1 <= it <= 3
+type MinBuilds = Size where 3 <= it <= 6
+
+test "a control only matches a sudden shift if it has one of its own nearby" (
+  pieces: List<(Length, Level)>,
+  level: Level,
+  spacing: Spacing,
+  min_builds: MinBuilds,
+  seed: u8,
+) {
+  // The benchmark is noisy, is only run in some builds, and steps once.
+  lead = 40 * spacing
+  var theirs = List.filled(lead, 160.0)
+  for (builds, speed) in pieces {
+    theirs.grow_by(builds + min_builds, 100.0 + 20.0 * F64(speed))
+  }
+
+  theirs.grow_by(lead, 100.0 + 20.0 * F64(level))
+  own = List.filled_by(theirs.size, build => {
+    cost = if build < lead + Int(seed) % 30 { 100.0 } else if level > 3 { 112.0 } else { 89.0 }
+    if build % spacing == 0 { cost } else { 0.0 }
+  })
+
+  report = report_on(
+    [benchmark("parse", noisy(own, 0.04, seed)), control("spin", theirs)],
+    Options { min_builds },
+  )
+
+  for shift in report.histories[0].shifts {
+    if shift.is_gradual or shift.controls[0].verdict != :matched { continue }
+    expect report.histories[1].shifts.any(other => {
+      (from, to) = (min(shift.latest, other.latest), max(shift.earliest, other.earliest))
+      to <= from or own[from..to].count(time => time > 0.0) < min_builds
+    })
+  }
+}

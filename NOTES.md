@@ -22,9 +22,6 @@
 - **Should a move of the machine that takes several builds be left out of a decline?** Only a sudden one
   is, as measured at its border. So a machine that gets 25% faster over six builds can hide an 8% decline,
   which rule 8 would want reported.
-- **How near in time does a control's move have to be?** As near as the benchmark's noise can tell. In 3%
-  noise, a calm control that moves by itself ten builds after an 8% regression excuses it one time in six.
-  Asking for a move within the builds to suspect would excuse fewer, and blame the code more often.
 
 ## Rules that must always hold
 1. A benchmark's stretches cover every build exactly once, and in order.
@@ -65,6 +62,10 @@
   shift is below the minimum size or within the noise. Moving further than the shift matches too.
 - A control's move counts as at the same time if it's fewer than `min_builds` builds from the shift,
   if it's no further off than the shift itself could be, or if the noise hides the difference.
+- But a control's own sudden shift doesn't help it to match a sudden shift if their builds to suspect
+  are `min_builds` or more apart, counting those in which the benchmark was run. The two are compared
+  again without the builds that it moved. The control then only partly matches if it falls short, and
+  abstains if it can't tell. Its reported change stays as it was.
 - A control is only read where the benchmark was run. For each of the benchmark's measured builds, that's
   the control's time in the same build, or else its next one before the benchmark is run again.
 - A control only partly matches a gradual shift if it needs sudden steps that the benchmark clearly

@@ -94,6 +94,7 @@ On made-up histories (tests/accuracy.tests):
 - At most 3% of steady histories of 200 builds raise an alarm, whether their noise is normal, spiky, skewed, from two speeds or from a coarse timer.
 - In steady histories of 6 to 15 builds with 3% noise, about one in 500 raises an alarm, and a wild outlier adds at most a fifth to that.
 - At least 98% of 10% steps in 3% noise, with 50 builds on each side, are found, placed and blamed rightly. The same share of 8% declines over 200 builds in 1% noise are found.
+- At least 90% of 8% steps in 3% noise are regressions if the control takes the same step ten or twenty builds away, and at most 1% if it's in the same build.
 - With `min_builds` up to 30 and up to 5% noise, at least 98% of 10% spells of 100 builds are found, and at most 3% of those that last half of `min_builds`.
 - At least 95% of brief 8% spells in 0.2% noise are found, even if the rest of the history has 10% noise.
 - At least 95% of 12% declines over 300 builds in 1% noise are found on a machine that shifts once, shifts four times, rotates among three speeds, or has two or ten slow spells. With steady code on those machines, in 1% or 3% noise, at most 3% of histories have a regression.
@@ -114,4 +115,4 @@ A thousand benchmarks with 2,000 builds of ten timings take about six seconds, o
 - A move of the machine that's below `min_size` isn't left out, so it adds to a gradual shift or hides part of it.
 - If the machine gets faster just as the code gets slower by as much, the benchmark doesn't move, and only the controls' shifts are reported. If the machine gains more, that's a speedup due to the environment, unless the controls are back at an earlier speed.
 - A machine that gets faster over several builds can hide a slow decline around it. So can one that the controls feel far more than the benchmark does.
-- In a noisy benchmark, a control that moves by itself a few builds from a sudden shift can excuse it.
+- In a noisy benchmark, a control that shifts by itself can still excuse a sudden shift if their builds to suspect are fewer than `min_builds` apart, counting those in which the benchmark was run. For 8% steps in 3% noise, that happens about half the time at five builds, and 3% of the time at ten. A move that isn't one of the control's sudden shifts can excuse it from as far off as the noise hides.

@@ -113,7 +113,17 @@ pub fn analyze(builds: [Text], benchmarks: [Benchmark], options: Options = Optio
 
   subjects = subjects_of(benchmarks, builds.size, options.warm_up)
   controls = subjects.filter(subject => subject.is_control)
-  histories = subjects.map(subject => history_of(subject, controls, options))
+
+  // The controls come first, since their own shifts have a say in the others' causes.
+  known = subjects.map(subject => {
+    if subject.is_control { some(history_of(subject, [], [], options)) } else { none }
+  })
+
+  control_shifts = known.filter_map(history => history?.shifts)
+  histories = List.filled_by(subjects.size, i => {
+    known[i] else history_of(subjects[i], controls, control_shifts, options)
+  })
+
   proof reads_histories(subjects, histories, builds.size, options)
   Report { builds, histories, groups: group_shifts(histories.flat_map(history => history.shifts)) }
 }
@@ -132,7 +142,13 @@ pub fn Report.history(self, name: Str) -> read History? {
   @histories.first_where(history => history.name == name)
 }
 
-fn history_of(subject: Subject, controls: [Subject], options: Options) -> History {
+// `control_shifts` has each control's own shifts.
+fn history_of(
+  subject: Subject,
+  controls: [Subject],
+  control_shifts: [List<Shift>],
+  options: Options,
+) -> History {
   claim result.name == subject.name and result.is_control == subject.is_control
   claim identical(result.times, subject.series.times) and result.discarded == subject.discarded
   claim is_divided(result, subject.series.times.size, options)
@@ -147,7 +163,7 @@ fn history_of(subject: Subject, controls: [Subject], options: Options) -> Histor
     times: subject.series.times,
     discarded: subject.discarded,
     stretches: steady,
-    shifts: find_shifts(subject, steady, alongside, options),
+    shifts: find_shifts(subject, steady, alongside, control_shifts, options),
   }
 }
 

@@ -100,9 +100,8 @@ pub fn read_control(
   theirs = sides(control.series, before, after)
   if not theirs.can_tell() { return unmeasured }
 
-  // The control may have moved in any of the builds to suspect, so no view is too narrow for that.
-  doubt = if before.end == after.start { onset.doubt(series, before, after) } else { 0 }
-  whole = control_change(sides(series, before, after), theirs, max(options.min_builds, doubt + 1))
+  builds = least_builds(series, before, after, options.min_builds)
+  whole = control_change(sides(series, before, after), theirs, builds)
   prove if is_within(control.series.times, before, after) {
     is_change_in(control.series.times, before, after, whole.value)
   }
@@ -132,8 +131,24 @@ pub fn read_control(
 }
 
 fn reading_of(control: Str, estimate: Estimate, shift: Change, min_size: MinSize) -> Reading {
-  moved = Change { size: estimate.value.expm1(), error: estimate.error }
+  moved = as_change(estimate)
   Reading { control, size: moved.size, verdict: judge(shift, moved, min_size) }
+}
+
+pub fn as_change(estimate: Estimate) -> Change {
+  Change { size: estimate.value.expm1(), error: estimate.error }
+}
+
+// Returns how many builds a control has to hold a level for, across that shift in `series`. It may
+// have moved in any of the builds to suspect, so no view is too narrow for that.
+pub fn least_builds(
+  series: Series,
+  before: Stretch,
+  after: Stretch,
+  min_builds: MinBuilds,
+) -> MinBuilds {
+  doubt = if before.end == after.start { onset.doubt(series, before, after) } else { 0 }
+  max(min_builds, doubt + 1)
 }
 
 // Estimates the change at the border between two neighboring stretches. It goes by the nearest
@@ -194,7 +209,7 @@ pub fn sides(series: Series, before: Stretch, after: Stretch) -> Sides {
   }
 }
 
-fn Sides.can_tell(self) -> Bool { min(@before.size, @after.size) >= min_control_builds }
+pub fn Sides.can_tell(self) -> Bool { min(@before.size, @after.size) >= min_control_builds }
 
 // Estimates the change from up to that many builds on each side, taking those nearest the shift.
 pub fn Sides.change(self, builds: Size) -> Estimate {

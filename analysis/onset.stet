@@ -1,5 +1,6 @@
 // Works out when the change between two neighboring stretches may really have come.
 import ./noise { misfit }
+import ./options { MinBuilds }
 import ./series { Series }
 import ./stretches { Stretch }
 
@@ -12,6 +13,14 @@ const plausible_misfit = 10.6
 // of the border. Noise alone often makes a step look a little rounded.
 const slope_margin = 3.0
 const least_slope = 3
+
+// A change came in builds earliest..=latest.
+pub data Suspects { earliest: Size, latest: Size }
+
+// Whether two changes are at least `min_builds` apart, counting the series' measured builds.
+pub fn Suspects.is_far_from(self, other: Suspects, series: Series, min_builds: MinBuilds) -> Bool {
+  series.measured_in(min(@latest, other.latest), max(@earliest, other.earliest)) >= min_builds
+}
 
 // Whether the change came all at once. A slope is cut into stretches too, but it fits the builds
 // around the border better than a step does.

@@ -121,6 +121,11 @@ pub fn Series.position(self, build: Size) -> Size {
   @builds.partition_point(measured => measured < build)
 }
 
+// Counts the measured builds in start..end. There are none if the end comes first.
+pub fn Series.measured_in(self, start: Size, end: Size) -> Size {
+  max(@position(end) - @position(start), 0)
+}
+
 // Returns the times that were measured in builds start..end.
 pub fn Series.times_in(self, start: Size, end: Size) -> List<F64> {
   @times[start..end].filter_map(time => time)

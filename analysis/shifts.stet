@@ -4,10 +4,11 @@ part proofs/apart
 import ./blame { Cause, Reading, cause_from, follows, most_match }
 import ./controls { is_reading_of, is_within, read_control }
 import ./course { Course, size_without }
+import ./far_shifts { discount_far_shifts }
 import ./jumps { Jump, are_jumps_in, measure_jumps }
 import ./lone_steps { discount_lone_steps }
 import ./moves { Move, find_drifts }
-import ./onset
+import ./onset { Suspects }
 import ./options { Options }
 import ./series { Subject, Time }
 import ./stretches { Stretch, change, cover, cover_is_ordered, threshold }
@@ -145,11 +146,13 @@ pub spec fn is_compared(shift: Shift, controls: [Subject], has_jumps: Bool) -> B
   }
 }
 
-// Returns the shifts between a benchmark's stretches, oldest first.
+// Returns the shifts between a benchmark's stretches, oldest first. `control_shifts` has each
+// control's own.
 pub fn find_shifts(
   subject: Subject,
   stretches: [Stretch],
   controls: [Subject],
+  control_shifts: [List<Shift>],
   options: Options,
 ) -> List<Shift> {
   proved require cover(stretches, subject.series.times.size)
@@ -167,7 +170,10 @@ pub fn find_shifts(
 
   // The sudden shifts come first, since their causes say what the gradual ones leave out.
   whole = Course(stretches, stretches.map(_ => none))
-  sudden = List.filled_by(stretches.size, to => sudden_shift(subject, whole, to, controls, options))
+  sudden = List.filled_by(stretches.size, to => {
+    sudden_shift(subject, whole, to, controls, control_shifts, options)
+  })
+
   jumps = jumps_among(sudden, subject, whole, controls, options)
   gradual = gradual_shifts(sudden, jumps, subject, stretches, controls, options)
   proof cover_is_ordered(stretches)
@@ -298,6 +304,7 @@ fn sudden_shift(
   course: Course,
   to: Size,
   controls: [Subject],
+  control_shifts: [List<Shift>],
   options: Options,
 ) -> Shift? {
   claim if result is some(shift) {
@@ -316,7 +323,20 @@ fn sudden_shift(
     return none
   }
 
-  shift_of(subject, course, step, controls, options)
+  shift = shift_of(subject, course, step, controls, options)
+  if subject.is_control { return shift }
+  readings = List.filled_by(controls.size, k => {
+    discount_far_shifts(
+      shift.controls[k],
+      controls[k].series,
+      control_shifts[k],
+      subject.series,
+      shift,
+      options,
+    )
+  })
+
+  Shift { ..shift, cause: cause_from(readings), controls: readings }
 }
 
 // Nothing is left out of the shift, or of its controls' changes.
@@ -379,6 +399,8 @@ fn shift_of(
     controls: readings,
   }
 }
+
+internal fn Shift.suspects(self) -> Suspects { Suspects { earliest: @earliest, latest: @latest } }
 
 // Whether it's a slowdown that the environment doesn't explain.
 pub fn Shift.is_regression(self) -> Bool { @size > 0.0 and @cause is not :environment }

@@ -129,3 +129,12 @@ test "a control that moved in one of the builds to suspect matches" {
   expect shift.earliest <= 100 and 110 <= shift.began
   expect shift.cause == :environment
 }
+
+test "a control's far shift is no help, but takes nothing from a move that it did share" {
+  times = noisy(steps([(50, 100.0), (50, 108.0)]), 0.03, 1)
+  alone = noisy(steps([(60, 100.0), (40, 108.0)]), 0.03, 3)
+  expect only_shift(times, [alone]).controls[0].verdict == :partly_matched
+
+  shared = noisy(steps([(50, 100.0), (20, 108.0), (30, 130.0)]), 0.03, 2)
+  expect cause(times, [shared]) == :environment
+}

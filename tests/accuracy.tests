@@ -275,3 +275,23 @@ test "one that steps in the same build nearly always does" {
   set_time_limit(120s)
   expect regressions_beside_step(100) <= 500 / 100
 }
+
+// Counts the histories, of 1,000, that have a regression in 3% noise. The code's cost rises evenly
+// from 100, on a machine that makes those jumps and also creeps by 12%.
+fn regressions_on_creeping(machine: Machine, cost: F64) -> Int {
+  (jumps, creep) = (factors(machine), ramp(299, 1.0, 1.12) + [1.12])
+  both = List.filled_by(300, build => jumps[build] * creep[build])
+  var found = 0
+  for seed in 0..1000 {
+    report = on_machine(ramp(299, 100.0, cost) + [cost], both, 0.03, seed)
+    found += Int(not report.regressions().is_empty())
+  }
+
+  found
+}
+
+test "an 8% decline in 3% noise is mostly found on a machine that creeps and rotates" {
+  set_time_limit(120s)
+  expect regressions_on_creeping(:three_speeds, 108.0) >= 720
+  expect regressions_on_creeping(:three_speeds, 100.0) <= 100
+}

@@ -194,3 +194,8 @@ test "a step that the code makes as a spell starts isn't pinned on the spell's e
   report = on_machine(steps([(20, 100.0), (40, 108.0)]), steps([(20, 1.0), (10, 0.8), (30, 1.0)]))
   expect report.regressions().map(shift => (shift.earliest, shift.latest)) == [(20, 30)]
 }
+
+test "a decline on a machine that creeps further is still a regression" {
+  report = on_machine(ramp(299, 100.0, 108.0) + [108.0], ramp(299, 1.0, 1.12) + [1.12])
+  expect regressions(report) == ["parse gradual 4 20.7 mixed"]
+}

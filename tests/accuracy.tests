@@ -277,9 +277,9 @@ test "one that steps in the same build nearly always does" {
 }
 
 // Counts the histories, of 1,000, that have a regression in 3% noise. The code's cost rises evenly
-// from 100, on a machine that makes those jumps and also creeps by 12%.
-fn regressions_on_creeping(machine: Machine, cost: F64) -> Int {
-  (jumps, creep) = (factors(machine), ramp(299, 1.0, 1.12) + [1.12])
+// from 100, on a machine that makes those jumps and also creeps by that factor.
+fn regressions_on_creeping(machine: Machine, cost: F64, factor: F64 = 1.12) -> Int {
+  (jumps, creep) = (factors(machine), ramp(299, 1.0, factor) + [factor])
   both = List.filled_by(300, build => jumps[build] * creep[build])
   var found = 0
   for seed in 0..1000 {
@@ -294,4 +294,21 @@ test "an 8% decline in 3% noise is mostly found on a machine that creeps and rot
   set_time_limit(120s)
   expect regressions_on_creeping(:three_speeds, 108.0) >= 720
   expect regressions_on_creeping(:three_speeds, 100.0) <= 100
+}
+
+// Each count is how many were found before a control could match by keeping pace.
+test "letting a noisy control match loses none of the 8% declines that are found without that" {
+  set_time_limit(120s)
+  (machine, creep, least) = each(
+    (Machine.one_shift, 1.12, 555),
+    (Machine.two_spells, 1.12, 560),
+    (Machine.ten_spells, 1.0, 922),
+    (Machine.ten_spells, 1.12, 767),
+    (Machine.four_shifts_one_way, 1.12, 303),
+    (Machine.three_speeds, 1.0, 749),
+    (Machine.three_speeds, 1.06, 891),
+    (Machine.three_speeds, 1.12, 767),
+  )
+
+  expect regressions_on_creeping(machine, 108.0, creep) >= least
 }

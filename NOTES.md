@@ -73,8 +73,11 @@
 - A control abstains if it's too noisy to tell, or has fewer than three measured builds on either side
   of the shift, or of a move of the machine's that has to be measured to leave it out.
 - If it's only too noisy because the machine's moves had to be measured, it can still match a gradual
-  shift. It has to have changed just as the benchmark did, moves and all, to within 2 standard errors.
-  Its reported change then leaves out the moves as they were measured in the benchmark.
+  shift. It has to have changed just as the benchmark did, moves and all, to within 3 standard errors,
+  and not have fallen behind. Its reported change then leaves out the moves as they were measured in the
+  benchmark.
+- A control has fallen behind if the benchmark's ratio to it gained 2.5 standard errors from the first
+  third of such a shift to the last. Then it only matches if what's left is below the minimum size.
 - A control's own shift is always the environment's.
 - Shifts are together if they could have come in the same build, whatever their direction or cause.
   Gradual ones are only grouped with each other, and have to share at least half of their builds.

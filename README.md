@@ -100,6 +100,7 @@ On made-up histories (tests/accuracy.tests):
 - At least 95% of 12% declines over 300 builds in 1% noise are found on a machine that shifts once, shifts four times, rotates among three speeds, or has two or ten slow spells. With steady code on those machines, in 1% or 3% noise, at most 3% of histories have a regression.
 - At least 95% of those declines in 1% noise are regressions if the control jumps by 20% partway, and the benchmark doesn't.
 - In 3% noise, at least 92% of those declines are found if the machine rotates or has slow spells.
+- At least 72% of 8% declines in 3% noise are found on a machine that rotates and also creeps by 12%. On that and seven other mixes of jumps and creep, as many are found as if no noisy control could match by keeping pace.
 - With steady code on a machine that moves by 6% to 35% every 10 to 30 builds, at most 1.1% of histories of 300 builds have a regression in 1% noise, and 5% in 3% noise. If it creeps by 12% in 3% noise, at most 4% do with ten slow spells, and 10% with three speeds.
 
 A thousand benchmarks with 2,000 builds of ten timings take about six seconds, or twelve if they all creep along with five controls. One benchmark with a million builds takes one or two. With a control, on a machine that shifts 20,000 times, a million builds take about eight. That time grows with the square of the number of shifts.

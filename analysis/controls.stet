@@ -12,9 +12,9 @@ const min_control_builds = 3
 // Two estimates agree if they're within this many standard errors.
 const agreement_errors = 3.0
 
-// A control kept pace with the benchmark if their changes are within this many standard errors.
-// It's stricter than agreeing, since it can excuse a regression.
-const pace_errors = 2.0
+// A control has fallen behind once the benchmark gains this many standard errors on it. It's
+// stricter than agreeing, since a control that hasn't can excuse a regression.
+const pace_errors = 2.5
 
 // A series' logarithms and their noise, in the stretches before and after a shift.
 pub data Sides { before: [F64], after: [F64], noise_before: F64, noise_after: F64 }
@@ -115,19 +115,52 @@ pub fn read_control(
   }
 
   reading = reading_of(control.name, estimate, shift, options.min_size)
-  if jumps.is_empty() or reading.verdict is not :unclear { return reading }
+  if jumps.is_empty() or reading.verdict is :unmatched | :partly_matched { return reading }
 
-  // The errors in measuring the jumps can hide a match. But if the control kept pace with the
-  // benchmark, jumps and all, then it felt them alike. So the benchmark's jumps can be left out of
-  // both, and those errors cancel.
+  // The errors in measuring the jumps can hide a shortfall. So a control that's known to have
+  // fallen behind isn't let off for noise.
+  if falls_behind(control.series, series, before, after, shift) {
+    exact = Change { ..as_change(estimate), error: 0.0 }
+    is_short = judge(Change { ..shift, error: 0.0 }, exact, options.min_size) is not :matched
+    if reading.verdict is :matched and is_short {
+      return Reading { ..reading, verdict: :partly_matched }
+    }
+
+    return reading
+  }
+
+  // They can also hide a match. But if the control kept pace with the benchmark, jumps and all,
+  // then it felt them alike. So the benchmark's jumps can be left out of both, and those errors
+  // cancel.
   lead = log_change(before, after).minus(whole)
-  if lead.value.abs() <= pace_errors * lead.error {
+  if reading.verdict is :unclear and lead.value.abs() <= agreement_errors * lead.error {
     alike = Estimate { ..whole, value: shift.size.log1p() - lead.value }
     second = reading_of(control.name, alike, shift, options.min_size)
     if second.verdict is :matched { return second }
   }
 
   reading
+}
+
+// Whether the benchmark gained on the control, from the first third of the shift to the last. The
+// machine drops out of their ratio in each build, so this can use far more than the end stretches.
+fn falls_behind(
+  control: Series,
+  series: Series,
+  before: Stretch,
+  after: Stretch,
+  shift: Change,
+) -> Bool {
+  var leads = List<F64>()
+  for at in control.position(before.start)..control.position(after.end) {
+    // Each of the control's times goes with the benchmark's latest.
+    leads.push(series.logs[series.position(control.builds[at] + 1) - 1] - control.logs[at])
+  }
+
+  third = leads.size / 3
+  noise = series.noise_in(before.start, after.end).hypot(control.noise_in(before.start, after.end))
+  gain = estimate_level(leads.last_items(third), noise).minus(estimate_level(leads[..third], noise))
+  (if shift.size > 0.0 { gain.value } else { -gain.value }) > pace_errors * gain.error
 }
 
 fn reading_of(control: Str, estimate: Estimate, shift: Change, min_size: MinSize) -> Reading {

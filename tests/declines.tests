@@ -199,3 +199,31 @@ test "a decline on a machine that creeps further is still a regression" {
   report = on_machine(ramp(299, 100.0, 108.0) + [108.0], ramp(299, 1.0, 1.12) + [1.12])
   expect regressions(report) == ["parse gradual 4 20.7 mixed"]
 }
+
+const long_stairs: List<F64> =
+  steps([(20, 100.0), (20, 102.0), (40, 104.0), (20, 106.0), (20, 108.0)])
+
+fn from_60(factor: F64) -> List<F64> { steps([(60, 1.0), (60, factor)]) }
+
+test "a move of the machine that's below the minimum size is left out of a decline" {
+  expect "{on_machine(long_stairs, from_60(each(0.96, 1.04)))}" == """
+    Gradually, from b20 to b100:
+      parse +8.0% since b20, due to the code (spin 0.0%)
+    """
+}
+
+test "so it doesn't carry a small decline past the minimum size" {
+  report = on_machine(steps([(30, 100.0), (60, 102.0), (30, 104.0)]), from_60(1.04))
+  expect report.groups.is_empty()
+}
+
+test "small moves that add up are the machine's own shift, inside the code's" {
+  report = on_machine(long_stairs, steps([(54, 1.0), (4, 0.96), (4, 0.92), (58, 0.88)]))
+  expect "{report}" == """
+    Gradually, from b20 to b100:
+      parse +8.0% since b20, due to the code (spin 0.0%)
+    Gradually, from b54 to b62:
+      parse -12.0% since b54, due to the environment (spin -12.0%)
+      spin -12.0% since b54, due to the environment
+    """
+}

@@ -145,6 +145,41 @@ test "the code's shifts and the machine's are each reported just as they'd be al
     == outline((code_alone + machine_alone).sorted_by(shift => shift.began))
 }
 
+// The machine gets this many percent slower or faster, which is never a shift by itself.
+type Slip = Int where -4 <= it <= 4
+
+// Each event comes with a small move of the machine's, which is the same number of builds later.
+fn play_with_slips(events: [(Length, Event, Slip)], is_improving: Bool) -> (List<F64>, List<F64>) {
+  (costs, factors) = play(
+    events
+      .map(((builds, event, _)) => (builds, event))
+      .flat_map(pair => [pair, (pair.0, Event.code(0))]),
+    is_improving,
+  )
+  var slips = steps([(3, 1.0)])
+  for (builds, _, slip) in events {
+    speed = slips[slips.size - 1]
+    slips += steps([(builds, speed), (builds, speed * (1.0 + F64(slip) / 100.0))])
+  }
+
+  (costs, List.filled_by(slips.size, build => factors[build] * slips[build]))
+}
+
+test "they are too if the machine also makes moves that are below the minimum size" (
+  events: List<(Length, Event, Slip)>,
+  is_improving: Bool,
+) {
+  (costs, factors) = play_with_slips(events, is_improving)
+  code_alone = on_machine(costs, factors.map(_ => 1.0)).histories[0].shifts
+  machine_alone = on_machine(costs.map(_ => 100.0), factors).histories[0].shifts
+  expect machine_alone.all(shift => shift.cause == :environment)
+
+  report = on_machine(costs, factors)
+  expect outline(report.histories[1].shifts) == outline(machine_alone)
+  expect outline(report.histories[0].shifts)
+    == outline((code_alone + machine_alone).sorted_by(shift => shift.began))
+}
+
 test "a control's jumps that the benchmark doesn't make excuse none of the code's shifts" (
   events: List<(Length, Event)>,
   is_improving: Bool,

@@ -10,10 +10,6 @@
   The rest counts toward a gradual shift if it's still there when the machine comes back. If the
   machine stays, it counts only beside a small step of the code's that goes the same way and is at
   least half as big. Otherwise it's the machine's.
-- **Should a move of the machine that's below the minimum size be left out too?** It isn't, since it's
-  not reported as a shift, and only a gradual shift with a reported one inside may differ from its
-  medians. So a machine that gets 4% faster hides half of an 8% decline. And one that keeps going up by
-  5.1% and back, which is -4.9%, gives a gradual speedup that never happened, due to the environment.
 - **Is it a regression if the code gets slower just as the machine gets faster?** Only if the benchmark
   still gets slower, or if it shifts there and the controls come back to an earlier speed. So code that
   gets 20% slower as the machine gets 30% faster reads as a speedup due to the environment. The other
@@ -32,11 +28,17 @@
 6. A lasting shift that's big enough and clear of the noise is reported, even if it came slowly.
 7. Warm-up is only ever taken from the start of a build's measurements, and never takes them all.
 8. A decline in my code that's big enough and clear of the noise is a regression, even if the machine
-   shifted partway through it.
+   shifted partway through it by a little.
 9. A change in the machine alone, which the controls match, is never a regression.
 
 ## Other rules that a user would notice
 - Steps that are each too small are flagged as one gradual shift, once their total reaches the minimum.
+- A move of the machine that's below the minimum size is left out of a gradual shift and its controls'
+  changes as a sudden one is, if it's clear of the noise and the controls match it. One control has to
+  have made it at the same time, by 2.5 standard errors more than its slope on either side explains.
+- Such moves add up to a gradual shift of their own, which is the environment's and may overlap another.
+  It leaves out every other step, except one that the controls match and that's in no other shift. The
+  controls only have to have gone half as far. If they haven't, only its big steps are reported.
 - More than half of the controls that can tell have to match. Blaming the machine for a real
   regression is the worse mistake, so one control out of two isn't enough.
 - A shift that the environment caused is reported with that cause, and left out of the regressions.

@@ -54,7 +54,7 @@ pub fn judge(shift: Change, control: Change, min_size: MinSize) -> Verdict {
   shortfall = toward(is_slower, shift.size.log1p() - control.size.log1p())
   if control.is_clear() {
     if reaches(is_slower, control.size, shift.size) { return :matched }
-    if reaches(is_slower, control.size, shift.size / 2.0) {
+    if is_halfway(control.size, shift.size) {
       left_over = toward(is_slower, (shift.size - control.size) / (1.0 + control.size))
       is_noise = shortfall < clear_errors * shift.error.hypot(control.error)
       return if left_over < min_size or is_noise { :matched } else { :partly_matched }
@@ -65,6 +65,8 @@ pub fn judge(shift: Change, control: Change, min_size: MinSize) -> Verdict {
 
   if shortfall >= clear_errors * control.error { :unmatched } else { :unclear }
 }
+
+pub fn is_halfway(control: F64, shift: F64) -> Bool { reaches(shift > 0.0, control, shift / 2.0) }
 
 fn toward(is_slower: Bool, amount: F64) -> F64 {
   if is_slower { amount } else { -amount }

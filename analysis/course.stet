@@ -122,6 +122,13 @@ pub fn Course.has_jump(self, from: Size, to: Size) -> Bool { @last_jump(to) > fr
 
 pub fn Course.is_jump(self, step: Size) -> Bool { @has_jump(step - 1, step) }
 
+// Whether a jump is at one of builds first..=last.
+pub fn Course.has_jump_in(self, first: Int, last: Int) -> Bool {
+  from = max(@stretches.partition_point(stretch => stretch.start < first) - 1, 0)
+  to = max(@stretches.partition_point(stretch => stretch.start <= last) - 1, 0)
+  @has_jump(from, to)
+}
+
 // If the step takes the machine back to its speed in an earlier stretch, returns that stretch.
 pub fn Course.back_to(self, step: Size) -> Size? {
   if @is_jump(step) { @points[step].back_to } else { none }

@@ -1,15 +1,16 @@
-// Measures the machine's jumps, which are the sudden shifts that are put down to the environment.
+// Measures the machine's jumps, which are its transitions from one speed to another.
 //
-// Such a shift goes from one stretch's median to the next, so it also takes in any slope within
+// Such a step goes from one stretch's median to the next, so it also takes in any slope within
 // them, and any small step that the code made at the same time. Those belong to a gradual shift.
 // But a benchmark may feel the machine more or less than the controls do. So a jump is measured in
 // the benchmark's own times, and the controls' move is only used where something bears it out.
-import ./blame { Cause, Reading, clear_errors }
+import ./blame { Cause, clear_errors }
 import ./controls { border_change, is_change_in, is_within }
 import ./options { MinSize, Options }
 import ./series { Estimate, Series, Time }
 import ./stats
 import ./stretches { Stretch, cover, log_change }
+import ./transitions { Transition }
 
 // A step that's hidden in a jump is at most this many times the size of one beside it.
 const max_step_ratio = 2.0
@@ -43,26 +44,23 @@ pub spec fn are_jumps_in(
   }
 }
 
-// Returns an item for each step, where step i is the one into stretch i. `readings` has an item
-// just where there's a jump. `cause_of(i)` is the cause of step i, unless that's a sudden shift.
+// Returns an item for each step, where step i is the one into stretch i. There's a jump just
+// where there's a transition. `cause_of(i)` is the cause of step i, unless that's a jump or a
+// sudden shift.
 pub fn measure_jumps(
   series: Series,
   stretches: [Stretch],
-  readings: [List<Reading>?],
+  transitions: [Transition?],
   options: Options,
   cause_of: fn(Size) -> Cause?,
 ) -> List<Jump?> {
   claim result.size == stretches.size
-  claim every step, jump in result { (jump is none) == (readings[step] is none) }
+  claim every step, jump in result { (jump is none) == (transitions[step] is none) }
   claim if cover(stretches, series.times.size) {
     are_jumps_in(result, series.times, stretches, options.min_size)
   }
 
-  measured = List.filled_by(stretches.size, step => {
-    seen = try readings[step]
-    some(measure(series, stretches[step - 1], stretches[step], seen, options))
-  })
-
+  measured = transitions.map(step => step.map(transition => measure(series, transition, options)))
   (returns, lasting) = find_returns(measured, options.min_size)
   List.filled_by(stretches.size, step => {
     jump = try measured[step]
@@ -76,23 +74,21 @@ pub fn measure_jumps(
   })
 }
 
-fn measure(
-  series: Series,
-  before: Stretch,
-  after: Stretch,
-  readings: [Reading],
-  options: Options,
-) -> Measured {
-  claim if is_within(series.times, before, after) {
-    is_change_in(series.times, before, after, result.own.value)
+fn measure(series: Series, transition: Transition, options: Options) -> Measured {
+  claim if is_within(series.times, transition.before, transition.after) {
+    is_change_in(series.times, transition.before, transition.after, result.own.value)
   }
 
-  own = border_change(series, before, after, options.min_builds)
+  own = border_change(series, transition.before, transition.after, options.min_builds)
     else panic("each stretch has min_builds measured builds")
 
   // A control's own jump has no readings.
-  sizes =
-    readings.filter_map(reading => if reading.verdict is :matched { reading.size } else { none })
+  sizes = transition.readings.filter_map(reading => if reading.verdict is :matched {
+    reading.size
+  } else {
+    none
+  })
+
   Measured { own, controls: if sizes.is_empty() { own.value } else { stats.median(sizes).log1p() } }
 }
 

@@ -8,7 +8,8 @@ import ./series { Estimate, Series }
 import ./stretches { Stretch, divide, threshold }
 
 // Returns the control's reading, which is only a partial match if it falls short of the shift
-// without its lone steps.
+// without its lone steps. `has_jump_in(first, last)` says whether a jump is left out in those
+// builds.
 pub fn discount_lone_steps(
   reading: Reading,
   control: Series,
@@ -17,6 +18,7 @@ pub fn discount_lone_steps(
   after: Stretch,
   shift: Change,
   options: Options,
+  has_jump_in: fn(Int, Int) -> Bool,
 ) -> Reading {
   claim result.control == reading.control and identical(result.size, reading.size)
   claim result.verdict == reading.verdict
@@ -28,6 +30,7 @@ pub fn discount_lone_steps(
     Series(control.times[before.start..after.end]),
     Series(series.times[before.start..after.end]),
     options,
+    (first, last) => has_jump_in(before.start + first, before.start + last),
   )
 
   (own, theirs) = (sides(series, before, after), sides(control, before, after))
@@ -49,11 +52,18 @@ pub fn discount_lone_steps(
 }
 
 // Returns the logarithms of the control's times less its lone steps, and the error in those steps.
-fn without_lone_steps(control: Series, series: Series, options: Options) -> (List<F64>, F64) {
+fn without_lone_steps(
+  control: Series,
+  series: Series,
+  options: Options,
+  has_jump_in: fn(Int, Int) -> Bool,
+) -> (List<F64>, F64) {
   steady = divide(control, options.min_builds)
   var logs = List<F64>(), lone = Estimate { value: 0.0, error: 0.0 }
   for i, stretch in steady {
-    if i > 0 and unfelt_part(control, series, steady[i - 1], stretch, options) is some(part) {
+    if i > 0
+        and unfelt_part(control, series, steady[i - 1], stretch, options, has_jump_in)
+          is some(part) {
       lone = lone.plus(part)
     }
 
@@ -71,12 +81,18 @@ fn unfelt_part(
   before: Stretch,
   after: Stretch,
   options: Options,
+  has_jump_in: fn(Int, Int) -> Bool,
 ) -> Estimate? {
   if not onset.is_sudden(control, before, after) { return none }
 
   // The builds that the step may have come in could be on either side of it.
   earlier = Stretch { ..before, end: onset.earliest(control, before, after) }
   later = Stretch { ..after, start: onset.latest(control, before, after) }
+
+  // However little of a jump the benchmark felt, the control's whole step is left out already.
+  near = options.min_builds - 1
+  if has_jump_in(earlier.end - near, later.start + near) { return none }
+
   step = try border_change(control, earlier, later, options.min_builds)
   direction = if step.value > 0.0 { 1.0 } else { -1.0 }
 

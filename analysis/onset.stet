@@ -22,6 +22,10 @@ pub fn Suspects.is_far_from(self, other: Suspects, series: Series, min_builds: M
   series.measured_in(min(@latest, other.latest), max(@earliest, other.earliest)) >= min_builds
 }
 
+pub fn suspects(series: Series, before: Stretch, after: Stretch) -> Suspects {
+  Suspects { earliest: earliest(series, before, after), latest: latest(series, before, after) }
+}
+
 // Whether the change came all at once. A slope is cut into stretches too, but it fits the builds
 // around the border better than a step does.
 pub fn is_sudden(series: Series, before: Stretch, after: Stretch) -> Bool {

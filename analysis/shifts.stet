@@ -1,7 +1,7 @@
 // Describes the shifts in one benchmark.
-part proofs/apart
+part machine, proofs/apart
 
-import ./blame { Cause, Reading, cause_from, follows, most_match }
+import ./blame { Cause, Reading, cause_from, follows, is_halfway, most_match }
 import ./controls { is_reading_of, is_within, read_control }
 import ./course { Course, size_without }
 import ./far_shifts { discount_far_shifts }
@@ -10,8 +10,9 @@ import ./lone_steps { discount_lone_steps }
 import ./moves { Move, find_drifts }
 import ./onset { Suspects }
 import ./options { Options }
-import ./series { Subject, Time }
-import ./stretches { Stretch, change, cover, cover_is_ordered, threshold }
+import ./series { Estimate, Subject, Time }
+import ./stretches { Stretch, change, cover, cover_is_ordered, log_change, threshold }
+import ./transitions { Transition, find_transitions }
 
 // A lasting change in one benchmark's time.
 pub data Shift {
@@ -27,7 +28,8 @@ pub data Shift {
   before: Stretch,
   after: Stretch,
   // The change in the median, as a fraction: 0.1 is 10% slower, and -0.1 is 10% less time. A
-  // gradual shift leaves out the machine's sudden moves, here and in its controls' changes.
+  // gradual shift leaves out the machine's quick moves, here and in its controls' changes. If it's
+  // made of those moves, it leaves out the other steps between them.
   size: F64,
   cause: Cause,
   // How each control moved at the same time. This is empty if the benchmark is itself a control.
@@ -174,8 +176,19 @@ pub fn find_shifts(
     sudden_shift(subject, whole, to, controls, control_shifts, options)
   })
 
-  jumps = jumps_among(sudden, subject, whole, controls, options)
-  gradual = gradual_shifts(sudden, jumps, subject, stretches, controls, options)
+  big_steps = List.filled_by(stretches.size, to => {
+    sudden[to] else big_step(subject, whole, to, controls, options)
+  })
+
+  transitions = find_transitions(subject, stretches, big_steps, controls, options)
+  jumps = measure_jumps(subject.series, stretches, transitions, options, to => {
+    if sudden[to] is not none or transitions[to] is not none { return none }
+    some(step_shift(subject, whole, to, controls, options).cause)
+  })
+
+  others = gradual_shifts(sudden, jumps, subject, stretches, controls, options)
+  gradual =
+    others + machine_shifts(big_steps, transitions, others, subject, whole, controls, options)
   proof cover_is_ordered(stretches)
   prove are_all_apart(sudden, gradual)
   shifts = oldest_first(sudden, gradual)
@@ -274,29 +287,32 @@ spec fn are_the_machines(jumps: [Jump?], sudden: [Shift?]) -> Bool {
   }
 }
 
-// Measures those of the sudden shifts that are the environment's. `whole` leaves out no jumps.
-fn jumps_among(
-  sudden: [Shift?],
+// Returns the step into stretch `to` as a gradual shift, if it's big enough.
+fn big_step(
   subject: Subject,
-  whole: Course,
+  course: Course,
+  to: Size,
   controls: [Subject],
   options: Options,
-) -> List<Jump?> {
-  proved require sudden.size == whole.stretches.size
-  proved require cover(whole.stretches, subject.series.times.size)
-  claim are_the_machines(result, sudden)
-  claim are_jumps_in(result, subject.series.times, whole.stretches, options.min_size)
+) -> Shift? {
+  if to == 0 or not Move { from: to - 1, to, is_gradual: true }.is_big(course, options.min_size) {
+    return none
+  }
 
-  readings = sudden.map(step => {
-    if step is some(shift) and shift.cause is :environment { some(shift.controls) } else { none }
-  })
-
-  measure_jumps(subject.series, whole.stretches, readings, options, to => {
-    if sudden[to] is not none { return none }
-    step = Move { from: to - 1, to, is_gradual: true }
-    some(shift_of(subject, whole, step, controls, options).cause)
-  })
+  step_shift(subject, course, to, controls, options)
 }
+
+fn step_shift(
+  subject: Subject,
+  course: Course,
+  to: Size,
+  controls: [Subject],
+  options: Options,
+) -> Shift {
+  shift_of(subject, course, Move { from: to - 1, to, is_gradual: true }, controls, options)
+}
+
+fn is_sudden(step: Shift?) -> Bool { step is some(shift) and not shift.is_gradual }
 
 // Returns the step into stretch `to` as a shift, if it's big enough and came all at once.
 fn sudden_shift(
@@ -379,7 +395,16 @@ fn shift_of(
     controls.map(control => {
       reading = read_control(control, subject.series, before, after, jumps, moved, options)
       if move.is_gradual {
-        discount_lone_steps(reading, control.series, subject.series, before, after, moved, options)
+        discount_lone_steps(
+          reading,
+          control.series,
+          subject.series,
+          before,
+          after,
+          moved,
+          options,
+          (first, last) => course.has_jump_in(first, last),
+        )
       } else {
         reading
       }

@@ -312,3 +312,31 @@ test "letting a noisy control match loses none of the 8% declines that are found
 
   expect regressions_on_creeping(machine, 108.0, creep) >= least
 }
+
+test "a 4% move in 0.5% noise is nearly always left out, whichever way it goes" {
+  set_time_limit(120s)
+  machine = steps([(60, 1.0), (60, each(0.96, 1.04))])
+  large = steps([(20, 100.0), (20, 102.0), (40, 104.0), (20, 106.0), (20, 108.0)])
+  small = steps([(30, 100.0), (60, 102.0), (30, 104.0)])
+  var right = 0, alarms = 0
+  for seed in 0..trials {
+    found = on_machine(large, machine, 0.005, seed).regressions()
+    right += Int(found is [shift] and shift.size.is_near(0.08, 0.015))
+    alarms += Int(not on_machine(small, machine, 0.005, seed).regressions().is_empty())
+  }
+
+  expect right >= trials * 95 / 100
+  expect alarms <= trials * 3 / 100
+}
+
+test "the steps that a creep is cut into aren't taken for moves, so a decline beside it is found" {
+  set_time_limit(120s)
+  noise = each(0.002, 0.01)
+  var found = 0
+  for seed in 0..trials {
+    report = on_machine(ramp(300, 100.0, 108.0), ramp(300, 1.0, 1.12), noise, seed)
+    found += Int(not report.regressions().is_empty())
+  }
+
+  expect found >= trials * 98 / 100
+}

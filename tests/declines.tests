@@ -227,3 +227,33 @@ test "small moves that add up are the machine's own shift, inside the code's" {
       spin -12.0% since b54, due to the environment
     """
 }
+
+test "a machine that creeps is no regression, if the benchmark barely feels a move partway" {
+  creep = ramp(120, 1.0, 1.08)
+  report = report_on([
+    benchmark("parse", List.filled_by(120, build => creep[build] * from_60(1.02)[build])),
+    control("spin", List.filled_by(120, build => creep[build] * from_60(1.2)[build])),
+  ])
+
+  expect report.histories[0].shifts.map(shift => shift.cause.name) == ["environment"]
+}
+
+test "nor are small moves that the benchmark feels more, however far they take it" {
+  machine = List.filled_by(120, build => (1.03).powi(build / 10))
+  report = report_on([
+    benchmark("parse", machine.map(factor => factor.pow(1.4))),
+    control("spin", machine),
+  ])
+  expect report.histories[0].shifts.map(shift => shift.cause.name) == ["environment"]
+}
+
+test "a small move that the controls don't match still counts" {
+  machine = from_60(0.96)
+  report = report_on([
+    benchmark("parse", List.filled_by(120, build => long_stairs[build] / machine[build])),
+    control("spin", machine.map(factor => 1.0 / factor)),
+    control("deaf", from_60(1.0)),
+  ])
+
+  expect regressions(report) == ["parse gradual 20 12.5 code"]
+}

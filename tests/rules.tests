@@ -189,7 +189,7 @@ test "a control's jumps that the benchmark doesn't make excuse none of the code'
   expect report.histories[0].shifts.all(shift => shift.cause != :environment)
 }
 
-test "a gradual shift and its control's change are just the small steps inside it" (
+test "a gradual shift is just the code's small steps inside it, or else just the machine's" (
   events: List<(Length, Event, Bool)>,
   is_improving: Bool,
 ) {
@@ -209,9 +209,12 @@ test "a gradual shift and its control's change are just the small steps inside i
 
   for shift in report.histories[0].shifts.filter(shift => shift.is_gradual) {
     (from, to) = (shift.before.start, shift.after.start)
-    expect shift.size.is_near(small_steps[to] / small_steps[from] - 1.0, 1e-9)
+    machines = creep[to] / creep[from]
+    is_machines = shift.cause == :environment
+    own = if is_machines { machines } else { small_steps[to] / small_steps[from] / machines }
+    expect shift.size.is_near(own - 1.0, 1e-9)
     size = shift.controls[0].size else panic("not measured")
-    expect size.is_near(creep[to] / creep[from] - 1.0, 1e-9)
+    expect size.is_near(if is_machines { machines - 1.0 } else { 0.0 }, 1e-9)
   }
 }
 

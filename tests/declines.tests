@@ -257,3 +257,13 @@ test "a small move that the controls don't match still counts" {
 
   expect regressions(report) == ["parse gradual 20 12.5 code"]
 }
+
+test "a machine that goes up by 5.1% and back has no gradual shift" {
+  machine = List.filled_by(100, build => if build / 10 % 2 == 1 { 1.051 } else { 1.0 })
+  for history in on_machine(steps([(100, 100.0)]), machine).histories {
+    expect history.shifts.map(shift => shift.began) == [10, 30, 50, 70, 90]
+    expect history.shifts.all(shift => {
+      not shift.is_gradual and shift.cause == :environment and shift.size.is_near(0.051, 1e-9)
+    })
+  }
+}

@@ -218,6 +218,31 @@ test "a gradual shift is just the code's small steps inside it, or else just the
   }
 }
 
+// The machine is this many times 1.7% slower, so its moves fall on both sides of the minimum size.
+type Speed = Int where 0 <= it <= 8
+type Moves = Size where 2 <= it <= 30
+
+test "a machine that goes round the same speeds has no gradual shift beyond one lap's small moves" (
+  others: List<Speed>,
+  builds: Length,
+  moves: Moves,
+) {
+  lap = [1.0] + others.first_items(3).map(speed => (1.017).powi(speed))
+  var up = 0.0, down = 0.0
+  for i, speed in lap {
+    size = lap[(i + 1) % lap.size] / speed - 1.0
+    if 0.0 < size < 0.05 { up += size.log1p() }
+    if -0.05 < size < 0.0 { down += size.log1p() }
+  }
+
+  machine = List.filled_by(moves * builds, build => lap[build / builds % lap.size])
+  for history in on_machine(machine.map(_ => 100.0), machine).histories {
+    expect history.shifts.all(shift => {
+      not shift.is_gradual or down - 1e-9 <= shift.size.log1p() <= up + 1e-9
+    })
+  }
+}
+
 type Percent = Int where 6 <= it <= 80
 
 test "a step of the code's at either end of a spell is a regression, among its builds to suspect" (

@@ -160,4 +160,4 @@ fn Measured.hides_step(
   })
 }
 
-fn is_small(log: F64, min_size: MinSize) -> Bool { log.expm1().abs() < min_size }
+pub fn is_small(log: F64, min_size: MinSize) -> Bool { log.expm1().abs() < min_size }

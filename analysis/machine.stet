@@ -9,6 +9,7 @@ type Role = adds | left_out | ends
 fn machine_shifts(
   big_steps: [Shift?],
   transitions: [Transition?],
+  jumps: [Jump?],
   found: [Shift],
   subject: Subject,
   whole: Course,
@@ -22,7 +23,7 @@ fn machine_shifts(
   )
   if not is_move.has(true) { return [] }
 
-  roles = List.filled_by(stretches.size, to => {
+  var roles = List.filled_by(stretches.size, to => {
     if is_move[to] { return Role.adds }
     if transitions[to] is not none or to == 0 { return Role.left_out }
     if is_sudden(big_steps[to]) { return Role.ends }
@@ -37,6 +38,7 @@ fn machine_shifts(
     }
   })
 
+  cancel_undone(edit roles, jumps, big_steps, stretches, options.min_size)
   course = Course(stretches, List.filled_by(stretches.size, to => {
     if to == 0 or roles[to] is not :left_out { return none }
     some(Jump.by(Estimate { ..log_change(stretches[to - 1], stretches[to]), error: 0.0 }))
@@ -56,6 +58,57 @@ fn machine_shifts(
         if is_move[to] and not is_taken { some(shift) } else { none }
       })
       .filter_map(step => step)
+}
+
+// Moves that undo each other add up to nothing. Small ones do that by themselves, but not where a
+// sudden shift is among them, since that's left out.
+fn cancel_undone(
+  edit roles: [Role],
+  jumps: [Jump?],
+  big_steps: [Shift?],
+  stretches: [Stretch],
+  min_size: MinSize,
+) {
+  for to in 0..jumps.size {
+    steps = undone_by(jumps, to)
+    small = steps.filter(step => not is_sudden(big_steps[step]))
+    logs = small.map(step => log_change(stretches[step - 1], stretches[step]).value)
+    (up, down) = (logs.sum(log => max(log, 0.0)), logs.sum(log => min(log, 0.0)))
+    if small.size == steps.size or (up + down).abs() <= least_noise { continue }
+
+    if is_small(up, min_size) and is_small(down, min_size) {
+      for step in small { roles[step] = :left_out }
+      continue
+    }
+
+    // These may be a shift by themselves. It stops at the sudden ones that go the other way, and
+    // that includes the next, which may be starting the same round again.
+    next = big_steps[to + 1..].find_where(is_sudden).map(i => to + 1 + i) else to
+    for step in steps + [next] {
+      if big_steps[step] is some(shift)
+          and not shift.is_gradual
+          and shift.size * (up + down) < 0.0 {
+        roles[step] = :ends
+      }
+    }
+  }
+}
+
+// If the machine is back at an earlier speed after this step, returns the steps that cancel,
+// without any that had cancelled already.
+fn undone_by(jumps: [Jump?], to: Size) -> List<Size> {
+  some(:back_to(from)) = jumps[to] else return []
+  var steps: List<Size> = [to], step = to - 1
+  while step > from {
+    if jumps[step] is some(:back_to(inner)) {
+      step = inner
+    } else {
+      if jumps[step] is not none { steps.push(step) }
+      step -= 1
+    }
+  }
+
+  steps
 }
 
 // The controls matched each of the moves, so what they leave over is the machine's as well, and so

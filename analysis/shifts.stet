@@ -5,11 +5,12 @@ import ./blame { Cause, Reading, cause_from, follows, is_halfway, most_match }
 import ./controls { is_reading_of, is_within, read_control }
 import ./course { Course, size_without }
 import ./far_shifts { discount_far_shifts }
-import ./jumps { Jump, are_jumps_in, measure_jumps }
+import ./jumps { Jump, are_jumps_in, is_small, measure_jumps }
 import ./lone_steps { discount_lone_steps }
 import ./moves { Move, find_drifts }
+import ./noise { least_noise }
 import ./onset { Suspects }
-import ./options { Options }
+import ./options { MinSize, Options }
 import ./series { Estimate, Subject, Time }
 import ./stretches { Stretch, change, cover, cover_is_ordered, log_change, threshold }
 import ./transitions { Transition, find_transitions }
@@ -187,8 +188,8 @@ pub fn find_shifts(
   })
 
   others = gradual_shifts(sudden, jumps, subject, stretches, controls, options)
-  gradual =
-    others + machine_shifts(big_steps, transitions, others, subject, whole, controls, options)
+  gradual = others
+    + machine_shifts(big_steps, transitions, jumps, others, subject, whole, controls, options)
   proof cover_is_ordered(stretches)
   prove are_all_apart(sudden, gradual)
   shifts = oldest_first(sudden, gradual)

@@ -267,3 +267,19 @@ test "a machine that goes up by 5.1% and back has no gradual shift" {
     })
   }
 }
+
+test "one that comes back in two small moves has a gradual shift for each time" {
+  machine = List.filled_by(90, build => [1.0, 1.1, 1.049][build / 10 % 3])
+  for history in on_machine(steps([(90, 100.0)]), machine).histories {
+    gradual = history.shifts.filter(shift => shift.is_gradual)
+    expect gradual.map(shift => "{shift.began} {shift.size.to_fixed(3)}")
+      == ["20 -0.091", "50 -0.091"]
+  }
+}
+
+test "and its other small moves still add up across those that are undone" {
+  machine = steps([(10, 1.0), (10, 0.97), (10, 0.97 * 1.051), (10, 0.97), (10, 0.94)])
+  for history in on_machine(steps([(50, 100.0)]), machine).histories {
+    expect history.shifts.map(shift => shift.size.to_fixed(3)) == ["-0.060", "0.051"]
+  }
+}

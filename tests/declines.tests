@@ -283,3 +283,11 @@ test "and its other small moves still add up across those that are undone" {
     expect history.shifts.map(shift => shift.size.to_fixed(3)) == ["-0.060", "0.051"]
   }
 }
+
+test "a control with the same timings matches a shift that reaches back to a short, noisy stretch" {
+  spells = steps([(6, 220.0), (3, 200.0), (9, 180.0), (5, 140.0), (4, 160.0), (3, 180.0)])
+    + steps([(11, 100.0), (13, 160.0), (18, 100.0), (7, 180.0), (3, 160.0)])
+  times = noisy(steps([(100, 100.0)]) + spells + steps([(64, 100.0)]), 0.02, 63)
+  report = report_on([benchmark("parse", times), control("spin", times.map(time => time / 7.0))])
+  expect report.histories[0].shifts.all(shift => shift.cause == :environment)
+}

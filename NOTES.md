@@ -59,7 +59,8 @@
 - A build that wasn't measured belongs to the stretch before it, or to the first stretch.
 - A gradual shift doesn't take in a step that comes after a long pause, counting unmeasured builds too.
 - If the controls come back to an earlier speed and the benchmark doesn't, the rest is a gradual shift,
-  however big it is. Its builds to suspect take in the whole spell, since it could be from either end.
+  however big it is. Its builds to suspect take in the whole spell, since it could be from either end,
+  unless the builds before the spell are too noisy to show it.
 - No gradual shift is measured across a move of the machine's by a factor beyond about 1e308.
 - A control's own gradual shift runs across its sudden ones, since those are the environment's.
 - A control matches if it clearly moved the same way by at least half as much, and what's left of the

@@ -89,12 +89,16 @@ fn drift(course: Course, first: Size, to: Size, min_size: MinSize, threshold: F6
 }
 
 // What's left over when the machine comes back may have come at any jump since it went away. So a
-// move that starts with that reaches back over them all, though to no earlier than `first`.
+// move that starts with that reaches back over them all, though to no earlier than `first`. It has
+// to stay clear of the noise, or no control with as much noise could match it.
 fn Move.with_whole_spell(self, course: Course, first: Size, min_size: MinSize) -> Move {
   from = course.back_to(@from + 1) else return self
   longer = Move { ..self, from }
   is_same_way = (course.size(from, @to) > 0.0) == (course.size(@from, @to) > 0.0)
-  if first <= from < @from and is_same_way and longer.is_big(course, min_size) {
+  if first <= from < @from
+      and is_same_way
+      and longer.is_big(course, min_size)
+      and course.change(from, @to).is_clear() {
     longer
   } else {
     self

@@ -40,9 +40,15 @@ pub fn discount_far_shifts(
   theirs = Sides { ..sides(control, before, after), before: logs[0], after: logs[1] }
   if not (own.can_tell() and theirs.can_tell()) { return Reading { ..reading, verdict: :unclear } }
 
-  rest = own.change(max(own.before.size, own.after.size))
-  moved = control_change(own, theirs, least_builds(series, before, after, options.min_builds))
-  match judge(as_change(rest), as_change(moved), options.min_size) {
+  moved =
+    as_change(control_change(own, theirs, least_builds(series, before, after, options.min_builds)))
+
+  size = reading.size else panic("a control that matches has a size")
+  was_helped = (size - moved.size) * shift.size > 0.0
+  if not was_helped { return reading }
+
+  rest = as_change(own.change(max(own.before.size, own.after.size)))
+  match judge(rest, moved, options.min_size) {
     :matched => reading
     :partly_matched | :unmatched => Reading { ..reading, verdict: :partly_matched }
     :unclear => Reading { ..reading, verdict: :unclear }

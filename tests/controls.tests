@@ -138,3 +138,12 @@ test "a control's far shift is no help, but takes nothing from a move that it di
   shared = noisy(steps([(50, 100.0), (20, 108.0), (30, 130.0)]), 0.03, 2)
   expect cause(times, [shared]) == :environment
 }
+
+test "a far shift that made no difference to a control's change makes none to its verdict" {
+  times = steps([(3, 100.0), (6, 120.0), (3, 180.0)])
+  report = report_on([
+    benchmark("parse", times),
+    control("spin", steps([(6, 100.0), (3, 140.0), (3, 200.0)])),
+  ])
+  expect report.histories[0].shifts[1].cause == :environment
+}

@@ -12,6 +12,12 @@ pub fn ramp(builds: Size, from: F64, to: F64) -> List<F64> {
   List.filled_by(builds, i => from + (to - from) * F64(i) / F64(builds))
 }
 
+// Returns factors that go by equal ratios from 1 in build `start` to that factor `over` builds
+// later.
+pub fn slide(builds: Size, start: Int, over: Int, factor: F64) -> List<F64> {
+  List.filled_by(builds, build => factor.pow(F64(Int(build - start).clamp(0, over)) / F64(over)))
+}
+
 // Adds noise whose standard deviation is that fraction of each time.
 pub fn noisy(times: [F64], noise: F64, seed: Int) -> List<F64> {
   var rng = random.new(seed)

@@ -2,7 +2,7 @@
 // leaves a little room for changes that only move the borderline cases.
 import benchshift { Cause, MinBuilds, Options }
 import random
-import ../analysis/samples { noisy, ramp, steps }
+import ../analysis/samples { noisy, ramp, slide, steps }
 import ./helpers { benchmark, control, on_machine, report_on }
 
 const trials = 200
@@ -339,4 +339,20 @@ test "the steps that a creep is cut into aren't taken for moves, so a decline be
   }
 
   expect found >= trials * 98 / 100
+}
+
+test "a 12% decline in 1% noise is nearly always found if the machine takes several builds to move" {
+  set_time_limit(120s)
+  machine = slide(300, 146, each(6, 12), each(0.75, 1.25))
+  var found = 0, alarms = 0
+  for seed in 0..trials {
+    regressions = on_machine(ramp(299, 100.0, 112.0) + [112.0], machine, 0.01, seed).regressions()
+    found += Int(regressions.any(shift => shift.is_gradual and shift.size < 0.15))
+    alarms += Int(
+      not on_machine(steps([(300, 100.0)]), machine, 0.01, seed).regressions().is_empty()
+    )
+  }
+
+  expect found >= trials * 90 / 100
+  expect alarms <= trials * 3 / 100
 }

@@ -1,6 +1,6 @@
 // Slow declines on a machine that shifts partway through them.
 import benchshift { Report }
-import ../analysis/samples { noisy, ramp, steps }
+import ../analysis/samples { noisy, ramp, slide, steps }
 import ./helpers { benchmark, control, on_machine, report_on }
 
 const stairs: List<F64> = steps([(10, 100.0), (10, 102.0), (20, 104.0), (10, 106.0), (10, 108.0)])
@@ -290,4 +290,15 @@ test "a control with the same timings matches a shift that reaches back to a sho
   times = noisy(steps([(100, 100.0)]) + spells + steps([(64, 100.0)]), 0.02, 63)
   report = report_on([benchmark("parse", times), control("spin", times.map(time => time / 7.0))])
   expect report.histories[0].shifts.all(shift => shift.cause == :environment)
+}
+
+test "a move of the machine that takes six builds is left out of a decline" {
+  (factor, size, began) = each((0.75, "-25.0%", 60), (1.25, "+25.0%", 59))
+  expect "{on_machine(long_stairs, slide(120, 56, 6, factor))}" == """
+    Gradually, from b20 to b100:
+      parse +8.0% since b20, due to the code (spin 0.0%)
+    Somewhere from b57 to b62:
+      parse {size} since b{began}, due to the environment (spin {size})
+      spin {size} since b60, due to the environment
+    """
 }

@@ -1,6 +1,6 @@
 // The rules in NOTES.md, on generated histories.
 import benchshift { Benchmark, Cause, MinSize, Options, Reading, Shift, Time, Verdict }
-import ../analysis/samples { noisy, steps }
+import ../analysis/samples { noisy, slide, steps }
 import ./helpers { benchmark, control, on_machine, report_on }
 
 type Length = Size where 3 <= it <= 12
@@ -178,6 +178,43 @@ test "they are too if the machine also makes moves that are below the minimum si
   expect outline(report.histories[1].shifts) == outline(machine_alone)
   expect outline(report.histories[0].shifts)
     == outline((code_alone + machine_alone).sorted_by(shift => shift.began))
+}
+
+type Quick = Int where 1 <= it <= 12
+type Swing = Int where -40 <= it <= 60
+
+test "a move of any size that's over within a dozen builds changes none of the code's shifts" (
+  events: List<(Nudge, Quick, Swing)>,
+  is_improving: Bool,
+) {
+  // In each round the code takes a small step, and then the machine moves by that many percent.
+  var costs = steps([(12, 100.0)]), factors = steps([(12, 1.0)])
+  for (nudge, over, percent) in events {
+    builds = 24 + over
+    step = (1.02).powi(if is_improving { -nudge } else { nudge })
+    (cost, speed) = (costs[costs.size - 1], factors[factors.size - 1])
+    costs.grow_by(builds, cost * step)
+    factors += slide(builds, 12, over, 1.0 + F64(percent) / 100.0).map(factor => speed * factor)
+  }
+
+  shifts = on_machine(costs, factors).histories[0].shifts
+  expect outline(shifts.filter(shift => shift.cause != :environment))
+    == outline(on_machine(costs, factors.map(_ => 1.0)).histories[0].shifts)
+}
+
+type Pace = Int where 1 <= it <= 30
+
+test "the machine's moves alone are no regression, however long each takes" (
+  moves: List<(Length, Pace, Swing)>,
+) {
+  var factors = steps([(3, 1.0)])
+  for (builds, over, percent) in moves {
+    speed = factors[factors.size - 1]
+    factors += slide(over + builds, -1, over, 1.0 + F64(percent) / 100.0)
+      .map(factor => speed * factor)
+  }
+
+  expect on_machine(factors.map(_ => 100.0), factors).regressions().is_empty()
 }
 
 test "a control's jumps that the benchmark doesn't make excuse none of the code's shifts" (

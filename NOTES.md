@@ -15,9 +15,6 @@
   gets 20% slower as the machine gets 30% faster reads as a speedup due to the environment. The other
   way is to flag whatever the controls leave over, which blames the code whenever a benchmark feels the
   machine less than they do.
-- **Should a move of the machine that takes several builds be left out of a decline?** Only a sudden one
-  is, as measured at its border. So a machine that gets 25% faster over six builds can hide an 8% decline,
-  which rule 8 would want reported.
 
 ## Rules that must always hold
 1. A benchmark's stretches cover every build exactly once, and in order.
@@ -28,14 +25,15 @@
 6. A lasting shift that's big enough and clear of the noise is reported, even if it came slowly.
 7. Warm-up is only ever taken from the start of a build's measurements, and never takes them all.
 8. A decline in my code that's big enough and clear of the noise is a regression, even if the machine
-   shifted partway through it by a little.
+   shifted partway through it, by a little or over several builds.
 9. A change in the machine alone, which the controls match, is never a regression.
 
 ## Other rules that a user would notice
 - Steps that are each too small are flagged as one gradual shift, once their total reaches the minimum.
-- A move of the machine that's below the minimum size is left out of a gradual shift and its controls'
-  changes as a sudden one is, if it's clear of the noise and the controls match it. One control has to
-  have made it at the same time, by 2.5 standard errors more than its slope on either side explains.
+- A move of the machine is left out of a gradual shift and its controls' changes as a sudden one is,
+  whatever its size, if it's over within a dozen of the benchmark's measured builds, is clear of the
+  noise, and the controls match it. One control has to have made it at the same time, by 2.5 standard
+  errors more than its slope on either side explains. It's measured from the builds on each side of it.
 - Such moves add up to a gradual shift of their own, which is the environment's and may overlap another.
   It leaves out every other step, except one that the controls match and that's in no other shift. The
   controls only have to have gone half as far. If they haven't, only its big steps are reported.

@@ -19,8 +19,8 @@ const pace_errors = 2.5
 // A series' logarithms and their noise, in the stretches before and after a shift.
 pub data Sides { before: [F64], after: [F64], noise_before: F64, noise_after: F64 }
 
-// The machine's jump between two neighboring stretches, or else the move back from it. `error` is
-// from measuring it in the benchmark.
+// The machine's jump between two stretches, or else the move back from it. `error` is from
+// measuring it in the benchmark.
 pub data LeftOut { before: Stretch, after: Stretch, error: F64, is_reversed: Bool }
 
 // Returns the logarithms of those of the times that were measured in the stretch's builds.
@@ -79,7 +79,8 @@ pub spec fn is_reading_of(
 }
 
 // Compares a control with the shift that `series` made between two of its stretches. `jumps` are
-// left out of the control's change, as they were from the shift.
+// left out of the control's change, as they were from the shift. Up to `moving` of the nearest
+// builds on each side are in a move of the machine's, so every view has to outnumber those.
 pub fn read_control(
   control: Subject,
   series: Series,
@@ -88,6 +89,7 @@ pub fn read_control(
   jumps: [LeftOut],
   shift: Change,
   options: Options,
+  moving: Size = 0,
 ) -> Reading {
   claim result.control == control.name
   claim if is_within(control.series.times, before, after) {
@@ -100,7 +102,7 @@ pub fn read_control(
   theirs = sides(control.series, before, after)
   if not theirs.can_tell() { return unmeasured }
 
-  builds = least_builds(series, before, after, options.min_builds)
+  builds = least_builds(series, before, after, options.min_builds + moving)
   whole = control_change(sides(series, before, after), theirs, builds)
   prove if is_within(control.series.times, before, after) {
     is_change_in(control.series.times, before, after, whole.value)

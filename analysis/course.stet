@@ -5,8 +5,13 @@ import ./controls { LeftOut }
 import ./jumps { Jump }
 import ./series { Estimate }
 import ./stretches { Stretch, change, log_change }
+import ./transitions { Transition }
 
-pub type Course { pub readonly stretches: List<Stretch>, points: List<Point> }
+pub type Course {
+  pub readonly stretches: List<Stretch>,
+  points: List<Point>,
+  transitions: List<Transition?>,
+}
   // Only a jump changes what the machine has done.
   claim every to, point in @points {
     every from in point.last_jump..to { @points[from].standing == point.standing }
@@ -21,6 +26,8 @@ data Point {
   // The latest jump that hasn't been undone, or 0, and the error in measuring it.
   standing: Size = 0,
   error: F64 = 0.0,
+  // Whether the machine is partway through a move, so that the stretch has no level without it.
+  is_midway: Bool = false,
   // The factor by which the jumps so far have changed the benchmark's time.
   machine: F64 = 1.0,
   // Whether that was worked out without leaving the range in which a float has all of its digits.
@@ -34,7 +41,7 @@ pub spec fn machine_at(stretches: [Stretch], jumps: [Jump?], at: Int) -> F64 {
   if not (0 < at < min(stretches.size, jumps.size)) { return 1.0 }
   (before, after) = (stretches[at - 1].median, stretches[at].median)
   match jumps[at] {
-    none => machine_at(stretches, jumps, at - 1)
+    none | some(:midway) => machine_at(stretches, jumps, at - 1)
     some(:back_to(stretch)) => if stretch < at {
       machine_at(stretches, jumps, stretch)
     } else {
@@ -59,8 +66,8 @@ pub spec fn size_without(jumps: [Jump?], stretches: [Stretch], from: Int, to: In
   (after - before) / before
 }
 
-// `jumps` has an item for each step.
-pub fn Course.new(stretches: [Stretch], jumps: [Jump?]) -> Course {
+// `jumps` has an item for each step, and so does `transitions`, if there are any.
+pub fn Course.new(stretches: [Stretch], jumps: [Jump?], transitions: [Transition?] = []) -> Course {
   require stretches.size > 0 and jumps.size == stretches.size
   claim identical(result.stretches, stretches)
   claim every to in 0..stretches.size {
@@ -94,6 +101,7 @@ pub fn Course.new(stretches: [Stretch], jumps: [Jump?]) -> Course {
 
     points.push(match jumps[step] {
       none => points[step - 1]
+      some(:midway) => Point { ..points[step - 1], last_jump: step, is_midway: true }
       some(:back_to(stretch)) => Point { ..points[stretch], last_jump: step, back_to: stretch }
       some(:by(moved)) => {
         jump = factor(moved, stretches[step - 1], stretches[step])
@@ -104,7 +112,7 @@ pub fn Course.new(stretches: [Stretch], jumps: [Jump?]) -> Course {
     })
   }
 
-  Course { stretches, points }
+  Course { stretches, points, transitions }
 }
 
 // Starting from the medians keeps this exact when the machine made the whole step, so that a total
@@ -129,9 +137,27 @@ pub fn Course.has_jump_in(self, first: Int, last: Int) -> Bool {
   @has_jump(from, to)
 }
 
-// If the step takes the machine back to its speed in an earlier stretch, returns that stretch.
+// If the step's move takes the machine back to its speed in an earlier stretch, returns that
+// stretch.
 pub fn Course.back_to(self, step: Size) -> Size? {
-  if @is_jump(step) { @points[step].back_to } else { none }
+  var last = step
+  while @points[last].is_midway { last += 1 }
+  if @is_jump(step) { @points[last].back_to } else { none }
+}
+
+// Returns a stretch without its last builds, if the machine had begun a move in them.
+pub fn Course.until_move(self, at: Size) -> Stretch {
+  if @transitions.get(at + 1) is some(some(next)) and next.from == at {
+    return next.before(@stretches)
+  }
+
+  @stretches[at]
+}
+
+// Returns a stretch without its first builds, if the machine was still making a move in them.
+pub fn Course.since_move(self, at: Size) -> Stretch {
+  if @transitions.get(at) is some(some(last)) and last.to == at { return last.after(@stretches) }
+  @stretches[at]
 }
 
 // Returns the change from one stretch to a later one, as a fraction of the earlier time.
@@ -140,11 +166,14 @@ pub fn Course.size(self, from: Size, to: Size) -> F64 {
   (@level(to) - @level(from)) / @level(from)
 }
 
-// Whether the jumps between two stretches can be left out. They can't if they're beyond a float.
+// Whether the jumps between two stretches can be left out. They can't if they're beyond a float, or
+// if either stretch is partway through one.
 pub fn Course.can_measure(self, from: Size, to: Size) -> Bool {
   not @has_jump(from, to)
-    or (@points[from].is_precise and @points[to].is_precise and @level(to).is_finite())
+    or (@points[from].has_level() and @points[to].has_level() and @level(to).is_finite())
 }
+
+fn Point.has_level(self) -> Bool { @is_precise and not @is_midway }
 
 fn Course.level(self, at: Size) -> F64 { @stretches[at].median / @points[at].machine }
 
@@ -163,14 +192,16 @@ pub fn Course.left_out(self, from: Size, to: Size) -> List<LeftOut> {
   var found = List<LeftOut>(), earlier = @points[from].standing, later = @points[to].standing
   while earlier != later {
     step = max(earlier, later)
+    var start = step - 1
+    while @points[start].is_midway { start -= 1 }
     found.push(LeftOut {
-      before: @stretches[step - 1],
-      after: @stretches[step],
+      before: @until_move(start),
+      after: @since_move(step),
       error: @points[step].error,
       is_reversed: step == earlier,
     })
 
-    previous = @points[step - 1].standing
+    previous = @points[start].standing
     if step == earlier { earlier = previous } else { later = previous }
   }
 

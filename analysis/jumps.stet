@@ -4,7 +4,7 @@
 // them, and any small step that the code made at the same time. Those belong to a gradual shift.
 // But a benchmark may feel the machine more or less than the controls do. So a jump is measured in
 // the benchmark's own times, and the controls' move is only used where something bears it out.
-import ./blame { Cause, clear_errors }
+import ./blame { Cause, Reading, clear_errors }
 import ./controls { border_change, is_change_in, is_within }
 import ./options { MinSize, Options }
 import ./series { Estimate, Series, Time }
@@ -20,6 +20,8 @@ pub type Jump =
   | by(Estimate)
   // It's back at the speed that it had in this stretch, so the jumps since then cancel out.
   | back_to(Size)
+  // It's on its way, and the last step of its move has the jump for all of them.
+  | midway
 
 // How far the benchmark and the controls moved at a jump, in logarithms.
 data Measured { own: Estimate, controls: F64 }
@@ -34,7 +36,7 @@ pub spec fn are_jumps_in(
 ) -> Bool {
   jumps.size == stretches.size and every step, jump in jumps {
     match jump {
-      none => true
+      none | some(:midway) => true
       some(:back_to(stretch)) => stretch + 1 < step and jumps[stretch + 1] is not none
       some(:by(moved)) => step > 0 and any own: F64 {
         is_change_in(times, stretches[step - 1], stretches[step], own)
@@ -60,13 +62,21 @@ pub fn measure_jumps(
     are_jumps_in(result, series.times, stretches, options.min_size)
   }
 
-  measured = transitions.map(step => step.map(transition => measure(series, transition, options)))
+  measured = List.filled_by(stretches.size, step => {
+    transition = try transitions[step]
+    if step < transition.to { return none }
+    (before, after) = (transition.before(stretches), transition.after(stretches))
+    some(measure(series, before, after, transition.readings, options))
+  })
+
   (returns, lasting) = find_returns(measured, options.min_size)
   List.filled_by(stretches.size, step => {
-    jump = try measured[step]
-    if returns[step] is some(stretch) {
-      some(Jump.back_to(stretch))
-    } else if lasting.has(step) and jump.hides_step(step, stretches, options.min_size, cause_of) {
+    transition = try transitions[step]
+    jump = measured[step] else return some(Jump.midway)
+    if returns[step] is some(undone) {
+      some(Jump.back_to(transitions[undone]?.from else panic("a jump has a transition")))
+    } else if lasting.has(step)
+        and jump.hides_step(step, stretches, options.min_size, cause_of, step - transition.from) {
       some(Jump.by(Estimate { ..jump.own, value: jump.controls }))
     } else {
       some(Jump.by(jump.own))
@@ -74,29 +84,31 @@ pub fn measure_jumps(
   })
 }
 
-fn measure(series: Series, transition: Transition, options: Options) -> Measured {
-  claim if is_within(series.times, transition.before, transition.after) {
-    is_change_in(series.times, transition.before, transition.after, result.own.value)
+fn measure(
+  series: Series,
+  before: Stretch,
+  after: Stretch,
+  readings: [Reading],
+  options: Options,
+) -> Measured {
+  claim if is_within(series.times, before, after) {
+    is_change_in(series.times, before, after, result.own.value)
   }
 
-  own = border_change(series, transition.before, transition.after, options.min_builds)
-    else panic("each stretch has min_builds measured builds")
+  own = border_change(series, before, after, options.min_builds)
+    else panic("a transition has three measured builds on each side")
 
   // A control's own jump has no readings.
-  sizes = transition.readings.filter_map(reading => if reading.verdict is :matched {
-    reading.size
-  } else {
-    none
-  })
-
+  sizes =
+    readings.filter_map(reading => if reading.verdict is :matched { reading.size } else { none })
   Measured { own, controls: if sizes.is_empty() { own.value } else { stats.median(sizes).log1p() } }
 }
 
-// Returns the stretch that each step takes the machine back to, if any, and the steps of the jumps
+// Returns the step of the earliest jump that each step undoes, if any, and the steps of the jumps
 // that are never undone.
 fn find_returns(jumps: [Measured?], min_size: MinSize) -> (List<Size?>, List<Size>) {
   claim result.0.size == jumps.size and every step, back in result.0 {
-    back is not some(stretch) or (stretch + 1 < step and jumps[stretch + 1] is not none)
+    back is not some(undone) or (undone < step and jumps[undone] is not none)
   }
 
   var returns = List<Size?>.filled(jumps.size, none)
@@ -106,7 +118,7 @@ fn find_returns(jumps: [Measured?], min_size: MinSize) -> (List<Size?>, List<Siz
 
     jump = measured else continue
     if jump.undoes(standing, min_size) is some(first) {
-      returns[step] = steps[first] - 1
+      returns[step] = steps[first]
       steps.truncate(first)
       standing.truncate(first)
     } else {
@@ -138,13 +150,15 @@ fn Measured.undoes(self, earlier: [Measured], min_size: MinSize) -> Size? {
 }
 
 // Whether what the controls leave over is one of a run of the code's small steps. It has to be like
-// such a step beside it, and the machine can't be creeping there too.
+// such a step beside it, and the machine can't be creeping there too. The jump took that many
+// `steps`, and `step` is the last.
 fn Measured.hides_step(
   self,
   step: Size,
   stretches: [Stretch],
   min_size: MinSize,
   cause_of: fn(Size) -> Cause?,
+  steps: Size = 1,
 ) -> Bool {
   claim if result { (@own.value - @controls).expm1().abs() < min_size }
 
@@ -153,7 +167,7 @@ fn Measured.hides_step(
     return false
   }
 
-  beside = [step - 1, step + 1].filter(other => 0 < other < stretches.size)
+  beside = [step - steps, step + 1].filter(other => 0 < other < stretches.size)
   beside.all(other => cause_of(other) != :environment) and beside.any(other => {
     ratio = left_over / log_change(stretches[other - 1], stretches[other]).value
     0.0 < ratio <= max_step_ratio and cause_of(other) == :code

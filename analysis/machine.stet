@@ -39,11 +39,12 @@ fn machine_shifts(
   })
 
   cancel_undone(edit roles, jumps, big_steps, stretches, options.min_size)
-  course = Course(stretches, List.filled_by(stretches.size, to => {
+  others = List.filled_by(stretches.size, to => {
     if to == 0 or roles[to] is not :left_out { return none }
     some(Jump.by(Estimate { ..log_change(stretches[to - 1], stretches[to]), error: 0.0 }))
-  }))
+  })
 
+  course = Course(stretches, others, transitions)
   sums = find_drifts(course, options.min_size, threshold(subject.series), to => roles[to] is :ends)
     .filter(move => is_move[move.from + 1..=move.to].has(true))
     .map(move => let_off(shift_of(subject, course, move, controls, options)))

@@ -6,7 +6,8 @@ import ./stats
 import ./stretches { Stretch }
 
 // A build has left a level once it's this many standard deviations toward the other. It also has to
-// be this share of the way there, or else a slow creep on either side would count.
+// be this share of the way there, or else a slow creep on either side would count. That's about
+// half of what each build adds to a move that takes a dozen.
 const moving_deviations = 2.5
 const moving_share = 0.04
 

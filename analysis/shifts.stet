@@ -181,13 +181,16 @@ pub fn find_shifts(
     sudden[to] else big_step(subject, whole, to, controls, options)
   })
 
-  transitions = find_transitions(subject, stretches, big_steps, controls, options)
+  transitions = find_transitions(subject, stretches, big_steps, controls, options, to => {
+    step_shift(subject, whole, to, controls, options).cause
+  })
+
   jumps = measure_jumps(subject.series, stretches, transitions, options, to => {
     if sudden[to] is not none or transitions[to] is not none { return none }
     some(step_shift(subject, whole, to, controls, options).cause)
   })
 
-  others = gradual_shifts(sudden, jumps, subject, stretches, controls, options)
+  others = gradual_shifts(sudden, jumps, transitions, subject, stretches, controls, options)
   gradual = others
     + machine_shifts(big_steps, transitions, jumps, others, subject, whole, controls, options)
   proof cover_is_ordered(stretches)
@@ -223,10 +226,11 @@ fn oldest_first(sudden: [Shift?], gradual: [Shift]) -> List<Shift> {
   ordered
 }
 
-// `sudden` and `jumps` each have an item for the step into each stretch.
+// `sudden`, `jumps` and `transitions` each have an item for the step into each stretch.
 fn gradual_shifts(
   sudden: [Shift?],
   jumps: [Jump?],
+  transitions: [Transition?],
   subject: Subject,
   stretches: [Stretch],
   controls: [Subject],
@@ -271,7 +275,7 @@ fn gradual_shifts(
     }
   }
 
-  course = Course(stretches, jumps)
+  course = Course(stretches, jumps, transitions)
   moves = find_drifts(course, options.min_size, threshold(subject.series), to => {
     sudden[to] is not none
   })
@@ -390,11 +394,19 @@ fn shift_of(
   (before, after) = (course.stretches[move.from], course.stretches[move.to])
   moved = course.change(move.from, move.to)
   jumps = course.left_out(move.from, move.to)
+
+  // A jump at either end may have been under way in some of these stretches' builds.
+  (early, late) = (course.until_move(move.from), course.since_move(move.to))
+  moving = max(
+    subject.series.measured_in(early.end, before.end),
+    subject.series.measured_in(after.start, late.start),
+  )
+
   readings: List<Reading> = if subject.is_control {
     []
   } else {
     controls.map(control => {
-      reading = read_control(control, subject.series, before, after, jumps, moved, options)
+      reading = read_control(control, subject.series, before, after, jumps, moved, options, moving)
       if move.is_gradual {
         discount_lone_steps(
           reading,

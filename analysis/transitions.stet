@@ -1,10 +1,10 @@
 // Finds the machine's moves in a benchmark. Those are its sudden shifts that are the environment's,
-// and any other steps, however small, that came at once and that the controls match.
+// and any other steps, however small, that the controls match and that are soon over.
 //
 // A slope is cut into steps too, and a control that creeps matches each of them. Leaving those out
 // would take a decline in the code with them. So a control has to show that the machine was at rest
 // on both sides.
-import ./blame { Reading, cause_from }
+import ./blame { Cause, Reading, cause_from }
 import ./controls { as_change, border_change, read_control }
 import ./onset
 import ./options { MinBuilds, Options }
@@ -13,79 +13,180 @@ import ./series { Series, Subject }
 import ./shifts { Shift }
 import ./stretches { Stretch, log_change }
 
+// A machine that takes longer than this is creeping. It counts the benchmark's measured builds.
+const max_builds = 12
+
 // How many standard errors a move has to stand out by. The benchmark's stretches are known to
 // differ already, so it has less to show.
 const control_prominence = 2.5
 const own_prominence = 1.0
 
-// The machine's move from one stretch to the next, and the controls' readings across it.
-pub data Transition { before: Stretch, after: Stretch, readings: List<Reading> }
+// The machine's move from one stretch to a later one, by their positions. It was under way in
+// builds start..end, and the controls' readings are from the builds on each side of those.
+pub data Transition { from: Size, to: Size, start: Size, end: Size, readings: List<Reading> = [] }
 
-// Returns the transition at each step, if any. `big_steps` has those that reach the minimum size.
+// These return the stretches that it's between, without the builds in which it was under way.
+pub fn Transition.before(self, stretches: [Stretch]) -> Stretch {
+  Stretch { ..stretches[@from], end: min(stretches[@from].end, @start) }
+}
+
+pub fn Transition.after(self, stretches: [Stretch]) -> Stretch {
+  Stretch { ..stretches[@to], start: max(stretches[@to].start, @end) }
+}
+
+// Returns the transition that each step is part of, if any. `big_steps` has those that reach the
+// minimum size, and `cause_of(i)` is the cause of step i.
 pub fn find_transitions(
   subject: Subject,
   stretches: [Stretch],
   big_steps: [Shift?],
   controls: [Subject],
   options: Options,
+  cause_of: fn(Size) -> Cause,
 ) -> List<Transition?> {
-  List.filled_by(stretches.size, to => {
-    if big_steps[to] is some(shift) {
-      if shift.cause is not :environment { return none }
-      if not shift.is_gradual {
-        return some(Transition {
-          before: shift.before,
-          after: shift.after,
-          readings: shift.controls,
-        })
-      }
+  runs = short_runs(stretches, big_steps)
+  alone = List.filled_by(stretches.size, to => {
+    if to == 0 or not may_be_machines(big_steps[to]) { return none }
+    pinned_jump(big_steps, to, subject.series)
+      else quick_move(subject, stretches, to - 1, to, controls, options)
+  })
+
+  // Steps that are all the machine's can stand out together when some of them don't alone.
+  // Otherwise the shortest runs go first, so that none takes in a step of the code's if it needn't.
+  together = runs.reversed().filter(((from, to)) => {
+    to - from > 1
+      and is_one_way(stretches[from..=to])
+      and alone[from + 1..=to].any(step => step is none)
+  })
+
+  var found = List<Transition?>.filled(stretches.size, none)
+  for i, (from, to) in together + runs {
+    if found[from + 1..=to].any(other => other is not none) { continue }
+    seen = if to - from == 1 {
+      alone[to]
+    } else {
+      quick_move(subject, stretches, from, to, controls, options)
     }
 
-    if to == 0 {
-      none
-    } else {
-      transition(subject, stretches[to - 1], stretches[to], controls, options)
-    }
-  })
+    if seen is none or (i < together.size and has_codes_step(from, to, cause_of)) { continue }
+    found[from + 1..=to].fill(seen)
+  }
+
+  // A sudden shift that's the environment's is one, even if the machine wasn't at rest around it.
+  List.filled_by(stretches.size, to => found[to] else jump(big_steps, to))
 }
 
-fn transition(
+// Returns the first and last stretches of each run of steps that could be a transition, with the
+// shortest runs first.
+fn short_runs(stretches: [Stretch], big_steps: [Shift?]) -> List<(Size, Size)> {
+  var runs = List<(Size, Size)>()
+  for from in 0..stretches.size {
+    var between = 0
+    for to in from + 1..stretches.size {
+      if not may_be_machines(big_steps[to]) { break }
+      runs.push((from, to))
+
+      // A stretch is part of a move if half of its builds are.
+      between += stretches[to].measured
+      if between > 2 * max_builds { break }
+    }
+  }
+
+  runs.sorted_by(((from, to)) => to - from)
+}
+
+fn may_be_machines(big_step: Shift?) -> Bool {
+  big_step is not some(shift) or shift.cause is :environment
+}
+
+fn is_one_way(run: [Stretch]) -> Bool {
+  medians = run.map(stretch => stretch.median)
+  medians.is_sorted() or medians.reversed().is_sorted()
+}
+
+fn has_codes_step(from: Size, to: Size, cause_of: fn(Size) -> Cause) -> Bool {
+  for step in from + 1..=to {
+    if cause_of(step) is :code { return true }
+  }
+
+  false
+}
+
+fn jump(big_steps: [Shift?], to: Size) -> Transition? {
+  shift = try big_steps[to]
+  if shift.is_gradual or shift.cause is not :environment { return none }
+  Transition { from: to - 1, to, start: shift.began, end: shift.began, readings: shift.controls }
+}
+
+// A sudden shift that's pinned to one measured build has none to leave out on either side.
+fn pinned_jump(big_steps: [Shift?], to: Size, series: Series) -> Transition? {
+  shift = try big_steps[to]
+  if series.measured_in(shift.earliest, shift.latest) > 0 { return none }
+  jump(big_steps, to)
+}
+
+fn quick_move(
   subject: Subject,
-  before: Stretch,
-  after: Stretch,
+  stretches: [Stretch],
+  from: Size,
+  to: Size,
   controls: [Subject],
   options: Options,
 ) -> Transition? {
   series = subject.series
-  is_quick = if subject.is_control {
-    moves_along(series, series, before, after, options.min_builds)
-  } else {
-    controls.any(control => moves_along(control.series, series, before, after, options.min_builds))
+  var seen: Transition? = none
+  if subject.is_control {
+    seen = shown_by(series, series, stretches, from, to, options.min_builds)
   }
 
-  if not (is_quick and prominence(series, before, after) >= own_prominence) { return none }
-  if subject.is_control { return Transition { before, after, readings: [] } }
+  for control in controls {
+    if seen is not none { break }
+    seen = shown_by(control.series, series, stretches, from, to, options.min_builds)
+  }
+
+  transition = try seen
+  (before, after) = (transition.before(stretches), transition.after(stretches))
+  if prominence(series, before, after) < own_prominence { return none }
+  if subject.is_control { return transition }
 
   moved = as_change(try border_change(series, before, after, options.min_builds))
   readings =
     controls.map(control => read_control(control, series, before, after, [], moved, options))
   if cause_from(readings) is not :environment { return none }
-  Transition { before, after, readings }
+  Transition { ..transition, readings }
 }
 
-// Whether the control went from rest to rest just as the benchmark went from one stretch to the
-// next.
-fn moves_along(
+// Returns the control's move if it went from rest to rest within `max_builds`, starting and ending
+// just as the benchmark did between those stretches.
+fn shown_by(
   control: Series,
   series: Series,
-  before: Stretch,
-  after: Stretch,
+  stretches: [Stretch],
+  from: Size,
+  to: Size,
   min_builds: MinBuilds,
-) -> Bool {
-  (start, end) =
-    find_move(control, before, after, log_change(before, after).value) else return false
-  suspects = onset.suspects(series, before, after)
-  prominence(control, before, after) >= control_prominence
-    and not start.is_far_from(suspects, series, min_builds)
-    and not end.is_far_from(suspects, series, min_builds)
+) -> Transition? {
+  (first, last) = (stretches[from], stretches[to])
+  (start, end) = try find_move(control, first, last, log_change(first, last).value)
+  if series.measured_in(start.latest, end.earliest) >= max_builds { return none }
+
+  transition = Transition { from, to, start: start.earliest, end: end.latest }
+  (before, after) = (transition.before(stretches), transition.after(stretches))
+  is_shown = is_mostly_kept(before, series)
+    and is_mostly_kept(after, series)
+    and prominence(control, before, after) >= control_prominence
+    and not start.is_far_from(
+      onset.suspects(series, first, stretches[from + 1]),
+      series,
+      min_builds,
+    )
+    and not end.is_far_from(onset.suspects(series, stretches[to - 1], last), series, min_builds)
+
+  if is_shown { transition } else { none }
+}
+
+// Whether a stretch that's been cut short has most of its builds. If not, its median is in the
+// move.
+fn is_mostly_kept(part: Stretch, series: Series) -> Bool {
+  2 * series.measured_in(part.start, part.end) > part.measured
 }

@@ -302,3 +302,9 @@ test "a move of the machine that takes six builds is left out of a decline" {
       spin {size} since b60, due to the environment
     """
 }
+
+test "a machine that moves again before a stretch can settle is no regression" {
+  (up, down, creep) = (slide(58, 11, 4, 1.12), slide(58, 20, 14, 0.7), slide(58, 37, 15, 1.01))
+  machine = List.filled_by(58, build => up[build] * down[build] * creep[build])
+  expect on_machine(steps([(58, 100.0)]), machine).regressions().is_empty()
+}

@@ -308,3 +308,10 @@ test "a machine that moves again before a stretch can settle is no regression" {
   machine = List.filled_by(58, build => up[build] * down[build] * creep[build])
   expect on_machine(steps([(58, 100.0)]), machine).regressions().is_empty()
 }
+
+test "an exact, even rise is found wherever the machine gets faster over several builds" {
+  machine = slide(300, each(100, 146, 171), each(6, 12), each(0.75, 0.96))
+  expect on_machine(ramp(300, 100.0, 112.0), machine).regressions() is [shift]
+    and shift.cause == :code
+    and shift.size.is_near(0.12, 0.005)
+}

@@ -1,6 +1,6 @@
 // The rules in NOTES.md, on generated histories.
 import benchshift { Benchmark, Cause, MinSize, Options, Reading, Shift, Time, Verdict }
-import ../analysis/samples { noisy, slide, steps }
+import ../analysis/samples { noisy, ramp, slide, steps }
 import ./helpers { benchmark, control, on_machine, report_on }
 
 type Length = Size where 3 <= it <= 12
@@ -401,4 +401,17 @@ test "a control only matches a sudden shift if it has one of its own nearby" (
       to <= from or own[from..to].count(time => time > 0.0) < min_builds
     })
   }
+}
+
+type Start = Int where 20 <= it <= 260
+
+test "an exact rise is found in full, whatever move of a dozen builds the machine makes in it" (
+  start: Start,
+  over: Quick,
+  percent: Swing,
+) {
+  set_time_limit(120s)
+  machine = slide(300, start, over, 1.0 + F64(percent) / 100.0)
+  found = on_machine(ramp(300, 100.0, 112.0), machine).regressions()
+  expect found.any(shift => shift.is_gradual and shift.size.is_near(0.12, 0.015))
 }

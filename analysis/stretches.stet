@@ -8,6 +8,9 @@ import ./stats
 // This many builds in a row that are nearer to a level show that the benchmark is at it.
 const firm_run = 3
 
+// More builds than this in a row that stray toward a neighbor, right up to it, are a slope.
+const max_chance_run = 12
+
 // Builds start..end, which leaves out `end`. The benchmark was run in `measured` of them. `noise`
 // is the standard deviation from build to build, as a fraction of the median.
 pub data Stretch { start: Size, end: Size, measured: Size, median: F64, noise: F64 }
@@ -202,7 +205,10 @@ fn strength(series: Series, before: Stretch, after: Stretch, min_builds: MinBuil
   (earlier, later) = (at_home(series, before, after), at_home(series, after, before))
   if not lasts(series, before, earlier, min_builds) { return 0.0 }
   if not lasts(series, after, later, min_builds) { return 0.0 }
-  if min(surprise(earlier, later), surprise(later, earlier)) < threshold(series) { return 0.0 }
+  if min(surprise(earlier, later), surprise(later, earlier.reversed())) < threshold(series) {
+    return 0.0
+  }
+
   score = separation(before, after)
   if score < threshold(series) { return score }
 
@@ -260,9 +266,12 @@ fn lasts(series: Series, stretch: Stretch, are_home: [Bool], min_builds: MinBuil
 // Some benchmarks have two speeds, and pick one by chance in each build. A few slow builds in a row
 // mean nothing there, however far they are from the median. So this asks how unlikely a stretch's
 // builds are, given how often the other stretch strays to their level. The answer is a likelihood
-// ratio, in standard errors. The first stray is let off as an outlier.
+// ratio, in standard errors. The first stray is let off as an outlier, and so is a slope that leads
+// up to the border, which is where `other` starts.
 fn surprise(own: [Bool], other: [Bool]) -> F64 {
-  strays = other.count(is_home => not is_home) - 1
+  approach = other.find(true) else other.size
+  strays = other.count(is_home => not is_home)
+    - if approach > max_chance_run { approach } else { 1 }
   if strays <= 0 { return F64.infinity() }
 
   chance = F64(strays) / F64(other.size)

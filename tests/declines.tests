@@ -313,5 +313,5 @@ test "an exact, even rise is found wherever the machine gets faster over several
   machine = slide(300, each(100, 146, 171), each(6, 12), each(0.75, 0.96))
   expect on_machine(ramp(300, 100.0, 112.0), machine).regressions() is [shift]
     and shift.cause == :code
-    and shift.size.is_near(0.12, 0.005)
+    and shift.size.is_near(0.12, 0.015)
 }

@@ -13,8 +13,8 @@ import ./analysis/groups { are_groups_of, group_shifts }
 import ./analysis/options as choices
 import ./analysis/series { Series, Subject, times_alongside }
 import ./analysis/shifts {
-  are_apart, crosses_jump, find_shifts, has_every_step, is_attributed, is_between, is_sized,
-  leave_out_jumps,
+  Evidence, are_apart, crosses_jump, evidence, find_shifts, has_every_step, is_attributed,
+  is_between, is_sized, leave_out_jumps,
 }
 import ./analysis/stats { is_median }
 import ./analysis/stretches { are_distinct, cover, describes }
@@ -108,7 +108,9 @@ pub fn analyze(builds: [Text], benchmarks: [Benchmark], options: Options = Optio
   }
 
   claim if succeeds {
-    every history in result.histories { is_read_from(history, result.histories) }
+    every history in result.histories {
+      is_read_from(history, result.histories) and is_measured(history, result.histories, options)
+    }
   }
 
   subjects = subjects_of(benchmarks, builds.size, options.warm_up)
@@ -123,6 +125,13 @@ pub fn analyze(builds: [Text], benchmarks: [Benchmark], options: Options = Optio
   histories = List.filled_by(subjects.size, i => {
     known[i] else history_of(subjects[i], controls, control_shifts, options)
   })
+
+  prove every i, history in histories {
+    is_measured_from(history, evidence_of(history, controls), options)
+  } by {
+    prove not subjects[i].is_control
+      or identical(evidence_of(history, []), evidence_of(history, controls))
+  }
 
   proof reads_histories(subjects, histories, builds.size, options)
   Report { builds, histories, groups: group_shifts(histories.flat_map(history => history.shifts)) }
@@ -149,15 +158,17 @@ fn history_of(
   control_shifts: [List<Shift>],
   options: Options,
 ) -> History {
+  proved require not subject.is_control or controls.is_empty()
   claim result.name == subject.name and result.is_control == subject.is_control
   claim identical(result.times, subject.series.times) and result.discarded == subject.discarded
   claim is_divided(result, subject.series.times.size, options)
   claim is_flagged(result, options) and is_explained(result, controls.size)
   claim is_read_of(result, controls)
+    and is_measured_from(result, evidence_of(result, controls), options)
 
   steady = stretches.divide(subject.series, options.min_builds)
   alongside = controls.map(control => control.alongside(subject.series))
-  History {
+  history = History {
     name: subject.name,
     is_control: subject.is_control,
     times: subject.series.times,
@@ -165,6 +176,9 @@ fn history_of(
     stretches: steady,
     shifts: find_shifts(subject, steady, alongside, control_shifts, options),
   }
+
+  prove identical(evidence(subject, history.stretches, alongside), evidence_of(history, controls))
+  history
 }
 
 // Checks the benchmarks, and reduces each to a time for each build.
@@ -291,10 +305,34 @@ pub spec fn is_divided(history: History, builds: Int, options: Options) -> Bool 
 // A gradual shift stops at any sudden one that isn't the environment's.
 pub spec fn is_flagged(history: History, options: Options) -> Bool {
   history.shifts.all(shift => is_between(shift, history.stretches, options.min_size))
-    and history.shifts.all(shift => is_sized(shift, history.shifts))
-    and leave_out_jumps(history.shifts, history.times, history.stretches, options.min_size)
     and are_apart(history.shifts)
     and has_every_step(history.shifts, history.stretches, options.min_size)
+}
+
+// A shift's size is the change in its medians, apart from any moves of the machine's that it leaves
+// out.
+pub spec fn is_measured(history: History, histories: [History], options: Options) -> Bool {
+  is_measured_from(history, evidence_for(history, histories), options)
+}
+
+spec fn is_measured_from(history: History, seen: Evidence, options: Options) -> Bool {
+  history.shifts.all(shift => is_sized(shift, crosses_jump(shift, history.shifts, seen)))
+    and leave_out_jumps(history.shifts, seen, options.min_size)
+}
+
+// What the history's shifts were found from. A control isn't compared with any.
+spec fn evidence_for(history: History, histories: [History]) -> Evidence {
+  controls = histories.filter(other => other.is_control)
+  Evidence {
+    is_control: history.is_control,
+    times: history.times,
+    stretches: history.stretches,
+    controls: if history.is_control {
+      []
+    } else {
+      controls.map(control => times_alongside(control.times, history.times))
+    },
+  }
 }
 
 pub spec fn is_explained(history: History, control_count: Int) -> Bool {
@@ -316,7 +354,7 @@ pub spec fn is_read_from(history: History, histories: [History]) -> Bool {
               times_alongside(controls[k].times, history.times),
               shift.before,
               shift.after,
-              crosses_jump(shift, history.shifts),
+              crosses_jump(shift, history.shifts, evidence_for(history, histories)),
             )
         }))
   }

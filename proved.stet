@@ -1,7 +1,9 @@
 // This file is only here for its proofs. It has no "pub module" line, so the package's users can't
 // import it.
 import ./analysis/stretches { describes }
-import ./benchshift { Benchmark, History, Options, Report, Stretch, Time, analyze, is_flagged }
+import ./benchshift {
+  Benchmark, History, Options, Report, Stretch, Time, analyze, is_flagged, is_measured,
+}
 
 // Every measured build, except perhaps `odd`, took from `low` to `high`.
 pub spec fn others_within(times: [Time?], odd: Int, low: F64, high: F64) -> Bool {
@@ -14,9 +16,17 @@ pub spec fn is_narrow(low: F64, high: F64, min_size: F64) -> Bool {
   1e-20 <= low <= high <= 1e20 and 1e-9 <= min_size <= 1e9 and high - low <= 0.999 * min_size * low
 }
 
+pub spec fn is_quiet(history: History, histories: [History]) -> Bool {
+  history.shifts.all(shift => shift.is_gradual)
+    and (history.shifts.is_empty()
+      or history.is_control
+      or histories.any(other => other.is_control))
+}
+
 // A single outlying build never counts as a lasting shift. Pick any one build, and any range that
 // holds all of the others. However wild that build is, no shift starts or ends outside the range.
-// And if the range is narrower than the minimum size, there's no shift at all.
+// And if the range is narrower than the minimum size, there's no sudden shift. Then there's no
+// shift at all without a control, which can show that the machine's moves hid a gradual one.
 pub fn analyze_with_outlier(
   builds: [Text],
   benchmarks: [Benchmark],
@@ -37,7 +47,7 @@ pub fn analyze_with_outlier(
 
   claim if succeeds and is_narrow(low, high, options.min_size) {
     every history in result.histories {
-      if others_within(history.times, odd, low, high) { history.shifts.is_empty() }
+      if others_within(history.times, odd, low, high) { is_quiet(history, result.histories) }
     }
   }
 
@@ -52,24 +62,35 @@ pub fn analyze_with_outlier(
 
   prove every history in report.histories {
     if others_within(history.times, odd, low, high) and is_narrow(low, high, options.min_size) {
-      history.shifts.is_empty()
+      is_quiet(history, report.histories)
     }
   } by {
-    no_room_for_a_shift(history, options, low, high)
+    no_room_for_a_shift(history, report.histories, options, low, high)
   }
 
   report
 }
 
-proof fn no_room_for_a_shift(history: History, options: Options, low: F64, high: F64) {
-  require is_flagged(history, options), is_narrow(low, high, options.min_size)
+proof fn no_room_for_a_shift(
+  history: History,
+  histories: [History],
+  options: Options,
+  low: F64,
+  high: F64,
+) {
+  require is_flagged(history, options), is_measured(history, histories, options)
+  require is_narrow(low, high, options.min_size)
   require history.stretches.size <= 1
     or every stretch in history.stretches { low <= stretch.median <= high }
-  claim history.shifts.is_empty()
+  claim is_quiet(history, histories)
 
   prove every shift in history.shifts {
     ((shift.after.median - shift.before.median) / shift.before.median).abs() < options.min_size
   }
+
+  prove history.shifts.all(shift => shift.is_gradual)
+  prove histories.any(other => other.is_control)
+    or histories.filter(other => other.is_control).is_empty()
 }
 
 proof fn medians_within(stretches: [Stretch], times: [Time?], odd: Int, low: F64, high: F64) {

@@ -148,7 +148,7 @@ pub fn Course.back_to(self, step: Size) -> Size? {
 // Returns a stretch without its last builds, if the machine had begun a move in them.
 pub fn Course.until_move(self, at: Size) -> Stretch {
   if @transitions.get(at + 1) is some(some(next)) and next.from == at {
-    return next.before(@stretches)
+    return next.before(@stretches[at])
   }
 
   @stretches[at]
@@ -156,7 +156,10 @@ pub fn Course.until_move(self, at: Size) -> Stretch {
 
 // Returns a stretch without its first builds, if the machine was still making a move in them.
 pub fn Course.since_move(self, at: Size) -> Stretch {
-  if @transitions.get(at) is some(some(last)) and last.to == at { return last.after(@stretches) }
+  if @transitions.get(at) is some(some(last)) and last.to == at {
+    return last.after(@stretches[at])
+  }
+
   @stretches[at]
 }
 

@@ -10,7 +10,7 @@ import ./options { MinSize, Options }
 import ./series { Estimate, Series, Time }
 import ./stats
 import ./stretches { Stretch, cover, log_change }
-import ./transitions { Transition }
+import ./transitions { Transition, are_runs, is_change_across }
 
 // A step that's hidden in a jump is at most this many times the size of one beside it.
 const max_step_ratio = 2.0
@@ -26,8 +26,9 @@ pub type Jump =
 // How far the benchmark and the controls moved at a jump, in logarithms.
 data Measured { own: Estimate, controls: F64 }
 
-// A jump that isn't undone is the benchmark's own change at that border, apart from any part that's
-// below the minimum size. One that's undone goes back to just before an earlier jump.
+// A jump that isn't undone is the benchmark's own change across a run of jumps that ends with it,
+// apart from any part that's below the minimum size. One that's undone goes back to just before an
+// earlier jump.
 pub spec fn are_jumps_in(
   jumps: [Jump?],
   times: [Time?],
@@ -38,11 +39,26 @@ pub spec fn are_jumps_in(
     match jump {
       none | some(:midway) => true
       some(:back_to(stretch)) => stretch + 1 < step and jumps[stretch + 1] is not none
-      some(:by(moved)) => step > 0 and any own: F64 {
-        is_change_in(times, stretches[step - 1], stretches[step], own)
-          and (identical(moved.value, own) or (own - moved.value).expm1().abs() < min_size)
+      some(:by(moved)) => any transition: Transition {
+        transition.to == step
+          and (every inner in transition.from + 1..step { jumps[inner] is not none })
+          and is_own_change(moved.value, transition, times, stretches, min_size)
       }
     }
+  }
+}
+
+spec fn is_own_change(
+  log: F64,
+  transition: Transition,
+  times: [Time?],
+  stretches: [Stretch],
+  min_size: F64,
+) -> Bool {
+  opaque
+  any own: F64 {
+    is_change_across(transition, times, stretches, own)
+      and (identical(log, own) or (own - log).expm1().abs() < min_size)
   }
 }
 
@@ -56,6 +72,7 @@ pub fn measure_jumps(
   options: Options,
   cause_of: fn(Size) -> Cause?,
 ) -> List<Jump?> {
+  proved require transitions.size == stretches.size and are_runs(transitions)
   claim result.size == stretches.size
   claim every step, jump in result { (jump is none) == (transitions[step] is none) }
   claim if cover(stretches, series.times.size) {
@@ -65,12 +82,21 @@ pub fn measure_jumps(
   measured = List.filled_by(stretches.size, step => {
     transition = try transitions[step]
     if step < transition.to { return none }
-    (before, after) = (transition.before(stretches), transition.after(stretches))
+    before = transition.before(stretches[transition.from])
+    after = transition.after(stretches[transition.to])
     some(measure(series, before, after, transition.readings, options))
   })
 
+  prove every step, found in measured {
+    found is not some(jump)
+      or (transitions[step] is some(transition)
+        and transition.to == step
+        and (not cover(stretches, series.times.size)
+          or is_change_across(transition, series.times, stretches, jump.own.value)))
+  }
+
   (returns, lasting) = find_returns(measured, options.min_size)
-  List.filled_by(stretches.size, step => {
+  jumps = List.filled_by(stretches.size, step => {
     transition = try transitions[step]
     jump = measured[step] else return some(Jump.midway)
     if returns[step] is some(undone) {
@@ -82,6 +108,17 @@ pub fn measure_jumps(
       some(Jump.by(jump.own))
     }
   })
+
+  prove every step, jump in jumps { (jump is none) == (transitions[step] is none) }
+  prove every step, jump in jumps {
+    jump is not some(:by(moved))
+      or (transitions[step] is some(transition)
+        and transition.to == step
+        and (not cover(stretches, series.times.size)
+          or is_own_change(moved.value, transition, series.times, stretches, options.min_size)))
+  }
+
+  jumps
 }
 
 fn measure(

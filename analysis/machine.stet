@@ -16,16 +16,47 @@ fn machine_shifts(
   controls: [Subject],
   options: Options,
 ) -> List<Shift> {
+  spec steady = whole.stretches
+
+  proved require cover(steady, subject.series.times.size)
+  proved require big_steps.size == steady.size and jumps.size == steady.size
+  proved require every step, big in big_steps {
+    big is not some(shift)
+      or (step > 0
+        and is_step(shift, steady[step - 1], steady[step])
+        and is_sound(shift, subject, steady, controls, options)
+        and is_plain(shift, subject, controls)
+        and (jumps[step] is none or shift.cause is :environment))
+  }
+
+  claim every shift in result {
+    is_machines_sum(shift, subject, steady, controls, options)
+      and takes_in_jump(shift, jumps, steady)
+  }
+
+  claim every shift in result {
+    every i in 1..steady.size {
+      if big_steps[i] is some(other) and not other.is_gradual and other.cause is not :environment {
+        jumps[i] is none
+          and (steady[i].start < shift.before.end or shift.after.start < steady[i].start)
+      }
+    }
+  }
+
+  claim every i in 1..steady.size {
+    if big_steps[i] is some(step) and step.is_gradual and jumps[i] is not none {
+      result.any(shift => takes_in(shift, steady[i - 1], steady[i]))
+    }
+  }
+
   stretches = whole.stretches
-  is_move = List.filled_by(
-    stretches.size,
-    to => transitions[to] is not none and not is_sudden(big_steps[to]),
-  )
+  is_move =
+    List.filled_by(stretches.size, to => jumps[to] is not none and not is_sudden(big_steps[to]))
   if not is_move.has(true) { return [] }
 
   var roles = List.filled_by(stretches.size, to => {
     if is_move[to] { return Role.adds }
-    if transitions[to] is not none or to == 0 { return Role.left_out }
+    if jumps[to] is not none or to == 0 { return Role.left_out }
     if is_sudden(big_steps[to]) { return Role.ends }
 
     // In noise, some of the machine's steps can't be told from a creep. They still add up with the
@@ -39,26 +70,112 @@ fn machine_shifts(
   })
 
   cancel_undone(edit roles, jumps, big_steps, stretches, options.min_size)
+  sums = add_up(roles, is_move, transitions, subject, stretches, controls, options)
+  proof cover_is_ordered(stretches)
+
+  // A step that's big enough is reported even if the controls don't follow the sum that it's in.
+  rest = List.filled_by(stretches.size, to => {
+    shift = try big_steps[to]
+    is_taken = sums.any(sum => sum.began <= shift.began <= sum.after.start)
+    if is_move[to] and not is_taken { some(shift) } else { none }
+  })
+
+  prove every to, step in rest {
+    step is not some(shift)
+      or (to > 0
+        and is_move[to]
+        and is_step(shift, stretches[to - 1], stretches[to])
+        and is_machines_sum(shift, subject, stretches, controls, options))
+  }
+
+  sums + rest.filter_map(step => step)
+}
+
+// Returns each run of steps that adds up to the minimum size, has one of the moves in it, and that
+// the controls followed.
+fn add_up(
+  roles: [Role],
+  is_move: [Bool],
+  transitions: [Transition?],
+  subject: Subject,
+  stretches: [Stretch],
+  controls: [Subject],
+  options: Options,
+) -> List<Shift> {
+  proved require cover(stretches, subject.series.times.size)
+  proved require roles.size == stretches.size and is_move.size == stretches.size
+  claim every shift in result {
+    is_machines_sum(shift, subject, stretches, controls, options)
+      and keeps_to(shift, roles, is_move, stretches)
+  }
+
   others = List.filled_by(stretches.size, to => {
     if to == 0 or roles[to] is not :left_out { return none }
     some(Jump.by(Estimate { ..log_change(stretches[to - 1], stretches[to]), error: 0.0 }))
   })
 
   course = Course(stretches, others, transitions)
-  sums = find_drifts(course, options.min_size, threshold(subject.series), to => roles[to] is :ends)
+  moves = find_drifts(course, options.min_size, threshold(subject.series), to => roles[to] is :ends)
     .filter(move => is_move[move.from + 1..=move.to].has(true))
-    .map(move => let_off(shift_of(subject, course, move, controls, options)))
-    .filter(shift => shift.cause is :environment)
+  shifts = moves.map(move => let_off(shift_of(subject, course, move, controls, options)))
+  proof cover_is_ordered(stretches)
+  prove every shift in shifts { is_between(shift, stretches, options.min_size) }
+  prove every shift in shifts { is_attributed(shift, subject.is_control, controls.size) }
+  prove every shift in shifts { subject.is_control or is_compared(shift, controls, true) }
+  prove every shift in shifts { shift.is_gradual and shift.benchmark == subject.name }
+  prove are_whole_steps(others, stretches)
+  prove every shift in shifts { leaves_out(shift, others, stretches) }
+  prove every shift in shifts { adds_steps(shift, stretches) }
+  prove every move in moves {
+    any i in move.from + 1..=move.to { is_move[i] }
+  }
 
-  // A step that's big enough is reported even if the controls don't follow the sum that it's in.
-  sums
-    + List
-      .filled_by(stretches.size, to => {
-        shift = try big_steps[to]
-        is_taken = sums.any(sum => sum.began <= shift.began <= sum.after.start)
-        if is_move[to] and not is_taken { some(shift) } else { none }
-      })
-      .filter_map(step => step)
+  prove every shift in shifts { keeps_to(shift, roles, is_move, stretches) }
+  shifts.filter(shift => shift.cause is :environment)
+}
+
+spec fn is_machines_sum(
+  shift: Shift,
+  subject: Subject,
+  stretches: [Stretch],
+  controls: [Subject],
+  options: Options,
+) -> Bool {
+  is_sound(shift, subject, stretches, controls, options)
+    and shift.is_gradual
+    and shift.cause is :environment
+    and adds_steps(shift, stretches)
+}
+
+// The shift takes in one of the moves, and no step that ends it.
+spec fn keeps_to(shift: Shift, roles: [Role], is_move: [Bool], stretches: [Stretch]) -> Bool {
+  roles.size == stretches.size
+    and is_move.size == stretches.size
+    and (any i in 1..stretches.size {
+      is_move[i] and takes_in(shift, stretches[i - 1], stretches[i])
+    })
+    and every i in 1..stretches.size {
+      roles[i] is not :ends
+        or stretches[i].start < shift.before.end
+        or shift.after.start < stretches[i].start
+    }
+}
+
+spec fn is_step(shift: Shift, before: Stretch, after: Stretch) -> Bool {
+  identical(shift.before, before) and identical(shift.after, after)
+}
+
+spec fn is_sound(
+  shift: Shift,
+  subject: Subject,
+  stretches: [Stretch],
+  controls: [Subject],
+  options: Options,
+) -> Bool {
+  is_between(shift, stretches, options.min_size)
+    and is_attributed(shift, subject.is_control, controls.size)
+    and shift.benchmark == subject.name
+    and (subject.is_control or is_compared(shift, controls, true))
 }
 
 // Moves that undo each other add up to nothing. Small ones do that by themselves, but not where a
@@ -70,6 +187,11 @@ fn cancel_undone(
   stretches: [Stretch],
   min_size: MinSize,
 ) {
+  proved require roles.size == big_steps.size
+  claim every step, role in old roles {
+    role is not :ends or not is_sudden(big_steps[step]) or roles[step] is :ends
+  }
+
   for to in 0..jumps.size {
     steps = undone_by(jumps, to)
     small = steps.filter(step => not is_sudden(big_steps[step]))
@@ -115,6 +237,18 @@ fn undone_by(jumps: [Jump?], to: Size) -> List<Size> {
 // The controls matched each of the moves, so what they leave over is the machine's as well, and so
 // is the noise. They only have to have followed the sum.
 fn let_off(shift: Shift) -> Shift {
+  claim identical(result, Shift { ..shift, cause: result.cause, controls: result.controls })
+  claim if shift.cause is :environment { identical(result, shift) }
+  claim if is_attributed(shift, false, shift.controls.size) {
+    is_attributed(result, false, shift.controls.size)
+  }
+
+  claim result.controls.size == shift.controls.size and every k, reading in result.controls {
+    reading.control == shift.controls[k].control
+      and identical(reading.size, shift.controls[k].size)
+      and (reading.size is not none or reading.verdict == shift.controls[k].verdict)
+  }
+
   if shift.cause is :environment { return shift }
   readings = shift.controls.map(reading => {
     has_followed = reading.size is some(size) and is_halfway(size, shift.size)

@@ -13,7 +13,7 @@ import ./onset { Suspects }
 import ./options { MinSize, Options }
 import ./series { Estimate, Subject, Time }
 import ./stretches { Stretch, change, cover, cover_is_ordered, log_change, threshold }
-import ./transitions { Transition, find_transitions }
+import ./transitions { Transition, find_transitions, have_builds, is_followed, times_of }
 
 // A lasting change in one benchmark's time.
 pub data Shift {
@@ -48,38 +48,81 @@ pub spec fn is_between(shift: Shift, stretches: [Stretch], min_size: F64) -> Boo
     and shift.size.abs() >= min_size
 }
 
-// A shift's size is the change between its stretches' medians, unless it's gradual and takes in one
-// of these shifts that's sudden and the environment's.
-pub spec fn is_sized(shift: Shift, shifts: [Shift]) -> Bool {
+// A shift's size is the change between its stretches' medians, unless it takes in a move of the
+// machine's.
+pub spec fn is_sized(shift: Shift, has_jumps: Bool) -> Bool {
   identical(shift.size, (shift.after.median - shift.before.median) / shift.before.median)
-    or crosses_jump(shift, shifts)
+    or has_jumps
 }
 
-pub spec fn crosses_jump(shift: Shift, shifts: [Shift]) -> Bool {
-  shifts.any(jump => can_cross(shift, jump) and takes_in(shift, jump.before, jump.after))
-}
-
-// The machine made a jump at just those of the shifts that are sudden and the environment's. Each
-// gradual shift's size is the change in its medians with those jumps left out.
-pub spec fn leave_out_jumps(
-  shifts: [Shift],
+// What a benchmark's shifts were found from. `controls` has each control's times.
+pub spec data Evidence {
+  is_control: Bool,
   times: [Time?],
   stretches: [Stretch],
-  min_size: F64,
-) -> Bool {
-  opaque
-  any jumps: List<Jump?> {
-    are_jumps_in(jumps, times, stretches, min_size)
-      and are_at_shifts(jumps, stretches, shifts)
-      and shifts.all(shift => not shift.is_gradual or leaves_out(shift, jumps, stretches))
+  controls: [[Time?]],
+}
+
+// The shift is gradual, and takes in a step that's the machine's.
+pub spec fn crosses_jump(shift: Shift, shifts: [Shift], seen: Evidence) -> Bool {
+  shift.is_gradual and any step in 1..seen.stretches.size {
+    takes_in(shift, seen.stretches[step - 1], seen.stretches[step])
+      and is_machines(step, shifts, seen)
   }
 }
 
-spec fn are_at_shifts(jumps: [Jump?], stretches: [Stretch], shifts: [Shift]) -> Bool {
+// The step is one of the shifts that's sudden and the environment's, or else a control followed it.
+spec fn is_machines(step: Int, shifts: [Shift], seen: Evidence) -> Bool {
+  0 <= step < seen.stretches.size
+    and (seen.is_control
+      or is_followed(step, seen.times, seen.stretches, seen.controls)
+      or shifts.any(shift => is_sudden_jump(shift, seen.stretches[step])))
+}
+
+spec fn is_sudden_jump(shift: Shift, into: Stretch) -> Bool {
+  not shift.is_gradual and shift.cause is :environment and shift.began == into.start
+}
+
+// There's a jump at each of the shifts that's sudden and the environment's, and only at steps that
+// are the machine's. Each gradual shift's size is the change in its medians with those jumps left
+// out, unless it's the environment's and adds up some of its steps.
+pub spec fn leave_out_jumps(shifts: [Shift], seen: Evidence, min_size: F64) -> Bool {
+  opaque
+  any jumps: List<Jump?> {
+    are_jumps_in(jumps, seen.times, seen.stretches, min_size)
+      and are_at_moves(jumps, shifts, seen)
+      and shifts.all(shift => {
+        not shift.is_gradual
+          or leaves_out(shift, jumps, seen.stretches)
+          or (shift.cause is :environment and adds_steps(shift, seen.stretches))
+      })
+  }
+}
+
+spec fn are_at_moves(jumps: [Jump?], shifts: [Shift], seen: Evidence) -> Bool {
+  jumps.size == seen.stretches.size and every step, jump in jumps {
+    if jump is none {
+      not shifts.any(shift => is_sudden_jump(shift, seen.stretches[step]))
+    } else {
+      is_machines(step, shifts, seen)
+    }
+  }
+}
+
+// The shift's size is the change in its medians, less the whole of any steps that it leaves out.
+spec fn adds_steps(shift: Shift, stretches: [Stretch]) -> Bool {
+  opaque
+  identical(shift.size, change(shift.before, shift.after)) or any jumps: List<Jump?> {
+    are_whole_steps(jumps, stretches) and leaves_out(shift, jumps, stretches)
+  }
+}
+
+spec fn are_whole_steps(jumps: [Jump?], stretches: [Stretch]) -> Bool {
   jumps.size == stretches.size and every step, jump in jumps {
-    (jump is not none) == shifts.any(shift => {
-      not shift.is_gradual and shift.cause is :environment and shift.began == stretches[step].start
-    })
+    jump is none
+      or (step > 0
+        and jump is some(:by(moved))
+        and identical(moved.value, stretches[step].median.ln() - stretches[step - 1].median.ln()))
   }
 }
 
@@ -93,7 +136,7 @@ spec fn leaves_out(shift: Shift, jumps: [Jump?], stretches: [Stretch]) -> Bool {
 }
 
 // The shifts are oldest first, and a sudden one is a single step. No step is in two of them, except
-// where a gradual one runs across a sudden one that's the environment's.
+// where a gradual one runs across one that's the environment's.
 pub spec fn are_apart(shifts: [Shift]) -> Bool {
   shifts.all(shift => shift.is_gradual or shift.before.end == shift.after.start)
     and every j in 0..shifts.size {
@@ -108,7 +151,7 @@ spec fn is_apart(a: Shift, b: Shift) -> Bool {
 }
 
 spec fn can_cross(shift: Shift, other: Shift) -> Bool {
-  shift.is_gradual and not other.is_gradual and other.cause is :environment
+  shift.is_gradual and other.cause is :environment
 }
 
 // Wherever a stretch's median differs from the one before by at least `min_size`, a shift
@@ -149,6 +192,15 @@ pub spec fn is_compared(shift: Shift, controls: [Subject], has_jumps: Bool) -> B
   }
 }
 
+pub spec fn evidence(subject: Subject, stretches: [Stretch], controls: [Subject]) -> Evidence {
+  Evidence {
+    is_control: subject.is_control,
+    times: subject.series.times,
+    stretches,
+    controls: times_of(controls),
+  }
+}
+
 // Returns the shifts between a benchmark's stretches, oldest first. `control_shifts` has each
 // control's own.
 pub fn find_shifts(
@@ -158,18 +210,21 @@ pub fn find_shifts(
   control_shifts: [List<Shift>],
   options: Options,
 ) -> List<Shift> {
+  spec seen = evidence(subject, stretches, controls)
+
   proved require cover(stretches, subject.series.times.size)
+    and have_builds(controls, subject.series.times.size)
   claim every shift in result { is_between(shift, stretches, options.min_size) }
-  claim every shift in result { is_sized(shift, result) }
+  claim every shift in result { is_sized(shift, crosses_jump(shift, result, seen)) }
   claim every shift in result { is_attributed(shift, subject.is_control, controls.size) }
   claim every shift in result {
     shift.benchmark == subject.name
-      and (subject.is_control or is_compared(shift, controls, crosses_jump(shift, result)))
+      and (subject.is_control or is_compared(shift, controls, crosses_jump(shift, result, seen)))
   }
 
   claim has_every_step(result, stretches, options.min_size)
   claim are_apart(result)
-  claim leave_out_jumps(result, subject.series.times, stretches, options.min_size)
+  claim leave_out_jumps(result, seen, options.min_size)
 
   // The sudden shifts come first, since their causes say what the gradual ones leave out.
   whole = Course(stretches, stretches.map(_ => none))
@@ -200,7 +255,12 @@ pub fn find_shifts(
     found is not some(shift) or (not shift.is_gradual and shift.began == stretches[step].start)
   }
 
-  prove are_at_shifts(jumps, stretches, shifts)
+  prove every step, jump in jumps { jump is none or is_machines(step, shifts, seen) }
+  prove are_at_moves(jumps, shifts, seen)
+  prove every shift in gradual {
+    is_plain(shift, subject, controls) or crosses_jump(shift, shifts, seen)
+  }
+
   shifts
 }
 
@@ -237,7 +297,7 @@ fn gradual_shifts(
   options: Options,
 ) -> List<Shift> {
   proved require cover(stretches, subject.series.times.size)
-  proved require jumps.size == stretches.size and are_the_machines(jumps, sudden)
+  proved require jumps.size == stretches.size and spare_others(jumps, sudden)
   claim every shift in result {
     is_between(shift, stretches, options.min_size)
       and is_attributed(shift, subject.is_control, controls.size)
@@ -250,15 +310,13 @@ fn gradual_shifts(
   }
 
   claim every shift in result {
-    is_plain(shift, subject, controls) or any i in 1..stretches.size {
-      sudden[i] is some(jump)
-        and jump.cause is :environment
-        and takes_in(shift, stretches[i - 1], stretches[i])
-    }
+    is_plain(shift, subject, controls) or takes_in_jump(shift, jumps, stretches)
   }
 
   claim every i in 1..stretches.size {
-    if sudden[i] is none and change(stretches[i - 1], stretches[i]).abs() >= options.min_size {
+    if sudden[i] is none
+        and jumps[i] is none
+        and change(stretches[i - 1], stretches[i]).abs() >= options.min_size {
       result.any(shift => takes_in(shift, stretches[i - 1], stretches[i]))
     }
   }
@@ -286,9 +344,16 @@ fn gradual_shifts(
   shifts
 }
 
-spec fn are_the_machines(jumps: [Jump?], sudden: [Shift?]) -> Bool {
+// There's no jump at a sudden shift that isn't the environment's.
+spec fn spare_others(jumps: [Jump?], sudden: [Shift?]) -> Bool {
   jumps.size == sudden.size and every step, jump in jumps {
-    (jump is not none) == (sudden[step] is some(shift) and shift.cause is :environment)
+    jump is none or sudden[step] is not some(shift) or shift.cause is :environment
+  }
+}
+
+spec fn takes_in_jump(shift: Shift, jumps: [Jump?], stretches: [Stretch]) -> Bool {
+  any i in 1..min(stretches.size, jumps.size) {
+    jumps[i] is not none and takes_in(shift, stretches[i - 1], stretches[i])
   }
 }
 
@@ -300,6 +365,19 @@ fn big_step(
   controls: [Subject],
   options: Options,
 ) -> Shift? {
+  claim if to > 0 and not course.is_jump(to) and course.size(to - 1, to).abs() >= options.min_size {
+    result is not none
+  }
+
+  claim if result is some(shift) {
+    to > 0
+      and describes_move(shift, course, Move { from: to - 1, to, is_gradual: true })
+      and shift.size.abs() >= options.min_size
+      and shift.benchmark == subject.name
+      and (course.is_jump(to) or is_plain(shift, subject, controls))
+      and is_attributed(shift, subject.is_control, controls.size)
+  }
+
   if to == 0 or not Move { from: to - 1, to, is_gradual: true }.is_big(course, options.min_size) {
     return none
   }

@@ -4,14 +4,14 @@
 // A slope is cut into steps too, and a control that creeps matches each of them. Leaving those out
 // would take a decline in the code with them. So a control has to show that the machine was at rest
 // on both sides.
-import ./blame { Cause, Reading, cause_from }
-import ./controls { as_change, border_change, read_control }
+import ./blame { Cause, Reading, cause_from, follows }
+import ./controls { as_change, border_change, is_change_in, is_reading_of, read_control }
 import ./onset
 import ./options { MinBuilds, Options }
 import ./rest { find_move, prominence }
-import ./series { Series, Subject }
+import ./series { Series, Subject, Time }
 import ./shifts { Shift }
-import ./stretches { Stretch, log_change }
+import ./stretches { Stretch, cover, log_change }
 
 // A machine that takes longer than this is creeping. It counts the benchmark's measured builds.
 const max_builds = 12
@@ -26,12 +26,77 @@ const own_prominence = 1.0
 pub data Transition { from: Size, to: Size, start: Size, end: Size, readings: List<Reading> = [] }
 
 // These return the stretches that it's between, without the builds in which it was under way.
-pub fn Transition.before(self, stretches: [Stretch]) -> Stretch {
-  Stretch { ..stretches[@from], end: min(stretches[@from].end, @start) }
+pub fn Transition.before(self, first: Stretch) -> Stretch {
+  Stretch { ..first, end: max(min(first.end, @start), first.start) }
 }
 
-pub fn Transition.after(self, stretches: [Stretch]) -> Stretch {
-  Stretch { ..stretches[@to], start: max(stretches[@to].start, @end) }
+pub fn Transition.after(self, last: Stretch) -> Stretch {
+  Stretch { ..last, start: min(max(last.start, @end), last.end) }
+}
+
+// `log` is how far those times moved across the transition.
+pub spec fn is_change_across(
+  transition: Transition,
+  times: [Time?],
+  stretches: [Stretch],
+  log: F64,
+) -> Bool {
+  transition.from < transition.to < stretches.size
+    and is_change_in(
+      times,
+      transition.before(stretches[transition.from]),
+      transition.after(stretches[transition.to]),
+      log,
+    )
+}
+
+// The step is part of a transition, across which a control with one of those lists of times moved
+// the same way as the benchmark, by at least half as much.
+pub spec fn is_followed(
+  step: Int,
+  times: [Time?],
+  stretches: [Stretch],
+  controls: [[Time?]],
+) -> Bool {
+  opaque
+  any transition: Transition {
+    transition.from < step <= transition.to
+      and is_followed_across(transition, times, stretches, controls)
+  }
+}
+
+spec fn is_followed_across(
+  transition: Transition,
+  times: [Time?],
+  stretches: [Stretch],
+  controls: [[Time?]],
+) -> Bool {
+  opaque
+  any own: F64 {
+    is_change_across(transition, times, stretches, own) and any k in 0..controls.size {
+      any log: F64 {
+        is_change_across(transition, controls[k], stretches, log)
+          and follows(log.expm1(), own.expm1())
+      }
+    }
+  }
+}
+
+pub spec fn times_of(controls: [Subject]) -> [[Time?]] {
+  controls.map(control => control.series.times[..])
+}
+
+pub spec fn have_builds(controls: [Subject], builds: Int) -> Bool {
+  controls.all(control => control.series.times.size == builds)
+}
+
+// Each transition has a run of steps, and all of those are in one.
+pub spec fn are_runs(transitions: [Transition?]) -> Bool {
+  every step, found in transitions {
+    found is not some(transition)
+      or (transition.from < step <= transition.to < transitions.size
+        and every other in transition.from + 1..=transition.to { transitions[other] is not none })
+  }
 }
 
 // Returns the transition that each step is part of, if any. `big_steps` has those that reach the
@@ -44,6 +109,27 @@ pub fn find_transitions(
   options: Options,
   cause_of: fn(Size) -> Cause,
 ) -> List<Transition?> {
+  proved require cover(stretches, subject.series.times.size)
+    and have_builds(controls, subject.series.times.size)
+  proved require big_steps.size == stretches.size and big_steps[0] is none
+  claim result.size == stretches.size and are_runs(result)
+  claim every step, found in result {
+    if big_steps[step] is some(shift) {
+      if shift.cause is :environment {
+        shift.is_gradual or found is not none
+      } else {
+        found is none
+      }
+    }
+  }
+
+  claim every step, found in result {
+    found is none
+      or (big_steps[step] is some(shift) and not shift.is_gradual)
+      or subject.is_control
+      or is_followed(step, subject.series.times, stretches, times_of(controls))
+  }
+
   runs = short_runs(stretches, big_steps)
   alone = List.filled_by(stretches.size, to => {
     if to == 0 or not may_be_machines(big_steps[to]) { return none }
@@ -61,6 +147,15 @@ pub fn find_transitions(
 
   var found = List<Transition?>.filled(stretches.size, none)
   for i, (from, to) in together + runs {
+    invariant found.size == stretches.size and are_runs(found)
+    invariant every step, other in found {
+      other is none
+        or (may_be_machines(big_steps[step])
+          and ((big_steps[step] is some(shift) and not shift.is_gradual)
+            or subject.is_control
+            or is_followed(step, subject.series.times, stretches, times_of(controls))))
+    }
+
     if found[from + 1..=to].any(other => other is not none) { continue }
     seen = if to - from == 1 {
       alone[to]
@@ -79,10 +174,18 @@ pub fn find_transitions(
 // Returns the first and last stretches of each run of steps that could be a transition, with the
 // shortest runs first.
 fn short_runs(stretches: [Stretch], big_steps: [Shift?]) -> List<(Size, Size)> {
+  proved require big_steps.size == stretches.size
+  claim result.all(run => is_candidate(run, big_steps))
+
   var runs = List<(Size, Size)>()
   for from in 0..stretches.size {
+    invariant runs.all(run => is_candidate(run, big_steps))
+
     var between = 0
     for to in from + 1..stretches.size {
+      invariant runs.all(run => is_candidate(run, big_steps))
+      invariant every step in from + 1..to { may_be_machines(big_steps[step]) }
+
       if not may_be_machines(big_steps[to]) { break }
       runs.push((from, to))
 
@@ -93,6 +196,11 @@ fn short_runs(stretches: [Stretch], big_steps: [Shift?]) -> List<(Size, Size)> {
   }
 
   runs.sorted_by(((from, to)) => to - from)
+}
+
+spec fn is_candidate(run: (Size, Size), big_steps: [Shift?]) -> Bool {
+  run.0 < run.1 < big_steps.size
+    and every step in run.0 + 1..=run.1 { may_be_machines(big_steps[step]) }
 }
 
 fn may_be_machines(big_step: Shift?) -> Bool {
@@ -133,6 +241,17 @@ fn quick_move(
   controls: [Subject],
   options: Options,
 ) -> Transition? {
+  proved require cover(stretches, subject.series.times.size)
+    and have_builds(controls, subject.series.times.size)
+  proved require from < to < stretches.size
+  claim if result is some(move) {
+    move.from == from
+      and move.to == to
+      and (subject.is_control or every step in from + 1..=to {
+        is_followed(step, subject.series.times, stretches, times_of(controls))
+      })
+  }
+
   series = subject.series
   var seen: Transition? = none
   if subject.is_control {
@@ -140,20 +259,53 @@ fn quick_move(
   }
 
   for control in controls {
+    invariant seen is not some(move) or (move.from == from and move.to == to)
+
     if seen is not none { break }
     seen = shown_by(control.series, series, stretches, from, to, options.min_builds)
   }
 
   transition = try seen
-  (before, after) = (transition.before(stretches), transition.after(stretches))
+  (before, after) = (transition.before(stretches[from]), transition.after(stretches[to]))
   if prominence(series, before, after) < own_prominence { return none }
   if subject.is_control { return transition }
 
-  moved = as_change(try border_change(series, before, after, options.min_builds))
-  readings =
-    controls.map(control => read_control(control, series, before, after, [], moved, options))
-  if cause_from(readings) is not :environment { return none }
+  readings = try matching_readings(transition, series, stretches, controls, options)
   Transition { ..transition, readings }
+}
+
+// Returns the controls' readings across a move, if they put it down to the environment.
+fn matching_readings(
+  transition: Transition,
+  series: Series,
+  stretches: [Stretch],
+  controls: [Subject],
+  options: Options,
+) -> List<Reading>? {
+  proved require cover(stretches, series.times.size) and have_builds(controls, series.times.size)
+  proved require transition.from < transition.to < stretches.size
+  claim result is none
+    or is_followed_across(transition, series.times, stretches, times_of(controls))
+
+  before = transition.before(stretches[transition.from])
+  after = transition.after(stretches[transition.to])
+  own = try border_change(series, before, after, options.min_builds)
+  readings = controls.map(
+    control => read_control(control, series, before, after, [], as_change(own), options)
+  )
+  if cause_from(readings) is not :environment { return none }
+
+  // One of the controls matched, and its reading is of its own times.
+  spec k = readings.find_where(reading => reading.verdict == :matched) else 0
+  prove k < readings.size and readings[k].verdict == :matched
+  prove is_change_across(transition, series.times, stretches, own.value)
+  prove is_reading_of(readings[k], controls[k].series.times, before, after, false)
+  prove any log: F64 {
+    is_change_across(transition, times_of(controls)[k], stretches, log)
+      and follows(log.expm1(), own.value.expm1())
+  }
+
+  readings
 }
 
 // Returns the control's move if it went from rest to rest within `max_builds`, starting and ending
@@ -166,12 +318,14 @@ fn shown_by(
   to: Size,
   min_builds: MinBuilds,
 ) -> Transition? {
+  claim if result is some(move) { move.from == from and move.to == to }
+
   (first, last) = (stretches[from], stretches[to])
   (start, end) = try find_move(control, first, last, log_change(first, last).value)
   if series.measured_in(start.latest, end.earliest) >= max_builds { return none }
 
   transition = Transition { from, to, start: start.earliest, end: end.latest }
-  (before, after) = (transition.before(stretches), transition.after(stretches))
+  (before, after) = (transition.before(first), transition.after(last))
   is_shown = is_mostly_kept(before, series)
     and is_mostly_kept(after, series)
     and prominence(control, before, after) >= control_prominence

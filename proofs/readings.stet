@@ -13,10 +13,23 @@ spec fn is_read_of(history: History, controls: [Subject]) -> Bool {
                 times_alongside(control.series.times, history.times),
                 shift.before,
                 shift.after,
-                crosses_jump(shift, history.shifts),
+                crosses_jump(shift, history.shifts, evidence_of(history, controls)),
               )
             }
         }))
+  }
+}
+
+spec fn evidence_of(history: History, controls: [Subject]) -> Evidence {
+  Evidence {
+    is_control: history.is_control,
+    times: history.times,
+    stretches: history.stretches,
+    controls: if history.is_control {
+      []
+    } else {
+      controls.map(control => times_alongside(control.series.times, history.times))
+    },
   }
 }
 
@@ -41,11 +54,18 @@ proof fn reads_histories(
     is_divided(history, builds, options)
       and is_flagged(history, options)
       and is_read_of(history, controls)
+      and is_measured_from(history, evidence_of(history, controls), options)
   }
 
-  claim every history in histories { is_read_from(history, histories) }
+  claim every history in histories {
+    is_read_from(history, histories) and is_measured(history, histories, options)
+  }
 
   controls_are_alike(subjects, histories)
+  prove every history in histories {
+    identical(evidence_of(history, controls), evidence_for(history, histories))
+  }
+
   prove every control in histories.filter(other => other.is_control) {
     control.times.size == builds
   }

@@ -356,3 +356,20 @@ test "a 12% decline in 1% noise is nearly always found if the machine takes seve
   expect found >= trials * 90 / 100
   expect alarms <= trials * 3 / 100
 }
+
+// Only some of these moves stand out enough to be left out, and the rest pass for a creep.
+test "a machine that only goes back and forth by a little seldom has a gradual shift" {
+  set_time_limit(120s)
+  (machine, noise) = each(
+    (List.filled_by(300, build => 1.0 + 0.02 * F64(build / 10 % 2)), 0.005),
+    (List.filled_by(300, build => 1.0 + 0.03 * F64(build / 25 % 2)), 0.01),
+    (List.filled_by(300, build => 1.0 + 0.04 * F64(build % 50) / 50.0), 0.005),
+  )
+
+  var alarms = 0
+  for seed in 0..trials {
+    alarms += Int(not on_machine(steps([(300, 100.0)]), machine, noise, seed).groups.is_empty())
+  }
+
+  expect alarms <= trials * 3 / 100
+}

@@ -35,10 +35,11 @@
   noise, and the controls match it. One control has to have made it at the same time, by 2.5 standard
   errors more than its slope on either side explains. It's measured from the builds on each side of it.
 - Such moves add up to a gradual shift of their own, which is the environment's and may overlap another.
-  It leaves out every other step, except one that the controls match and that's in no other shift. The
-  controls only have to have gone half as far. If they haven't, only its big steps are reported.
+  It leaves out sudden shifts, the code's steps and any steps that are in another shift. The controls
+  only have to have gone half as far. If they haven't, only its big steps are reported.
 - Moves that undo each other add up to nothing, even if some are sudden shifts. If the small ones reach
   the minimum size by themselves, they're still a gradual shift, which stops where the machine goes back.
+  A creep of the machine's isn't reported if its quick moves bring it back to within the minimum size.
 - More than half of the controls that can tell have to match. Blaming the machine for a real
   regression is the worse mistake, so one control out of two isn't enough.
 - A shift that the environment caused is reported with that cause, and left out of the regressions.

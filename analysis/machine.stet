@@ -60,9 +60,9 @@ fn machine_shifts(
     if is_sudden(big_steps[to]) { return Role.ends }
 
     // In noise, some of the machine's steps can't be told from a creep. They still add up with the
-    // rest, unless they're in a shift already.
+    // rest, unless they're in a shift already or are known to be the code's.
     is_spare = not found.any(shift => shift.began <= stretches[to].start <= shift.after.start)
-    if is_spare and step_shift(subject, whole, to, controls, options).cause is :environment {
+    if is_spare and step_shift(subject, whole, to, controls, options).cause is not :code {
       Role.adds
     } else {
       Role.left_out
@@ -176,6 +176,81 @@ spec fn is_sound(
     and is_attributed(shift, subject.is_control, controls.size)
     and shift.benchmark == subject.name
     and (subject.is_control or is_compared(shift, controls, true))
+}
+
+// Returns those of the gradual shifts that the machine's moves didn't undo.
+fn without_undone(
+  shifts: [Shift],
+  big_steps: [Shift?],
+  jumps: [Jump?],
+  stretches: [Stretch],
+  min_size: MinSize,
+) -> List<Shift> {
+  proved require big_steps.size == stretches.size and jumps.size == stretches.size
+  proved require each_apart(shifts)
+  claim each_apart(result)
+  claim every shift in result { shifts.any(other => identical(other, shift)) }
+  claim every shift in shifts {
+    result.any(other => identical(other, shift))
+      or has_no_big_step(shift, big_steps, jumps, stretches)
+  }
+
+  var kept = List<Shift>()
+  for at, shift in shifts {
+    invariant each_apart(kept)
+    invariant every earlier in kept {
+      any i in 0..at { identical(shifts[i], earlier) }
+    }
+
+    invariant every i in 0..at {
+      kept.any(other => identical(other, shifts[i]))
+        or has_no_big_step(shifts[i], big_steps, jumps, stretches)
+    }
+
+    if not is_undone(shift, big_steps, jumps, stretches, min_size) { kept.push(shift) }
+  }
+
+  kept
+}
+
+// Any big step in the shift is a jump.
+spec fn has_no_big_step(
+  shift: Shift,
+  big_steps: [Shift?],
+  jumps: [Jump?],
+  stretches: [Stretch],
+) -> Bool {
+  every i in 1..min(stretches.size, min(big_steps.size, jumps.size)) {
+    not (shift.began <= stretches[i].start <= shift.after.start)
+      or jumps[i] is not none
+      or big_steps[i] is none
+  }
+}
+
+// Whether it's a creep of the machine's that comes to little, once the moves that it left out are
+// put back. A step that's big enough by itself has to be reported, though.
+fn is_undone(
+  shift: Shift,
+  big_steps: [Shift?],
+  jumps: [Jump?],
+  stretches: [Stretch],
+  min_size: MinSize,
+) -> Bool {
+  proved require big_steps.size == stretches.size and jumps.size == stretches.size
+  claim if result { has_no_big_step(shift, big_steps, jumps, stretches) }
+
+  if shift.cause is not :environment { return false }
+  var net = 0.0, has_move = false
+  for i in 1..stretches.size {
+    is_inside = shift.began <= stretches[i].start <= shift.after.start
+    if not is_inside { continue }
+    if jumps[i] is none and big_steps[i] is not none { return false }
+    if is_sudden(big_steps[i]) { continue }
+    net += log_change(stretches[i - 1], stretches[i]).value
+    has_move = has_move or jumps[i] is not none
+  }
+
+  has_move and is_small(net, min_size)
 }
 
 // Moves that undo each other add up to nothing. Small ones do that by themselves, but not where a

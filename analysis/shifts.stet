@@ -245,10 +245,19 @@ pub fn find_shifts(
     some(step_shift(subject, whole, to, controls, options).cause)
   })
 
-  others = gradual_shifts(sudden, jumps, transitions, subject, stretches, controls, options)
+  drifts = gradual_shifts(sudden, jumps, transitions, subject, stretches, controls, options)
+  others = without_undone(drifts, big_steps, jumps, stretches, options.min_size)
   gradual = others
     + machine_shifts(big_steps, transitions, jumps, others, subject, whole, controls, options)
   proof cover_is_ordered(stretches)
+  prove every i in 1..stretches.size {
+    if sudden[i] is none and change(stretches[i - 1], stretches[i]).abs() >= options.min_size {
+      gradual.any(shift => takes_in(shift, stretches[i - 1], stretches[i]))
+    }
+  } by {
+    cases jumps[i] is none
+  }
+
   prove are_all_apart(sudden, gradual)
   shifts = oldest_first(sudden, gradual)
   prove every step, found in sudden {

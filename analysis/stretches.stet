@@ -8,9 +8,6 @@ import ./stats
 // This many builds in a row that are nearer to a level show that the benchmark is at it.
 const firm_run = 3
 
-// More builds than this in a row that stray toward a neighbor, right up to it, are a slope.
-const max_chance_run = 12
-
 // Builds start..end, which leaves out `end`. The benchmark was run in `measured` of them. `noise`
 // is the standard deviation from build to build, as a fraction of the median.
 pub data Stretch { start: Size, end: Size, measured: Size, median: F64, noise: F64 }
@@ -270,8 +267,7 @@ fn lasts(series: Series, stretch: Stretch, are_home: [Bool], min_builds: MinBuil
 // up to the border, which is where `other` starts.
 fn surprise(own: [Bool], other: [Bool]) -> F64 {
   approach = other.find(true) else other.size
-  strays = other.count(is_home => not is_home)
-    - if approach > max_chance_run { approach } else { 1 }
+  strays = other.count(is_home => not is_home) - if approach > firm_run { approach } else { 1 }
   if strays <= 0 { return F64.infinity() }
 
   chance = F64(strays) / F64(other.size)

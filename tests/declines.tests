@@ -315,3 +315,9 @@ test "an exact, even rise is found wherever the machine gets faster over several
     and shift.cause == :code
     and shift.size.is_near(0.12, 0.015)
 }
+
+test "a small move doesn't make one stretch of an exact rise's first hundred builds" {
+  [shift] = on_machine(ramp(300, 100.0, 112.0), slide(300, 37, 4, 0.98)).regressions()
+    else panic("not one regression")
+  expect shift.size.is_near(0.12, 0.005)
+}

@@ -63,8 +63,25 @@ fn check_restless_machine() {
 
 fn flipping(build: Size) -> F64 { 1.0 + 0.2 * F64(build / 50 % 2) }
 
+// The same, but the machine takes five builds to move, and only by 4%.
+fn check_small_moves() {
+  parse = made_up("parse", 100_000, 1, 6, build => {
+    (100.0 + 2.0 * F64(build / 10_000)) * sliding(build)
+  })
+
+  spin = made_up("control", 100_000, 1, 7, sliding)
+  report = timed("100,000 builds with small moves", [parse, spin])
+  if report.regressions().is_empty() { panic("missed the decline") }
+}
+
+fn sliding(build: Size) -> F64 {
+  share = min(F64(build % 100) / 5.0, 1.0)
+  1.0 + 0.04 * (if build / 100 % 2 == 0 { share } else { 1.0 - share })
+}
+
 fn main() {
   check_suite()
   check_long_histories()
   check_restless_machine()
+  check_small_moves()
 }

@@ -1,20 +1,7 @@
 # Notes
 
 ## Open questions about the spec
-- **Is it a regression if the machine moved, but the controls are too noisy to show it?** It is, since
-  blaming the machine for a real regression is the worse mistake. So rule 9 only holds as far as the
-  noise lets a control match. In 3% noise, a move of 6% to 12% is sometimes clear in the benchmark and
-  not in its one control, and is then a regression, most often with an unknown cause.
-- **What if the benchmark jumps a little further than the controls?** The code may have stepped in
-  that very build, or the benchmark may just feel the machine more, and the timings can't say which.
-  The rest counts toward a gradual shift if it's still there when the machine comes back. If the
-  machine stays, it counts only beside a small step of the code's that goes the same way and is at
-  least half as big. Otherwise it's the machine's.
-- **Is it a regression if the code gets slower just as the machine gets faster?** Only if the benchmark
-  still gets slower, or if it shifts there and the controls come back to an earlier speed. So code that
-  gets 20% slower as the machine gets 30% faster reads as a speedup due to the environment. The other
-  way is to flag whatever the controls leave over, which blames the code whenever a benchmark feels the
-  machine less than they do.
+There are none.
 
 ## Rules that must always hold
 1. A benchmark's stretches cover every build exactly once, and in order.
@@ -42,6 +29,14 @@
   A creep of the machine's isn't reported if its quick moves bring it back to within the minimum size.
 - More than half of the controls that can tell have to match. Blaming the machine for a real
   regression is the worse mistake, so one control out of two isn't enough.
+- If the controls are too noisy to show the machine's move, it's a regression, most often with an
+  unknown cause. So rule 9 only holds as far as the noise lets a control match.
+- If the benchmark jumps a little further than the controls, the rest counts toward a gradual shift if
+  it's still there when the machine comes back. If the machine stays, it counts only beside a small step
+  of the code's that goes the same way and is at least half as big. Otherwise it's the machine's.
+- Code that gets slower just as the machine gets faster is a regression only if the benchmark still gets
+  slower, or if it shifts there and the controls come back to an earlier speed. So code that gets 20%
+  slower as the machine gets 30% faster reads as a speedup due to the environment.
 - A shift that the environment caused is reported with that cause, and left out of the regressions.
 - Two stretches are distinct only if their medians are at least 4 standard errors apart. That rises
   slowly with the length of the history, so adding builds can change a borderline result.
@@ -61,7 +56,7 @@
   however big it is. Its builds to suspect take in the whole spell, since it could be from either end,
   unless the builds before the spell are too noisy to show it.
 - No gradual shift is measured across a move of the machine's by a factor beyond about 1e308.
-- A control's own gradual shift runs across its sudden ones, since those are the environment's.
+- A control's own gradual shift runs across its sudden ones and its quick moves, as a benchmark's does.
 - A control matches if it clearly moved the same way by at least half as much, and what's left of the
   shift is below the minimum size or within the noise. Moving further than the shift matches too.
 - A control's move counts as at the same time if it's fewer than `min_builds` builds from the shift,

@@ -57,34 +57,36 @@ Builds are given by their position in your list, from 0.
 | `report.histories`, `report.history(name)` | A benchmark's `times` and `discarded` warm-up for each build, its `stretches` and its `shifts`. |
 | `stretch.start`, `end`, `median`, `noise` | Builds `start..end`, leaving out `end`, with their median and their wobble as a fraction of it. |
 | `shift.began`, `earliest`, `latest` | The build where it was first seen, and the builds to suspect, allowing for noise and gaps. |
-| `shift.size`, `before`, `after` | The change in the median (0.1 is 10% slower), and the stretches that it's between. A gradual shift's size leaves out the machine's sudden moves. |
+| `shift.size`, `before`, `after` | The change in the median (0.1 is 10% slower), and the stretches that it's between. A gradual shift's size leaves out the machine's quick moves. |
 | `shift.is_gradual` | Whether it came as a slope or as small steps that added up. |
 | `shift.controls` | Each control's own change at the time, and whether that matched. |
 | `shift.cause` | `:code` if no control moved with it, `:environment` if most matched it, `:mixed` if they moved but too few, too little or in jumps that the benchmark didn't make, and `:unknown` if none can tell. |
 
-A gradual shift runs across any number of sudden shifts that are put down to the environment, and those are still reported, each at its own build. The machine's moves there are left out of the gradual shift's size and of its controls' changes, and `min_size` applies to what's left. So code that creeps up by 8% while the machine gets 25% slower is a regression of 8%.
+A gradual shift runs across any number of the machine's quick moves. Those are its sudden shifts, and any other move that's over within a dozen builds, is clear of the noise and is matched by the controls, however small it is. They're left out of the gradual shift's size and of its controls' changes, and `min_size` applies to what's left. So code that creeps up by 8% is a regression of 8%, whether the machine gets 25% slower at once, 25% faster over six builds, or 4% faster.
+
+The machine's moves are still reported as the environment's, where they reach or add up to `min_size`, so a gradual shift of the machine's can lie inside one of the code's. Moves that undo each other add up to nothing.
 
 ## What's proved
 `analyze` refuses just the inputs that "What you give it" lists, along with a build that a fixed warm-up would leave empty. These hold for every report that it returns:
 - **Times.** A build has a time just when it was measured, and that's a median of its timings after the warm-up. Warm-up is only taken from the start, and leaves at least one timing. It's exactly n for `:first(n)`, and otherwise at most half.
 - **Stretches.** They cover every build exactly once and in order, and each has a median of its own builds' times. If there are several, each has `min_builds` measured builds. Neighbors are at least 4 standard errors apart by their reported noise, with their outliers and without them.
-- **One outlying build** (proved.stet). However wild it is, every shift goes between two levels that are within the range of the other builds. If that range is at most 99.9% of `min_size`, there's no shift at all. That last part is proved for times from 1e-20 to 1e20, and a `min_size` from 1e-9 to 1e9.
-- **Shifts.** None is below `min_size`, and every step between neighboring stretches that reaches it is within a shift. They're oldest first, and each began within its builds to suspect. No step is in two shifts, except where a gradual one runs across a sudden one that's the environment's. So it stops at any other sudden shift.
-- **Sizes.** A size is the change between the medians of the shift's two stretches. If it runs across sudden shifts that are the environment's, each median is first divided by the machine's moves until then. Such a move either cancels the moves since an earlier one, or is the benchmark's own change at that border, to within `min_size`.
-- **Controls.** Unless the benchmark is a control, each of its shifts has a reading of every control. A control's time only counts if it's from a build in which the benchmark was run, or is its first since one that it missed. With fewer than three of those on either side, it abstains. Otherwise its change is that of its own median, over the nearest builds of the shift's two stretches: at least five on each side, or all that there are. The exception is a shift that runs across the environment's.
+- **One outlying build** (proved.stet). However wild it is, every shift goes between two levels that are within the range of the other builds. If that range is at most 99.9% of `min_size`, there's no sudden shift, and without a control there's no shift at all. (A control can show that the machine's moves hid a gradual one.) That last part is proved for times from 1e-20 to 1e20, and a `min_size` from 1e-9 to 1e9.
+- **Shifts.** None is below `min_size`, and every step between neighboring stretches that reaches it is within a shift. They're oldest first, and each began within its builds to suspect. No step is in two shifts, except where a gradual one runs across one that's the environment's. So it stops at any other sudden shift.
+- **Sizes.** A size is the change between the medians of the shift's two stretches, unless it's gradual and takes in a jump. There's a jump at every sudden shift that's the environment's. Any other is at a step across which a control moved the same way by at least half as much, or is in a control's own history. Each median is then first divided by the machine's jumps until then. A jump either cancels those since an earlier one, or is the benchmark's own change across it, to within `min_size`. A gradual shift that's the environment's may instead add up just some of its steps.
+- **Controls.** Unless the benchmark is a control, each of its shifts has a reading of every control. A control's time only counts if it's from a build in which the benchmark was run, or is its first since one that it missed. With fewer than three of those on either side, it abstains. Otherwise its change is that of its own median, over the nearest builds of the shift's two stretches: at least five on each side, or all that there are. The exception is a gradual shift that takes in a jump.
 - **Causes.** A shift is put down to the environment exactly when the benchmark is a control, or more controls match it than fall short. A control only matches if its reported change is the same way and at least half as large.
 - **`regressions()`** is exactly the shifts that are slowdowns and aren't put down to the environment, in order.
 - **Groups.** They hold every shift and no others, with no more in all than the histories have, and are oldest first. Each spans at least one build, and all of its builds are among those to suspect for each of its shifts. Sudden and gradual shifts are never together.
 
-It's also proved of a step inside that a control matches if its change is clear of its noise and at least as large as the shift. For a gradual shift, a later step can take that back, if the control jumped where the benchmark didn't.
+It's also proved of a step inside that a control matches if its change is clear of its noise and at least as large as the shift. A later step can take that back, if the control jumped where the benchmark didn't.
 
 ## What's only tested
 The proofs say that what's reported is sound. That a real shift is found is only tested, since it depends on where the stretches are cut. So are these:
 - The noise, in a benchmark and in a control. With it goes whether a control's change is clear, and so that the machine alone is no regression.
 - Which timings are warm-up, that a level is held for `min_builds` in a row, and that the median of an even number of values is halfway between the middle two.
 - Whether a step is sudden, and which small steps add up to a gradual shift.
-- Which of the machine's moves cancel, and how much of a move is the code's. So a size across them is proved to follow its formula, and only tested to be the code's real change.
-- Which steps a control made by itself, its change across the machine's moves, and how many builds any change is measured from.
+- That the machine's quick moves are found, are over within a dozen builds and are matched by most of the controls. Also which of them cancel, which add up to a shift of its own, and how much of a move is the code's. So a size across them is proved to follow its formula, and only tested to be the code's real change.
+- Which steps a control made by itself, that its far shifts don't help it to match, whether it kept pace, its change across the machine's moves, and how many builds any change is measured from.
 - That the builds to suspect take in the change. The claims would let them be the whole history, or just the borders.
 - That shifts which could have come together are grouped, which `Problem` is given, and the text.
 
@@ -98,12 +100,14 @@ On made-up histories (tests/accuracy.tests):
 - With `min_builds` up to 30 and up to 5% noise, at least 98% of 10% spells of 100 builds are found, and at most 3% of those that last half of `min_builds`.
 - At least 95% of brief 8% spells in 0.2% noise are found, even if the rest of the history has 10% noise.
 - At least 95% of 12% declines over 300 builds in 1% noise are found on a machine that shifts once, shifts four times, rotates among three speeds, or has two or ten slow spells. With steady code on those machines, in 1% or 3% noise, at most 3% of histories have a regression.
+- At least 90% of those declines are found if the machine moves by 25% over six or twelve builds, and with steady code at most 3% of histories have a regression.
 - At least 95% of those declines in 1% noise are regressions if the control jumps by 20% partway, and the benchmark doesn't.
 - In 3% noise, at least 92% of those declines are found if the machine rotates or has slow spells.
 - At least 72% of 8% declines in 3% noise are found on a machine that rotates and also creeps by 12%. On that and seven other mixes of jumps and creep, as many are found as if no noisy control could match by keeping pace.
+- In 0.5% noise, a 4% move is left out of at least 95% of 8% declines. At most 3% of histories have any shift on a machine that flips by 2% in 0.5% noise, flips by 3% in 1% noise, or keeps creeping up by 4% and dropping back in 0.5% noise.
 - With steady code on a machine that moves by 6% to 35% every 10 to 30 builds, at most 1.1% of histories of 300 builds have a regression in 1% noise, and 5% in 3% noise. If it creeps by 12% in 3% noise, at most 4% do with ten slow spells, and 10% with three speeds.
 
-A thousand benchmarks with 2,000 builds of ten timings take about six seconds, or twelve if they all creep along with five controls. One benchmark with a million builds takes one or two. With a control, on a machine that shifts 20,000 times, a million builds take about eight. That time grows with the square of the number of shifts.
+A thousand benchmarks with 2,000 builds of ten timings take about six seconds, or fifteen if they all creep along with five controls. One benchmark with a million builds takes one or two. With a control, on a machine that shifts 20,000 times, a million builds take about eight. That time grows with the square of the number of shifts.
 
 ## Limits
 - Noise is taken to be independent from build to build. If your machine wanders by more than `min_size` for several builds at a time, those are shifts. Add a control, or raise `min_size` or `min_builds`.
@@ -113,7 +117,8 @@ A thousand benchmarks with 2,000 builds of ten timings take about six seconds, o
 - Each time the machine shifts and doesn't come back, its move has to be measured from the builds nearby. That adds noise and takes a little of a slope with it, so a faint decline across many such shifts is understated or missed.
 - A change in the machine alone can be a regression if the noise hides it in the controls. Its cause is then most often `:unknown`. In 3% noise with one control, that happens in about 4% of histories of 300 builds in which the machine moves every 20 or so.
 - The errors in measuring the machine's moves can also add up to a gradual shift that never happened, which is usually put down to the environment. In 3% noise they can make a faint decline in the code read that way too.
-- A move of the machine that's below `min_size` isn't left out, so it adds to a gradual shift or hides part of it.
+- A machine that creeps for more than a dozen builds, counting those in which the benchmark was run, isn't left out. It adds to a gradual shift or hides part of it, and the controls are compared with the total. So one that gets faster can hide a decline.
+- A small move isn't left out either if the noise leaves it looking like a creep, or if it's lost inside a stretch. In 1% noise, a 4% move with 20 steady builds on each side is left out most of the time, and in 3% noise it seldom is.
 - If the machine gets faster just as the code gets slower by as much, the benchmark doesn't move, and only the controls' shifts are reported. If the machine gains more, that's a speedup due to the environment, unless the controls are back at an earlier speed.
-- A machine that gets faster over several builds can hide a slow decline around it. So can one that the controls feel far more than the benchmark does.
+- A machine that the controls feel far more than the benchmark does can hide a slow decline.
 - In a noisy benchmark, a control that shifts by itself can still excuse a sudden shift if their builds to suspect are fewer than `min_builds` apart, counting those in which the benchmark was run. For 8% steps in 3% noise, that happens about half the time at five builds, and 3% of the time at ten. A move that isn't one of the control's sudden shifts can excuse it from as far off as the noise hides.

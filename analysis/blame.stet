@@ -7,7 +7,7 @@ pub const clear_errors = 3.0
 // How one control compares with a shift.
 pub type Verdict =
   // It moved the same way by at least half as much, and what's left over is below the minimum size
-  // or within the noise.
+  // or within the noise. For a shift that's made of the machine's quick moves, half is enough.
   | matched
   // It moved the same way by an amount that matters, but too little to explain the shift, or in
   // steps that the benchmark didn't make.

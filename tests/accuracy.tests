@@ -139,7 +139,7 @@ fn wandering(seed: Int) -> List<F64> {
 }
 
 // In 3% noise, the machine's smallest moves are sometimes clear in the benchmark and not in the
-// control. Those are the sudden regressions, and they're the first open question in NOTES.md.
+// control. Those are the sudden regressions, which a rule in NOTES.md allows.
 test "a machine that wanders from speed to speed is seldom a regression" {
   set_time_limit(120s)
   (noise, most_gradual, most_sudden) = each((0.01, 10, 1), (0.03, 20, 30))

@@ -291,7 +291,7 @@ test "a step of the code's at either end of a spell is a regression, among its b
   (factor, cost) = ((1.2).pow(F64(level - 3)), 1.0 + F64(percent) / 100.0)
   at = if is_at_start { 20 } else { 20 + builds }
 
-  // If the two cancel, the benchmark doesn't shift there. That's an open question in NOTES.md.
+  // If the two cancel, the benchmark doesn't shift there. NOTES.md has that rule.
   jump = if is_at_start { cost * factor } else { cost / factor }
   if 0.949 < jump < 1.051 { return }
 

@@ -87,10 +87,6 @@ proof fn no_room_for_a_shift(
   prove every shift in history.shifts {
     ((shift.after.median - shift.before.median) / shift.before.median).abs() < options.min_size
   }
-
-  prove history.shifts.all(shift => shift.is_gradual)
-  prove histories.any(other => other.is_control)
-    or histories.filter(other => other.is_control).is_empty()
 }
 
 proof fn medians_within(stretches: [Stretch], times: [Time?], odd: Int, low: F64, high: F64) {

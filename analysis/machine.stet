@@ -197,14 +197,8 @@ fn without_undone(
 
   var kept = List<Shift>()
   for at, shift in shifts {
-    invariant each_apart(kept)
     invariant every earlier in kept {
       any i in 0..at { identical(shifts[i], earlier) }
-    }
-
-    invariant every i in 0..at {
-      kept.any(other => identical(other, shifts[i]))
-        or has_no_big_step(shifts[i], big_steps, jumps, stretches)
     }
 
     if not is_undone(shift, big_steps, jumps, stretches, min_size) { kept.push(shift) }

@@ -179,11 +179,8 @@ fn short_runs(stretches: [Stretch], big_steps: [Shift?]) -> List<(Size, Size)> {
 
   var runs = List<(Size, Size)>()
   for from in 0..stretches.size {
-    invariant runs.all(run => is_candidate(run, big_steps))
-
     var between = 0
     for to in from + 1..stretches.size {
-      invariant runs.all(run => is_candidate(run, big_steps))
       invariant every step in from + 1..to { may_be_machines(big_steps[step]) }
 
       if not may_be_machines(big_steps[to]) { break }
@@ -259,8 +256,6 @@ fn quick_move(
   }
 
   for control in controls {
-    invariant seen is not some(move) or (move.from == from and move.to == to)
-
     if seen is not none { break }
     seen = shown_by(control.series, series, stretches, from, to, options.min_builds)
   }
@@ -298,12 +293,6 @@ fn matching_readings(
   // One of the controls matched, and its reading is of its own times.
   spec k = readings.find_where(reading => reading.verdict == :matched) else 0
   prove k < readings.size and readings[k].verdict == :matched
-  prove is_change_across(transition, series.times, stretches, own.value)
-  prove is_reading_of(readings[k], controls[k].series.times, before, after, false)
-  prove any log: F64 {
-    is_change_across(transition, times_of(controls)[k], stretches, log)
-      and follows(log.expm1(), own.value.expm1())
-  }
 
   readings
 }

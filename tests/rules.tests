@@ -188,12 +188,12 @@ test "a move of any size that's over within a dozen builds changes none of the c
   is_improving: Bool,
 ) {
   // In each round the code takes a small step, and then the machine moves by that many percent.
-  var costs = steps([(12, 100.0)]), factors = steps([(12, 1.0)])
+  var costs = steps([(12, 100.0)]), factors = steps([(12, 1.0)]), nudges = 0
   for (nudge, over, percent) in events {
     builds = 24 + over
-    step = (1.02).powi(if is_improving { -nudge } else { nudge })
-    (cost, speed) = (costs[costs.size - 1], factors[factors.size - 1])
-    costs.grow_by(builds, cost * step)
+    nudges += if is_improving { -nudge } else { nudge }
+    costs.grow_by(builds, 100.0 * (1.02).powi(nudges))
+    speed = factors[factors.size - 1]
     factors += slide(builds, 12, over, 1.0 + F64(percent) / 100.0).map(factor => speed * factor)
   }
 

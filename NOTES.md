@@ -14,6 +14,13 @@ There are none.
 8. A decline in my code that's big enough and clear of the noise is a regression, even if the machine
    shifted partway through it, by a little or over several builds.
 9. A change in the machine alone, which the controls match, is never a regression.
+10. Making all the timings of any build slower or faster by one factor changes no stretch or shift of a
+    benchmark with a yardstick, apart from rounding and the yardstick's own change.
+11. Naming a yardstick changes no other benchmark's history.
+12. A single outlying build, in a benchmark or in its yardstick, never counts as a lasting shift.
+
+If a benchmark has a yardstick, these rules and those below apply to its relative times, and to its
+controls' times once they're divided by the yardstick's too.
 
 ## Other rules that a user would notice
 - Steps that are each too small are flagged as one gradual shift, once their total reaches the minimum.
@@ -81,3 +88,11 @@ There are none.
 - Shifts are together if they could have come in the same build, whatever their direction or cause.
   Gradual ones are only grouped with each other, and have to share at least half of their builds.
 - A build that a fixed warm-up would leave empty is refused, and not skipped.
+- A relative time never borrows the yardstick's time from another build. Without both, it's unmeasured.
+- A yardstick votes as a control that didn't move. So it takes two other controls to put a shift down to
+  the environment. Its reading in `shift.controls` is 0, and the text gives its own change instead.
+- A yardstick's own change is between its medians in the shift's two stretches, with nothing left out.
+- Yardsticks are only checked once every benchmark has passed the other checks. Then the first benchmark
+  with a fault is refused, for the first of these: its yardstick isn't a control's name, it's a control
+  itself, it shares no build with its yardstick, or a quotient is out of range.
+- A control's quotient that's out of range is refused even in a build where the benchmark wasn't run.

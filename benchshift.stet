@@ -20,6 +20,7 @@ import ./analysis/stats { is_median }
 import ./analysis/stretches { are_distinct, cover, describes }
 import ./analysis/warm_up
 import ./analysis/wording
+import ./analysis/yardsticks { find_bad_quotient, shared_builds }
 
 pub type Time = series.Time
 pub type WarmUp = warm_up.WarmUp
@@ -36,7 +37,14 @@ pub type Verdict = blame.Verdict
 // `measurements` has a list for each build, with that build's timings in the order they were taken.
 // The list is empty if the benchmark wasn't run there. Any unit will do, if bigger means slower.
 // A control is a benchmark whose code never changes.
-pub data Benchmark { name: Text, measurements: List<List<F64>>, is_control: Bool = false }
+pub data Benchmark {
+  name: Text,
+  measurements: List<List<F64>>,
+  is_control: Bool = false,
+  // The name of a control that feels the machine just as this benchmark does. Its shifts are then
+  // found from its relative times, which are its own divided by that control's in the same build.
+  yardstick: Text? = none,
+}
 
 // What was found in one benchmark.
 pub data History {
@@ -69,6 +77,12 @@ pub type Reason =
   | bad_timing(Size)
   // The warm-up `first(n)` would leave nothing of this build.
   | only_warm_up(Size)
+  | yardstick_not_a_control
+  | control_with_yardstick
+  | never_run_with_yardstick
+  // In this build, the time of the named benchmark or control is so far from the yardstick's that
+  // their quotient isn't a positive, finite number.
+  | bad_quotient(Text, Size)
 
 Problem is Shown {
   fn text(self) -> Text {
@@ -78,6 +92,12 @@ Problem is Shown {
       :never_measured => "has no measurements in any build"
       :bad_timing(build) => "has a timing that isn't positive and finite, at build index {build}"
       :only_warm_up(build) => "has no measurements after the warm-up, at build index {build}"
+      :yardstick_not_a_control => "has a yardstick that isn't the name of a control"
+      :control_with_yardstick => "is a control, so it can't have a yardstick"
+      :never_run_with_yardstick => "was never run in the same build as its yardstick"
+      :bad_quotient(name, build) => {
+        "has a yardstick whose time is too far from that of \"{name}\", at build index {build}"
+      }
     }
 
     "benchmark \"{@benchmark}\" {why}"
@@ -115,6 +135,7 @@ pub fn analyze(builds: [Text], benchmarks: [Benchmark], options: Options = Optio
 
   subjects = subjects_of(benchmarks, builds.size, options.warm_up)
   controls = subjects.filter(subject => subject.is_control)
+  for i, benchmark in benchmarks { benchmark.check_yardstick(subjects[i], controls) }
 
   // The controls come first, since their own shifts have a say in the others' causes.
   known = subjects.map(subject => {
@@ -240,6 +261,27 @@ fn Benchmark.level_in(self, build: Size, rule: WarmUp) -> warm_up.Level? {
   if timings.is_empty() { return none }
   if timings.any(timing => Time.of(timing) is none) { fail @problem(:bad_timing(build)) }
   warm_up.level_of(timings, rule) else fail @problem(:only_warm_up(build))
+}
+
+// `subject` has the benchmark's own times.
+fn Benchmark.check_yardstick(self, subject: Subject, controls: [Subject]) {
+  name = @yardstick else return
+  yardstick = controls.first_where(control => control.name == name)
+    else fail @problem(:yardstick_not_a_control)
+
+  if @is_control { fail @problem(:control_with_yardstick) }
+  if shared_builds(subject.series.times, yardstick.series.times) == 0 {
+    fail @problem(:never_run_with_yardstick)
+  }
+
+  @check_quotients(subject, yardstick)
+  for control in controls { @check_quotients(control, yardstick) }
+}
+
+fn Benchmark.check_quotients(self, divided: Subject, yardstick: Subject) {
+  if find_bad_quotient(divided.series.times, yardstick.series.times) is some(build) {
+    fail @problem(:bad_quotient(divided.name, build))
+  }
 }
 
 fn Benchmark.problem(self, reason: Reason) -> Problem { Problem { benchmark: @name, reason } }

@@ -15,6 +15,10 @@ pub fn control(name: Str, times: [F64]) -> Benchmark {
   Benchmark { ..benchmark(name, times), is_control: true }
 }
 
+pub fn against(yardstick: Str, name: Str, times: [F64]) -> Benchmark {
+  Benchmark { ..benchmark(name, times), yardstick }
+}
+
 // Analyzes benchmarks whose builds are named b0, b1 and so on.
 pub fn report_on(benchmarks: [Benchmark], options: Options = Options {}) -> Report {
   builds = List.filled_by(benchmarks[0].measurements.size, build => "b{build}")

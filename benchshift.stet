@@ -20,7 +20,7 @@ import ./analysis/stats { is_median }
 import ./analysis/stretches { are_distinct, cover, describes }
 import ./analysis/warm_up
 import ./analysis/wording
-import ./analysis/yardsticks { find_bad_quotient, shared_builds }
+import ./analysis/yardsticks { find_bad_quotient, relative, shared_builds }
 
 pub type Time = series.Time
 pub type WarmUp = warm_up.WarmUp
@@ -54,8 +54,13 @@ pub data History {
   times: List<Time?>,
   // For each build, how many measurements were discarded as warm-up.
   discarded: List<Size>,
+  // If there's a yardstick, these are found from the relative times.
   stretches: List<Stretch>,
   shifts: List<Shift>,
+  yardstick: Text? = none,
+  // For each build, its time divided by the yardstick's, or none if either wasn't run. The list is
+  // empty if there's no yardstick.
+  relative_times: List<Time?> = [],
 }
 
 // The histories are in the same order as the benchmarks. The groups have all of their shifts,
@@ -138,11 +143,23 @@ pub fn analyze(builds: [Text], benchmarks: [Benchmark], options: Options = Optio
   for i, benchmark in benchmarks { benchmark.check_yardstick(subjects[i], controls) }
 
   // The controls come first, since their own shifts have a say in the others' causes.
-  known = subjects.map(subject => {
+  var known = subjects.map(subject => {
     if subject.is_control { some(history_of(subject, [], [], options)) } else { none }
   })
 
   control_shifts = known.filter_map(history => history?.shifts)
+
+  // The benchmarks that share a yardstick share the work of dividing the controls by it.
+  for yardstick in controls {
+    if not benchmarks.any(benchmark => benchmark.yardstick == yardstick.name) { continue }
+    divided = Divided(controls, yardstick, options)
+    for i, benchmark in benchmarks {
+      if benchmark.yardstick == yardstick.name {
+        known[i] = relative_history(subjects[i], yardstick, divided, options)
+      }
+    }
+  }
+
   histories = List.filled_by(subjects.size, i => {
     known[i] else history_of(subjects[i], controls, control_shifts, options)
   })
@@ -200,6 +217,34 @@ fn history_of(
 
   prove identical(evidence(subject, history.stretches, alongside), evidence_of(history, controls))
   history
+}
+
+// The controls with their times divided by a yardstick's, and each one's own shifts in those times.
+type Divided { controls: List<Subject>, shifts: List<List<Shift>> }
+
+fn Divided.new(controls: [Subject], yardstick: Subject, options: Options) -> Divided {
+  divided = controls.map(control => relative(control, yardstick))
+  shifts = divided.map(control => {
+    if control.series.builds.is_empty() { return List<Shift>() }
+    history_of(control, [], [], options).shifts
+  })
+
+  Divided { controls: divided, shifts }
+}
+
+fn relative_history(
+  subject: Subject,
+  yardstick: Subject,
+  divided: Divided,
+  options: Options,
+) -> History {
+  found = history_of(relative(subject, yardstick), divided.controls, divided.shifts, options)
+  History {
+    ..found,
+    times: subject.series.times,
+    yardstick: yardstick.name,
+    relative_times: found.times,
+  }
 }
 
 // Checks the benchmarks, and reduces each to a time for each build.

@@ -1,5 +1,25 @@
 // Divides times by a yardstick's, build by build, which takes the machine out of them.
-import ./series { Time }
+import ./series { Series, Subject, Time }
+
+// Returns the benchmark or control with its relative times in place of its own.
+pub fn relative(subject: Subject, yardstick: Subject) -> Subject {
+  Subject {
+    name: subject.name,
+    is_control: subject.is_control,
+    series: Series(quotients(subject.series.times, yardstick.series.times)),
+    discarded: subject.discarded,
+  }
+}
+
+// A build only has a quotient if both were run in it. The next build may have had another runner.
+fn quotients(times: [Time?], yardstick: [Time?]) -> List<Time?> {
+  require times.size == yardstick.size
+
+  List.filled_by(times.size, build => {
+    (time, unit) = (try times[build], try yardstick[build])
+    some(Time.of(time / unit) else panic("a quotient that's out of range has been refused"))
+  })
+}
 
 // Counts the builds in which both were run.
 pub fn shared_builds(times: [Time?], yardstick: [Time?]) -> Size {

@@ -25,12 +25,28 @@ pub fn report_on(benchmarks: [Benchmark], options: Options = Options {}) -> Repo
   benchshift.analyze(builds, benchmarks, options)
 }
 
+// Multiplies each build's time by that build's factor.
+pub fn scaled(times: [F64], factors: [F64]) -> List<F64> {
+  List.filled_by(times.size, build => times[build] * factors[build])
+}
+
 // Analyzes `parse`, whose code has those costs, and the control `spin`, on a machine that
 // multiplies each build's times by that factor. Each benchmark has noise of its own.
-pub fn on_machine(costs: [F64], factors: [F64], noise: F64 = 0.0, seed: Int = 0) -> Report {
-  parse = List.filled_by(costs.size, build => costs[build] * factors[build])
+pub fn on_machine(
+  costs: [F64],
+  factors: [F64],
+  noise: F64 = 0.0,
+  seed: Int = 0,
+  yardstick: Text? = none,
+) -> Report {
+  parse = benchmark("parse", noisy(scaled(costs, factors), noise, 2 * seed))
   report_on([
-    benchmark("parse", noisy(parse, noise, 2 * seed)),
+    Benchmark { ..parse, yardstick },
     control("spin", noisy(factors.map(factor => 50.0 * factor), noise, 2 * seed + 1)),
   ])
+}
+
+// Does the same, with `spin` as the yardstick of `parse`.
+pub fn with_yardstick(costs: [F64], factors: [F64], noise: F64 = 0.0, seed: Int = 0) -> Report {
+  on_machine(costs, factors, noise, seed, "spin")
 }

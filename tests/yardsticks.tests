@@ -1,0 +1,152 @@
+// Benchmarks that are measured against a yardstick.
+import benchshift { Benchmark, History, Options, Report }
+import ../analysis/samples { noisy, slide, steps }
+import ./helpers { against, benchmark, control, on_machine, report_on, scaled, with_yardstick }
+
+fn spans(history: History) -> List<(Size, Size)> {
+  history.stretches.map(stretch => (stretch.start, stretch.end))
+}
+
+fn three_runners(builds: Size) -> List<F64> {
+  List.filled_by(builds, build => [1.0, 1.15, 1.35][build % 3])
+}
+
+test "a regression is found on runners of different speeds" {
+  (costs, factors) = (steps([(35, 100.0), (5, 110.0)]), three_runners(40))
+  report = with_yardstick(costs, factors)
+  parse = report.histories[0]
+  expect parse.yardstick == "spin" and spans(parse) == [(0, 35), (35, 40)]
+  expect parse.stretches[0].median.is_near(2.0, 1e-12)
+  expect parse.stretches[1].median.is_near(2.2, 1e-12)
+  expect parse.times[1] is some(time) and time.is_near(115.0, 1e-12)
+  expect report.regressions() is [shift] and shift.began == 35 and shift.cause == :code
+
+  without = on_machine(costs, factors)
+  expect "{without}" == "No lasting shifts."
+  expect without.histories[0].yardstick is none and without.histories[0].relative_times.is_empty()
+}
+
+// The machine gets 30% faster at build 20, and the code goes to that cost.
+fn on_faster_machine(cost: F64) -> Report {
+  factors = steps([(20, 1.0), (20, 0.7)])
+  times = scaled(steps([(20, 100.0), (20, cost)]), factors)
+  report_on([
+    against("spin", "parse", times),
+    benchmark("plain", times),
+    control("spin", factors.map(factor => 50.0 * factor)),
+  ])
+}
+
+test "code can have a regression though its own timings fell" {
+  expect on_faster_machine(120.0).regressions().map(shift => shift.benchmark) == ["parse"]
+
+  steady = on_faster_machine(100.0).histories[0]
+  expect spans(steady) == [(0, 40)] and steady.shifts.is_empty()
+}
+
+test "a decline is found on a machine that creeps the other way" {
+  costs = steps([(20, 100.0), (20, 102.0), (40, 104.0), (20, 106.0), (20, 108.0)])
+  factors = slide(120, 0, 119, 0.8)
+  [shift] = with_yardstick(costs, factors).regressions() else panic("not one regression")
+  expect shift.is_gradual and shift.size.is_near(0.08, 1e-12)
+  expect shift.began == 20 and shift.cause == :code
+  expect on_machine(costs, factors).regressions().is_empty()
+}
+
+// The code gets 20% slower at build 20.
+fn beside(spin: [F64], others: List<Benchmark> = []) -> Report {
+  parse = against("spin", "parse", steps([(20, 100.0), (20, 120.0)]))
+  report_on([parse, control("spin", spin)] + others)
+}
+
+test "a build without the yardstick has no relative time, and borrows none" {
+  parse = beside(steps([(18, 50.0), (4, 0.0), (18, 50.0)])).histories[0]
+  expect parse.times[17..23].filter_map(time => time).size == 6
+  expect parse.relative_times[17..23] == [some(2.0), none, none, none, none, some(2.4)]
+  expect spans(parse) == [(0, 22), (22, 40)]
+}
+
+// Only `spin` moves. There are that many other controls.
+fn with_lone_yardstick(others: Size) -> Report {
+  benchmarks: List<Benchmark> = [
+    against("spin", "parse", steps([(40, 100.0)])),
+    control("spin", steps([(20, 50.0), (20, 40.0)])),
+    control("disk", steps([(40, 10.0)])),
+    control("net", steps([(40, 7.0)])),
+  ]
+
+  report_on(benchmarks[..2 + others])
+}
+
+test "it takes two other controls to outvote a yardstick that moved by itself" {
+  (others, cause, regressions) = each((0, "code", 1), (1, "mixed", 1), (2, "environment", 0))
+  report = with_lone_yardstick(others)
+  expect report.histories[0].shifts is [shift] and shift.size == 0.25 and shift.cause.name == cause
+  expect report.regressions().size == regressions
+  expect report.histories[1].shifts.map(shift => shift.size) == [-0.2]
+  expect report.histories[2..].all(history => history.shifts.is_empty())
+}
+
+test "each has its own warm-up, and one wild build in the yardstick is no shift" {
+  parse = Benchmark {
+    name: "parse",
+    measurements: List.filled(20, [300.0, 100.0].list()),
+    yardstick: "spin",
+  }
+
+  spin = Benchmark {
+    name: "spin",
+    measurements: List.filled_by(20, build => [200.0, if build == 10 { 5.0 } else { 50.0 }].list()),
+    is_control: true,
+  }
+
+  history = report_on([parse, spin], Options { warm_up: :first(1) }).histories[0]
+  expect history.relative_times.map(time => F64(time else panic("not measured")))
+    == steps([(10, 2.0), (1, 20.0), (9, 2.0)])
+  expect history.discarded == List.filled(20, 1)
+  expect spans(history) == [(0, 20)] and history.shifts.is_empty()
+}
+
+test "a control that was never run with the yardstick abstains" {
+  spin = List.filled_by(40, build => if build % 2 == 0 { 50.0 } else { 0.0 })
+  disk = control("disk", spin.map(time => 50.0 - time))
+  expect beside(spin, [disk]).histories[0].shifts is [shift]
+    and shift.cause == :code
+    and shift.controls[1].size is none
+    and shift.controls[1].verdict == :unclear
+}
+
+test "each benchmark goes by its own yardstick" {
+  (cpu, io) = (three_runners(40), steps([(10, 1.0), (30, 2.0)]))
+  report = report_on([
+    against("disk", "load", scaled(steps([(30, 10.0), (10, 12.0)]), io)),
+    against("spin", "parse", scaled(steps([(20, 100.0), (20, 110.0)]), cpu)),
+    control("spin", cpu),
+    control("disk", io),
+  ])
+
+  expect report.histories[0].shifts.map(shift => shift.began) == [30]
+  expect report.histories[1].shifts.map(shift => shift.began) == [20]
+}
+
+test "a control's far shift is looked for in its divided times, where the runners don't hide it" {
+  factors = three_runners(120)
+  spin = control("spin", factors)
+  var helped = 0
+  for seed in 0..20 {
+    own = noisy(steps([(50, 100.0), (70, 108.0)]), 0.03, seed)
+    theirs = noisy(steps([(60, 10.0), (60, 10.8)]), 0.03, 100 + seed)
+    report = report_on([
+      against("spin", "parse", scaled(own, factors)),
+      spin,
+      control("disk", scaled(theirs, factors)),
+    ])
+
+    readings = report.histories[0].shifts.map(shift => shift.controls[1])
+    expect readings.all(reading => reading.verdict != :matched)
+    helped += readings.count(reading => reading.size is some(size) and size > 0.06)
+  }
+
+  // These are the ones that would have matched.
+  expect helped > 0
+}

@@ -33,6 +33,7 @@ pub type Group = groups.Group
 pub type Cause = blame.Cause
 pub type Reading = blame.Reading
 pub type Verdict = blame.Verdict
+pub type YardstickChange = yardsticks.YardstickChange
 
 // `measurements` has a list for each build, with that build's timings in the order they were taken.
 // The list is empty if the benchmark wasn't run there. Any unit will do, if bigger means slower.

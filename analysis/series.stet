@@ -42,7 +42,17 @@ spec fn is_index_of(times: [Time?], builds: [Size], logs: [F64]) -> Bool {
 }
 
 // A benchmark, reduced to a time for each build. `discarded` counts each build's warm-up.
-pub data Subject { name: Text, is_control: Bool, series: Series, discarded: List<Size> }
+pub data Subject {
+  name: Text,
+  is_control: Bool,
+  series: Series,
+  discarded: List<Size>,
+  // What its times were divided by, if they're relative.
+  yardstick: Yardstick? = none,
+}
+
+// A control, with its own time in each build.
+pub data Yardstick { name: Text, times: List<Time?> }
 
 // A quantity in logarithms, and its standard error.
 pub data Estimate { value: F64, error: F64 }

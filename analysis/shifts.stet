@@ -14,6 +14,7 @@ import ./options { MinSize, Options }
 import ./series { Estimate, Subject, Time }
 import ./stretches { Stretch, change, cover, cover_is_ordered, log_change, threshold }
 import ./transitions { Transition, find_transitions, have_builds, is_followed, times_of }
+import ./yardsticks { YardstickChange, yardstick_change }
 
 // A lasting change in one benchmark's time.
 pub data Shift {
@@ -35,6 +36,9 @@ pub data Shift {
   cause: Cause,
   // How each control moved at the same time. This is empty if the benchmark is itself a control.
   controls: List<Reading>,
+  // If the benchmark has a yardstick, all of the above is about times that were divided by it, so
+  // it's among the controls as one that didn't move. This is what it did itself.
+  yardstick: YardstickChange? = none,
 }
 
 // The shift goes from one of these stretches to a later one, within the builds to suspect. Its
@@ -522,6 +526,7 @@ fn shift_of(
     size: moved.size,
     cause: if subject.is_control { :environment } else { cause_from(readings) },
     controls: readings,
+    yardstick: yardstick_change(subject, before, after),
   }
 }
 

@@ -2,6 +2,7 @@
 import ./blame { Cause, Reading }
 import ./groups { Group }
 import ./shifts { Shift }
+import ./yardsticks { YardstickChange }
 
 // Returns a heading for each group, and a line for each of its shifts. `builds` has their names.
 pub fn describe(groups: [Group], builds: [Text]) -> Text {
@@ -28,9 +29,11 @@ fn heading(group: Group, builds: [Text]) -> Text {
 }
 
 fn line(shift: Shift, builds: [Text]) -> Text {
-  var text = "{shift.benchmark} {percent(shift.size)} since {builds[shift.began]}"
-  text.add(", {blame_for(shift.cause)}")
-  if not shift.controls.is_empty() { text.add(" ({shift.controls.map(reading).join(", ")})") }
+  var text = "{shift.benchmark} {percent(shift.size)}"
+  if shift.yardstick is some(yardstick) { text.add(" against {yardstick.name}") }
+  text.add(" since {builds[shift.began]}, {blame_for(shift.cause)}")
+  readings = shift.controls.map(seen => reading(seen, shift.yardstick))
+  if not readings.is_empty() { text.add(" ({readings.join(", ")})") }
   text
 }
 
@@ -41,7 +44,11 @@ table blame_for(cause: Cause) -> Str {
   :unknown     => "with no control that can tell why"
 }
 
-fn reading(seen: Reading) -> Text {
+fn reading(seen: Reading, yardstick: YardstickChange?) -> Text {
+  if yardstick is some(own) and own.name == seen.control {
+    return "{own.name} itself {percent(own.size)}"
+  }
+
   size = seen.size else return "{seen.control} not measured enough"
   doubt = if seen.verdict is :unclear { " but too noisy" } else { "" }
   "{seen.control} {percent(size)}{doubt}"

@@ -1,5 +1,10 @@
 // Divides times by a yardstick's, build by build, which takes the machine out of them.
-import ./series { Series, Subject, Time }
+import ./series { Series, Subject, Time, Yardstick }
+import ./stats
+import ./stretches { Stretch }
+
+// How a yardstick's own median changed from one of a shift's stretches to the other, as a fraction.
+pub data YardstickChange { name: Text, size: F64 }
 
 // Returns the benchmark or control with its relative times in place of its own.
 pub fn relative(subject: Subject, yardstick: Subject) -> Subject {
@@ -8,7 +13,26 @@ pub fn relative(subject: Subject, yardstick: Subject) -> Subject {
     is_control: subject.is_control,
     series: Series(quotients(subject.series.times, yardstick.series.times)),
     discarded: subject.discarded,
+    yardstick: Yardstick { name: yardstick.name, times: yardstick.series.times },
   }
+}
+
+// Returns none if the subject has no yardstick.
+pub fn yardstick_change(subject: Subject, before: Stretch, after: Stretch) -> YardstickChange? {
+  yardstick = try subject.yardstick
+  from = stats.median(times_used(yardstick.times, subject.series.times, before))
+  to = stats.median(times_used(yardstick.times, subject.series.times, after))
+  YardstickChange { name: yardstick.name, size: (to - from) / from }
+}
+
+// Returns the yardstick's times in those of the stretch's builds that have a relative time.
+fn times_used(yardstick: [Time?], relative_times: [Time?], stretch: Stretch) -> List<F64> {
+  var used = List<F64>()
+  for build in stretch.start..stretch.end {
+    if relative_times[build] is not none and yardstick[build] is some(time) { used.push(time) }
+  }
+
+  used
 }
 
 // A build only has a quotient if both were run in it. The next build may have had another runner.

@@ -1,5 +1,5 @@
 // Benchmarks that are measured against a yardstick.
-import benchshift { Benchmark, History, Options, Report }
+import benchshift { Benchmark, History, Options, Reading, Report }
 import ../analysis/samples { noisy, slide, steps }
 import ./helpers { against, benchmark, control, on_machine, report_on, scaled, with_yardstick }
 
@@ -20,6 +20,10 @@ test "a regression is found on runners of different speeds" {
   expect parse.stretches[1].median.is_near(2.2, 1e-12)
   expect parse.times[1] is some(time) and time.is_near(115.0, 1e-12)
   expect report.regressions() is [shift] and shift.began == 35 and shift.cause == :code
+  expect "{report}" == """
+    At b35:
+      parse +10.0% against spin since b35, due to the code (spin itself 0.0%)
+    """
 
   without = on_machine(costs, factors)
   expect "{without}" == "No lasting shifts."
@@ -38,7 +42,15 @@ fn on_faster_machine(cost: F64) -> Report {
 }
 
 test "code can have a regression though its own timings fell" {
-  expect on_faster_machine(120.0).regressions().map(shift => shift.benchmark) == ["parse"]
+  report = on_faster_machine(120.0)
+  expect report.regressions().map(shift => shift.benchmark) == ["parse"]
+  expect report.histories[1..].all(history => history.shifts[0].yardstick is none)
+  expect "{report}" == """
+    At b20:
+      parse +20.0% against spin since b20, due to the code (spin itself -30.0%)
+      plain -16.0% since b20, due to the environment (spin -30.0%)
+      spin -30.0% since b20, due to the environment
+    """
 
   steady = on_faster_machine(100.0).histories[0]
   expect spans(steady) == [(0, 40)] and steady.shifts.is_empty()
@@ -50,6 +62,7 @@ test "a decline is found on a machine that creeps the other way" {
   [shift] = with_yardstick(costs, factors).regressions() else panic("not one regression")
   expect shift.is_gradual and shift.size.is_near(0.08, 1e-12)
   expect shift.began == 20 and shift.cause == :code
+  expect shift.yardstick is some(own) and own.name == "spin" and own.size.is_near(-0.171, 0.0005)
   expect on_machine(costs, factors).regressions().is_empty()
 }
 
@@ -79,9 +92,19 @@ fn with_lone_yardstick(others: Size) -> Report {
 }
 
 test "it takes two other controls to outvote a yardstick that moved by itself" {
-  (others, cause, regressions) = each((0, "code", 1), (1, "mixed", 1), (2, "environment", 0))
+  (others, regressions, why) = each(
+    (0, 1, "due to the code (spin itself -20.0%)"),
+    (1, 1, "only partly matched by the controls (spin itself -20.0%, disk +25.0%)"),
+    (2, 0, "due to the environment (spin itself -20.0%, disk +25.0%, net +25.0%)"),
+  )
+
   report = with_lone_yardstick(others)
-  expect report.histories[0].shifts is [shift] and shift.size == 0.25 and shift.cause.name == cause
+  expect "{report}".lines() == [
+    "At b20:",
+    "  parse +25.0% against spin since b20, {why}",
+    "  spin -20.0% since b20, due to the environment",
+  ]
+
   expect report.regressions().size == regressions
   expect report.histories[1].shifts.map(shift => shift.size) == [-0.2]
   expect report.histories[2..].all(history => history.shifts.is_empty())
@@ -110,10 +133,30 @@ test "each has its own warm-up, and one wild build in the yardstick is no shift"
 test "a control that was never run with the yardstick abstains" {
   spin = List.filled_by(40, build => if build % 2 == 0 { 50.0 } else { 0.0 })
   disk = control("disk", spin.map(time => 50.0 - time))
-  expect beside(spin, [disk]).histories[0].shifts is [shift]
-    and shift.cause == :code
-    and shift.controls[1].size is none
-    and shift.controls[1].verdict == :unclear
+  expect "{beside(spin, [disk])}".lines()[1]
+    == "  parse +20.0% against spin since b20, due to the code "
+      + "(spin itself 0.0%, disk not measured enough)"
+}
+
+test "the yardstick keeps its place among the controls, where its reading is that it didn't move" {
+  report = report_on([
+    control("disk", steps([(20, 10.0), (20, 5.0)])),
+    control("spin", steps([(20, 50.0), (20, 25.0)])),
+    against("spin", "parse", steps([(20, 100.0), (20, 60.0)])),
+  ])
+
+  [shift] = report.regressions() else panic("not one regression")
+  expect shift.controls[1] == Reading { control: "spin", size: 0.0, verdict: :unmatched }
+  expect "{report}".ends_with("due to the code (disk 0.0%, spin itself -50.0%)")
+}
+
+test "the yardstick's own change only goes by the builds that have a relative time" {
+  report = report_on([
+    against("spin", "parse", steps([(5, 100.0), (15, 0.0), (5, 60.0), (15, 0.0)])),
+    control("spin", steps([(5, 50.0), (15, 500.0), (5, 25.0), (15, 1.0)])),
+  ])
+
+  expect report.regressions() is [shift] and shift.yardstick?.size == -0.5
 }
 
 test "each benchmark goes by its own yardstick" {

@@ -20,7 +20,7 @@ import ./analysis/stats { is_median }
 import ./analysis/stretches { are_distinct, cover, describes }
 import ./analysis/warm_up
 import ./analysis/wording
-import ./analysis/yardsticks { find_bad_quotient, relative, shared_builds }
+import ./analysis/yardsticks { count_left_out, find_bad_quotient, relative }
 
 pub type Time = series.Time
 pub type WarmUp = warm_up.WarmUp
@@ -62,6 +62,8 @@ pub data History {
   // For each build, its time divided by the yardstick's, or none if either wasn't run. The list is
   // empty if there's no yardstick.
   relative_times: List<Time?> = [],
+  // How many builds have no relative time because the benchmark was run and the yardstick wasn't.
+  left_out: Size = 0,
 }
 
 // The histories are in the same order as the benchmarks. The groups have all of their shifts,
@@ -69,7 +71,16 @@ pub data History {
 pub data Report { builds: List<Text>, histories: List<History>, groups: List<Group> }
 
 Report is Shown {
-  fn text(self) -> Text { wording.describe(@groups, @builds) }
+  fn text(self) -> Text {
+    var text = wording.describe(@groups, @builds)
+    for history in @histories {
+      if history.yardstick is some(yardstick) and history.left_out > 0 {
+        text.add("\n{wording.left_out(history.name, history.left_out, yardstick)}")
+      }
+    }
+
+    text
+  }
 }
 
 // Why a benchmark was refused.
@@ -245,6 +256,7 @@ fn relative_history(
     times: subject.series.times,
     yardstick: yardstick.name,
     relative_times: found.times,
+    left_out: count_left_out(subject.series.times, yardstick.series.times),
   }
 }
 
@@ -316,7 +328,7 @@ fn Benchmark.check_yardstick(self, subject: Subject, controls: [Subject]) {
     else fail @problem(:yardstick_not_a_control)
 
   if @is_control { fail @problem(:control_with_yardstick) }
-  if shared_builds(subject.series.times, yardstick.series.times) == 0 {
+  if count_left_out(subject.series.times, yardstick.series.times) == subject.series.builds.size {
     fail @problem(:never_run_with_yardstick)
   }
 

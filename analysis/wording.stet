@@ -17,6 +17,11 @@ pub fn describe(groups: [Group], builds: [Text]) -> Text {
   lines.join("\n")
 }
 
+pub fn left_out(benchmark: Str, builds: Size, yardstick: Str) -> Text {
+  noun = if builds == 1 { "build" } else { "builds" }
+  "{benchmark}: {builds} {noun} left out, where {yardstick} wasn't run"
+}
+
 fn heading(group: Group, builds: [Text]) -> Text {
   (first, last) = (builds[group.earliest], builds[group.latest])
   if group.is_gradual {

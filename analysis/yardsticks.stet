@@ -45,13 +45,13 @@ fn quotients(times: [Time?], yardstick: [Time?]) -> List<Time?> {
   })
 }
 
-// Counts the builds in which both were run.
-pub fn shared_builds(times: [Time?], yardstick: [Time?]) -> Size {
+// Counts the builds that have a time, but none for the yardstick.
+pub fn count_left_out(times: [Time?], yardstick: [Time?]) -> Size {
   require times.size == yardstick.size
 
   var count = 0
   for build, time in times {
-    if time is not none and yardstick[build] is not none { count += 1 }
+    if time is not none and yardstick[build] is none { count += 1 }
   }
 
   count

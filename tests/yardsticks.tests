@@ -73,10 +73,40 @@ fn beside(spin: [F64], others: List<Benchmark> = []) -> Report {
 }
 
 test "a build without the yardstick has no relative time, and borrows none" {
-  parse = beside(steps([(18, 50.0), (4, 0.0), (18, 50.0)])).histories[0]
+  report = beside(steps([(18, 50.0), (4, 0.0), (18, 50.0)]))
+  parse = report.histories[0]
   expect parse.times[17..23].filter_map(time => time).size == 6
   expect parse.relative_times[17..23] == [some(2.0), none, none, none, none, some(2.4)]
-  expect spans(parse) == [(0, 22), (22, 40)]
+  expect spans(parse) == [(0, 22), (22, 40)] and parse.left_out == 4
+  expect "{report}" == """
+    Somewhere from b18 to b22:
+      parse +20.0% against spin since b22, due to the code (spin itself 0.0%)
+    parse: 4 builds left out, where spin wasn't run
+    """
+}
+
+test "the text says that builds were left out even if there's no shift" {
+  expect "{beside(steps([(20, 50.0), (20, 0.0)]))}" == """
+    No lasting shifts.
+    parse: 20 builds left out, where spin wasn't run
+    """
+}
+
+test "each benchmark that lost builds has a line, and a build in which neither was run isn't lost" {
+  report = report_on([
+    against("spin", "render", steps([(1, 9.0), (1, 0.0), (1001, 9.0)])),
+    against("spin", "search", steps([(1, 9.0), (1002, 0.0)])),
+    benchmark("plain", steps([(1003, 9.0)])),
+    against("spin", "parse", steps([(2, 9.0), (1001, 0.0)])),
+    control("spin", steps([(1, 5.0), (1002, 0.0)])),
+  ])
+
+  expect report.histories.map(history => history.left_out) == [1001, 0, 0, 1, 0]
+  expect "{report}" == """
+    No lasting shifts.
+    render: 1001 builds left out, where spin wasn't run
+    parse: 1 build left out, where spin wasn't run
+    """
 }
 
 // Only `spin` moves. There are that many other controls.

@@ -96,3 +96,6 @@ controls' times once they're divided by the yardstick's too.
   with a fault is refused, for the first of these: its yardstick isn't a control's name, it's a control
   itself, it shares no build with its yardstick, or a quotient is out of range.
 - A control's quotient that's out of range is refused even in a build where the benchmark wasn't run.
+- Relative times that are within 1e-14 of each other, as a fraction, are given one value. Otherwise the
+  runners' speeds would show in their last digits, and hide a coarse timer's flicker. Rounding can still
+  decide an exact tie, such as a shift of just the minimum size or a build just halfway between two levels.

@@ -3,6 +3,10 @@ import ./series { Series, Subject, Time, Yardstick }
 import ./stats
 import ./stretches { Stretch }
 
+// Two quotients that are within this fraction of each other differ only by rounding. The medians
+// and the division can each add a few times 1e-16.
+const rounding = 1e-14
+
 // How a yardstick's own median changed from one of a shift's stretches to the other, as a fraction.
 pub data YardstickChange { name: Text, size: F64 }
 
@@ -11,7 +15,7 @@ pub fn relative(subject: Subject, yardstick: Subject) -> Subject {
   Subject {
     name: subject.name,
     is_control: subject.is_control,
-    series: Series(quotients(subject.series.times, yardstick.series.times)),
+    series: Series(evened(quotients(subject.series.times, yardstick.series.times))),
     discarded: subject.discarded,
     yardstick: Yardstick { name: yardstick.name, times: yardstick.series.times },
   }
@@ -42,6 +46,19 @@ fn quotients(times: [Time?], yardstick: [Time?]) -> List<Time?> {
   List.filled_by(times.size, build => {
     (time, unit) = (try times[build], try yardstick[build])
     some(Time.of(time / unit) else panic("a quotient that's out of range has been refused"))
+  })
+}
+
+// Gives the times that differ only by rounding one value, which is the middle one of them. On
+// runners of different speeds, the same cost comes out with different last digits. Those would pass
+// for the tick of a very fine timer, and so hide the noise of a coarse one.
+fn evened(times: [Time?]) -> List<Time?> {
+  ordered = times.filter_map(time => time).sorted()
+  times.map(measured => {
+    time = try measured
+    first = ordered.partition_point(other => other < time * (1.0 - rounding))
+    end = ordered.partition_point(other => other <= time * (1.0 + rounding))
+    some(ordered[(first + end) / 2])
   })
 }
 

@@ -1,9 +1,9 @@
 // How often the analysis is right, over many made-up histories. The seeds are fixed, and each bound
 // leaves a little room for changes that only move the borderline cases.
-import benchshift { Cause, MinBuilds, Options }
+import benchshift { Cause, MinBuilds, Options, Shift }
 import random
 import ../analysis/samples { noisy, ramp, slide, steps }
-import ./helpers { benchmark, control, on_machine, report_on }
+import ./helpers { benchmark, control, on_machine, report_on, with_yardstick }
 
 const trials = 200
 
@@ -372,4 +372,47 @@ test "a machine that only goes back and forth by a little seldom has a gradual s
   }
 
   expect alarms <= trials * 3 / 100
+}
+
+// Counts the histories that pass, out of a thousand. Each build's runner has one of three speeds.
+fn on_three_runners(costs: [F64], yardstick: Text?, passes: fn([Shift]) -> Bool) -> Size {
+  var count = 0
+  for seed in 0..1000 {
+    var rng = random.new(-1 - seed)
+    machine = costs.map(_ => [1.0, 1.15, 1.35][rng.below(3)])
+    count += Int(passes(on_machine(costs, machine, 0.01, seed, yardstick).regressions()))
+  }
+
+  count
+}
+
+test "a 10% step on runners of three speeds is found within five builds, but only by a yardstick" {
+  set_time_limit(120s)
+  costs = steps([(100, 100.0), (5, 110.0)])
+  expect on_three_runners(costs, "spin", found => found is [shift] and shift.began == 100) >= 980
+  expect on_three_runners(costs, none, found => not found.is_empty()) <= 10
+}
+
+test "so is a 12% decline on those runners" {
+  set_time_limit(120s)
+  costs = ramp(299, 100.0, 112.0) + [112.0]
+  expect on_three_runners(costs, "spin", found => not found.is_empty()) >= 980
+  expect on_three_runners(costs, none, found => not found.is_empty()) <= 80
+}
+
+test "steady code on those runners seldom has a regression against its yardstick" {
+  set_time_limit(120s)
+  expect on_three_runners(steps([(300, 100.0)]), "spin", found => not found.is_empty()) <= 10
+}
+
+test "a machine that creeps by 15% in 4% noise is seldom a regression if there's a yardstick" {
+  set_time_limit(120s)
+  (costs, machine) = (steps([(300, 100.0)]), ramp(300, 1.0, 1.15))
+  var without = 0, alarms = 0
+  for seed in 0..1000 {
+    without += Int(not on_machine(costs, machine, 0.04, seed).regressions().is_empty())
+    alarms += Int(not with_yardstick(costs, machine, 0.04, seed).regressions().is_empty())
+  }
+
+  expect without <= 100 and alarms <= 10
 }

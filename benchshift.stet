@@ -156,24 +156,26 @@ pub fn analyze(builds: [Text], benchmarks: [Benchmark], options: Options = Optio
 
   // The controls come first, since their own shifts have a say in the others' causes.
   var known = subjects.map(subject => {
-    if subject.is_control { some(history_of(subject, [], [], options)) } else { none }
+    if subject.is_control { some(control_history(subject, options)) } else { none }
   })
 
   control_shifts = known.filter_map(history => history?.shifts)
 
   // The benchmarks that share a yardstick share the work of dividing the controls by it.
   for yardstick in controls {
-    if not benchmarks.any(benchmark => benchmark.yardstick == yardstick.name) { continue }
-    divided = Divided(controls, yardstick, options)
+    var divided = Divided {}
     for i, benchmark in benchmarks {
       if benchmark.yardstick == yardstick.name {
-        known[i] = relative_history(subjects[i], yardstick, divided, options)
+        known[i] = relative_history(subjects[i], yardstick, controls, edit divided, options)
       }
     }
   }
 
   histories = List.filled_by(subjects.size, i => {
-    known[i] else history_of(subjects[i], controls, control_shifts, options)
+    known[i] else {
+      steady = stretches.divide(subjects[i].series, options.min_builds)
+      history_of(subjects[i], steady, controls, control_shifts, options)
+    }
   })
 
   prove every i, history in histories {
@@ -201,9 +203,14 @@ pub fn Report.history(self, name: Str) -> read History? {
   @histories.first_where(history => history.name == name)
 }
 
-// `control_shifts` has each control's own shifts.
+fn control_history(control: Subject, options: Options) -> History {
+  history_of(control, stretches.divide(control.series, options.min_builds), [], [], options)
+}
+
+// `steady` has the subject's stretches, and `control_shifts` has each control's own shifts.
 fn history_of(
   subject: Subject,
+  steady: [Stretch],
   controls: [Subject],
   control_shifts: [List<Shift>],
   options: Options,
@@ -216,7 +223,6 @@ fn history_of(
   claim is_read_of(result, controls)
     and is_measured_from(result, evidence_of(result, controls), options)
 
-  steady = stretches.divide(subject.series, options.min_builds)
   alongside = controls.map(control => control.alongside(subject.series))
   history = History {
     name: subject.name,
@@ -231,26 +237,34 @@ fn history_of(
   history
 }
 
-// The controls with their times divided by a yardstick's, and each one's own shifts in those times.
-type Divided { controls: List<Subject>, shifts: List<List<Shift>> }
-
-fn Divided.new(controls: [Subject], yardstick: Subject, options: Options) -> Divided {
-  divided = controls.map(control => relative(control, yardstick))
-  shifts = divided.map(control => {
-    if control.series.builds.is_empty() { return List<Shift>() }
-    history_of(control, [], [], options).shifts
-  })
-
-  Divided { controls: divided, shifts }
+// The controls with their times divided by one yardstick's, and their own shifts in those times.
+// Every control could be a yardstick, so neither is worked out until a benchmark needs it.
+type Divided {
+  controls: List<Subject> = [],
+  // A control's list is empty until its position is among those that were searched.
+  shifts: List<List<Shift>> = [],
+  searched: Set<Size> = Set(),
 }
 
 fn relative_history(
   subject: Subject,
   yardstick: Subject,
-  divided: Divided,
+  controls: [Subject],
+  edit divided: Divided,
   options: Options,
 ) -> History {
-  found = history_of(relative(subject, yardstick), divided.controls, divided.shifts, options)
+  own = relative(subject, yardstick)
+  steady = stretches.divide(own.series, options.min_builds)
+  if steady.size > 1 and divided.controls.is_empty() {
+    divided.controls = controls.map(control => relative(control, yardstick))
+    divided.shifts = controls.map(_ => List<Shift>())
+  }
+
+  var found = history_of(own, steady, divided.controls, divided.shifts, options)
+  if divided.search_matching(found.shifts, options) {
+    found = history_of(own, steady, divided.controls, divided.shifts, options)
+  }
+
   History {
     ..found,
     times: subject.series.times,
@@ -258,6 +272,22 @@ fn relative_history(
     relative_times: found.times,
     left_out: count_left_out(subject.series.times, yardstick.series.times),
   }
+}
+
+// A control's own shifts only have a say where it matches a sudden shift. This finds those of each
+// control that matches one of these, and returns whether any are new.
+fn Divided.search_matching(edit self, shifts: [Shift], options: Options) -> Bool {
+  var has_news = false
+  for k, control in @controls {
+    matches = shifts.any(shift => not shift.is_gradual and shift.controls[k].verdict is :matched)
+    if matches and not @searched.has(k) {
+      @searched.add(k)
+      @shifts[k] = control_history(control, options).shifts
+      has_news = has_news or not @shifts[k].is_empty()
+    }
+  }
+
+  has_news
 }
 
 // Checks the benchmarks, and reduces each to a time for each build.

@@ -14,11 +14,35 @@ fn made_up(name: Str, builds: Size, repeats: Size, seed: Int, level: fn(Size) ->
 }
 
 fn timed(title: Str, benchmarks: [Benchmark]) -> Report {
+  (report, time) = run(benchmarks)
+  Console.print("{title}: {time}")
+  report
+}
+
+fn run(benchmarks: [Benchmark]) -> (Report, Duration) {
   builds = List.filled_by(benchmarks[0].measurements.size, build => "b{build}")
   start = Clock.monotonic()
   report = benchshift.analyze(builds, benchmarks)
-  Console.print("{title}: {Clock.monotonic() - start}")
-  report
+  (report, Clock.monotonic() - start)
+}
+
+// Gives the benchmarks each of the controls in turn as their yardstick, and checks that this at
+// most doubles the time. It goes by the best of a few tries, since the machine may be busy.
+fn timed_with_yardsticks(title: Str, benchmarks: [Benchmark]) -> Report {
+  controls = benchmarks.filter(other => other.is_control).map(control => control.name)
+  named = List.filled_by(benchmarks.size, i => {
+    if benchmarks[i].is_control { return benchmarks[i] }
+    Benchmark { ..benchmarks[i], yardstick: controls[i % controls.size] }
+  })
+
+  for _ in 0..5 {
+    (_, without) = run(benchmarks)
+    (report, time) = run(named)
+    Console.print("{title}: {time} with yardsticks, and {without} without")
+    if time <= without * 2 { return report }
+  }
+
+  panic("the yardsticks more than doubled the time")
 }
 
 // The machine slows down at build 1000, and each benchmark's own code does at a build before that.
@@ -37,6 +61,23 @@ fn check_suite() {
   }
 
   if report.groups.last()?.shifts.size != 205 { panic("the machine's shift isn't one group") }
+
+  relative = timed_with_yardsticks("The same", benchmarks)
+  if relative.regressions().map(shift => shift.began) != List.filled_by(200, i => 100 + i) {
+    panic("the regressions against the yardsticks aren't the planted ones")
+  }
+}
+
+// Each benchmark has a yardstick of its own, so dividing every control by each would be quadratic.
+fn check_many_yardsticks() {
+  benchmarks = List.filled_by(200, i => {
+    made_up("{if i >= 100 { "control" } else { "benchmark" }} {i}", 2000, 1, i, build => {
+      if i == 0 and build >= 1000 { 1.2 } else { 1.0 }
+    })
+  })
+
+  report = timed_with_yardsticks("100 benchmarks and 100 controls", benchmarks)
+  if report.regressions().map(shift => shift.began) != [1000] { panic("not the planted one") }
 }
 
 fn check_long_histories() {
@@ -81,6 +122,7 @@ fn sliding(build: Size) -> F64 {
 
 fn main() {
   check_suite()
+  check_many_yardsticks()
   check_long_histories()
   check_restless_machine()
   check_small_moves()

@@ -19,6 +19,10 @@ const pace_errors = 2.5
 // A series' logarithms and their noise, in the stretches before and after a shift.
 pub data Sides { before: [F64], after: [F64], noise_before: F64, noise_after: F64 }
 
+// A benchmark's change across a shift, by views that double from `least_view(min_builds)` builds on
+// each side until one has them all. It's worked out once, for all of the controls.
+pub data Views { min_builds: MinBuilds, changes: List<Estimate> }
+
 // The machine's jump between two stretches, or else the move back from it. `error` is from
 // measuring it in the benchmark.
 pub data LeftOut { before: Stretch, after: Stretch, error: F64, is_reversed: Bool }
@@ -78,11 +82,11 @@ pub spec fn is_reading_of(
     })
 }
 
-// Compares a control with the shift that `series` made between two of its stretches. `jumps` are
-// left out of the control's change, as they were from the shift. Up to `moving` of the nearest
-// builds on each side are in a move of the machine's, so every view has to outnumber those.
-pub fn read_control(
-  control: Subject,
+// Compares each control with the shift that `series` made between two of its stretches. `jumps` are
+// left out of a control's change, as they were from the shift. Up to `moving` of the nearest builds
+// on each side are in a move of the machine's, so every view has to outnumber those.
+pub fn read_controls(
+  controls: [Subject],
   series: Series,
   before: Stretch,
   after: Stretch,
@@ -90,6 +94,22 @@ pub fn read_control(
   shift: Change,
   options: Options,
   moving: Size = 0,
+) -> List<Reading> {
+  if controls.is_empty() { return [] }
+  builds = least_builds(series, before, after, options.min_builds + moving)
+  own = sides(series, before, after).views(builds)
+  controls.map(control => read_control(control, series, own, before, after, jumps, shift, options))
+}
+
+fn read_control(
+  control: Subject,
+  series: Series,
+  own: Views,
+  before: Stretch,
+  after: Stretch,
+  jumps: [LeftOut],
+  shift: Change,
+  options: Options,
 ) -> Reading {
   claim result.control == control.name
   claim if is_within(control.series.times, before, after) {
@@ -102,8 +122,7 @@ pub fn read_control(
   theirs = sides(control.series, before, after)
   if not theirs.can_tell() { return unmeasured }
 
-  builds = least_builds(series, before, after, options.min_builds + moving)
-  whole = control_change(sides(series, before, after), theirs, builds)
+  whole = control_change(own, theirs)
   prove if is_within(control.series.times, before, after) {
     is_change_in(control.series.times, before, after, whole.value)
   }
@@ -210,12 +229,12 @@ pub fn least_view(min_builds: MinBuilds) -> Size { 2 * min_builds - 1 }
 // steadier answer. So this widens the view for as long as it tells the same story of how the two
 // differ (Lepski's method). It stops short of a later or earlier move by the control alone, which
 // would otherwise be taken for a match.
-pub fn control_change(own: Sides, control: Sides, min_builds: MinBuilds) -> Estimate {
+pub fn control_change(own: Views, control: Sides) -> Estimate {
   claim any view: Size {
     view >= 5 and identical(result.value, nearest_change(control.before, control.after, view))
   }
 
-  var builds = least_view(min_builds), best = control.change(builds)
+  var builds = least_view(own.min_builds), best = control.change(builds), view = 0
   var low = -F64.infinity(), high = F64.infinity()
   spec var best_view = builds
   loop {
@@ -223,7 +242,7 @@ pub fn control_change(own: Sides, control: Sides, min_builds: MinBuilds) -> Esti
     invariant identical(best.value, nearest_change(control.before, control.after, best_view))
 
     moved = control.change(builds)
-    gap = own.change(builds).minus(moved)
+    gap = own.changes[view].minus(moved)
     if gap.value < low or gap.value > high { return best }
     if builds >= max(control.before.size, control.after.size) { return moved }
 
@@ -232,7 +251,20 @@ pub fn control_change(own: Sides, control: Sides, min_builds: MinBuilds) -> Esti
     low = max(low, gap.value - agreement_errors * gap.error)
     high = min(high, gap.value + agreement_errors * gap.error)
     builds *= 2
+
+    // Once the benchmark's view has all of its builds, a wider one is the same.
+    if view + 1 < own.changes.size { view += 1 }
   }
+}
+
+pub fn Sides.views(self, min_builds: MinBuilds) -> Views {
+  var builds = least_view(min_builds), changes: List<Estimate> = [@change(builds)]
+  while builds < max(@before.size, @after.size) {
+    builds *= 2
+    changes.push(@change(builds))
+  }
+
+  Views { min_builds, changes }
 }
 
 pub fn sides(series: Series, before: Stretch, after: Stretch) -> Sides {

@@ -24,7 +24,7 @@ fn read_across_jumps(size: F64, control: Series) -> (Verdict, Text) {
 
   spin = Subject { name: "spin", is_control: true, series: control, discarded: [] }
   shift = Change { size, error: 0.03 }
-  reading = read_control(spin, series, plain[0], last, jumps, shift, Options {})
+  reading = read_controls([spin], series, plain[0], last, jumps, shift, Options {})[0]
   (reading.verdict, (reading.size else panic("not measured")).abs().to_fixed(2))
 }
 

@@ -40,8 +40,8 @@ pub fn discount_far_shifts(
   theirs = Sides { ..sides(control, before, after), before: logs[0], after: logs[1] }
   if not (own.can_tell() and theirs.can_tell()) { return Reading { ..reading, verdict: :unclear } }
 
-  moved =
-    as_change(control_change(own, theirs, least_builds(series, before, after, options.min_builds)))
+  views = own.views(least_builds(series, before, after, options.min_builds))
+  moved = as_change(control_change(views, theirs))
 
   size = reading.size else panic("a control that matches has a size")
   was_helped = (size - moved.size) * shift.size > 0.0

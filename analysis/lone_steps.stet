@@ -33,15 +33,16 @@ pub fn discount_lone_steps(
     (first, last) => has_jump_in(before.start + first, before.start + last),
   )
 
-  (own, theirs) = (sides(series, before, after), sides(control, before, after))
+  own = sides(series, before, after).views(options.min_builds)
+  theirs = sides(control, before, after)
   felt = Sides {
     ..theirs,
     before: logs.first_items(theirs.before.size),
     after: logs.last_items(theirs.after.size),
   }
 
-  whole = control_change(own, theirs, options.min_builds)
-  lone = whole.value - control_change(own, felt, options.min_builds).value
+  whole = control_change(own, theirs)
+  lone = whole.value - control_change(own, felt).value
   rest = Change { size: (size.log1p() - lone).expm1(), error: whole.error.hypot(steps_error) }
   falls_short = judge(shift, rest, options.min_size) is :partly_matched | :unmatched
   if lone * shift.size > 0.0 and falls_short {

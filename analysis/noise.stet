@@ -23,7 +23,12 @@ pub fn noise_of(values: [F64]) -> F64 { noise_among(values, values) }
 pub fn noise_among(values: [F64], nearby: [F64]) -> F64 {
   if values.size < 2 { return least_noise }
 
-  max(max(wobble(gaps_in(values)), flicker(values, nearby)), least_noise)
+  gaps = gaps_in(values)
+  wobbling = max(wobble(gaps), least_noise)
+
+  // Flickers come to less than a tick, and no gap is less than that. This saves sorting for it.
+  if gaps.any(gap => 0.0 < gap <= wobbling) { return wobbling }
+  max(wobbling, flicker(values, nearby))
 }
 
 fn gaps_in(values: [F64]) -> List<F64> {

@@ -2,7 +2,7 @@
 part machine, proofs/apart
 
 import ./blame { Cause, Reading, cause_from, follows, is_halfway, most_match }
-import ./controls { is_reading_of, is_within, read_control }
+import ./controls { is_reading_of, is_within, read_controls }
 import ./course { Course, size_without }
 import ./far_shifts { discount_far_shifts }
 import ./jumps { Jump, are_jumps_in, is_small, measure_jumps }
@@ -496,12 +496,12 @@ fn shift_of(
   readings: List<Reading> = if subject.is_control {
     []
   } else {
-    controls.map(control => {
-      reading = read_control(control, subject.series, before, after, jumps, moved, options, moving)
+    seen = read_controls(controls, subject.series, before, after, jumps, moved, options, moving)
+    List.filled_by(controls.size, k => {
       if move.is_gradual {
         discount_lone_steps(
-          reading,
-          control.series,
+          seen[k],
+          controls[k].series,
           subject.series,
           before,
           after,
@@ -510,7 +510,7 @@ fn shift_of(
           (first, last) => course.has_jump_in(first, last),
         )
       } else {
-        reading
+        seen[k]
       }
     })
   }

@@ -5,7 +5,7 @@
 // would take a decline in the code with them. So a control has to show that the machine was at rest
 // on both sides.
 import ./blame { Cause, Reading, cause_from, follows }
-import ./controls { as_change, border_change, is_change_in, is_reading_of, read_control }
+import ./controls { as_change, border_change, is_change_in, is_reading_of, read_controls }
 import ./onset
 import ./options { MinBuilds, Options }
 import ./rest { find_move, prominence }
@@ -285,9 +285,7 @@ fn matching_readings(
   before = transition.before(stretches[transition.from])
   after = transition.after(stretches[transition.to])
   own = try border_change(series, before, after, options.min_builds)
-  readings = controls.map(
-    control => read_control(control, series, before, after, [], as_change(own), options)
-  )
+  readings = read_controls(controls, series, before, after, [], as_change(own), options)
   if cause_from(readings) is not :environment { return none }
 
   // One of the controls matched, and its reading is of its own times.

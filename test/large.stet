@@ -26,15 +26,18 @@ fn run(benchmarks: [Benchmark]) -> (Report, Duration) {
   (report, Clock.monotonic() - start)
 }
 
-// Gives the benchmarks each of the controls in turn as their yardstick, and checks that this at
-// most doubles the time. It goes by the best of a few tries, since the machine may be busy.
-fn timed_with_yardsticks(title: Str, benchmarks: [Benchmark]) -> Report {
+// Gives the benchmarks each of the controls in turn as their yardstick.
+fn with_yardsticks(benchmarks: [Benchmark]) -> List<Benchmark> {
   controls = benchmarks.filter(other => other.is_control).map(control => control.name)
-  named = List.filled_by(benchmarks.size, i => {
+  List.filled_by(benchmarks.size, i => {
     if benchmarks[i].is_control { return benchmarks[i] }
     Benchmark { ..benchmarks[i], yardstick: controls[i % controls.size] }
   })
+}
 
+// Checks that yardsticks at most double the time. It has a few tries, as the machine may be busy.
+fn timed_with_yardsticks(title: Str, benchmarks: [Benchmark]) -> Report {
+  named = with_yardsticks(benchmarks)
   for _ in 0..5 {
     (_, without) = run(benchmarks)
     (report, time) = run(named)
@@ -65,6 +68,25 @@ fn check_suite() {
   relative = timed_with_yardsticks("The same", benchmarks)
   if relative.regressions().map(shift => shift.began) != List.filled_by(200, i => 100 + i) {
     panic("the regressions against the yardsticks aren't the planted ones")
+  }
+}
+
+// Only the yardsticks find these regressions, so only they have to compare them with the controls.
+// That's mostly sorting, which is far slower when a script isn't optimized. So to compare these two
+// times, use `stet build`.
+fn check_runners() {
+  var rng = random.new(8)
+  runners = List.filled_by(2000, _ => [1.0, 1.15, 1.35][rng.below(3)])
+  benchmarks = List.filled_by(205, i => {
+    made_up("{if i >= 200 { "control" } else { "benchmark" }} {i}", 2000, 10, i, build => {
+      runners[build] * (if i < 200 and build >= 1980 { 1.1 } else { 1.0 })
+    })
+  })
+
+  _ = timed("205 benchmarks on three runners", benchmarks)
+  report = timed("The same, with yardsticks", with_yardsticks(benchmarks))
+  if report.regressions().map(shift => shift.began) != List.filled(200, 1980) {
+    panic("the runners hid a regression")
   }
 }
 
@@ -122,6 +144,7 @@ fn sliding(build: Size) -> F64 {
 
 fn main() {
   check_suite()
+  check_runners()
   check_many_yardsticks()
   check_long_histories()
   check_restless_machine()

@@ -5,7 +5,7 @@
 
 pub module
 
-part proofs/readings
+part relative, proofs/readings
 
 import ./analysis/blame
 import ./analysis/controls as readings { is_reading_of, is_within }
@@ -155,27 +155,16 @@ pub fn analyze(builds: [Text], benchmarks: [Benchmark], options: Options = Optio
   for i, benchmark in benchmarks { benchmark.check_yardstick(subjects[i], controls) }
 
   // The controls come first, since their own shifts have a say in the others' causes.
-  var known = subjects.map(subject => {
+  known = subjects.map(subject => {
     if subject.is_control { some(control_history(subject, options)) } else { none }
   })
 
   control_shifts = known.filter_map(history => history?.shifts)
-
-  // The benchmarks that share a yardstick share the work of dividing the controls by it.
-  for yardstick in controls {
-    var divided = Divided {}
-    for i, benchmark in benchmarks {
-      if benchmark.yardstick == yardstick.name {
-        known[i] = relative_history(subjects[i], yardstick, controls, edit divided, options)
-      }
-    }
-  }
-
+  against = relative_histories(benchmarks, subjects, controls, options)
   histories = List.filled_by(subjects.size, i => {
-    known[i] else {
-      steady = stretches.divide(subjects[i].series, options.min_builds)
-      history_of(subjects[i], steady, controls, control_shifts, options)
-    }
+    if (known[i] else against[i]) is some(history) { return history }
+    steady = stretches.divide(subjects[i].series, options.min_builds)
+    history_of(subjects[i], steady, controls, control_shifts, options)
   })
 
   prove every i, history in histories {
@@ -237,59 +226,6 @@ fn history_of(
   history
 }
 
-// The controls with their times divided by one yardstick's, and their own shifts in those times.
-// Every control could be a yardstick, so neither is worked out until a benchmark needs it.
-type Divided {
-  controls: List<Subject> = [],
-  // A control's list is empty until its position is among those that were searched.
-  shifts: List<List<Shift>> = [],
-  searched: Set<Size> = Set(),
-}
-
-fn relative_history(
-  subject: Subject,
-  yardstick: Subject,
-  controls: [Subject],
-  edit divided: Divided,
-  options: Options,
-) -> History {
-  own = relative(subject, yardstick)
-  steady = stretches.divide(own.series, options.min_builds)
-  if steady.size > 1 and divided.controls.is_empty() {
-    divided.controls = controls.map(control => relative(control, yardstick))
-    divided.shifts = controls.map(_ => List<Shift>())
-  }
-
-  var found = history_of(own, steady, divided.controls, divided.shifts, options)
-  if divided.search_matching(found.shifts, options) {
-    found = history_of(own, steady, divided.controls, divided.shifts, options)
-  }
-
-  History {
-    ..found,
-    times: subject.series.times,
-    yardstick: yardstick.name,
-    relative_times: found.times,
-    left_out: count_left_out(subject.series.times, yardstick.series.times),
-  }
-}
-
-// A control's own shifts only have a say where it matches a sudden shift. This finds those of each
-// control that matches one of these, and returns whether any are new.
-fn Divided.search_matching(edit self, shifts: [Shift], options: Options) -> Bool {
-  var has_news = false
-  for k, control in @controls {
-    matches = shifts.any(shift => not shift.is_gradual and shift.controls[k].verdict is :matched)
-    if matches and not @searched.has(k) {
-      @searched.add(k)
-      @shifts[k] = control_history(control, options).shifts
-      has_news = has_news or not @shifts[k].is_empty()
-    }
-  }
-
-  has_news
-}
-
 // Checks the benchmarks, and reduces each to a time for each build.
 fn subjects_of(benchmarks: [Benchmark], builds: Size, rule: WarmUp) -> List<Subject> {
   claim succeeds == are_usable(benchmarks, builds, rule)
@@ -349,27 +285,6 @@ fn Benchmark.level_in(self, build: Size, rule: WarmUp) -> warm_up.Level? {
   if timings.is_empty() { return none }
   if timings.any(timing => Time.of(timing) is none) { fail @problem(:bad_timing(build)) }
   warm_up.level_of(timings, rule) else fail @problem(:only_warm_up(build))
-}
-
-// `subject` has the benchmark's own times.
-fn Benchmark.check_yardstick(self, subject: Subject, controls: [Subject]) {
-  name = @yardstick else return
-  yardstick = controls.first_where(control => control.name == name)
-    else fail @problem(:yardstick_not_a_control)
-
-  if @is_control { fail @problem(:control_with_yardstick) }
-  if count_left_out(subject.series.times, yardstick.series.times) == subject.series.builds.size {
-    fail @problem(:never_run_with_yardstick)
-  }
-
-  @check_quotients(subject, yardstick)
-  for control in controls { @check_quotients(control, yardstick) }
-}
-
-fn Benchmark.check_quotients(self, divided: Subject, yardstick: Subject) {
-  if find_bad_quotient(divided.series.times, yardstick.series.times) is some(build) {
-    fail @problem(:bad_quotient(divided.name, build))
-  }
 }
 
 fn Benchmark.problem(self, reason: Reason) -> Problem { Problem { benchmark: @name, reason } }

@@ -14,13 +14,16 @@ import ./analysis/options as choices
 import ./analysis/series { Series, Subject, times_alongside }
 import ./analysis/shifts {
   Evidence, are_apart, crosses_jump, evidence, find_shifts, has_every_step, is_attributed,
-  is_between, is_sized, leave_out_jumps,
+  is_between, is_of, is_sized, leave_out_jumps,
 }
 import ./analysis/stats { is_median }
 import ./analysis/stretches { are_distinct, cover, describes }
 import ./analysis/warm_up
 import ./analysis/wording
-import ./analysis/yardsticks { count_left_out, find_bad_quotient, relative }
+import ./analysis/yardsticks {
+  are_quotients, can_divide, count_left_out, find_bad_quotient, is_own_change, lost_builds,
+  relative, share_a_build, were_run_together,
+}
 
 pub type Time = series.Time
 pub type WarmUp = warm_up.WarmUp
@@ -124,7 +127,9 @@ Problem is Shown {
 // Analyzes every benchmark. `builds` names the builds, oldest first.
 pub fn analyze(builds: [Text], benchmarks: [Benchmark], options: Options = Options {}) -> Report
     fails Problem {
-  claim succeeds == are_usable(benchmarks, builds.size, options.warm_up)
+  claim succeeds
+    == (are_usable(benchmarks, builds.size, options.warm_up)
+      and can_use_yardsticks(benchmarks, options.warm_up))
   claim if succeeds {
     result.builds == builds and result.histories.size == benchmarks.size
   }
@@ -133,8 +138,9 @@ pub fn analyze(builds: [Text], benchmarks: [Benchmark], options: Options = Optio
     every i, history in result.histories {
       history.name == benchmarks[i].name
         and history.is_control == benchmarks[i].is_control
+        and history.yardstick == benchmarks[i].yardstick
         and are_warm_times(history.times, history.discarded, benchmarks[i], options.warm_up)
-        and is_divided(history, builds.size, options)
+        and is_divided(judged(history), builds.size, options)
         and is_flagged(history, options)
         and is_explained(history, benchmarks.count(benchmark => benchmark.is_control))
     }
@@ -145,33 +151,28 @@ pub fn analyze(builds: [Text], benchmarks: [Benchmark], options: Options = Optio
   }
 
   claim if succeeds {
-    every history in result.histories {
-      is_read_from(history, result.histories) and is_measured(history, result.histories, options)
-    }
+    every history in result.histories { is_based_on(history, result.histories, options) }
   }
 
   subjects = subjects_of(benchmarks, builds.size, options.warm_up)
   controls = subjects.filter(subject => subject.is_control)
-  for i, benchmark in benchmarks { benchmark.check_yardstick(subjects[i], controls) }
+  proof checks_agree(benchmarks, subjects, options.warm_up)
+  check_yardsticks(benchmarks, subjects, controls)
 
   // The controls come first, since their own shifts have a say in the others' causes.
   known = subjects.map(subject => {
-    if subject.is_control { some(control_history(subject, options)) } else { none }
+    if subject.is_control { some(history_of(subject, [], [], options)) } else { none }
   })
 
   control_shifts = known.filter_map(history => history?.shifts)
   against = relative_histories(benchmarks, subjects, controls, options)
   histories = List.filled_by(subjects.size, i => {
-    if (known[i] else against[i]) is some(history) { return history }
-    steady = stretches.divide(subjects[i].series, options.min_builds)
-    history_of(subjects[i], steady, controls, control_shifts, options)
+    known[i] else against[i] else history_of(subjects[i], controls, control_shifts, options)
   })
 
-  prove every i, history in histories {
-    is_measured_from(history, evidence_of(history, controls), options)
-  } by {
-    prove not subjects[i].is_control
-      or identical(evidence_of(history, []), evidence_of(history, controls))
+  prove every i, history in histories { history.yardstick == benchmarks[i].yardstick }
+  prove every i, history in histories { is_found_for(history, subjects[i], controls, options) } by {
+    needs_no_controls(history, subjects[i], controls, options)
   }
 
   proof reads_histories(subjects, histories, builds.size, options)
@@ -192,12 +193,23 @@ pub fn Report.history(self, name: Str) -> read History? {
   @histories.first_where(history => history.name == name)
 }
 
-fn control_history(control: Subject, options: Options) -> History {
-  history_of(control, stretches.divide(control.series, options.min_builds), [], [], options)
+// `control_shifts` has each control's own shifts.
+fn history_of(
+  subject: Subject,
+  controls: [Subject],
+  control_shifts: [List<Shift>],
+  options: Options,
+) -> History {
+  proved require not subject.is_control or controls.is_empty()
+  claim result.yardstick is none
+  claim subject.yardstick is not none or is_found_for(result, subject, controls, options)
+
+  steady = stretches.divide(subject.series, options.min_builds)
+  history_with(subject, steady, controls, control_shifts, options)
 }
 
-// `steady` has the subject's stretches, and `control_shifts` has each control's own shifts.
-fn history_of(
+// Does the same, where `steady` has the subject's stretches already.
+fn history_with(
   subject: Subject,
   steady: [Stretch],
   controls: [Subject],
@@ -205,6 +217,9 @@ fn history_of(
   options: Options,
 ) -> History {
   proved require not subject.is_control or controls.is_empty()
+  proved require divide_times(steady, subject.series.times, options)
+  claim identical(result.stretches, steady) and result.shifts.all(shift => is_of(shift, subject))
+  claim result.yardstick is none and result.relative_times.is_empty() and result.left_out == 0
   claim result.name == subject.name and result.is_control == subject.is_control
   claim identical(result.times, subject.series.times) and result.discarded == subject.discarded
   claim is_divided(result, subject.series.times.size, options)
@@ -233,7 +248,9 @@ fn subjects_of(benchmarks: [Benchmark], builds: Size, rule: WarmUp) -> List<Subj
     result.size == benchmarks.size and every i, subject in result {
       subject.name == benchmarks[i].name
         and subject.is_control == benchmarks[i].is_control
+        and subject.yardstick is none
         and subject.series.times.size == builds
+        and identical(subject.series.times, warm_times(benchmarks[i], rule))
         and are_warm_times(subject.series.times, subject.discarded, benchmarks[i], rule)
     }
   }
@@ -260,6 +277,8 @@ fn Benchmark.subject(self, rule: WarmUp) -> Subject {
   claim if succeeds {
     result.name == @name
       and result.is_control == @is_control
+      and result.yardstick is none
+      and identical(result.series.times, warm_times(self, rule))
       and are_warm_times(result.series.times, result.discarded, self, rule)
   }
 
@@ -279,6 +298,7 @@ fn Benchmark.level_in(self, build: Size, rule: WarmUp) -> warm_up.Level? {
   claim succeeds == can_reduce(@measurements[build], rule)
   claim if succeeds {
     is_warm_time(result?.time, result?.discarded else 0, @measurements[build], rule)
+      and identical(result, warm_up.level_of(@measurements[build], rule))
   }
 
   timings = @measurements[build]
@@ -309,6 +329,11 @@ spec fn can_reduce(timings: [F64], rule: WarmUp) -> Bool {
     and not (rule is :first(n) and 0 < timings.size <= n)
 }
 
+// The time that a usable benchmark has in each build.
+spec fn warm_times(benchmark: Benchmark, rule: WarmUp) -> [Time?] {
+  benchmark.measurements.map(timings => Time.of(try warm_up.level_of(timings, rule)?.time))
+}
+
 pub spec fn are_warm_times(
   times: [Time?],
   discarded: [Size],
@@ -335,14 +360,14 @@ spec fn is_warm_time(time: F64?, discarded: Int, timings: [F64], rule: WarmUp) -
 // The history's stretches cover the builds, and each has the median of its own builds. If there are
 // several, then each has at least `min_builds` measured builds, and is distinct from the next.
 pub spec fn is_divided(history: History, builds: Int, options: Options) -> Bool {
-  history.times.size == builds
-    and cover(history.stretches, builds)
-    and (every i in 1..history.stretches.size {
-      are_distinct(history.stretches[i - 1], history.stretches[i], history.times)
-    })
-    and every stretch in history.stretches {
-      describes(stretch, history.times)
-        and (history.stretches.size == 1 or stretch.measured >= options.min_builds)
+  history.times.size == builds and divide_times(history.stretches, history.times, options)
+}
+
+spec fn divide_times(steady: [Stretch], times: [Time?], options: Options) -> Bool {
+  cover(steady, times.size)
+    and (every i in 1..steady.size { are_distinct(steady[i - 1], steady[i], times) })
+    and every stretch in steady {
+      describes(stretch, times) and (steady.size == 1 or stretch.measured >= options.min_builds)
     }
 }
 
@@ -352,6 +377,16 @@ pub spec fn is_flagged(history: History, options: Options) -> Bool {
   history.shifts.all(shift => is_between(shift, history.stretches, options.min_size))
     and are_apart(history.shifts)
     and has_every_step(history.shifts, history.stretches, options.min_size)
+}
+
+// The history's shifts were measured and compared with the controls among those histories, after
+// dividing by its yardstick if it has one.
+pub spec fn is_based_on(history: History, histories: [History], options: Options) -> Bool {
+  opaque
+  if history.yardstick is not none { return is_relative(history, controls_in(histories), options) }
+  is_absolute(history)
+    and is_read_from(history, histories)
+    and is_measured(history, histories, options)
 }
 
 // A shift's size is the change in its medians, apart from any moves of the machine's that it leaves

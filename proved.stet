@@ -2,7 +2,7 @@
 // import it.
 import ./analysis/stretches { describes }
 import ./benchshift {
-  Benchmark, History, Options, Report, Stretch, Time, analyze, is_flagged, is_measured,
+  Benchmark, History, Options, Report, Stretch, Time, analyze, is_based_on, is_flagged, judged,
 }
 
 // Every measured build, except perhaps `odd`, took from `low` to `high`.
@@ -27,6 +27,7 @@ pub spec fn is_quiet(history: History, histories: [History]) -> Bool {
 // holds all of the others. However wild that build is, no shift starts or ends outside the range.
 // And if the range is narrower than the minimum size, there's no sudden shift. Then there's no
 // shift at all without a control, which can show that the machine's moves hid a gradual one.
+// If a benchmark has a yardstick, this is about its relative times.
 pub fn analyze_with_outlier(
   builds: [Text],
   benchmarks: [Benchmark],
@@ -37,7 +38,7 @@ pub fn analyze_with_outlier(
 ) -> Report fails benchshift.Problem {
   claim if succeeds {
     every history in result.histories {
-      if others_within(history.times, odd, low, high) {
+      if others_within(judged(history).times, odd, low, high) {
         every shift in history.shifts {
           low <= shift.before.median <= high and low <= shift.after.median <= high
         }
@@ -47,21 +48,24 @@ pub fn analyze_with_outlier(
 
   claim if succeeds and is_narrow(low, high, options.min_size) {
     every history in result.histories {
-      if others_within(history.times, odd, low, high) { is_quiet(history, result.histories) }
+      if others_within(judged(history).times, odd, low, high) {
+        is_quiet(history, result.histories)
+      }
     }
   }
 
   report = analyze(builds, benchmarks, options)
   prove every history in report.histories {
-    if others_within(history.times, odd, low, high) and history.stretches.size > 1 {
+    if others_within(judged(history).times, odd, low, high) and history.stretches.size > 1 {
       every stretch in history.stretches { low <= stretch.median <= high }
     }
   } by {
-    medians_within(history.stretches, history.times, odd, low, high)
+    medians_within(history.stretches, judged(history).times, odd, low, high)
   }
 
   prove every history in report.histories {
-    if others_within(history.times, odd, low, high) and is_narrow(low, high, options.min_size) {
+    if others_within(judged(history).times, odd, low, high)
+        and is_narrow(low, high, options.min_size) {
       is_quiet(history, report.histories)
     }
   } by {
@@ -78,7 +82,7 @@ proof fn no_room_for_a_shift(
   low: F64,
   high: F64,
 ) {
-  require is_flagged(history, options), is_measured(history, histories, options)
+  require is_flagged(history, options), is_based_on(history, histories, options)
   require is_narrow(low, high, options.min_size)
   require history.stretches.size <= 1
     or every stretch in history.stretches { low <= stretch.median <= high }

@@ -82,6 +82,22 @@ pub spec fn is_reading_of(
     })
 }
 
+// The reading is of that control, which only matches the shift if it followed it.
+pub spec fn is_read(
+  reading: Reading,
+  control: Subject,
+  before: Stretch,
+  after: Stretch,
+  has_jumps: Bool,
+  shift: Change,
+) -> Bool {
+  reading.control == control.name
+    and (if is_within(control.series.times, before, after) {
+      is_reading_of(reading, control.series.times, before, after, has_jumps)
+    })
+    and if reading.verdict is :matched { reading.size is some(size) and follows(size, shift.size) }
+}
+
 // Compares each control with the shift that `series` made between two of its stretches. `jumps` are
 // left out of a control's change, as they were from the shift. Up to `moving` of the nearest builds
 // on each side are in a move of the machine's, so every view has to outnumber those.
@@ -95,6 +111,10 @@ pub fn read_controls(
   options: Options,
   moving: Size = 0,
 ) -> List<Reading> {
+  claim result.size == controls.size and every k, reading in result {
+    is_read(reading, controls[k], before, after, not jumps.is_empty(), shift)
+  }
+
   if controls.is_empty() { return [] }
   builds = least_builds(series, before, after, options.min_builds + moving)
   own = sides(series, before, after).views(builds)
@@ -111,12 +131,7 @@ fn read_control(
   shift: Change,
   options: Options,
 ) -> Reading {
-  claim result.control == control.name
-  claim if is_within(control.series.times, before, after) {
-    is_reading_of(result, control.series.times, before, after, not jumps.is_empty())
-  }
-
-  claim if result.verdict is :matched { result.size is some(size) and follows(size, shift.size) }
+  claim is_read(result, control, before, after, not jumps.is_empty(), shift)
 
   unmeasured = Reading { control: control.name, size: none, verdict: :unclear }
   theirs = sides(control.series, before, after)

@@ -122,7 +122,7 @@ fn add_up(
   prove every shift in shifts { is_between(shift, stretches, options.min_size) }
   prove every shift in shifts { is_attributed(shift, subject.is_control, controls.size) }
   prove every shift in shifts { subject.is_control or is_compared(shift, controls, true) }
-  prove every shift in shifts { shift.is_gradual and shift.benchmark == subject.name }
+  prove every shift in shifts { shift.is_gradual and is_of(shift, subject) }
   prove are_whole_steps(others, stretches)
   prove every shift in shifts { leaves_out(shift, others, stretches) }
   prove every shift in shifts { adds_steps(shift, stretches) }
@@ -174,7 +174,7 @@ spec fn is_sound(
 ) -> Bool {
   is_between(shift, stretches, options.min_size)
     and is_attributed(shift, subject.is_control, controls.size)
-    and shift.benchmark == subject.name
+    and is_of(shift, subject)
     and (subject.is_control or is_compared(shift, controls, true))
 }
 

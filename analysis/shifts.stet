@@ -14,7 +14,7 @@ import ./options { MinSize, Options }
 import ./series { Estimate, Subject, Time }
 import ./stretches { Stretch, change, cover, cover_is_ordered, log_change, threshold }
 import ./transitions { Transition, find_transitions, have_builds, is_followed, times_of }
-import ./yardsticks { YardstickChange, yardstick_change }
+import ./yardsticks { YardstickChange, is_yardstick_change, yardstick_change }
 
 // A lasting change in one benchmark's time.
 pub data Shift {
@@ -50,6 +50,12 @@ pub spec fn is_between(shift: Shift, stretches: [Stretch], min_size: F64) -> Boo
     and shift.began == shift.before.end
     and shift.earliest <= shift.began <= shift.after.start <= shift.latest
     and shift.size.abs() >= min_size
+}
+
+// The shift has the subject's name, and the change in its yardstick if it has one.
+pub spec fn is_of(shift: Shift, subject: Subject) -> Bool {
+  shift.benchmark == subject.name
+    and is_yardstick_change(shift.yardstick, subject, shift.before, shift.after)
 }
 
 // A shift's size is the change between its stretches' medians, unless it takes in a move of the
@@ -222,7 +228,7 @@ pub fn find_shifts(
   claim every shift in result { is_sized(shift, crosses_jump(shift, result, seen)) }
   claim every shift in result { is_attributed(shift, subject.is_control, controls.size) }
   claim every shift in result {
-    shift.benchmark == subject.name
+    is_of(shift, subject)
       and (subject.is_control or is_compared(shift, controls, crosses_jump(shift, result, seen)))
   }
 
@@ -319,7 +325,7 @@ fn gradual_shifts(
   }
 
   claim every shift in result {
-    shift.benchmark == subject.name and (subject.is_control or is_compared(shift, controls, true))
+    is_of(shift, subject) and (subject.is_control or is_compared(shift, controls, true))
   }
 
   claim every shift in result {
@@ -386,7 +392,7 @@ fn big_step(
     to > 0
       and describes_move(shift, course, Move { from: to - 1, to, is_gradual: true })
       and shift.size.abs() >= options.min_size
-      and shift.benchmark == subject.name
+      and is_of(shift, subject)
       and (course.is_jump(to) or is_plain(shift, subject, controls))
       and is_attributed(shift, subject.is_control, controls.size)
   }
@@ -423,7 +429,7 @@ fn sudden_shift(
     to > 0
       and describes_move(shift, course, Move { from: to - 1, to, is_gradual: false })
       and shift.size.abs() >= options.min_size
-      and shift.benchmark == subject.name
+      and is_of(shift, subject)
       and (course.is_jump(to) or is_plain(shift, subject, controls))
       and is_attributed(shift, subject.is_control, controls.size)
   }
@@ -474,7 +480,7 @@ fn shift_of(
   controls: [Subject],
   options: Options,
 ) -> Shift {
-  claim describes_move(result, course, move) and result.benchmark == subject.name
+  claim describes_move(result, course, move) and is_of(result, subject)
   claim subject.is_control or is_compared(result, controls, true)
   claim if move.from < move.to and not course.has_jump(move.from, move.to) {
     is_plain(result, subject, controls)

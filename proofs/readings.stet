@@ -1,6 +1,47 @@
 // What's known of the controls as subjects carries over to their histories.
 part of benchshift
 
+// All that `analyze` claims of one history, in terms of subjects.
+spec fn is_found_for(
+  history: History,
+  subject: Subject,
+  controls: [Subject],
+  options: Options,
+) -> Bool {
+  opaque
+  history.name == subject.name
+    and history.is_control == subject.is_control
+    and identical(history.times, subject.series.times)
+    and history.discarded == subject.discarded
+    and is_divided(judged(history), subject.series.times.size, options)
+    and is_flagged(history, options)
+    and is_explained(history, controls.size)
+    and if history.yardstick is none {
+      is_absolute(history)
+        and is_read_of(history, controls)
+        and is_measured_from(history, evidence_of(history, controls), options)
+    } else {
+      is_relative(history, runs_of(controls), options)
+    }
+}
+
+// A control isn't compared with any.
+proof fn needs_no_controls(
+  history: History,
+  subject: Subject,
+  controls: [Subject],
+  options: Options,
+) {
+  claim if subject.is_control
+      and history.yardstick is none
+      and is_found_for(history, subject, [], options) {
+    is_found_for(history, subject, controls, options)
+  }
+
+  prove not history.is_control
+    or identical(evidence_of(history, []), evidence_of(history, controls))
+}
+
 spec fn is_read_of(history: History, controls: [Subject]) -> Bool {
   every shift in history.shifts {
     shift.benchmark == history.name
@@ -49,19 +90,25 @@ proof fn reads_histories(
 ) {
   spec controls = subjects.filter(subject => subject.is_control)
 
-  require are_alike(subjects, histories)
-  require every history in histories {
-    is_divided(history, builds, options)
-      and is_flagged(history, options)
-      and is_read_of(history, controls)
-      and is_measured_from(history, evidence_of(history, controls), options)
+  require subjects.size == histories.size and every i, history in histories {
+    subjects[i].series.times.size == builds
+      and is_found_for(history, subjects[i], controls, options)
   }
 
-  claim every history in histories {
-    is_read_from(history, histories) and is_measured(history, histories, options)
+  claim every i, history in histories {
+    history.name == subjects[i].name
+      and history.is_control == subjects[i].is_control
+      and identical(history.times, subjects[i].series.times)
+      and history.discarded == subjects[i].discarded
+      and is_divided(judged(history), builds, options)
+      and is_flagged(history, options)
+      and is_explained(history, controls.size)
   }
+
+  claim every history in histories { is_based_on(history, histories, options) }
 
   controls_are_alike(subjects, histories)
+  prove identical(controls_in(histories), runs_of(controls))
   prove every history in histories {
     identical(evidence_of(history, controls), evidence_for(history, histories))
   }
@@ -71,10 +118,15 @@ proof fn reads_histories(
   }
 
   prove every history in histories {
-    every shift in history.shifts {
+    history.yardstick is not none or every shift in history.shifts {
       shift.before.start <= shift.before.end <= builds
         and shift.after.start <= shift.after.end <= builds
     }
+  }
+
+  prove every history in histories {
+    history.yardstick is not none
+      or (is_read_from(history, histories) and is_measured(history, histories, options))
   }
 }
 

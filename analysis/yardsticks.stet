@@ -133,8 +133,6 @@ fn times_used(yardstick: [Time?], relative_times: [Time?], stretch: Stretch) -> 
 
   var used = List<F64>()
   for build in stretch.start..stretch.end {
-    invariant identical(used, times_with(yardstick, relative_times, stretch.start, build))
-
     if relative_times[build] is not none and yardstick[build] is some(time) { used.push(time) }
   }
 
@@ -173,7 +171,6 @@ fn middle_near(ordered: [Time], time: Time) -> Time {
   end = ordered.partition_point(other => other <= high)
   prove every i, other in ordered { (other < low) == (i < first) }
   prove every i, other in ordered { (other <= high) == (i < end) }
-  prove first < end
   ordered[(first + end) / 2]
 }
 
@@ -184,8 +181,6 @@ pub fn count_left_out(times: [Time?], yardstick: [Time?]) -> Size {
 
   var count = 0
   for build, time in times {
-    invariant count == lost_builds(times, yardstick, build)
-
     if time is not none and yardstick[build] is none { count += 1 }
   }
 

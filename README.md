@@ -38,8 +38,38 @@ Look into parse at r4
 ```
 demo/main.stet has a longer history, with a fluke, a slower machine and a slow decline.
 
+## Yardsticks
+A control is only consulted once a shift has been found. If your builds land on runners of different speeds, that's too late, since the runners hide the shift. So name a control as the benchmark's yardstick, which is your word that the two feel the machine alike:
+
+```stet
+builds: List<Text> = ["r1", "r2", "r3", "r4", "r5", "r6", "r7"]
+parse = Benchmark {
+  name: "parse",
+  measurements: [[10.0], [13.5], [11.5], [10.0], [14.85], [11.0], [12.65]],
+  yardstick: "spin",
+}
+
+spin = Benchmark {
+  name: "spin",
+  measurements: [[5.0], [6.75], [5.75], [], [6.75], [5.0], [5.75]],
+  is_control: true,
+}
+
+Console.print("{benchshift.analyze(builds, [parse, spin])}")
+```
+```text
+Somewhere from r4 to r5:
+  parse +10.0% against spin since r5, due to the code (spin itself 0.0%)
+parse: 1 build left out, where spin wasn't run
+```
+A build's relative time is the benchmark's time divided by the yardstick's in that same build. If either wasn't run, there's none, and the build counts as unmeasured. The benchmark's stretches and shifts are found from those times, so its code can have a regression though its own timings fell. The controls are divided by the yardstick too, so the yardstick counts as one that didn't move, and it takes two others to put a shift down to the environment.
+
+A yardstick also helps on a machine that creeps. Without one, a machine that creeps by 15% in 4% noise reads as a regression in about 8% of histories. But a yardstick has its costs:
+- **It adds its own noise.** If both have 1% noise, the relative times have 1.4%. On one steady machine, you'll find more without it.
+- **A benchmark that feels the machine differently gets false shifts.** If a new disk or processor makes the yardstick 20% faster and the benchmark only 10%, that's a regression of 12.5%, due to the code. A speedup in the yardstick alone is a regression too. Look at the yardstick's own change, which follows "itself".
+
 ## What you give it
-Timings can be in any unit where bigger means slower. If a benchmark wasn't run in some build, give an empty list there. `analyze` fails with a `Problem` if a timing isn't positive and finite, if two benchmarks share a name, or if one has the wrong number of builds or nothing to measure.
+Timings can be in any unit where bigger means slower. If a benchmark wasn't run in some build, give an empty list there. `analyze` fails with a `Problem` if a timing isn't positive and finite, if two benchmarks share a name, or if one has the wrong number of builds or nothing to measure. After those, it fails if a yardstick isn't the name of a control, if a control has one, if no build has both a benchmark and its yardstick, or if dividing the benchmark's time or a control's by the yardstick's doesn't give a positive, finite number.
 
 | Option | Default | Meaning |
 |-|-|-|
@@ -55,11 +85,13 @@ Builds are given by their position in your list, from 0.
 | `report.regressions()` | The slowdowns that the environment doesn't explain. |
 | `report.groups` | Every shift, with those that moved together in one group, oldest first. |
 | `report.histories`, `report.history(name)` | A benchmark's `times` and `discarded` warm-up for each build, its `stretches` and its `shifts`. |
+| `history.yardstick`, `relative_times`, `left_out` | Its yardstick's name, each build's relative time, and how many builds it was run in and the yardstick wasn't. Without a yardstick, they're none, empty and 0. With one, `times` is still as measured, and the medians and sizes below are of relative times. |
 | `stretch.start`, `end`, `median`, `noise` | Builds `start..end`, leaving out `end`, with their median and their wobble as a fraction of it. |
 | `shift.began`, `earliest`, `latest` | The build where it was first seen, and the builds to suspect, allowing for noise and gaps. |
 | `shift.size`, `before`, `after` | The change in the median (0.1 is 10% slower), and the stretches that it's between. A gradual shift's size leaves out the machine's quick moves. |
 | `shift.is_gradual` | Whether it came as a slope or as small steps that added up. |
 | `shift.controls` | Each control's own change at the time, and whether that matched. |
+| `shift.yardstick` | The yardstick's `name` and the `size` of its own change, if there is one. That's between its medians in the two stretches, over the builds that have a relative time. |
 | `shift.cause` | `:code` if no control moved with it, `:environment` if most matched it, `:mixed` if they moved but too few, too little or in jumps that the benchmark didn't make, and `:unknown` if none can tell. |
 
 A gradual shift runs across any number of the machine's quick moves. Those are its sudden shifts, and any other move that's over within a dozen builds, is clear of the noise and is matched by the controls, however small it is. They're left out of the gradual shift's size and of its controls' changes, and `min_size` applies to what's left. So code that creeps up by 8% is a regression of 8%, whether the machine gets 25% slower at once, 25% faster over six builds, or 4% faster.
@@ -69,6 +101,7 @@ The machine's moves are still reported as the environment's, where they reach or
 ## What's proved
 `analyze` refuses just the inputs that "What you give it" lists, along with a build that a fixed warm-up would leave empty. These hold for every report that it returns:
 - **Times.** A build has a time just when it was measured, and that's a median of its timings after the warm-up. Warm-up is only taken from the start, and leaves at least one timing. It's exactly n for `:first(n)`, and otherwise at most half.
+- **Yardsticks.** A build has a relative time just when the benchmark and its yardstick both have a time there. That's their quotient, to within 1e-14 of it. `left_out` and each shift's `yardstick` are as "What you get" says. For such a benchmark, the rest of this list is about its relative times, and about its controls' times once they're divided in the same way.
 - **Stretches.** They cover every build exactly once and in order, and each has a median of its own builds' times. If there are several, each has `min_builds` measured builds. Neighbors are at least 4 standard errors apart by their reported noise, with their outliers and without them.
 - **One outlying build** (proved.stet). However wild it is, every shift goes between two levels that are within the range of the other builds. If that range is at most 99.9% of `min_size`, there's no sudden shift, and without a control there's no shift at all. (A control can show that the machine's moves hid a gradual one.) That last part is proved for times from 1e-20 to 1e20, and a `min_size` from 1e-9 to 1e9.
 - **Shifts.** None is below `min_size`, and every step between neighboring stretches that reaches it is within a shift. They're oldest first, and each began within its builds to suspect. No step is in two shifts, except where a gradual one runs across one that's the environment's. So it stops at any other sudden shift.
@@ -88,6 +121,7 @@ The proofs say that what's reported is sound. That a real shift is found is only
 - That the machine's quick moves are found, are over within a dozen builds and are matched by most of the controls. Also which of them cancel, which add up to a shift of its own, and how much of a move is the code's. So a size across them is proved to follow its formula, and only tested to be the code's real change.
 - Which steps a control made by itself, that its far shifts don't help it to match, whether it kept pace, its change across the machine's moves, and how many builds any change is measured from.
 - That the builds to suspect take in the change. The claims would let them be the whole history, or just the borders.
+- That the runners' speeds change no stretch or shift of a benchmark with a yardstick, and that naming one changes no other history. Also that one outlying build in it or its yardstick makes no gradual shift.
 - That shifts which could have come together are grouped, which `Problem` is given, and the text.
 
 Indexes and arithmetic that the compiler couldn't prove safe are checked at run time.
@@ -106,8 +140,11 @@ On made-up histories (tests/accuracy.tests):
 - At least 72% of 8% declines in 3% noise are found on a machine that rotates and also creeps by 12%. On that and seven other mixes of jumps and creep, as many are found as if no noisy control could match by keeping pace.
 - In 0.5% noise, a 4% move is left out of at least 95% of 8% declines. At most 3% of histories have any shift on a machine that flips by 2% in 0.5% noise, flips by 3% in 1% noise, or keeps creeping up by 4% and dropping back in 0.5% noise.
 - With steady code on a machine that moves by 6% to 35% every 10 to 30 builds, at most 1.1% of histories of 300 builds have a regression in 1% noise, and 5% in 3% noise. If it creeps by 12% in 3% noise, at most 4% do with ten slow spells, and 10% with three speeds.
+- On runners of three speeds in 1% noise, a yardstick finds at least 98% of 10% steps within five builds, and of 12% declines over 300. Without it, at most 1% and 8% are found. With steady code, at most 1% of histories have a regression against a yardstick, there or on a machine that creeps by 15% in 4% noise.
 
 A thousand benchmarks with 2,000 builds of ten timings take about six seconds, or fifteen if they all creep along with five controls. One benchmark with a million builds takes one or two. With a control, on a machine that shifts 20,000 times, a million builds take about eight. That time grows with the square of the number of shifts.
+
+Giving every benchmark a yardstick takes about as long, or less. What costs more is comparing the controls with shifts that weren't found before. If all thousand have such a regression, it takes about 1.7 times as long with five controls. That can pass double with one timing in each build, or with more controls: it's about 2.5 times with twenty.
 
 ## Limits
 - Noise is taken to be independent from build to build. If your machine wanders by more than `min_size` for several builds at a time, those are shifts. Add a control, or raise `min_size` or `min_builds`.
@@ -122,3 +159,4 @@ A thousand benchmarks with 2,000 builds of ten timings take about six seconds, o
 - If the machine gets faster just as the code gets slower by as much, the benchmark doesn't move, and only the controls' shifts are reported. If the machine gains more, that's a speedup due to the environment, unless the controls are back at an earlier speed.
 - A machine that the controls feel far more than the benchmark does can hide a slow decline.
 - In a noisy benchmark, a control that shifts by itself can still excuse a sudden shift if their builds to suspect are fewer than `min_builds` apart, counting those in which the benchmark was run. For 8% steps in 3% noise, that happens about half the time at five builds, and 3% of the time at ten. A move that isn't one of the control's sudden shifts can excuse it from as far off as the noise hides.
+- Rounding can decide an exact tie in the relative times, such as a shift of just `min_size`, so there the runners' speeds can still matter.

@@ -223,3 +223,38 @@ test "a control's far shift is looked for in its divided times, where the runner
   // These are the ones that would have matched.
   expect helped > 0
 }
+
+test "the example in README.md" {
+  builds: List<Text> = ["r1", "r2", "r3", "r4", "r5", "r6", "r7"]
+  parse = Benchmark {
+    name: "parse",
+    measurements: [[10.0], [13.5], [11.5], [10.0], [14.85], [11.0], [12.65]],
+    yardstick: "spin",
+  }
+
+  spin = Benchmark {
+    name: "spin",
+    measurements: [[5.0], [6.75], [5.75], [], [6.75], [5.0], [5.75]],
+    is_control: true,
+  }
+
+  expect "{benchshift.analyze(builds, [parse, spin])}" == """
+    Somewhere from r4 to r5:
+      parse +10.0% against spin since r5, due to the code (spin itself 0.0%)
+    parse: 1 build left out, where spin wasn't run
+    """
+}
+
+test "a yardstick adds its own noise" {
+  parse = with_yardstick(steps([(2000, 100.0)]), steps([(2000, 1.0)]), 0.01).histories[0]
+  expect parse.stretches is [steady] and steady.noise.is_near(0.0141, 0.001)
+}
+
+test "a benchmark that feels the machine less than its yardstick does gets a false shift" {
+  report = report_on([
+    against("spin", "parse", steps([(20, 100.0), (20, 90.0)])),
+    control("spin", steps([(20, 50.0), (20, 40.0)])),
+  ])
+
+  expect report.regressions() is [shift] and shift.size == 0.125 and shift.cause == :code
+}

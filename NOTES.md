@@ -1,7 +1,12 @@
 # Notes
 
 ## Open questions about the spec
-There are none.
+- **Can a faster machine fix a regression?** By the ticket's medians it would: if the code gets 8% slower
+  while the machine gets 25% faster, any later stretch is "back". That breaks rule 8, so the rule is kept,
+  and such a regression stays listed until the code is back too. The same goes if the machine gets faster
+  afterward, since the decline is just as much there.
+- **Should a revert count on a machine that has since got slower?** The ticket's medians say no, and no
+  rule says otherwise. So it stays listed until the machine is back too, unless it has a yardstick.
 
 ## Rules that must always hold
 1. A benchmark's stretches cover every build exactly once, and in order.
@@ -18,6 +23,9 @@ There are none.
     benchmark with a yardstick, apart from rounding and the yardstick's own change.
 11. Naming a yardstick changes no other benchmark's history.
 12. A single outlying build, in a benchmark or in its yardstick, never counts as a lasting shift.
+13. Each slowdown that isn't put down to the environment is either listed as a regression or marked as
+    fixed, and never both. No other shift is marked.
+14. A fix is at the start of a stretch, later than the regression's own.
 
 If a benchmark has a yardstick, these rules and those below apply to its relative times, and to its
 controls' times once they're divided by the yardstick's too.
@@ -44,6 +52,14 @@ controls' times once they're divided by the yardstick's too.
 - Code that gets slower just as the machine gets faster is a regression only if the benchmark still gets
   slower, or if it shifts there and the controls come back to an earlier speed. So code that gets 20%
   slower as the machine gets 30% faster reads as a speedup due to the environment.
+- A regression is fixed at the first build of the first stretch that's back, of those after its own. A
+  stretch is back if its median is no higher than that of the regression's "before" stretch, or is higher
+  by less than the minimum size. The way back needn't be a flagged shift, and can fix several regressions.
+- But a stretch isn't back if it wouldn't be without the machine's moves since the "before" stretch, which
+  are its quick moves and its creeps that are reported. They're ignored if the controls show that the
+  machine is no faster in the one stretch than in the other.
+- A fixed regression stays fixed, and a later slowdown is a new one. It's only left out of the list: it
+  stays in its history, its group and the text, where its line ends with ", fixed at" and the build.
 - A shift that the environment caused is reported with that cause, and left out of the regressions.
 - Two stretches are distinct only if their medians are at least 4 standard errors apart. That rises
   slowly with the length of the history, so adding builds can change a borderline result.

@@ -3,7 +3,7 @@
 import benchshift { Cause, MinBuilds, Options, Shift }
 import random
 import ../analysis/samples { noisy, ramp, slide, steps }
-import ./helpers { benchmark, control, on_machine, report_on, with_yardstick }
+import ./helpers { benchmark, control, ever_regressed, on_machine, report_on, with_yardstick }
 
 const trials = 200
 
@@ -107,7 +107,7 @@ test "the machine's shifts alone are seldom a regression" {
   var alarms = 0
   for seed in 0..trials {
     report = on_machine(steps([(300, 100.0)]), machine, noise, seed)
-    alarms += Int(not report.regressions().is_empty())
+    alarms += Int(not ever_regressed(report).is_empty())
   }
 
   expect alarms <= trials * 3 / 100
@@ -120,7 +120,7 @@ test "nor are shifts that leave the machine near an earlier speed, but not at it
     var rng = random.new(1000 + seed)
     machine = steps(List.filled_by(10, i => (30, 1.0 + 0.15 * rng.float() + 0.25 * F64(i % 2))))
     report = on_machine(steps([(300, 100.0)]), machine, 0.03, seed)
-    alarms += Int(not report.regressions().is_empty())
+    alarms += Int(not ever_regressed(report).is_empty())
   }
 
   expect alarms <= trials * 3 / 100
@@ -145,7 +145,7 @@ test "a machine that wanders from speed to speed is seldom a regression" {
   (noise, most_gradual, most_sudden) = each((0.01, 10, 1), (0.03, 20, 30))
   var gradual = 0, sudden = 0
   for seed in 0..1000 {
-    regressions = on_machine(steps([(300, 100.0)]), wandering(seed), noise, seed).regressions()
+    regressions = ever_regressed(on_machine(steps([(300, 100.0)]), wandering(seed), noise, seed))
     gradual += Int(regressions.any(shift => shift.is_gradual))
     sudden += Int(regressions.any(shift => not shift.is_gradual))
   }
@@ -162,7 +162,9 @@ test "nor is a machine that creeps as well as jumps" {
   both = List.filled_by(300, build => jumps[build] * creep[build])
   var alarms = 0
   for seed in 0..trials {
-    alarms += Int(not on_machine(steps([(300, 100.0)]), both, 0.03, seed).regressions().is_empty())
+    alarms += Int(
+      not ever_regressed(on_machine(steps([(300, 100.0)]), both, 0.03, seed)).is_empty()
+    )
   }
 
   expect alarms <= most
@@ -207,7 +209,7 @@ test "a brief shift in the calm part of a history is found, however noisy the re
     rest = noisy(steps([(300, 200.0)]), noise, trials + seed)
     (times, at) = if is_calm_first { (calm + rest, lead) } else { (rest + calm, rest.size + lead) }
     found += Int(
-      report_on([benchmark("parse", times)]).regressions().any(shift => shift.began == at)
+      ever_regressed(report_on([benchmark("parse", times)])).any(shift => shift.began == at)
     )
   }
 
@@ -230,7 +232,7 @@ test "whatever min_builds is, a level is found if it lasts well past that, and n
 // Whether a spell that's 10% slower for that many builds is a regression.
 fn has_spell(builds: Size, min_builds: MinBuilds, noise: F64, seed: Int) -> Bool {
   times = noisy(steps([(100, 100.0), (builds, 110.0), (100, 100.0)]), noise, seed)
-  not report_on([benchmark("parse", times)], Options { min_builds }).regressions().is_empty()
+  not ever_regressed(report_on([benchmark("parse", times)], Options { min_builds })).is_empty()
 }
 
 test "the machine's move is no regression if it's in the builds to suspect, and the control is calm" {
@@ -244,7 +246,7 @@ test "the machine's move is no regression if it's in the builds to suspect, and 
       control("spin", noisy(machine, control_noise, 2 * seed + 1)),
     ])
 
-    alarms += Int(report.regressions().any(shift => shift.earliest <= 100 <= shift.latest))
+    alarms += Int(ever_regressed(report).any(shift => shift.earliest <= 100 <= shift.latest))
   }
 
   expect alarms == 0
@@ -260,7 +262,7 @@ fn regressions_beside_step(at: Size) -> Int {
       control("spin", noisy(steps([(at, 50.0), (200 - at, 54.0)]), 0.03, 2 * seed + 1)),
     ])
 
-    found += Int(not report.regressions().is_empty())
+    found += Int(not ever_regressed(report).is_empty())
   }
 
   found
@@ -284,7 +286,7 @@ fn regressions_on_creeping(machine: Machine, cost: F64, factor: F64 = 1.12) -> I
   var found = 0
   for seed in 0..1000 {
     report = on_machine(ramp(299, 100.0, cost) + [cost], both, 0.03, seed)
-    found += Int(not report.regressions().is_empty())
+    found += Int(not ever_regressed(report).is_empty())
   }
 
   found
@@ -322,7 +324,7 @@ test "a 4% move in 0.5% noise is nearly always left out, whichever way it goes" 
   for seed in 0..trials {
     found = on_machine(large, machine, 0.005, seed).regressions()
     right += Int(found is [shift] and shift.size.is_near(0.08, 0.015))
-    alarms += Int(not on_machine(small, machine, 0.005, seed).regressions().is_empty())
+    alarms += Int(not ever_regressed(on_machine(small, machine, 0.005, seed)).is_empty())
   }
 
   expect right >= trials * 95 / 100
@@ -349,7 +351,7 @@ test "a 12% decline in 1% noise is nearly always found if the machine takes seve
     regressions = on_machine(ramp(299, 100.0, 112.0) + [112.0], machine, 0.01, seed).regressions()
     found += Int(regressions.any(shift => shift.is_gradual and shift.size < 0.15))
     alarms += Int(
-      not on_machine(steps([(300, 100.0)]), machine, 0.01, seed).regressions().is_empty()
+      not ever_regressed(on_machine(steps([(300, 100.0)]), machine, 0.01, seed)).is_empty()
     )
   }
 
@@ -380,7 +382,7 @@ fn on_three_runners(costs: [F64], yardstick: Text?, passes: fn([Shift]) -> Bool)
   for seed in 0..1000 {
     var rng = random.new(-1 - seed)
     machine = costs.map(_ => [1.0, 1.15, 1.35][rng.below(3)])
-    count += Int(passes(on_machine(costs, machine, 0.01, seed, yardstick).regressions()))
+    count += Int(passes(ever_regressed(on_machine(costs, machine, 0.01, seed, yardstick))))
   }
 
   count
@@ -410,8 +412,8 @@ test "a machine that creeps by 15% in 4% noise is seldom a regression if there's
   (costs, machine) = (steps([(300, 100.0)]), ramp(300, 1.0, 1.15))
   var without = 0, alarms = 0
   for seed in 0..1000 {
-    without += Int(not on_machine(costs, machine, 0.04, seed).regressions().is_empty())
-    alarms += Int(not with_yardstick(costs, machine, 0.04, seed).regressions().is_empty())
+    without += Int(not ever_regressed(on_machine(costs, machine, 0.04, seed)).is_empty())
+    alarms += Int(not ever_regressed(with_yardstick(costs, machine, 0.04, seed)).is_empty())
   }
 
   expect without <= 100 and alarms <= 10

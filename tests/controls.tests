@@ -1,7 +1,7 @@
 // Telling slower code from a slower machine.
 import benchshift { Benchmark, Cause, Options, Shift }
 import ../analysis/samples { noisy, ramp, steps }
-import ./helpers { benchmark, control, report_on }
+import ./helpers { benchmark, control, ever_regressed, report_on }
 
 // Returns 100 builds with a little noise, which change by that factor at that build.
 fn step(at: Size, factor: F64, seed: Int) -> List<F64> {
@@ -120,7 +120,7 @@ test "what the machine did while a benchmark wasn't run excuses nothing" {
 
 test "a machine whose moves are too big to divide out is no regression" {
   times = steps([(5, 1e300), (5, 1e-300), (5, 1e300)])
-  expect report_on([benchmark("parse", times), control("spin", times)]).regressions().is_empty()
+  expect ever_regressed(report_on([benchmark("parse", times), control("spin", times)])).is_empty()
 }
 
 test "a control that moved in one of the builds to suspect matches" {

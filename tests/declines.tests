@@ -1,7 +1,7 @@
 // Slow declines on a machine that shifts partway through them.
 import benchshift { Report }
 import ../analysis/samples { noisy, ramp, slide, steps }
-import ./helpers { benchmark, control, on_machine, report_on }
+import ./helpers { benchmark, control, ever_regressed, on_machine, report_on }
 
 const stairs: List<F64> = steps([(10, 100.0), (10, 102.0), (20, 104.0), (10, 106.0), (10, 108.0)])
 
@@ -9,6 +9,8 @@ const stairs: List<F64> = steps([(10, 100.0), (10, 102.0), (20, 104.0), (10, 106
 fn from_30(factor: F64) -> List<F64> { steps([(30, 1.0), (30, factor)]) }
 
 fn regressions(report: Report) -> List<Text> {
+  require report.regressions() == ever_regressed(report)
+
   report.regressions().map(shift => {
     pace = if shift.is_gradual { "gradual" } else { "sudden" }
     "{shift.benchmark} {pace} {shift.began} {(100.0 * shift.size).to_fixed(1)} {shift.cause.name}"
@@ -306,7 +308,7 @@ test "a move of the machine that takes six builds is left out of a decline" {
 test "a machine that moves again before a stretch can settle is no regression" {
   (up, down, creep) = (slide(58, 11, 4, 1.12), slide(58, 20, 14, 0.7), slide(58, 37, 15, 1.01))
   machine = List.filled_by(58, build => up[build] * down[build] * creep[build])
-  expect on_machine(steps([(58, 100.0)]), machine).regressions().is_empty()
+  expect ever_regressed(on_machine(steps([(58, 100.0)]), machine)).is_empty()
 }
 
 test "an exact, even rise is found wherever the machine gets faster over several builds" {

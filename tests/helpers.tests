@@ -1,4 +1,4 @@
-import benchshift { Benchmark, Options, Report }
+import benchshift { Benchmark, Options, Report, Shift }
 import ../analysis/samples { noisy }
 
 // Makes a benchmark with one measurement in each build. A time of 0 stands for none.
@@ -23,6 +23,12 @@ pub fn against(yardstick: Str, name: Str, times: [F64]) -> Benchmark {
 pub fn report_on(benchmarks: [Benchmark], options: Options = Options {}) -> Report {
   builds = List.filled_by(benchmarks[0].measurements.size, build => "b{build}")
   benchshift.analyze(builds, benchmarks, options)
+}
+
+// Returns every regression in the histories, whatever became of it later. A false alarm is still
+// one if it's soon over.
+pub fn ever_regressed(report: Report) -> List<Shift> {
+  report.histories.flat_map(history => history.shifts.filter(shift => shift.is_regression()))
 }
 
 // Multiplies each build's time by that build's factor.

@@ -1,7 +1,7 @@
 // The rules in NOTES.md, on generated histories.
 import benchshift { Benchmark, Cause, MinSize, Options, Reading, Shift, Time, Verdict }
 import ../analysis/samples { noisy, ramp, slide, steps }
-import ./helpers { benchmark, control, on_machine, report_on }
+import ./helpers { benchmark, control, ever_regressed, on_machine, report_on }
 
 type Length = Size where 3 <= it <= 12
 type Level = Int where 0 <= it <= 6
@@ -32,7 +32,7 @@ test "a control that does just what the benchmark does leaves no regression" (
   times = noisy(staircase(pieces), 0.02, seed)
   report = report_on([benchmark("parse", times), control("spin", times.map(time => time / 7.0))])
   expect report.histories[0].shifts.all(shift => shift.cause == :environment)
-  expect report.regressions().is_empty()
+  expect ever_regressed(report).is_empty()
 }
 
 test "a control that never moves excuses nothing" (pieces: List<(Length, Level)>, seed: u8) {
@@ -214,7 +214,7 @@ test "the machine's moves alone are no regression, however long each takes" (
       .map(factor => speed * factor)
   }
 
-  expect on_machine(factors.map(_ => 100.0), factors).regressions().is_empty()
+  expect ever_regressed(on_machine(factors.map(_ => 100.0), factors)).is_empty()
 }
 
 test "a control's jumps that the benchmark doesn't make excuse none of the code's shifts" (
@@ -324,7 +324,7 @@ test "nor are they if the benchmark feels them so little that they only add up s
 ) {
   (_, factors) = play(pieces.map(((builds, level)) => (builds, Event.machine(level))), false)
   times = factors.map(factor => factor.pow(F64(sensitivity) / 100.0))
-  expect report_on([benchmark("parse", times), control("spin", factors)]).regressions().is_empty()
+  expect ever_regressed(report_on([benchmark("parse", times), control("spin", factors)])).is_empty()
 }
 
 test "any timings at all get a sound report" (
@@ -355,7 +355,7 @@ test "whatever the timings, a control that has the same ones leaves no regressio
   pieces: List<(Length, Time)>,
 ) {
   times = steps([(3, 1.0)] + pieces.map(((builds, time)) => (Size(builds), F64(time))))
-  expect report_on([benchmark("parse", times), control("spin", times)]).regressions().is_empty()
+  expect ever_regressed(report_on([benchmark("parse", times), control("spin", times)])).is_empty()
 }
 
 test "any measurements at all get a time that's among them" (first: Time, rest: List<Time>) {

@@ -1,7 +1,9 @@
 // Benchmarks that are measured against a yardstick.
 import benchshift { Benchmark, History, Options, Reading, Report }
 import ../analysis/samples { noisy, slide, steps }
-import ./helpers { against, benchmark, control, on_machine, report_on, scaled, with_yardstick }
+import ./helpers {
+  against, benchmark, control, ever_regressed, on_machine, report_on, scaled, with_yardstick,
+}
 
 fn spans(history: History) -> List<(Size, Size)> {
   history.stretches.map(stretch => (stretch.start, stretch.end))
@@ -63,7 +65,7 @@ test "a decline is found on a machine that creeps the other way" {
   expect shift.is_gradual and shift.size.is_near(0.08, 1e-12)
   expect shift.began == 20 and shift.cause == :code
   expect shift.yardstick is some(own) and own.name == "spin" and own.size.is_near(-0.171, 0.0005)
-  expect on_machine(costs, factors).regressions().is_empty()
+  expect ever_regressed(on_machine(costs, factors)).is_empty()
 }
 
 // The code gets 20% slower at build 20.

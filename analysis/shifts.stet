@@ -5,6 +5,7 @@ import ./blame { Cause, Reading, cause_from, follows, is_halfway, most_match }
 import ./controls { is_reading_of, is_within, read_controls }
 import ./course { Course, size_without }
 import ./far_shifts { discount_far_shifts }
+import ./fixes { mark_fixes }
 import ./jumps { Jump, are_jumps_in, is_small, measure_jumps }
 import ./lone_steps { discount_lone_steps }
 import ./moves { Move, find_drifts }
@@ -39,6 +40,8 @@ pub data Shift {
   // If the benchmark has a yardstick, all of the above is about times that were divided by it, so
   // it's among the controls as one that didn't move. This is what it did itself.
   yardstick: YardstickChange? = none,
+  // If it's a regression that has been fixed, the first build in which the benchmark was back.
+  fixed_at: Size? = none,
 }
 
 // The shift goes from one of these stretches to a later one, within the builds to suspect. Its
@@ -280,7 +283,7 @@ pub fn find_shifts(
     is_plain(shift, subject, controls) or crosses_jump(shift, shifts, seen)
   }
 
-  shifts
+  mark_fixes(shifts, stretches, options.min_size)
 }
 
 fn oldest_first(sudden: [Shift?], gradual: [Shift]) -> List<Shift> {
@@ -538,5 +541,5 @@ fn shift_of(
 
 internal fn Shift.suspects(self) -> Suspects { Suspects { earliest: @earliest, latest: @latest } }
 
-// Whether it's a slowdown that the environment doesn't explain.
+// Whether it's a slowdown that the environment doesn't explain, even one that has been fixed.
 pub fn Shift.is_regression(self) -> Bool { @size > 0.0 and @cause is not :environment }

@@ -39,6 +39,7 @@ fn line(shift: Shift, builds: [Text]) -> Text {
   text.add(" since {builds[shift.began]}, {blame_for(shift.cause)}")
   readings = shift.controls.map(seen => reading(seen, shift.yardstick))
   if not readings.is_empty() { text.add(" ({readings.join(", ")})") }
+  if shift.fixed_at is some(build) { text.add(", fixed at {builds[build]}") }
   text
 }
 

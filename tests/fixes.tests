@@ -1,0 +1,110 @@
+// Regressions that have been fixed.
+import benchshift { Options, Report }
+import ../analysis/samples { steps }
+import ./helpers { benchmark, control, report_on, with_yardstick }
+
+fn held(levels: [F64]) -> List<F64> { steps(levels.map(level => (Size(20), level))) }
+
+// `parse` takes each of those times for 20 builds, and `spin` never moves.
+fn holding(levels: [F64], options: Options = Options {}) -> Report {
+  times = held(levels)
+  report_on([benchmark("parse", times), control("spin", times.map(_ => 50.0))], options)
+}
+
+// Says where each of the first benchmark's shifts began, and where it was fixed.
+fn fixes(report: Report) -> List<Text> {
+  report.histories[0].shifts.map(shift => {
+    if shift.fixed_at is some(build) { "{shift.began} fixed {build}" } else { "{shift.began}" }
+  })
+}
+
+test "a regression that's reverted is fixed there, and the speedup isn't" {
+  report = holding([100.0, 120.0, 100.0])
+  expect fixes(report) == ["20 fixed 40", "40"]
+  expect report.groups.flat_map(group => group.shifts) == report.histories[0].shifts
+  expect "{report}" == """
+    At b20:
+      parse +20.0% since b20, due to the code (spin 0.0%), fixed at b40
+    At b40:
+      parse -16.7% since b40, due to the code (spin 0.0%)
+    """
+}
+
+test "it's fixed if it ends up faster, or slower by less than the minimum size" {
+  report = holding([100.0, 120.0, each(104.0, 80.0)])
+  expect fixes(report) == ["20 fixed 40", "40"]
+}
+
+test "it isn't if what's left reaches the minimum size" {
+  report = holding([100.0, 120.0, each(105.0, 106.0)])
+  expect fixes(report) == ["20", "40"]
+}
+
+test "with a minimum size of 0, it's fixed by coming back exactly" {
+  report = holding([100.0, 120.0, 100.0], Options { min_size: 0.0 })
+  expect fixes(report) == ["20 fixed 40", "40"]
+  expect fixes(holding([100.0, 120.0, 100.001], Options { min_size: 0.0 })) == ["20", "40"]
+}
+
+test "it stays fixed, and a later slowdown is a new regression" {
+  report = holding([100.0, 120.0, 100.0, 130.0])
+  expect fixes(report) == ["20 fixed 40", "40", "60"]
+}
+
+test "each regression has its own level to come back to" {
+  report = holding([100.0, 120.0, 150.0, 120.0])
+  expect fixes(report) == ["20", "40 fixed 60", "60"]
+
+  later = holding([100.0, 120.0, 150.0, 120.0, 100.0])
+  expect fixes(later) == ["20 fixed 80", "40 fixed 60", "60", "80"]
+}
+
+test "one stretch can fix several" {
+  report = holding([100.0, 120.0, 150.0, 100.0])
+  expect fixes(report) == ["20 fixed 60", "40 fixed 60", "60"]
+}
+
+test "the way back needn't be flagged" {
+  report = holding([100.0, 106.0, 103.0])
+  expect "{report}" == """
+    At b20:
+      parse +6.0% since b20, due to the code (spin 0.0%), fixed at b40
+    """
+}
+
+test "a gradual shift is only fixed after its last step" {
+  report = holding([100.0, 102.0, 104.0, 106.0, 108.0, 100.0])
+  shift = report.histories[0].shifts[0]
+  expect shift.is_gradual and shift.size == 0.08
+  expect fixes(report) == ["20 fixed 100", "100"]
+}
+
+test "a fix needs no control, and is at a build that was measured" {
+  report = report_on([benchmark("parse", steps([(20, 100.0), (20, 120.0), (3, 0.0), (17, 100.0)]))])
+  expect "{report}" == """
+    At b20:
+      parse +20.0% since b20, with no control that can tell why, fixed at b43
+    Somewhere from b40 to b43:
+      parse -16.7% since b43, with no control that can tell why
+    """
+}
+
+test "with a yardstick, it's the relative times that come back" {
+  runners = List.filled_by(60, build => [1.0, 1.15, 1.35][build % 3])
+  report = with_yardstick(held([100.0, 120.0, 100.0]), runners)
+  expect "{report}".lines()[1]
+    == "  parse +20.0% against spin since b20, due to the code (spin itself 0.0%), fixed at b40"
+}
+
+test "one fast build fixes nothing" {
+  var times = held([100.0, 120.0, 120.0])
+  times[each(23..60)] = each(100.0, 1.0)
+  expect fixes(report_on([benchmark("parse", times)])) == ["20"]
+}
+
+test "a slow spell of the machine's is never marked, in a benchmark or in a control" {
+  times = held([100.0, 120.0, 100.0])
+  for history in report_on([benchmark("parse", times), control("spin", times)]).histories {
+    expect history.shifts.map(shift => shift.fixed_at) == [none, none]
+  }
+}

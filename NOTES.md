@@ -56,8 +56,8 @@ controls' times once they're divided by the yardstick's too.
   stretch is back if its median is no higher than that of the regression's "before" stretch, or is higher
   by less than the minimum size. The way back needn't be a flagged shift, and can fix several regressions.
 - But a stretch isn't back if it wouldn't be without the machine's moves since the "before" stretch, which
-  are its quick moves and its creeps that are reported. They're ignored if the controls show that the
-  machine is no faster in the one stretch than in the other.
+  are its quick moves and its creeps that are reported. It's back after all if most of the controls that
+  can tell fell short of those moves, and it's back without their own change too.
 - A fixed regression stays fixed, and a later slowdown is a new one. It's only left out of the list: it
   stays in its history, its group and the text, where its line ends with ", fixed at" and the build.
 - A shift that the environment caused is reported with that cause, and left out of the regressions.

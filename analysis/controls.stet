@@ -237,6 +237,13 @@ pub fn border_change(
   both.change(max(max(both.before.size, both.after.size) / 4, least_view(min_builds)))
 }
 
+// Estimates a control's level in a stretch's builds. Returns none if there are too few.
+pub fn level_during(control: Series, stretch: Stretch) -> Estimate? {
+  logs = control.logs_in(stretch.start, stretch.end)
+  if logs.size < min_control_builds { return none }
+  estimate_level(logs, control.noise_in(stretch.start, stretch.end))
+}
+
 // It takes min_builds outliers to sway a median of this many, just as it does to make a shift.
 pub fn least_view(min_builds: MinBuilds) -> Size { 2 * min_builds - 1 }
 

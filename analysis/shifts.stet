@@ -283,7 +283,8 @@ pub fn find_shifts(
     is_plain(shift, subject, controls) or crosses_jump(shift, shifts, seen)
   }
 
-  mark_fixes(shifts, stretches, options.min_size)
+  creeps = others.filter(shift => shift.cause is :environment)
+  mark_fixes(shifts, stretches, jumps, creeps, controls, options.min_size)
 }
 
 fn oldest_first(sudden: [Shift?], gradual: [Shift]) -> List<Shift> {

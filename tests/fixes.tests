@@ -1,7 +1,7 @@
 // Regressions that have been fixed.
 import benchshift { Options, Report }
-import ../analysis/samples { steps }
-import ./helpers { benchmark, control, report_on, with_yardstick }
+import ../analysis/samples { ramp, slide, steps }
+import ./helpers { benchmark, control, on_machine, report_on, scaled, with_yardstick }
 
 fn held(levels: [F64]) -> List<F64> { steps(levels.map(level => (Size(20), level))) }
 
@@ -107,4 +107,79 @@ test "a slow spell of the machine's is never marked, in a benchmark or in a cont
   for history in report_on([benchmark("parse", times), control("spin", times)]).histories {
     expect history.shifts.map(shift => shift.fixed_at) == [none, none]
   }
+}
+
+// Returns the build where each of the first benchmark's regressions was fixed.
+fn fixed_at(report: Report) -> List<Size?> {
+  report.histories[0].shifts.filter(shift => shift.is_regression()).map(shift => shift.fixed_at)
+}
+
+test "a machine that gets faster partway through a decline doesn't fix it" {
+  costs = held([100.0, 102.0, 104.0, 104.0, 106.0, 108.0, 108.0])
+  expect fixed_at(on_machine(costs, held([1.0, 1.0, 1.0, 0.75, 0.75, 0.75, 0.77]))) == [none]
+}
+
+test "nor does one that gets faster afterward, in any way that's put down to it" {
+  machine = each(
+    steps([(60, 1.0), (120, 0.8)]),
+    steps([(60, 1.0), (120, 0.96)]),
+    steps([(60, 1.0), (5, 0.8), (115, 1.0)]),
+    steps([(30, 1.25), (150, 1.0)]),
+    slide(180, 60, 12, 0.75),
+    steps([(60, 1.0)]) + ramp(120, 1.0, 0.8),
+  )
+
+  expect fixed_at(on_machine(steps([(20, 100.0), (160, 108.0)]), machine)) == [none]
+}
+
+test "on a faster machine, it's fixed once the code is back too" {
+  (cost, min_size) = each((100.0, 0.05), (104.0, 0.05), (100.0, 0.0))
+  machine = steps([(40, 1.0), (40, F64(each(50..80)) / 100.0)])
+  parse = benchmark("parse", scaled(held([100.0, 120.0, 120.0, cost]), machine))
+  expect fixed_at(report_on([parse, control("spin", machine)], Options { min_size })) == [60]
+}
+
+test "that's so however much the benchmark felt the machine" {
+  felt = steps([(40, 1.0), (40, each(0.77, 0.8, 0.9, 1.0))])
+  parse = benchmark("parse", scaled(held([100.0, 108.0, 108.0, 100.0]), felt))
+  expect fixed_at(report_on([parse, control("spin", held([1.0, 1.0, 0.8, 0.8]))])) == [60]
+}
+
+test "a revert just as the machine gets faster is a fix" {
+  expect fixed_at(on_machine(held([100.0, 120.0, 100.0]), held([1.0, 1.0, 0.8]))) == [40]
+}
+
+test "a regression that came with a slow spell can be fixed after it" {
+  speed = each(1.0, 0.8)
+  report = on_machine(held([100.0, 110.0, 110.0, 100.0]), held([1.0, 1.2, speed, speed]))
+  expect report.histories[0].shifts.map(shift => shift.cause.name)
+    == ["mixed", "environment", "code"]
+  expect fixed_at(report) == [60]
+}
+
+test "a control that wasn't there before the regression still shows a faster machine" {
+  report = report_on([
+    benchmark("parse", held([100.0, 120.0, 96.0])),
+    control("spin", held([0.0, 50.0, 40.0])),
+  ])
+
+  expect fixed_at(report) == [none]
+}
+
+test "a control that's outvoted can't deny that the machine is faster" {
+  machine = held([1.0, 1.0, 0.8])
+  report = report_on([
+    benchmark("parse", held([100.0, 120.0, 96.0])),
+    control("spin", machine),
+    control("sleep", machine),
+    control("deaf", machine.map(_ => 1.0)),
+  ])
+
+  expect fixed_at(report) == [none]
+}
+
+test "on a slower machine, a revert waits for the machine to be back, unless there's a yardstick" {
+  (costs, machine) = (held([100.0, 120.0, 120.0, 100.0, 100.0]), held([1.0, 1.0, 1.5, 1.5, 1.0]))
+  expect fixed_at(on_machine(costs, machine)) == [80]
+  expect fixed_at(with_yardstick(costs, machine)) == [60]
 }

@@ -179,13 +179,17 @@ pub fn analyze(builds: [Text], benchmarks: [Benchmark], options: Options = Optio
   Report { builds, histories, groups: group_shifts(histories.flat_map(history => history.shifts)) }
 }
 
-// Returns the slowdowns that the environment doesn't explain, benchmark by benchmark. That includes
-// those whose cause is mixed or unknown.
+// Returns the slowdowns that the environment doesn't explain and that haven't been fixed, benchmark
+// by benchmark. That includes those whose cause is mixed or unknown.
 pub fn Report.regressions(self) -> List<Shift> {
   spec shifts = @histories.flat_map(history => history.shifts)
-  claim identical(result, shifts.filter(shift => shift.size > 0.0 and shift.cause != :environment))
+  claim identical(result, shifts.filter(shift => {
+    shift.size > 0.0 and shift.cause != :environment and shift.fixed_at is none
+  }))
 
-  @histories.flat_map(history => history.shifts.filter(shift => shift.is_regression()))
+  @histories.flat_map(history => {
+    history.shifts.filter(shift => shift.is_regression() and shift.fixed_at is none)
+  })
 }
 
 // Returns the history of the benchmark with that name, or none if there was no such benchmark.

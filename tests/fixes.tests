@@ -18,9 +18,15 @@ fn fixes(report: Report) -> List<Text> {
   })
 }
 
+fn listed(report: Report) -> List<Text> {
+  report.regressions()
+    .map(shift => "{shift.benchmark} {shift.began} {(100.0 * shift.size).to_fixed(1)}")
+}
+
 test "a regression that's reverted is fixed there, and the speedup isn't" {
   report = holding([100.0, 120.0, 100.0])
   expect fixes(report) == ["20 fixed 40", "40"]
+  expect listed(report).is_empty()
   expect report.groups.flat_map(group => group.shifts) == report.histories[0].shifts
   expect "{report}" == """
     At b20:
@@ -33,39 +39,47 @@ test "a regression that's reverted is fixed there, and the speedup isn't" {
 test "it's fixed if it ends up faster, or slower by less than the minimum size" {
   report = holding([100.0, 120.0, each(104.0, 80.0)])
   expect fixes(report) == ["20 fixed 40", "40"]
+  expect listed(report).is_empty()
 }
 
 test "it isn't if what's left reaches the minimum size" {
   report = holding([100.0, 120.0, each(105.0, 106.0)])
   expect fixes(report) == ["20", "40"]
+  expect listed(report) == ["parse 20 20.0"]
 }
 
 test "with a minimum size of 0, it's fixed by coming back exactly" {
   report = holding([100.0, 120.0, 100.0], Options { min_size: 0.0 })
   expect fixes(report) == ["20 fixed 40", "40"]
+  expect listed(report).is_empty()
   expect fixes(holding([100.0, 120.0, 100.001], Options { min_size: 0.0 })) == ["20", "40"]
 }
 
 test "it stays fixed, and a later slowdown is a new regression" {
   report = holding([100.0, 120.0, 100.0, 130.0])
   expect fixes(report) == ["20 fixed 40", "40", "60"]
+  expect listed(report) == ["parse 60 30.0"]
 }
 
 test "each regression has its own level to come back to" {
   report = holding([100.0, 120.0, 150.0, 120.0])
   expect fixes(report) == ["20", "40 fixed 60", "60"]
+  expect listed(report) == ["parse 20 20.0"]
 
   later = holding([100.0, 120.0, 150.0, 120.0, 100.0])
   expect fixes(later) == ["20 fixed 80", "40 fixed 60", "60", "80"]
+  expect listed(later).is_empty()
 }
 
 test "one stretch can fix several" {
   report = holding([100.0, 120.0, 150.0, 100.0])
   expect fixes(report) == ["20 fixed 60", "40 fixed 60", "60"]
+  expect listed(report).is_empty()
 }
 
 test "the way back needn't be flagged" {
   report = holding([100.0, 106.0, 103.0])
+  expect listed(report).is_empty()
   expect "{report}" == """
     At b20:
       parse +6.0% since b20, due to the code (spin 0.0%), fixed at b40
@@ -77,10 +91,12 @@ test "a gradual shift is only fixed after its last step" {
   shift = report.histories[0].shifts[0]
   expect shift.is_gradual and shift.size == 0.08
   expect fixes(report) == ["20 fixed 100", "100"]
+  expect listed(report).is_empty()
 }
 
 test "a fix needs no control, and is at a build that was measured" {
   report = report_on([benchmark("parse", steps([(20, 100.0), (20, 120.0), (3, 0.0), (17, 100.0)]))])
+  expect listed(report).is_empty()
   expect "{report}" == """
     At b20:
       parse +20.0% since b20, with no control that can tell why, fixed at b43
@@ -92,8 +108,18 @@ test "a fix needs no control, and is at a build that was measured" {
 test "with a yardstick, it's the relative times that come back" {
   runners = List.filled_by(60, build => [1.0, 1.15, 1.35][build % 3])
   report = with_yardstick(held([100.0, 120.0, 100.0]), runners)
+  expect listed(report).is_empty()
   expect "{report}".lines()[1]
     == "  parse +20.0% against spin since b20, due to the code (spin itself 0.0%), fixed at b40"
+}
+
+test "the rest of the list keeps its order" {
+  report = report_on([
+    benchmark("render", held([100.0, 100.0, 120.0, 100.0, 110.0])),
+    benchmark("parse", held([100.0, 120.0, 150.0, 120.0, 180.0])),
+  ])
+
+  expect listed(report) == ["render 80 10.0", "parse 20 20.0", "parse 80 50.0"]
 }
 
 test "one fast build fixes nothing" {

@@ -104,7 +104,9 @@ fn check_many_yardsticks() {
 
 fn check_long_histories() {
   steps = made_up("steps", 100_000, 1, 1, build => 100.0 + 20.0 * F64(build / 50 % 2))
-  if timed("100,000 builds with steps", [steps]).groups.size != 1999 { panic("missed a step") }
+  report = timed("100,000 builds with steps", [steps])
+  if report.groups.size != 1999 { panic("missed a step") }
+  if report.regressions().map(shift => shift.began) != [99_950] { panic("missed a fix") }
 
   var rng = random.new(2)
   either = made_up("either", 100_000, 1, 3, _ => if rng.chance(0.3) { 120.0 } else { 100.0 })
@@ -142,6 +144,14 @@ fn sliding(build: Size) -> F64 {
   1.0 + 0.04 * (if build / 100 % 2 == 0 { share } else { 1.0 - share })
 }
 
+// The machine makes up for each regression, so every later stretch has to be passed over.
+fn check_hidden_regressions() {
+  parse = made_up("parse", 100_000, 1, 8, build => (1.1).powi((build + 50) / 100 - build / 100))
+  spin = made_up("control", 100_000, 1, 9, build => (1.1).powi(-(build / 100)))
+  report = timed("100,000 builds on a machine that keeps getting faster", [parse, spin])
+  if report.regressions().size != 1000 { panic("the machine fixed a regression") }
+}
+
 fn main() {
   check_suite()
   check_runners()
@@ -149,4 +159,5 @@ fn main() {
   check_long_histories()
   check_restless_machine()
   check_small_moves()
+  check_hidden_regressions()
 }

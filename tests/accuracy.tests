@@ -418,3 +418,31 @@ test "a machine that creeps by 15% in 4% noise is seldom a regression if there's
 
   expect without <= 100 and alarms <= 10
 }
+
+// Counts the histories that end with a regression listed. The code is 20% slower from build 82, and
+// at its last cost from build 202.
+fn still_listed(machine: [F64], noise: F64, last_cost: F64) -> Size {
+  costs = steps([(82, 100.0), (120, 120.0), (98, last_cost)])
+  var listed = 0
+  for seed in 0..trials {
+    listed += Int(not on_machine(costs, machine, noise, seed).regressions().is_empty())
+  }
+
+  listed
+}
+
+test "on a machine that gets faster, a 20% regression is nearly always listed until it's reverted" {
+  set_time_limit(120s)
+  noise = each(0.01, 0.03)
+  machine = each(
+    steps([(120, 1.0), (180, 0.8)]),
+    slide(300, 120, 12, 0.75),
+    ramp(300, 1.0, 0.8),
+    factors(:ten_spells).map(factor => 1.0 / factor),
+    factors(:three_speeds),
+    factors(:four_shifts_one_way),
+  )
+
+  expect still_listed(machine, noise, 120.0) >= trials * 97 / 100
+  expect still_listed(machine, noise, 100.0) <= trials * 2 / 100
+}

@@ -53,7 +53,7 @@ fn outline(history: History) -> List<Text> {
     + history.shifts.map(shift => {
       readings = shift.controls.map(seen => "{rounded(seen.size else -9.0)} {seen.verdict.name}")
       "{shift.earliest} {shift.began} {shift.after.start} {shift.latest} {rounded(shift.size)} "
-        + "{shift.is_gradual} {shift.cause.name} {readings}"
+        + "{shift.is_gradual} {shift.cause.name} {readings} {shift.fixed_at else 0}"
     })
 }
 

@@ -9,12 +9,13 @@ part relative, proofs/readings
 
 import ./analysis/blame
 import ./analysis/controls as readings { is_reading_of, is_within }
+import ./analysis/fixes { is_sound_fix }
 import ./analysis/groups { are_groups_of, group_shifts }
 import ./analysis/options as choices
 import ./analysis/series { Series, Subject, times_alongside }
 import ./analysis/shifts {
   Evidence, are_apart, crosses_jump, evidence, find_shifts, has_every_step, is_attributed,
-  is_between, is_of, is_sized, leave_out_jumps,
+  is_between, is_of, is_sized, leave_out_jumps, miss_no_fix,
 }
 import ./analysis/stats { is_median }
 import ./analysis/stretches { are_distinct, cover, describes }
@@ -142,6 +143,7 @@ pub fn analyze(builds: [Text], benchmarks: [Benchmark], options: Options = Optio
         and are_warm_times(history.times, history.discarded, benchmarks[i], options.warm_up)
         and is_divided(judged(history), builds.size, options)
         and is_flagged(history, options)
+        and is_marked(history, options)
         and is_explained(history, benchmarks.count(benchmark => benchmark.is_control))
     }
   }
@@ -227,6 +229,7 @@ fn history_with(
   claim result.name == subject.name and result.is_control == subject.is_control
   claim identical(result.times, subject.series.times) and result.discarded == subject.discarded
   claim is_divided(result, subject.series.times.size, options)
+  claim is_marked(result, options)
   claim is_flagged(result, options) and is_explained(result, controls.size)
   claim is_read_of(result, controls)
     and is_measured_from(result, evidence_of(result, controls), options)
@@ -383,6 +386,13 @@ pub spec fn is_flagged(history: History, options: Options) -> Bool {
     and has_every_step(history.shifts, history.stretches, options.min_size)
 }
 
+// Only a regression is marked as fixed, and only at the start of a later stretch that's back.
+pub spec fn is_marked(history: History, options: Options) -> Bool {
+  every shift in history.shifts {
+    is_sound_fix(shift.fixed_at, shift, history.stretches, options.min_size)
+  }
+}
+
 // The history's shifts were measured and compared with the controls among those histories, after
 // dividing by its yardstick if it has one.
 pub spec fn is_based_on(history: History, histories: [History], options: Options) -> Bool {
@@ -394,7 +404,7 @@ pub spec fn is_based_on(history: History, histories: [History], options: Options
 }
 
 // A shift's size is the change in its medians, apart from any moves of the machine's that it leaves
-// out.
+// out. Only a move of the machine's keeps a stretch that's back from fixing a regression.
 pub spec fn is_measured(history: History, histories: [History], options: Options) -> Bool {
   is_measured_from(history, evidence_for(history, histories), options)
 }
@@ -402,6 +412,7 @@ pub spec fn is_measured(history: History, histories: [History], options: Options
 spec fn is_measured_from(history: History, seen: Evidence, options: Options) -> Bool {
   history.shifts.all(shift => is_sized(shift, crosses_jump(shift, history.shifts, seen)))
     and leave_out_jumps(history.shifts, seen, options.min_size)
+    and miss_no_fix(history.shifts, seen, options.min_size)
 }
 
 // What the history's shifts were found from. A control isn't compared with any.

@@ -7,8 +7,8 @@ import ./jumps { Jump, is_small }
 import ./noise { least_noise }
 import ./options { MinSize }
 import ./series { Estimate, Subject }
-import ./shifts { Shift }
-import ./stretches { Stretch, change, log_change }
+import ./shifts { Shift, is_between }
+import ./stretches { Stretch, change, cover, cover_is_ordered, log_change }
 
 // What the machine was like in each stretch.
 type Machine {
@@ -16,6 +16,71 @@ type Machine {
   added: List<F64>,
   // Each control's level, in just the stretches for which it has been needed.
   levels: Map<Size, List<Estimate?>> = Map(),
+}
+
+// The stretch comes after the shift's own. Its median is no higher than the one before the shift,
+// or is higher by less than `min_size`.
+spec fn is_back_from(shift: Shift, stretch: Stretch, min_size: F64) -> Bool {
+  (was, now) = (shift.before.median, stretch.median)
+  stretch.start > shift.after.start and (now <= was or (now - was) / was < min_size)
+}
+
+// Only a slowdown that isn't the environment's has a fix, which is at the start of a stretch that's
+// back.
+pub spec fn is_sound_fix(fix: Size?, shift: Shift, stretches: [Stretch], min_size: F64) -> Bool {
+  build = fix else return true
+  shift.size > 0.0
+    and shift.cause is not :environment
+    and stretches.any(stretch => stretch.start == build and is_back_from(shift, stretch, min_size))
+}
+
+// The shift is such a slowdown, and the stretch is back, but it wasn't fixed by then.
+pub spec fn passes_over(fix: Size?, shift: Shift, stretch: Stretch, min_size: F64) -> Bool {
+  shift.size > 0.0
+    and shift.cause is not :environment
+    and is_back_from(shift, stretch, min_size)
+    and (fix is not some(build) or stretch.start < build)
+}
+
+pub spec fn is_moved(step: Int, jumps: [Jump?], creeps: [Shift], stretches: [Stretch]) -> Bool {
+  0 <= step < min(jumps.size, stretches.size)
+    and (jumps[step] is not none
+      or creeps.any(creep => creep.began <= stretches[step].start <= creep.after.start))
+}
+
+// A stretch is only passed over if there's been a jump or a creep since the shift began.
+pub spec fn is_first_fix(
+  fix: Size?,
+  shift: Shift,
+  stretches: [Stretch],
+  jumps: [Jump?],
+  creeps: [Shift],
+  min_size: F64,
+) -> Bool {
+  every to, stretch in stretches {
+    if passes_over(fix, shift, stretch, min_size) {
+      any step in 1..=to {
+        shift.began <= stretches[step].start and is_moved(step, jumps, creeps, stretches)
+      }
+    }
+  }
+}
+
+// The amounts only change at a jump or in a creep.
+spec fn follows_moves(added: [F64], jumps: [Jump?], creeps: [Shift], stretches: [Stretch]) -> Bool {
+  every to in 0..added.size {
+    every from in 0..to {
+      identical(added[from], added[to])
+        or any step in from + 1..=to { is_moved(step, jumps, creeps, stretches) }
+    }
+  }
+}
+
+// The lists are the same, apart from any fixes.
+pub spec fn differ_by_fixes(marked: [Shift], shifts: [Shift]) -> Bool {
+  marked.size == shifts.size and every i, shift in marked {
+    identical(shift, Shift { ..shifts[i], fixed_at: shift.fixed_at })
+  }
 }
 
 // Returns the shifts, with the build where each regression was fixed, if it was. `jumps` has an
@@ -28,8 +93,24 @@ pub fn mark_fixes(
   controls: [Subject],
   min_size: MinSize,
 ) -> List<Shift> {
+  proved require cover(stretches, stretches.last()?.end else 0)
+  proved require shifts.all(shift => is_between(shift, stretches, min_size))
+  claim differ_by_fixes(result, shifts)
+  claim every shift in result {
+    is_sound_fix(shift.fixed_at, shift, stretches, min_size)
+      and is_first_fix(shift.fixed_at, shift, stretches, jumps, creeps, min_size)
+  }
+
   var machine = Machine { added: added_by(jumps, creeps, stretches) }, marked = List<Shift>()
-  for shift in shifts {
+  for done, shift in shifts {
+    invariant machine.added.size == stretches.size
+      and follows_moves(machine.added, jumps, creeps, stretches)
+    invariant differ_by_fixes(marked, shifts[..done])
+    invariant every earlier in marked {
+      is_sound_fix(earlier.fixed_at, earlier, stretches, min_size)
+        and is_first_fix(earlier.fixed_at, earlier, stretches, jumps, creeps, min_size)
+    }
+
     marked.push(Shift {
       ..shift,
       fixed_at: find_fix(shift, stretches, edit machine, controls, min_size),
@@ -46,10 +127,31 @@ fn find_fix(
   controls: [Subject],
   min_size: MinSize,
 ) -> Size? {
+  proved require cover(stretches, stretches.last()?.end else 0)
+  proved require is_between(shift, stretches, min_size) and machine.added.size == stretches.size
+  claim identical(machine.added, old machine.added)
+  claim is_sound_fix(result, shift, stretches, min_size)
+  claim every to, stretch in stretches {
+    if passes_over(result, shift, stretch, min_size) {
+      any from in 0..to {
+        stretches[from].end == shift.began and not identical(machine.added[from], machine.added[to])
+      }
+    }
+  }
+
+  proof cover_is_ordered(stretches)
   if not shift.is_regression() { return none }
   from = stretches.partition_point(stretch => stretch.start < shift.before.start)
   later = stretches.partition_point(stretch => stretch.start <= shift.after.start)
+  prove from < later and identical(stretches[from], shift.before)
+  prove every i, stretch in stretches { (stretch.start <= shift.after.start) == (i < later) }
   for to in later..stretches.size {
+    invariant identical(machine.added, old machine.added)
+    invariant every i in later..to {
+      not is_back_from(shift, stretches[i], min_size)
+        or not identical(machine.added[from], machine.added[i])
+    }
+
     if is_back(shift.before, stretches[to], min_size)
         and not machine.hides_regression(from, to, stretches, controls, min_size) {
       return stretches[to].start
@@ -64,9 +166,14 @@ fn is_back(before: Stretch, stretch: Stretch, min_size: MinSize) -> Bool {
 }
 
 fn added_by(jumps: [Jump?], creeps: [Shift], stretches: [Stretch]) -> List<F64> {
+  proved require stretches.size > 0
+  claim result.size == stretches.size and follows_moves(result, jumps, creeps, stretches)
+
   // `settled` is the latest stretch that isn't partway through a jump.
   var added: List<F64> = [0.0], settled = 0
   for step in 1..stretches.size {
+    invariant added.size == step and follows_moves(added, jumps, creeps, stretches)
+
     whole = added[step - 1] + log_change(stretches[step - 1], stretches[step]).value
     is_creep = creeps.any(creep => creep.began <= stretches[step].start <= creep.after.start)
     added.push(
@@ -97,6 +204,9 @@ fn Machine.hides_regression(
   controls: [Subject],
   min_size: MinSize,
 ) -> Bool {
+  claim identical(@added, old @added)
+  claim if result { not identical(@added[from], @added[to]) }
+
   moved = @added[to] - @added[from]
   if not (moved < 0.0) { return false }
   whole = log_change(stretches[from], stretches[to]).value

@@ -1,11 +1,11 @@
 // Describes the shifts in one benchmark.
-part machine, proofs/apart
+part machine, proofs/apart, proofs/marks
 
 import ./blame { Cause, Reading, cause_from, follows, is_halfway, most_match }
 import ./controls { is_reading_of, is_within, read_controls }
 import ./course { Course, size_without }
 import ./far_shifts { discount_far_shifts }
-import ./fixes { mark_fixes }
+import ./fixes { differ_by_fixes, is_first_fix, is_moved, is_sound_fix, mark_fixes, passes_over }
 import ./jumps { Jump, are_jumps_in, is_small, measure_jumps }
 import ./lone_steps { discount_lone_steps }
 import ./moves { Move, find_drifts }
@@ -183,6 +183,28 @@ spec fn takes_in(shift: Shift, before: Stretch, after: Stretch) -> Bool {
   shift.before.end <= before.end and after.start <= shift.after.start
 }
 
+// A regression is fixed by the first stretch that's back, unless some step from its start to that
+// stretch is the machine's, or is within a shift that's the environment's.
+pub spec fn miss_no_fix(shifts: [Shift], seen: Evidence, min_size: F64) -> Bool {
+  opaque
+  every shift in shifts {
+    every to, stretch in seen.stretches {
+      if passes_over(shift.fixed_at, shift, stretch, min_size) {
+        any step in 1..=to {
+          shift.began <= seen.stretches[step].start
+            and (is_machines(step, shifts, seen) or is_excused(seen.stretches[step], shifts))
+        }
+      }
+    }
+  }
+}
+
+spec fn is_excused(into: Stretch, shifts: [Shift]) -> Bool {
+  shifts.any(
+    shift => shift.cause is :environment and shift.began <= into.start <= shift.after.start
+  )
+}
+
 // A control's own shift is the environment's. Any other is compared with every control, and is the
 // environment's just when most of those that can tell match it. To match, a control has to have
 // moved the same way by at least half as much.
@@ -238,6 +260,11 @@ pub fn find_shifts(
   claim has_every_step(result, stretches, options.min_size)
   claim are_apart(result)
   claim leave_out_jumps(result, seen, options.min_size)
+  claim every shift in result {
+    is_sound_fix(shift.fixed_at, shift, stretches, options.min_size)
+  }
+
+  claim miss_no_fix(result, seen, options.min_size)
 
   // The sudden shifts come first, since their causes say what the gradual ones leave out.
   whole = Course(stretches, stretches.map(_ => none))
@@ -283,8 +310,15 @@ pub fn find_shifts(
     is_plain(shift, subject, controls) or crosses_jump(shift, shifts, seen)
   }
 
+  prove are_described(shifts, subject, stretches, controls, options.min_size)
+  prove leave_out_jumps(shifts, seen, options.min_size)
   creeps = others.filter(shift => shift.cause is :environment)
-  mark_fixes(shifts, stretches, jumps, creeps, controls, options.min_size)
+  marked = mark_fixes(shifts, stretches, jumps, creeps, controls, options.min_size)
+  proof keeps_descriptions(marked, shifts, subject, stretches, controls, options.min_size)
+  proof keeps_steps(marked, shifts, stretches, options.min_size)
+  proof keeps_jumps(marked, shifts, subject, stretches, controls, options.min_size)
+  proof misses_no_fix(marked, shifts, jumps, creeps, subject, stretches, controls, options.min_size)
+  marked
 }
 
 fn oldest_first(sudden: [Shift?], gradual: [Shift]) -> List<Shift> {

@@ -15,6 +15,7 @@ spec fn is_found_for(
     and history.discarded == subject.discarded
     and is_divided(judged(history), subject.series.times.size, options)
     and is_flagged(history, options)
+    and is_marked(history, options)
     and is_explained(history, controls.size)
     and if history.yardstick is none {
       is_absolute(history)
@@ -102,6 +103,7 @@ proof fn reads_histories(
       and history.discarded == subjects[i].discarded
       and is_divided(judged(history), builds, options)
       and is_flagged(history, options)
+      and is_marked(history, options)
       and is_explained(history, controls.size)
   }
 

@@ -1,0 +1,120 @@
+// What's known of the shifts still holds once their fixes are marked.
+part of shifts
+
+spec fn are_described(
+  shifts: [Shift],
+  subject: Subject,
+  stretches: [Stretch],
+  controls: [Subject],
+  min_size: F64,
+) -> Bool {
+  opaque
+  seen = evidence(subject, stretches, controls)
+  every shift in shifts {
+    is_between(shift, stretches, min_size)
+      and is_sized(shift, crosses_jump(shift, shifts, seen))
+      and is_attributed(shift, subject.is_control, controls.size)
+      and is_of(shift, subject)
+      and (subject.is_control or is_compared(shift, controls, crosses_jump(shift, shifts, seen)))
+  }
+}
+
+proof fn keeps_machines_steps(
+  marked: [Shift],
+  shifts: [Shift],
+  subject: Subject,
+  stretches: [Stretch],
+  controls: [Subject],
+) {
+  spec seen = evidence(subject, stretches, controls)
+
+  require differ_by_fixes(marked, shifts)
+
+  claim every stretch in stretches {
+    marked.any(shift => is_sudden_jump(shift, stretch))
+      == shifts.any(shift => is_sudden_jump(shift, stretch))
+  }
+
+  claim every step in 0..stretches.size {
+    is_machines(step, marked, seen) == is_machines(step, shifts, seen)
+  }
+}
+
+proof fn keeps_descriptions(
+  marked: [Shift],
+  shifts: [Shift],
+  subject: Subject,
+  stretches: [Stretch],
+  controls: [Subject],
+  min_size: F64,
+) {
+  spec seen = evidence(subject, stretches, controls)
+
+  require differ_by_fixes(marked, shifts),
+    are_described(shifts, subject, stretches, controls, min_size)
+
+  claim are_described(marked, subject, stretches, controls, min_size)
+
+  keeps_machines_steps(marked, shifts, subject, stretches, controls)
+  prove every i, shift in marked {
+    crosses_jump(shift, marked, seen) == crosses_jump(shifts[i], shifts, seen)
+  }
+}
+
+proof fn keeps_steps(marked: [Shift], shifts: [Shift], stretches: [Stretch], min_size: F64) {
+  require differ_by_fixes(marked, shifts)
+  require are_apart(shifts), has_every_step(shifts, stretches, min_size)
+  claim are_apart(marked) and has_every_step(marked, stretches, min_size)
+}
+
+proof fn keeps_jumps(
+  marked: [Shift],
+  shifts: [Shift],
+  subject: Subject,
+  stretches: [Stretch],
+  controls: [Subject],
+  min_size: F64,
+) {
+  spec seen = evidence(subject, stretches, controls)
+
+  require differ_by_fixes(marked, shifts), leave_out_jumps(shifts, seen, min_size)
+
+  claim leave_out_jumps(marked, seen, min_size)
+
+  keeps_machines_steps(marked, shifts, subject, stretches, controls)
+  prove every i, shift in marked {
+    adds_steps(shift, stretches) == adds_steps(shifts[i], stretches)
+  }
+}
+
+// The jumps and creeps that can put off a fix are all the machine's.
+proof fn misses_no_fix(
+  marked: [Shift],
+  shifts: [Shift],
+  jumps: [Jump?],
+  creeps: [Shift],
+  subject: Subject,
+  stretches: [Stretch],
+  controls: [Subject],
+  min_size: F64,
+) {
+  spec seen = evidence(subject, stretches, controls)
+
+  require differ_by_fixes(marked, shifts), are_at_moves(jumps, shifts, seen)
+  require every creep in creeps {
+    creep.cause is :environment and shifts.any(shift => identical(shift, creep))
+  }
+
+  require every shift in marked {
+    is_first_fix(shift.fixed_at, shift, stretches, jumps, creeps, min_size)
+  }
+
+  claim miss_no_fix(marked, seen, min_size)
+
+  keeps_machines_steps(marked, shifts, subject, stretches, controls)
+  prove every step, stretch in stretches {
+    if is_moved(step, jumps, creeps, stretches) {
+      is_machines(step, marked, seen) or is_excused(stretch, marked)
+    }
+  }
+}

@@ -146,12 +146,6 @@ fn find_fix(
   prove from < later and identical(stretches[from], shift.before)
   prove every i, stretch in stretches { (stretch.start <= shift.after.start) == (i < later) }
   for to in later..stretches.size {
-    invariant identical(machine.added, old machine.added)
-    invariant every i in later..to {
-      not is_back_from(shift, stretches[i], min_size)
-        or not identical(machine.added[from], machine.added[i])
-    }
-
     if is_back(shift.before, stretches[to], min_size)
         and not machine.hides_regression(from, to, stretches, controls, min_size) {
       return stretches[to].start

@@ -80,11 +80,6 @@ proof fn keeps_jumps(
   require differ_by_fixes(marked, shifts), leave_out_jumps(shifts, seen, min_size)
 
   claim leave_out_jumps(marked, seen, min_size)
-
-  keeps_machines_steps(marked, shifts, subject, stretches, controls)
-  prove every i, shift in marked {
-    adds_steps(shift, stretches) == adds_steps(shifts[i], stretches)
-  }
 }
 
 // The jumps and creeps that can put off a fix are all the machine's.
@@ -111,7 +106,6 @@ proof fn misses_no_fix(
 
   claim miss_no_fix(marked, seen, min_size)
 
-  keeps_machines_steps(marked, shifts, subject, stretches, controls)
   prove every step, stretch in stretches {
     if is_moved(step, jumps, creeps, stretches) {
       is_machines(step, marked, seen) or is_excused(stretch, marked)

@@ -38,6 +38,35 @@ Look into parse at r4
 ```
 demo/main.stet has a longer history, with a fluke, a slower machine and a slow decline.
 
+## Failing a build
+`report.regressions()` leaves out those that have been fixed, so you can fail a build while it isn't empty:
+
+```stet
+import perf/benchshift { Benchmark }
+
+fn main() -> u8 {
+  builds = List.filled_by(12, i => "r{i + 1}")
+  times = [10.0, 10.0, 10.0, 12.0, 12.0, 12.0, 10.0, 10.0, 10.0, 13.0, 13.0, 13.0]
+  parse = Benchmark { name: "parse", measurements: times.map(time => List.filled(1, time)) }
+  spin = Benchmark { name: "spin", measurements: List.filled(12, [5.0]), is_control: true }
+
+  report = benchshift.analyze(builds, [parse, spin])
+  Console.print("{report}")
+  if report.regressions().is_empty() { 0 } else { 1 }
+}
+```
+```text
+At r4:
+  parse +20.0% since r4, due to the code (spin 0.0%), fixed at r7
+At r7:
+  parse -16.7% since r7, due to the code (spin 0.0%)
+At r10:
+  parse +30.0% since r10, due to the code (spin 0.0%)
+```
+That exits with 1, because of the regression at r10. A regression is fixed at the first build of the first stretch that's back, of those after its `after` stretch. A stretch is back if its median is no higher than that of the `before` stretch, or is higher by less than `min_size`. The way back needn't be a flagged shift. A fixed regression stays in its history, its group and the text, and a later slowdown is a new one.
+
+A faster machine doesn't fix a regression, as long as a control shows it. A stretch is passed over if it wouldn't be back without the machine's quick moves and reported creeps.
+
 ## Yardsticks
 A control is only consulted once a shift has been found. If your builds land on runners of different speeds, that's too late, since the runners hide the shift. So name a control as the benchmark's yardstick, which is your word that the two feel the machine alike:
 
@@ -82,7 +111,7 @@ Builds are given by their position in your list, from 0.
 
 | | |
 |-|-|
-| `report.regressions()` | The slowdowns that the environment doesn't explain. |
+| `report.regressions()` | The slowdowns that the environment doesn't explain, and that haven't been fixed. |
 | `report.groups` | Every shift, with those that moved together in one group, oldest first. |
 | `report.histories`, `report.history(name)` | A benchmark's `times` and `discarded` warm-up for each build, its `stretches` and its `shifts`. |
 | `history.yardstick`, `relative_times`, `left_out` | Its yardstick's name, each build's relative time, and how many builds it was run in and the yardstick wasn't. Without a yardstick, they're none, empty and 0. With one, `times` is still as measured, and the medians and sizes below are of relative times. |
@@ -90,6 +119,7 @@ Builds are given by their position in your list, from 0.
 | `shift.began`, `earliest`, `latest` | The build where it was first seen, and the builds to suspect, allowing for noise and gaps. |
 | `shift.size`, `before`, `after` | The change in the median (0.1 is 10% slower), and the stretches that it's between. A gradual shift's size leaves out the machine's quick moves. |
 | `shift.is_gradual` | Whether it came as a slope or as small steps that added up. |
+| `shift.fixed_at` | The build where a regression was fixed. It's none until then, and for any other shift. `shift.is_regression()` is true of a fixed one too. |
 | `shift.controls` | Each control's own change at the time, and whether that matched. |
 | `shift.yardstick` | The yardstick's `name` and the `size` of its own change, if there is one. That's between its medians in the two stretches, over the builds that have a relative time. |
 | `shift.cause` | `:code` if no control moved with it, `:environment` if most matched it, `:mixed` if they moved but too few, too little or in jumps that the benchmark didn't make, and `:unknown` if none can tell. |
@@ -108,7 +138,8 @@ The machine's moves are still reported as the environment's, where they reach or
 - **Sizes.** A size is the change between the medians of the shift's two stretches, unless it's gradual and takes in a jump. There's a jump at every sudden shift that's the environment's. Any other is at a step across which a control moved the same way by at least half as much, or is in a control's own history. Each median is then first divided by the machine's jumps until then. A jump either cancels those since an earlier one, or is the benchmark's own change across it, to within `min_size`. A gradual shift that's the environment's may instead add up just some of its steps.
 - **Controls.** Unless the benchmark is a control, each of its shifts has a reading of every control. A control's time only counts if it's from a build in which the benchmark was run, or is its first since one that it missed. With fewer than three of those on either side, it abstains. Otherwise its change is that of its own median, over the nearest builds of the shift's two stretches: at least five on each side, or all that there are. The exception is a gradual shift that takes in a jump.
 - **Causes.** A shift is put down to the environment exactly when the benchmark is a control, or more controls match it than fall short. A control only matches if its reported change is the same way and at least half as large.
-- **`regressions()`** is exactly the shifts that are slowdowns and aren't put down to the environment, in order.
+- **Fixes.** Only a slowdown that isn't put down to the environment is marked as fixed, and only at the start of a stretch that's later than its own and is back. That's the first such stretch, unless some step from the regression's start to that stretch is within a shift that's the environment's, or is one across which a control moved the same way by at least half as much.
+- **`regressions()`** is exactly the shifts that are slowdowns, aren't put down to the environment and aren't marked as fixed, in order.
 - **Groups.** They hold every shift and no others, with no more in all than the histories have, and are oldest first. Each spans at least one build, and all of its builds are among those to suspect for each of its shifts. Sudden and gradual shifts are never together.
 
 It's also proved of a step inside that a control matches if its change is clear of its noise and at least as large as the shift. A later step can take that back, if the control jumped where the benchmark didn't.
@@ -120,6 +151,7 @@ The proofs say that what's reported is sound. That a real shift is found is only
 - Whether a step is sudden, and which small steps add up to a gradual shift.
 - That the machine's quick moves are found, are over within a dozen builds and are matched by most of the controls. Also which of them cancel, which add up to a shift of its own, and how much of a move is the code's. So a size across them is proved to follow its formula, and only tested to be the code's real change.
 - Which steps a control made by itself, that its far shifts don't help it to match, whether it kept pace, its change across the machine's moves, and how many builds any change is measured from.
+- Which stretch fixes a regression once the machine has moved, and so that a faster machine fixes none.
 - That the builds to suspect take in the change. The claims would let them be the whole history, or just the borders.
 - That the runners' speeds change no stretch or shift of a benchmark with a yardstick, and that naming one changes no other history. Also that one outlying build in it or its yardstick makes no gradual shift.
 - That shifts which could have come together are grouped, which `Problem` is given, and the text.
@@ -140,6 +172,7 @@ On made-up histories (tests/accuracy.tests):
 - At least 72% of 8% declines in 3% noise are found on a machine that rotates and also creeps by 12%. On that and seven other mixes of jumps and creep, as many are found as if no noisy control could match by keeping pace.
 - In 0.5% noise, a 4% move is left out of at least 95% of 8% declines. At most 3% of histories have any shift on a machine that flips by 2% in 0.5% noise, flips by 3% in 1% noise, or keeps creeping up by 4% and dropping back in 0.5% noise.
 - With steady code on a machine that moves by 6% to 35% every 10 to 30 builds, at most 1.1% of histories of 300 builds have a regression in 1% noise, and 5% in 3% noise. If it creeps by 12% in 3% noise, at most 4% do with ten slow spells, and 10% with three speeds.
+- On a machine that gets faster by steps, in spells or by creeping, in 1% or 3% noise, at least 97% of 20% regressions are still listed if they stay, and at most 2% if they're reverted.
 - On runners of three speeds in 1% noise, a yardstick finds at least 98% of 10% steps within five builds, and of 12% declines over 300. Without it, at most 1% and 8% are found. With steady code, at most 1% of histories have a regression against a yardstick, there or on a machine that creeps by 15% in 4% noise.
 
 A thousand benchmarks with 2,000 builds of ten timings take about six seconds, or fifteen if they all creep along with five controls. One benchmark with a million builds takes one or two. With a control, on a machine that shifts 20,000 times, a million builds take about eight. That time grows with the square of the number of shifts.
@@ -159,4 +192,7 @@ Giving every benchmark a yardstick takes about as long, or less. What costs more
 - If the machine gets faster just as the code gets slower by as much, the benchmark doesn't move, and only the controls' shifts are reported. If the machine gains more, that's a speedup due to the environment, unless the controls are back at an earlier speed.
 - A machine that the controls feel far more than the benchmark does can hide a slow decline.
 - In a noisy benchmark, a control that shifts by itself can still excuse a sudden shift if their builds to suspect are fewer than `min_builds` apart, counting those in which the benchmark was run. For 8% steps in 3% noise, that happens about half the time at five builds, and 3% of the time at ten. A move that isn't one of the control's sudden shifts can excuse it from as far off as the noise hides.
+- A regression that's reverted after the machine has got slower stays listed until the benchmark's own time is back. So does one that you've decided to live with. A yardstick helps with the first, and starting the history after the regression ends either.
+- A fix takes `min_builds` measured builds to show, as any new level does.
+- A faster machine can still fix a regression if its move isn't put down to the environment: there's no control that can tell, or the code got a good deal faster in the same build, though not all the way back. Noise can fix one that's not far above `min_size`, too. In 3% noise, on a machine that keeps changing speed, that happens to up to one in six 10% regressions.
 - Rounding can decide an exact tie in the relative times, such as a shift of just `min_size`, so there the runners' speeds can still matter.

@@ -133,25 +133,27 @@ The machine's moves are still reported as the environment's, where they reach or
 - **Times.** A build has a time just when it was measured, and that's a median of its timings after the warm-up. Warm-up is only taken from the start, and leaves at least one timing. It's exactly n for `:first(n)`, and otherwise at most half.
 - **Yardsticks.** A build has a relative time just when the benchmark and its yardstick both have a time there. That's their quotient, to within 1e-14 of it. `left_out` and each shift's `yardstick` are as "What you get" says. For such a benchmark, the rest of this list is about its relative times, and about its controls' times once they're divided in the same way.
 - **Stretches.** They cover every build exactly once and in order, and each has a median of its own builds' times. If there are several, each has `min_builds` measured builds. Neighbors are at least 4 standard errors apart by their reported noise, with their outliers and without them.
-- **One outlying build** (proved.stet). However wild it is, every shift goes between two levels that are within the range of the other builds. If that range is at most 99.9% of `min_size`, there's no sudden shift, and without a control there's no shift at all. (A control can show that the machine's moves hid a gradual one.) That last part is proved for times from 1e-20 to 1e20, and a `min_size` from 1e-9 to 1e9.
-- **Shifts.** None is below `min_size`, and every step between neighboring stretches that reaches it is within a shift. They're oldest first, and each began within its builds to suspect. No step is in two shifts, except where a gradual one runs across one that's the environment's. So it stops at any other sudden shift.
-- **Sizes.** A size is the change between the medians of the shift's two stretches, unless it's gradual and takes in a jump. There's a jump at every sudden shift that's the environment's. Any other is at a step across which a control moved the same way by at least half as much, or is in a control's own history. Each median is then first divided by the machine's jumps until then. A jump either cancels those since an earlier one, or is the benchmark's own change across it, to within `min_size`. A gradual shift that's the environment's may instead add up just some of its steps.
-- **Controls.** Unless the benchmark is a control, each of its shifts has a reading of every control. A control's time only counts if it's from a build in which the benchmark was run, or is its first since one that it missed. With fewer than three of those on either side, it abstains. Otherwise its change is that of its own median, over the nearest builds of the shift's two stretches: at least five on each side, or all that there are. The exception is a gradual shift that takes in a jump.
+- **One outlying build** (proved.stet). However wild it is, every shift goes between two levels that are within the range of the other builds. If that range is at most 99.9% of `min_size`, there's no sudden shift, and without a control there's no shift at all. That last part is proved for times from 1e-20 to 1e20, and a `min_size` from 1e-9 to 1e9.
+- **Shifts.** None is below `min_size`, and every step between neighboring stretches that reaches it is within a shift. They're oldest first, and each began within its builds to suspect. No step is in two shifts, except where a gradual shift runs across one that's the environment's.
+- **Sizes.** A size is the change between the medians of the shift's two stretches. The exception is a gradual shift across a move of the machine's (see below), which leaves such moves out. What's left out for a move is the benchmark's own change there, to within `min_size`, unless the move cancels earlier ones. A gradual shift that's the environment's may instead add up just some of its steps.
+- **Controls.** Unless the benchmark is a control, each of its shifts has a reading of every control. That only uses builds in which the benchmark was run, or the control's next build if it missed one. With fewer than three of those on either side, the control abstains. Otherwise its change is that of its own median, over the nearest builds of the shift's two stretches: at least five on each side, or all that there are. Again, the exception is a gradual shift across a move of the machine's.
 - **Causes.** A shift is put down to the environment exactly when the benchmark is a control, or more controls match it than fall short. A control only matches if its reported change is the same way and at least half as large.
-- **Fixes.** Only a slowdown that isn't put down to the environment is marked as fixed, and only at the start of a stretch that's later than its own and is back. That's the first such stretch, unless some step from the regression's start to that stretch is within a shift that's the environment's, or is one across which a control moved the same way by at least half as much.
+- **Fixes.** Only a slowdown that isn't put down to the environment is marked as fixed, and only at the start of a later stretch whose median is back. It's always marked at the first such stretch, unless there's been a move of the machine's since it began. A median that's back doesn't prove that the code is.
 - **`regressions()`** is exactly the shifts that are slowdowns, aren't put down to the environment and aren't marked as fixed, in order.
-- **Groups.** They hold every shift and no others, with no more in all than the histories have, and are oldest first. Each spans at least one build, and all of its builds are among those to suspect for each of its shifts. Sudden and gradual shifts are never together.
+- **Groups.** They hold every shift and no others, and are oldest first. Each spans at least one build, and all of its builds are among those to suspect for each of its shifts. Sudden and gradual shifts are never together.
 
-It's also proved of a step inside that a control matches if its change is clear of its noise and at least as large as the shift. A later step can take that back, if the control jumped where the benchmark didn't.
+**The proofs are loose about what a move of the machine's is.** They allow any step in a control's own history, or in a shift that's the environment's. They also allow any run of steps, however long, across which one control moved the same way as the benchmark by at least half as much. Even a steady control meets that across a regression and its revert, since neither ends up having moved. So if you have a control or a yardstick, take these as only tested: a gradual shift's size, its controls' changes, and that a reverted regression gets marked as fixed. With no control, there are no such moves, and the rules for sizes and fixes hold with no exception.
+
+That a control does match when it should is only proved of the first comparison: it matches if its change is clear of its noise and at least as large as the shift. Later checks can take that back, as when the control jumped where the benchmark didn't.
 
 ## What's only tested
 The proofs say that what's reported is sound. That a real shift is found is only tested, since it depends on where the stretches are cut. So are these:
 - The noise, in a benchmark and in a control. With it goes whether a control's change is clear, and so that the machine alone is no regression.
 - Which timings are warm-up, that a level is held for `min_builds` in a row, and that the median of an even number of values is halfway between the middle two.
 - Whether a step is sudden, and which small steps add up to a gradual shift.
-- That the machine's quick moves are found, are over within a dozen builds and are matched by most of the controls. Also which of them cancel, which add up to a shift of its own, and how much of a move is the code's. So a size across them is proved to follow its formula, and only tested to be the code's real change.
+- That the machine's quick moves are found, are over within a dozen builds and are matched by most of the controls. Also which of them cancel, which add up to a shift of its own, and how much of a move is the code's. So it's only tested that a size across them is the code's real change.
 - Which steps a control made by itself, that its far shifts don't help it to match, whether it kept pace, its change across the machine's moves, and how many builds any change is measured from.
-- Which stretch fixes a regression once the machine has moved, and so that a faster machine fixes none.
+- Which stretch fixes a regression if there's a control, and so that a faster machine fixes none. REVIEWS.md has cases where it does.
 - That the builds to suspect take in the change. The claims would let them be the whole history, or just the borders.
 - That the runners' speeds change no stretch or shift of a benchmark with a yardstick, and that naming one changes no other history. Also that one outlying build in it or its yardstick makes no gradual shift.
 - That shifts which could have come together are grouped, which `Problem` is given, and the text.

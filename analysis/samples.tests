@@ -12,6 +12,11 @@ pub fn ramp(builds: Size, from: F64, to: F64) -> List<F64> {
   List.filled_by(builds, i => from + (to - from) * F64(i) / F64(builds))
 }
 
+// Returns times that go in equal steps from the level before them, and reach the other in the last.
+pub fn ramp_to(builds: Size, from: F64, to: F64) -> List<F64> {
+  List.filled_by(builds, i => from + (to - from) * F64(i + 1) / F64(builds))
+}
+
 // Returns factors that go by equal ratios from 1 in build `start` to that factor `over` builds
 // later.
 pub fn slide(builds: Size, start: Int, over: Int, factor: F64) -> List<F64> {

@@ -2,7 +2,7 @@
 // leaves a little room for changes that only move the borderline cases.
 import benchshift { Cause, MinBuilds, Options, Shift }
 import random
-import ../analysis/samples { noisy, ramp, slide, steps }
+import ../analysis/samples { noisy, ramp, ramp_to, slide, steps }
 import ./helpers { benchmark, control, ever_regressed, on_machine, report_on, with_yardstick }
 
 const trials = 200
@@ -445,4 +445,20 @@ test "on a machine that gets faster, a 20% regression is nearly always listed un
 
   expect still_listed(machine, noise, 120.0) >= trials * 97 / 100
   expect still_listed(machine, noise, 100.0) <= trials * 2 / 100
+}
+
+// Does the same for code that's 10% slower from build 80, and at its last cost from build 200.
+fn listed_in_3_percent_noise(machine: [F64], last_cost: F64) -> Size {
+  costs = steps([(80, 100.0), (120, 110.0), (100, last_cost)])
+  var listed = 0
+  for seed in 0..trials {
+    listed += Int(not on_machine(costs, machine, 0.03, seed).regressions().is_empty())
+  }
+
+  listed
+}
+
+test "a 10% regression in 3% noise stays listed on a machine that creeps 10% faster" {
+  set_time_limit(120s)
+  expect listed_in_3_percent_noise(ramp_to(300, 1.0, 0.9), 110.0) >= trials * 90 / 100
 }

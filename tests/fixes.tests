@@ -1,6 +1,6 @@
 // Regressions that have been fixed.
 import benchshift { Options, Report }
-import ../analysis/samples { ramp, slide, steps }
+import ../analysis/samples { ramp, ramp_to, slide, steps }
 import ./helpers { benchmark, control, on_machine, report_on, scaled, with_yardstick }
 
 fn held(levels: [F64]) -> List<F64> { steps(levels.map(level => (Size(20), level))) }
@@ -208,4 +208,26 @@ test "on a slower machine, a revert waits for the machine to be back, unless the
   (costs, machine) = (held([100.0, 120.0, 120.0, 100.0, 100.0]), held([1.0, 1.0, 1.5, 1.5, 1.0]))
   expect fixed_at(on_machine(costs, machine)) == [80]
   expect fixed_at(with_yardstick(costs, machine)) == [60]
+}
+
+// The code has that cost from build 30 on, and the machine goes through those factors from 60.
+fn slower_from_30(cost: F64, factors: [F64]) -> Report {
+  on_machine(steps([(30, 100.0), (30 + factors.size, cost)]), steps([(60, 1.0)]) + factors)
+}
+
+test "a machine that creeps faster fixes nothing, whether or not that's reported" {
+  spell = steps([(30, 1.25)]) + ramp_to(60, 1.25, 1.0) + steps([(30, 1.0), (30, 0.8)])
+  dip = ramp_to(100, 1.0, 0.75) + ramp_to(10, 0.75, 0.96) + steps([(40, 0.96)])
+  faint = ramp_to(100, 1.0, 0.96) + steps([(40, 0.96)])
+  teeth = List.filled(5, ramp_to(20, 1.0, 0.96)).join([]) + steps([(30, 1.0), (30, 0.8)])
+  (cost, factors) = each((120.0, spell), (120.0, dip), (108.0, faint), (120.0, teeth))
+  report = slower_from_30(cost, factors)
+  expect fixed_at(report) == [none]
+  expect report.regressions().map(shift => shift.began) == [30]
+}
+
+test "a faster machine doesn't finish a revert that only went partway" {
+  machine = held([1.0, 1.0, 0.85])
+  expect listed(on_machine(held([100.0, 150.0, 120.0]), machine)) == ["parse 20 50.0"]
+  expect fixed_at(on_machine(held([100.0, 150.0, 100.0]), machine)) == [40]
 }

@@ -462,3 +462,9 @@ test "a 10% regression in 3% noise stays listed on a machine that creeps 10% fas
   set_time_limit(120s)
   expect listed_in_3_percent_noise(ramp_to(300, 1.0, 0.9), 110.0) >= trials * 90 / 100
 }
+
+test "its revert is seen on a machine that gets 10% slower, by creeping or at once" {
+  set_time_limit(120s)
+  machine = each(ramp_to(300, 1.0, 1.1), steps([(150, 1.0), (150, 1.1)]))
+  expect listed_in_3_percent_noise(machine, 100.0) <= trials * 5 / 100
+}

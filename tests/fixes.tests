@@ -204,10 +204,27 @@ test "a control that's outvoted can't deny that the machine is faster" {
   expect fixed_at(report) == [none]
 }
 
-test "on a slower machine, a revert waits for the machine to be back, unless there's a yardstick" {
+test "a revert on a slower machine is a fix, with a yardstick or without" {
   (costs, machine) = (held([100.0, 120.0, 120.0, 100.0, 100.0]), held([1.0, 1.0, 1.5, 1.5, 1.0]))
-  expect fixed_at(on_machine(costs, machine)) == [80]
+  expect fixed_at(on_machine(costs, machine)) == [60]
   expect fixed_at(with_yardstick(costs, machine)) == [60]
+}
+
+test "that's so if the machine stays slower, as long as the code is back" {
+  machine = held([1.0, 1.0, 1.3, 1.3])
+  report = on_machine(held([100.0, 120.0, 120.0, 100.0]), machine)
+  expect fixed_at(report) == [60] and listed(report).is_empty()
+  expect listed(on_machine(held([100.0, 120.0, 120.0, 106.0]), machine)) == ["parse 20 20.0"]
+}
+
+// `parse` and `spin` take each of their times for 20 builds.
+fn beside(parse: [F64], spin: [F64]) -> Report {
+  report_on([benchmark("parse", held(parse)), control("spin", held(spin))])
+}
+
+test "a control that moves further than the benchmark neither makes a fix nor holds one up" {
+  expect fixed_at(beside([100.0, 120.0, 126.0], [50.0, 50.0, 65.0])) == [none]
+  expect fixed_at(beside([100.0, 120.0, 108.0, 90.0], [50.0, 50.0, 35.0, 35.0])) == [60]
 }
 
 // The code has that cost from build 30 on, and the machine goes through those factors from 60.

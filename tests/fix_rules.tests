@@ -1,7 +1,7 @@
 // The rules in NOTES.md about fixes, on generated histories.
-import benchshift { Benchmark, History, Options, Shift }
+import benchshift { Benchmark, History, Options, Report, Shift }
 import ../analysis/samples { noisy, slide, steps }
-import ./helpers { benchmark, control, on_machine, report_on }
+import ./helpers { benchmark, control, on_machine, report_on, scaled }
 
 type Length = Size where 3 <= it <= 12
 type Level = Int where 0 <= it <= 8
@@ -76,20 +76,23 @@ fn play(rounds: [(Level, Quick, Swing)]) -> (List<F64>, List<F64>) {
   (costs, factors)
 }
 
-test "whatever quick moves the machine makes, a regression is fixed just when time and code are back" (
-  rounds: List<(Level, Quick, Swing)>,
-) {
-  (costs, factors) = play(rounds)
-  history = on_machine(costs, factors).histories[0]
+// Checks that each regression is fixed by the first later stretch in which the code is back.
+fn expect_fixes_by_cost(report: Report, costs: [F64]) {
+  history = report.histories[0]
   for shift in history.shifts.filter(shift => shift.is_regression()) {
     fix = history.stretches.first_where(stretch => {
-      stretch.start >= shift.after.end
-        and (stretch.median - shift.before.median) / shift.before.median < 0.05
-        and costs[stretch.start] <= costs[shift.before.start]
+      stretch.start >= shift.after.end and costs[stretch.start] <= costs[shift.before.start]
     })
 
     expect shift.fixed_at == fix?.start
   }
+}
+
+test "whatever quick moves the machine makes, a regression is fixed just when the code is back" (
+  rounds: List<(Level, Quick, Swing)>,
+) {
+  (costs, factors) = play(rounds)
+  expect_fixes_by_cost(on_machine(costs, factors), costs)
 }
 
 test "code that ends up slower than it began always leaves the list with something in it" (
@@ -99,4 +102,54 @@ test "code that ends up slower than it began always leaves the list with somethi
   if costs[costs.size - 1] > costs[0] {
     expect not on_machine(costs, factors).regressions().is_empty()
   }
+}
+
+type Pace = Int where 1 <= it <= 60
+
+// How much of a control's move the benchmark feels.
+table Felt | power: F64 {
+  all      | 1.0
+  half     | 0.5
+  nothing  | 0.0
+}
+
+// In each round the code goes to a level, and then the control moves by that many percent. Returns
+// the code's cost, the benchmark's factor and the control's in each build.
+fn play_felt(rounds: [(Level, Pace, Swing, Felt)]) -> (List<F64>, List<F64>, List<F64>) {
+  var costs = steps([(12, 100.0)]), own = steps([(12, 1.0)]), theirs = steps([(12, 1.0)])
+  for at, (level, over, percent, felt) in rounds.first_items(12) {
+    costs.grow_by(24 + over, 100.0 * (1.08).powi(level - 3))
+
+    // If a control came back to just where it was, that would be the end of a spell. So no two
+    // moves quite cancel.
+    factor = 1.0 + F64(percent) / (100.0 + F64(at + 2).sqrt() / 100.0)
+    move = slide(24 + over, 12, over, factor)
+    (speed, their_speed) = (own[own.size - 1], theirs[theirs.size - 1])
+    own += move.map(part => speed * part.pow(felt.power))
+    theirs += move.map(part => their_speed * part)
+  }
+
+  (costs, own, theirs)
+}
+
+test "so it is however slowly a control moves, and however little of that the benchmark feels" (
+  rounds: List<(Level, Pace, Swing, Felt)>,
+) {
+  (costs, own, theirs) = play_felt(rounds)
+  report = report_on([benchmark("parse", scaled(costs, own)), control("spin", theirs)])
+  expect_fixes_by_cost(report, costs)
+}
+
+// The machine changes by this many hundredths of a percent in every build.
+type Creep = Int where -50 <= it <= 50
+
+test "and if the machine, or else the control alone, goes on creeping as the code changes" (
+  levels: List<Level>,
+  creep: Creep,
+  is_felt: Bool,
+) {
+  costs = steps([(30, 100.0)] + levels.map(level => (Size(30), 100.0 * (1.08).powi(level - 3))))
+  factors = List.filled_by(costs.size, build => (1.0 + F64(creep) / 1e4).powi(build))
+  times = if is_felt { scaled(costs, factors) } else { costs }
+  expect_fixes_by_cost(report_on([benchmark("parse", times), control("spin", factors)]), costs)
 }

@@ -1,12 +1,9 @@
 # Notes
 
 ## Open questions about the spec
-- **Can a faster machine fix a regression?** By the ticket's medians it would: if the code gets 8% slower
-  while the machine gets 25% faster, any later stretch is "back". That breaks rule 8, so the rule is kept,
-  and such a regression stays listed until the code is back too. The same goes if the machine gets faster
-  afterward, since the decline is just as much there.
-- **Should a revert count on a machine that has since got slower?** The ticket's medians say no, and no
-  rule says otherwise. So it stays listed until the machine is back too, unless it has a yardstick.
+- **Is a control that falls in the very build of a regression moving by itself?** If `parse` takes 100,
+  120, 100 and `spin` 50, 40, 40, it may be, and then the code is back. Or a faster machine hid half of a
+  50% regression, and the code is still 25% slow. The timings can't tell, so the regression stays listed.
 
 ## Rules that must always hold
 1. A benchmark's stretches cover every build exactly once, and in order.
@@ -26,6 +23,10 @@
 13. Each slowdown that isn't put down to the environment is either listed as a regression or marked as
     fixed, and never both. No other shift is marked.
 14. A fix is at the start of a stretch, later than the regression's own.
+15. Where the timings can tell the code from the machine, a regression is fixed just when the code is back.
+    The machine neither makes a fix nor holds one up.
+16. With controls that never move, a shift's size is the change between its two stretches' medians, and a
+    regression is fixed at the first stretch whose median is back.
 
 If a benchmark has a yardstick, these rules and those below apply to its relative times, and to its
 controls' times once they're divided by the yardstick's too.
@@ -52,12 +53,19 @@ controls' times once they're divided by the yardstick's too.
 - Code that gets slower just as the machine gets faster is a regression only if the benchmark still gets
   slower, or if it shifts there and the controls come back to an earlier speed. So code that gets 20%
   slower as the machine gets 30% faster reads as a speedup due to the environment.
-- A regression is fixed at the first build of the first stretch that's back, of those after its own. A
-  stretch is back if its median is no higher than that of the regression's "before" stretch, or is higher
-  by less than the minimum size. The way back needn't be a flagged shift, and can fix several regressions.
-- But a stretch isn't back if it wouldn't be without the machine's moves since the "before" stretch, which
-  are its quick moves and its creeps that are reported. It's back after all if most of the controls that
-  can tell fell short of those moves, and it's back without their own change too.
+- The way back from a regression needn't be a flagged shift, and can fix several. But a stretch whose median
+  isn't back can only be a fix if the benchmark has got faster at some step since the regression.
+- More than half of the controls that can tell have to show that a stretch is back, so a tie leaves the
+  regression listed. A control can tell if it was run three times in both stretches, and its change is
+  either clear of its noise or known to within the minimum size.
+- If none can tell, the medians decide. But a control that missed one of the two stretches still holds up a
+  fix if it saw the machine get faster on the way.
+- From one step to the next, a control's change is only the machine's as far as the benchmark went with it.
+  Beside a step of the code's, the creep on both sides and the jump at the border are each judged that way.
+- If the benchmark falls a little further than a control in a jump that the control matches, the rest is the
+  machine's and fixes nothing. So costs of 100, 108, 104 on a machine of 1, 1, 0.8 stay listed.
+- If a control jumps without the benchmark and then jumps back with it, that was a spell of the machine's,
+  and the code changed as it began. So it was if both come to rest at their old times, however they got there.
 - A fixed regression stays fixed, and a later slowdown is a new one. It's only left out of the list: it
   stays in its history, its group and the text, where its line ends with ", fixed at" and the build.
 - A shift that the environment caused is reported with that cause, and left out of the regressions.

@@ -7,7 +7,7 @@ import ./stats
 import ./stretches { Stretch, log_change }
 
 // With fewer builds than this on a side, one outlier in the control could excuse a regression.
-const min_control_builds = 3
+pub const min_control_builds = 3
 
 // Two estimates agree if they're within this many standard errors.
 const agreement_errors = 3.0
@@ -187,12 +187,7 @@ fn falls_behind(
   after: Stretch,
   shift: Change,
 ) -> Bool {
-  var leads = List<F64>()
-  for at in control.position(before.start)..control.position(after.end) {
-    // Each of the control's times goes with the benchmark's latest.
-    leads.push(series.logs[series.position(control.builds[at] + 1) - 1] - control.logs[at])
-  }
-
+  leads = series.leads_over(control, before.start, after.end)
   third = leads.size / 3
   noise = series.noise_in(before.start, after.end).hypot(control.noise_in(before.start, after.end))
   gain = estimate_level(leads.last_items(third), noise).minus(estimate_level(leads[..third], noise))
@@ -235,13 +230,6 @@ pub fn border_change(
   both = sides(series, before, after)
   if not both.can_tell() { return none }
   both.change(max(max(both.before.size, both.after.size) / 4, least_view(min_builds)))
-}
-
-// Estimates a control's level in a stretch's builds. Returns none if there are too few.
-pub fn level_during(control: Series, stretch: Stretch) -> Estimate? {
-  logs = control.logs_in(stretch.start, stretch.end)
-  if logs.size < min_control_builds { return none }
-  estimate_level(logs, control.noise_in(stretch.start, stretch.end))
 }
 
 // It takes min_builds outliers to sway a median of this many, just as it does to make a shift.

@@ -3,7 +3,7 @@
 // The method is seeded binary segmentation (Kovács and others, 2023). It finds the best cut in each
 // of many overlapping windows of every size, so a short excursion is seen as well as a long shift,
 // in about n log n steps.
-import ./noise { misfit, noise_of }
+import ./noise { misfit, noise_of, wild_deviations }
 import ./stats
 
 // A value is pulled in to within this many standard deviations of the builds around it.
@@ -46,6 +46,16 @@ pub fn propose_cuts(values: [F64], min_size: Size, threshold: F64) -> List<Size>
   }
 
   cuts
+}
+
+// A far quicker test of whether the values are worth cutting, if their noise is known. It can miss
+// a short excursion in the middle.
+pub fn may_have_cut(values: [F64], noise: F64, threshold: F64) -> Bool {
+  require values.size > 0
+
+  (middle, reach) = (stats.median(values), wild_deviations * noise)
+  sums = running_sums(values.map(value => (value - middle).clamp(-reach, reach)))
+  best_cut(sums, 0, values.size).score >= threshold * noise
 }
 
 // Returns the noise at each value. That's the whole history's, except where it's far calmer in a

@@ -4,6 +4,7 @@
 // difference of 0.01 is about 1%.
 part proofs/ranges
 
+import ./blame { clear_errors }
 import ./noise { noise_among }
 import ./stats
 
@@ -31,6 +32,13 @@ pub type Series {
 // The logarithms of the times that were measured.
 pub spec fn logs_of(times: [Time?]) -> [F64] {
   times.filter_map(time => time).map(time => time.ln())
+}
+
+// Every build that was measured took the same time.
+pub spec fn never_moves(times: [Time?]) -> Bool {
+  every a in times {
+    every b in times { a is none or b is none or a == b }
+  }
 }
 
 // `logs` has all of those, and counting the `builds` before a build gives its position there.
@@ -64,6 +72,9 @@ pub fn Estimate.plus(self, other: Estimate) -> Estimate {
 pub fn Estimate.minus(self, other: Estimate) -> Estimate {
   Estimate { value: @value - other.value, error: @error.hypot(other.error) }
 }
+
+// Whether the quantity is too far from 0 to be noise.
+pub fn Estimate.is_clear(self) -> Bool { @value.abs() > clear_errors * @error }
 
 pub fn Series.new(take times: List<Time?>) -> Series {
   claim identical(result.times, old times)
@@ -149,14 +160,34 @@ pub fn Series.logs_in(self, start: Size, end: Size) -> [F64] {
   @logs[@position(start)..@position(end)]
 }
 
-// Estimates the noise in builds start..end. A short range borrows builds from around it, since a
-// few builds can agree by luck.
+// Returns the logarithm that goes with each of a control's in builds start..end, which is the
+// latest one by then. The control has to be alongside this series.
+pub fn Series.logs_beside(self, control: Series, start: Size, end: Size) -> List<F64> {
+  var at = @position(start)
+  control.builds[control.position(start)..control.position(end)].map(build => {
+    while at < @builds.size and @builds[at] <= build { at += 1 }
+    @logs[at - 1]
+  })
+}
+
+// Returns how far each of those is above the control's. The machine drops out of that.
+pub fn Series.leads_over(self, control: Series, start: Size, end: Size) -> List<F64> {
+  (own, theirs) = (@logs_beside(control, start, end), control.logs_in(start, end))
+  List.filled_by(own.size, i => own[i] - theirs[i])
+}
+
+// Estimates the noise in builds start..end.
 pub fn Series.noise_in(self, start: Size, end: Size) -> F64 {
-  (from, to) = (@position(start), @position(end))
-  count = min(max(to - from, noise_sample), @logs.size)
-  first = ((from + to - count) / 2).clamp(0, @logs.size - count)
-  nearby = @logs[max(first - border_sample, 0)..min(first + count + border_sample, @logs.size)]
-  noise_among(@logs[first..first + count], nearby)
+  noise_around(@logs, @position(start), @position(end))
+}
+
+// Estimates the noise in logs[from..to]. A short range borrows builds from around it, since a few
+// builds can agree by luck.
+pub fn noise_around(logs: [F64], from: Size, to: Size) -> F64 {
+  count = min(max(to - from, noise_sample), logs.size)
+  first = ((from + to - count) / 2).clamp(0, logs.size - count)
+  nearby = logs[max(first - border_sample, 0)..min(first + count + border_sample, logs.size)]
+  noise_among(logs[first..first + count], nearby)
 }
 
 // Estimates the level of some builds from their logarithms.

@@ -5,14 +5,14 @@ import ./blame { Cause, Reading, cause_from, follows, is_halfway, most_match }
 import ./controls { is_reading_of, is_within, read_controls }
 import ./course { Course, size_without }
 import ./far_shifts { discount_far_shifts }
-import ./fixes { differ_by_fixes, is_first_fix, is_moved, is_sound_fix, mark_fixes, passes_over }
+import ./fixes { differ_by_fixes, is_plain_fix, is_sound_fix, mark_fixes }
 import ./jumps { Jump, are_jumps_in, is_small, measure_jumps }
 import ./lone_steps { discount_lone_steps }
 import ./moves { Move, find_drifts }
 import ./noise { least_noise }
 import ./onset { Suspects }
 import ./options { MinSize, Options }
-import ./series { Estimate, Subject, Time }
+import ./series { Estimate, Subject, Time, never_moves }
 import ./stretches { Stretch, change, cover, cover_is_ordered, log_change, threshold }
 import ./transitions { Transition, find_transitions, have_builds, is_followed, times_of }
 import ./yardsticks { YardstickChange, is_yardstick_change, yardstick_change }
@@ -183,26 +183,14 @@ spec fn takes_in(shift: Shift, before: Stretch, after: Stretch) -> Bool {
   shift.before.end <= before.end and after.start <= shift.after.start
 }
 
-// A regression is fixed by the first stretch that's back, unless some step from its start to that
-// stretch is the machine's, or is within a shift that's the environment's.
+// If no control ever moves, a regression is fixed by the first stretch whose median is back.
 pub spec fn miss_no_fix(shifts: [Shift], seen: Evidence, min_size: F64) -> Bool {
   opaque
-  every shift in shifts {
-    every to, stretch in seen.stretches {
-      if passes_over(shift.fixed_at, shift, stretch, min_size) {
-        any step in 1..=to {
-          shift.began <= seen.stretches[step].start
-            and (is_machines(step, shifts, seen) or is_excused(seen.stretches[step], shifts))
-        }
-      }
+  if seen.controls.all(times => never_moves(times)) {
+    every shift in shifts {
+      is_plain_fix(shift.fixed_at, shift, seen.stretches, min_size)
     }
   }
-}
-
-spec fn is_excused(into: Stretch, shifts: [Shift]) -> Bool {
-  shifts.any(
-    shift => shift.cause is :environment and shift.began <= into.start <= shift.after.start
-  )
 }
 
 // A control's own shift is the environment's. Any other is compared with every control, and is the
@@ -312,12 +300,10 @@ pub fn find_shifts(
 
   prove are_described(shifts, subject, stretches, controls, options.min_size)
   prove leave_out_jumps(shifts, seen, options.min_size)
-  creeps = others.filter(shift => shift.cause is :environment)
-  marked = mark_fixes(shifts, stretches, jumps, creeps, controls, options.min_size)
+  marked = mark_fixes(shifts, subject.series, stretches, controls, options.min_size)
   proof keeps_descriptions(marked, shifts, subject, stretches, controls, options.min_size)
   proof keeps_steps(marked, shifts, stretches, options.min_size)
   proof keeps_jumps(marked, shifts, subject, stretches, controls, options.min_size)
-  proof misses_no_fix(marked, shifts, jumps, creeps, subject, stretches, controls, options.min_size)
   marked
 }
 

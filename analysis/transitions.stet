@@ -14,7 +14,7 @@ import ./shifts { Shift }
 import ./stretches { Stretch, cover, log_change }
 
 // A machine that takes longer than this is creeping. It counts the benchmark's measured builds.
-const max_builds = 12
+pub const max_builds = 12
 
 // How many standard errors a move has to stand out by. The benchmark's stretches are known to
 // differ already, so it has less to show.

@@ -1,5 +1,5 @@
 // The rules in NOTES.md about fixes, on generated histories.
-import benchshift { Benchmark, History, Options, Report, Shift }
+import benchshift { Benchmark, History, Options, Report, Shift, Stretch }
 import ../analysis/samples { noisy, slide, steps }
 import ./helpers { benchmark, control, on_machine, report_on, scaled }
 
@@ -76,12 +76,15 @@ fn play(rounds: [(Level, Quick, Swing)]) -> (List<F64>, List<F64>) {
   (costs, factors)
 }
 
+// On a slope, a border can be a build away from the code's step.
+fn cost_in(stretch: Stretch, costs: [F64]) -> F64 { costs[(stretch.start + stretch.end) / 2] }
+
 // Checks that each regression is fixed by the first later stretch in which the code is back.
 fn expect_fixes_by_cost(report: Report, costs: [F64]) {
   history = report.histories[0]
   for shift in history.shifts.filter(shift => shift.is_regression()) {
     fix = history.stretches.first_where(stretch => {
-      stretch.start >= shift.after.end and costs[stretch.start] <= costs[shift.before.start]
+      stretch.start >= shift.after.end and cost_in(stretch, costs) <= cost_in(shift.before, costs)
     })
 
     expect shift.fixed_at == fix?.start

@@ -1,6 +1,6 @@
 // Regressions that have been fixed.
 import benchshift { Options, Report }
-import ../analysis/samples { ramp, ramp_to, slide, steps }
+import ../analysis/samples { noisy, ramp, ramp_to, slide, steps }
 import ./helpers { benchmark, control, on_machine, report_on, scaled, with_yardstick }
 
 fn held(levels: [F64]) -> List<F64> { steps(levels.map(level => (Size(20), level))) }
@@ -247,4 +247,73 @@ test "a faster machine doesn't finish a revert that only went partway" {
   machine = held([1.0, 1.0, 0.85])
   expect listed(on_machine(held([100.0, 150.0, 120.0]), machine)) == ["parse 20 50.0"]
   expect fixed_at(on_machine(held([100.0, 150.0, 100.0]), machine)) == [40]
+}
+
+test "a control that jumps or creeps by itself neither makes a fix nor holds one up" {
+  (at, over, factor) = (each(4, 24, 44), each(1, 6, 12), each(0.7, 0.96, 1.04, 1.3))
+  (last, fix) = each((104.0, some(40)), (106.0, none))
+  report = report_on([
+    benchmark("parse", held([100.0, 120.0, last])),
+    control("spin", each(slide(60, at, over, factor), ramp(60, 1.0, factor))),
+  ])
+
+  expect fixed_at(report) == [fix]
+}
+
+test "nor does one that a faster machine takes back through its old level" {
+  creep = steps([(80, 1.0)]) + ramp_to(40, 1.0, 0.6)
+  report = report_on([
+    benchmark("parse", scaled(steps([(20, 100.0), (100, 110.0)]), creep)),
+    control("spin", scaled(steps([(50, 1.0), (70, 1.3)]), creep)),
+  ])
+
+  expect fixed_at(report) == [none]
+}
+
+test "a revert just as the machine gets slower waits for the machine to come back" {
+  expect fixed_at(on_machine(held([100.0, 120.0, 100.0]), held([1.0, 1.0, each(1.1, 1.3)])))
+    == [none]
+
+  spell = held([1.0, 1.0, each(1.1, 1.2, 1.3), 1.0])
+  expect fixed_at(on_machine(held([100.0, 120.0, 104.0, 104.0]), spell)) == [60]
+
+  slow_end = held([1.0, 1.0, 1.3]) + ramp_to(20, 1.3, 1.0) + held([1.0])
+  expect listed(on_machine(held([100.0, 120.0, 100.0, 100.0, 100.0]), slow_end)).is_empty()
+}
+
+test "what a faster machine hid of a regression has to be reverted too" {
+  machine = held([1.0, 0.8, 0.8])
+  expect fixed_at(on_machine(held([100.0, 150.0, 120.0]), machine)) == [none]
+  expect fixed_at(on_machine(held([100.0, 150.0, 100.0]), machine)) == [40]
+}
+
+test "it takes most of the controls to show a fix, of those that can tell" {
+  machine = held([1.0, 1.0, 1.3, 1.3])
+  parse = benchmark("parse", scaled(held([100.0, 120.0, 120.0, 100.0]), machine))
+  (spin, sleep) = (control("spin", machine), control("sleep", machine))
+  deaf = control("deaf", machine.map(_ => 1.0))
+  expect fixed_at(report_on([parse, spin, sleep, deaf])).first() == some(60)
+  expect fixed_at(report_on([parse, spin, deaf])).first() == some(none)
+
+  wild = control("wild", noisy(machine, 0.5, 1))
+  retired = control("retired", held([1.0, 1.0, 0.0, 0.0]))
+  expect fixed_at(report_on([parse, spin, wild, retired])) == [60]
+}
+
+test "with no control that can tell, the medians decide" {
+  spin = each(noisy(held([1.0, 1.0, 1.0]), 0.5, 1), held([1.0, 0.0, 0.0]), held([0.0, 0.0, 1.0]))
+  (last, fix) = each((104.0, some(40)), (105.0, none))
+  report = report_on([benchmark("parse", held([100.0, 120.0, last])), control("spin", spin)])
+  expect fixed_at(report) == [fix]
+}
+
+test "a control that's only run now and then still shows a machine that slides faster" {
+  (gap, over) = (each(2, 3, 5), each(10, 100))
+  machine = steps([(60, 1.0)]) + ramp_to(over, 1.0, 0.75) + steps([(40, 0.75)])
+  report = report_on([
+    benchmark("parse", scaled(steps([(30, 100.0), (70 + over, 120.0)]), machine)),
+    control("spin", List.filled_by(machine.size, i => if i % gap == 0 { machine[i] } else { 0.0 })),
+  ])
+
+  expect fixed_at(report) == [none]
 }

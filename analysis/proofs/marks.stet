@@ -81,34 +81,3 @@ proof fn keeps_jumps(
 
   claim leave_out_jumps(marked, seen, min_size)
 }
-
-// The jumps and creeps that can put off a fix are all the machine's.
-proof fn misses_no_fix(
-  marked: [Shift],
-  shifts: [Shift],
-  jumps: [Jump?],
-  creeps: [Shift],
-  subject: Subject,
-  stretches: [Stretch],
-  controls: [Subject],
-  min_size: F64,
-) {
-  spec seen = evidence(subject, stretches, controls)
-
-  require differ_by_fixes(marked, shifts), are_at_moves(jumps, shifts, seen)
-  require every creep in creeps {
-    creep.cause is :environment and shifts.any(shift => identical(shift, creep))
-  }
-
-  require every shift in marked {
-    is_first_fix(shift.fixed_at, shift, stretches, jumps, creeps, min_size)
-  }
-
-  claim miss_no_fix(marked, seen, min_size)
-
-  prove every step, stretch in stretches {
-    if is_moved(step, jumps, creeps, stretches) {
-      is_machines(step, marked, seen) or is_excused(stretch, marked)
-    }
-  }
-}

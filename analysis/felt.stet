@@ -1,0 +1,157 @@
+// Follows how far the machine has moved a benchmark from stretch to stretch, going by one control.
+//
+// That's just the control's own change, unless it moved by itself or further than the benchmark
+// did. So from each piece of the history to the next, the control's change only counts as far as
+// the benchmark can have gone with it.
+import ./blame { Change, clear_errors, judge }
+import ./controls { as_change, min_control_builds }
+import ./options { MinSize }
+import ./pieces { Both, Piece, cut_into_pieces }
+import ./series { Estimate, Series }
+import ./stretches { Stretch, threshold }
+import ./transitions { max_builds }
+
+// Once the benchmark and the control are known to have parted, this many standard errors are enough
+// to say how.
+const parting_errors = 2.0
+
+pub type Felt {
+  // One for each piece.
+  points: List<Point>,
+  // One for each of the benchmark's stretches.
+  places: List<Place>,
+}
+
+// What the machine had done by one piece, in logarithms.
+data Point {
+  // The control's level, the benchmark's lead over it, and whether those outlasted any quick move.
+  control: Estimate,
+  lead: Estimate,
+  is_at_rest: Bool,
+  // How often the control had clearly moved, and how much of all that it did was felt.
+  moves: Size = 0,
+  felt: F64 = 0.0,
+  // How much further than the control the benchmark had gone, in the jumps that the control
+  // matched.
+  beyond: F64 = 0.0,
+}
+
+// The pieces that a change from a stretch starts at, and that a change to it ends at. If the
+// control wasn't run in it enough to have seen it, they're the slowest and the fastest of those
+// around it.
+data Place { is_seen: Bool, from: Size, to: Size }
+
+// Returns none if the control was hardly ever run.
+pub fn follow(control: Series, series: Series, stretches: [Stretch], min_size: MinSize) -> Felt? {
+  own = series.logs_beside(control, 0, series.times.size)
+  pieces = cut_into_pieces(control, own, stretches, threshold(series))
+  if pieces.is_empty() { return none }
+
+  points = points_of(pieces, min_size)
+  Felt { points, places: stretches.map(stretch => place_of(stretch, control, pieces, points)) }
+}
+
+pub fn Felt.has_seen(self, stretch: Size) -> Bool { @places[stretch].is_seen }
+
+// Returns what the machine added to the logarithm of the benchmark's time, from one stretch to a
+// later one. Where that's in doubt, it's the least. Returns none if the control is too noisy.
+pub fn Felt.change(self, from: Size, to: Size, min_size: MinSize) -> F64? {
+  (first, last) = (@points[@places[from].from], @points[@places[to].to])
+  moved = last.control.minus(first.control)
+  felt = last.felt - first.felt + min(last.beyond - first.beyond, 0.0)
+  if moved.is_clear() { return felt }
+
+  // The control is about where it was, but it may have got there by itself. That's only let off if
+  // the benchmark is where it was too, and they aren't just passing through.
+  is_home = last.is_at_rest and not last.lead.minus(first.lead).is_clear()
+  if not is_home and Estimate { ..moved, value: felt - moved.value }.is_clear() { return felt }
+  if clear_errors * moved.error > min_size { return none }
+  if last.moves == first.moves { 0.0 } else { moved.value }
+}
+
+fn place_of(stretch: Stretch, control: Series, pieces: [Piece], points: [Point]) -> Place {
+  (start, end) = (control.position(stretch.start), control.position(stretch.end))
+  first = pieces.partition_point(piece => piece.end <= start)
+  next = pieces.partition_point(piece => piece.start < end)
+  if end - start >= min_control_builds {
+    // Of the pieces that are nearest to the stretch's median, these take in the fewest builds.
+    gaps = pieces[first..next].map(piece => (piece.own_median - stretch.median.ln()).abs())
+    least = gaps.min() else panic("a stretch with enough builds has a piece")
+    nearest = List.filled_by(gaps.size, i => first + i).filter(i => gaps[i - first] == least)
+    return Place { is_seen: true, from: nearest[nearest.size - 1], to: nearest[0] }
+  }
+
+  low = max(first - 1, 0)
+  order = points[low..min(next + 1, points.size)].sorted_indexes((a, b) => a.felt < b.felt)
+  Place { is_seen: false, from: low + order[order.size - 1], to: low + order[0] }
+}
+
+fn points_of(pieces: [Piece], min_size: MinSize) -> List<Point> {
+  var points: List<Point> = [Point(pieces[0])]
+
+  // A run of like steps is judged as a whole, from the piece `anchor`. Otherwise the noise in each
+  // would add up, and a control could go further by too little to show in any. `left` is the piece
+  // from which the control last left the benchmark, if it did that in one jump.
+  var anchor = 0, left: Size? = none
+  for i in 1..pieces.size {
+    (before, after, last) = (pieces[i - 1], pieces[i], points[i - 1])
+    step = before.change_to(after)
+    var felt = last.felt, beyond = last.beyond
+    if left is some(from)
+        and not pieces[from].change_to(after).control.is_clear()
+        and before.jumps_to(after) {
+      // That was a spell. If the benchmark missed its start, the code changed in the same build.
+      (felt, beyond, anchor, left) = (points[from].felt, points[from].beyond, i, none)
+    } else if after.starts_stretch and step.have_parted() {
+      (share, rest) = felt_apart(step, before.creep_to(after), min_size)
+      (felt, beyond, anchor) = (felt + share, beyond + rest, i)
+    } else {
+      has_turned = pieces[anchor].change_to(before).control.value * step.control.value <= 0.0
+      if has_turned or before.starts_stretch != after.starts_stretch { anchor = i - 1 }
+      errors = if after.starts_stretch { clear_errors } else { parting_errors }
+      felt = points[anchor].felt + pieces[anchor].change_to(after).felt(errors)
+    }
+
+    if (felt - last.felt - step.control.value).abs() > clear_errors * step.error {
+      left = if before.jumps_to(after) { some(i - 1) } else { none }
+    }
+
+    moves = last.moves + Int(step.control.is_clear())
+    points.push(Point { ..Point(after), moves, felt, beyond })
+  }
+
+  points
+}
+
+fn Point.new(piece: Piece) -> Point {
+  Point {
+    control: piece.control_level(),
+    lead: piece.lead(),
+    is_at_rest: piece.end - piece.start > max_builds,
+  }
+}
+
+// The code may have made some of this step, so its size doesn't say what the benchmark felt. This
+// takes the creep on both sides by itself, and then the jump at the border. Returns what was felt,
+// and how far the benchmark went beyond that if the control matched its jump.
+fn felt_apart(step: Both, creep: Both, min_size: MinSize) -> (F64, F64) {
+  jump = step.minus(creep)
+  (own, control) = (Change { size: jump.own.expm1(), error: 0.0 }, as_change(jump.control))
+
+  // A control that went further gets no allowance for noise. Nor does one that crept up, which
+  // could make a fix.
+  is_strict = 0.0 <= step.own / step.control.value < 1.0
+    or creep.control.value >= parting_errors * creep.control.error
+
+  // A machine that got faster just as the code got slower may have hidden some of that.
+  at_once = if own.size >= min_size and control.size < 0.0 {
+    jump.control.value
+  } else {
+    jump.felt(if is_strict { 0.0 } else { clear_errors })
+  }
+
+  (
+    at_once + creep.felt(if is_strict { 0.0 } else { parting_errors }),
+    if judge(own, control, min_size) is :matched { jump.own - at_once } else { 0.0 },
+  )
+}

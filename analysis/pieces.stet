@@ -1,0 +1,147 @@
+// Cuts a history into pieces, in each of which a benchmark and one control are steady or keep
+// together, and measures how the two changed from one piece to another.
+import ./blame { clear_errors }
+import ./controls { min_control_builds }
+import ./cuts { may_have_cut, propose_cuts }
+import ./noise { wild_deviations }
+import ./series { Estimate, Series, median_error, noise_around }
+import ./stats
+import ./stretches { Stretch }
+
+// The slopes on each side make less than this share of a jump. At the ends of a slide, they make
+// about half of a step.
+const max_creep_share = 0.25
+
+// The control's builds start..end, by their positions. Each list has a logarithm for each of them.
+pub type Piece {
+  pub readonly start: Size,
+  pub readonly end: Size,
+  // If not, it's in the same stretch of the benchmark's as the piece before it.
+  pub readonly starts_stretch: Bool,
+  own: [F64],
+  control: [F64],
+  pub readonly own_median: F64,
+  control_median: F64,
+  // The noise in the control, and in the benchmark's lead over it.
+  noise: F64,
+  lead_noise: F64,
+}
+
+// How the benchmark and the control changed over the same builds, in logarithms. `error` is that of
+// the difference between them.
+pub data Both { own: F64, control: Estimate, error: F64 }
+
+// A stretch is cut wherever the control leaves the benchmark by `threshold` standard errors. Those
+// in which the control was hardly run are joined, until they have enough of its builds. `own` has
+// the benchmark's logarithm beside each of the control's.
+pub fn cut_into_pieces(
+  control: Series,
+  own: [F64],
+  stretches: [Stretch],
+  threshold: F64,
+) -> List<Piece> {
+  leads = List.filled_by(own.size, i => own[i] - control.logs[i])
+  var pieces = List<Piece>()
+  for stretch in stretches {
+    (start, end) = (control.position(stretch.start), control.position(stretch.end))
+    first = if end - start >= min_control_builds { start } else { pieces.last()?.end else 0 }
+    if end - first < min_control_builds { continue }
+
+    // What the two do together is the machine and not noise, however much it looks like it.
+    lead_noise = noise_around(leads, first, end)
+    noise = min(noise_around(control.logs, first, end), lead_noise)
+    var borders: List<Size> = [first]
+    if may_have_cut(leads[first..end], lead_noise, threshold) {
+      for cut in propose_cuts(leads[first..end], min_control_builds, threshold) {
+        borders.push(first + cut)
+      }
+    }
+
+    for i, from in borders {
+      to = borders.get(i + 1) else end
+      pieces.push(Piece {
+        start: from,
+        end: to,
+        starts_stretch: i == 0,
+        own: own[from..to],
+        control: control.logs[from..to],
+        own_median: stats.median(own[from..to]),
+        control_median: stats.median(control.logs[from..to]),
+        noise,
+        lead_noise,
+      })
+    }
+  }
+
+  pieces
+}
+
+pub fn Piece.control_level(self) -> Estimate {
+  Estimate { value: @control_median, error: median_error(@noise, @control.size) }
+}
+
+pub fn Piece.lead(self) -> Estimate {
+  Estimate { value: @own_median - @control_median, error: median_error(@lead_noise, @own.size) }
+}
+
+pub fn Piece.change_to(self, later: Piece) -> Both {
+  Both {
+    own: later.own_median - @own_median,
+    control: later.control_level().minus(@control_level()),
+    error: later.lead().minus(@lead()).error,
+  }
+}
+
+// Returns as much of the change to the next piece as the slopes within the two make.
+pub fn Piece.creep_to(self, next: Piece) -> Both {
+  Both {
+    own: half_rise(@own, @own_median) + half_rise(next.own, next.own_median),
+    control: Estimate {
+      value: half_rise(@control, @control_median) + half_rise(next.control, next.control_median),
+      error: rise_error(@noise, @own.size).hypot(rise_error(next.noise, next.own.size)),
+    },
+    error: rise_error(@lead_noise, @own.size).hypot(rise_error(next.lead_noise, next.own.size)),
+  }
+}
+
+// Whether the control clearly moved between this piece and the next, and not as part of a slope.
+pub fn Piece.jumps_to(self, next: Piece) -> Bool {
+  step = @change_to(next).control
+  step.is_clear() and @creep_to(next).control.value / step.value < max_creep_share
+}
+
+// Returns how far the straight line that fits best rises, from the middle of the builds to their
+// end. Outliers are pulled in first.
+fn half_rise(logs: [F64], median: F64) -> F64 {
+  reach = wild_deviations * stats.deviations_per_median_distance
+    * stats.median(logs.map(log => (log - median).abs()))
+  var products = 0.0, squares = 0.0
+  for i, log in logs {
+    along = F64(2 * i + 1) / F64(logs.size) - 1.0
+    products += along * (log - median).clamp(-reach, reach)
+    squares += along * along
+  }
+
+  products / squares
+}
+
+// Returns the standard error of that, for `count` builds.
+fn rise_error(noise: F64, count: Size) -> F64 { noise * (3.0 / F64(count)).sqrt() }
+
+pub fn Both.minus(self, other: Both) -> Both {
+  Both {
+    own: @own - other.own,
+    control: @control.minus(other.control),
+    error: @error.hypot(other.error),
+  }
+}
+
+// Whether the two clearly changed by different amounts.
+pub fn Both.have_parted(self) -> Bool { (@own - @control.value).abs() > clear_errors * @error }
+
+// Returns as much of the control's change as the benchmark went with. That's all of it, unless the
+// rest comes to that many standard errors.
+pub fn Both.felt(self, errors: F64) -> F64 {
+  shared = @control.value.clamp(min(@own, 0.0), max(@own, 0.0))
+  if (@control.value - shared).abs() < errors * @error { @control.value } else { shared }
+}

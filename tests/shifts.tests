@@ -1,7 +1,7 @@
 // Finding shifts in one benchmark.
 import benchshift { Options, Shift, Time }
 import ../analysis/samples { noisy, ramp, steps }
-import ./helpers { benchmark, report_on }
+import ./helpers { benchmark, control, report_on }
 
 fn shifts_in(times: [F64], options: Options = Options {}) -> List<Shift> {
   report_on([benchmark("parse", times)], options).histories[0].shifts
@@ -144,4 +144,35 @@ test "old noise doesn't hide a shift once the benchmark has calmed down" {
 test "a long, clear shift is found if a level has to last for many builds" {
   times = noisy(steps([(100, 100.0), (100, 110.0)]), 0.05, 1)
   expect shifts_in(times, Options { min_builds: 30 }).size == 1
+}
+
+test "outliers before a regression don't hide it" {
+  set_time_limit(120s)
+  (min_builds, earlier, later) = each(
+    (3, List.filled_by(5, build => if build == 2 { 150.0 } else { 100.0 }), 100),
+    (10, List.filled_by(19, build => if build == 9 { 150.0 } else { 100.0 }), 200),
+    (20, List.filled_by(200, build => if build % 20 == 10 { 150.0 } else { 100.0 }), 200),
+  )
+
+  (noise, trials) = each((0.0, 1), (0.01, 100))
+  times = earlier + steps([(later, 120.0)])
+  var right = 0
+  for seed in 0..trials {
+    report = report_on(
+      [
+        benchmark("parse", noisy(times, noise, 2 * seed)),
+        control("spin", noisy(times.map(_ => 50.0), noise, 2 * seed + 1)),
+      ],
+      Options { min_builds },
+    )
+
+    [shift] = report.regressions() else continue
+    right += Int(
+      shift.began == earlier.size
+        and shift.cause == :code
+        and shift.size.is_near(0.2, 1e-9 + 3.0 * noise)
+    )
+  }
+
+  expect 100 * right >= 95 * trials
 }

@@ -176,3 +176,28 @@ test "outliers before a regression don't hide it" {
 
   expect 100 * right >= 95 * trials
 }
+
+type Least = Size where 3 <= it <= 20
+type Extra = Size where it <= 25
+type Wild = Int where -60 <= it <= 60
+
+test "a new level that holds is found after any level of min_builds, whichever build is an outlier" (
+  min_builds: Least,
+  extra: (Extra, Extra),
+  at: u8,
+  outlier: Wild,
+  percent: Percent,
+  is_speedup: Bool,
+) {
+  later = if is_speedup { 100.0 - F64(percent) } else { 100.0 + F64(percent) }
+  builds = min_builds + extra.0
+  var times = steps([(builds, 100.0), (min_builds + extra.1, later)])
+  times[at % builds] = if outlier % 5 == 0 { later } else { 100.0 * (1.1).powi(outlier) }
+
+  // A last build that's at the new level is no outlier, and leaves the old level a build short.
+  if extra.0 == 0 and times[builds - 1] == later { return }
+
+  [shift] = shifts_in(times, Options { min_builds }) else panic("not one shift")
+  expect shift.earliest <= builds <= shift.latest + 1
+  expect (shift.before.median, shift.after.median) == (100.0, later)
+}

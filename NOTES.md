@@ -7,7 +7,8 @@
 
 ## Rules that must always hold
 1. A benchmark's stretches cover every build exactly once, and in order.
-2. A single outlying build never counts as a lasting shift.
+2. A single outlying build never counts as a lasting shift, and doesn't hide a later one that's big enough
+   and clear of the noise.
 3. A shift below my minimum size is never flagged.
 4. A shift that the controls match is put down to the environment.
 5. A regression is never put down to the environment when the controls didn't move with it.
@@ -75,8 +76,11 @@ controls' times once they're divided by the yardstick's too.
   3.5 times the noise from their stretch's median. A size is still from the medians of all the builds.
 - A new level in the last few builds isn't reported until it has lasted for `min_builds`. It takes
   longer if the benchmark has often strayed to that level before.
-- A level is held from three builds in a row that are nearer to it than to the other level, to the last
+- A new level is held from three builds in a row that are nearer to it than to the other level, to the last
   such three. A build in between that's nearer to the other only breaks that if it's an outlier.
+- The level before it needn't be held. It needs `min_builds` measured builds, not counting any at its ends
+  that are at the new level, and most of them have to be nearer to it than half of the shift. So a history
+  that starts 100, 120, 100 and stays at 120 has a regression, and one that starts 120, 100, 100 doesn't.
 - Three slow builds in a row can be a lasting shift even if one of them is far slower than the others.
 - A step below the minimum size still divides two stretches. It just isn't flagged.
 - A shift of exactly the minimum size is flagged, as floats work it out: 20 to 21 is 5%, but 6 to 6.3

@@ -39,6 +39,11 @@ pub fn propose_cuts(values: [F64], min_size: Size, threshold: F64) -> List<Size>
     if at == cuts.size or cuts[at] >= candidate.end { cuts.insert(at, candidate.cut) }
   }
 
+  if (cuts.first() else values.size) >= 2 * min_size
+      and has_short_start(values, min_size, noises[0], threshold) {
+    cuts.insert(0, min_size)
+  }
+
   for i in 0..cuts.size {
     start = if i == 0 { 0 } else { cuts[i - 1] }
     end = if i == cuts.size - 1 { values.size } else { cuts[i + 1] }
@@ -72,6 +77,18 @@ fn local_noises(values: [F64]) -> List<F64> {
       max(blocks[block], max(blocks[max(block - 1, 0)], blocks[min(block + 1, blocks.size - 1)]))
     if near <= calm_share * whole { near } else { whole }
   })
+}
+
+// A first level that's only just long enough is flattened as a spike if it has an outlier. This
+// says whether the first `min_size` values have a level of their own. If the one at either end is
+// at the next level, the others are just an excursion.
+fn has_short_start(values: [F64], min_size: Size, noise: F64, threshold: F64) -> Bool {
+  before = stats.median(values[..min_size])
+  after = stats.median(values[min_size..].first_items(2 * min_size - 1))
+  (after - before).abs() * (F64(min_size) / 2.0).sqrt() >= threshold * noise
+    and [values[0], values[min_size - 1]].all(end => {
+      misfit(end - before, noise) <= misfit(end - after, noise)
+    })
 }
 
 // Flattening a spike that's near a step can move the step by a few builds. This returns the nearby

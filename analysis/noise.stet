@@ -51,10 +51,14 @@ fn flicker(values: [F64], nearby: [F64]) -> F64 {
   // No two readings are less than a tick apart. Without the next level's, an outlier could be the
   // only other reading, and pass for a tick.
   tick = gaps_in(nearby.sorted()).filter(gap => gap > 0.0).min() else return 0.0
-  var flickers = 0
+  var flickers = 0, first: Size? = none
   for i in 1..values.size - 1 {
-    if (values[i] - values[i - 1]) * (values[i] - values[i + 1]) > 0.0 { flickers += 1 }
+    if (values[i] - values[i - 1]) * (values[i] - values[i + 1]) > 0.0 {
+      // An outlier that's next but one to a step makes the build in between look like a flicker.
+      flickers += Int(first is some(outlier) and i > outlier + 1)
+      first = first else i
+    }
   }
 
-  tick * (F64(max(flickers - 1, 0)) / F64(values.size)).sqrt()
+  tick * (F64(flickers) / F64(values.size)).sqrt()
 }

@@ -200,7 +200,11 @@ fn strength(series: Series, before: Stretch, after: Stretch, min_builds: MinBuil
 
   if min(before.measured, after.measured) < min_builds { return 0.0 }
   (earlier, later) = (at_home(series, before, after), at_home(series, after, before))
-  if not lasts(series, before, earlier, min_builds) { return 0.0 }
+  if not (lasts(series, before, earlier, min_builds)
+      or is_level(series, before, after, min_builds)) {
+    return 0.0
+  }
+
   if not lasts(series, after, later, min_builds) { return 0.0 }
   if min(surprise(earlier, later), surprise(later, earlier.reversed())) < threshold(series) {
     return 0.0
@@ -258,6 +262,19 @@ fn lasts(series: Series, stretch: Stretch, are_home: [Bool], min_builds: MinBuil
   }
 
   false
+}
+
+// Only a new level has to be held. The one before it needs `min_builds`, not counting any at its
+// ends that are at the new level. Most of its builds have to be near it, and the rest can be
+// anywhere.
+fn is_level(series: Series, own: Stretch, next: Stretch, min_builds: MinBuilds) -> Bool {
+  (here, there) = (own.median.ln(), next.median.ln())
+  half = (there - here).abs() / 2.0
+  reach = min(half, wild_deviations * next.noise)
+  logs = series.logs_in(own.start, own.end)
+  first = logs.find_where(log => (log - there).abs() >= reach) else return false
+  last = logs.find_last_where(log => (log - there).abs() >= reach) else first
+  last - first + 1 >= min_builds and 2 * logs.count(log => (log - here).abs() < half) > logs.size
 }
 
 // Some benchmarks have two speeds, and pick one by chance in each build. A few slow builds in a row

@@ -31,11 +31,21 @@ test "outliers that fall close together aren't a stretch" {
   expect ranges(calm + [150.0, 150.0, 100.0, 150.0, 150.0] + calm) == [(0, 85)]
 }
 
-test "nor are they at either end of a history, or if they fall short of a longer min_builds" {
+test "nor are they a new level at the end of a history, or if they fall short of a longer min_builds" {
   (min_builds, run) = each((MinBuilds(3), 2), (MinBuilds(5), 4))
   burst = steps([(run, 150.0), (1, 100.0), (run, 150.0)])
   calm = steps([(40, 100.0)])
-  expect ranges(each(burst + calm, calm + burst), min_builds).size == 1
+  expect ranges(calm + burst, min_builds).size == 1
+
+  // At the start they're the level before, which has an outlier.
+  expect ranges(burst + calm, min_builds) == [(0, burst.size), (burst.size, burst.size + 40)]
+}
+
+test "a first level still needs min_builds, and most of them have to agree" {
+  (calm, noise, seed) = (steps([(40, 100.0)]), each(0.0, 0.005), each(0..10))
+  start = each([90.0, 90.0, 100.0], [100.0, 90.0, 90.0], [90.0, 100.0, 70.0])
+  expect ranges(noisy(start + calm, noise, seed)).size == 1
+  expect ranges(noisy(steps([(9, 90.0)]) + calm, noise, seed), 10).size == 1
 }
 
 test "builds that weren't measured join the stretch before them, or the first" {

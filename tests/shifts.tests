@@ -191,11 +191,13 @@ test "a new level that holds is found after any level of min_builds, whichever b
 ) {
   later = if is_speedup { 100.0 - F64(percent) } else { 100.0 + F64(percent) }
   builds = min_builds + extra.0
-  var times = steps([(builds, 100.0), (min_builds + extra.1, later)])
+
+  // In under eight builds, a step and an outlier are half of the changes, which makes them noise.
+  var times = steps([(builds, 100.0), (max(min_builds, 5) + extra.1, later)])
   times[at % builds] = if outlier % 5 == 0 { later } else { 100.0 * (1.1).powi(outlier) }
 
-  // A last build that's at the new level is no outlier, and leaves the old level a build short.
-  if extra.0 == 0 and times[builds - 1] == later { return }
+  // If a build at either end is at the new level, the rest are a spell that's a build too short.
+  if extra.0 == 0 and [times[0], times[builds - 1]].any(end => end.is_near(later, 1e-6)) { return }
 
   [shift] = shifts_in(times, Options { min_builds }) else panic("not one shift")
   expect shift.earliest <= builds <= shift.latest + 1

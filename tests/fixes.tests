@@ -1,7 +1,7 @@
 // Regressions that have been fixed.
 import benchshift { Options, Report }
 import ../analysis/samples { noisy, ramp, ramp_to, slide, steps }
-import ./helpers { benchmark, control, on_machine, report_on, scaled, with_yardstick }
+import ./helpers { benchmark, control, on_machine, one_in, report_on, scaled, with_yardstick }
 
 fn held(levels: [F64]) -> List<F64> { steps(levels.map(level => (Size(20), level))) }
 
@@ -312,7 +312,7 @@ test "a control that's only run now and then still shows a machine that slides f
   machine = steps([(60, 1.0)]) + ramp_to(over, 1.0, 0.75) + steps([(40, 0.75)])
   report = report_on([
     benchmark("parse", scaled(steps([(30, 100.0), (70 + over, 120.0)]), machine)),
-    control("spin", List.filled_by(machine.size, i => if i % gap == 0 { machine[i] } else { 0.0 })),
+    control("spin", one_in(gap, machine)),
   ])
 
   expect fixed_at(report) == [none]

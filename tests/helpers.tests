@@ -36,6 +36,11 @@ pub fn scaled(times: [F64], factors: [F64]) -> List<F64> {
   List.filled_by(times.size, build => times[build] * factors[build])
 }
 
+// Leaves just one build in every `gap` measured, starting from that one.
+pub fn one_in(gap: Size, times: [F64], first: Size = 0) -> List<F64> {
+  List.filled_by(times.size, build => if build % gap == first % gap { times[build] } else { 0.0 })
+}
+
 // Analyzes `parse`, whose code has those costs, and the control `spin`, on a machine that
 // multiplies each build's times by that factor. Each benchmark has noise of its own.
 pub fn on_machine(

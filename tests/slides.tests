@@ -1,0 +1,38 @@
+// Machines that take several builds to move, where some timings are missing or wild.
+import benchshift { Report }
+import ../analysis/samples { noisy, ramp_to, steps }
+import ./helpers { benchmark, control, ever_regressed, one_in, report_on }
+
+// Returns a level that slides by that factor in builds start..start + over, and stays to `end`.
+fn sliding(start: Size, over: Size, factor: F64, end: Size) -> List<F64> {
+  steps([(start, 1.0)]) + ramp_to(over, 1.0, factor) + steps([(end - start - over, factor)])
+}
+
+fn beside(parse: [F64], spin: [F64], noise: F64 = 0.0, seed: Int = 0) -> Report {
+  report_on([
+    benchmark("parse", noisy(parse.map(time => 100.0 * time), noise, 2 * seed)),
+    control("spin", noisy(spin.map(time => 50.0 * time), noise, 2 * seed + 1)),
+  ])
+}
+
+// Counts the histories, of 500, that have a regression in 1% noise.
+fn alarms_in_noise(parse: [F64], spin: [F64]) -> Size {
+  var alarms = 0
+  for seed in 0..500 {
+    alarms += Int(not ever_regressed(beside(parse, spin, 0.01, seed)).is_empty())
+  }
+
+  alarms
+}
+
+test "a control that's run in every other build can tell that a slide is the machine's" {
+  machine = sliding(60, 10, 1.25, 120)
+  shifts = beside(machine, one_in(2, machine)).histories[0].shifts
+  expect not shifts.is_empty() and shifts.all(shift => shift.cause == :environment)
+  expect alarms_in_noise(machine, one_in(2, machine)) <= 500 * 5 / 100
+}
+
+test "or that it's the code's" {
+  regressions = beside(sliding(60, 10, 1.25, 120), one_in(2, steps([(120, 1.0)]))).regressions()
+  expect not regressions.is_empty() and regressions.all(shift => shift.cause == :code)
+}

@@ -36,3 +36,40 @@ test "or that it's the code's" {
   regressions = beside(sliding(60, 10, 1.25, 120), one_in(2, steps([(120, 1.0)]))).regressions()
   expect not regressions.is_empty() and regressions.all(shift => shift.cause == :code)
 }
+
+type Over = Size where 1 <= it <= 12
+type Percent = Int where -40 <= it <= 60
+type Gap = Size where 1 <= it <= 10
+
+// A control misses builds at regular gaps, or else wherever `is_run` says so. Either way, it's run
+// in three builds on each side of the move.
+test "a control that misses any builds still tells whose a move of up to a dozen builds is" (
+  over: Over,
+  percent: Percent,
+  gap: Gap,
+  is_run: [Bool; 32],
+  is_machines: Bool,
+) {
+  times = sliding(40, over, 1.0 + F64(percent) / 100.0, 90)
+  machine = if is_machines { times } else { times.map(_ => 1.0) }
+  spin = if gap > 1 {
+    one_in(gap, machine, over)
+  } else {
+    List.filled_by(90, build => {
+      if build < 3 or build >= 87 or is_run.get(build - 30) == true { machine[build] } else { 0.0 }
+    })
+  }
+
+  for shift in beside(times, spin).histories[0].shifts {
+    expect shift.cause == if is_machines { :environment } else { :code }
+  }
+}
+
+test "with fewer than three builds on one side of the move, it abstains" {
+  machine = sliding(60, 10, 1.25, 120)
+  (start, end) = each((59, 120), (0, 72))
+  spin =
+    one_in(2, List.filled_by(120, build => if start <= build < end { machine[build] } else { 0.0 }))
+  regressions = beside(machine, spin).regressions()
+  expect regressions.size == 3 and regressions.all(shift => shift.cause == :unknown)
+}

@@ -106,6 +106,9 @@ controls' times once they're divided by the yardstick's too.
   didn't make. Such a step counts for just as much as the benchmark can have moved there.
 - A control abstains if it's too noisy to tell, or has fewer than three measured builds on either side
   of the shift, or of a move of the machine's that has to be measured to leave it out.
+- But if the shift is part of a move that goes one way and is over within a dozen builds, three on each side
+  of the whole move are enough. The control's reported change is then across all of that move, and it's
+  judged against the benchmark's in the same builds.
 - If it's only too noisy because the machine's moves had to be measured, it can still match a gradual
   shift. It has to have changed just as the benchmark did, moves and all, to within 3 standard errors,
   and not have fallen behind. Its reported change then leaves out the moves as they were measured in the

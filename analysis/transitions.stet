@@ -12,6 +12,7 @@ import ./rest { find_move, prominence }
 import ./series { Series, Subject, Time }
 import ./shifts { Shift }
 import ./stretches { Stretch, cover, log_change }
+import ./whole_moves { has_seen }
 
 // A machine that takes longer than this is creeping. It counts the benchmark's measured builds.
 pub const max_builds = 12
@@ -133,7 +134,7 @@ pub fn find_transitions(
   runs = short_runs(stretches, big_steps)
   alone = List.filled_by(stretches.size, to => {
     if to == 0 or not may_be_machines(big_steps[to]) { return none }
-    pinned_jump(big_steps, to, subject.series)
+    pinned_jump(big_steps, to, subject.series, controls)
       else quick_move(subject, stretches, to - 1, to, controls, options)
   })
 
@@ -168,7 +169,7 @@ pub fn find_transitions(
   }
 
   // A sudden shift that's the environment's is one, even if the machine wasn't at rest around it.
-  List.filled_by(stretches.size, to => found[to] else jump(big_steps, to))
+  List.filled_by(stretches.size, to => found[to] else jump(big_steps, to, controls))
 }
 
 // Returns the first and last stretches of each run of steps that could be a transition, with the
@@ -204,7 +205,7 @@ fn may_be_machines(big_step: Shift?) -> Bool {
   big_step is not some(shift) or shift.cause is :environment
 }
 
-fn is_one_way(run: [Stretch]) -> Bool {
+pub fn is_one_way(run: [Stretch]) -> Bool {
   medians = run.map(stretch => stretch.median)
   medians.is_sorted() or medians.reversed().is_sorted()
 }
@@ -217,17 +218,24 @@ fn has_codes_step(from: Size, to: Size, cause_of: fn(Size) -> Cause) -> Bool {
   false
 }
 
-fn jump(big_steps: [Shift?], to: Size) -> Transition? {
+fn jump(big_steps: [Shift?], to: Size, controls: [Subject]) -> Transition? {
   shift = try big_steps[to]
   if shift.is_gradual or shift.cause is not :environment { return none }
-  Transition { from: to - 1, to, start: shift.began, end: shift.began, readings: shift.controls }
+
+  // A control that was read across a whole move doesn't say how far this one step went.
+  var readings = List<Reading>()
+  for k, reading in shift.controls {
+    if has_seen(controls[k].series, shift) { readings.push(reading) }
+  }
+
+  Transition { from: to - 1, to, start: shift.began, end: shift.began, readings }
 }
 
 // A sudden shift that's pinned to one measured build has none to leave out on either side.
-fn pinned_jump(big_steps: [Shift?], to: Size, series: Series) -> Transition? {
+fn pinned_jump(big_steps: [Shift?], to: Size, series: Series, controls: [Subject]) -> Transition? {
   shift = try big_steps[to]
   if series.measured_in(shift.earliest, shift.latest) > 0 { return none }
-  jump(big_steps, to)
+  jump(big_steps, to, controls)
 }
 
 fn quick_move(

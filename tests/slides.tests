@@ -1,7 +1,7 @@
 // Machines that take several builds to move, where some timings are missing or wild.
 import benchshift { Report }
 import ../analysis/samples { noisy, ramp_to, steps }
-import ./helpers { benchmark, control, ever_regressed, one_in, report_on }
+import ./helpers { benchmark, control, ever_regressed, one_in, report_on, scaled }
 
 // Returns a level that slides by that factor in builds start..start + over, and stays to `end`.
 fn sliding(start: Size, over: Size, factor: F64, end: Size) -> List<F64> {
@@ -72,4 +72,32 @@ test "with fewer than three builds on one side of the move, it abstains" {
     one_in(2, List.filled_by(120, build => if start <= build < end { machine[build] } else { 0.0 }))
   regressions = beside(machine, spin).regressions()
   expect regressions.size == 3 and regressions.all(shift => shift.cause == :unknown)
+}
+
+test "a shift that runs across a step of the same move is read across all of it" {
+  machine = sliding(40, 10, 1.15, 90)
+  spin = machine[..3] + steps([(84, 0.0)]) + machine[87..]
+  shifts = beside(machine, spin).histories[0].shifts
+  expect shifts.map(shift => (shift.is_gradual, shift.cause.name))
+    == [(true, "environment"), (false, "environment")]
+  expect shifts.all(shift => shift.controls[0].size is some(size) and size.is_near(0.15, 1e-9))
+}
+
+test "a slide is left out of a decline, however seldom the control is run" {
+  costs = steps([(50, 1.0), (50, 1.02), (100, 1.04), (50, 1.06), (50, 1.08)])
+  machine = sliding(146, 10, each(0.75, 1.25), 300)
+  [shift] = beside(scaled(costs, machine), one_in(each(2, 3, 7), machine)).regressions()
+    else panic("not one regression")
+  expect shift.size.is_near(0.08, 1e-9) and shift.cause == :code
+}
+
+test "and it's no regression if the machine then comes back at once" {
+  machine = sliding(60, 10, each(0.75, 1.25), 100) + steps([(60, 1.0)])
+  expect ever_regressed(beside(machine, one_in(each(2..=10), machine))).is_empty()
+}
+
+test "a control that slides at another time excuses nothing" {
+  spin = one_in(2, sliding(each(30, 90), 10, 1.25, 140))
+  regressions = beside(sliding(60, 10, 1.25, 140), spin).regressions()
+  expect regressions.size == 3 and regressions.all(shift => shift.cause == :code)
 }

@@ -101,3 +101,11 @@ test "a control that slides at another time excuses nothing" {
   regressions = beside(sliding(60, 10, 1.25, 140), spin).regressions()
   expect regressions.size == 3 and regressions.all(shift => shift.cause == :code)
 }
+
+test "one outlier just before a slide of the machine makes no regression of it" {
+  machine = sliding(25, 6, 1.25, 60)
+  parse = machine[..24] + [1.25] + machine[25..]
+  expect beside(parse, machine).histories[0].shifts.map(shift => shift.cause.name)
+    == ["environment"]
+  expect alarms_in_noise(parse, machine) <= 500 * 3 / 100
+}

@@ -55,7 +55,7 @@ fn flicker(values: [F64], nearby: [F64]) -> F64 {
   for i in 1..values.size - 1 {
     if (values[i] - values[i - 1]) * (values[i] - values[i + 1]) > 0.0 {
       // An outlier that's next but one to a step makes the build in between look like a flicker.
-      flickers += Int(first is some(outlier) and i > outlier + 1)
+      flickers += Int(first is some(outlier) and (i > outlier + 1 or values[i] != values[i - 2]))
       first = first else i
     }
   }

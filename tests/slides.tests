@@ -109,3 +109,18 @@ test "one outlier just before a slide of the machine makes no regression of it" 
     == ["environment"]
   expect alarms_in_noise(parse, machine) <= 500 * 3 / 100
 }
+
+// The harm takes a narrow input, which drawing at random seldom finds. So this tries every build.
+test "nor does one of any size in any build of any slide, in the benchmark or in the control" {
+  set_time_limit(120s)
+  (over, factor) = (each(1..=12), each(0.6, 0.9, 1.08, 1.25, 1.6))
+  machine = sliding(30, over, factor, 70)
+  for at in 26..34 + over {
+    for time in [factor, 1.0, 0.5, 0.9, 1.1, 2.0] {
+      odd = machine[..at] + [time] + machine[at + 1..]
+      for report in [beside(odd, machine), beside(machine, odd)] {
+        expect report.histories[0].shifts.all(shift => shift.cause == :environment)
+      }
+    }
+  }
+}

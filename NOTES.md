@@ -109,6 +109,9 @@ controls' times once they're divided by the yardstick's too.
 - But if the shift is part of a move that goes one way and is over within a dozen builds, three on each side
   of the whole move are enough. The control's reported change is then across all of that move, and it's
   judged against the benchmark's in the same builds.
+- A control that fell short of such a shift still matches if it matches the whole move, and in the builds
+  nearest to the shift, the benchmark gained less than half of the shift on it. That doesn't go for a move
+  of one or two builds. A control that's read across a whole move isn't checked for far shifts or lone steps.
 - If it's only too noisy because the machine's moves had to be measured, it can still match a gradual
   shift. It has to have changed just as the benchmark did, moves and all, to within 3 standard errors,
   and not have fallen behind. Its reported change then leaves out the moves as they were measured in the

@@ -19,7 +19,13 @@ pub type Verdict =
 
 // `size` is the control's own change across the shift, as a fraction. It's none if the control
 // wasn't measured enough.
-pub data Reading { control: Text, size: F64?, verdict: Verdict }
+pub data Reading {
+  control: Text,
+  size: F64?,
+  verdict: Verdict,
+  // Whether the size and the verdict are for all of a quick move that the shift is part of.
+  is_of_whole_move: Bool = false,
+}
 
 pub type Cause =
   // No control moved with it, and at least one would have shown it.

@@ -15,7 +15,7 @@ import ./options { MinSize, Options }
 import ./series { Estimate, Subject, Time, never_moves }
 import ./stretches { Stretch, change, cover, cover_is_ordered, log_change, threshold }
 import ./transitions { Transition, find_transitions, have_builds, is_followed, times_of }
-import ./whole_moves { has_seen, read_whole_move, whole_move }
+import ./whole_moves { read_again }
 import ./yardsticks { YardstickChange, is_yardstick_change, yardstick_change }
 
 // A lasting change in one benchmark's time.
@@ -469,22 +469,12 @@ fn sudden_shift(
   shift = shift_of(subject, course, step, controls, options)
   if subject.is_control { return shift }
   readings = List.filled_by(controls.size, k => {
-    // If the control was read across a whole move, its shifts have to be far from all of that.
-    control = controls[k].series
-    whole = if not has_seen(control, shift)
-        and whole_move(control, subject.series, course.stretches, to - 1, to)
-          is some((first, last)) {
-      shift_of(subject, course, Move { from: first, to: last, is_gradual: true }, [], options)
-    } else {
-      shift
-    }
-
     discount_far_shifts(
       shift.controls[k],
-      control,
+      controls[k].series,
       control_shifts[k],
       subject.series,
-      whole,
+      shift,
       options,
     )
   })
@@ -539,17 +529,19 @@ fn shift_of(
   } else {
     seen = read_controls(controls, subject.series, before, after, jumps, moved, options, moving)
     List.filled_by(controls.size, k => {
-      if seen[k].size is none
-          and whole_move(controls[k].series, subject.series, course.stretches, move.from, move.to)
-            is some((first, last)) {
-        read_whole_move(
-          controls[k],
-          subject.series,
-          course.stretches[first],
-          course.stretches[last],
-          moved,
-          options,
-        )
+      again = read_again(
+        seen[k],
+        controls[k],
+        subject.series,
+        course.stretches,
+        move.from,
+        move.to,
+        moved,
+        jumps.any(jump => jump.is_reversed),
+        options,
+      )
+      if again is some(reading) {
+        reading
       } else if move.is_gradual {
         discount_lone_steps(
           seen[k],

@@ -12,7 +12,6 @@ import ./rest { find_move, prominence }
 import ./series { Series, Subject, Time }
 import ./shifts { Shift }
 import ./stretches { Stretch, cover, log_change }
-import ./whole_moves { has_seen }
 
 // A machine that takes longer than this is creeping. It counts the benchmark's measured builds.
 pub const max_builds = 12
@@ -134,7 +133,7 @@ pub fn find_transitions(
   runs = short_runs(stretches, big_steps)
   alone = List.filled_by(stretches.size, to => {
     if to == 0 or not may_be_machines(big_steps[to]) { return none }
-    pinned_jump(big_steps, to, subject.series, controls)
+    pinned_jump(big_steps, to, subject.series)
       else quick_move(subject, stretches, to - 1, to, controls, options)
   })
 
@@ -169,7 +168,7 @@ pub fn find_transitions(
   }
 
   // A sudden shift that's the environment's is one, even if the machine wasn't at rest around it.
-  List.filled_by(stretches.size, to => found[to] else jump(big_steps, to, controls))
+  List.filled_by(stretches.size, to => found[to] else jump(big_steps, to))
 }
 
 // Returns the first and last stretches of each run of steps that could be a transition, with the
@@ -218,24 +217,18 @@ fn has_codes_step(from: Size, to: Size, cause_of: fn(Size) -> Cause) -> Bool {
   false
 }
 
-fn jump(big_steps: [Shift?], to: Size, controls: [Subject]) -> Transition? {
+fn jump(big_steps: [Shift?], to: Size) -> Transition? {
   shift = try big_steps[to]
   if shift.is_gradual or shift.cause is not :environment { return none }
-
-  // A control that was read across a whole move doesn't say how far this one step went.
-  var readings = List<Reading>()
-  for k, reading in shift.controls {
-    if has_seen(controls[k].series, shift) { readings.push(reading) }
-  }
-
+  readings = shift.controls.filter(reading => not reading.is_of_whole_move)
   Transition { from: to - 1, to, start: shift.began, end: shift.began, readings }
 }
 
 // A sudden shift that's pinned to one measured build has none to leave out on either side.
-fn pinned_jump(big_steps: [Shift?], to: Size, series: Series, controls: [Subject]) -> Transition? {
+fn pinned_jump(big_steps: [Shift?], to: Size, series: Series) -> Transition? {
   shift = try big_steps[to]
   if series.measured_in(shift.earliest, shift.latest) > 0 { return none }
-  jump(big_steps, to, controls)
+  jump(big_steps, to)
 }
 
 fn quick_move(

@@ -1,64 +1,96 @@
-// Lets a control that missed some builds tell for a quick move. The benchmark is cut into short
-// stretches on the way, and the control may have too few builds in those to tell for any one step.
-import ./blame { Change, Reading, follows, is_halfway, judge }
-import ./controls { Sides, as_change, control_change, least_builds, min_control_builds, sides }
+// Takes a second look at a control, where a shift is part of a move that took several builds.
+//
+// The benchmark is cut into short stretches on the way, and a control that misses some builds may
+// have too few in those. And on a slope, one outlier moves a median by a whole build's rise, so a
+// control that kept pace can seem to have fallen short.
+import ./blame { Change, Reading, is_halfway, judge }
+import ./controls { Sides, as_change, control_change, least_view, min_control_builds, sides }
 import ./options { Options }
 import ./rest { find_move }
 import ./series { Series, Subject }
-import ./shifts { Shift }
+import ./stats
 import ./stretches { Stretch }
 import ./transitions { is_one_way, max_builds }
 
-// Returns the nearest stretches, from those two outward, in which the control has enough builds.
-// The benchmark has to go one way between them, within `max_builds`.
-pub fn whole_move(
-  control: Series,
+// Returns a better reading of the shift from one stretch to another, if there is one. `reading` is
+// the first. If the shift `ends_spell`, it may have come at the spell's start, which isn't seen
+// here.
+pub fn read_again(
+  reading: Reading,
+  control: Subject,
   series: Series,
   stretches: [Stretch],
   from: Size,
   to: Size,
-) -> (Size, Size)? {
-  var first = from, last = to
-  while not is_seen(control, stretches[first]) {
-    if first == 0 or is_too_long(series, stretches[first - 1], stretches[last]) { return none }
-    first -= 1
-  }
-
-  while not is_seen(control, stretches[last]) {
-    if last + 1 == stretches.size or is_too_long(series, stretches[first], stretches[last + 1]) {
-      return none
-    }
-
-    last += 1
-  }
-
-  if is_too_long(series, stretches[first], stretches[last])
-      or not is_one_way(stretches[first..=last]) {
+  shift: Change,
+  ends_spell: Bool,
+  options: Options,
+) -> Reading? {
+  is_missing = reading.size is none
+  if not is_missing
+      and (ends_spell
+        or reading.verdict is :matched
+        or not keeps_pace(control.series, series, stretches[from], stretches[to], shift, options)) {
     return none
   }
 
-  (start, end) = try find_move(series, stretches[first], stretches[last], 0.0)
-  if series.measured_in(start.latest, end.earliest) >= max_builds { return none }
-  (first, last)
+  for (first, last) in runs_around(series, stretches, from, to) {
+    (before, after) = (stretches[first], stretches[last])
+    if not (is_seen(control.series, before) and is_seen(control.series, after)) { continue }
+
+    (start, end) = find_move(series, before, after, 0.0) else continue
+    builds = series.measured_in(start.latest, end.earliest)
+    if builds >= max_builds { continue }
+    second = read_across(control, series, before, after, shift, options)
+    if is_missing or (second.verdict is :matched and builds > 1) { return second }
+  }
+
+  none
 }
 
-// Whether the control has enough builds in the shift's own stretches.
-pub fn has_seen(control: Series, shift: Shift) -> Bool {
-  is_seen(control, shift.before) and is_seen(control, shift.after)
+// Returns the first and last stretches of each run that takes in those two, goes one way, and could
+// be a quick move. The shortest come first.
+fn runs_around(series: Series, stretches: [Stretch], from: Size, to: Size) -> List<(Size, Size)> {
+  var runs = List<(Size, Size)>()
+  for first in reverse 0..=from {
+    if not may_be_quick(series, stretches[first..=to]) { break }
+    for last in to..stretches.size {
+      if not may_be_quick(series, stretches[first..=last]) { break }
+      runs.push((first, last))
+    }
+  }
+
+  runs.sorted_by(((first, last)) => last - first)
+}
+
+// A stretch is part of a move if half of its builds are.
+fn may_be_quick(series: Series, run: [Stretch]) -> Bool {
+  series.measured_in(run[0].end, run[run.size - 1].start) <= 2 * max_builds and is_one_way(run)
 }
 
 fn is_seen(control: Series, stretch: Stretch) -> Bool {
   control.measured_in(stretch.start, stretch.end) >= min_control_builds
 }
 
-// A stretch is part of a move if half of its builds are.
-fn is_too_long(series: Series, before: Stretch, after: Stretch) -> Bool {
-  series.measured_in(before.end, after.start) > 2 * max_builds
+// Whether the benchmark gained little on the control, in the builds that are nearest to the shift.
+fn keeps_pace(
+  control: Series,
+  series: Series,
+  before: Stretch,
+  after: Stretch,
+  shift: Change,
+  options: Options,
+) -> Bool {
+  view = least_view(options.min_builds)
+  gain = stats.median(series.leads_over(control, after.start, after.end).first_items(view))
+    - stats.median(series.leads_over(control, before.start, before.end).last_items(view))
+  gain / shift.size.log1p() < 0.5
 }
 
-// Returns a control's reading of a shift that's part of the move between those stretches. It's the
-// control's change across the whole move, judged against the benchmark's in the same builds.
-pub fn read_whole_move(
+// Returns the control's change across the move between those stretches, judged against the
+// benchmark's. That's taken from its lead over the control in each build, which has no slope if the
+// two kept pace.
+fn read_across(
   control: Subject,
   series: Series,
   before: Stretch,
@@ -66,16 +98,20 @@ pub fn read_whole_move(
   shift: Change,
   options: Options,
 ) -> Reading {
-  logs = [before, after].map(side => series.logs_beside(control.series, side.start, side.end))
-  own = Sides { ..sides(series, before, after), before: logs[0], after: logs[1] }
+  theirs = sides(control.series, before, after)
+  logs = [before, after].map(side => series.leads_over(control.series, side.start, side.end))
+  leads = Sides { ..sides(series, before, after), before: logs[0], after: logs[1] }
 
-  views = own.views(options.min_builds)
-  moved = as_change(control_change(views, sides(control.series, before, after)))
-  verdict = judge(as_change(views.changes[views.changes.size - 1]), moved, options.min_size)
+  var own = leads.views(options.min_builds)
+  for i, change in theirs.views(options.min_builds).changes { own.changes[i].value += change.value }
+
+  moved = as_change(control_change(own, theirs))
+  verdict = judge(as_change(own.changes[own.changes.size - 1]), moved, options.min_size)
   is_short = verdict is :matched and not is_halfway(moved.size, shift.size)
   Reading {
     control: control.name,
     size: moved.size,
     verdict: if is_short { :partly_matched } else { verdict },
+    is_of_whole_move: true,
   }
 }

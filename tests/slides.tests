@@ -124,3 +124,11 @@ test "nor does one of any size in any build of any slide, in the benchmark or in
     }
   }
 }
+
+test "a step of the code's is still a regression beside a slide that the control makes more of" {
+  (at, gap) = (each(34, 36, 49, 52), each(1, 2))
+  machine = sliding(40, 6, 1.2, 90)
+  parse = scaled(steps([(at, 1.0), (90 - at, 1.1)]), machine)
+  spin = one_in(gap, machine.map(factor => factor.pow(if gap == 1 { 2.0 } else { 1.0 })))
+  expect beside(parse, spin).regressions().any(shift => shift.earliest <= at <= shift.latest)
+}

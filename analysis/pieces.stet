@@ -12,6 +12,9 @@ import ./stretches { Stretch }
 // about half of a step.
 const max_creep_share = 0.25
 
+// This many builds are plenty to measure a spread from. Sorting more would take most of the time.
+const max_sample = 200
+
 // The control's builds start..end, by their positions. Each list has a logarithm for each of them.
 pub type Piece {
   pub readonly start: Size,
@@ -47,9 +50,11 @@ pub fn cut_into_pieces(
     first = if end - start >= min_control_builds { start } else { pieces.last()?.end else 0 }
     if end - first < min_control_builds { continue }
 
+    sample_end = min(end, first + max_sample)
+
     // What the two do together is the machine and not noise, however much it looks like it.
-    lead_noise = noise_around(leads, first, end)
-    noise = min(noise_around(control.logs, first, end), lead_noise)
+    lead_noise = noise_around(leads, first, sample_end)
+    noise = min(noise_around(control.logs, first, sample_end), lead_noise)
     var borders: List<Size> = [first]
     if may_have_cut(leads[first..end], lead_noise, threshold) {
       for cut in propose_cuts(leads[first..end], min_control_builds, threshold) {
@@ -114,7 +119,7 @@ pub fn Piece.jumps_to(self, next: Piece) -> Bool {
 // end. Outliers are pulled in first.
 fn half_rise(logs: [F64], median: F64) -> F64 {
   reach = wild_deviations * stats.deviations_per_median_distance
-    * stats.median(logs.map(log => (log - median).abs()))
+    * stats.median(logs.first_items(max_sample).map(log => (log - median).abs()))
   var products = 0.0, squares = 0.0
   for i, log in logs {
     along = F64(2 * i + 1) / F64(logs.size) - 1.0

@@ -5,6 +5,7 @@
 // the benchmark can have gone with it.
 import ./blame { Change, clear_errors, judge }
 import ./controls { as_change, min_control_builds }
+import ./noise { least_noise }
 import ./options { MinSize }
 import ./pieces { Both, Piece, cut_into_pieces }
 import ./series { Estimate, Series }
@@ -24,10 +25,9 @@ pub type Felt {
 
 // What the machine had done by one piece, in logarithms.
 data Point {
-  // The control's level, the benchmark's lead over it, and whether those outlasted any quick move.
+  // The control's level, and the benchmark's lead over it.
   control: Estimate,
   lead: Estimate,
-  is_at_rest: Bool,
   // How often the control had clearly moved, and how much of all that it did was felt.
   moves: Size = 0,
   felt: F64 = 0.0,
@@ -38,8 +38,8 @@ data Point {
 
 // The pieces that a change from a stretch starts at, and that a change to it ends at. If the
 // control wasn't run in it enough to have seen it, they're the slowest and the fastest of those
-// around it.
-data Place { is_seen: Bool, from: Size, to: Size }
+// around it. A brief stretch could be partway through a quick move.
+data Place { is_seen: Bool, is_brief: Bool, from: Size, to: Size }
 
 // Returns none if the control was hardly ever run.
 pub fn follow(control: Series, series: Series, stretches: [Stretch], min_size: MinSize) -> Felt? {
@@ -59,35 +59,43 @@ pub fn Felt.change(self, from: Size, to: Size, min_size: MinSize) -> F64? {
   (first, last) = (@points[@places[from].from], @points[@places[to].to])
   moved = last.control.minus(first.control)
   felt = last.felt - first.felt + min(last.beyond - first.beyond, 0.0)
-  if moved.is_clear() { return felt }
+
+  // A slide has many brief stretches, and each gives the noise a chance to make a fix.
+  doubt = if @places[to].is_brief { parting_errors * last.lead.error } else { 0.0 }
+  if moved.is_clear() { return felt - doubt }
 
   // The control is about where it was, but it may have got there by itself. That's only let off if
   // the benchmark is where it was too, and they aren't just passing through.
-  is_home = last.is_at_rest and not last.lead.minus(first.lead).is_clear()
-  if not is_home and Estimate { ..moved, value: felt - moved.value }.is_clear() { return felt }
+  is_home = not @places[to].is_brief and not last.lead.minus(first.lead).is_clear()
+  if not is_home and Estimate { ..moved, value: felt - moved.value }.is_clear() {
+    return felt - doubt
+  }
+
   if clear_errors * moved.error > min_size { return none }
-  if last.moves == first.moves { 0.0 } else { moved.value }
+  if last.moves == first.moves { 0.0 } else { moved.value - doubt }
 }
 
 fn place_of(stretch: Stretch, control: Series, pieces: [Piece], points: [Point]) -> Place {
   (start, end) = (control.position(stretch.start), control.position(stretch.end))
   first = pieces.partition_point(piece => piece.end <= start)
   next = pieces.partition_point(piece => piece.start < end)
+  is_brief = stretch.measured <= max_builds
   if end - start >= min_control_builds {
     // Of the pieces that are nearest to the stretch's median, these take in the fewest builds.
     gaps = pieces[first..next].map(piece => (piece.own_median - stretch.median.ln()).abs())
     least = gaps.min() else panic("a stretch with enough builds has a piece")
-    nearest = List.filled_by(gaps.size, i => first + i).filter(i => gaps[i - first] == least)
-    return Place { is_seen: true, from: nearest[nearest.size - 1], to: nearest[0] }
+    nearest =
+      List.filled_by(gaps.size, i => first + i).filter(i => gaps[i - first] <= least + least_noise)
+    return Place { is_seen: true, is_brief, from: nearest[nearest.size - 1], to: nearest[0] }
   }
 
   low = max(first - 1, 0)
   order = points[low..min(next + 1, points.size)].sorted_indexes((a, b) => a.felt < b.felt)
-  Place { is_seen: false, from: low + order[order.size - 1], to: low + order[0] }
+  Place { is_seen: false, is_brief, from: low + order[order.size - 1], to: low + order[0] }
 }
 
 fn points_of(pieces: [Piece], min_size: MinSize) -> List<Point> {
-  var points: List<Point> = [Point(pieces[0])]
+  var points: List<Point> = [Point { control: pieces[0].control_level(), lead: pieces[0].lead() }]
 
   // A run of like steps is judged as a whole, from the piece `anchor`. Otherwise the noise in each
   // would add up, and a control could go further by too little to show in any. `left` is the piece
@@ -117,18 +125,10 @@ fn points_of(pieces: [Piece], min_size: MinSize) -> List<Point> {
     }
 
     moves = last.moves + Int(step.control.is_clear())
-    points.push(Point { ..Point(after), moves, felt, beyond })
+    points.push(Point { control: after.control_level(), lead: after.lead(), moves, felt, beyond })
   }
 
   points
-}
-
-fn Point.new(piece: Piece) -> Point {
-  Point {
-    control: piece.control_level(),
-    lead: piece.lead(),
-    is_at_rest: piece.end - piece.start > max_builds,
-  }
 }
 
 // The code may have made some of this step, so its size doesn't say what the benchmark felt. This

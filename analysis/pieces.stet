@@ -23,6 +23,8 @@ pub type Piece {
   pub readonly starts_stretch: Bool,
   own: [F64],
   control: [F64],
+  // The benchmark's median goes by its lead in each build. On a slope, its own would be just one
+  // build's time, with all of that build's noise.
   pub readonly own_median: F64,
   control_median: F64,
   // The noise in the control, and in the benchmark's lead over it.
@@ -64,14 +66,15 @@ pub fn cut_into_pieces(
 
     for i, from in borders {
       to = borders.get(i + 1) else end
+      control_median = stats.median(control.logs[from..to])
       pieces.push(Piece {
         start: from,
         end: to,
         starts_stretch: i == 0,
         own: own[from..to],
         control: control.logs[from..to],
-        own_median: stats.median(own[from..to]),
-        control_median: stats.median(control.logs[from..to]),
+        own_median: control_median + stats.median(leads[from..to]),
+        control_median,
         noise,
         lead_noise,
       })

@@ -468,3 +468,16 @@ test "its revert is seen on a machine that gets 10% slower, by creeping or at on
   machine = each(ramp_to(300, 1.0, 1.1), steps([(150, 1.0), (150, 1.1)]))
   expect listed_in_3_percent_noise(machine, 100.0) <= trials * 5 / 100
 }
+
+// A few builds partway down a slide say little about how far the benchmark and the control differ.
+test "an 8% regression in 1% noise isn't fixed on the way down a slide of the machine" {
+  set_time_limit(120s)
+  costs = steps([(50, 100.0), (250, 108.0)])
+  machine = steps([(146, 1.0)]) + ramp_to(10, 1.0, 0.75) + steps([(144, 0.75)])
+  var listed = 0
+  for seed in 0..trials {
+    listed += Int(not on_machine(costs, machine, 0.01, seed).regressions().is_empty())
+  }
+
+  expect listed >= trials * 99 / 100
+}

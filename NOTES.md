@@ -59,6 +59,7 @@ controls' times once they're divided by the yardstick's too.
 - More than half of the controls that can tell have to show that a stretch is back, so a tie leaves the
   regression listed. A control can tell if it was run three times in both stretches, and its change is
   either clear of its noise or known to within the minimum size.
+- If a control has moved, a stretch of up to a dozen builds has to be back by two standard errors more.
 - If none can tell, the medians decide. But a control that missed one of the two stretches still holds up a
   fix if it saw the machine get faster on the way.
 - From one step to the next, a control's change is only the machine's as far as the benchmark went with it.
@@ -110,8 +111,9 @@ controls' times once they're divided by the yardstick's too.
   of the whole move are enough. The control's reported change is then across all of that move, and it's
   judged against the benchmark's in the same builds.
 - A control that fell short of such a shift still matches if it matches the whole move, and in the builds
-  nearest to the shift, the benchmark gained less than half of the shift on it. That doesn't go for a move
-  of one or two builds. A control that's read across a whole move isn't checked for far shifts or lone steps.
+  nearest to the shift, the benchmark gained less than half of the shift on it. Both have to have taken
+  more than two builds to move.
+- A control only matches a whole move if its own was fewer than `min_builds` from it.
 - If it's only too noisy because the machine's moves had to be measured, it can still match a gradual
   shift. It has to have changed just as the benchmark did, moves and all, to within 3 standard errors,
   and not have fallen behind. Its reported change then leaves out the moves as they were measured in the

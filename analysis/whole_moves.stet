@@ -5,6 +5,7 @@
 // control that kept pace can seem to have fallen short.
 import ./blame { Change, Reading, is_halfway, judge }
 import ./controls { Sides, as_change, control_change, least_view, min_control_builds, sides }
+import ./onset { Suspects }
 import ./options { Options }
 import ./rest { find_move }
 import ./series { Series, Subject }
@@ -38,14 +39,38 @@ pub fn read_again(
     (before, after) = (stretches[first], stretches[last])
     if not (is_seen(control.series, before) and is_seen(control.series, after)) { continue }
 
-    (start, end) = find_move(series, before, after, 0.0) else continue
-    builds = series.measured_in(start.latest, end.earliest)
-    if builds >= max_builds { continue }
+    own = timing(series, before, after) else continue
+    if builds_in(own, series) >= max_builds { continue }
+
+    // A control that moved at another time excuses nothing. And one that could tell already only
+    // gets another chance on a slope.
     second = read_across(control, series, before, after, shift, options)
-    if is_missing or (second.verdict is :matched and builds > 1) { return second }
+    theirs = timing(control.series, before, after) else own
+    is_far = theirs.is_far_from(own, series, options.min_builds)
+    if is_missing {
+      return if is_far and second.verdict is :matched {
+        Reading { ..second, verdict: :partly_matched }
+      } else {
+        second
+      }
+    }
+
+    is_slope = min(builds_in(own, series), builds_in(theirs, control.series)) > 1
+    if second.verdict is :matched and is_slope and not is_far { return second }
   }
 
   none
+}
+
+// Returns the builds from when a series left one stretch's level to when it reached the other's.
+fn timing(series: Series, before: Stretch, after: Stretch) -> Suspects? {
+  (start, end) = try find_move(series, before, after, 0.0)
+  Suspects { earliest: start.earliest, latest: end.latest }
+}
+
+// Counts the measured builds in which it was on its way.
+fn builds_in(move: Suspects, series: Series) -> Size {
+  series.measured_in(move.earliest, move.latest)
 }
 
 // Returns the first and last stretches of each run that takes in those two, goes one way, and could

@@ -132,3 +132,10 @@ test "a step of the code's is still a regression beside a slide that the control
   spin = one_in(gap, machine.map(factor => factor.pow(if gap == 1 { 2.0 } else { 1.0 })))
   expect beside(parse, spin).regressions().any(shift => shift.earliest <= at <= shift.latest)
 }
+
+test "nor does noise that makes a step look like a slide let a control's far step excuse it" {
+  parse = one_in(3, steps([(129, 100.0), (111, 112.0)]))
+  spin = steps([(120, 160.0), (120, 200.0)])
+  report = report_on([benchmark("parse", noisy(parse, 0.04, 39)), control("spin", spin)])
+  expect report.histories[0].shifts.map(shift => shift.is_regression()) == [true]
+}

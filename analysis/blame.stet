@@ -40,9 +40,13 @@ pub type Cause =
 // A change as a fraction of the earlier time, and the standard error of its logarithm.
 pub data Change { size: F64, error: F64 }
 
-// The control moved in the shift's direction, by at least half as much.
+// The control really moved, in the shift's direction and by at least half as much.
 pub spec fn follows(control: F64, shift: F64) -> Bool {
-  if shift > 0.0 { control >= shift / 2.0 } else { control <= shift / 2.0 }
+  if shift > 0.0 {
+    control > 0.0 and control >= shift / 2.0
+  } else {
+    control < 0.0 and control <= shift / 2.0
+  }
 }
 
 pub fn judge(shift: Change, control: Change, min_size: MinSize) -> Verdict {
@@ -79,7 +83,7 @@ fn toward(is_slower: Bool, amount: F64) -> F64 {
 }
 
 fn reaches(is_slower: Bool, size: F64, target: F64) -> Bool {
-  if is_slower { size >= target } else { size <= target }
+  if is_slower { size > 0.0 and size >= target } else { size < 0.0 and size <= target }
 }
 
 pub fn Change.is_clear(self) -> Bool { @size.log1p().abs() >= clear_errors * @error }

@@ -63,9 +63,10 @@ spec fn nearest_change(before: [F64], after: [F64], builds: Int) -> F64 {
     - stats.middle_of(before[max(before.size - builds, 0)..])
 }
 
-// The reading is of a control with those times, from one stretch to another. A control that wasn't
-// measured three times in each abstains. Otherwise, its size is the change in its own median,
-// unless there are jumps to leave out.
+// The reading is of a control with those times, from one stretch to another. If it's of a whole
+// move, its size is the change in its own median between two stretches that are no closer together.
+// If not, a control that wasn't measured three times in each abstains. Otherwise, its size is the
+// change in its own median, unless there are jumps to leave out.
 pub spec fn is_reading_of(
   reading: Reading,
   times: [Time?],
@@ -76,10 +77,25 @@ pub spec fn is_reading_of(
   size = reading.size
     else return reading.verdict is :unclear
       and (has_jumps or not is_measured_in(times, before, after))
-  is_measured_in(times, before, after)
-    and (has_jumps or any log: F64 {
-      is_change_in(times, before, after, log) and identical(size, log.expm1())
-    })
+  if reading.is_of_whole_move { return is_size_around(size, times, before, after) }
+  is_measured_in(times, before, after) and (has_jumps or is_size_in(size, times, before, after))
+}
+
+pub spec fn is_size_in(size: F64, times: [Time?], before: Stretch, after: Stretch) -> Bool {
+  any log: F64 {
+    is_change_in(times, before, after, log) and identical(size, log.expm1())
+  }
+}
+
+pub spec fn is_size_around(size: F64, times: [Time?], before: Stretch, after: Stretch) -> Bool {
+  opaque
+  any first: Stretch {
+    any last: Stretch {
+      first.start <= before.start
+        and after.start <= last.start
+        and is_size_in(size, times, first, last)
+    }
+  }
 }
 
 // The reading is of that control, which only matches the shift if it followed it.
@@ -113,6 +129,7 @@ pub fn read_controls(
 ) -> List<Reading> {
   claim result.size == controls.size and every k, reading in result {
     is_read(reading, controls[k], before, after, not jumps.is_empty(), shift)
+      and not reading.is_of_whole_move
   }
 
   if controls.is_empty() { return [] }
@@ -132,6 +149,7 @@ fn read_control(
   options: Options,
 ) -> Reading {
   claim is_read(result, control, before, after, not jumps.is_empty(), shift)
+  claim not result.is_of_whole_move
 
   unmeasured = Reading { control: control.name, size: none, verdict: :unclear }
   theirs = sides(control.series, before, after)

@@ -17,7 +17,7 @@ pub fn discount_far_shifts(
   shift: Shift,
   options: Options,
 ) -> Reading {
-  claim result.control == reading.control and identical(result.size, reading.size)
+  claim identical(result, Reading { ..reading, verdict: result.verdict })
   claim result.verdict == reading.verdict
     or (reading.verdict is :matched and result.verdict is :partly_matched | :unclear)
 

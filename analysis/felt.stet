@@ -7,8 +7,8 @@ import ./blame { Change, clear_errors, judge }
 import ./controls { as_change, min_control_builds }
 import ./noise { least_noise }
 import ./options { MinSize }
-import ./pieces { Both, Piece, cut_into_pieces }
-import ./series { Estimate, Series }
+import ./pieces { Both, Piece, are_level, cut_into_pieces }
+import ./series { Estimate, Series, has_same_logs, never_moves }
 import ./stretches { Stretch, threshold }
 import ./transitions { max_builds }
 
@@ -43,6 +43,9 @@ data Place { is_seen: Bool, is_brief: Bool, from: Size, to: Size }
 
 // Returns none if the control was hardly ever run.
 pub fn follow(control: Series, series: Series, stretches: [Stretch], min_size: MinSize) -> Felt? {
+  claim if never_moves(control.times) and result is some(felt) { felt.is_still() }
+
+  proof has_same_logs(control)
   own = series.logs_beside(control, 0, series.times.size)
   pieces = cut_into_pieces(control, own, stretches, threshold(series))
   if pieces.is_empty() { return none }
@@ -51,17 +54,32 @@ pub fn follow(control: Series, series: Series, stretches: [Stretch], min_size: M
   Felt { points, places: stretches.map(stretch => place_of(stretch, control, pieces, points)) }
 }
 
+// The control has one level throughout, and so has never moved.
+pub spec fn Felt.is_still(self) -> Bool { are_still(@points) }
+
+spec fn are_still(points: [Point]) -> Bool {
+  every point in points {
+    point.moves == 0 and identical(point.control.value, points[0].control.value)
+  }
+}
+
 pub fn Felt.has_seen(self, stretch: Size) -> Bool { @places[stretch].is_seen }
 
 // Returns what the machine added to the logarithm of the benchmark's time, from one stretch to a
 // later one. Where that's in doubt, it's the least. Returns none if the control is too noisy.
 pub fn Felt.change(self, from: Size, to: Size, min_size: MinSize) -> F64? {
+  claim if @is_still() and result is some(log) { log == 0.0 }
+
   (first, last) = (@points[@places[from].from], @points[@places[to].to])
   moved = last.control.minus(first.control)
-  felt = last.felt - first.felt + min(last.beyond - first.beyond, 0.0)
+  is_vague = clear_errors * moved.error > min_size
+  if last.moves == first.moves and not moved.is_clear() {
+    return if is_vague { none } else { 0.0 }
+  }
 
   // A slide has many brief stretches, and each gives the noise a chance to make a fix.
   doubt = if @places[to].is_brief { parting_errors * last.lead.error } else { 0.0 }
+  felt = last.felt - first.felt + min(last.beyond - first.beyond, 0.0)
   if moved.is_clear() { return felt - doubt }
 
   // The control is about where it was, but it may have got there by itself. That's only let off if
@@ -71,8 +89,7 @@ pub fn Felt.change(self, from: Size, to: Size, min_size: MinSize) -> F64? {
     return felt - doubt
   }
 
-  if clear_errors * moved.error > min_size { return none }
-  if last.moves == first.moves { 0.0 } else { moved.value - doubt }
+  if is_vague { none } else { moved.value - doubt }
 }
 
 fn place_of(stretch: Stretch, control: Series, pieces: [Piece], points: [Point]) -> Place {
@@ -95,6 +112,8 @@ fn place_of(stretch: Stretch, control: Series, pieces: [Piece], points: [Point])
 }
 
 fn points_of(pieces: [Piece], min_size: MinSize) -> List<Point> {
+  claim if are_level(pieces) { are_still(result) }
+
   var points: List<Point> = [Point { control: pieces[0].control_level(), lead: pieces[0].lead() }]
 
   // A run of like steps is judged as a whole, from the piece `anchor`. Otherwise the noise in each
@@ -102,6 +121,9 @@ fn points_of(pieces: [Piece], min_size: MinSize) -> List<Point> {
   // from which the control last left the benchmark, if it did that in one jump.
   var anchor = 0, left: Size? = none
   for i in 1..pieces.size {
+    invariant points.size == i and identical(points[0].control.value, pieces[0].control_median)
+    invariant if are_level(pieces) { are_still(points) }
+
     (before, after, last) = (pieces[i - 1], pieces[i], points[i - 1])
     step = before.change_to(after)
     var felt = last.felt, beyond = last.beyond

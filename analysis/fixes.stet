@@ -5,7 +5,7 @@
 import ./felt { Felt, follow }
 import ./noise { least_noise }
 import ./options { MinSize }
-import ./series { Series, Subject }
+import ./series { Series, Subject, never_moves }
 import ./shifts { Shift, is_between }
 import ./stretches { Stretch, change, cover, cover_is_ordered, log_change }
 
@@ -17,20 +17,17 @@ spec fn is_back_from(shift: Shift, stretch: Stretch, min_size: F64) -> Bool {
 }
 
 // Only a slowdown that isn't the environment's has a fix, which is at the start of a later stretch.
-// That one's median is back, or else the benchmark has got faster at some point since the shift.
+// By then, some stretch since the shift has been back, or faster than the one before it.
 pub spec fn is_sound_fix(fix: Size?, shift: Shift, stretches: [Stretch], min_size: F64) -> Bool {
   build = fix else return true
-  shift.size > 0.0 and shift.cause is not :environment and any to in 1..stretches.size {
-    stretches[to].start == build
-      and (is_back_from(shift, stretches[to], min_size) or has_fallen(shift, stretches, to))
-  }
-}
-
-spec fn has_fallen(shift: Shift, stretches: [Stretch], to: Int) -> Bool {
-  to < stretches.size and any step in 1..=to {
-    stretches[step].start > shift.after.start
-      and stretches[step].median < stretches[step - 1].median
-  }
+  shift.size > 0.0
+    and shift.cause is not :environment
+    and stretches.any(stretch => stretch.start == build)
+    and any step in 1..stretches.size {
+      shift.after.start < stretches[step].start <= build
+        and (stretches[step].median < stretches[step - 1].median
+          or is_back_from(shift, stretches[step], min_size))
+    }
 }
 
 // A slowdown that isn't the environment's is fixed by the first stretch whose median is back.
@@ -60,22 +57,49 @@ pub fn mark_fixes(
   controls: [Subject],
   min_size: MinSize,
 ) -> List<Shift> {
-  // Following the controls takes time, so it waits until some stretch could be a fix.
-  starts = shifts.map(shift => first_candidate(shift, stretches, min_size))
-  if starts.all(start => start is none) { return shifts }
+  proved require cover(stretches, series.times.size)
+  proved require shifts.all(shift => is_between(shift, stretches, min_size))
+  claim differ_by_fixes(result, shifts)
+  claim every shift in result { is_sound_fix(shift.fixed_at, shift, stretches, min_size) }
+  claim if controls.all(control => never_moves(control.series.times)) {
+    every shift in result { is_plain_fix(shift.fixed_at, shift, stretches, min_size) }
+  }
 
-  machine = controls.filter_map(control => follow(control.series, series, stretches, min_size))
-  List.filled_by(shifts.size, i => {
-    start = starts[i] else return shifts[i]
-    Shift { ..shifts[i], fixed_at: find_fix(shifts[i], start, stretches, machine, min_size) }
-  })
+  // Following the controls takes time, so it's only done if some stretch could be a fix.
+  machine: List<Felt> = if shifts.any(
+    shift => first_candidate(shift, stretches, min_size) is not none
+  ) {
+    controls.filter_map(control => follow(control.series, series, stretches, min_size))
+  } else {
+    []
+  }
+
+  shifts.map(shift => Shift { ..shift, fixed_at: find_fix(shift, stretches, machine, min_size) })
 }
 
 // Returns the first stretch that could fix the shift. However slow the machine seems to get, the
 // code can't be seen to be back until the benchmark has got faster.
 fn first_candidate(shift: Shift, stretches: [Stretch], min_size: MinSize) -> Size? {
+  proved require cover(stretches, stretches.last()?.end else 0)
+    and is_between(shift, stretches, min_size)
+  claim if result is some(to) {
+    shift.is_regression()
+      and 0 < to < stretches.size
+      and stretches[to].start > shift.after.start
+      and (stretches[to].median < stretches[to - 1].median
+        or is_back_from(shift, stretches[to], min_size))
+  }
+
+  claim every i, stretch in stretches {
+    if shift.is_regression() and is_back_from(shift, stretch, min_size) {
+      result is some(to) and to <= i
+    }
+  }
+
+  proof cover_is_ordered(stretches)
   if not shift.is_regression() { return none }
   later = stretches.partition_point(stretch => stretch.start <= shift.after.start)
+  prove every i, stretch in stretches { (stretch.start <= shift.after.start) == (i < later) }
   for to in later..stretches.size {
     if stretches[to].median < stretches[to - 1].median
         or is_back(shift.before, stretches[to], 0.0, min_size) {
@@ -86,14 +110,16 @@ fn first_candidate(shift: Shift, stretches: [Stretch], min_size: MinSize) -> Siz
   none
 }
 
-fn find_fix(
-  shift: Shift,
-  start: Size,
-  stretches: [Stretch],
-  machine: [Felt],
-  min_size: MinSize,
-) -> Size? {
+fn find_fix(shift: Shift, stretches: [Stretch], machine: [Felt], min_size: MinSize) -> Size? {
+  proved require cover(stretches, stretches.last()?.end else 0)
+    and is_between(shift, stretches, min_size)
+  claim is_sound_fix(result, shift, stretches, min_size)
+  claim if machine.all(felt => felt.is_still()) { is_plain_fix(result, shift, stretches, min_size) }
+
+  proof cover_is_ordered(stretches)
+  start = try first_candidate(shift, stretches, min_size)
   from = stretches.partition_point(stretch => stretch.start < shift.before.start)
+  prove from < stretches.size and identical(stretches[from], shift.before)
   for to in start..stretches.size {
     if is_code_back(from, to, stretches, machine, min_size) { return stretches[to].start }
   }
@@ -110,6 +136,10 @@ fn is_code_back(
   machine: [Felt],
   min_size: MinSize,
 ) -> Bool {
+  spec plain = is_back(stretches[from], stretches[to], 0.0, min_size)
+  proved require from < stretches.size and to < stretches.size
+  claim if machine.all(felt => felt.is_still()) { result == plain }
+
   var ayes = 0, noes = 0, is_doubted = false
   for felt in machine {
     moved = felt.change(from, to, min_size) else continue

@@ -20,7 +20,7 @@ pub fn discount_lone_steps(
   options: Options,
   has_jump_in: fn(Int, Int) -> Bool,
 ) -> Reading {
-  claim result.control == reading.control and identical(result.size, reading.size)
+  claim identical(result, Reading { ..reading, verdict: result.verdict })
   claim result.verdict == reading.verdict
     or (reading.verdict is :matched and result.verdict is :partly_matched)
 

@@ -19,6 +19,7 @@ fn machine_shifts(
   spec steady = whole.stretches
 
   proved require cover(steady, subject.series.times.size)
+    and have_builds(controls, subject.series.times.size)
   proved require big_steps.size == steady.size and jumps.size == steady.size
   proved require every step, big in big_steps {
     big is not some(shift)
@@ -103,6 +104,7 @@ fn add_up(
   options: Options,
 ) -> List<Shift> {
   proved require cover(stretches, subject.series.times.size)
+    and have_builds(controls, subject.series.times.size)
   proved require roles.size == stretches.size and is_move.size == stretches.size
   claim every shift in result {
     is_machines_sum(shift, subject, stretches, controls, options)
@@ -128,6 +130,10 @@ fn add_up(
   prove every shift in shifts { adds_steps(shift, stretches) }
   prove every move in moves {
     any i in move.from + 1..=move.to { is_move[i] }
+  }
+
+  prove every move in moves {
+    every i in move.from + 1..=move.to { roles[i] is not :ends }
   }
 
   prove every shift in shifts { keeps_to(shift, roles, is_move, stretches) }
@@ -313,8 +319,7 @@ fn let_off(shift: Shift) -> Shift {
   }
 
   claim result.controls.size == shift.controls.size and every k, reading in result.controls {
-    reading.control == shift.controls[k].control
-      and identical(reading.size, shift.controls[k].size)
+    identical(reading, Reading { ..shift.controls[k], verdict: reading.verdict })
       and (reading.size is not none or reading.verdict == shift.controls[k].verdict)
   }
 

@@ -26,7 +26,7 @@ pub type Piece {
   // The benchmark's median goes by its lead in each build. On a slope, its own would be just one
   // build's time, with all of that build's noise.
   pub readonly own_median: F64,
-  control_median: F64,
+  pub readonly control_median: F64,
   // The noise in the control, and in the benchmark's lead over it.
   noise: F64,
   lead_noise: F64,
@@ -35,6 +35,11 @@ pub type Piece {
 // How the benchmark and the control changed over the same builds, in logarithms. `error` is that of
 // the difference between them.
 pub data Both { own: F64, control: Estimate, error: F64 }
+
+// The control has the same median in every piece.
+pub spec fn are_level(pieces: [Piece]) -> Bool {
+  every piece in pieces { identical(piece.control_median, pieces[0].control_median) }
+}
 
 // A stretch is cut wherever the control leaves the benchmark by `threshold` standard errors. Those
 // in which the control was hardly run are joined, until they have enough of its builds. `own` has
@@ -45,9 +50,17 @@ pub fn cut_into_pieces(
   stretches: [Stretch],
   threshold: F64,
 ) -> List<Piece> {
+  claim if stats.are_same(control.logs) { are_level(result) }
+
   leads = List.filled_by(own.size, i => own[i] - control.logs[i])
   var pieces = List<Piece>()
   for stretch in stretches {
+    invariant if stats.are_same(control.logs) {
+      pieces.all(
+        piece => control.logs.size > 0 and identical(piece.control_median, control.logs[0])
+      )
+    }
+
     (start, end) = (control.position(stretch.start), control.position(stretch.end))
     first = if end - start >= min_control_builds { start } else { pieces.last()?.end else 0 }
     if end - first < min_control_builds { continue }
@@ -65,8 +78,15 @@ pub fn cut_into_pieces(
     }
 
     for i, from in borders {
+      invariant if stats.are_same(control.logs) {
+        pieces.all(
+          piece => control.logs.size > 0 and identical(piece.control_median, control.logs[0])
+        )
+      }
+
       to = borders.get(i + 1) else end
       control_median = stats.median(control.logs[from..to])
+      proof stats.middle_of_same(control.logs[from..to])
       pieces.push(Piece {
         start: from,
         end: to,

@@ -74,7 +74,7 @@ pub fn Estimate.minus(self, other: Estimate) -> Estimate {
 }
 
 // Whether the quantity is too far from 0 to be noise.
-pub fn Estimate.is_clear(self) -> Bool { @value.abs() > clear_errors * @error }
+pub fn Estimate.is_clear(self) -> Bool { @value != 0.0 and @value.abs() >= clear_errors * @error }
 
 pub fn Series.new(take times: List<Time?>) -> Series {
   claim identical(result.times, old times)

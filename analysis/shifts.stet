@@ -341,6 +341,7 @@ fn gradual_shifts(
   options: Options,
 ) -> List<Shift> {
   proved require cover(stretches, subject.series.times.size)
+    and have_builds(controls, subject.series.times.size)
   proved require jumps.size == stretches.size and spare_others(jumps, sudden)
   claim every shift in result {
     is_between(shift, stretches, options.min_size)
@@ -409,6 +410,7 @@ fn big_step(
   controls: [Subject],
   options: Options,
 ) -> Shift? {
+  proved require fits(course, controls)
   claim if to > 0 and not course.is_jump(to) and course.size(to - 1, to).abs() >= options.min_size {
     result is not none
   }
@@ -436,6 +438,8 @@ fn step_shift(
   controls: [Subject],
   options: Options,
 ) -> Shift {
+  proved require fits(course, controls)
+
   shift_of(subject, course, Move { from: to - 1, to, is_gradual: true }, controls, options)
 }
 
@@ -450,6 +454,7 @@ fn sudden_shift(
   control_shifts: [List<Shift>],
   options: Options,
 ) -> Shift? {
+  proved require fits(course, controls)
   claim if result is some(shift) {
     to > 0
       and describes_move(shift, course, Move { from: to - 1, to, is_gradual: false })
@@ -482,6 +487,11 @@ fn sudden_shift(
   Shift { ..shift, cause: cause_from(readings), controls: readings }
 }
 
+// The stretches cover each control's builds.
+spec fn fits(course: Course, controls: [Subject]) -> Bool {
+  controls.all(control => cover(course.stretches, control.series.times.size))
+}
+
 // Nothing is left out of the shift, or of its controls' changes.
 spec fn is_plain(shift: Shift, subject: Subject, controls: [Subject]) -> Bool {
   identical(shift.size, change(shift.before, shift.after))
@@ -505,6 +515,7 @@ fn shift_of(
   controls: [Subject],
   options: Options,
 ) -> Shift {
+  proved require fits(course, controls)
   claim describes_move(result, course, move) and is_of(result, subject)
   claim subject.is_control or is_compared(result, controls, true)
   claim if move.from < move.to and not course.has_jump(move.from, move.to) {

@@ -3,14 +3,17 @@
 // The benchmark is cut into short stretches on the way, and a control that misses some builds may
 // have too few in those. And on a slope, one outlier moves a median by a whole build's rise, so a
 // control that kept pace can seem to have fallen short.
-import ./blame { Change, Reading, is_halfway, judge }
-import ./controls { Sides, as_change, control_change, least_view, min_control_builds, sides }
+import ./blame { Change, Reading, follows, is_halfway, judge }
+import ./controls {
+  Sides, as_change, control_change, is_read, is_size_in, is_within, least_view, min_control_builds,
+  sides,
+}
 import ./onset { Suspects }
 import ./options { Options }
 import ./rest { find_move }
 import ./series { Series, Subject }
 import ./stats
-import ./stretches { Stretch }
+import ./stretches { Stretch, cover, cover_is_ordered }
 import ./transitions { is_one_way, max_builds }
 
 // Returns a better reading of the shift from one stretch to another, if there is one. `reading` is
@@ -27,6 +30,12 @@ pub fn read_again(
   ends_spell: Bool,
   options: Options,
 ) -> Reading? {
+  proved require cover(stretches, control.series.times.size) and max(from, to) < stretches.size
+  claim if result is some(second) {
+    is_read(second, control, stretches[from], stretches[to], false, shift)
+  }
+
+  proof cover_is_ordered(stretches)
   is_missing = reading.size is none
   if not is_missing
       and (ends_spell
@@ -76,6 +85,8 @@ fn builds_in(move: Suspects, series: Series) -> Size {
 // Returns the first and last stretches of each run that takes in those two, goes one way, and could
 // be a quick move. The shortest come first.
 fn runs_around(series: Series, stretches: [Stretch], from: Size, to: Size) -> List<(Size, Size)> {
+  claim result.all(run => run.0 <= from and to <= run.1 < stretches.size)
+
   var runs = List<(Size, Size)>()
   for first in reverse 0..=from {
     if not may_be_quick(series, stretches[first..=to]) { break }
@@ -123,6 +134,13 @@ fn read_across(
   shift: Change,
   options: Options,
 ) -> Reading {
+  proved require is_seen(control.series, before) and is_seen(control.series, after)
+  claim result.control == control.name and result.is_of_whole_move
+  claim result.size is some(size)
+    and (result.verdict is not :matched or follows(size, shift.size))
+    and (not is_within(control.series.times, before, after)
+      or is_size_in(size, control.series.times, before, after))
+
   theirs = sides(control.series, before, after)
   logs = [before, after].map(side => series.leads_over(control.series, side.start, side.end))
   leads = Sides { ..sides(series, before, after), before: logs[0], after: logs[1] }

@@ -23,3 +23,17 @@ proof fn finds_range(times: [Time?], builds: [Size], logs: [F64], start: Size, e
 proof fn logs_join(a: [Time?], b: [Time?]) {
   claim identical(logs_of(a + b), logs_of(a) + logs_of(b))
 }
+
+// If the times never move, then nor do their logarithms.
+pub proof fn same_logs_of(times: [Time?]) {
+  claim if never_moves(times) { stats.are_same(logs_of(times)) }
+}
+
+pub proof fn has_same_logs(series: Series) {
+  claim if never_moves(series.times) { stats.are_same(series.logs) }
+
+  same_logs_of(series.times)
+  prove identical(series.logs, logs_of(series.times)) by {
+    unfold is_index_of(series.times, series.builds, series.logs) 1
+  }
+}

@@ -5,25 +5,26 @@
 
 pub module
 
-part relative, proofs/readings
+part relative, proofs/readings, proofs/steady
 
 import ./analysis/blame
 import ./analysis/controls as readings { is_reading_of, is_within }
-import ./analysis/fixes { is_sound_fix }
+import ./analysis/fixes { is_plain_fix, is_sound_fix }
 import ./analysis/groups { are_groups_of, group_shifts }
 import ./analysis/options as choices
-import ./analysis/series { Series, Subject, times_alongside }
+import ./analysis/series { Series, Subject, never_moves, times_alongside }
 import ./analysis/shifts {
-  Evidence, are_apart, crosses_jump, evidence, find_shifts, has_every_step, is_attributed,
-  is_between, is_of, is_sized, leave_out_jumps, miss_no_fix,
+  Evidence, are_apart, are_steady, crosses_jump, crosses_no_jump, is_read_in, is_still, evidence,
+  find_shifts, has_every_step, is_attributed, is_between, is_of, is_sized, leave_out_jumps,
+  miss_no_fix,
 }
 import ./analysis/stats { is_median }
 import ./analysis/stretches { are_distinct, cover, describes }
 import ./analysis/warm_up
 import ./analysis/wording
 import ./analysis/yardsticks {
-  are_quotients, can_divide, count_left_out, find_bad_quotient, is_own_change, lost_builds,
-  relative, share_a_build, were_run_together,
+  are_quotients, can_divide, count_left_out, find_bad_quotient, is_own_change, keeps_ratio,
+  lost_builds, relative, share_a_build, were_run_together,
 }
 
 pub type Time = series.Time
@@ -404,7 +405,7 @@ pub spec fn is_based_on(history: History, histories: [History], options: Options
 }
 
 // A shift's size is the change in its medians, apart from any moves of the machine's that it leaves
-// out. Only a move of the machine's keeps a stretch that's back from fixing a regression.
+// out. If no control moves, a regression is fixed by the first stretch whose median is back.
 pub spec fn is_measured(history: History, histories: [History], options: Options) -> Bool {
   is_measured_from(history, evidence_for(history, histories), options)
 }

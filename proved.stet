@@ -2,7 +2,8 @@
 // import it.
 import ./analysis/stretches { describes }
 import ./benchshift {
-  Benchmark, History, Options, Report, Stretch, Time, analyze, is_based_on, is_flagged, judged,
+  Benchmark, History, Options, Report, Stretch, Time, analyze, goes_by_medians, has_steady_controls,
+  is_based_on, is_flagged, judged, leaves_nothing_out,
 }
 
 // Every measured build, except perhaps `odd`, took from `low` to `high`.
@@ -134,4 +135,27 @@ proof fn at_most_one_beyond(times: [Time?], odd: Int, low: F64, high: F64, level
   if times.size > 0 {
     at_most_one_beyond(times[..times.size - 1], odd, low, high, level)
   }
+}
+
+// With controls that never move, the medians say everything: each shift's size, and where each
+// regression is fixed. Nothing is put down to the environment.
+pub fn analyze_with_steady_controls(
+  builds: [Text],
+  benchmarks: [Benchmark],
+  options: Options,
+) -> Report fails benchshift.Problem {
+  claim if succeeds {
+    every history in result.histories {
+      if has_steady_controls(history, result.histories) { goes_by_medians(history, options) }
+    }
+  }
+
+  report = analyze(builds, benchmarks, options)
+  prove every history in report.histories {
+    if has_steady_controls(history, report.histories) { goes_by_medians(history, options) }
+  } by {
+    leaves_nothing_out(history, report.histories, builds.size, options)
+  }
+
+  report
 }

@@ -2,7 +2,9 @@
 import ./blame { Change, Reading, follows, judge }
 import ./onset
 import ./options { MinBuilds, MinSize, Options }
-import ./series { Estimate, Series, Subject, Time, estimate_level, logs_of }
+import ./series {
+  Estimate, Series, Subject, Time, estimate_level, logs_of, never_moves, same_logs_of,
+}
 import ./stats
 import ./stretches { Stretch, log_change }
 
@@ -94,6 +96,39 @@ pub spec fn is_size_around(size: F64, times: [Time?], before: Stretch, after: St
       first.start <= before.start
         and after.start <= last.start
         and is_size_in(size, times, first, last)
+    }
+  }
+}
+
+// Times that never move have no change, between any two stretches.
+pub proof fn never_changes(times: [Time?]) {
+  require never_moves(times)
+  claim every before: Stretch {
+    every after: Stretch {
+      every log: F64 {
+        if is_change_in(times, before, after, log) { not (log < 0.0 or log > 0.0) }
+      }
+    }
+  } by {
+    has_no_change(times, before, after, log)
+  }
+}
+
+proof fn has_no_change(times: [Time?], before: Stretch, after: Stretch, log: F64) {
+  require never_moves(times)
+  claim if is_change_in(times, before, after, log) { not (log < 0.0 or log > 0.0) }
+
+  if is_change_in(times, before, after, log) {
+    spec earlier = logs_during(before, times)
+    spec later = logs_during(after, times)
+    same_logs_of(times[before.start..before.end])
+    same_logs_of(times[after.start..after.end])
+    prove identical(earlier[0], later[0])
+    prove every builds: Size {
+      builds < 1 or identical(nearest_change(earlier, later, builds), later[0] - earlier[0])
+    } by {
+      stats.middle_of_same(later[..min(builds, later.size)])
+      stats.middle_of_same(earlier[max(earlier.size - builds, 0)..])
     }
   }
 }

@@ -1,8 +1,10 @@
 // Describes the shifts in one benchmark.
-part machine, proofs/apart, proofs/marks
+part machine, proofs/apart, proofs/marks, proofs/steady
 
 import ./blame { Cause, Reading, cause_from, follows, is_halfway, most_match }
-import ./controls { is_reading_of, is_within, read_controls }
+import ./controls {
+  is_change_in, is_reading_of, is_size_in, is_within, never_changes, read_controls,
+}
 import ./course { Course, size_without }
 import ./far_shifts { discount_far_shifts }
 import ./fixes { differ_by_fixes, is_plain_fix, is_sound_fix, mark_fixes }
@@ -14,7 +16,9 @@ import ./onset { Suspects }
 import ./options { MinSize, Options }
 import ./series { Estimate, Subject, Time, never_moves }
 import ./stretches { Stretch, change, cover, cover_is_ordered, log_change, threshold }
-import ./transitions { Transition, find_transitions, have_builds, is_followed, times_of }
+import ./transitions {
+  Transition, find_transitions, follow_nothing, have_builds, is_followed, times_of,
+}
 import ./whole_moves { read_again }
 import ./yardsticks { YardstickChange, is_yardstick_change, yardstick_change }
 

@@ -12,7 +12,7 @@ pub spec fn is_median(values: [F64], middle: F64) -> Bool {
 // What `median` returns, for the claims of code whose values could be NaN as far as a proof knows.
 pub spec fn middle_of(values: [F64]) -> F64 {
   opaque
-  if values.size == 0 { return 0.0 }
+  if not (0 < values.size <= Size.max_items()) { return 0.0 }
   ordered = values.sorted()
   halfway(ordered[(values.size - 1) / 2], ordered[values.size / 2])
 }

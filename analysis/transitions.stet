@@ -5,11 +5,13 @@
 // would take a decline in the code with them. So a control has to show that the machine was at rest
 // on both sides.
 import ./blame { Cause, Reading, cause_from, follows }
-import ./controls { as_change, border_change, is_change_in, is_reading_of, read_controls }
+import ./controls {
+  as_change, border_change, is_change_in, is_reading_of, never_changes, read_controls,
+}
 import ./onset
 import ./options { MinBuilds, Options }
 import ./rest { find_move, prominence }
-import ./series { Series, Subject, Time }
+import ./series { Series, Subject, Time, never_moves }
 import ./shifts { Shift }
 import ./stretches { Stretch, cover, log_change }
 
@@ -79,6 +81,21 @@ spec fn is_followed_across(
           and follows(log.expm1(), own.expm1())
       }
     }
+  }
+}
+
+pub proof fn follow_nothing(step: Int, times: [Time?], stretches: [Stretch], controls: [[Time?]]) {
+  require controls.all(control => control.size <= Size.max_items() and never_moves(control))
+  claim not is_followed(step, times, stretches, controls)
+
+  prove every control in controls {
+    every transition: Transition {
+      every log: F64 {
+        if is_change_across(transition, control, stretches, log) { not (log < 0.0 or log > 0.0) }
+      }
+    }
+  } by {
+    never_changes(control)
   }
 }
 

@@ -1,5 +1,5 @@
 // Divides times by a yardstick's, build by build, which takes the machine out of them.
-import ./series { Series, Subject, Time, Yardstick }
+import ./series { Series, Subject, Time, Yardstick, never_moves }
 import ./stats
 import ./stretches { Stretch }
 
@@ -16,13 +16,26 @@ pub spec fn are_quotients(relative_times: [Time?], times: [Time?], yardstick: [T
   opaque
   relative_times.size == times.size
     and yardstick.size == times.size
-    and every build in 0..times.size {
+    and (every build in 0..times.size {
       if times[build] is some(time) and yardstick[build] is some(unit) {
         is_about(relative_times[build], time / unit)
       } else {
         relative_times[build] is none
       }
+    })
+    and (not keeps_ratio(times, yardstick) or never_moves(relative_times))
+}
+
+// The quotient is the same in every build that has both times.
+pub spec fn keeps_ratio(times: [Time?], yardstick: [Time?]) -> Bool {
+  every a in 0..min(times.size, yardstick.size) {
+    every b in 0..min(times.size, yardstick.size) {
+      if (times[a], yardstick[a], times[b], yardstick[b])
+          is (some(first), some(unit), some(second), some(other)) {
+        first / unit == second / other
+      }
     }
+  }
 }
 
 spec fn is_about(time: Time?, exact: F64) -> Bool {
@@ -156,6 +169,8 @@ fn evened(times: [Time?]) -> List<Time?> {
   claim result.size == times.size and every build, measured in times {
     if measured is some(time) { is_about(result[build], time) } else { result[build] is none }
   }
+
+  claim if never_moves(times) { never_moves(result) }
 
   ordered = times.filter_map(time => time).sorted()
   times.map(time => some(middle_near(ordered, try time)))

@@ -1,7 +1,7 @@
 // The rules in NOTES.md about fixes, on generated histories.
 import benchshift { Benchmark, History, Options, Report, Shift, Stretch }
 import ../analysis/samples { noisy, slide, steps }
-import ./helpers { benchmark, control, on_machine, report_on, scaled }
+import ./helpers { benchmark, control, on_machine, one_in, report_on, scaled }
 
 type Length = Size where 3 <= it <= 12
 type Level = Int where 0 <= it <= 8
@@ -35,11 +35,16 @@ test "on a steady machine, a regression is fixed by the first later stretch that
     benchmark("exact", costs),
     benchmark("noisy", noisy(costs, 0.01, seed)),
   ]
-  if seed % 2 == 0 { benchmarks.push(control("spin", costs.map(_ => 50.0))) }
+  if seed % 2 == 0 {
+    benchmarks.push(control("spin", one_in(1 + seed % 5, costs.map(_ => 50.0))))
+  }
 
   report = report_on(benchmarks, Options { min_size })
   for history in report.histories {
-    for shift in history.shifts { expect shift.fixed_at == plain_fix(shift, history, min_size) }
+    for shift in history.shifts {
+      expect shift.fixed_at == plain_fix(shift, history, min_size)
+      expect shift.size == (shift.after.median - shift.before.median) / shift.before.median
+    }
   }
 }
 

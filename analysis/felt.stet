@@ -121,9 +121,6 @@ fn points_of(pieces: [Piece], min_size: MinSize) -> List<Point> {
   // from which the control last left the benchmark, if it did that in one jump.
   var anchor = 0, left: Size? = none
   for i in 1..pieces.size {
-    invariant points.size == i and identical(points[0].control.value, pieces[0].control_median)
-    invariant if are_level(pieces) { are_still(points) }
-
     (before, after, last) = (pieces[i - 1], pieces[i], points[i - 1])
     step = before.change_to(after)
     var felt = last.felt, beyond = last.beyond

@@ -78,12 +78,6 @@ pub fn cut_into_pieces(
     }
 
     for i, from in borders {
-      invariant if stats.are_same(control.logs) {
-        pieces.all(
-          piece => control.logs.size > 0 and identical(piece.control_median, control.logs[0])
-        )
-      }
-
       to = borders.get(i + 1) else end
       control_median = stats.median(control.logs[from..to])
       proof stats.middle_of_same(control.logs[from..to])

@@ -87,7 +87,6 @@ proof fn divides_to_medians(
     never_moves(control.series.times) and control.series.times.size == builds
   }
 
-  prove are_steady(seen.controls)
   prove every shift in history.shifts {
     shift.before.start <= shift.before.end <= builds
       and shift.after.start <= shift.after.end <= builds

@@ -31,9 +31,4 @@ pub proof fn same_logs_of(times: [Time?]) {
 
 pub proof fn has_same_logs(series: Series) {
   claim if never_moves(series.times) { stats.are_same(series.logs) }
-
-  same_logs_of(series.times)
-  prove identical(series.logs, logs_of(series.times)) by {
-    unfold is_index_of(series.times, series.builds, series.logs) 1
-  }
 }

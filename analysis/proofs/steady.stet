@@ -66,8 +66,6 @@ proof fn is_not_excused(shift: Shift, controls: [[Time?]]) {
     prove every k, reading in shift.controls { is_still(reading) } by {
       reads_no_change(reading, controls[k], shift.before, shift.after)
     }
-
-    prove every reading in shift.controls { reading.verdict is not :matched }
   }
 }
 

@@ -152,6 +152,47 @@ fn check_hidden_regressions() {
   if report.regressions().size != 1000 { panic("the machine fixed a regression") }
 }
 
+// Each regression is reverted after the machine has got slower, so every control has to be
+// followed.
+fn check_reverts() {
+  benchmarks = List.filled_by(205, i => {
+    made_up("{if i >= 200 { "control" } else { "benchmark" }} {i}", 2000, 1, i, build => {
+      (if i < 200 and 100 + i <= build < 1500 { 1.2 } else { 1.0 })
+        * (if build >= 1000 { 1.3 } else { 1.0 })
+    })
+  })
+
+  report = timed("205 benchmarks with reverts", benchmarks)
+  if not report.regressions().is_empty() { panic("the machine held up a fix") }
+}
+
+// The control flips by itself all through a regression and its revert.
+fn check_lone_control() {
+  parse = made_up("parse", 100_000, 1, 10, build => if 1025 <= build < 90_025 { 1.2 } else { 1.0 })
+  report = timed("100,000 builds beside a restless control", [
+    parse,
+    made_up("control", 100_000, 1, 11, flipping),
+  ])
+  if report.histories[0].shifts[0].fixed_at != 90_025 { panic("the control moved the fix") }
+}
+
+// The machine takes ten builds over each move, and the control is only run in every other build.
+fn check_sparse_control() {
+  parse = made_up("parse", 100_000, 1, 12, gliding)
+  var spin = made_up("control", 100_000, 1, 13, gliding)
+  for build in 1..100_000 by 2 { spin.measurements[build] = [] }
+
+  shifts = timed("100,000 builds with a sparse control", [parse, spin]).histories[0].shifts
+  if shifts.count(shift => shift.is_regression()) > 25 {
+    panic("over 5% of the slides up are regressions")
+  }
+}
+
+fn gliding(build: Size) -> F64 {
+  share = min(F64(build % 100) / 10.0, 1.0)
+  1.0 + 0.25 * (if build / 100 % 2 == 0 { share } else { 1.0 - share })
+}
+
 fn main() {
   check_suite()
   check_runners()
@@ -160,4 +201,7 @@ fn main() {
   check_restless_machine()
   check_small_moves()
   check_hidden_regressions()
+  check_reverts()
+  check_lone_control()
+  check_sparse_control()
 }

@@ -67,7 +67,9 @@ controls' times once they're divided by the yardstick's too.
 - If the benchmark falls a little further than a control in a jump that the control matches, the rest is the
   machine's and fixes nothing. So costs of 100, 108, 104 on a machine of 1, 1, 0.8 stay listed.
 - If a control jumps without the benchmark and then jumps back with it, that was a spell of the machine's,
-  and the code changed as it began. So it was if both come to rest at their old times, however they got there.
+  and the code changed as it began. If the control jumped up, the benchmark has to have taken a step there.
+- If a control and the benchmark both stay at their old times for over a dozen builds, that control shows a
+  fix, however they got there.
 - A fixed regression stays fixed, and a later slowdown is a new one. It's only left out of the list: it
   stays in its history, its group and the text, where its line ends with ", fixed at" and the build.
 - A shift that the environment caused is reported with that cause, and left out of the regressions.

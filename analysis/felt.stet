@@ -118,7 +118,7 @@ fn points_of(pieces: [Piece], min_size: MinSize) -> List<Point> {
 
   // A run of like steps is judged as a whole, from the piece `anchor`. Otherwise the noise in each
   // would add up, and a control could go further by too little to show in any. `left` is the piece
-  // from which the control last left the benchmark, if it did that in one jump.
+  // from which the control last left the benchmark, if that may have started a spell.
   var anchor = 0, left: Size? = none
   for i in 1..pieces.size {
     (before, after, last) = (pieces[i - 1], pieces[i], points[i - 1])
@@ -140,7 +140,11 @@ fn points_of(pieces: [Piece], min_size: MinSize) -> List<Point> {
     }
 
     if (felt - last.felt - step.control.value).abs() > clear_errors * step.error {
-      left = if before.jumps_to(after) { some(i - 1) } else { none }
+      // Taking a lone jump up for the start of a spell could make a fix, so the benchmark has to
+      // have shown something there.
+      may_start_spell =
+        before.jumps_to(after) and (after.starts_stretch or step.control.value < 0.0)
+      left = if may_start_spell { some(i - 1) } else { none }
     }
 
     moves = last.moves + Int(step.control.is_clear())

@@ -7,7 +7,7 @@ import ./noise { least_noise }
 import ./options { MinSize }
 import ./series { Series, Subject, never_moves }
 import ./shifts { Shift, is_between }
-import ./stretches { Stretch, change, cover, cover_is_ordered, log_change }
+import ./stretches { Stretch, change, cover, cover_is_ordered }
 
 // The stretch comes after the shift's own. Its median is no higher than the one before the shift,
 // or is higher by less than `min_size`.
@@ -66,9 +66,8 @@ pub fn mark_fixes(
   }
 
   // Following the controls takes time, so it's only done if some stretch could be a fix.
-  machine: List<Felt> = if shifts.any(
-    shift => first_candidate(shift, stretches, min_size) is not none
-  ) {
+  may_fix = shifts.any(shift => first_candidate(shift, stretches, min_size) is not none)
+  machine: List<Felt> = if may_fix {
     controls.filter_map(control => follow(control.series, series, stretches, min_size))
   } else {
     []

@@ -270,6 +270,15 @@ test "nor does one that a faster machine takes back through its old level" {
   expect fixed_at(report) == [none]
 }
 
+test "nor does one that a faster machine takes back to just its old level" {
+  expect fixed_at(beside([100.0, 120.0, 120.0, 96.0], [50.0, 50.0, 62.5, 50.0])) == [none]
+}
+
+test "a regression that a fast spell hid fixes no earlier one when it's reverted" {
+  report = on_machine(held([100.0, 120.0, 150.0, 150.0, 120.0]), held([1.0, 1.0, 0.8, 1.0, 1.0]))
+  expect listed(report) == ["parse 20 20.0"]
+}
+
 test "a revert just as the machine gets slower waits for the machine to come back" {
   expect fixed_at(on_machine(held([100.0, 120.0, 100.0]), held([1.0, 1.0, each(1.1, 1.3)])))
     == [none]

@@ -3,7 +3,9 @@
 import benchshift { Cause, MinBuilds, Options, Shift }
 import random
 import ../analysis/samples { noisy, ramp, ramp_to, slide, steps }
-import ./helpers { benchmark, control, ever_regressed, on_machine, report_on, with_yardstick }
+import ./helpers {
+  benchmark, control, ever_regressed, on_machine, report_on, rotating, with_yardstick,
+}
 
 const trials = 200
 
@@ -85,7 +87,7 @@ fn factors(machine: Machine) -> List<F64> {
     :two_spells => steps([(97, 1.0), (6, 1.2), (94, 1.0), (6, 1.2), (97, 1.0)])
     :ten_spells => List.filled_by(300, build => if 12 <= build % 30 < 18 { 1.2 } else { 1.0 })
     :four_shifts_one_way => List.filled_by(300, build => (0.85).pow(F64(build / 60)))
-    :three_speeds => List.filled_by(300, build => 1.0 + 0.2 * F64(build / 15 % 3))
+    :three_speeds => rotating(300)
   }
 }
 

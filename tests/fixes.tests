@@ -1,9 +1,9 @@
 // Regressions that have been fixed.
 import benchshift { Options, Report }
 import ../analysis/samples { noisy, ramp, ramp_to, slide, steps }
-import ./helpers { benchmark, control, on_machine, one_in, report_on, scaled, with_yardstick }
-
-fn held(levels: [F64]) -> List<F64> { steps(levels.map(level => (Size(20), level))) }
+import ./helpers {
+  benchmark, control, fixed_at, held, on_machine, one_in, report_on, scaled, with_yardstick,
+}
 
 // `parse` takes each of those times for 20 builds, and `spin` never moves.
 fn holding(levels: [F64], options: Options = Options {}) -> Report {
@@ -133,11 +133,6 @@ test "a slow spell of the machine's is never marked, in a benchmark or in a cont
   for history in report_on([benchmark("parse", times), control("spin", times)]).histories {
     expect history.shifts.map(shift => shift.fixed_at) == [none, none]
   }
-}
-
-// Returns the build where each of the first benchmark's regressions was fixed.
-fn fixed_at(report: Report) -> List<Size?> {
-  report.histories[0].shifts.filter(shift => shift.is_regression()).map(shift => shift.fixed_at)
 }
 
 test "a machine that gets faster partway through a decline doesn't fix it" {

@@ -1,5 +1,5 @@
 import benchshift { Benchmark, Options, Report, Shift }
-import ../analysis/samples { noisy }
+import ../analysis/samples { noisy, steps }
 
 // Makes a benchmark with one measurement in each build. A time of 0 stands for none.
 pub fn benchmark(name: Str, times: [F64]) -> Benchmark {
@@ -29,6 +29,24 @@ pub fn report_on(benchmarks: [Benchmark], options: Options = Options {}) -> Repo
 // one if it's soon over.
 pub fn ever_regressed(report: Report) -> List<Shift> {
   report.histories.flat_map(history => history.shifts.filter(shift => shift.is_regression()))
+}
+
+// Returns the build where each of the first benchmark's regressions was fixed.
+pub fn fixed_at(report: Report) -> List<Size?> {
+  report.histories[0].shifts.filter(shift => shift.is_regression()).map(shift => shift.fixed_at)
+}
+
+// Whether a regression has been marked as fixed, and the build passes.
+pub fn is_lost(report: Report) -> Bool {
+  report.regressions().is_empty() and not ever_regressed(report).is_empty()
+}
+
+// Returns each level for 20 builds.
+pub fn held(levels: [F64]) -> List<F64> { steps(levels.map(level => (Size(20), level))) }
+
+// Returns the factors of a machine that takes three speeds in turn, each for 15 builds.
+pub fn rotating(builds: Size) -> List<F64> {
+  List.filled_by(builds, build => 1.0 + 0.2 * F64(build / 15 % 3))
 }
 
 // Multiplies each build's time by that build's factor.

@@ -1,0 +1,76 @@
+// A regression is only fixed if the code has got faster since.
+import ../analysis/samples { ramp_to, steps }
+import ./helpers { benchmark, control, fixed_at, held, is_lost, on_machine, report_on, rotating }
+
+const trials = 500
+
+test "a decline isn't fixed by a benchmark that only falls with the control" {
+  costs = held([100.0, 102.0, 104.0, 106.0, 106.0])
+  machine = held([1.0, 1.0, 1.0, 0.8, 0.65])
+  [shift] = on_machine(costs, machine).regressions() else panic("it isn't listed")
+  expect shift.began == 20 and shift.size.is_near(0.06, 1e-9)
+  expect fixed_at(on_machine(costs + held([100.0]), machine + held([0.65]))) == [100]
+}
+
+test "nor if the machine's moves come between its steps" {
+  report = on_machine(
+    steps([(10, 100.0), (10, 102.0), (20, 104.0), (10, 106.0), (10, 108.0)]),
+    steps([(38, 1.0), (11, 0.8), (11, 0.65)]),
+  )
+
+  expect report.regressions().map(shift => shift.began) == [10]
+}
+
+test "an 8% decline is seldom lost on a machine that rotates" {
+  set_time_limit(120s)
+  (noise, percent) = each((0.01, 2), (0.03, 10))
+  costs = [100.0] + ramp_to(99, 100.0, 108.0) + steps([(200, 108.0)])
+  var lost = 0
+  for seed in 0..trials {
+    lost += Int(is_lost(on_machine(costs, rotating(300), noise, seed)))
+  }
+
+  expect lost <= trials * percent / 100
+}
+
+test "nor is a 7% step in 3% noise" {
+  set_time_limit(120s)
+  costs = steps([(83, 100.0), (217, 107.0)])
+  var lost = 0
+  for seed in 0..trials {
+    lost += Int(is_lost(on_machine(costs, rotating(300), 0.03, seed)))
+  }
+
+  expect lost <= trials * 10 / 100
+}
+
+test "a revert of 10% is nearly always seen there" {
+  set_time_limit(120s)
+  noise = each(0.01, 0.03)
+  costs = steps([(83, 100.0), (120, 110.0), (97, 100.0)])
+  var listed = 0
+  for seed in 0..trials {
+    listed += Int(not on_machine(costs, rotating(300), noise, seed).regressions().is_empty())
+  }
+
+  expect listed <= trials * 3 / 100
+}
+
+test "the way back can be less than the minimum size, on a machine that has moved" {
+  report = on_machine(held([100.0, 106.0, 106.0, 103.0]), held([1.0, 1.0, 1.3, 1.3]))
+  expect fixed_at(report) == [60]
+}
+
+test "it can come in small steps, between the machine's" {
+  costs = steps([(22, 100.0)] + List.filled_by(8, i => (Size(15), 110.5 - F64(i))))
+  expect fixed_at(on_machine(costs, rotating(costs.size))) == [112]
+}
+
+test "a control that falls in the very build of a regression leaves it listed" {
+  report = report_on([
+    benchmark("parse", held([100.0, 120.0, 100.0])),
+    control("spin", held([50.0, 40.0, 40.0])),
+  ])
+
+  expect report.regressions().map(shift => shift.began) == [20]
+}

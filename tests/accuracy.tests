@@ -1,10 +1,11 @@
 // How often the analysis is right, over many made-up histories. The seeds are fixed, and each bound
 // leaves a little room for changes that only move the borderline cases.
-import benchshift { Cause, MinBuilds, Options, Shift }
+import benchshift { Cause, MinBuilds, Options, Report }
 import random
 import ../analysis/samples { noisy, ramp, ramp_to, slide, steps }
 import ./helpers {
-  benchmark, control, ever_regressed, on_machine, report_on, rotating, with_yardstick,
+  benchmark, control, ever_regressed, fixed_at, on_machine, one_in, report_on, rotating, scaled,
+  with_yardstick,
 }
 
 const trials = 200
@@ -281,14 +282,16 @@ test "one that steps in the same build nearly always does" {
 }
 
 // Counts the histories, of 1,000, that have a regression in 3% noise. The code's cost rises evenly
-// from 100, on a machine that makes those jumps and also creeps by that factor.
+// from 100, on a machine that makes those jumps and also creeps by that factor. A real decline has
+// to be still listed, while a false alarm counts whatever became of it.
 fn regressions_on_creeping(machine: Machine, cost: F64, factor: F64 = 1.12) -> Int {
   (jumps, creep) = (factors(machine), ramp(299, 1.0, factor) + [factor])
   both = List.filled_by(300, build => jumps[build] * creep[build])
   var found = 0
   for seed in 0..1000 {
     report = on_machine(ramp(299, 100.0, cost) + [cost], both, 0.03, seed)
-    found += Int(not ever_regressed(report).is_empty())
+    regressions = if cost > 100.0 { report.regressions() } else { ever_regressed(report) }
+    found += Int(not regressions.is_empty())
   }
 
   found
@@ -379,34 +382,40 @@ test "a machine that only goes back and forth by a little seldom has a gradual s
 }
 
 // Counts the histories that pass, out of a thousand. Each build's runner has one of three speeds.
-fn on_three_runners(costs: [F64], yardstick: Text?, passes: fn([Shift]) -> Bool) -> Size {
+fn on_three_runners(costs: [F64], yardstick: Text?, passes: fn(Report) -> Bool) -> Size {
   var count = 0
   for seed in 0..1000 {
     var rng = random.new(-1 - seed)
     machine = costs.map(_ => [1.0, 1.15, 1.35][rng.below(3)])
-    count += Int(passes(ever_regressed(on_machine(costs, machine, 0.01, seed, yardstick))))
+    count += Int(passes(on_machine(costs, machine, 0.01, seed, yardstick)))
   }
 
   count
 }
 
+fn has_regressed(report: Report) -> Bool { not ever_regressed(report).is_empty() }
+
 test "a 10% step on runners of three speeds is found within five builds, but only by a yardstick" {
   set_time_limit(120s)
   costs = steps([(100, 100.0), (5, 110.0)])
-  expect on_three_runners(costs, "spin", found => found is [shift] and shift.began == 100) >= 980
-  expect on_three_runners(costs, none, found => not found.is_empty()) <= 10
+  found = on_three_runners(costs, "spin", report => {
+    ever_regressed(report) is [shift] and shift.began == 100 and shift.fixed_at is none
+  })
+
+  expect found >= 980
+  expect on_three_runners(costs, none, has_regressed) <= 10
 }
 
 test "so is a 12% decline on those runners" {
   set_time_limit(120s)
   costs = ramp(299, 100.0, 112.0) + [112.0]
-  expect on_three_runners(costs, "spin", found => not found.is_empty()) >= 980
-  expect on_three_runners(costs, none, found => not found.is_empty()) <= 80
+  expect on_three_runners(costs, "spin", report => not report.regressions().is_empty()) >= 980
+  expect on_three_runners(costs, none, has_regressed) <= 80
 }
 
 test "steady code on those runners seldom has a regression against its yardstick" {
   set_time_limit(120s)
-  expect on_three_runners(steps([(300, 100.0)]), "spin", found => not found.is_empty()) <= 10
+  expect on_three_runners(steps([(300, 100.0)]), "spin", has_regressed) <= 10
 }
 
 test "a machine that creeps by 15% in 4% noise is seldom a regression if there's a yardstick" {
@@ -482,4 +491,51 @@ test "an 8% regression in 1% noise isn't fixed on the way down a slide of the ma
   }
 
   expect listed >= trials * 99 / 100
+}
+
+// Counts the histories in which `parse` has a regression that's marked as fixed, though it takes
+// those times. The control takes the others.
+fn wrongly_fixed(own: [F64], theirs: [F64], noise: F64) -> Size {
+  var count = 0
+  for seed in 0..trials {
+    report = report_on([
+      benchmark("parse", noisy(own, noise, 2 * seed)),
+      control("spin", noisy(theirs, noise, 2 * seed + 1)),
+    ])
+
+    count += Int(fixed_at(report).any(fix => fix is not none))
+  }
+
+  count
+}
+
+const lasting_step: List<F64> = steps([(83, 100.0), (217, 107.0)])
+
+test "code that only gets slower is seldom fixed by the noise, however the machine moves" {
+  set_time_limit(120s)
+  costs = each(lasting_step, ramp_to(100, 100.0, 108.0) + steps([(200, 108.0)]))
+  machine = each(
+    rotating(300),
+    factors(:ten_spells),
+    factors(:four_shifts_one_way),
+    wandering(1),
+    ramp_to(300, 1.0, 0.9),
+    scaled(rotating(300), ramp_to(300, 1.0, 0.88)),
+  )
+
+  expect wrongly_fixed(scaled(costs, machine), machine, each(0.01, 0.03)) <= trials * 3 / 100
+}
+
+test "that's so if the machine goes on for five times as long" {
+  set_time_limit(120s)
+  machine = rotating(1500)
+  own = scaled(lasting_step + steps([(1200, 107.0)]), machine)
+  expect wrongly_fixed(own, machine, 0.03) <= trials * 5 / 100
+}
+
+test "or if the control is only run in every third build" {
+  set_time_limit(120s)
+  machine = rotating(300)
+  expect wrongly_fixed(scaled(lasting_step, machine), one_in(3, machine), each(0.01, 0.03))
+    <= trials * 3 / 100
 }

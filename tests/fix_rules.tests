@@ -1,7 +1,7 @@
 // The rules in NOTES.md about fixes, on generated histories.
 import benchshift { Benchmark, History, Options, Report, Shift, Stretch }
 import ../analysis/samples { noisy, slide, steps }
-import ./helpers { benchmark, control, on_machine, one_in, report_on, scaled }
+import ./helpers { benchmark, control, fixed_at, on_machine, one_in, report_on, scaled }
 
 type Length = Size where 3 <= it <= 12
 type Level = Int where 0 <= it <= 8
@@ -160,4 +160,23 @@ test "and if the machine, or else the control alone, goes on creeping as the cod
   factors = List.filled_by(costs.size, build => (1.0 + F64(creep) / 1e4).powi(build))
   times = if is_felt { scaled(costs, factors) } else { costs }
   expect_fixes_by_cost(report_on([benchmark("parse", times), control("spin", factors)]), costs)
+}
+
+type Hold = Size where 5 <= it <= 30
+type Rise = Int where 0 <= it <= 7
+type Speed = Int where -4 <= it <= 4
+
+// The code's steps are small, and can come in the very build where the machine changes speed.
+test "code that never gets faster is never fixed, whatever the machine does" (
+  rounds: List<(Hold, Rise, Speed)>,
+  felt: Felt,
+) {
+  var costs = steps([(20, 100.0)]), factors = steps([(20, 1.0)])
+  for (builds, rise, speed) in rounds {
+    costs.grow_by(builds, costs[costs.size - 1] + F64(rise))
+    factors.grow_by(builds, (1.11).powi(speed))
+  }
+
+  parse = benchmark("parse", scaled(costs, factors.map(factor => factor.pow(felt.power))))
+  expect fixed_at(report_on([parse, control("spin", factors)])).all(fix => fix is none)
 }

@@ -1,9 +1,10 @@
 # Notes
 
 ## Open questions about the spec
-- **Is a control that falls in the very build of a regression moving by itself?** If `parse` takes 100,
-  120, 100 and `spin` 50, 40, 40, it may be, and then the code is back. Or a faster machine hid half of a
-  50% regression, and the code is still 25% slow. The timings can't tell, so the regression stays listed.
+- **Is a regression fixed if a control rises alone, and then both fall to just their old times?** If `parse`
+  takes 100, 120, 120, 100 and `spin` 50, 50, 60, 50, the benchmark only ever falls with the control. But
+  that's also just what a revert looks like if it comes as a slow spell begins, and in noise it's what about
+  one in twenty 10% reverts look like on a machine that rotates. So it's still a fix.
 
 ## Rules that must always hold
 1. A benchmark's stretches cover every build exactly once, and in order.
@@ -28,6 +29,8 @@
     The machine neither makes a fix nor holds one up.
 16. With controls that never move, a shift's size is the change between its two stretches' medians, and a
     regression is fixed at the first stretch whose median is back.
+17. Code that never got faster, on a machine that the benchmark and the controls feel alike, has no
+    regression marked as fixed, but for the noise.
 
 If a benchmark has a yardstick, these rules and those below apply to its relative times, and to its
 controls' times once they're divided by the yardstick's too.
@@ -56,20 +59,26 @@ controls' times once they're divided by the yardstick's too.
   slower as the machine gets 30% faster reads as a speedup due to the environment.
 - The way back from a regression needn't be a flagged shift, and can fix several. But a stretch whose median
   isn't back can only be a fix if the benchmark has got faster at some step since the regression.
-- More than half of the controls that can tell have to show that a stretch is back, so a tie leaves the
-  regression listed. A control can tell if it was run three times in both stretches, and its change is
-  either clear of its noise or known to within the minimum size.
+- More than half of the controls that can tell have to show both that a stretch is back and that there was
+  a way back, so a tie leaves the regression listed. A control can tell if it was run three times in both
+  stretches, and its change is either clear of its noise or known to within the minimum size.
+- A control shows a way back if the code is faster than at its slowest since the regression's `after`
+  stretch, by 3 standard errors. That rises with the stretches in between, to about 4.5 for twenty. The
+  benchmark has to have gained that much on the control too. A control that hasn't clearly moved since the
+  `before` stretch needs to show none.
+- Stretches that agree are pooled for that. So a faint way back may only be a fix some stretches after it.
 - If a control has moved, a stretch of up to a dozen builds has to be back by two standard errors more.
 - If none can tell, the medians decide. But a control that missed one of the two stretches still holds up a
-  fix if it saw the machine get faster on the way.
+  fix if it saw the machine get faster on the way. It holds one up too, as a noisy control does, if it shows
+  no way back and clearly fell wherever the benchmark did.
 - From one step to the next, a control's change is only the machine's as far as the benchmark went with it.
   Beside a step of the code's, the creep on both sides and the jump at the border are each judged that way.
 - If the benchmark falls a little further than a control in a jump that the control matches, the rest is the
   machine's and fixes nothing. So costs of 100, 108, 104 on a machine of 1, 1, 0.8 stay listed.
 - If a control jumps without the benchmark and then jumps back with it, that was a spell of the machine's,
   and the code changed as it began. If the control jumped up, the benchmark has to have taken a step there.
-- If a control and the benchmark both stay at their old times for over a dozen builds, that control shows a
-  fix, however they got there.
+- If a control and the benchmark both stay at their old times for over a dozen builds, that control shows that
+  the stretch is back, however they got there.
 - A fixed regression stays fixed, and a later slowdown is a new one. It's only left out of the list: it
   stays in its history, its group and the text, where its line ends with ", fixed at" and the build.
 - A shift that the environment caused is reported with that cause, and left out of the regressions.

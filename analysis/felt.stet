@@ -9,7 +9,8 @@ import ./noise { least_noise }
 import ./options { MinSize }
 import ./pieces { Both, Piece, are_level, cut_into_pieces }
 import ./series { Estimate, Series, has_same_logs, never_moves }
-import ./stretches { Stretch, threshold }
+import ./slowest { Level, Slowest }
+import ./stretches { Stretch, level_error, threshold }
 import ./transitions { max_builds }
 
 // Once the benchmark and the control are known to have parted, this many standard errors are enough
@@ -21,6 +22,8 @@ pub type Felt {
   points: List<Point>,
   // One for each of the benchmark's stretches.
   places: List<Place>,
+  // The stretches at which the benchmark fell, and the control didn't clearly fall too.
+  lone_falls: List<Size>,
 }
 
 // What the machine had done by one piece, in logarithms.
@@ -34,12 +37,18 @@ data Point {
   // How much further than the control the benchmark had gone, in the jumps that the control
   // matched.
   beyond: F64 = 0.0,
+  // How far the control had gone by itself, other than by jumping where the benchmark took a step.
+  alone: F64 = 0.0,
 }
+
+// What one step adds to each of those three.
+data Share { felt: F64, beyond: F64 = 0.0, alone: F64 = 0.0 }
 
 // The pieces that a change from a stretch starts at, and that a change to it ends at. If the
 // control wasn't run in it enough to have seen it, they're the slowest and the fastest of those
-// around it. A brief stretch could be partway through a quick move.
-data Place { is_seen: Bool, is_brief: Bool, from: Size, to: Size }
+// around it, and the code's level is only known to be between two. A brief stretch could be partway
+// through a quick move.
+data Place { is_seen: Bool, is_brief: Bool, from: Size, to: Size, least: Level, most: Level }
 
 // Returns none if the control was hardly ever run.
 pub fn follow(control: Series, series: Series, stretches: [Stretch], min_size: MinSize) -> Felt? {
@@ -51,7 +60,15 @@ pub fn follow(control: Series, series: Series, stretches: [Stretch], min_size: M
   if pieces.is_empty() { return none }
 
   points = points_of(pieces, min_size)
-  Felt { points, places: stretches.map(stretch => place_of(stretch, control, pieces, points)) }
+  places = stretches.map(stretch => place_of(stretch, control, pieces, points))
+  var lone_falls = List<Size>()
+  for to in 1..stretches.size {
+    step = points[places[to].to].control.minus(points[places[to - 1].from].control)
+    fell_too = step.value < 0.0 and step.is_clear()
+    if stretches[to].median < stretches[to - 1].median and not fell_too { lone_falls.push(to) }
+  }
+
+  Felt { points, places, lone_falls }
 }
 
 // The control has one level throughout, and so has never moved.
@@ -73,7 +90,7 @@ pub fn Felt.change(self, from: Size, to: Size, min_size: MinSize) -> F64? {
   (first, last) = (@points[@places[from].from], @points[@places[to].to])
   moved = last.control.minus(first.control)
   is_vague = clear_errors * moved.error > min_size
-  if last.moves == first.moves and not moved.is_clear() {
+  if not first.has_moved_by(last) {
     return if is_vague { none } else { 0.0 }
   }
 
@@ -92,6 +109,44 @@ pub fn Felt.change(self, from: Size, to: Size, min_size: MinSize) -> F64? {
   if is_vague { none } else { moved.value - doubt }
 }
 
+// Starts to keep track of the code, from the stretch that a regression led to.
+pub fn Felt.slowest_since(self, stretch: Size) -> Slowest {
+  Slowest(stretch, @places[stretch].least)
+}
+
+// Whether the code is clearly faster in stretch `to` than it has been since a regression from
+// stretch `from`. That goes without saying if the control hasn't moved. This brings `slowest` up to
+// date, so the stretches have to be asked about in order.
+pub fn Felt.shows_way_back(self, from: Size, to: Size, edit slowest: Slowest) -> Bool {
+  claim if @is_still() { result }
+
+  (first, last) = (@points[@places[from].from], @points[@places[to].to])
+  if not first.has_moved_by(last) { return true }
+  while slowest.next < to { slowest.add(@places[slowest.next].least) }
+  if slowest.is_above(@places[to].most) { return true }
+
+  // A revert can be lost in a step where the machine got slower. It shows once the control is back.
+  not last.control.minus(first.control).is_clear() and slowest.is_above(first.level_at(last.lead))
+}
+
+// Whether the benchmark fell between the two stretches, at a step where the control wasn't seen to.
+pub fn Felt.has_lone_fall(self, from: Size, to: Size) -> Bool {
+  next = @lone_falls.partition_point(fall => fall <= from)
+  @lone_falls.get(next) is some(fall) and fall <= to
+}
+
+fn Point.has_moved_by(self, later: Point) -> Bool {
+  later.moves != @moves or later.control.minus(@control).is_clear()
+}
+
+// Returns the code's level, if the benchmark has that lead and the machine is as it was here.
+fn Point.level_at(self, lead: Estimate) -> Level {
+  Level {
+    code: Estimate { ..lead, value: lead.value + @control.value - @felt - @beyond },
+    lead: Estimate { ..lead, value: lead.value + @alone },
+  }
+}
+
 fn place_of(stretch: Stretch, control: Series, pieces: [Piece], points: [Point]) -> Place {
   (start, end) = (control.position(stretch.start), control.position(stretch.end))
   first = pieces.partition_point(piece => piece.end <= start)
@@ -103,12 +158,26 @@ fn place_of(stretch: Stretch, control: Series, pieces: [Piece], points: [Point])
     least = gaps.min() else panic("a stretch with enough builds has a piece")
     nearest =
       List.filled_by(gaps.size, i => first + i).filter(i => gaps[i - first] <= least + least_noise)
-    return Place { is_seen: true, is_brief, from: nearest[nearest.size - 1], to: nearest[0] }
+    (from, to) = (nearest[nearest.size - 1], nearest[0])
+    level = points[to].level_at(points[to].lead)
+    return Place { is_seen: true, is_brief, from, to, least: level, most: level }
   }
 
   low = max(first - 1, 0)
-  order = points[low..min(next + 1, points.size)].sorted_indexes((a, b) => a.felt < b.felt)
-  Place { is_seen: false, is_brief, from: low + order[order.size - 1], to: low + order[0] }
+  around = points[low..min(next + 1, points.size)]
+  order = around.sorted_indexes((a, b) => (a.felt, a.control.value) < (b.felt, b.control.value))
+  own = Estimate { value: stretch.median.ln(), error: level_error(stretch) }
+  levels = around.map(point => point.level_at(own.minus(point.control)))
+  codes = levels.map(level => level.code).sorted_by(code => code.value)
+  leads = levels.map(level => level.lead).sorted_by(lead => lead.value)
+  Place {
+    is_seen: false,
+    is_brief,
+    from: low + order[order.size - 1],
+    to: low + order[0],
+    least: Level { code: codes[0], lead: leads[0] },
+    most: Level { code: codes[codes.size - 1], lead: leads[leads.size - 1] },
+  }
 }
 
 fn points_of(pieces: [Piece], min_size: MinSize) -> List<Point> {
@@ -123,15 +192,16 @@ fn points_of(pieces: [Piece], min_size: MinSize) -> List<Point> {
   for i in 1..pieces.size {
     (before, after, last) = (pieces[i - 1], pieces[i], points[i - 1])
     step = before.change_to(after)
-    var felt = last.felt, beyond = last.beyond
+    var felt = last.felt, beyond = last.beyond, alone = last.alone
     if left is some(from)
         and not pieces[from].change_to(after).control.is_clear()
         and before.jumps_to(after) {
       // That was a spell. If the benchmark missed its start, the code changed in the same build.
       (felt, beyond, anchor, left) = (points[from].felt, points[from].beyond, i, none)
     } else if after.starts_stretch and step.have_parted() {
-      (share, rest) = felt_apart(step, before.creep_to(after), min_size)
-      (felt, beyond, anchor) = (felt + share, beyond + rest, i)
+      share = felt_apart(step, before.creep_to(after), min_size)
+      (felt, beyond, alone) = (felt + share.felt, beyond + share.beyond, alone + share.alone)
+      anchor = i
     } else {
       has_turned = pieces[anchor].change_to(before).control.value * step.control.value <= 0.0
       if has_turned or before.starts_stretch != after.starts_stretch { anchor = i - 1 }
@@ -147,17 +217,24 @@ fn points_of(pieces: [Piece], min_size: MinSize) -> List<Point> {
       left = if may_start_spell { some(i - 1) } else { none }
     }
 
+    if not after.starts_stretch { alone += step.unfelt(parting_errors) }
     moves = last.moves + Int(step.control.is_clear())
-    points.push(Point { control: after.control_level(), lead: after.lead(), moves, felt, beyond })
+    points.push(Point {
+      control: after.control_level(),
+      lead: after.lead(),
+      moves,
+      felt,
+      beyond,
+      alone,
+    })
   }
 
   points
 }
 
 // The code may have made some of this step, so its size doesn't say what the benchmark felt. This
-// takes the creep on both sides by itself, and then the jump at the border. Returns what was felt,
-// and how far the benchmark went beyond that if the control matched its jump.
-fn felt_apart(step: Both, creep: Both, min_size: MinSize) -> (F64, F64) {
+// takes the creep on both sides by itself, and then the jump at the border.
+fn felt_apart(step: Both, creep: Both, min_size: MinSize) -> Share {
   jump = step.minus(creep)
   (own, control) = (Change { size: jump.own.expm1(), error: 0.0 }, as_change(jump.control))
 
@@ -173,8 +250,9 @@ fn felt_apart(step: Both, creep: Both, min_size: MinSize) -> (F64, F64) {
     jump.felt(if is_strict { 0.0 } else { clear_errors })
   }
 
-  (
-    at_once + creep.felt(if is_strict { 0.0 } else { parting_errors }),
-    if judge(own, control, min_size) is :matched { jump.own - at_once } else { 0.0 },
-  )
+  Share {
+    felt: at_once + creep.felt(if is_strict { 0.0 } else { parting_errors }),
+    beyond: if judge(own, control, min_size) is :matched { jump.own - at_once } else { 0.0 },
+    alone: if creep.control.is_clear() { creep.unfelt(clear_errors) } else { 0.0 },
+  }
 }

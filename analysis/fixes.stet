@@ -1,12 +1,14 @@
 // Finds where a benchmark was back from each of its regressions.
 //
 // A faster machine can take the benchmark back while the code is as slow as ever, and a slower one
-// can keep it up after a revert. So the machine's change is left out.
+// can keep it up after a revert. So the machine's change is left out. That's only an estimate, and
+// could make some stretch seem to be back, so the code also has to have got clearly faster.
 import ./felt { Felt, follow }
 import ./noise { least_noise }
 import ./options { MinSize }
 import ./series { Series, Subject, never_moves }
 import ./shifts { Shift, is_between }
+import ./slowest { Slowest }
 import ./stretches { Stretch, change, cover, cover_is_ordered }
 
 // The stretch comes after the shift's own. Its median is no higher than the one before the shift,
@@ -119,20 +121,26 @@ fn find_fix(shift: Shift, stretches: [Stretch], machine: [Felt], min_size: MinSi
   start = try first_candidate(shift, stretches, min_size)
   from = stretches.partition_point(stretch => stretch.start < shift.before.start)
   prove from < stretches.size and identical(stretches[from], shift.before)
+  since = stretches.partition_point(stretch => stretch.start < shift.after.start)
+  var slowest = machine.map(felt => felt.slowest_since(since))
   for to in start..stretches.size {
-    if is_code_back(from, to, stretches, machine, min_size) { return stretches[to].start }
+    if is_code_back(from, to, stretches, machine, edit slowest, min_size) {
+      return stretches[to].start
+    }
   }
 
   none
 }
 
-// Most of the controls that can tell have to show that it's back. If none can, the medians decide.
-// But a control that missed one of the two stretches may still have seen the machine get faster.
+// Most of the controls that can tell have to show that it's back, and that the code got faster on
+// the way. If none can, the medians decide. But a control that's too noisy, or that missed one of
+// the two stretches, may still have seen the machine get faster. `slowest` has an item for each.
 fn is_code_back(
   from: Size,
   to: Size,
   stretches: [Stretch],
   machine: [Felt],
+  edit slowest: [Slowest],
   min_size: MinSize,
 ) -> Bool {
   spec plain = is_back(stretches[from], stretches[to], 0.0, min_size)
@@ -140,10 +148,13 @@ fn is_code_back(
   claim if machine.all(felt => felt.is_still()) { result == plain }
 
   var ayes = 0, noes = 0, is_doubted = false
-  for felt in machine {
-    moved = felt.change(from, to, min_size) else continue
-    agrees = is_back(stretches[from], stretches[to], moved, min_size)
-    if not (felt.has_seen(from) and felt.has_seen(to)) {
+  for k, felt in machine {
+    moved = felt.change(from, to, min_size)
+    can_tell = moved is not none and felt.has_seen(from) and felt.has_seen(to)
+    agrees = is_back(stretches[from], stretches[to], moved else 0.0, min_size)
+      and (felt.shows_way_back(from, to, edit slowest[k])
+        or (not can_tell and felt.has_lone_fall(slowest[k].since, to)))
+    if not can_tell {
       is_doubted = is_doubted or not agrees
     } else if agrees {
       ayes += 1

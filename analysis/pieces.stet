@@ -167,3 +167,6 @@ pub fn Both.felt(self, errors: F64) -> F64 {
   shared = @control.value.clamp(min(@own, 0.0), max(@own, 0.0))
   if (@control.value - shared).abs() < errors * @error { @control.value } else { shared }
 }
+
+// Returns the rest of the control's change.
+pub fn Both.unfelt(self, errors: F64) -> F64 { @control.value - @felt(errors) }

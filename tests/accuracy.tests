@@ -539,3 +539,14 @@ test "or if the control is only run in every third build" {
   expect wrongly_fixed(scaled(lasting_step, machine), one_in(3, machine), each(0.01, 0.03))
     <= trials * 3 / 100
 }
+
+// Each of these moves leaves some of the control's change over, which mustn't add up to a way back.
+test "or if the benchmark only ever goes half as far as the control" {
+  set_time_limit(120s)
+
+  // The wandering machine slows down just as the code does. That hides the step, so every later
+  // stretch seems to be back, and one misjudged slope is enough.
+  (machine, percent) = each((rotating(300), 3), (wandering(1), 6))
+  own = scaled(lasting_step, machine.map(factor => factor.sqrt()))
+  expect wrongly_fixed(own, machine, 0.01) <= trials * percent / 100
+}

@@ -235,13 +235,19 @@ fn points_of(pieces: [Piece], min_size: MinSize) -> List<Point> {
 // The code may have made some of this step, so its size doesn't say what the benchmark felt. This
 // takes the creep on both sides by itself, and then the jump at the border.
 fn felt_apart(step: Both, creep: Both, min_size: MinSize) -> Share {
+  // If the benchmark only went part of the way, a step of the code's could only show against a
+  // slope. Without one, the noise in the slopes would pass for the code's, and add up.
+  is_short = 0.0 <= step.own / step.control.value < 1.0
+  if is_short and not creep.control.is_clear() and creep.own.abs() < parting_errors * creep.error {
+    return Share { felt: step.own }
+  }
+
   jump = step.minus(creep)
   (own, control) = (Change { size: jump.own.expm1(), error: 0.0 }, as_change(jump.control))
 
   // A control that went further gets no allowance for noise. Nor does one that crept up, which
   // could make a fix.
-  is_strict = 0.0 <= step.own / step.control.value < 1.0
-    or creep.control.value >= parting_errors * creep.control.error
+  is_strict = is_short or creep.control.value >= parting_errors * creep.control.error
 
   // A machine that got faster just as the code got slower may have hidden some of that.
   at_once = if own.size >= min_size and control.size < 0.0 {

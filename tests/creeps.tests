@@ -1,6 +1,6 @@
 // A control that creeps by itself neither makes a fix nor holds one up.
 import ../analysis/samples { noisy, ramp_to, steps }
-import ./helpers { benchmark, control, report_on }
+import ./helpers { benchmark, control, one_in, report_on, scaled }
 
 const trials = 200
 
@@ -30,4 +30,53 @@ test "a control that creeps faster by itself doesn't hold up a revert" {
 test "one that creeps slower doesn't finish a revert that only went partway" {
   set_time_limit(120s)
   expect listed(partly_reverted, ramp_to(300, 50.0, 65.0)) >= trials * 95 / 100
+}
+
+// Counts the histories that end with the wrong answer, for a full revert and for a partial one,
+// whichever has more. The benchmark feels the factors `felt`. Only one build in `step` is kept.
+fn misjudged(spin: [F64], felt: [F64] = steps([(300, 1.0)]), step: Size = 1) -> Size {
+  held_up = listed(thinned(scaled(reverted, felt), step), thinned(spin, step))
+  kept = listed(thinned(scaled(partly_reverted, felt), step), thinned(spin, step))
+  max(held_up, trials - kept)
+}
+
+fn thinned(times: [F64], step: Size) -> List<F64> {
+  List.filled_by(times.size / step, build => times[build * step])
+}
+
+test "nor does a creep of any size, either way" {
+  set_time_limit(120s)
+  expect misjudged(ramp_to(300, 1.0, each(0.5, 0.8, 1.2, 1.6))) <= trials * 2 / 100
+}
+
+test "a creep of a tenth over the whole history is too faint to be sure of" {
+  set_time_limit(120s)
+  expect misjudged(ramp_to(300, 1.0, each(0.9, 1.1))) <= trials * 8 / 100
+}
+
+test "a creep needn't be straight, or last for the whole history" {
+  set_time_limit(120s)
+  factor = each(0.7, 1.3)
+  spin = each(
+    steps([(120, 1.0)]) + ramp_to(120, 1.0, factor) + steps([(60, factor)]),
+    ramp_to(150, 1.0, factor) + ramp_to(150, factor, 1.0),
+    List.filled_by(300, build => factor.pow((F64(build) / 40.0).sin() / 3.0)),
+  )
+
+  expect misjudged(spin) <= trials * 8 / 100
+}
+
+test "it shows in a third of the builds" {
+  set_time_limit(120s)
+  creep = ramp_to(300, 1.0, each(0.7, 1.3))
+  expect misjudged(one_in(3, creep)) <= trials * 5 / 100
+  expect misjudged(creep, step: 3) <= trials * 5 / 100
+}
+
+test "it's told from the machine's own jumps, and from any part of it that the benchmark feels" {
+  set_time_limit(120s)
+  creep = ramp_to(300, 1.0, each(0.7, 1.3))
+  jumps = steps([(40, 1.0), (100, 1.2), (110, 1.0), (50, 0.8)])
+  expect misjudged(scaled(creep, jumps), jumps) <= trials * 8 / 100
+  expect misjudged(creep, creep.map(factor => factor.pow(0.25))) <= trials * 5 / 100
 }

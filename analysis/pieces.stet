@@ -15,14 +15,12 @@ const max_creep_share = 0.25
 // This many builds are plenty to measure a spread from. Sorting more would take most of the time.
 const max_sample = 200
 
-// The control's builds start..end, by their positions. Each list has a logarithm for each of them.
+// The control's builds start..end, by their positions. Levels and changes are in logarithms.
 pub type Piece {
   pub readonly start: Size,
   pub readonly end: Size,
   // If not, it's in the same stretch of the benchmark's as the piece before it.
   pub readonly starts_stretch: Bool,
-  own: [F64],
-  control: [F64],
   // The benchmark's median goes by its lead in each build. On a slope, its own would be just one
   // build's time, with all of that build's noise.
   pub readonly own_median: F64,
@@ -30,6 +28,8 @@ pub type Piece {
   // The noise in the control, and in the benchmark's lead over it.
   noise: F64,
   lead_noise: F64,
+  // How far their slopes take the two, from the middle of the piece to its end.
+  creep: Both,
 }
 
 // How the benchmark and the control changed over the same builds, in logarithms. `error` is that of
@@ -81,16 +81,25 @@ pub fn cut_into_pieces(
       to = borders.get(i + 1) else end
       control_median = stats.median(control.logs[from..to])
       proof stats.middle_of_same(control.logs[from..to])
+      own_median = control_median + stats.median(leads[from..to])
+      creep = Both {
+        own: half_rise(own[from..to], own_median),
+        control: Estimate {
+          value: half_rise(control.logs[from..to], control_median),
+          error: rise_error(noise, to - from),
+        },
+        error: rise_error(lead_noise, to - from),
+      }
+
       pieces.push(Piece {
         start: from,
         end: to,
         starts_stretch: i == 0,
-        own: own[from..to],
-        control: control.logs[from..to],
-        own_median: control_median + stats.median(leads[from..to]),
+        own_median,
         control_median,
         noise,
         lead_noise,
+        creep,
       })
     }
   }
@@ -99,11 +108,11 @@ pub fn cut_into_pieces(
 }
 
 pub fn Piece.control_level(self) -> Estimate {
-  Estimate { value: @control_median, error: median_error(@noise, @control.size) }
+  Estimate { value: @control_median, error: median_error(@noise, @end - @start) }
 }
 
 pub fn Piece.lead(self) -> Estimate {
-  Estimate { value: @own_median - @control_median, error: median_error(@lead_noise, @own.size) }
+  Estimate { value: @own_median - @control_median, error: median_error(@lead_noise, @end - @start) }
 }
 
 pub fn Piece.change_to(self, later: Piece) -> Both {
@@ -115,16 +124,7 @@ pub fn Piece.change_to(self, later: Piece) -> Both {
 }
 
 // Returns as much of the change to the next piece as the slopes within the two make.
-pub fn Piece.creep_to(self, next: Piece) -> Both {
-  Both {
-    own: half_rise(@own, @own_median) + half_rise(next.own, next.own_median),
-    control: Estimate {
-      value: half_rise(@control, @control_median) + half_rise(next.control, next.control_median),
-      error: rise_error(@noise, @own.size).hypot(rise_error(next.noise, next.own.size)),
-    },
-    error: rise_error(@lead_noise, @own.size).hypot(rise_error(next.lead_noise, next.own.size)),
-  }
-}
+pub fn Piece.creep_to(self, next: Piece) -> Both { @creep.plus(next.creep) }
 
 // Whether the control clearly moved between this piece and the next, and not as part of a slope.
 pub fn Piece.jumps_to(self, next: Piece) -> Bool {
@@ -149,6 +149,14 @@ fn half_rise(logs: [F64], median: F64) -> F64 {
 
 // Returns the standard error of that, for `count` builds.
 fn rise_error(noise: F64, count: Size) -> F64 { noise * (3.0 / F64(count)).sqrt() }
+
+fn Both.plus(self, other: Both) -> Both {
+  Both {
+    own: @own + other.own,
+    control: @control.plus(other.control),
+    error: @error.hypot(other.error),
+  }
+}
 
 pub fn Both.minus(self, other: Both) -> Both {
   Both {

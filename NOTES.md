@@ -73,6 +73,10 @@ controls' times once they're divided by the yardstick's too.
   no way back and clearly fell wherever the benchmark did.
 - From one step to the next, a control's change is only the machine's as far as the benchmark went with it.
   Beside a step of the code's, the creep on both sides and the jump at the border are each judged that way.
+- A control is creeping by itself at a step if its slope is clear, and goes at least 3 standard errors beyond
+  the benchmark's. That's in the part on either side, or in three on each side together, leaving out any of
+  up to a dozen builds. It then only counts as having jumped at that step too by 4 standard errors, or if the
+  benchmark jumped about as far.
 - If the benchmark falls a little further than a control in a jump that the control matches, the rest is the
   machine's and fixes nothing. So costs of 100, 108, 104 on a machine of 1, 1, 0.8 stay listed.
 - If a control jumps without the benchmark and then jumps back with it, that was a spell of the machine's,

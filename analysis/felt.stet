@@ -3,11 +3,12 @@
 // That's just the control's own change, unless it moved by itself or further than the benchmark
 // did. So from each piece of the history to the next, the control's change only counts as far as
 // the benchmark can have gone with it.
-import ./blame { Change, clear_errors, judge }
+import ./blame { Change, clear_errors, is_halfway, judge }
 import ./controls { as_change, min_control_builds }
+import ./drifts { drift_into }
 import ./noise { least_noise }
 import ./options { MinSize }
-import ./pieces { Both, Piece, are_level, cut_into_pieces }
+import ./pieces { Both, Piece, are_level, cut_into_pieces, unmoved }
 import ./series { Estimate, Series, has_same_logs, never_moves }
 import ./slowest { Level, Slowest }
 import ./stretches { Stretch, level_error, threshold }
@@ -16,6 +17,10 @@ import ./transitions { max_builds }
 // Once the benchmark and the control are known to have parted, this many standard errors are enough
 // to say how.
 const parting_errors = 2.0
+
+// Beside a control that's creeping by itself, a jump has to come to this many. A stretch tends to
+// end where the noise looks most like one.
+const drift_errors = 4.0
 
 pub type Felt {
   // One for each piece.
@@ -198,8 +203,7 @@ fn points_of(pieces: [Piece], min_size: MinSize) -> List<Point> {
         and before.jumps_to(after) {
       // That was a spell. If the benchmark missed its start, the code changed in the same build.
       (felt, beyond, anchor, left) = (points[from].felt, points[from].beyond, i, none)
-    } else if after.starts_stretch and step.have_parted() {
-      share = felt_apart(step, before.creep_to(after), min_size)
+    } else if felt_at_border(pieces, i, min_size) is some(share) {
       (felt, beyond, alone) = (felt + share.felt, beyond + share.beyond, alone + share.alone)
       anchor = i
     } else {
@@ -230,6 +234,39 @@ fn points_of(pieces: [Piece], min_size: MinSize) -> List<Point> {
   }
 
   points
+}
+
+// Judges the step into piece `to` by itself, if it's between two of the benchmark's stretches and
+// the control has left the benchmark there.
+fn felt_at_border(pieces: [Piece], to: Size, min_size: MinSize) -> Share? {
+  (before, after) = (pieces[to - 1], pieces[to])
+  if not after.starts_stretch { return none }
+  step = before.change_to(after)
+  if drift_into(pieces, to) is some(drift) { return felt_adrift(step, drift, min_size) }
+  if step.have_parted() { felt_apart(step, before.creep_to(after), min_size) } else { none }
+}
+
+// The control's own creep makes `drift` of this step. It leaves the control's level at the border
+// in doubt, so what's left is only taken for a jump if it's clear, or if the benchmark made it too.
+fn felt_adrift(step: Both, drift: Both, min_size: MinSize) -> Share {
+  // Only the noise that happens to go the control's way would count, so none of it does.
+  crept = if drift.own.abs() < drift.error { 0.0 } else { drift.felt(0.0) }
+  jump = step.minus(drift)
+  has_parted = (jump.own - jump.control.value).abs() > drift_errors * jump.error
+  if has_parted and jump.control.value.abs() >= drift_errors * jump.control.error {
+    share = felt_apart(jump, unmoved, min_size)
+    return Share { ..share, felt: share.felt + crept, alone: drift.control.value - crept }
+  }
+
+  felt = if has_parted {
+    crept
+  } else if is_halfway(jump.control.value, jump.own) {
+    step.own
+  } else {
+    step.felt(0.0)
+  }
+
+  Share { felt, alone: step.control.value - felt }
 }
 
 // The code may have made some of this step, so its size doesn't say what the benchmark felt. This

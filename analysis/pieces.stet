@@ -3,10 +3,11 @@
 import ./blame { clear_errors }
 import ./controls { min_control_builds }
 import ./cuts { may_have_cut, propose_cuts }
-import ./noise { wild_deviations }
+import ./noise { noise_of, wild_deviations }
 import ./series { Estimate, Series, median_error, noise_around }
 import ./stats
 import ./stretches { Stretch }
+import ./transitions { max_builds }
 
 // The slopes on each side make less than this share of a jump. At the ends of a slide, they make
 // about half of a step.
@@ -29,12 +30,14 @@ pub type Piece {
   noise: F64,
   lead_noise: F64,
   // How far their slopes take the two, from the middle of the piece to its end.
-  creep: Both,
+  pub readonly creep: Both,
 }
 
 // How the benchmark and the control changed over the same builds, in logarithms. `error` is that of
 // the difference between them.
 pub data Both { own: F64, control: Estimate, error: F64 }
+
+pub const unmoved = Both { own: 0.0, control: Estimate { value: 0.0, error: 0.0 }, error: 0.0 }
 
 // The control has the same median in every piece.
 pub spec fn are_level(pieces: [Piece]) -> Bool {
@@ -72,7 +75,8 @@ pub fn cut_into_pieces(
     noise = min(noise_around(control.logs, first, sample_end), lead_noise)
     var borders: List<Size> = [first]
     if may_have_cut(leads[first..end], lead_noise, threshold) {
-      for cut in propose_cuts(leads[first..end], min_control_builds, threshold) {
+      cuts = propose_cuts(leads[first..end], min_control_builds, threshold)
+      for cut in without_straight_ends(cuts, control.logs[first..end], noise) {
         borders.push(first + cut)
       }
     }
@@ -107,6 +111,36 @@ pub fn cut_into_pieces(
   pieces
 }
 
+// A creep is cut into pieces that are each too short to show its slope. That's needed at the ends
+// of a stretch, so this drops the cuts that the control goes straight through there.
+fn without_straight_ends(cuts: [Size], logs: [F64], noise: F64) -> List<Size> {
+  head = straight_reach(logs, cuts, noise)
+  rest = cuts.filter(cut => cut >= head)
+  from_end = rest.reversed().map(cut => Size(logs.size - cut))
+  tail = straight_reach(logs[head..].reversed(), from_end, noise)
+  rest.filter(cut => cut <= logs.size - tail)
+}
+
+// Returns the last cut that the values go straight to, or else their end. Returns 0 if that's too
+// soon to show a slope.
+fn straight_reach(logs: [F64], cuts: [Size], noise: F64) -> Size {
+  var reach = 0
+  for end in cuts + [logs.size] {
+    if not (0 < end <= max_sample and is_straight(logs[..end], noise)) { break }
+    reach = end
+  }
+
+  if reach > max_builds { reach } else { 0 }
+}
+
+fn is_straight(logs: [F64], noise: F64) -> Bool {
+  rise = half_rise(logs, stats.median(logs))
+  rest = List.filled_by(logs.size, i => logs[i] - rise * along(i, logs.size))
+
+  // A steep slope passes for noise until it's taken out.
+  not may_have_cut(rest, min(noise, noise_of(rest)), clear_errors)
+}
+
 pub fn Piece.control_level(self) -> Estimate {
   Estimate { value: @control_median, error: median_error(@noise, @end - @start) }
 }
@@ -139,18 +173,21 @@ fn half_rise(logs: [F64], median: F64) -> F64 {
     * stats.median(logs.first_items(max_sample).map(log => (log - median).abs()))
   var products = 0.0, squares = 0.0
   for i, log in logs {
-    along = F64(2 * i + 1) / F64(logs.size) - 1.0
-    products += along * (log - median).clamp(-reach, reach)
-    squares += along * along
+    at = along(i, logs.size)
+    products += at * (log - median).clamp(-reach, reach)
+    squares += at * at
   }
 
   products / squares
 }
 
-// Returns the standard error of that, for `count` builds.
+// Returns where a build is among `count` of them, from -1 at their start to 1 at their end.
+fn along(i: Size, count: Size) -> F64 { F64(2 * i + 1) / F64(count) - 1.0 }
+
+// Returns the standard error of such a rise, for `count` builds.
 fn rise_error(noise: F64, count: Size) -> F64 { noise * (3.0 / F64(count)).sqrt() }
 
-fn Both.plus(self, other: Both) -> Both {
+pub fn Both.plus(self, other: Both) -> Both {
   Both {
     own: @own + other.own,
     control: @control.plus(other.control),

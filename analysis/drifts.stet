@@ -1,0 +1,36 @@
+// Finds where a control is creeping by itself, which the benchmark clearly isn't going with.
+import ./blame { clear_errors }
+import ./pieces { Both, Piece, unmoved }
+import ./transitions { max_builds }
+
+// A creep may bend, so a straight line is only trusted to within this share of its rise.
+const bend_share = 0.1
+
+// If the control is creeping by itself around the step into piece `to`, returns as much of that
+// step as the slopes on each side make.
+pub fn drift_into(pieces: [Piece], to: Size) -> Both? {
+  // The more pieces there are, the more tries the noise has.
+  errors = (clear_errors.powi(2) + 2.0 * F64(pieces.size - 1).ln()).sqrt()
+
+  // A creep that's too faint to show on either side may show over three pieces on each.
+  is_adrift = [(to - 1, to), (to, to + 1), (to - 3, to + 3)].any(((from, end)) => {
+    creep = total_creep(pieces[max(from, 0)..min(end, pieces.size)])
+    creep.control.is_clear() and creep.unfelt(errors) != 0.0
+  })
+
+  if not is_adrift { return none }
+  var drift = total_creep(pieces[to - 1..=to])
+  rise = pieces[to - 1].creep.control.value.hypot(pieces[to].creep.control.value)
+  drift.control.error = drift.control.error.hypot(bend_share * rise)
+  drift
+}
+
+// A brief piece's slope is mostly noise, so it's left out.
+fn total_creep(pieces: [Piece]) -> Both {
+  var total = unmoved
+  for piece in pieces {
+    if piece.end - piece.start > max_builds { total = total.plus(piece.creep) }
+  }
+
+  total
+}

@@ -67,14 +67,15 @@ controls' times once they're divided by the yardstick's too.
   benchmark has to have gained that much on the control too. A control that hasn't clearly moved since the
   `before` stretch needs to show none.
 - Stretches that agree are pooled for that. So a faint way back may only be a fix some stretches after it.
-- If a control has moved, a stretch of up to a dozen builds has to be back by two standard errors more.
+- If a control has moved, a stretch of up to a dozen builds has to be back by two standard errors more, or
+  by as much as the benchmark felt of a clear change, if that's less.
 - If none can tell, the medians decide. But a control that missed one of the two stretches still holds up a
   fix if it saw the machine get faster on the way. It holds one up too, as a noisy control does, if it shows
   no way back and clearly fell wherever the benchmark did.
 - From one step to the next, a control's change is only the machine's as far as the benchmark went with it.
   Beside a step of the code's, the creep on both sides and the jump at the border are each judged that way.
 - A control is creeping by itself at a step if its slope is clear, and goes at least 3 standard errors beyond
-  the benchmark's. That's in the part on either side, or in three on each side together, leaving out any of
+  the benchmark's. That's in the part on either side, or in five on each side together, leaving out any of
   up to a dozen builds. It then only counts as having jumped at that step too by 4 standard errors, or if the
   benchmark jumped about as far.
 - If the benchmark falls a little further than a control in a jump that the control matches, the rest is the

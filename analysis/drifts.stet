@@ -12,8 +12,8 @@ pub fn drift_into(pieces: [Piece], to: Size) -> Both? {
   // The more pieces there are, the more tries the noise has.
   errors = (clear_errors.powi(2) + 2.0 * F64(pieces.size - 1).ln()).sqrt()
 
-  // A creep that's too faint to show on either side may show over three pieces on each.
-  is_adrift = [(to - 1, to), (to, to + 1), (to - 3, to + 3)].any(((from, end)) => {
+  // A creep that's too faint to show on either side may show over five pieces on each.
+  is_adrift = [(to - 1, to), (to, to + 1), (to - 5, to + 5)].any(((from, end)) => {
     creep = total_creep(pieces[max(from, 0)..min(end, pieces.size)])
     creep.control.is_clear() and creep.unfelt(errors) != 0.0
   })

@@ -18,8 +18,8 @@ import ./transitions { max_builds }
 // to say how.
 const parting_errors = 2.0
 
-// Beside a control that's creeping by itself, a jump has to come to this many. A stretch tends to
-// end where the noise looks most like one.
+// Beside a control that's creeping by itself, it takes this many to show a jump that nothing else
+// points to. A stretch tends to end where the noise looks most like one.
 const drift_errors = 4.0
 
 pub type Felt {
@@ -102,7 +102,9 @@ pub fn Felt.change(self, from: Size, to: Size, min_size: MinSize) -> F64? {
   // A slide has many brief stretches, and each gives the noise a chance to make a fix.
   doubt = if @places[to].is_brief { parting_errors * last.lead.error } else { 0.0 }
   felt = last.felt - first.felt + min(last.beyond - first.beyond, 0.0)
-  if moved.is_clear() { return felt - doubt }
+
+  // A control that only moved by itself is no sign of a slide.
+  if moved.is_clear() { return felt - min(doubt, felt.abs()) }
 
   // The control is about where it was, but it may have got there by itself. That's only let off if
   // the benchmark is where it was too, and they aren't just passing through.
@@ -252,7 +254,8 @@ fn felt_adrift(step: Both, drift: Both, min_size: MinSize) -> Share {
   // Only the noise that happens to go the control's way would count, so none of it does.
   crept = if drift.own.abs() < drift.error { 0.0 } else { drift.felt(0.0) }
   jump = step.minus(drift)
-  has_parted = (jump.own - jump.control.value).abs() > drift_errors * jump.error
+  errors = if step.have_parted() { clear_errors } else { drift_errors }
+  has_parted = (jump.own - jump.control.value).abs() > errors * jump.error
   if has_parted and jump.control.value.abs() >= drift_errors * jump.control.error {
     share = felt_apart(jump, unmoved, min_size)
     return Share { ..share, felt: share.felt + crept, alone: drift.control.value - crept }

@@ -80,3 +80,20 @@ test "it's told from the machine's own jumps, and from any part of it that the b
   expect misjudged(scaled(creep, jumps), jumps) <= trials * 8 / 100
   expect misjudged(creep, creep.map(factor => factor.pow(0.25))) <= trials * 5 / 100
 }
+
+test "it doesn't hold up a revert that's only a few builds old" {
+  set_time_limit(120s)
+  expect listed(reverted[..208], ramp_to(208, 50.0, 35.0)) <= trials * 8 / 100
+}
+
+test "it shows in stretches of 50 builds, taken together" {
+  set_time_limit(120s)
+  costs = steps([100.0, 120.0, 135.0, 120.0, 135.0, 100.0].map(cost => (Size(50), cost)))
+  expect listed(costs, ramp_to(300, 50.0, 35.0)) <= trials * 5 / 100
+}
+
+test "a way back of 5% is mostly seen, though the control falls further meanwhile" {
+  set_time_limit(120s)
+  costs = steps([(100, 100.0), (100, 107.0), (100, 102.0)])
+  expect listed(costs, ramp_to(300, 50.0, 35.0)) <= trials * 30 / 100
+}

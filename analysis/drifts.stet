@@ -22,6 +22,9 @@ pub fn drift_into(pieces: [Piece], to: Size) -> Both? {
   var drift = total_creep(pieces[to - 1..=to])
   rise = pieces[to - 1].creep.control.value.hypot(pieces[to].creep.control.value)
   drift.control.error = drift.control.error.hypot(bend_share * rise)
+
+  // The noise in a level benchmark would count as felt whenever it went the control's way.
+  if drift.own.abs() < drift.error { drift.own = 0.0 }
   drift
 }
 

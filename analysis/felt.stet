@@ -251,9 +251,7 @@ fn felt_at_border(pieces: [Piece], to: Size, min_size: MinSize) -> Share? {
 // The control's own creep makes `drift` of this step. It leaves the control's level at the border
 // in doubt, so what's left is only taken for a jump if it's clear, or if the benchmark made it too.
 fn felt_adrift(step: Both, drift: Both, min_size: MinSize) -> Share {
-  // Only the noise that happens to go the control's way would count, so none of it does.
-  crept = if drift.own.abs() < drift.error { 0.0 } else { drift.felt(0.0) }
-  jump = step.minus(drift)
+  (crept, jump) = (drift.felt(0.0), step.minus(drift))
   errors = if step.have_parted() { clear_errors } else { drift_errors }
   has_parted = (jump.own - jump.control.value).abs() > errors * jump.error
   if has_parted and jump.control.value.abs() >= drift_errors * jump.control.error {
@@ -264,7 +262,7 @@ fn felt_adrift(step: Both, drift: Both, min_size: MinSize) -> Share {
   felt = if has_parted {
     crept
   } else if is_halfway(jump.control.value, jump.own) {
-    step.own
+    crept + jump.own
   } else {
     step.felt(0.0)
   }

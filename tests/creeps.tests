@@ -7,13 +7,13 @@ const trials = 200
 const reverted: List<F64> = steps([(80, 100.0), (120, 120.0), (100, 100.0)])
 const partly_reverted: List<F64> = steps([(80, 100.0), (120, 130.0), (100, 110.0)])
 
-// Counts the histories that end with a regression listed, in 3% noise.
-fn listed(parse: [F64], spin: [F64]) -> Size {
+// Counts the histories that end with a regression listed.
+fn listed(parse: [F64], spin: [F64], noise: F64 = 0.03) -> Size {
   var count = 0
   for seed in 0..trials {
     report = report_on([
-      benchmark("parse", noisy(parse, 0.03, 2 * seed)),
-      control("spin", noisy(spin, 0.03, 2 * seed + 1)),
+      benchmark("parse", noisy(parse, noise, 2 * seed)),
+      control("spin", noisy(spin, noise, 2 * seed + 1)),
     ])
 
     count += Int(not report.regressions().is_empty())
@@ -96,4 +96,14 @@ test "a way back of 5% is mostly seen, though the control falls further meanwhil
   set_time_limit(120s)
   costs = steps([(100, 100.0), (100, 107.0), (100, 102.0)])
   expect listed(costs, ramp_to(300, 50.0, 35.0)) <= trials * 30 / 100
+}
+
+// The slide is cut into brief stretches, each of which can take a little of the creep for the
+// machine. So code that ends only just above the minimum size can still be misjudged.
+test "a slow way back is judged by the code, though the control creeps the other way" {
+  set_time_limit(120s)
+  spin = ramp_to(300, 50.0, 65.0)
+  (last, expected) = each((103.0, 0), (110.0, trials))
+  costs = steps([(60, 100.0), (60, 130.0)]) + ramp_to(100, 130.0, last) + steps([(80, last)])
+  expect (listed(costs, spin, 0.003) - expected).abs() <= trials * 3 / 100
 }

@@ -74,3 +74,14 @@ test "a control that falls in the very build of a regression leaves it listed" {
 
   expect report.regressions().map(shift => shift.began) == [20]
 }
+
+// The step bends the line that's fitted to the slide, so that it seems to start with a jump down.
+test "a step of the code's partway down a slide of the machine is no way back" {
+  report = on_machine(
+    steps([(20, 100.0), (6, 106.0), (28, 110.0)]),
+    steps([(23, 1.0), (1, 0.985), (2, 0.97), (1, 0.935), (2, 0.9), (25, 1.4)]),
+  )
+
+  expect fixed_at(report).all(fix => fix is none)
+  expect report.regressions().first()?.began == 20
+}

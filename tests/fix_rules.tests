@@ -1,6 +1,6 @@
 // The rules in NOTES.md about fixes, on generated histories.
 import benchshift { Benchmark, History, Options, Report, Shift, Stretch }
-import ../analysis/samples { noisy, slide, steps }
+import ../analysis/samples { noisy, ramp_to, slide, steps }
 import ./helpers { benchmark, control, fixed_at, on_machine, one_in, report_on, scaled }
 
 type Length = Size where 3 <= it <= 12
@@ -179,4 +179,22 @@ test "code that never gets faster is never fixed, whatever the machine does" (
 
   parse = benchmark("parse", scaled(costs, factors.map(factor => factor.pow(felt.power))))
   expect fixed_at(report_on([parse, control("spin", factors)])).all(fix => fix is none)
+}
+
+type Brief = Size where 3 <= it <= 15
+
+// In each round the code gets slower and the machine changes speed, each at once or by a slide.
+test "nor is it if the code and the machine slide over the same builds" (
+  rounds: List<(Brief, Rise, Bool, Speed, Quick)>,
+) {
+  var costs = steps([(20, 100.0)]), factors = steps([(20, 1.0)])
+  for (builds, rise, is_gradual, speed, over) in rounds {
+    (cost, factor) = (costs[costs.size - 1] + F64(rise), (1.11).powi(speed))
+    if is_gradual { costs += ramp_to(builds, costs[costs.size - 1], cost) }
+    costs.grow_to(factors.size + builds, cost)
+    factors += ramp_to(min(over, builds), factors[factors.size - 1], factor)
+    factors.grow_to(costs.size, factor)
+  }
+
+  expect fixed_at(on_machine(costs, factors)).all(fix => fix is none)
 }

@@ -206,8 +206,10 @@ fn points_of(pieces: [Piece], min_size: MinSize) -> List<Point> {
       // That was a spell. If the benchmark missed its start, the code changed in the same build.
       (felt, beyond, anchor, left) = (points[from].felt, points[from].beyond, i, none)
     } else if felt_at_border(pieces, i, min_size) is some(share) {
-      (felt, beyond, alone) = (felt + share.felt, beyond + share.beyond, alone + share.alone)
-      anchor = i
+      (felt, beyond, anchor) = (felt + share.felt, beyond + share.beyond, i)
+
+      // A step within a piece bends its slope, which mustn't make a way back that no build shows.
+      if share.alone > 0.0 or before.gains_into(after) { alone += share.alone }
     } else {
       has_turned = pieces[anchor].change_to(before).control.value * step.control.value <= 0.0
       if has_turned or before.starts_stretch != after.starts_stretch { anchor = i - 1 }

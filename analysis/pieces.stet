@@ -3,7 +3,7 @@
 import ./blame { clear_errors }
 import ./controls { min_control_builds }
 import ./cuts { may_have_cut, propose_cuts }
-import ./noise { noise_of, wild_deviations }
+import ./noise { least_noise, noise_of, wild_deviations }
 import ./series { Estimate, Series, median_error, noise_around }
 import ./stats
 import ./stretches { Stretch }
@@ -31,6 +31,8 @@ pub type Piece {
   lead_noise: F64,
   // How far their slopes take the two, from the middle of the piece to its end.
   pub readonly creep: Both,
+  // The benchmark's lead in each build.
+  leads: List<F64>,
 }
 
 // How the benchmark and the control changed over the same builds, in logarithms. `error` is that of
@@ -104,6 +106,7 @@ pub fn cut_into_pieces(
         noise,
         lead_noise,
         creep,
+        leads: leads[from..to],
       })
     }
   }
@@ -159,6 +162,13 @@ pub fn Piece.change_to(self, later: Piece) -> Both {
 
 // Returns as much of the change to the next piece as the slopes within the two make.
 pub fn Piece.creep_to(self, next: Piece) -> Both { @creep.plus(next.creep) }
+
+// Whether the benchmark gained on the control at all, in the builds nearest to the next piece.
+pub fn Piece.gains_into(self, next: Piece) -> Bool {
+  @leads.last_items(min_control_builds).any(was => {
+    next.leads.first_items(min_control_builds).any(now => now < was - least_noise)
+  })
+}
 
 // Whether the control clearly moved between this piece and the next, and not as part of a slope.
 pub fn Piece.jumps_to(self, next: Piece) -> Bool {

@@ -1,6 +1,8 @@
 // A regression is only fixed if the code has got faster since.
 import ../analysis/samples { ramp_to, steps }
-import ./helpers { benchmark, control, fixed_at, held, is_lost, on_machine, report_on, rotating }
+import ./helpers {
+  benchmark, control, fixed_at, held, is_lost, on_machine, report_on, rotating, scaled,
+}
 
 const trials = 500
 
@@ -84,4 +86,11 @@ test "a step of the code's partway down a slide of the machine is no way back" {
 
   expect fixed_at(report).all(fix => fix is none)
   expect report.regressions().first()?.began == 20
+}
+
+// The code's step is hidden in the first fast spell, and only shows once that's over.
+test "a second spell like the first doesn't take back what the first one showed" {
+  machine = held([1.0, 0.9, 1.0, 0.9, 1.1])
+  parse = scaled(held([100.0, 105.2, 105.2, 105.2, 105.2]), machine.map(factor => factor.sqrt()))
+  expect fixed_at(report_on([benchmark("parse", parse), control("spin", machine)])) == [none]
 }

@@ -82,6 +82,7 @@ controls' times once they're divided by the yardstick's too.
   machine's and fixes nothing. So costs of 100, 108, 104 on a machine of 1, 1, 0.8 stay listed.
 - If a control jumps without the benchmark and then jumps back with it, that was a spell of the machine's,
   and the code changed as it began. If the control jumped up, the benchmark has to have taken a step there.
+  The jump that ends one spell doesn't start another.
 - If a control and the benchmark both stay at their old times for over a dozen builds, that control shows that
   the stretch is back, however they got there.
 - A fixed regression stays fixed, and a later slowdown is a new one. It's only left out of the list: it

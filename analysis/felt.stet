@@ -200,9 +200,10 @@ fn points_of(pieces: [Piece], min_size: MinSize) -> List<Point> {
     (before, after, last) = (pieces[i - 1], pieces[i], points[i - 1])
     step = before.change_to(after)
     var felt = last.felt, beyond = last.beyond, alone = last.alone
-    if left is some(from)
-        and not pieces[from].change_to(after).control.is_clear()
-        and before.jumps_to(after) {
+    ends_spell = left is some(start)
+      and not pieces[start].change_to(after).control.is_clear()
+      and before.jumps_to(after)
+    if ends_spell and left is some(from) {
       // That was a spell. If the benchmark missed its start, the code changed in the same build.
       (felt, beyond, anchor, left) = (points[from].felt, points[from].beyond, i, none)
     } else if felt_at_border(pieces, i, min_size) is some(share) {
@@ -217,7 +218,8 @@ fn points_of(pieces: [Piece], min_size: MinSize) -> List<Point> {
       felt = points[anchor].felt + pieces[anchor].change_to(after).felt(errors)
     }
 
-    if (felt - last.felt - step.control.value).abs() > clear_errors * step.error {
+    if not ends_spell
+        and (felt - last.felt - step.control.value).abs() > clear_errors * step.error {
       // Taking a lone jump up for the start of a spell could make a fix, so the benchmark has to
       // have shown something there.
       may_start_spell =

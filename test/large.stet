@@ -176,6 +176,25 @@ fn check_lone_control() {
   if report.histories[0].shifts[0].fixed_at != 90_025 { panic("the control moved the fix") }
 }
 
+// The control creeps by itself all through a regression and its revert.
+fn check_creeping_control() {
+  parse = made_up("parse", 100_000, 1, 14, build => if 1025 <= build < 90_025 { 1.2 } else { 1.0 })
+  spin = made_up("control", 100_000, 1, 15, build => 1.0 - F64(build) / 200_000.0)
+  report = timed("100,000 builds beside a creeping control", [parse, spin])
+  if report.histories[0].shifts[0].fixed_at != 90_025 { panic("the control moved the fix") }
+}
+
+// The regression is only just above the minimum size, so some stretches are bound to seem back.
+fn check_no_way_back() {
+  parse = made_up("parse", 100_000, 1, 16, build => {
+    (if build >= 1025 { 1.055 } else { 1.0 }) * flipping(build)
+  })
+
+  spin = made_up("control", 100_000, 1, 17, flipping)
+  report = timed("100,000 builds with no way back", [parse, spin])
+  if report.regressions().first()?.began != 1025 { panic("the noise fixed a regression") }
+}
+
 // The machine takes ten builds over each move, and the control is only run in every other build.
 fn check_sparse_control() {
   parse = made_up("parse", 100_000, 1, 12, gliding)
@@ -203,5 +222,7 @@ fn main() {
   check_hidden_regressions()
   check_reverts()
   check_lone_control()
+  check_creeping_control()
+  check_no_way_back()
   check_sparse_control()
 }

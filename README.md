@@ -63,9 +63,9 @@ At r7:
 At r10:
   parse +30.0% since r10, due to the code (spin 0.0%)
 ```
-That exits with 1, because of the regression at r10. A regression is fixed at the first build of the first stretch that's back, of those after its `after` stretch. A stretch is back if its median is no higher than that of the `before` stretch, or is higher by less than `min_size`, once the machine's change since then is left out. The way back needn't be a flagged shift. A fixed regression stays in its history, its group and the text, and a later slowdown is a new one.
+That exits with 1, because of the regression at r10. A regression is fixed at the first build of the first stretch that's back and has a way back, of those after its `after` stretch. A stretch is back if its median is no higher than that of the `before` stretch, or is higher by less than `min_size`, once the machine's change since then is left out. It has a way back if, measured like that, it's clearly faster than the code has been since the regression. The way back can be small or slow, and needn't be a flagged shift. A fixed regression stays in its history, its group and the text, and a later slowdown is a new one.
 
-So a faster machine doesn't fix a regression, and a slower one doesn't hold up a revert. The machine's change is what most of the controls that can tell show, however small it is, however it came and whether or not it's reported. A control's move only counts as far as the benchmark went with it, so one that moves by itself, or further, neither makes a fix nor holds one up. With no control that can tell, the medians decide. Where the timings can't tell a revert from the machine, the regression stays listed (see "Limits").
+So a faster machine doesn't fix a regression, however often the benchmark falls with it, and a slower one doesn't hold up a revert. The machine's change is what most of the controls that can tell show, however small it is, however it came and whether or not it's reported. A control's move only counts as far as the benchmark went with it, so one that moves by itself, or further, neither makes a fix nor holds one up. With no control that can tell, or with controls that never move, the medians decide. Where the timings can't tell a revert from the machine or from the noise, the regression stays listed (see "Limits").
 
 ## Yardsticks
 A control is only consulted once a shift has been found. If your builds land on runners of different speeds, that's too late, since the runners hide the shift. So name a control as the benchmark's yardstick, which is your word that the two feel the machine alike:
@@ -157,14 +157,14 @@ The proofs say that what's reported is sound. That a real shift is found is only
 - That the machine's quick moves are found, are over within a dozen builds and are matched by most of the controls. Also which of them cancel, which add up to a shift of its own, and how much of a move is the code's. So it's only tested that a size across them is the code's real change.
 - Which steps a control made by itself, that its far shifts don't help it to match, whether it kept pace, its change across the machine's moves, and how many builds any change is measured from.
 - When a control is read across a whole move, and that the move is over within a dozen builds. So it's only tested that a slide of the machine is no regression, beside an outlier or a control that misses builds.
-- Which stretch fixes a regression if a control moves, and so that the machine neither makes a fix nor holds one up.
+- Which stretch fixes a regression if a control moves. So it's only tested that code which never got faster isn't fixed, and that neither the machine nor a control's own creep makes a fix or holds one up.
 - That the builds to suspect take in the change. The claims would let them be the whole history, or just the borders.
 - That the runners' speeds change no stretch or shift of a benchmark with a yardstick, and that naming one changes no other history. Also that one outlying build in it or its yardstick makes no gradual shift.
 - That shifts which could have come together are grouped, which `Problem` is given, and the text.
 
 Indexes and arithmetic that the compiler couldn't prove safe are checked at run time.
 
-On made-up histories (tests/accuracy.tests):
+On made-up histories (tests/accuracy.tests), where a decline only counts as found if it's still listed at the end:
 - At most 3% of steady histories of 200 builds raise an alarm, whether their noise is normal, spiky, skewed, from two speeds or from a coarse timer.
 - In steady histories of 6 to 15 builds with 3% noise, about one in 500 raises an alarm, and a wild outlier adds at most a fifth to that.
 - At least 98% of 10% steps in 3% noise, with 50 builds on each side, are found, placed and blamed rightly. The same share of 8% declines over 200 builds in 1% noise are found.
@@ -180,6 +180,8 @@ On made-up histories (tests/accuracy.tests):
 - With steady code on a machine that moves by 6% to 35% every 10 to 30 builds, at most 1.1% of histories of 300 builds have a regression in 1% noise, and 5% in 3% noise. If it creeps by 12% in 3% noise, at most 4% do with ten slow spells, and 10% with three speeds.
 - On a machine that gets faster by steps, in spells or by creeping, in 1% or 3% noise, at least 97% of 20% regressions are still listed if they stay, and at most 2% if they're reverted.
 - In 3% noise, at least 90% of lasting 10% regressions stay listed on a machine that creeps 10% faster. At most 5% of reverted ones do on a machine that gets 10% slower, by creeping or at once. In 1% noise, at least 99% of 8% regressions stay listed if the machine slides 25% faster.
+- In 1% or 3% noise, at most 3% of lasting 7% steps and 8% declines are marked as fixed, on a machine that rotates, has slow spells, gets faster by steps, wanders or creeps faster. Over 1,500 builds of rotating, at most 5% of those steps are. At most 3% of reverted 10% regressions stay listed on the machine that rotates (tests/ways_back.tests).
+- In 3% noise, with about a hundred builds at each level, a control that creeps by itself by 20% to 50% over 300 builds leaves at most 2% of full or partial reverts misjudged. That's at most 8% if the creep bends, or if the machine jumps too (tests/creeps.tests).
 - In 1% noise, at least 95% of 20% regressions are found after a level with outliers (tests/shifts.tests). A slide of the machine by 25% is a regression in at most 5% of histories if the control is run in every other build, and 3% if there's an outlier just before it (tests/slides.tests).
 - On runners of three speeds in 1% noise, a yardstick finds at least 98% of 10% steps within five builds, and of 12% declines over 300. Without it, at most 1% and 8% are found. With steady code, at most 1% of histories have a regression against a yardstick, there or on a machine that creeps by 15% in 4% noise.
 
@@ -208,6 +210,10 @@ Giving every benchmark a yardstick takes about as long, or less. What costs more
   - A way back of less than `min_size`, just as the machine gets faster, looks like a benchmark that feels the machine a little more than the control does.
   - If the controls disagree and there's a tie, such as one of two that doesn't feel a faster machine, the code has to be back by both.
 - A fix takes `min_builds` measured builds to show, as any new level does.
-- A faster machine can still fix a regression if no control can tell, or if the benchmark gains far more from it than the controls do. So can one that takes both the benchmark and a control to just their old times, after that control rose by itself. And if the machine hides a second regression by getting faster in the same build, reverting that one reads as a fix of the first.
-- Noise can fix a regression that's not far above `min_size`. In 3% noise, on a machine that keeps changing speed, that happens to about one in ten 10% regressions. Noise also blurs whether the benchmark felt a creep, so a control that creeps by itself can still make a fix or hold one up. In 3% noise, if it creeps by 10% over 300 builds, about one in ten reverts is misjudged, and by 30% or more, about half.
+- A faster machine can still fix a regression if no control can tell, as in a dip where none was run three times, or if the benchmark gains far more from it than the controls do. So can one that takes both the benchmark and a control to just their old times, after that control rose by itself. And if the machine hides a second regression by getting faster in the same build, reverting that one reads as a fix of the first.
+- If a control has moved, a way back has to be clear of its noise as well as the benchmark's, so a faint one leaves the regression listed. In 3% noise on a machine that rotates every 15 builds, about one in seven ways back of 5% is missed. If the control has three times that noise, so are most of those of 10%.
+- Noise can still fix a regression that's not far above `min_size`, if the benchmark feels the machine more or less than the control does. In 1% to 3% noise on that machine, that happens to up to one in ten 7% regressions if it goes half as far as the control, and up to one in five if it goes a tenth further.
+- A control's own creep counts as the machine's change where it's too faint against the noise to tell that the benchmark didn't go with it. It can then make a fix or hold one up.
+  - In 3% noise, with about a hundred builds at each level, a creep of 10% over 300 builds misjudges about one revert in twenty. With 50 builds at each level, one of 30% misjudges up to one in twelve.
+  - It's harder to tell if the benchmark's stretches are brief, as when the machine keeps jumping or the code is sliding. If the code slides the same way as the control creeps, that looks like the machine even without noise.
 - Rounding can decide an exact tie in the relative times, such as a shift of just `min_size`, so there the runners' speeds can still matter.

@@ -1,26 +1,15 @@
-// Follows how far the machine has moved a benchmark from stretch to stretch, going by one control.
-//
-// That's just the control's own change, unless it moved by itself or further than the benchmark
-// did. So from each piece of the history to the next, the control's change only counts as far as
-// the benchmark can have gone with it.
-import ./blame { Change, clear_errors, is_halfway, judge }
-import ./controls { as_change, min_control_builds }
-import ./drifts { drift_into }
+// Says how far the machine has moved a benchmark from one stretch to another, going by one control.
+// pieces.stet cuts up the history, and shares.stet adds up what the benchmark felt at each step.
+import ./blame { clear_errors }
+import ./controls { min_control_builds }
 import ./noise { least_noise }
 import ./options { MinSize }
-import ./pieces { Both, Piece, are_level, cut_into_pieces, unmoved }
+import ./pieces { Piece, are_level, cut_into_pieces, parting_errors }
 import ./series { Estimate, Series, has_same_logs, never_moves }
+import ./shares { Share, running_shares }
 import ./slowest { Level, Slowest }
 import ./stretches { Stretch, level_error, threshold }
 import ./transitions { max_builds }
-
-// Once the benchmark and the control are known to have parted, this many standard errors are enough
-// to say how.
-const parting_errors = 2.0
-
-// Beside a control that's creeping by itself, it takes this many to show a jump that nothing else
-// points to. A stretch tends to end where the noise looks most like one.
-const drift_errors = 4.0
 
 pub type Felt {
   // One for each piece.
@@ -36,18 +25,10 @@ data Point {
   // The control's level, and the benchmark's lead over it.
   control: Estimate,
   lead: Estimate,
-  // How often the control had clearly moved, and how much of all that it did was felt.
-  moves: Size = 0,
-  felt: F64 = 0.0,
-  // How much further than the control the benchmark had gone, in the jumps that the control
-  // matched.
-  beyond: F64 = 0.0,
-  // How far the control had gone by itself, other than by jumping where the benchmark took a step.
-  alone: F64 = 0.0,
+  // How often the control had clearly moved, and the shares of all that it did.
+  moves: Size,
+  total: Share,
 }
-
-// What one step adds to each of those three.
-data Share { felt: F64, beyond: F64 = 0.0, alone: F64 = 0.0 }
 
 // The pieces that a change from a stretch starts at, and that a change to it ends at. If the
 // control wasn't run in it enough to have seen it, they're the slowest and the fastest of those
@@ -101,7 +82,7 @@ pub fn Felt.change(self, from: Size, to: Size, min_size: MinSize) -> F64? {
 
   // A slide has many brief stretches, and each gives the noise a chance to make a fix.
   doubt = if @places[to].is_brief { parting_errors * last.lead.error } else { 0.0 }
-  felt = last.felt - first.felt + min(last.beyond - first.beyond, 0.0)
+  felt = last.total.felt - first.total.felt + min(last.total.beyond - first.total.beyond, 0.0)
 
   // A control that only moved by itself is no sign of a slide.
   if moved.is_clear() { return felt - min(doubt, felt.abs()) }
@@ -149,8 +130,8 @@ fn Point.has_moved_by(self, later: Point) -> Bool {
 // Returns the code's level, if the benchmark has that lead and the machine is as it was here.
 fn Point.level_at(self, lead: Estimate) -> Level {
   Level {
-    code: Estimate { ..lead, value: lead.value + @control.value - @felt - @beyond },
-    lead: Estimate { ..lead, value: lead.value + @alone },
+    code: Estimate { ..lead, value: lead.value + @control.value - @total.felt - @total.beyond },
+    lead: Estimate { ..lead, value: lead.value + @total.alone },
   }
 }
 
@@ -172,7 +153,9 @@ fn place_of(stretch: Stretch, control: Series, pieces: [Piece], points: [Point])
 
   low = max(first - 1, 0)
   around = points[low..min(next + 1, points.size)]
-  order = around.sorted_indexes((a, b) => (a.felt, a.control.value) < (b.felt, b.control.value))
+  order = around.sorted_indexes(
+    (a, b) => (a.total.felt, a.control.value) < (b.total.felt, b.control.value)
+  )
   own = Estimate { value: stretch.median.ln(), error: level_error(stretch) }
   levels = around.map(point => point.level_at(own.minus(point.control)))
   codes = levels.map(level => level.code).sorted_by(code => code.value)
@@ -190,117 +173,17 @@ fn place_of(stretch: Stretch, control: Series, pieces: [Piece], points: [Point])
 fn points_of(pieces: [Piece], min_size: MinSize) -> List<Point> {
   claim if are_level(pieces) { are_still(result) }
 
-  var points: List<Point> = [Point { control: pieces[0].control_level(), lead: pieces[0].lead() }]
-
-  // A run of like steps is judged as a whole, from the piece `anchor`. Otherwise the noise in each
-  // would add up, and a control could go further by too little to show in any. `left` is the piece
-  // from which the control last left the benchmark, if that may have started a spell.
-  var anchor = 0, left: Size? = none
-  for i in 1..pieces.size {
-    (before, after, last) = (pieces[i - 1], pieces[i], points[i - 1])
-    step = before.change_to(after)
-    var felt = last.felt, beyond = last.beyond, alone = last.alone
-    ends_spell = left is some(start)
-      and not pieces[start].change_to(after).control.is_clear()
-      and before.jumps_to(after)
-    if ends_spell and left is some(from) {
-      // That was a spell. If the benchmark missed its start, the code changed in the same build.
-      (felt, beyond, anchor, left) = (points[from].felt, points[from].beyond, i, none)
-    } else if felt_at_border(pieces, i, min_size) is some(share) {
-      (felt, beyond, anchor) = (felt + share.felt, beyond + share.beyond, i)
-
-      // A step within a piece bends its slope, which mustn't make a way back that no build shows.
-      if share.alone > 0.0 or before.gains_into(after) { alone += share.alone }
-    } else {
-      has_turned = pieces[anchor].change_to(before).control.value * step.control.value <= 0.0
-      if has_turned or before.starts_stretch != after.starts_stretch { anchor = i - 1 }
-      errors = if after.starts_stretch { clear_errors } else { parting_errors }
-      felt = points[anchor].felt + pieces[anchor].change_to(after).felt(errors)
-    }
-
-    if not ends_spell
-        and (felt - last.felt - step.control.value).abs() > clear_errors * step.error {
-      // Taking a lone jump up for the start of a spell could make a fix, so the benchmark has to
-      // have shown something there.
-      may_start_spell =
-        before.jumps_to(after) and (after.starts_stretch or step.control.value < 0.0)
-      left = if may_start_spell { some(i - 1) } else { none }
-    }
-
-    if not after.starts_stretch { alone += step.unfelt(parting_errors) }
-    moves = last.moves + Int(step.control.is_clear())
+  totals = running_shares(pieces, min_size)
+  var points = List<Point>(), moves = 0
+  for i, piece in pieces {
+    if i > 0 and pieces[i - 1].change_to(piece).control.is_clear() { moves += 1 }
     points.push(Point {
-      control: after.control_level(),
-      lead: after.lead(),
+      control: piece.control_level(),
+      lead: piece.lead(),
       moves,
-      felt,
-      beyond,
-      alone,
+      total: totals[i],
     })
   }
 
   points
-}
-
-// Judges the step into piece `to` by itself, if it's between two of the benchmark's stretches and
-// the control has left the benchmark there.
-fn felt_at_border(pieces: [Piece], to: Size, min_size: MinSize) -> Share? {
-  (before, after) = (pieces[to - 1], pieces[to])
-  if not after.starts_stretch { return none }
-  step = before.change_to(after)
-  if drift_into(pieces, to) is some(drift) { return felt_adrift(step, drift, min_size) }
-  if step.have_parted() { felt_apart(step, before.creep_to(after), min_size) } else { none }
-}
-
-// The control's own creep makes `drift` of this step. It leaves the control's level at the border
-// in doubt, so what's left is only taken for a jump if it's clear, or if the benchmark made it too.
-fn felt_adrift(step: Both, drift: Both, min_size: MinSize) -> Share {
-  (crept, jump) = (drift.felt(0.0), step.minus(drift))
-  errors = if step.have_parted() { clear_errors } else { drift_errors }
-  has_parted = (jump.own - jump.control.value).abs() > errors * jump.error
-  if has_parted and jump.control.value.abs() >= drift_errors * jump.control.error {
-    share = felt_apart(jump, unmoved, min_size)
-    return Share { ..share, felt: share.felt + crept, alone: drift.control.value - crept }
-  }
-
-  felt = if has_parted {
-    crept
-  } else if is_halfway(jump.control.value, jump.own) {
-    crept + jump.own
-  } else {
-    step.felt(0.0)
-  }
-
-  Share { felt, alone: step.control.value - felt }
-}
-
-// The code may have made some of this step, so its size doesn't say what the benchmark felt. This
-// takes the creep on both sides by itself, and then the jump at the border.
-fn felt_apart(step: Both, creep: Both, min_size: MinSize) -> Share {
-  // If the benchmark only went part of the way, a step of the code's could only show against a
-  // slope. Without one, the noise in the slopes would pass for the code's, and add up.
-  is_short = 0.0 <= step.own / step.control.value < 1.0
-  if is_short and not creep.control.is_clear() and creep.own.abs() < parting_errors * creep.error {
-    return Share { felt: step.own }
-  }
-
-  jump = step.minus(creep)
-  (own, control) = (Change { size: jump.own.expm1(), error: 0.0 }, as_change(jump.control))
-
-  // A control that went further gets no allowance for noise. Nor does one that crept up, which
-  // could make a fix.
-  is_strict = is_short or creep.control.value >= parting_errors * creep.control.error
-
-  // A machine that got faster just as the code got slower may have hidden some of that.
-  at_once = if own.size >= min_size and control.size < 0.0 {
-    jump.control.value
-  } else {
-    jump.felt(if is_strict { 0.0 } else { clear_errors })
-  }
-
-  Share {
-    felt: at_once + creep.felt(if is_strict { 0.0 } else { parting_errors }),
-    beyond: if judge(own, control, min_size) is :matched { jump.own - at_once } else { 0.0 },
-    alone: if creep.control.is_clear() { creep.unfelt(clear_errors) } else { 0.0 },
-  }
 }

@@ -9,6 +9,10 @@ import ./stats
 import ./stretches { Stretch }
 import ./transitions { max_builds }
 
+// It takes `clear_errors` to show that the benchmark and the control have parted. Once that's
+// known, this many standard errors are enough to say how.
+pub const parting_errors = 2.0
+
 // The slopes on each side make less than this share of a jump. At the ends of a slide, they make
 // about half of a step.
 const max_creep_share = 0.25
@@ -213,14 +217,19 @@ pub fn Both.minus(self, other: Both) -> Both {
   }
 }
 
-// Whether the two clearly changed by different amounts.
-pub fn Both.have_parted(self) -> Bool { (@own - @control.value).abs() > clear_errors * @error }
+// Whether the two changes differ by more than that many standard errors.
+pub fn Both.have_parted(self, errors: F64 = clear_errors) -> Bool {
+  (@own - @control.value).abs() > errors * @error
+}
 
-// Returns as much of the control's change as the benchmark went with. That's all of it, unless the
-// rest comes to that many standard errors.
+// Returns as much of the control's change as the benchmark went with, with no allowance for noise.
+pub fn Both.in_common(self) -> F64 { @control.value.clamp(min(@own, 0.0), max(@own, 0.0)) }
+
+// Does the same, but returns all of the control's change unless the rest comes to that many
+// standard errors.
 pub fn Both.felt(self, errors: F64) -> F64 {
-  shared = @control.value.clamp(min(@own, 0.0), max(@own, 0.0))
-  if (@control.value - shared).abs() < errors * @error { @control.value } else { shared }
+  common = @in_common()
+  if (@control.value - common).abs() < errors * @error { @control.value } else { common }
 }
 
 // Returns the rest of the control's change.

@@ -12,12 +12,9 @@ import ./analysis/controls as readings { is_reading_of, is_within }
 import ./analysis/fixes { is_plain_fix, is_sound_fix }
 import ./analysis/groups { are_groups_of, group_shifts }
 import ./analysis/options as choices
+import ./analysis/search { find_shifts }
 import ./analysis/series { Series, Subject, never_moves, times_alongside }
-import ./analysis/shifts {
-  Evidence, are_apart, are_steady, crosses_jump, crosses_no_jump, is_read_in, is_still, evidence,
-  find_shifts, has_every_step, is_attributed, is_between, is_of, is_sized, leave_out_jumps,
-  miss_no_fix,
-}
+import ./analysis/shifts
 import ./analysis/stats { is_median }
 import ./analysis/stretches { are_distinct, cover, describes }
 import ./analysis/warm_up
@@ -25,6 +22,10 @@ import ./analysis/wording
 import ./analysis/yardsticks {
   are_quotients, can_divide, count_left_out, find_bad_quotient, is_own_change, keeps_ratio,
   lost_builds, relative, share_a_build, were_run_together,
+}
+import ./proofs/shift_terms {
+  Evidence, are_apart, are_steady, crosses_jump, crosses_no_jump, evidence, has_every_step,
+  is_attributed, is_between, is_of, is_read_in, is_sized, is_still, leave_out_jumps, miss_no_fix,
 }
 
 pub type Time = series.Time

@@ -7,9 +7,10 @@ import ./felt { Felt, follow }
 import ./noise { least_noise }
 import ./options { MinSize }
 import ./series { Series, Subject, never_moves }
-import ./shifts { Shift, is_between }
+import ./shifts { Shift }
 import ./slowest { Slowest }
 import ./stretches { Stretch, change, cover, cover_is_ordered }
+import ../proofs/shift_terms { is_between }
 
 // The stretch comes after the shift's own. Its median is no higher than the one before the shift,
 // or is higher by less than `min_size`.

@@ -1,6 +1,6 @@
 // Finds the machine's own gradual shifts. They're made of its moves that the other gradual shifts
 // leave out, and that aren't sudden shifts already.
-part of shifts
+part of search
 
 // What a step does to a gradual shift of the machine's.
 type Role = adds | left_out | ends

@@ -5,9 +5,7 @@
 // would take a decline in the code with them. So a control has to show that the machine was at rest
 // on both sides.
 import ./blame { Cause, Reading, cause_from, follows }
-import ./controls {
-  as_change, border_change, is_change_in, is_reading_of, never_changes, read_controls,
-}
+import ./controls { as_change, border_change, is_change_in, never_changes, read_controls }
 import ./onset
 import ./options { MinBuilds, Options }
 import ./rest { find_move, prominence }

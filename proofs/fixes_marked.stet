@@ -1,7 +1,7 @@
 // What's known of the shifts still holds once their fixes are marked.
-part of shifts
+part of shift_terms
 
-spec fn are_described(
+pub spec fn are_described(
   shifts: [Shift],
   subject: Subject,
   stretches: [Stretch],
@@ -40,7 +40,7 @@ proof fn keeps_machines_steps(
   }
 }
 
-proof fn keeps_descriptions(
+pub proof fn keeps_descriptions(
   marked: [Shift],
   shifts: [Shift],
   subject: Subject,
@@ -61,13 +61,13 @@ proof fn keeps_descriptions(
   }
 }
 
-proof fn keeps_steps(marked: [Shift], shifts: [Shift], stretches: [Stretch], min_size: F64) {
+pub proof fn keeps_steps(marked: [Shift], shifts: [Shift], stretches: [Stretch], min_size: F64) {
   require differ_by_fixes(marked, shifts)
   require are_apart(shifts), has_every_step(shifts, stretches, min_size)
   claim are_apart(marked) and has_every_step(marked, stretches, min_size)
 }
 
-proof fn keeps_jumps(
+pub proof fn keeps_jumps(
   marked: [Shift],
   shifts: [Shift],
   subject: Subject,

@@ -1,7 +1,7 @@
 // Shifts that are apart still are once the sudden and the gradual ones are merged.
-part of shifts
+part of shift_terms
 
-spec fn each_apart(shifts: [Shift]) -> Bool {
+pub spec fn each_apart(shifts: [Shift]) -> Bool {
   every j in 0..shifts.size {
     every i in 0..j { is_apart(shifts[i], shifts[j]) }
   }
@@ -15,13 +15,13 @@ spec fn steps_apart(sudden: [Shift?]) -> Bool {
   }
 }
 
-spec fn are_all_apart(sudden: [Shift?], gradual: [Shift]) -> Bool {
+pub spec fn are_all_apart(sudden: [Shift?], gradual: [Shift]) -> Bool {
   steps_apart(sudden)
     and each_apart(gradual)
     and every step in sudden { step is not some(a) or gradual.all(b => is_apart(a, b)) }
 }
 
-proof fn apart_in_any_order(sudden: [Shift?], gradual: [Shift], ordered: [Shift]) {
+pub proof fn apart_in_any_order(sudden: [Shift?], gradual: [Shift], ordered: [Shift]) {
   spec steps = sudden.filter_map(step => step)
 
   require is_permutation(steps + gradual, ordered)

@@ -1,5 +1,5 @@
 // Controls that never move show no move of the machine's, so nothing is left out of any shift.
-part of shifts
+part of shift_terms
 
 // A proof's lists have no limit, so this says that they're short enough to have medians.
 pub spec fn are_steady(controls: [[Time?]]) -> Bool {

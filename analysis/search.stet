@@ -1,0 +1,386 @@
+// Finds the shifts between one benchmark's stretches.
+part machine
+
+import ./blame { Reading, cause_from, is_halfway }
+import ./controls { read_controls }
+import ./course { Course }
+import ./far_shifts { discount_far_shifts }
+import ./fixes { is_sound_fix, mark_fixes }
+import ./jumps { Jump, is_small, measure_jumps }
+import ./lone_steps { discount_lone_steps }
+import ./moves { Move, find_drifts }
+import ./noise { least_noise }
+import ./onset
+import ./options { MinSize, Options }
+import ./series { Estimate, Subject }
+import ./shifts { Shift }
+import ./stretches { Stretch, change, cover, cover_is_ordered, log_change, threshold }
+import ./transitions { Transition, find_transitions, have_builds }
+import ./whole_moves { read_again }
+import ./yardsticks { yardstick_change }
+import ../proofs/shift_terms {
+  adds_steps, apart_in_any_order, are_all_apart, are_apart, are_at_moves, are_described,
+  are_whole_steps, crosses_jump, each_apart, evidence, has_every_step, is_attributed, is_between,
+  is_compared, is_machines, is_of, is_sized, keeps_descriptions, keeps_jumps, keeps_steps,
+  leave_out_jumps, leaves_out, miss_no_fix, takes_in,
+}
+
+// Returns the shifts between a benchmark's stretches, oldest first. `control_shifts` has each
+// control's own.
+pub fn find_shifts(
+  subject: Subject,
+  stretches: [Stretch],
+  controls: [Subject],
+  control_shifts: [List<Shift>],
+  options: Options,
+) -> List<Shift> {
+  spec seen = evidence(subject, stretches, controls)
+
+  proved require cover(stretches, subject.series.times.size)
+    and have_builds(controls, subject.series.times.size)
+  claim every shift in result { is_between(shift, stretches, options.min_size) }
+  claim every shift in result { is_sized(shift, crosses_jump(shift, result, seen)) }
+  claim every shift in result { is_attributed(shift, subject.is_control, controls.size) }
+  claim every shift in result {
+    is_of(shift, subject)
+      and (subject.is_control or is_compared(shift, controls, crosses_jump(shift, result, seen)))
+  }
+
+  claim has_every_step(result, stretches, options.min_size)
+  claim are_apart(result)
+  claim leave_out_jumps(result, seen, options.min_size)
+  claim every shift in result {
+    is_sound_fix(shift.fixed_at, shift, stretches, options.min_size)
+  }
+
+  claim miss_no_fix(result, seen, options.min_size)
+
+  // The sudden shifts come first, since their causes say what the gradual ones leave out.
+  whole = Course(stretches, stretches.map(_ => none))
+  sudden = List.filled_by(stretches.size, to => {
+    sudden_shift(subject, whole, to, controls, control_shifts, options)
+  })
+
+  big_steps = List.filled_by(stretches.size, to => {
+    sudden[to] else big_step(subject, whole, to, controls, options)
+  })
+
+  transitions = find_transitions(subject, stretches, big_steps, controls, options, to => {
+    step_shift(subject, whole, to, controls, options).cause
+  })
+
+  jumps = measure_jumps(subject.series, stretches, transitions, options, to => {
+    if sudden[to] is not none or transitions[to] is not none { return none }
+    some(step_shift(subject, whole, to, controls, options).cause)
+  })
+
+  drifts = gradual_shifts(sudden, jumps, transitions, subject, stretches, controls, options)
+  others = without_undone(drifts, big_steps, jumps, stretches, options.min_size)
+  gradual = others
+    + machine_shifts(big_steps, transitions, jumps, others, subject, whole, controls, options)
+  proof cover_is_ordered(stretches)
+  prove every i in 1..stretches.size {
+    if sudden[i] is none and change(stretches[i - 1], stretches[i]).abs() >= options.min_size {
+      gradual.any(shift => takes_in(shift, stretches[i - 1], stretches[i]))
+    }
+  } by {
+    cases jumps[i] is none
+  }
+
+  prove are_all_apart(sudden, gradual)
+  shifts = oldest_first(sudden, gradual)
+  prove every step, found in sudden {
+    found is not some(shift) or (not shift.is_gradual and shift.began == stretches[step].start)
+  }
+
+  prove every step, jump in jumps { jump is none or is_machines(step, shifts, seen) }
+  prove are_at_moves(jumps, shifts, seen)
+  prove every shift in gradual {
+    is_plain(shift, subject, controls) or crosses_jump(shift, shifts, seen)
+  }
+
+  prove are_described(shifts, subject, stretches, controls, options.min_size)
+  prove leave_out_jumps(shifts, seen, options.min_size)
+  marked = mark_fixes(shifts, subject.series, stretches, controls, options.min_size)
+  proof keeps_descriptions(marked, shifts, subject, stretches, controls, options.min_size)
+  proof keeps_steps(marked, shifts, stretches, options.min_size)
+  proof keeps_jumps(marked, shifts, subject, stretches, controls, options.min_size)
+  marked
+}
+
+fn oldest_first(sudden: [Shift?], gradual: [Shift]) -> List<Shift> {
+  claim every shift in result {
+    gradual.any(other => identical(other, shift))
+      or sudden.any(step => step is some(other) and identical(other, shift))
+  }
+
+  claim every shift in gradual { result.any(other => identical(other, shift)) }
+  claim every step in sudden {
+    step is not some(shift) or result.any(other => identical(other, shift))
+  }
+
+  claim every j in 0..result.size {
+    every i in 0..j { result[i].began <= result[j].began }
+  }
+
+  claim if are_all_apart(sudden, gradual) { each_apart(result) }
+
+  ordered = (sudden.filter_map(step => step) + gradual).sorted_by(shift => shift.began)
+  proof apart_in_any_order(sudden, gradual, ordered)
+  ordered
+}
+
+// `sudden`, `jumps` and `transitions` each have an item for the step into each stretch.
+fn gradual_shifts(
+  sudden: [Shift?],
+  jumps: [Jump?],
+  transitions: [Transition?],
+  subject: Subject,
+  stretches: [Stretch],
+  controls: [Subject],
+  options: Options,
+) -> List<Shift> {
+  proved require cover(stretches, subject.series.times.size)
+    and have_builds(controls, subject.series.times.size)
+  proved require jumps.size == stretches.size and spare_others(jumps, sudden)
+  claim every shift in result {
+    is_between(shift, stretches, options.min_size)
+      and is_attributed(shift, subject.is_control, controls.size)
+      and shift.is_gradual
+      and leaves_out(shift, jumps, stretches)
+  }
+
+  claim every shift in result {
+    is_of(shift, subject) and (subject.is_control or is_compared(shift, controls, true))
+  }
+
+  claim every shift in result {
+    is_plain(shift, subject, controls) or takes_in_jump(shift, jumps, stretches)
+  }
+
+  claim every i in 1..stretches.size {
+    if sudden[i] is none
+        and jumps[i] is none
+        and change(stretches[i - 1], stretches[i]).abs() >= options.min_size {
+      result.any(shift => takes_in(shift, stretches[i - 1], stretches[i]))
+    }
+  }
+
+  claim every j in 0..result.size {
+    every i in 0..j { result[i].after.start < result[j].before.end }
+  }
+
+  claim every shift in result {
+    every i in 1..stretches.size {
+      if sudden[i] is some(other) and other.cause is not :environment {
+        stretches[i].start < shift.before.end or shift.after.start < stretches[i].start
+      }
+    }
+  }
+
+  course = Course(stretches, jumps, transitions)
+  moves = find_drifts(course, options.min_size, threshold(subject.series), to => {
+    sudden[to] is not none
+  })
+
+  shifts = moves.map(move => shift_of(subject, course, move, controls, options))
+  proof cover_is_ordered(stretches)
+
+  shifts
+}
+
+// There's no jump at a sudden shift that isn't the environment's.
+spec fn spare_others(jumps: [Jump?], sudden: [Shift?]) -> Bool {
+  jumps.size == sudden.size and every step, jump in jumps {
+    jump is none or sudden[step] is not some(shift) or shift.cause is :environment
+  }
+}
+
+spec fn takes_in_jump(shift: Shift, jumps: [Jump?], stretches: [Stretch]) -> Bool {
+  any i in 1..min(stretches.size, jumps.size) {
+    jumps[i] is not none and takes_in(shift, stretches[i - 1], stretches[i])
+  }
+}
+
+// Returns the step into stretch `to` as a gradual shift, if it's big enough.
+fn big_step(
+  subject: Subject,
+  course: Course,
+  to: Size,
+  controls: [Subject],
+  options: Options,
+) -> Shift? {
+  proved require fits(course, controls)
+  claim if to > 0 and not course.is_jump(to) and course.size(to - 1, to).abs() >= options.min_size {
+    result is not none
+  }
+
+  claim if result is some(shift) {
+    to > 0
+      and describes_move(shift, course, Move { from: to - 1, to, is_gradual: true })
+      and shift.size.abs() >= options.min_size
+      and is_of(shift, subject)
+      and (course.is_jump(to) or is_plain(shift, subject, controls))
+      and is_attributed(shift, subject.is_control, controls.size)
+  }
+
+  if to == 0 or not Move { from: to - 1, to, is_gradual: true }.is_big(course, options.min_size) {
+    return none
+  }
+
+  step_shift(subject, course, to, controls, options)
+}
+
+fn step_shift(
+  subject: Subject,
+  course: Course,
+  to: Size,
+  controls: [Subject],
+  options: Options,
+) -> Shift {
+  proved require fits(course, controls)
+
+  shift_of(subject, course, Move { from: to - 1, to, is_gradual: true }, controls, options)
+}
+
+fn is_sudden(step: Shift?) -> Bool { step is some(shift) and not shift.is_gradual }
+
+// Returns the step into stretch `to` as a shift, if it's big enough and came all at once.
+fn sudden_shift(
+  subject: Subject,
+  course: Course,
+  to: Size,
+  controls: [Subject],
+  control_shifts: [List<Shift>],
+  options: Options,
+) -> Shift? {
+  proved require fits(course, controls)
+  claim if result is some(shift) {
+    to > 0
+      and describes_move(shift, course, Move { from: to - 1, to, is_gradual: false })
+      and shift.size.abs() >= options.min_size
+      and is_of(shift, subject)
+      and (course.is_jump(to) or is_plain(shift, subject, controls))
+      and is_attributed(shift, subject.is_control, controls.size)
+  }
+
+  if to == 0 { return none }
+  step = Move { from: to - 1, to, is_gradual: false }
+  if not step.is_big(course, options.min_size) { return none }
+  if not onset.is_sudden(subject.series, course.stretches[to - 1], course.stretches[to]) {
+    return none
+  }
+
+  shift = shift_of(subject, course, step, controls, options)
+  if subject.is_control { return shift }
+  readings = List.filled_by(controls.size, k => {
+    discount_far_shifts(
+      shift.controls[k],
+      controls[k].series,
+      control_shifts[k],
+      subject.series,
+      shift,
+      options,
+    )
+  })
+
+  Shift { ..shift, cause: cause_from(readings), controls: readings }
+}
+
+// The stretches cover each control's builds.
+spec fn fits(course: Course, controls: [Subject]) -> Bool {
+  controls.all(control => cover(course.stretches, control.series.times.size))
+}
+
+// Nothing is left out of the shift, or of its controls' changes.
+spec fn is_plain(shift: Shift, subject: Subject, controls: [Subject]) -> Bool {
+  identical(shift.size, change(shift.before, shift.after))
+    and (subject.is_control or is_compared(shift, controls, false))
+}
+
+spec fn describes_move(shift: Shift, course: Course, move: Move) -> Bool {
+  identical(shift.before, course.stretches[move.from])
+    and identical(shift.after, course.stretches[move.to])
+    and shift.began == shift.before.end
+    and shift.earliest <= course.stretches[move.from + 1].start
+    and shift.after.start <= shift.latest
+    and shift.is_gradual == move.is_gradual
+    and identical(shift.size, course.size(move.from, move.to))
+}
+
+fn shift_of(
+  subject: Subject,
+  course: Course,
+  move: Move,
+  controls: [Subject],
+  options: Options,
+) -> Shift {
+  proved require fits(course, controls)
+  claim describes_move(result, course, move) and is_of(result, subject)
+  claim subject.is_control or is_compared(result, controls, true)
+  claim if move.from < move.to and not course.has_jump(move.from, move.to) {
+    is_plain(result, subject, controls)
+  }
+
+  claim is_attributed(result, subject.is_control, controls.size)
+
+  (before, after) = (course.stretches[move.from], course.stretches[move.to])
+  moved = course.change(move.from, move.to)
+  jumps = course.left_out(move.from, move.to)
+
+  // A jump at either end may have been under way in some of these stretches' builds.
+  (early, late) = (course.until_move(move.from), course.since_move(move.to))
+  moving = max(
+    subject.series.measured_in(early.end, before.end),
+    subject.series.measured_in(after.start, late.start),
+  )
+
+  readings: List<Reading> = if subject.is_control {
+    []
+  } else {
+    seen = read_controls(controls, subject.series, before, after, jumps, moved, options, moving)
+    List.filled_by(controls.size, k => {
+      again = read_again(
+        seen[k],
+        controls[k],
+        subject.series,
+        course.stretches,
+        move.from,
+        move.to,
+        moved,
+        jumps.any(jump => jump.is_reversed),
+        options,
+      )
+      if again is some(reading) {
+        reading
+      } else if move.is_gradual {
+        discount_lone_steps(
+          seen[k],
+          controls[k].series,
+          subject.series,
+          before,
+          after,
+          moved,
+          options,
+          (first, last) => course.has_jump_in(first, last),
+        )
+      } else {
+        seen[k]
+      }
+    })
+  }
+
+  Shift {
+    benchmark: subject.name,
+    began: before.end,
+    earliest: onset.earliest(subject.series, before, course.stretches[move.from + 1]),
+    latest: onset.latest(subject.series, course.stretches[move.to - 1], after),
+    is_gradual: move.is_gradual,
+    before,
+    after,
+    size: moved.size,
+    cause: if subject.is_control { :environment } else { cause_from(readings) },
+    controls: readings,
+    yardstick: yardstick_change(subject, before, after),
+  }
+}

@@ -1,7 +1,7 @@
 // Measures how a control changed across another benchmark's shift.
-import ./blame { Change, Reading, follows, judge }
+import ./blame { Change, Reading, Verdict, follows, judge }
 import ./onset
-import ./options { MinBuilds, MinSize, Options }
+import ./options { MinBuilds, Options }
 import ./series {
   Estimate, Series, Subject, Time, estimate_level, logs_of, never_moves, same_logs_of,
 }
@@ -17,6 +17,17 @@ const agreement_errors = 3.0
 // A control has fallen behind once the benchmark gains this many standard errors on it. It's
 // stricter than agreeing, since a control that hasn't can excuse a regression.
 const pace_errors = 2.5
+
+// What a control is compared with: the change that `series` made from one stretch to a later one.
+pub data Comparison {
+  series: read Series,
+  before: Stretch,
+  after: Stretch,
+  // The change as a fraction of the earlier time, and the standard error of its logarithm.
+  size: F64,
+  error: F64,
+  options: Options,
+}
 
 // A series' logarithms and their noise, in the stretches before and after a shift.
 pub data Sides { before: [F64], after: [F64], noise_before: F64, noise_after: F64 }
@@ -133,59 +144,47 @@ proof fn has_no_change(times: [Time?], before: Stretch, after: Stretch, log: F64
   }
 }
 
-// The reading is of that control, which only matches the shift if it followed it.
+// The reading is of that control, which only matches a shift of that size if it followed it.
 pub spec fn is_read(
   reading: Reading,
   control: Subject,
   before: Stretch,
   after: Stretch,
   has_jumps: Bool,
-  shift: Change,
+  shift: F64,
 ) -> Bool {
   reading.control == control.name
     and (if is_within(control.series.times, before, after) {
       is_reading_of(reading, control.series.times, before, after, has_jumps)
     })
-    and if reading.verdict is :matched { reading.size is some(size) and follows(size, shift.size) }
+    and if reading.verdict is :matched { reading.size is some(size) and follows(size, shift) }
 }
 
-// Compares each control with the shift that `series` made between two of its stretches. `jumps` are
-// left out of a control's change, as they were from the shift. Up to `moving` of the nearest builds
-// on each side are in a move of the machine's, so every view has to outnumber those.
+// Compares each control with a shift. `jumps` are left out of a control's change, as they were from
+// the shift. Up to `moving` of the nearest builds on each side are in a move of the machine's, so
+// every view has to outnumber those.
 pub fn read_controls(
   controls: [Subject],
-  series: Series,
-  before: Stretch,
-  after: Stretch,
-  jumps: [LeftOut],
-  shift: Change,
-  options: Options,
+  shift: Comparison,
+  jumps: [LeftOut] = [],
   moving: Size = 0,
 ) -> List<Reading> {
   claim result.size == controls.size and every k, reading in result {
-    is_read(reading, controls[k], before, after, not jumps.is_empty(), shift)
+    is_read(reading, controls[k], shift.before, shift.after, not jumps.is_empty(), shift.size)
       and not reading.is_of_whole_move
   }
 
   if controls.is_empty() { return [] }
-  builds = least_builds(series, before, after, options.min_builds + moving)
-  own = sides(series, before, after).views(builds)
-  controls.map(control => read_control(control, series, own, before, after, jumps, shift, options))
+  builds = least_builds(shift, shift.options.min_builds + moving)
+  own = sides(shift.series, shift.before, shift.after).views(builds)
+  controls.map(control => read_control(control, shift, own, jumps))
 }
 
-fn read_control(
-  control: Subject,
-  series: Series,
-  own: Views,
-  before: Stretch,
-  after: Stretch,
-  jumps: [LeftOut],
-  shift: Change,
-  options: Options,
-) -> Reading {
-  claim is_read(result, control, before, after, not jumps.is_empty(), shift)
+fn read_control(control: Subject, shift: Comparison, own: Views, jumps: [LeftOut]) -> Reading {
+  claim is_read(result, control, shift.before, shift.after, not jumps.is_empty(), shift.size)
   claim not result.is_of_whole_move
 
+  (before, after, options) = (shift.before, shift.after, shift.options)
   unmeasured = Reading { control: control.name, size: none, verdict: :unclear }
   theirs = sides(control.series, before, after)
   if not theirs.can_tell() { return unmeasured }
@@ -203,14 +202,15 @@ fn read_control(
     estimate = if jump.is_reversed { estimate.plus(part) } else { estimate.minus(part) }
   }
 
-  reading = reading_of(control.name, estimate, shift, options.min_size)
+  reading = reading_of(control.name, estimate, shift)
   if jumps.is_empty() or reading.verdict is :unmatched | :partly_matched { return reading }
 
   // The errors in measuring the jumps can hide a shortfall. So a control that's known to have
   // fallen behind isn't let off for noise.
-  if falls_behind(control.series, series, before, after, shift) {
+  if falls_behind(control.series, shift) {
     exact = Change { ..as_change(estimate), error: 0.0 }
-    is_short = judge(Change { ..shift, error: 0.0 }, exact, options.min_size) is not :matched
+    is_short =
+      judge(Change { size: shift.size, error: 0.0 }, exact, options.min_size) is not :matched
     if reading.verdict is :matched and is_short {
       return Reading { ..reading, verdict: :partly_matched }
     }
@@ -224,7 +224,7 @@ fn read_control(
   lead = log_change(before, after).minus(whole)
   if reading.verdict is :unclear and lead.value.abs() <= agreement_errors * lead.error {
     alike = Estimate { ..whole, value: shift.size.log1p() - lead.value }
-    second = reading_of(control.name, alike, shift, options.min_size)
+    second = reading_of(control.name, alike, shift)
     if second.verdict is :matched { return second }
   }
 
@@ -233,38 +233,33 @@ fn read_control(
 
 // Whether the benchmark gained on the control, from the first third of the shift to the last. The
 // machine drops out of their ratio in each build, so this can use far more than the end stretches.
-fn falls_behind(
-  control: Series,
-  series: Series,
-  before: Stretch,
-  after: Stretch,
-  shift: Change,
-) -> Bool {
-  leads = series.leads_over(control, before.start, after.end)
+fn falls_behind(control: Series, shift: Comparison) -> Bool {
+  (start, end) = (shift.before.start, shift.after.end)
+  leads = shift.series.leads_over(control, start, end)
   third = leads.size / 3
-  noise = series.noise_in(before.start, after.end).hypot(control.noise_in(before.start, after.end))
+  noise = shift.series.noise_in(start, end).hypot(control.noise_in(start, end))
   gain = estimate_level(leads.last_items(third), noise).minus(estimate_level(leads[..third], noise))
   (if shift.size > 0.0 { gain.value } else { -gain.value }) > pace_errors * gain.error
 }
 
-fn reading_of(control: Str, estimate: Estimate, shift: Change, min_size: MinSize) -> Reading {
+fn reading_of(control: Str, estimate: Estimate, shift: Comparison) -> Reading {
   moved = as_change(estimate)
-  Reading { control, size: moved.size, verdict: judge(shift, moved, min_size) }
+  Reading { control, size: moved.size, verdict: shift.verdict_on(moved) }
+}
+
+pub fn Comparison.verdict_on(self, control: Change) -> Verdict {
+  judge(Change { size: @size, error: @error }, control, @options.min_size)
 }
 
 pub fn as_change(estimate: Estimate) -> Change {
   Change { size: estimate.value.expm1(), error: estimate.error }
 }
 
-// Returns how many builds a control has to hold a level for, across that shift in `series`. It may
-// have moved in any of the builds to suspect, so no view is too narrow for that.
-pub fn least_builds(
-  series: Series,
-  before: Stretch,
-  after: Stretch,
-  min_builds: MinBuilds,
-) -> MinBuilds {
-  doubt = if before.end == after.start { onset.doubt(series, before, after) } else { 0 }
+// Returns how many builds a control has to hold a level for, across that shift. It may have moved
+// in any of the builds to suspect, so no view is too narrow for that.
+pub fn least_builds(shift: Comparison, min_builds: MinBuilds) -> MinBuilds {
+  (before, after) = (shift.before, shift.after)
+  doubt = if before.end == after.start { onset.doubt(shift.series, before, after) } else { 0 }
   max(min_builds, doubt + 1)
 }
 

@@ -1,4 +1,3 @@
-import ./blame { Verdict }
 import ./samples { series_of }
 import ./stretches { divide }
 
@@ -23,8 +22,16 @@ fn read_across_jumps(size: F64, control: Series) -> (Verdict, Text) {
   })
 
   spin = Subject { name: "spin", is_control: true, series: control, discarded: [] }
-  shift = Change { size, error: 0.03 }
-  reading = read_controls([spin], series, plain[0], last, jumps, shift, Options {})[0]
+  shift = Comparison {
+    series,
+    before: plain[0],
+    after: last,
+    size,
+    error: 0.03,
+    options: Options {},
+  }
+
+  reading = read_controls([spin], shift, jumps)[0]
   (reading.verdict, (reading.size else panic("not measured")).abs().to_fixed(2))
 }
 

@@ -1,7 +1,7 @@
 // Keeps a control from excusing a gradual shift with steps that it made by itself. Such a shift
 // spans many builds, so a control can jump partway for some reason that the benchmark never felt.
-import ./blame { Change, Reading, clear_errors, judge }
-import ./controls { Sides, border_change, control_change, least_view, sides }
+import ./blame { Change, Reading, clear_errors }
+import ./controls { Comparison, Sides, border_change, control_change, least_view, sides }
 import ./onset
 import ./options { Options }
 import ./series { Estimate, Series }
@@ -13,11 +13,7 @@ import ./stretches { Stretch, divide, threshold }
 pub fn discount_lone_steps(
   reading: Reading,
   control: Series,
-  series: Series,
-  before: Stretch,
-  after: Stretch,
-  shift: Change,
-  options: Options,
+  shift: Comparison,
   has_jump_in: fn(Int, Int) -> Bool,
 ) -> Reading {
   claim identical(result, Reading { ..reading, verdict: result.verdict })
@@ -25,6 +21,7 @@ pub fn discount_lone_steps(
     or (reading.verdict is :matched and result.verdict is :partly_matched)
 
   if reading.verdict is not :matched { return reading }
+  Comparison { series, before, after, options, .. } = shift
   size = reading.size else panic("a control that matches has a size")
   (logs, steps_error) = without_lone_steps(
     Series(control.times[before.start..after.end]),
@@ -44,7 +41,7 @@ pub fn discount_lone_steps(
   whole = control_change(own, theirs)
   lone = whole.value - control_change(own, felt).value
   rest = Change { size: (size.log1p() - lone).expm1(), error: whole.error.hypot(steps_error) }
-  falls_short = judge(shift, rest, options.min_size) is :partly_matched | :unmatched
+  falls_short = shift.verdict_on(rest) is :partly_matched | :unmatched
   if lone * shift.size > 0.0 and falls_short {
     Reading { ..reading, verdict: :partly_matched }
   } else {

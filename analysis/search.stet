@@ -2,7 +2,7 @@
 part machine
 
 import ./blame { Reading, cause_from, is_halfway }
-import ./controls { read_controls }
+import ./controls { Comparison, read_controls }
 import ./course { Course }
 import ./far_shifts { discount_far_shifts }
 import ./fixes { is_sound_fix, mark_fixes }
@@ -16,7 +16,7 @@ import ./series { Estimate, Subject }
 import ./shifts { Shift }
 import ./stretches { Stretch, change, cover, cover_is_ordered, log_change, threshold }
 import ./transitions { Transition, find_transitions, have_builds }
-import ./whole_moves { read_again }
+import ./whole_moves { match_on_slope, read_if_missed }
 import ./yardsticks { yardstick_change }
 import ../proofs/shift_terms {
   adds_steps, apart_in_any_order, are_all_apart, are_apart, are_at_moves, are_described,
@@ -273,14 +273,22 @@ fn sudden_shift(
 
   shift = shift_of(subject, course, step, controls, options)
   if subject.is_control { return shift }
+  comparison = Comparison {
+    series: subject.series,
+    before: shift.before,
+    after: shift.after,
+    size: shift.size,
+    error: course.change(to - 1, to).error,
+    options,
+  }
+
   readings = List.filled_by(controls.size, k => {
     discount_far_shifts(
       shift.controls[k],
       controls[k].series,
       control_shifts[k],
-      subject.series,
-      shift,
-      options,
+      comparison,
+      shift.suspects(),
     )
   })
 
@@ -338,30 +346,32 @@ fn shift_of(
   readings: List<Reading> = if subject.is_control {
     []
   } else {
-    seen = read_controls(controls, subject.series, before, after, jumps, moved, options, moving)
+    shift = Comparison {
+      series: subject.series,
+      before,
+      after,
+      size: moved.size,
+      error: moved.error,
+      options,
+    }
+
+    seen = read_controls(controls, shift, jumps, moving)
     List.filled_by(controls.size, k => {
-      again = read_again(
-        seen[k],
-        controls[k],
-        subject.series,
-        course.stretches,
-        move.from,
-        move.to,
-        moved,
-        jumps.any(jump => jump.is_reversed),
-        options,
-      )
+      again = if seen[k].size is none {
+        read_if_missed(controls[k], shift, course.stretches, move)
+      } else if seen[k].verdict is :matched or jumps.any(jump => jump.is_reversed) {
+        none
+      } else {
+        match_on_slope(controls[k], shift, course.stretches, move)
+      }
+
       if again is some(reading) {
         reading
       } else if move.is_gradual {
         discount_lone_steps(
           seen[k],
           controls[k].series,
-          subject.series,
-          before,
-          after,
-          moved,
-          options,
+          shift,
           (first, last) => course.has_jump_in(first, last),
         )
       } else {

@@ -5,7 +5,9 @@
 // would take a decline in the code with them. So a control has to show that the machine was at rest
 // on both sides.
 import ./blame { Cause, Reading, cause_from, follows }
-import ./controls { as_change, border_change, is_change_in, never_changes, read_controls }
+import ./controls {
+  Comparison, as_change, border_change, is_change_in, never_changes, read_controls,
+}
 import ./onset
 import ./options { MinBuilds, Options }
 import ./rest { find_move, prominence }
@@ -301,7 +303,9 @@ fn matching_readings(
   before = transition.before(stretches[transition.from])
   after = transition.after(stretches[transition.to])
   own = try border_change(series, before, after, options.min_builds)
-  readings = read_controls(controls, series, before, after, [], as_change(own), options)
+  size = as_change(own).size
+  readings =
+    read_controls(controls, Comparison { series, before, after, size, error: own.error, options })
   if cause_from(readings) is not :environment { return none }
 
   // One of the controls matched, and its reading is of its own times.

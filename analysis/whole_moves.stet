@@ -3,72 +3,114 @@
 // The benchmark is cut into short stretches on the way, and a control that misses some builds may
 // have too few in those. And on a slope, one outlier moves a median by a whole build's rise, so a
 // control that kept pace can seem to have fallen short.
-import ./blame { Change, Reading, follows, is_halfway, judge }
+import ./blame { Reading, follows, is_halfway, judge }
 import ./controls {
-  Sides, as_change, control_change, is_read, is_size_in, is_within, least_view, min_control_builds,
-  sides,
+  Comparison, Sides, as_change, control_change, is_read, is_size_in, is_within, least_view,
+  min_control_builds, sides,
 }
+import ./moves { Move }
 import ./onset { Suspects }
-import ./options { Options }
 import ./rest { find_move }
 import ./series { Series, Subject }
 import ./stats
 import ./stretches { Stretch, cover, cover_is_ordered }
 import ./transitions { is_one_way, max_builds }
 
-// Returns a better reading of the shift from one stretch to another, if there is one. `reading` is
-// the first. If the shift `ends_spell`, it may have come at the spell's start, which isn't seen
-// here.
-pub fn read_again(
+// A control's reading across one quick move.
+data Look {
   reading: Reading,
+  // Whether the control moved at another time, in which case it excuses nothing.
+  is_far: Bool,
+  // Whether both it and the benchmark took more than two builds to move.
+  is_slope: Bool,
+}
+
+// Reads a control that missed the shift's own stretches, across the shortest quick move that takes
+// them in and that it did see. `span` has their positions.
+pub fn read_if_missed(
   control: Subject,
-  series: Series,
+  shift: Comparison,
   stretches: [Stretch],
-  from: Size,
-  to: Size,
-  shift: Change,
-  ends_spell: Bool,
-  options: Options,
+  span: Move,
 ) -> Reading? {
-  proved require cover(stretches, control.series.times.size) and max(from, to) < stretches.size
+  proved require is_across(shift, span, stretches, control)
   claim if result is some(second) {
-    is_read(second, control, stretches[from], stretches[to], false, shift)
+    is_read(second, control, shift.before, shift.after, false, shift.size)
   }
 
   proof cover_is_ordered(stretches)
-  is_missing = reading.size is none
-  if not is_missing
-      and (ends_spell
-        or reading.verdict is :matched
-        or not keeps_pace(control.series, series, stretches[from], stretches[to], shift, options)) {
-    return none
-  }
-
-  for (first, last) in runs_around(series, stretches, from, to) {
-    (before, after) = (stretches[first], stretches[last])
-    if not (is_seen(control.series, before) and is_seen(control.series, after)) { continue }
-
-    own = timing(series, before, after) else continue
-    if builds_in(own, series) >= max_builds { continue }
-
-    // A control that moved at another time excuses nothing. And one that could tell already only
-    // gets another chance on a slope.
-    second = read_across(control, series, before, after, shift, options)
-    theirs = timing(control.series, before, after) else own
-    is_far = theirs.is_far_from(own, series, options.min_builds)
-    if is_missing {
-      return if is_far and second.verdict is :matched {
-        Reading { ..second, verdict: :partly_matched }
-      } else {
-        second
-      }
+  for (first, last) in runs_around(shift.series, stretches, span.from, span.to) {
+    look = look_across(control, shift, stretches[first], stretches[last]) else continue
+    if look.is_far and look.reading.verdict is :matched {
+      return Reading { ..look.reading, verdict: :partly_matched }
     }
 
-    is_slope = min(builds_in(own, series), builds_in(theirs, control.series)) > 1
-    if second.verdict is :matched and is_slope and not is_far { return second }
+    return look.reading
   }
 
   none
+}
+
+// Gives a control that didn't match the shift another chance, if the shift is part of a slope.
+// Returns a reading only if the control matches all of that.
+pub fn match_on_slope(
+  control: Subject,
+  shift: Comparison,
+  stretches: [Stretch],
+  span: Move,
+) -> Reading? {
+  proved require is_across(shift, span, stretches, control)
+  claim if result is some(second) {
+    is_read(second, control, shift.before, shift.after, false, shift.size)
+  }
+
+  proof cover_is_ordered(stretches)
+  if not keeps_pace(control.series, shift) { return none }
+  for (first, last) in runs_around(shift.series, stretches, span.from, span.to) {
+    look = look_across(control, shift, stretches[first], stretches[last]) else continue
+    if look.reading.verdict is :matched and look.is_slope and not look.is_far {
+      return look.reading
+    }
+  }
+
+  none
+}
+
+// The shift is between the span's two stretches, and those cover the control's builds.
+pub spec fn is_across(
+  shift: Comparison,
+  span: Move,
+  stretches: [Stretch],
+  control: Subject,
+) -> Bool {
+  cover(stretches, control.series.times.size)
+    and max(span.from, span.to) < stretches.size
+    and identical(shift.before, stretches[span.from])
+    and identical(shift.after, stretches[span.to])
+}
+
+// Returns none unless the benchmark made a quick move between those stretches, and the control was
+// run enough in both.
+fn look_across(control: Subject, shift: Comparison, before: Stretch, after: Stretch) -> Look? {
+  claim if result is some(look) {
+    look.reading.control == control.name
+      and look.reading.is_of_whole_move
+      and look.reading.size is some(size)
+      and (look.reading.verdict is not :matched or follows(size, shift.size))
+      and (not is_within(control.series.times, before, after)
+        or is_size_in(size, control.series.times, before, after))
+  }
+
+  if not (is_seen(control.series, before) and is_seen(control.series, after)) { return none }
+  own = try timing(shift.series, before, after)
+  if builds_in(own, shift.series) >= max_builds { return none }
+
+  theirs = timing(control.series, before, after) else own
+  Look {
+    reading: read_across(control, shift, before, after),
+    is_far: theirs.is_far_from(own, shift.series, shift.options.min_builds),
+    is_slope: min(builds_in(own, shift.series), builds_in(theirs, control.series)) > 1,
+  }
 }
 
 // Returns the builds from when a series left one stretch's level to when it reached the other's.
@@ -109,14 +151,8 @@ fn is_seen(control: Series, stretch: Stretch) -> Bool {
 }
 
 // Whether the benchmark gained little on the control, in the builds that are nearest to the shift.
-fn keeps_pace(
-  control: Series,
-  series: Series,
-  before: Stretch,
-  after: Stretch,
-  shift: Change,
-  options: Options,
-) -> Bool {
+fn keeps_pace(control: Series, shift: Comparison) -> Bool {
+  Comparison { series, before, after, options, .. } = shift
   view = least_view(options.min_builds)
   gain = stats.median(series.leads_over(control, after.start, after.end).first_items(view))
     - stats.median(series.leads_over(control, before.start, before.end).last_items(view))
@@ -126,14 +162,7 @@ fn keeps_pace(
 // Returns the control's change across the move between those stretches, judged against the
 // benchmark's. That's taken from its lead over the control in each build, which has no slope if the
 // two kept pace.
-fn read_across(
-  control: Subject,
-  series: Series,
-  before: Stretch,
-  after: Stretch,
-  shift: Change,
-  options: Options,
-) -> Reading {
+fn read_across(control: Subject, shift: Comparison, before: Stretch, after: Stretch) -> Reading {
   proved require is_seen(control.series, before) and is_seen(control.series, after)
   claim result.control == control.name and result.is_of_whole_move
   claim result.size is some(size)
@@ -141,6 +170,7 @@ fn read_across(
     and (not is_within(control.series.times, before, after)
       or is_size_in(size, control.series.times, before, after))
 
+  Comparison { series, options, .. } = shift
   theirs = sides(control.series, before, after)
   logs = [before, after].map(side => series.leads_over(control.series, side.start, side.end))
   leads = Sides { ..sides(series, before, after), before: logs[0], after: logs[1] }

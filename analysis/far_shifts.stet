@@ -21,8 +21,7 @@ pub fn discount_far_shifts(
   claim result.verdict == reading.verdict
     or (reading.verdict is :matched and result.verdict is :partly_matched | :unclear)
 
-  // A control that was read across a whole move has been compared with it build by build.
-  if reading.verdict is not :matched or reading.is_of_whole_move { return reading }
+  if reading.verdict is not :matched { return reading }
   Comparison { series, before, after, options, .. } = shift
   first = control_shifts.partition_point(other => other.began <= before.start)
   end = control_shifts.partition_point(other => other.began < after.end)

@@ -2,19 +2,19 @@
 // spans many builds, so a control can jump partway for some reason that the benchmark never felt.
 import ./blame { Change, Reading, clear_errors }
 import ./controls { Comparison, Sides, border_change, control_change, least_view, sides }
+import ./course { Course }
 import ./onset
 import ./options { Options }
 import ./series { Estimate, Series }
 import ./stretches { Stretch, divide, threshold }
 
 // Returns the control's reading, which is only a partial match if it falls short of the shift
-// without its lone steps. `has_jump_in(first, last)` says whether a jump is left out in those
-// builds.
+// without its lone steps.
 pub fn discount_lone_steps(
   reading: Reading,
   control: Series,
   shift: Comparison,
-  has_jump_in: fn(Int, Int) -> Bool,
+  course: Course,
 ) -> Reading {
   claim identical(result, Reading { ..reading, verdict: result.verdict })
   claim result.verdict == reading.verdict
@@ -27,7 +27,7 @@ pub fn discount_lone_steps(
     Series(control.times[before.start..after.end]),
     Series(series.times[before.start..after.end]),
     options,
-    (first, last) => has_jump_in(before.start + first, before.start + last),
+    (first, last) => course.has_jump_in(before.start + first, before.start + last),
   )
 
   own = sides(series, before, after).views(options.min_builds)
@@ -50,6 +50,7 @@ pub fn discount_lone_steps(
 }
 
 // Returns the logarithms of the control's times less its lone steps, and the error in those steps.
+// `has_jump_in(first, last)` says whether a jump is left out in those builds.
 fn without_lone_steps(
   control: Series,
   series: Series,

@@ -119,7 +119,7 @@ fn add_up(
   course = Course(stretches, others, transitions)
   moves = find_drifts(course, options.min_size, threshold(subject.series), to => roles[to] is :ends)
     .filter(move => is_move[move.from + 1..=move.to].has(true))
-  shifts = moves.map(move => let_off(shift_of(subject, course, move, controls, options)))
+  shifts = moves.map(move => shift_of(:machines_sum, subject, course, move, controls, options))
   proof cover_is_ordered(stretches)
   prove every shift in shifts { is_between(shift, stretches, options.min_size) }
   prove every shift in shifts { is_attributed(shift, subject.is_control, controls.size) }
@@ -307,27 +307,4 @@ fn undone_by(jumps: [Jump?], to: Size) -> List<Size> {
   }
 
   steps
-}
-
-// The controls matched each of the moves, so what they leave over is the machine's as well, and so
-// is the noise. They only have to have followed the sum.
-fn let_off(shift: Shift) -> Shift {
-  claim identical(result, Shift { ..shift, cause: result.cause, controls: result.controls })
-  claim if shift.cause is :environment { identical(result, shift) }
-  claim if is_attributed(shift, false, shift.controls.size) {
-    is_attributed(result, false, shift.controls.size)
-  }
-
-  claim result.controls.size == shift.controls.size and every k, reading in result.controls {
-    identical(reading, Reading { ..shift.controls[k], verdict: reading.verdict })
-      and (reading.size is not none or reading.verdict == shift.controls[k].verdict)
-  }
-
-  if shift.cause is :environment { return shift }
-  readings = shift.controls.map(reading => {
-    has_followed = reading.size is some(size) and is_halfway(size, shift.size)
-    if has_followed { Reading { ..reading, verdict: :matched } } else { reading }
-  })
-
-  Shift { ..shift, cause: cause_from(readings), controls: readings }
 }

@@ -7,7 +7,7 @@ import ./options { MinSize }
 const max_growth = 3
 
 // A change from one stretch to a later one, by their positions.
-pub data Move { from: Size, to: Size, is_gradual: Bool }
+pub data Move { from: Size, to: Size }
 
 // Finds each run of steps that adds up to `min_size`, leaving out the machine's jumps. Its ends
 // have to be `threshold` standard errors apart, as neighbors already are. `is_sudden(i)` says
@@ -19,9 +19,7 @@ pub fn find_drifts(
   is_sudden: pure fn(Size) -> Bool,
 ) -> List<Move> {
   claim every move in result {
-    move.from < move.to < course.stretches.size
-      and move.is_gradual
-      and move.is_big(course, min_size)
+    move.from < move.to < course.stretches.size and move.is_big(course, min_size)
   }
 
   claim every j in 0..result.size {
@@ -62,7 +60,7 @@ pub fn find_drifts(
 // Looks for a move that ends at `to`, and starts no earlier than `first`.
 fn drift(course: Course, first: Size, to: Size, min_size: MinSize, threshold: F64) -> Move? {
   claim if result is some(move) {
-    first <= move.from < to and move.to == to and move.is_gradual and move.is_big(course, min_size)
+    first <= move.from < to and move.to == to and move.is_big(course, min_size)
   }
 
   claim if first < to and not course.is_jump(to) and course.size(to - 1, to).abs() >= min_size {
@@ -70,7 +68,7 @@ fn drift(course: Course, first: Size, to: Size, min_size: MinSize, threshold: F6
   }
 
   for from in reverse first..to {
-    var move = Move { from, to, is_gradual: true }
+    var move = Move { from, to }
     if not move.is_big(course, min_size) or not move.is_clear(course, threshold) { continue }
 
     // That's the shortest move that's big enough, but the drift may have begun before it.

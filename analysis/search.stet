@@ -1,22 +1,19 @@
 // Finds the shifts between one benchmark's stretches.
 part machine
 
-import ./blame { Reading, cause_from, is_halfway }
-import ./controls { Comparison, read_controls }
+import ./blame { Reading, cause_from }
 import ./course { Course }
-import ./far_shifts { discount_far_shifts }
 import ./fixes { is_sound_fix, mark_fixes }
 import ./jumps { Jump, is_small, measure_jumps }
-import ./lone_steps { discount_lone_steps }
 import ./moves { Move, find_drifts }
 import ./noise { least_noise }
-import ./onset
+import ./onset { Suspects }
 import ./options { MinSize, Options }
 import ./series { Estimate, Subject }
 import ./shifts { Shift }
 import ./stretches { Stretch, change, cover, cover_is_ordered, log_change, threshold }
 import ./transitions { Transition, find_transitions, have_builds }
-import ./whole_moves { match_on_slope, read_if_missed }
+import ./verdicts { Kind, fits, readings_of }
 import ./yardsticks { yardstick_change }
 import ../proofs/shift_terms {
   adds_steps, apart_in_any_order, are_all_apart, are_apart, are_at_moves, are_described,
@@ -183,7 +180,7 @@ fn gradual_shifts(
     sudden[to] is not none
   })
 
-  shifts = moves.map(move => shift_of(subject, course, move, controls, options))
+  shifts = moves.map(move => shift_of(:gradual, subject, course, move, controls, options))
   proof cover_is_ordered(stretches)
 
   shifts
@@ -217,16 +214,15 @@ fn big_step(
 
   claim if result is some(shift) {
     to > 0
-      and describes_move(shift, course, Move { from: to - 1, to, is_gradual: true })
+      and shift.is_gradual
+      and describes_move(shift, course, Move { from: to - 1, to })
       and shift.size.abs() >= options.min_size
       and is_of(shift, subject)
       and (course.is_jump(to) or is_plain(shift, subject, controls))
       and is_attributed(shift, subject.is_control, controls.size)
   }
 
-  if to == 0 or not Move { from: to - 1, to, is_gradual: true }.is_big(course, options.min_size) {
-    return none
-  }
+  if to == 0 or not Move { from: to - 1, to }.is_big(course, options.min_size) { return none }
 
   step_shift(subject, course, to, controls, options)
 }
@@ -240,7 +236,7 @@ fn step_shift(
 ) -> Shift {
   proved require fits(course, controls)
 
-  shift_of(subject, course, Move { from: to - 1, to, is_gradual: true }, controls, options)
+  shift_of(:gradual, subject, course, Move { from: to - 1, to }, controls, options)
 }
 
 fn is_sudden(step: Shift?) -> Bool { step is some(shift) and not shift.is_gradual }
@@ -257,7 +253,8 @@ fn sudden_shift(
   proved require fits(course, controls)
   claim if result is some(shift) {
     to > 0
-      and describes_move(shift, course, Move { from: to - 1, to, is_gradual: false })
+      and not shift.is_gradual
+      and describes_move(shift, course, Move { from: to - 1, to })
       and shift.size.abs() >= options.min_size
       and is_of(shift, subject)
       and (course.is_jump(to) or is_plain(shift, subject, controls))
@@ -265,39 +262,13 @@ fn sudden_shift(
   }
 
   if to == 0 { return none }
-  step = Move { from: to - 1, to, is_gradual: false }
+  step = Move { from: to - 1, to }
   if not step.is_big(course, options.min_size) { return none }
   if not onset.is_sudden(subject.series, course.stretches[to - 1], course.stretches[to]) {
     return none
   }
 
-  shift = shift_of(subject, course, step, controls, options)
-  if subject.is_control { return shift }
-  comparison = Comparison {
-    series: subject.series,
-    before: shift.before,
-    after: shift.after,
-    size: shift.size,
-    error: course.change(to - 1, to).error,
-    options,
-  }
-
-  readings = List.filled_by(controls.size, k => {
-    discount_far_shifts(
-      shift.controls[k],
-      controls[k].series,
-      control_shifts[k],
-      comparison,
-      shift.suspects(),
-    )
-  })
-
-  Shift { ..shift, cause: cause_from(readings), controls: readings }
-}
-
-// The stretches cover each control's builds.
-spec fn fits(course: Course, controls: [Subject]) -> Bool {
-  controls.all(control => cover(course.stretches, control.series.times.size))
+  shift_of(:sudden(control_shifts), subject, course, step, controls, options)
 }
 
 // Nothing is left out of the shift, or of its controls' changes.
@@ -312,11 +283,11 @@ spec fn describes_move(shift: Shift, course: Course, move: Move) -> Bool {
     and shift.began == shift.before.end
     and shift.earliest <= course.stretches[move.from + 1].start
     and shift.after.start <= shift.latest
-    and shift.is_gradual == move.is_gradual
     and identical(shift.size, course.size(move.from, move.to))
 }
 
 fn shift_of(
+  kind: Kind,
   subject: Subject,
   course: Course,
   move: Move,
@@ -325,6 +296,7 @@ fn shift_of(
 ) -> Shift {
   proved require fits(course, controls)
   claim describes_move(result, course, move) and is_of(result, subject)
+  claim result.is_gradual == (kind is not :sudden(_))
   claim subject.is_control or is_compared(result, controls, true)
   claim if move.from < move.to and not course.has_jump(move.from, move.to) {
     is_plain(result, subject, controls)
@@ -333,62 +305,26 @@ fn shift_of(
   claim is_attributed(result, subject.is_control, controls.size)
 
   (before, after) = (course.stretches[move.from], course.stretches[move.to])
-  moved = course.change(move.from, move.to)
-  jumps = course.left_out(move.from, move.to)
-
-  // A jump at either end may have been under way in some of these stretches' builds.
-  (early, late) = (course.until_move(move.from), course.since_move(move.to))
-  moving = max(
-    subject.series.measured_in(early.end, before.end),
-    subject.series.measured_in(after.start, late.start),
-  )
+  suspects = Suspects {
+    earliest: onset.earliest(subject.series, before, course.stretches[move.from + 1]),
+    latest: onset.latest(subject.series, course.stretches[move.to - 1], after),
+  }
 
   readings: List<Reading> = if subject.is_control {
     []
   } else {
-    shift = Comparison {
-      series: subject.series,
-      before,
-      after,
-      size: moved.size,
-      error: moved.error,
-      options,
-    }
-
-    seen = read_controls(controls, shift, jumps, moving)
-    List.filled_by(controls.size, k => {
-      again = if seen[k].size is none {
-        read_if_missed(controls[k], shift, course.stretches, move)
-      } else if seen[k].verdict is :matched or jumps.any(jump => jump.is_reversed) {
-        none
-      } else {
-        match_on_slope(controls[k], shift, course.stretches, move)
-      }
-
-      if again is some(reading) {
-        reading
-      } else if move.is_gradual {
-        discount_lone_steps(
-          seen[k],
-          controls[k].series,
-          shift,
-          (first, last) => course.has_jump_in(first, last),
-        )
-      } else {
-        seen[k]
-      }
-    })
+    readings_of(kind, subject.series, course, move, suspects, controls, options)
   }
 
   Shift {
     benchmark: subject.name,
     began: before.end,
-    earliest: onset.earliest(subject.series, before, course.stretches[move.from + 1]),
-    latest: onset.latest(subject.series, course.stretches[move.to - 1], after),
-    is_gradual: move.is_gradual,
+    earliest: suspects.earliest,
+    latest: suspects.latest,
+    is_gradual: kind is not :sudden(_),
     before,
     after,
-    size: moved.size,
+    size: course.size(move.from, move.to),
     cause: if subject.is_control { :environment } else { cause_from(readings) },
     controls: readings,
     yardstick: yardstick_change(subject, before, after),

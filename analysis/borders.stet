@@ -3,7 +3,7 @@
 // there, so the step is split into the creep on both sides and the jump that's left.
 import ./blame { Change, clear_errors, is_halfway, judge }
 import ./controls { as_change }
-import ./drifts { drift_into }
+import ./lone_creeps { lone_creep_into }
 import ./options { MinSize }
 import ./pieces { Both, Piece, parting_errors }
 import ./shares { Share }
@@ -42,7 +42,7 @@ pub fn share_at_border(pieces: [Piece], to: Size, min_size: MinSize) -> Share? {
   if not after.starts_stretch { return none }
 
   step = before.change_to(after)
-  share = if drift_into(pieces, to) is some(creep) {
+  share = if lone_creep_into(pieces, to) is some(creep) {
     share_beside_creep(step, creep, min_size)
   } else if step.have_parted() {
     share_of_parting(step, before.creep_to(after), min_size)

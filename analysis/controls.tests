@@ -2,12 +2,12 @@ import ./samples { series_of }
 import ./stretches { divide }
 
 // Returns five stretches of 24 builds whose noise is about 2.1%. Each border is a jump by that
-// factor, and the middle stretch has a slope that rises by `drift`.
-fn jumping(factor: F64, drift: F64) -> Series {
+// factor, and the middle stretch has a slope that rises by `rise`.
+fn jumping(factor: F64, rise: F64) -> Series {
   series_of(List.filled_by(120, build => {
     wobble = if build % 2 == 0 { 1.011 } else { 1.0 / 1.011 }
     risen = F64(Int(build - 54).clamp(0, 12)) / 12.0
-    factor.powi(build / 24) * (1.0 + drift).pow(risen) * wobble
+    factor.powi(build / 24) * (1.0 + rise).pow(risen) * wobble
   }))
 }
 

@@ -108,7 +108,7 @@ fn nearest_draft(drafts: [Draft], shift: Shift) -> Size? {
 fn Draft.admits(self, shift: Shift) -> Bool {
   shared_builds = min(@latest, shift.latest) - max(@earliest, shift.earliest) + 1
 
-  // Two long drifts that barely touch didn't move together.
+  // Two long gradual shifts that barely touch didn't move together.
   needed = if @is_gradual { (shift.latest - shift.earliest + 1).ceil_div(2) } else { 1 }
   @is_gradual == shift.is_gradual and shared_builds >= needed and not @members.has(shift.benchmark)
 }

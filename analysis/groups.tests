@@ -42,17 +42,17 @@ test "a vague shift joins the nearer of two sharp ones" {
   expect grouped(shifts) == ["10-10 a", "15-15 vague b"]
 }
 
-test "a drift is only together with drifts that mostly overlap it" {
-  drift = shift("a", 10, 10, 100, true)
-  expect grouped([drift, shift("b", 20, 20, 105, true)]) == ["20-100 a b"]
-  expect grouped([drift, shift("b", 95, 95, 200, true)]).size == 2
-  expect grouped([drift, shift("b", 50, 50, 50)]).size == 2
+test "a gradual shift is only together with gradual ones that mostly overlap it" {
+  gradual = shift("a", 10, 10, 100, true)
+  expect grouped([gradual, shift("b", 20, 20, 105, true)]) == ["20-100 a b"]
+  expect grouped([gradual, shift("b", 95, 95, 200, true)]).size == 2
+  expect grouped([gradual, shift("b", 50, 50, 50)]).size == 2
 }
 
-test "half of a drift's builds is just enough" {
-  drift = shift("a", 10, 10, 50, true)
-  expect grouped([drift, shift("b", 21, 21, 80, true)]) == ["21-50 a b"]
-  expect grouped([drift, shift("b", 22, 22, 81, true)]).size == 2
+test "half of a gradual shift's builds is just enough to join a group" {
+  gradual = shift("a", 10, 10, 50, true)
+  expect grouped([gradual, shift("b", 21, 21, 80, true)]) == ["21-50 a b"]
+  expect grouped([gradual, shift("b", 22, 22, 81, true)]).size == 2
 }
 
 type Name = a | b | c

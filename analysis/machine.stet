@@ -117,9 +117,13 @@ fn add_up(
   })
 
   course = Course(stretches, others, transitions)
-  moves = find_drifts(course, options.min_size, threshold(subject.series), to => roles[to] is :ends)
-    .filter(move => is_move[move.from + 1..=move.to].has(true))
-  shifts = moves.map(move => shift_of(:machines_sum, subject, course, move, controls, options))
+  spans = gradual_spans(
+    course,
+    options.min_size,
+    threshold(subject.series),
+    to => roles[to] is :ends,
+  ).filter(span => is_move[span.from + 1..=span.to].has(true))
+  shifts = spans.map(span => shift_of(:machines_sum, subject, course, span, controls, options))
   proof cover_is_ordered(stretches)
   prove every shift in shifts { is_between(shift, stretches, options.min_size) }
   prove every shift in shifts { is_attributed(shift, subject.is_control, controls.size) }
@@ -128,12 +132,12 @@ fn add_up(
   prove are_whole_steps(others, stretches)
   prove every shift in shifts { leaves_out(shift, others, stretches) }
   prove every shift in shifts { adds_steps(shift, stretches) }
-  prove every move in moves {
-    any i in move.from + 1..=move.to { is_move[i] }
+  prove every span in spans {
+    any i in span.from + 1..=span.to { is_move[i] }
   }
 
-  prove every move in moves {
-    every i in move.from + 1..=move.to { roles[i] is not :ends }
+  prove every span in spans {
+    every i in span.from + 1..=span.to { roles[i] is not :ends }
   }
 
   prove every shift in shifts { keeps_to(shift, roles, is_move, stretches) }

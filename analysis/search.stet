@@ -5,12 +5,12 @@ import ./blame { Reading, cause_from }
 import ./course { Course }
 import ./fixes { is_sound_fix, mark_fixes }
 import ./jumps { Jump, is_small, measure_jumps }
-import ./moves { Move, find_drifts }
 import ./noise { least_noise }
 import ./onset { Suspects }
 import ./options { MinSize, Options }
 import ./series { Estimate, Subject }
 import ./shifts { Shift }
+import ./spans { Span, gradual_spans }
 import ./stretches { Stretch, change, cover, cover_is_ordered, log_change, threshold }
 import ./transitions { Transition, find_transitions, have_builds }
 import ./verdicts { Kind, fits, readings_of }
@@ -71,8 +71,8 @@ pub fn find_shifts(
     some(step_shift(subject, whole, to, controls, options).cause)
   })
 
-  drifts = gradual_shifts(sudden, jumps, transitions, subject, stretches, controls, options)
-  others = without_undone(drifts, big_steps, jumps, stretches, options.min_size)
+  candidates = gradual_shifts(sudden, jumps, transitions, subject, stretches, controls, options)
+  others = without_undone(candidates, big_steps, jumps, stretches, options.min_size)
   gradual = others
     + machine_shifts(big_steps, transitions, jumps, others, subject, whole, controls, options)
   proof cover_is_ordered(stretches)
@@ -176,11 +176,11 @@ fn gradual_shifts(
   }
 
   course = Course(stretches, jumps, transitions)
-  moves = find_drifts(course, options.min_size, threshold(subject.series), to => {
+  spans = gradual_spans(course, options.min_size, threshold(subject.series), to => {
     sudden[to] is not none
   })
 
-  shifts = moves.map(move => shift_of(:gradual, subject, course, move, controls, options))
+  shifts = spans.map(span => shift_of(:gradual, subject, course, span, controls, options))
   proof cover_is_ordered(stretches)
 
   shifts
@@ -215,14 +215,14 @@ fn big_step(
   claim if result is some(shift) {
     to > 0
       and shift.is_gradual
-      and describes_move(shift, course, Move { from: to - 1, to })
+      and describes_span(shift, course, Span { from: to - 1, to })
       and shift.size.abs() >= options.min_size
       and is_of(shift, subject)
       and (course.is_jump(to) or is_plain(shift, subject, controls))
       and is_attributed(shift, subject.is_control, controls.size)
   }
 
-  if to == 0 or not Move { from: to - 1, to }.is_big(course, options.min_size) { return none }
+  if to == 0 or not Span { from: to - 1, to }.is_big(course, options.min_size) { return none }
 
   step_shift(subject, course, to, controls, options)
 }
@@ -236,7 +236,7 @@ fn step_shift(
 ) -> Shift {
   proved require fits(course, controls)
 
-  shift_of(:gradual, subject, course, Move { from: to - 1, to }, controls, options)
+  shift_of(:gradual, subject, course, Span { from: to - 1, to }, controls, options)
 }
 
 fn is_sudden(step: Shift?) -> Bool { step is some(shift) and not shift.is_gradual }
@@ -254,7 +254,7 @@ fn sudden_shift(
   claim if result is some(shift) {
     to > 0
       and not shift.is_gradual
-      and describes_move(shift, course, Move { from: to - 1, to })
+      and describes_span(shift, course, Span { from: to - 1, to })
       and shift.size.abs() >= options.min_size
       and is_of(shift, subject)
       and (course.is_jump(to) or is_plain(shift, subject, controls))
@@ -262,7 +262,7 @@ fn sudden_shift(
   }
 
   if to == 0 { return none }
-  step = Move { from: to - 1, to }
+  step = Span { from: to - 1, to }
   if not step.is_big(course, options.min_size) { return none }
   if not onset.is_sudden(subject.series, course.stretches[to - 1], course.stretches[to]) {
     return none
@@ -277,43 +277,43 @@ spec fn is_plain(shift: Shift, subject: Subject, controls: [Subject]) -> Bool {
     and (subject.is_control or is_compared(shift, controls, false))
 }
 
-spec fn describes_move(shift: Shift, course: Course, move: Move) -> Bool {
-  identical(shift.before, course.stretches[move.from])
-    and identical(shift.after, course.stretches[move.to])
+spec fn describes_span(shift: Shift, course: Course, span: Span) -> Bool {
+  identical(shift.before, course.stretches[span.from])
+    and identical(shift.after, course.stretches[span.to])
     and shift.began == shift.before.end
-    and shift.earliest <= course.stretches[move.from + 1].start
+    and shift.earliest <= course.stretches[span.from + 1].start
     and shift.after.start <= shift.latest
-    and identical(shift.size, course.size(move.from, move.to))
+    and identical(shift.size, course.size(span.from, span.to))
 }
 
 fn shift_of(
   kind: Kind,
   subject: Subject,
   course: Course,
-  move: Move,
+  span: Span,
   controls: [Subject],
   options: Options,
 ) -> Shift {
   proved require fits(course, controls)
-  claim describes_move(result, course, move) and is_of(result, subject)
+  claim describes_span(result, course, span) and is_of(result, subject)
   claim result.is_gradual == (kind is not :sudden(_))
   claim subject.is_control or is_compared(result, controls, true)
-  claim if move.from < move.to and not course.has_jump(move.from, move.to) {
+  claim if span.from < span.to and not course.has_jump(span.from, span.to) {
     is_plain(result, subject, controls)
   }
 
   claim is_attributed(result, subject.is_control, controls.size)
 
-  (before, after) = (course.stretches[move.from], course.stretches[move.to])
+  (before, after) = (course.stretches[span.from], course.stretches[span.to])
   suspects = Suspects {
-    earliest: onset.earliest(subject.series, before, course.stretches[move.from + 1]),
-    latest: onset.latest(subject.series, course.stretches[move.to - 1], after),
+    earliest: onset.earliest(subject.series, before, course.stretches[span.from + 1]),
+    latest: onset.latest(subject.series, course.stretches[span.to - 1], after),
   }
 
   readings: List<Reading> = if subject.is_control {
     []
   } else {
-    readings_of(kind, subject.series, course, move, suspects, controls, options)
+    readings_of(kind, subject.series, course, span, suspects, controls, options)
   }
 
   Shift {
@@ -324,7 +324,7 @@ fn shift_of(
     is_gradual: kind is not :sudden(_),
     before,
     after,
-    size: course.size(move.from, move.to),
+    size: course.size(span.from, span.to),
     cause: if subject.is_control { :environment } else { cause_from(readings) },
     controls: readings,
     yardstick: yardstick_change(subject, before, after),

@@ -9,11 +9,11 @@ import ./controls { Comparison, is_read, read_controls }
 import ./course { Course }
 import ./far_shifts { discount_far_shifts }
 import ./lone_steps { discount_lone_steps }
-import ./moves { Move }
 import ./onset { Suspects }
 import ./options { Options }
 import ./series { Series, Subject }
 import ./shifts { Shift }
+import ./spans { Span }
 import ./stretches { Stretch, cover }
 import ./whole_moves { is_across, match_on_slope, read_if_missed }
 
@@ -29,7 +29,7 @@ pub fn readings_of(
   kind: Kind,
   series: Series,
   course: Course,
-  span: Move,
+  span: Span,
   suspects: Suspects,
   controls: [Subject],
   options: Options,
@@ -71,7 +71,7 @@ pub spec fn fits(course: Course, controls: [Subject]) -> Bool {
 
 // A jump just outside the span may have been under way in its end stretches. This counts those
 // builds, on the side that has more.
-fn builds_in_moves(series: Series, course: Course, span: Move) -> Size {
+fn builds_in_moves(series: Series, course: Course, span: Span) -> Size {
   max(
     series.measured_in(course.until_move(span.from).end, course.stretches[span.from].end),
     series.measured_in(course.stretches[span.to].start, course.since_move(span.to).start),
@@ -85,7 +85,7 @@ fn read_whole_move(
   control: Subject,
   shift: Comparison,
   stretches: [Stretch],
-  span: Move,
+  span: Span,
   ends_spell: Bool,
 ) -> Reading? {
   proved require is_across(shift, span, stretches, control)

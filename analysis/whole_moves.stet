@@ -8,10 +8,10 @@ import ./controls {
   Comparison, Sides, as_change, control_change, is_read, is_size_in, is_within, least_view,
   min_control_builds, sides,
 }
-import ./moves { Move }
 import ./onset { Suspects }
 import ./rest { find_move }
 import ./series { Series, Subject }
+import ./spans { Span }
 import ./stats
 import ./stretches { Stretch, cover, cover_is_ordered }
 import ./transitions { is_one_way, max_builds }
@@ -31,7 +31,7 @@ pub fn read_if_missed(
   control: Subject,
   shift: Comparison,
   stretches: [Stretch],
-  span: Move,
+  span: Span,
 ) -> Reading? {
   proved require is_across(shift, span, stretches, control)
   claim if result is some(second) {
@@ -57,7 +57,7 @@ pub fn match_on_slope(
   control: Subject,
   shift: Comparison,
   stretches: [Stretch],
-  span: Move,
+  span: Span,
 ) -> Reading? {
   proved require is_across(shift, span, stretches, control)
   claim if result is some(second) {
@@ -79,7 +79,7 @@ pub fn match_on_slope(
 // The shift is between the span's two stretches, and those cover the control's builds.
 pub spec fn is_across(
   shift: Comparison,
-  span: Move,
+  span: Span,
   stretches: [Stretch],
   control: Subject,
 ) -> Bool {

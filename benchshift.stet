@@ -24,8 +24,8 @@ import ./analysis/yardsticks {
   lost_builds, relative, share_a_build, were_run_together,
 }
 import ./proofs/shift_terms {
-  Evidence, are_apart, are_steady, crosses_jump, crosses_no_jump, evidence, has_every_step,
-  is_attributed, is_between, is_of, is_read_in, is_sized, is_still, leave_out_jumps, miss_no_fix,
+  Evidence, are_apart, are_steady, crosses_move, crosses_no_move, evidence, has_every_step,
+  is_attributed, is_between, is_of, is_read_in, is_sized, is_still, leave_out_moves, miss_no_fix,
 }
 
 pub type Time = series.Time
@@ -412,8 +412,8 @@ pub spec fn is_measured(history: History, histories: [History], options: Options
 }
 
 spec fn is_measured_from(history: History, seen: Evidence, options: Options) -> Bool {
-  history.shifts.all(shift => is_sized(shift, crosses_jump(shift, history.shifts, seen)))
-    and leave_out_jumps(history.shifts, seen, options.min_size)
+  history.shifts.all(shift => is_sized(shift, crosses_move(shift, history.shifts, seen)))
+    and leave_out_moves(history.shifts, seen, options.min_size)
     and miss_no_fix(history.shifts, seen, options.min_size)
 }
 
@@ -451,7 +451,7 @@ pub spec fn is_read_from(history: History, histories: [History]) -> Bool {
               times_alongside(controls[k].times, history.times),
               shift.before,
               shift.after,
-              crosses_jump(shift, history.shifts, evidence_for(history, histories)),
+              crosses_move(shift, history.shifts, evidence_for(history, histories)),
             )
         }))
   }

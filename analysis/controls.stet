@@ -36,7 +36,7 @@ pub data Sides { before: [F64], after: [F64], noise_before: F64, noise_after: F6
 // each side until one has them all. It's worked out once, for all of the controls.
 pub data Views { min_builds: MinBuilds, changes: List<Estimate> }
 
-// The machine's jump between two stretches, or else the move back from it. `error` is from
+// The machine's move between two stretches, or else the move back from it. `error` is from
 // measuring it in the benchmark.
 pub data LeftOut { before: Stretch, after: Stretch, error: F64, is_reversed: Bool }
 
@@ -79,19 +79,19 @@ spec fn nearest_change(before: [F64], after: [F64], builds: Int) -> F64 {
 // The reading is of a control with those times, from one stretch to another. If it's of a whole
 // move, its size is the change in its own median between two stretches that are no closer together.
 // If not, a control that wasn't measured three times in each abstains. Otherwise, its size is the
-// change in its own median, unless there are jumps to leave out.
+// change in its own median, unless there are moves to leave out.
 pub spec fn is_reading_of(
   reading: Reading,
   times: [Time?],
   before: Stretch,
   after: Stretch,
-  has_jumps: Bool,
+  has_moves: Bool,
 ) -> Bool {
   size = reading.size
     else return reading.verdict is :unclear
-      and (has_jumps or not is_measured_in(times, before, after))
+      and (has_moves or not is_measured_in(times, before, after))
   if reading.is_of_whole_move { return is_size_around(size, times, before, after) }
-  is_measured_in(times, before, after) and (has_jumps or is_size_in(size, times, before, after))
+  is_measured_in(times, before, after) and (has_moves or is_size_in(size, times, before, after))
 }
 
 pub spec fn is_size_in(size: F64, times: [Time?], before: Stretch, after: Stretch) -> Bool {
@@ -150,38 +150,38 @@ pub spec fn is_read(
   control: Subject,
   before: Stretch,
   after: Stretch,
-  has_jumps: Bool,
+  has_moves: Bool,
   shift: F64,
 ) -> Bool {
   reading.control == control.name
     and (if is_within(control.series.times, before, after) {
-      is_reading_of(reading, control.series.times, before, after, has_jumps)
+      is_reading_of(reading, control.series.times, before, after, has_moves)
     })
     and if reading.verdict is :matched { reading.size is some(size) and follows(size, shift) }
 }
 
-// Compares each control with a shift. `jumps` are left out of a control's change, as they were from
-// the shift. Up to `moving` of the nearest builds on each side are in a move of the machine's, so
-// every view has to outnumber those.
+// Compares each control with a shift. The moves in `left_out` are taken from its change, as they
+// were from the shift. Up to `moving` of the nearest builds on each side are in a move of the
+// machine's, so every view has to outnumber those.
 pub fn read_controls(
   controls: [Subject],
   shift: Comparison,
-  jumps: [LeftOut] = [],
+  left_out: [LeftOut] = [],
   moving: Size = 0,
 ) -> List<Reading> {
   claim result.size == controls.size and every k, reading in result {
-    is_read(reading, controls[k], shift.before, shift.after, not jumps.is_empty(), shift.size)
+    is_read(reading, controls[k], shift.before, shift.after, not left_out.is_empty(), shift.size)
       and not reading.is_of_whole_move
   }
 
   if controls.is_empty() { return [] }
   builds = least_builds(shift, shift.options.min_builds + moving)
   own = sides(shift.series, shift.before, shift.after).views(builds)
-  controls.map(control => read_control(control, shift, own, jumps))
+  controls.map(control => read_control(control, shift, own, left_out))
 }
 
-fn read_control(control: Subject, shift: Comparison, own: Views, jumps: [LeftOut]) -> Reading {
-  claim is_read(result, control, shift.before, shift.after, not jumps.is_empty(), shift.size)
+fn read_control(control: Subject, shift: Comparison, own: Views, left_out: [LeftOut]) -> Reading {
+  claim is_read(result, control, shift.before, shift.after, not left_out.is_empty(), shift.size)
   claim not result.is_of_whole_move
 
   (before, after, options) = (shift.before, shift.after, shift.options)
@@ -195,17 +195,17 @@ fn read_control(control: Subject, shift: Comparison, own: Views, jumps: [LeftOut
   }
 
   var estimate = whole
-  for jump in jumps {
-    part = border_change(control.series, jump.before, jump.after, options.min_builds)
+  for move in left_out {
+    part = border_change(control.series, move.before, move.after, options.min_builds)
       else return unmeasured
 
-    estimate = if jump.is_reversed { estimate.plus(part) } else { estimate.minus(part) }
+    estimate = if move.is_reversed { estimate.plus(part) } else { estimate.minus(part) }
   }
 
   reading = reading_of(control.name, estimate, shift)
-  if jumps.is_empty() or reading.verdict is :unmatched | :partly_matched { return reading }
+  if left_out.is_empty() or reading.verdict is :unmatched | :partly_matched { return reading }
 
-  // The errors in measuring the jumps can hide a shortfall. So a control that's known to have
+  // The errors in measuring the moves can hide a shortfall. So a control that's known to have
   // fallen behind isn't let off for noise.
   if falls_behind(control.series, shift) {
     exact = Change { ..as_change(estimate), error: 0.0 }
@@ -218,8 +218,8 @@ fn read_control(control: Subject, shift: Comparison, own: Views, jumps: [LeftOut
     return reading
   }
 
-  // They can also hide a match. But if the control kept pace with the benchmark, jumps and all,
-  // then it felt them alike. So the benchmark's jumps can be left out of both, and those errors
+  // They can also hide a match. But if the control kept pace with the benchmark, moves and all,
+  // then it felt them alike. So the benchmark's moves can be left out of both, and those errors
   // cancel.
   lead = log_change(before, after).minus(whole)
   if reading.verdict is :unclear and lead.value.abs() <= agreement_errors * lead.error {

@@ -13,11 +13,11 @@ fn jumping(factor: F64, rise: F64) -> Series {
 
 // Reads a control across a gradual shift of that size, which runs across four jumps of 20%.
 // Measuring those makes the control's change uncertain by about 3%.
-fn read_across_jumps(size: F64, control: Series) -> (Verdict, Text) {
+fn read_across_moves(size: F64, control: Series) -> (Verdict, Text) {
   series = jumping(1.2, size)
   plain = divide(jumping(1.2, 0.0), 3)
   last = Stretch { ..plain[4], median: plain[4].median * (1.0 + size) }
-  jumps = List.filled_by(4, i => {
+  left_out = List.filled_by(4, i => {
     LeftOut { before: plain[i], after: plain[i + 1], error: 0.015, is_reversed: false }
   })
 
@@ -31,21 +31,21 @@ fn read_across_jumps(size: F64, control: Series) -> (Verdict, Text) {
     options: Options {},
   }
 
-  reading = read_controls([spin], shift, jumps)[0]
+  reading = read_controls([spin], shift, left_out)[0]
   (reading.verdict, (reading.size else panic("not measured")).abs().to_fixed(2))
 }
 
 test "a control that kept pace with the benchmark matches, though the jumps blur its change" {
-  expect read_across_jumps(0.08, jumping(1.2, 0.08)) == (:matched, "0.08")
-  expect read_across_jumps(0.08, jumping(1.2, 0.07)) == (:matched, "0.07")
+  expect read_across_moves(0.08, jumping(1.2, 0.08)) == (:matched, "0.08")
+  expect read_across_moves(0.08, jumping(1.2, 0.07)) == (:matched, "0.07")
 }
 
 test "one that fell behind excuses nothing" {
-  expect read_across_jumps(0.08, jumping(1.2, 0.05)) == (:unclear, "0.05")
-  expect read_across_jumps(0.08, jumping(1.2, 0.0)) == (:unclear, "0.00")
+  expect read_across_moves(0.08, jumping(1.2, 0.05)) == (:unclear, "0.05")
+  expect read_across_moves(0.08, jumping(1.2, 0.0)) == (:unclear, "0.00")
 }
 
 test "nor does one that only kept pace by jumping further" {
-  expect read_across_jumps(0.12, jumping(1.2 * (1.12).pow(0.25), 0.0)) == (:unmatched, "0.00")
-  expect read_across_jumps(0.02, jumping(1.2 * (1.02).pow(0.25), 0.0)) == (:unclear, "0.00")
+  expect read_across_moves(0.12, jumping(1.2 * (1.12).pow(0.25), 0.0)) == (:unmatched, "0.00")
+  expect read_across_moves(0.02, jumping(1.2 * (1.02).pow(0.25), 0.0)) == (:unclear, "0.00")
 }

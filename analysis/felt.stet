@@ -2,6 +2,7 @@
 // pieces.stet cuts up the history, and shares.stet adds up what the benchmark felt at each step.
 import ./blame { clear_errors }
 import ./controls { min_control_builds }
+import ./moves { max_builds }
 import ./noise { least_noise }
 import ./options { MinSize }
 import ./pieces { Piece, are_level, cut_into_pieces, parting_errors }
@@ -9,7 +10,6 @@ import ./series { Estimate, Series, has_same_logs, never_moves }
 import ./shares { Share, running_shares }
 import ./slowest { Level, Slowest }
 import ./stretches { Stretch, level_error, threshold }
-import ./transitions { max_builds }
 
 pub type Felt {
   // One for each piece.

@@ -1,7 +1,7 @@
 // Finds where a control is creeping by itself, which the benchmark clearly isn't going with.
 import ./blame { clear_errors }
+import ./moves { max_builds }
 import ./pieces { Both, Piece, unmoved }
-import ./transitions { max_builds }
 
 // A creep may bend, so a straight line is only trusted to within this share of its rise.
 const bend_share = 0.1

@@ -27,7 +27,7 @@ pub fn discount_lone_steps(
     Series(control.times[before.start..after.end]),
     Series(series.times[before.start..after.end]),
     options,
-    (first, last) => course.has_jump_in(before.start + first, before.start + last),
+    (first, last) => course.has_move_in(before.start + first, before.start + last),
   )
 
   own = sides(series, before, after).views(options.min_builds)
@@ -50,18 +50,18 @@ pub fn discount_lone_steps(
 }
 
 // Returns the logarithms of the control's times less its lone steps, and the error in those steps.
-// `has_jump_in(first, last)` says whether a jump is left out in those builds.
+// `has_move_in(first, last)` says whether a move is left out in those builds.
 fn without_lone_steps(
   control: Series,
   series: Series,
   options: Options,
-  has_jump_in: fn(Int, Int) -> Bool,
+  has_move_in: fn(Int, Int) -> Bool,
 ) -> (List<F64>, F64) {
   steady = divide(control, options.min_builds)
   var logs = List<F64>(), lone = Estimate { value: 0.0, error: 0.0 }
   for i, stretch in steady {
     if i > 0
-        and unfelt_part(control, series, steady[i - 1], stretch, options, has_jump_in)
+        and unfelt_part(control, series, steady[i - 1], stretch, options, has_move_in)
           is some(part) {
       lone = lone.plus(part)
     }
@@ -80,7 +80,7 @@ fn unfelt_part(
   before: Stretch,
   after: Stretch,
   options: Options,
-  has_jump_in: fn(Int, Int) -> Bool,
+  has_move_in: fn(Int, Int) -> Bool,
 ) -> Estimate? {
   if not onset.is_sudden(control, before, after) { return none }
 
@@ -88,9 +88,9 @@ fn unfelt_part(
   earlier = Stretch { ..before, end: onset.earliest(control, before, after) }
   later = Stretch { ..after, start: onset.latest(control, before, after) }
 
-  // However little of a jump the benchmark felt, the control's whole step is left out already.
+  // However little of a move the benchmark felt, the control's whole step is left out already.
   near = options.min_builds - 1
-  if has_jump_in(earlier.end - near, later.start + near) { return none }
+  if has_move_in(earlier.end - near, later.start + near) { return none }
 
   step = try border_change(control, earlier, later, options.min_builds)
   direction = if step.value > 0.0 { 1.0 } else { -1.0 }
@@ -100,7 +100,7 @@ fn unfelt_part(
   narrow = sides(series, earlier, later).change(least_view(options.min_builds))
   own = if most_moved(narrow, direction) < most_moved(wide, direction) { narrow } else { wide }
 
-  // A move beyond the minimum size is one of the machine's jumps, which are left out already.
+  // A change beyond the minimum size is one of the machine's moves, which are left out already.
   if direction * own.value.expm1() > options.min_size { return none }
 
   // Noise makes steps of a slope, so this has to be as clear as a border is.

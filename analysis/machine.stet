@@ -5,11 +5,11 @@ part of search
 // What a step does to a gradual shift of the machine's.
 type Role = adds | left_out | ends
 
-// `found` has the other gradual shifts. `whole` leaves out no jumps.
+// `found` has the other gradual shifts. `whole` leaves out no moves.
 fn machine_shifts(
   big_steps: [Shift?],
-  transitions: [Transition?],
-  jumps: [Jump?],
+  moves: [Move?],
+  effects: [MoveEffect?],
   found: [Shift],
   subject: Subject,
   whole: Course,
@@ -20,44 +20,44 @@ fn machine_shifts(
 
   proved require cover(steady, subject.series.times.size)
     and have_builds(controls, subject.series.times.size)
-  proved require big_steps.size == steady.size and jumps.size == steady.size
+  proved require big_steps.size == steady.size and effects.size == steady.size
   proved require every step, big in big_steps {
     big is not some(shift)
       or (step > 0
         and is_step(shift, steady[step - 1], steady[step])
         and is_sound(shift, subject, steady, controls, options)
         and is_plain(shift, subject, controls)
-        and (jumps[step] is none or shift.cause is :environment))
+        and (effects[step] is none or shift.cause is :environment))
   }
 
   claim every shift in result {
     is_machines_sum(shift, subject, steady, controls, options)
-      and takes_in_jump(shift, jumps, steady)
+      and takes_in_move(shift, effects, steady)
   }
 
   claim every shift in result {
     every i in 1..steady.size {
       if big_steps[i] is some(other) and not other.is_gradual and other.cause is not :environment {
-        jumps[i] is none
+        effects[i] is none
           and (steady[i].start < shift.before.end or shift.after.start < steady[i].start)
       }
     }
   }
 
   claim every i in 1..steady.size {
-    if big_steps[i] is some(step) and step.is_gradual and jumps[i] is not none {
+    if big_steps[i] is some(step) and step.is_gradual and effects[i] is not none {
       result.any(shift => takes_in(shift, steady[i - 1], steady[i]))
     }
   }
 
   stretches = whole.stretches
   is_move =
-    List.filled_by(stretches.size, to => jumps[to] is not none and not is_sudden(big_steps[to]))
+    List.filled_by(stretches.size, to => effects[to] is not none and not is_sudden(big_steps[to]))
   if not is_move.has(true) { return [] }
 
   var roles = List.filled_by(stretches.size, to => {
     if is_move[to] { return Role.adds }
-    if jumps[to] is not none or to == 0 { return Role.left_out }
+    if effects[to] is not none or to == 0 { return Role.left_out }
     if is_sudden(big_steps[to]) { return Role.ends }
 
     // In noise, some of the machine's steps can't be told from a creep. They still add up with the
@@ -70,8 +70,8 @@ fn machine_shifts(
     }
   })
 
-  cancel_undone(edit roles, jumps, big_steps, stretches, options.min_size)
-  sums = add_up(roles, is_move, transitions, subject, stretches, controls, options)
+  cancel_undone(edit roles, effects, big_steps, stretches, options.min_size)
+  sums = add_up(roles, is_move, moves, subject, stretches, controls, options)
   proof cover_is_ordered(stretches)
 
   // A step that's big enough is reported even if the controls don't follow the sum that it's in.
@@ -97,7 +97,7 @@ fn machine_shifts(
 fn add_up(
   roles: [Role],
   is_move: [Bool],
-  transitions: [Transition?],
+  moves: [Move?],
   subject: Subject,
   stretches: [Stretch],
   controls: [Subject],
@@ -113,10 +113,10 @@ fn add_up(
 
   others = List.filled_by(stretches.size, to => {
     if to == 0 or roles[to] is not :left_out { return none }
-    some(Jump.by(Estimate { ..log_change(stretches[to - 1], stretches[to]), error: 0.0 }))
+    some(MoveEffect.by(Estimate { ..log_change(stretches[to - 1], stretches[to]), error: 0.0 }))
   })
 
-  course = Course(stretches, others, transitions)
+  course = Course(stretches, others, moves)
   spans = gradual_spans(
     course,
     options.min_size,
@@ -192,17 +192,17 @@ spec fn is_sound(
 fn without_undone(
   shifts: [Shift],
   big_steps: [Shift?],
-  jumps: [Jump?],
+  effects: [MoveEffect?],
   stretches: [Stretch],
   min_size: MinSize,
 ) -> List<Shift> {
-  proved require big_steps.size == stretches.size and jumps.size == stretches.size
+  proved require big_steps.size == stretches.size and effects.size == stretches.size
   proved require each_apart(shifts)
   claim each_apart(result)
   claim every shift in result { shifts.any(other => identical(other, shift)) }
   claim every shift in shifts {
     result.any(other => identical(other, shift))
-      or has_no_big_step(shift, big_steps, jumps, stretches)
+      or has_no_big_step(shift, big_steps, effects, stretches)
   }
 
   var kept = List<Shift>()
@@ -211,22 +211,22 @@ fn without_undone(
       any i in 0..at { identical(shifts[i], earlier) }
     }
 
-    if not is_undone(shift, big_steps, jumps, stretches, min_size) { kept.push(shift) }
+    if not is_undone(shift, big_steps, effects, stretches, min_size) { kept.push(shift) }
   }
 
   kept
 }
 
-// Any big step in the shift is a jump.
+// Any big step in the shift is in a move.
 spec fn has_no_big_step(
   shift: Shift,
   big_steps: [Shift?],
-  jumps: [Jump?],
+  effects: [MoveEffect?],
   stretches: [Stretch],
 ) -> Bool {
-  every i in 1..min(stretches.size, min(big_steps.size, jumps.size)) {
+  every i in 1..min(stretches.size, min(big_steps.size, effects.size)) {
     not (shift.began <= stretches[i].start <= shift.after.start)
-      or jumps[i] is not none
+      or effects[i] is not none
       or big_steps[i] is none
   }
 }
@@ -236,22 +236,22 @@ spec fn has_no_big_step(
 fn is_undone(
   shift: Shift,
   big_steps: [Shift?],
-  jumps: [Jump?],
+  effects: [MoveEffect?],
   stretches: [Stretch],
   min_size: MinSize,
 ) -> Bool {
-  proved require big_steps.size == stretches.size and jumps.size == stretches.size
-  claim if result { has_no_big_step(shift, big_steps, jumps, stretches) }
+  proved require big_steps.size == stretches.size and effects.size == stretches.size
+  claim if result { has_no_big_step(shift, big_steps, effects, stretches) }
 
   if shift.cause is not :environment { return false }
   var net = 0.0, has_move = false
   for i in 1..stretches.size {
     is_inside = shift.began <= stretches[i].start <= shift.after.start
     if not is_inside { continue }
-    if jumps[i] is none and big_steps[i] is not none { return false }
+    if effects[i] is none and big_steps[i] is not none { return false }
     if is_sudden(big_steps[i]) { continue }
     net += log_change(stretches[i - 1], stretches[i]).value
-    has_move = has_move or jumps[i] is not none
+    has_move = has_move or effects[i] is not none
   }
 
   has_move and is_small(net, min_size)
@@ -261,7 +261,7 @@ fn is_undone(
 // sudden shift is among them, since that's left out.
 fn cancel_undone(
   edit roles: [Role],
-  jumps: [Jump?],
+  effects: [MoveEffect?],
   big_steps: [Shift?],
   stretches: [Stretch],
   min_size: MinSize,
@@ -271,8 +271,8 @@ fn cancel_undone(
     role is not :ends or not is_sudden(big_steps[step]) or roles[step] is :ends
   }
 
-  for to in 0..jumps.size {
-    steps = undone_by(jumps, to)
+  for to in 0..effects.size {
+    steps = undone_by(effects, to)
     small = steps.filter(step => not is_sudden(big_steps[step]))
     logs = small.map(step => log_change(stretches[step - 1], stretches[step]).value)
     (up, down) = (logs.sum(log => max(log, 0.0)), logs.sum(log => min(log, 0.0)))
@@ -298,14 +298,14 @@ fn cancel_undone(
 
 // If the machine is back at an earlier speed after this step, returns the steps that cancel,
 // without any that had cancelled already.
-fn undone_by(jumps: [Jump?], to: Size) -> List<Size> {
-  some(:back_to(from)) = jumps[to] else return []
+fn undone_by(effects: [MoveEffect?], to: Size) -> List<Size> {
+  some(:back_to(from)) = effects[to] else return []
   var steps: List<Size> = [to], step = to - 1
   while step > from {
-    if jumps[step] is some(:back_to(inner)) {
+    if effects[step] is some(:back_to(inner)) {
       step = inner
     } else {
-      if jumps[step] is not none { steps.push(step) }
+      if effects[step] is not none { steps.push(step) }
       step -= 1
     }
   }

@@ -3,11 +3,11 @@
 import ./blame { clear_errors }
 import ./controls { min_control_builds }
 import ./cuts { may_have_cut, propose_cuts }
+import ./moves { max_builds }
 import ./noise { least_noise, noise_of, wild_deviations }
 import ./series { Estimate, Series, median_error, noise_around }
 import ./stats
 import ./stretches { Stretch }
-import ./transitions { max_builds }
 
 // It takes `clear_errors` to show that the benchmark and the control have parted. Once that's
 // known, this many standard errors are enough to say how.

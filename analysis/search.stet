@@ -4,7 +4,8 @@ part machine
 import ./blame { Reading, cause_from }
 import ./course { Course }
 import ./fixes { is_sound_fix, mark_fixes }
-import ./jumps { Jump, is_small, measure_jumps }
+import ./move_effects { MoveEffect, is_small, measure_effects }
+import ./moves { Move, find_moves, have_builds }
 import ./noise { least_noise }
 import ./onset { Suspects }
 import ./options { MinSize, Options }
@@ -12,14 +13,13 @@ import ./series { Estimate, Subject }
 import ./shifts { Shift }
 import ./spans { Span, gradual_spans }
 import ./stretches { Stretch, change, cover, cover_is_ordered, log_change, threshold }
-import ./transitions { Transition, find_transitions, have_builds }
 import ./verdicts { Kind, fits, readings_of }
 import ./yardsticks { yardstick_change }
 import ../proofs/shift_terms {
   adds_steps, apart_in_any_order, are_all_apart, are_apart, are_at_moves, are_described,
-  are_whole_steps, crosses_jump, each_apart, evidence, has_every_step, is_attributed, is_between,
-  is_compared, is_machines, is_of, is_sized, keeps_descriptions, keeps_jumps, keeps_steps,
-  leave_out_jumps, leaves_out, miss_no_fix, takes_in,
+  are_whole_steps, crosses_move, each_apart, evidence, has_every_step, is_attributed, is_between,
+  is_compared, is_machines, is_of, is_sized, keeps_descriptions, keeps_moves, keeps_steps,
+  leave_out_moves, leaves_out, miss_no_fix, takes_in,
 }
 
 // Returns the shifts between a benchmark's stretches, oldest first. `control_shifts` has each
@@ -36,16 +36,16 @@ pub fn find_shifts(
   proved require cover(stretches, subject.series.times.size)
     and have_builds(controls, subject.series.times.size)
   claim every shift in result { is_between(shift, stretches, options.min_size) }
-  claim every shift in result { is_sized(shift, crosses_jump(shift, result, seen)) }
+  claim every shift in result { is_sized(shift, crosses_move(shift, result, seen)) }
   claim every shift in result { is_attributed(shift, subject.is_control, controls.size) }
   claim every shift in result {
     is_of(shift, subject)
-      and (subject.is_control or is_compared(shift, controls, crosses_jump(shift, result, seen)))
+      and (subject.is_control or is_compared(shift, controls, crosses_move(shift, result, seen)))
   }
 
   claim has_every_step(result, stretches, options.min_size)
   claim are_apart(result)
-  claim leave_out_jumps(result, seen, options.min_size)
+  claim leave_out_moves(result, seen, options.min_size)
   claim every shift in result {
     is_sound_fix(shift.fixed_at, shift, stretches, options.min_size)
   }
@@ -62,26 +62,26 @@ pub fn find_shifts(
     sudden[to] else big_step(subject, whole, to, controls, options)
   })
 
-  transitions = find_transitions(subject, stretches, big_steps, controls, options, to => {
+  moves = find_moves(subject, stretches, big_steps, controls, options, to => {
     step_shift(subject, whole, to, controls, options).cause
   })
 
-  jumps = measure_jumps(subject.series, stretches, transitions, options, to => {
-    if sudden[to] is not none or transitions[to] is not none { return none }
+  effects = measure_effects(subject.series, stretches, moves, options, to => {
+    if sudden[to] is not none or moves[to] is not none { return none }
     some(step_shift(subject, whole, to, controls, options).cause)
   })
 
-  candidates = gradual_shifts(sudden, jumps, transitions, subject, stretches, controls, options)
-  others = without_undone(candidates, big_steps, jumps, stretches, options.min_size)
-  gradual = others
-    + machine_shifts(big_steps, transitions, jumps, others, subject, whole, controls, options)
+  candidates = gradual_shifts(sudden, effects, moves, subject, stretches, controls, options)
+  others = without_undone(candidates, big_steps, effects, stretches, options.min_size)
+  gradual =
+    others + machine_shifts(big_steps, moves, effects, others, subject, whole, controls, options)
   proof cover_is_ordered(stretches)
   prove every i in 1..stretches.size {
     if sudden[i] is none and change(stretches[i - 1], stretches[i]).abs() >= options.min_size {
       gradual.any(shift => takes_in(shift, stretches[i - 1], stretches[i]))
     }
   } by {
-    cases jumps[i] is none
+    cases effects[i] is none
   }
 
   prove are_all_apart(sudden, gradual)
@@ -90,18 +90,18 @@ pub fn find_shifts(
     found is not some(shift) or (not shift.is_gradual and shift.began == stretches[step].start)
   }
 
-  prove every step, jump in jumps { jump is none or is_machines(step, shifts, seen) }
-  prove are_at_moves(jumps, shifts, seen)
+  prove every step, effect in effects { effect is none or is_machines(step, shifts, seen) }
+  prove are_at_moves(effects, shifts, seen)
   prove every shift in gradual {
-    is_plain(shift, subject, controls) or crosses_jump(shift, shifts, seen)
+    is_plain(shift, subject, controls) or crosses_move(shift, shifts, seen)
   }
 
   prove are_described(shifts, subject, stretches, controls, options.min_size)
-  prove leave_out_jumps(shifts, seen, options.min_size)
+  prove leave_out_moves(shifts, seen, options.min_size)
   marked = mark_fixes(shifts, subject.series, stretches, controls, options.min_size)
   proof keeps_descriptions(marked, shifts, subject, stretches, controls, options.min_size)
   proof keeps_steps(marked, shifts, stretches, options.min_size)
-  proof keeps_jumps(marked, shifts, subject, stretches, controls, options.min_size)
+  proof keeps_moves(marked, shifts, subject, stretches, controls, options.min_size)
   marked
 }
 
@@ -127,11 +127,11 @@ fn oldest_first(sudden: [Shift?], gradual: [Shift]) -> List<Shift> {
   ordered
 }
 
-// `sudden`, `jumps` and `transitions` each have an item for the step into each stretch.
+// `sudden`, `effects` and `moves` each have an item for the step into each stretch.
 fn gradual_shifts(
   sudden: [Shift?],
-  jumps: [Jump?],
-  transitions: [Transition?],
+  effects: [MoveEffect?],
+  moves: [Move?],
   subject: Subject,
   stretches: [Stretch],
   controls: [Subject],
@@ -139,12 +139,12 @@ fn gradual_shifts(
 ) -> List<Shift> {
   proved require cover(stretches, subject.series.times.size)
     and have_builds(controls, subject.series.times.size)
-  proved require jumps.size == stretches.size and spare_others(jumps, sudden)
+  proved require effects.size == stretches.size and spare_others(effects, sudden)
   claim every shift in result {
     is_between(shift, stretches, options.min_size)
       and is_attributed(shift, subject.is_control, controls.size)
       and shift.is_gradual
-      and leaves_out(shift, jumps, stretches)
+      and leaves_out(shift, effects, stretches)
   }
 
   claim every shift in result {
@@ -152,12 +152,12 @@ fn gradual_shifts(
   }
 
   claim every shift in result {
-    is_plain(shift, subject, controls) or takes_in_jump(shift, jumps, stretches)
+    is_plain(shift, subject, controls) or takes_in_move(shift, effects, stretches)
   }
 
   claim every i in 1..stretches.size {
     if sudden[i] is none
-        and jumps[i] is none
+        and effects[i] is none
         and change(stretches[i - 1], stretches[i]).abs() >= options.min_size {
       result.any(shift => takes_in(shift, stretches[i - 1], stretches[i]))
     }
@@ -175,7 +175,7 @@ fn gradual_shifts(
     }
   }
 
-  course = Course(stretches, jumps, transitions)
+  course = Course(stretches, effects, moves)
   spans = gradual_spans(course, options.min_size, threshold(subject.series), to => {
     sudden[to] is not none
   })
@@ -186,16 +186,16 @@ fn gradual_shifts(
   shifts
 }
 
-// There's no jump at a sudden shift that isn't the environment's.
-spec fn spare_others(jumps: [Jump?], sudden: [Shift?]) -> Bool {
-  jumps.size == sudden.size and every step, jump in jumps {
-    jump is none or sudden[step] is not some(shift) or shift.cause is :environment
+// There's no move at a sudden shift that isn't the environment's.
+spec fn spare_others(effects: [MoveEffect?], sudden: [Shift?]) -> Bool {
+  effects.size == sudden.size and every step, effect in effects {
+    effect is none or sudden[step] is not some(shift) or shift.cause is :environment
   }
 }
 
-spec fn takes_in_jump(shift: Shift, jumps: [Jump?], stretches: [Stretch]) -> Bool {
-  any i in 1..min(stretches.size, jumps.size) {
-    jumps[i] is not none and takes_in(shift, stretches[i - 1], stretches[i])
+spec fn takes_in_move(shift: Shift, effects: [MoveEffect?], stretches: [Stretch]) -> Bool {
+  any i in 1..min(stretches.size, effects.size) {
+    effects[i] is not none and takes_in(shift, stretches[i - 1], stretches[i])
   }
 }
 
@@ -208,7 +208,9 @@ fn big_step(
   options: Options,
 ) -> Shift? {
   proved require fits(course, controls)
-  claim if to > 0 and not course.is_jump(to) and course.size(to - 1, to).abs() >= options.min_size {
+  claim if to > 0
+      and not course.is_in_move(to)
+      and course.size(to - 1, to).abs() >= options.min_size {
     result is not none
   }
 
@@ -218,7 +220,7 @@ fn big_step(
       and describes_span(shift, course, Span { from: to - 1, to })
       and shift.size.abs() >= options.min_size
       and is_of(shift, subject)
-      and (course.is_jump(to) or is_plain(shift, subject, controls))
+      and (course.is_in_move(to) or is_plain(shift, subject, controls))
       and is_attributed(shift, subject.is_control, controls.size)
   }
 
@@ -257,7 +259,7 @@ fn sudden_shift(
       and describes_span(shift, course, Span { from: to - 1, to })
       and shift.size.abs() >= options.min_size
       and is_of(shift, subject)
-      and (course.is_jump(to) or is_plain(shift, subject, controls))
+      and (course.is_in_move(to) or is_plain(shift, subject, controls))
       and is_attributed(shift, subject.is_control, controls.size)
   }
 
@@ -298,7 +300,7 @@ fn shift_of(
   claim describes_span(result, course, span) and is_of(result, subject)
   claim result.is_gradual == (kind is not :sudden(_))
   claim subject.is_control or is_compared(result, controls, true)
-  claim if span.from < span.to and not course.has_jump(span.from, span.to) {
+  claim if span.from < span.to and not course.has_move(span.from, span.to) {
     is_plain(result, subject, controls)
   }
 

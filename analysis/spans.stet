@@ -9,9 +9,9 @@ const max_growth = 3
 // The run of steps from one stretch to a later one, by their positions.
 pub data Span { from: Size, to: Size }
 
-// Finds each run of steps that adds up to `min_size`, leaving out the machine's jumps. Its ends
+// Finds each run of steps that adds up to `min_size`, leaving out the machine's moves. Its ends
 // have to be `threshold` standard errors apart, as neighbors already are. `is_sudden(i)` says
-// whether step i is a sudden shift. That ends a span, unless it's a jump.
+// whether step i is a sudden shift. That ends a span, unless it's in a move.
 pub fn gradual_spans(
   course: Course,
   min_size: MinSize,
@@ -27,11 +27,11 @@ pub fn gradual_spans(
   }
 
   claim every span in result {
-    every step in span.from + 1..=span.to { not is_sudden(step) or course.is_jump(step) }
+    every step in span.from + 1..=span.to { not is_sudden(step) or course.is_in_move(step) }
   }
 
   claim every i in 1..course.stretches.size {
-    if not is_sudden(i) and not course.is_jump(i) and course.size(i - 1, i).abs() >= min_size {
+    if not is_sudden(i) and not course.is_in_move(i) and course.size(i - 1, i).abs() >= min_size {
       result.any(span => span.from < i <= span.to)
     }
   }
@@ -39,9 +39,9 @@ pub fn gradual_spans(
   var spans = List<Span>(), first = 0
   for to in 1..course.stretches.size {
     invariant first < to and every span in spans { span.to <= first }
-    invariant every step in first + 1..to { not is_sudden(step) or course.is_jump(step) }
+    invariant every step in first + 1..to { not is_sudden(step) or course.is_in_move(step) }
 
-    if is_sudden(to) and not course.is_jump(to) {
+    if is_sudden(to) and not course.is_in_move(to) {
       first = to
     } else if spans.last() is some(last)
         and last.to == first
@@ -69,7 +69,7 @@ fn span_ending_at(
     first <= span.from < to and span.to == to and span.is_big(course, min_size)
   }
 
-  claim if first < to and not course.is_jump(to) and course.size(to - 1, to).abs() >= min_size {
+  claim if first < to and not course.is_in_move(to) and course.size(to - 1, to).abs() >= min_size {
     result is not none
   }
 
@@ -81,7 +81,7 @@ fn span_ending_at(
     for earlier in reverse first..from {
       if span.grows_to(Span { ..span, from: earlier }, course, min_size) {
         span.from = earlier
-      } else if not course.is_jump(earlier + 1) {
+      } else if not course.is_in_move(earlier + 1) {
         break
       }
     }
@@ -92,7 +92,7 @@ fn span_ending_at(
   none
 }
 
-// What's left over when the machine comes back may have come at any jump since it went away. So a
+// What's left over when the machine comes back may have come at any move since it went away. So a
 // span that starts with that reaches back over them all, though to no earlier than `first`. It has
 // to stay clear of the noise, or no control with as much noise could match it.
 fn Span.with_whole_spell(self, course: Course, first: Size, min_size: MinSize) -> Span {
@@ -114,7 +114,7 @@ pub fn Span.is_big(self, course: Course, min_size: MinSize) -> Bool {
 }
 
 fn Span.is_clear(self, course: Course, threshold: F64) -> Bool {
-  if @to - @from == 1 and not course.is_jump(@to) { return true }
+  if @to - @from == 1 and not course.is_in_move(@to) { return true }
   change = course.change(@from, @to)
   change.size.log1p().abs() >= threshold * change.error
 }
@@ -124,9 +124,9 @@ fn Span.is_clear(self, course: Course, threshold: F64) -> Bool {
 fn Span.grows_to(self, longer: Span, course: Course, min_size: MinSize) -> Bool {
   (size, longer_size) = (course.size(@from, @to), course.size(longer.from, longer.to))
 
-  // Leaving out a jump is inexact, so what's gained across one has to be more than the error.
-  crosses_jump = course.has_jump(longer.from, @from) or course.has_jump(@to, longer.to)
-  margin = if crosses_jump { course.change(longer.from, longer.to).error } else { 0.0 }
+  // Leaving out a move is inexact, so what's gained across one has to be more than the error.
+  crosses_move = course.has_move(longer.from, @from) or course.has_move(@to, longer.to)
+  margin = if crosses_move { course.change(longer.from, longer.to).error } else { 0.0 }
   (if size > 0.0 { longer_size > size + margin } else { longer_size < size - margin })
     and longer.is_big(course, min_size)
     and longer.duration(course) <= max_growth * @duration(course)

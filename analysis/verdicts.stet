@@ -41,7 +41,7 @@ pub fn readings_of(
       controls[k],
       course.stretches[span.from],
       course.stretches[span.to],
-      not (span.from < span.to and not course.has_jump(span.from, span.to)),
+      not (span.from < span.to and not course.has_move(span.from, span.to)),
       course.size(span.from, span.to),
     )
   }
@@ -49,10 +49,10 @@ pub fn readings_of(
   (before, after) = (course.stretches[span.from], course.stretches[span.to])
   moved = course.change(span.from, span.to)
   shift = Comparison { series, before, after, size: moved.size, error: moved.error, options }
-  jumps = course.left_out(span.from, span.to)
-  ends_spell = jumps.any(jump => jump.is_reversed)
+  left_out = course.left_out(span.from, span.to)
+  ends_spell = left_out.any(move => move.is_reversed)
 
-  first = read_controls(controls, shift, jumps, builds_in_moves(series, course, span))
+  first = read_controls(controls, shift, left_out, builds_in_moves(series, course, span))
   readings = List.filled_by(controls.size, k => {
     read_whole_move(first[k], controls[k], shift, course.stretches, span, ends_spell)
       else match kind {
@@ -69,7 +69,7 @@ pub spec fn fits(course: Course, controls: [Subject]) -> Bool {
   controls.all(control => cover(course.stretches, control.series.times.size))
 }
 
-// A jump just outside the span may have been under way in its end stretches. This counts those
+// A move just outside the span may have been under way in its end stretches. This counts those
 // builds, on the side that has more.
 fn builds_in_moves(series: Series, course: Course, span: Span) -> Size {
   max(

@@ -8,13 +8,13 @@ import ./controls {
   Comparison, Sides, as_change, control_change, is_read, is_size_in, is_within, least_view,
   min_control_builds, sides,
 }
+import ./moves { is_one_way, max_builds }
 import ./onset { Suspects }
 import ./rest { find_move }
 import ./series { Series, Subject }
 import ./spans { Span }
 import ./stats
 import ./stretches { Stretch, cover, cover_is_ordered }
-import ./transitions { is_one_way, max_builds }
 
 // A control's reading across one quick move.
 data Look {

@@ -12,10 +12,10 @@ pub spec fn are_described(
   seen = evidence(subject, stretches, controls)
   every shift in shifts {
     is_between(shift, stretches, min_size)
-      and is_sized(shift, crosses_jump(shift, shifts, seen))
+      and is_sized(shift, crosses_move(shift, shifts, seen))
       and is_attributed(shift, subject.is_control, controls.size)
       and is_of(shift, subject)
-      and (subject.is_control or is_compared(shift, controls, crosses_jump(shift, shifts, seen)))
+      and (subject.is_control or is_compared(shift, controls, crosses_move(shift, shifts, seen)))
   }
 }
 
@@ -31,8 +31,8 @@ proof fn keeps_machines_steps(
   require differ_by_fixes(marked, shifts)
 
   claim every stretch in stretches {
-    marked.any(shift => is_sudden_jump(shift, stretch))
-      == shifts.any(shift => is_sudden_jump(shift, stretch))
+    marked.any(shift => is_sudden_move(shift, stretch))
+      == shifts.any(shift => is_sudden_move(shift, stretch))
   }
 
   claim every step in 0..stretches.size {
@@ -57,7 +57,7 @@ pub proof fn keeps_descriptions(
 
   keeps_machines_steps(marked, shifts, subject, stretches, controls)
   prove every i, shift in marked {
-    crosses_jump(shift, marked, seen) == crosses_jump(shifts[i], shifts, seen)
+    crosses_move(shift, marked, seen) == crosses_move(shifts[i], shifts, seen)
   }
 }
 
@@ -67,7 +67,7 @@ pub proof fn keeps_steps(marked: [Shift], shifts: [Shift], stretches: [Stretch],
   claim are_apart(marked) and has_every_step(marked, stretches, min_size)
 }
 
-pub proof fn keeps_jumps(
+pub proof fn keeps_moves(
   marked: [Shift],
   shifts: [Shift],
   subject: Subject,
@@ -77,7 +77,7 @@ pub proof fn keeps_jumps(
 ) {
   spec seen = evidence(subject, stretches, controls)
 
-  require differ_by_fixes(marked, shifts), leave_out_jumps(shifts, seen, min_size)
+  require differ_by_fixes(marked, shifts), leave_out_moves(shifts, seen, min_size)
 
-  claim leave_out_jumps(marked, seen, min_size)
+  claim leave_out_moves(marked, seen, min_size)
 }

@@ -55,7 +55,7 @@ spec fn is_read_of(history: History, controls: [Subject]) -> Bool {
                 times_alongside(control.series.times, history.times),
                 shift.before,
                 shift.after,
-                crosses_jump(shift, history.shifts, evidence_of(history, controls)),
+                crosses_move(shift, history.shifts, evidence_of(history, controls)),
               )
             }
         }))

@@ -5,11 +5,11 @@ import ../analysis/blame { Reading, follows, most_match }
 import ../analysis/controls { is_change_in, is_reading_of, is_size_in, is_within, never_changes }
 import ../analysis/course { size_without }
 import ../analysis/fixes { differ_by_fixes, is_plain_fix }
-import ../analysis/jumps { Jump, are_jumps_in }
+import ../analysis/move_effects { MoveEffect, are_effects_in }
+import ../analysis/moves { follow_nothing, is_followed, times_of }
 import ../analysis/series { Subject, Time, never_moves }
 import ../analysis/shifts { Shift }
 import ../analysis/stretches { Stretch, change }
-import ../analysis/transitions { follow_nothing, is_followed, times_of }
 import ../analysis/yardsticks { is_yardstick_change }
 
 // The shift goes from one of these stretches to a later one, within the builds to suspect. Its
@@ -31,9 +31,9 @@ pub spec fn is_of(shift: Shift, subject: Subject) -> Bool {
 
 // A shift's size is the change between its stretches' medians, unless it takes in a move of the
 // machine's.
-pub spec fn is_sized(shift: Shift, has_jumps: Bool) -> Bool {
+pub spec fn is_sized(shift: Shift, has_moves: Bool) -> Bool {
   identical(shift.size, (shift.after.median - shift.before.median) / shift.before.median)
-    or has_jumps
+    or has_moves
 }
 
 // What a benchmark's shifts were found from. `controls` has each control's times.
@@ -45,7 +45,7 @@ pub spec data Evidence {
 }
 
 // The shift is gradual, and takes in a step that's the machine's.
-pub spec fn crosses_jump(shift: Shift, shifts: [Shift], seen: Evidence) -> Bool {
+pub spec fn crosses_move(shift: Shift, shifts: [Shift], seen: Evidence) -> Bool {
   shift.is_gradual and any step in 1..seen.stretches.size {
     takes_in(shift, seen.stretches[step - 1], seen.stretches[step])
       and is_machines(step, shifts, seen)
@@ -57,33 +57,33 @@ pub spec fn is_machines(step: Int, shifts: [Shift], seen: Evidence) -> Bool {
   0 <= step < seen.stretches.size
     and (seen.is_control
       or is_followed(step, seen.times, seen.stretches, seen.controls)
-      or shifts.any(shift => is_sudden_jump(shift, seen.stretches[step])))
+      or shifts.any(shift => is_sudden_move(shift, seen.stretches[step])))
 }
 
-spec fn is_sudden_jump(shift: Shift, into: Stretch) -> Bool {
+spec fn is_sudden_move(shift: Shift, into: Stretch) -> Bool {
   not shift.is_gradual and shift.cause is :environment and shift.began == into.start
 }
 
-// There's a jump at each of the shifts that's sudden and the environment's, and only at steps that
-// are the machine's. Each gradual shift's size is the change in its medians with those jumps left
-// out, unless it's the environment's and adds up some of its steps.
-pub spec fn leave_out_jumps(shifts: [Shift], seen: Evidence, min_size: F64) -> Bool {
+// There's an effect at each of the shifts that's sudden and the environment's, and only at steps
+// that are the machine's. Each gradual shift's size is the change in its medians with those effects
+// left out, unless it's the environment's and adds up some of its steps.
+pub spec fn leave_out_moves(shifts: [Shift], seen: Evidence, min_size: F64) -> Bool {
   opaque
-  any jumps: List<Jump?> {
-    are_jumps_in(jumps, seen.times, seen.stretches, min_size)
-      and are_at_moves(jumps, shifts, seen)
+  any effects: List<MoveEffect?> {
+    are_effects_in(effects, seen.times, seen.stretches, min_size)
+      and are_at_moves(effects, shifts, seen)
       and shifts.all(shift => {
         not shift.is_gradual
-          or leaves_out(shift, jumps, seen.stretches)
+          or leaves_out(shift, effects, seen.stretches)
           or (shift.cause is :environment and adds_steps(shift, seen.stretches))
       })
   }
 }
 
-pub spec fn are_at_moves(jumps: [Jump?], shifts: [Shift], seen: Evidence) -> Bool {
-  jumps.size == seen.stretches.size and every step, jump in jumps {
-    if jump is none {
-      not shifts.any(shift => is_sudden_jump(shift, seen.stretches[step]))
+pub spec fn are_at_moves(effects: [MoveEffect?], shifts: [Shift], seen: Evidence) -> Bool {
+  effects.size == seen.stretches.size and every step, effect in effects {
+    if effect is none {
+      not shifts.any(shift => is_sudden_move(shift, seen.stretches[step]))
     } else {
       is_machines(step, shifts, seen)
     }
@@ -93,25 +93,25 @@ pub spec fn are_at_moves(jumps: [Jump?], shifts: [Shift], seen: Evidence) -> Boo
 // The shift's size is the change in its medians, less the whole of any steps that it leaves out.
 pub spec fn adds_steps(shift: Shift, stretches: [Stretch]) -> Bool {
   opaque
-  identical(shift.size, change(shift.before, shift.after)) or any jumps: List<Jump?> {
-    are_whole_steps(jumps, stretches) and leaves_out(shift, jumps, stretches)
+  identical(shift.size, change(shift.before, shift.after)) or any effects: List<MoveEffect?> {
+    are_whole_steps(effects, stretches) and leaves_out(shift, effects, stretches)
   }
 }
 
-pub spec fn are_whole_steps(jumps: [Jump?], stretches: [Stretch]) -> Bool {
-  jumps.size == stretches.size and every step, jump in jumps {
-    jump is none
+pub spec fn are_whole_steps(effects: [MoveEffect?], stretches: [Stretch]) -> Bool {
+  effects.size == stretches.size and every step, effect in effects {
+    effect is none
       or (step > 0
-        and jump is some(:by(moved))
+        and effect is some(:by(moved))
         and identical(moved.value, stretches[step].median.ln() - stretches[step - 1].median.ln()))
   }
 }
 
-pub spec fn leaves_out(shift: Shift, jumps: [Jump?], stretches: [Stretch]) -> Bool {
+pub spec fn leaves_out(shift: Shift, effects: [MoveEffect?], stretches: [Stretch]) -> Bool {
   any to in 0..stretches.size {
     identical(shift.after, stretches[to]) and any from in 0..to {
       identical(shift.before, stretches[from])
-        and identical(shift.size, size_without(jumps, stretches, from, to))
+        and identical(shift.size, size_without(effects, stretches, from, to))
     }
   }
 }
@@ -174,11 +174,11 @@ pub spec fn is_attributed(shift: Shift, is_control: Bool, control_count: Int) ->
 }
 
 // The shift has a reading of each control in turn, from its own stretches.
-pub spec fn is_compared(shift: Shift, controls: [Subject], has_jumps: Bool) -> Bool {
+pub spec fn is_compared(shift: Shift, controls: [Subject], has_moves: Bool) -> Bool {
   shift.controls.size == controls.size and every k, control in controls {
     shift.controls[k].control == control.name
       and if is_within(control.series.times, shift.before, shift.after) {
-        is_reading_of(shift.controls[k], control.series.times, shift.before, shift.after, has_jumps)
+        is_reading_of(shift.controls[k], control.series.times, shift.before, shift.after, has_moves)
       }
   }
 }

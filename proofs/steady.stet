@@ -103,5 +103,5 @@ proof fn needs_just_medians(history: History, seen: Evidence, options: Options) 
   require every shift in history.shifts { is_read_in(shift, history.shifts, seen) }
   claim goes_by_medians(history, options)
 
-  crosses_no_jump(history.shifts, seen)
+  crosses_no_move(history.shifts, seen)
 }

@@ -19,26 +19,26 @@ pub spec fn is_read_in(shift: Shift, shifts: [Shift], seen: Evidence) -> Bool {
       seen.controls[k],
       shift.before,
       shift.after,
-      crosses_jump(shift, shifts, seen),
+      crosses_move(shift, shifts, seen),
     )
   }
 }
 
-pub proof fn crosses_no_jump(shifts: [Shift], seen: Evidence) {
+pub proof fn crosses_no_move(shifts: [Shift], seen: Evidence) {
   require not seen.is_control and are_steady(seen.controls)
   require every shift in shifts {
     is_attributed(shift, false, seen.controls.size) and is_read_in(shift, shifts, seen)
   }
 
   claim every shift in shifts {
-    not crosses_jump(shift, shifts, seen)
+    not crosses_move(shift, shifts, seen)
       and shift.cause is not :environment
       and shift.controls.all(reading => is_still(reading))
   }
 
   // A sudden shift leaves nothing out, so none is the environment's. Then nor is any step.
   prove every shift in shifts {
-    crosses_jump(shift, shifts, seen)
+    crosses_move(shift, shifts, seen)
       or (shift.cause is not :environment and shift.controls.all(reading => is_still(reading)))
   } by {
     is_not_excused(shift, seen.controls)

@@ -1,13 +1,13 @@
-fn jump(own: F64, controls: F64, error: F64 = 0.002) -> Measured {
+fn moved(own: F64, controls: F64, error: F64 = 0.002) -> Measured {
   Measured { own: Estimate { value: own, error }, controls }
 }
 
-// Whether the second of two jumps takes the machine back to where it was before the first.
+// Whether the second of two moves takes the machine back to where it was before the first.
 fn is_return(own: F64, controls: F64) -> Bool {
-  jump(own, controls).undoes([jump(0.2, 0.2)], 0.05) is not none
+  moved(own, controls).undoes([moved(0.2, 0.2)], 0.05) is not none
 }
 
-test "a jump undoes another if the benchmark is back, and the controls nearly are" {
+test "a move undoes another if the benchmark is back, and the controls nearly are" {
   expect is_return(-0.2, each(-0.2, -0.24, -0.16))
   expect not is_return(-0.2, each(-0.26, -0.14))
 }
@@ -18,7 +18,7 @@ test "or if the controls are back, wherever the benchmark is" {
 
 test "it doesn't if neither is quite back" { expect not is_return(-0.18, -0.18) }
 
-// Whether the jump hides a step of the code's. It comes after a step of that size, which is the
+// Whether the move hides a step of the code's. It comes after a step of that size, which is the
 // code's, and before one of 1% with that cause.
 fn hides(measured: Measured, beside: F64, next: Cause = :unknown) -> Bool {
   stretches = [0.0, beside, 0.3, 0.31].map(log => {
@@ -29,12 +29,12 @@ fn hides(measured: Measured, beside: F64, next: Cause = :unknown) -> Bool {
 }
 
 test "what the controls leave over is the code's, beside a step that's at least half as big" {
-  expect hides(jump(0.23, 0.2), each(0.016, 0.03, 0.045))
-  expect not hides(jump(0.23, 0.2), each(0.014, -0.03))
+  expect hides(moved(0.23, 0.2), each(0.016, 0.03, 0.045))
+  expect not hides(moved(0.23, 0.2), each(0.014, -0.03))
 }
 
 test "it isn't if it's within the noise, or big, or the machine is creeping there" {
-  expect not hides(jump(0.23, 0.2, error: 0.011), 0.03)
-  expect not hides(jump(0.26, 0.2), 0.04)
-  expect not hides(jump(0.23, 0.2), 0.03, next: :environment)
+  expect not hides(moved(0.23, 0.2, error: 0.011), 0.03)
+  expect not hides(moved(0.26, 0.2), 0.04)
+  expect not hides(moved(0.23, 0.2), 0.03, next: :environment)
 }

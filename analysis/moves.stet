@@ -25,34 +25,24 @@ const own_prominence = 1.0
 
 // The machine's move from one stretch to a later one, by their positions. It was under way in
 // builds start..end, and the controls' readings are from the builds on each side of those.
-pub data Transition { from: Size, to: Size, start: Size, end: Size, readings: List<Reading> = [] }
+pub data Move { from: Size, to: Size, start: Size, end: Size, readings: List<Reading> = [] }
 
 // These return the stretches that it's between, without the builds in which it was under way.
-pub fn Transition.before(self, first: Stretch) -> Stretch {
+pub fn Move.before(self, first: Stretch) -> Stretch {
   Stretch { ..first, end: max(min(first.end, @start), first.start) }
 }
 
-pub fn Transition.after(self, last: Stretch) -> Stretch {
+pub fn Move.after(self, last: Stretch) -> Stretch {
   Stretch { ..last, start: min(max(last.start, @end), last.end) }
 }
 
-// `log` is how far those times moved across the transition.
-pub spec fn is_change_across(
-  transition: Transition,
-  times: [Time?],
-  stretches: [Stretch],
-  log: F64,
-) -> Bool {
-  transition.from < transition.to < stretches.size
-    and is_change_in(
-      times,
-      transition.before(stretches[transition.from]),
-      transition.after(stretches[transition.to]),
-      log,
-    )
+// `log` is how far those times went across the move.
+pub spec fn is_change_across(move: Move, times: [Time?], stretches: [Stretch], log: F64) -> Bool {
+  move.from < move.to < stretches.size
+    and is_change_in(times, move.before(stretches[move.from]), move.after(stretches[move.to]), log)
 }
 
-// The step is part of a transition, across which a control with one of those lists of times moved
+// The step is part of a move, across which a control with one of those lists of times moved
 // the same way as the benchmark, by at least half as much.
 pub spec fn is_followed(
   step: Int,
@@ -61,24 +51,22 @@ pub spec fn is_followed(
   controls: [[Time?]],
 ) -> Bool {
   opaque
-  any transition: Transition {
-    transition.from < step <= transition.to
-      and is_followed_across(transition, times, stretches, controls)
+  any move: Move {
+    move.from < step <= move.to and is_followed_across(move, times, stretches, controls)
   }
 }
 
 spec fn is_followed_across(
-  transition: Transition,
+  move: Move,
   times: [Time?],
   stretches: [Stretch],
   controls: [[Time?]],
 ) -> Bool {
   opaque
   any own: F64 {
-    is_change_across(transition, times, stretches, own) and any k in 0..controls.size {
+    is_change_across(move, times, stretches, own) and any k in 0..controls.size {
       any log: F64 {
-        is_change_across(transition, controls[k], stretches, log)
-          and follows(log.expm1(), own.expm1())
+        is_change_across(move, controls[k], stretches, log) and follows(log.expm1(), own.expm1())
       }
     }
   }
@@ -89,9 +77,9 @@ pub proof fn follow_nothing(step: Int, times: [Time?], stretches: [Stretch], con
   claim not is_followed(step, times, stretches, controls)
 
   prove every control in controls {
-    every transition: Transition {
+    every move: Move {
       every log: F64 {
-        if is_change_across(transition, control, stretches, log) { not (log < 0.0 or log > 0.0) }
+        if is_change_across(move, control, stretches, log) { not (log < 0.0 or log > 0.0) }
       }
     }
   } by {
@@ -107,25 +95,25 @@ pub spec fn have_builds(controls: [Subject], builds: Int) -> Bool {
   controls.all(control => control.series.times.size == builds)
 }
 
-// Each transition has a run of steps, and all of those are in one.
-pub spec fn are_runs(transitions: [Transition?]) -> Bool {
-  every step, found in transitions {
-    found is not some(transition)
-      or (transition.from < step <= transition.to < transitions.size
-        and every other in transition.from + 1..=transition.to { transitions[other] is not none })
+// Each move has a run of steps, and all of those are in one.
+pub spec fn are_runs(moves: [Move?]) -> Bool {
+  every step, found in moves {
+    found is not some(move)
+      or (move.from < step <= move.to < moves.size
+        and every other in move.from + 1..=move.to { moves[other] is not none })
   }
 }
 
-// Returns the transition that each step is part of, if any. `big_steps` has those that reach the
+// Returns the move that each step is part of, if any. `big_steps` has those that reach the
 // minimum size, and `cause_of(i)` is the cause of step i.
-pub fn find_transitions(
+pub fn find_moves(
   subject: Subject,
   stretches: [Stretch],
   big_steps: [Shift?],
   controls: [Subject],
   options: Options,
   cause_of: fn(Size) -> Cause,
-) -> List<Transition?> {
+) -> List<Move?> {
   proved require cover(stretches, subject.series.times.size)
     and have_builds(controls, subject.series.times.size)
   proved require big_steps.size == stretches.size and big_steps[0] is none
@@ -150,7 +138,7 @@ pub fn find_transitions(
   runs = short_runs(stretches, big_steps)
   alone = List.filled_by(stretches.size, to => {
     if to == 0 or not may_be_machines(big_steps[to]) { return none }
-    pinned_jump(big_steps, to, subject.series)
+    pinned_move(big_steps, to, subject.series)
       else quick_move(subject, stretches, to - 1, to, controls, options)
   })
 
@@ -162,7 +150,7 @@ pub fn find_transitions(
       and alone[from + 1..=to].any(step => step is none)
   })
 
-  var found = List<Transition?>.filled(stretches.size, none)
+  var found = List<Move?>.filled(stretches.size, none)
   for i, (from, to) in together + runs {
     invariant found.size == stretches.size and are_runs(found)
     invariant every step, other in found {
@@ -185,10 +173,10 @@ pub fn find_transitions(
   }
 
   // A sudden shift that's the environment's is one, even if the machine wasn't at rest around it.
-  List.filled_by(stretches.size, to => found[to] else jump(big_steps, to))
+  List.filled_by(stretches.size, to => found[to] else sudden_move(big_steps, to))
 }
 
-// Returns the first and last stretches of each run of steps that could be a transition, with the
+// Returns the first and last stretches of each run of steps that could be a move, with the
 // shortest runs first.
 fn short_runs(stretches: [Stretch], big_steps: [Shift?]) -> List<(Size, Size)> {
   proved require big_steps.size == stretches.size
@@ -234,18 +222,18 @@ fn has_codes_step(from: Size, to: Size, cause_of: fn(Size) -> Cause) -> Bool {
   false
 }
 
-fn jump(big_steps: [Shift?], to: Size) -> Transition? {
+fn sudden_move(big_steps: [Shift?], to: Size) -> Move? {
   shift = try big_steps[to]
   if shift.is_gradual or shift.cause is not :environment { return none }
   readings = shift.controls.filter(reading => not reading.is_of_whole_move)
-  Transition { from: to - 1, to, start: shift.began, end: shift.began, readings }
+  Move { from: to - 1, to, start: shift.began, end: shift.began, readings }
 }
 
 // A sudden shift that's pinned to one measured build has none to leave out on either side.
-fn pinned_jump(big_steps: [Shift?], to: Size, series: Series) -> Transition? {
+fn pinned_move(big_steps: [Shift?], to: Size, series: Series) -> Move? {
   shift = try big_steps[to]
   if series.measured_in(shift.earliest, shift.latest) > 0 { return none }
-  jump(big_steps, to)
+  sudden_move(big_steps, to)
 }
 
 fn quick_move(
@@ -255,20 +243,20 @@ fn quick_move(
   to: Size,
   controls: [Subject],
   options: Options,
-) -> Transition? {
+) -> Move? {
   proved require cover(stretches, subject.series.times.size)
     and have_builds(controls, subject.series.times.size)
   proved require from < to < stretches.size
-  claim if result is some(move) {
-    move.from == from
-      and move.to == to
+  claim if result is some(quick) {
+    quick.from == from
+      and quick.to == to
       and (subject.is_control or every step in from + 1..=to {
         is_followed(step, subject.series.times, stretches, times_of(controls))
       })
   }
 
   series = subject.series
-  var seen: Transition? = none
+  var seen: Move? = none
   if subject.is_control {
     seen = shown_by(series, series, stretches, from, to, options.min_builds)
   }
@@ -278,30 +266,29 @@ fn quick_move(
     seen = shown_by(control.series, series, stretches, from, to, options.min_builds)
   }
 
-  transition = try seen
-  (before, after) = (transition.before(stretches[from]), transition.after(stretches[to]))
+  move = try seen
+  (before, after) = (move.before(stretches[from]), move.after(stretches[to]))
   if prominence(series, before, after) < own_prominence { return none }
-  if subject.is_control { return transition }
+  if subject.is_control { return move }
 
-  readings = try matching_readings(transition, series, stretches, controls, options)
-  Transition { ..transition, readings }
+  readings = try matching_readings(move, series, stretches, controls, options)
+  Move { ..move, readings }
 }
 
 // Returns the controls' readings across a move, if they put it down to the environment.
 fn matching_readings(
-  transition: Transition,
+  move: Move,
   series: Series,
   stretches: [Stretch],
   controls: [Subject],
   options: Options,
 ) -> List<Reading>? {
   proved require cover(stretches, series.times.size) and have_builds(controls, series.times.size)
-  proved require transition.from < transition.to < stretches.size
-  claim result is none
-    or is_followed_across(transition, series.times, stretches, times_of(controls))
+  proved require move.from < move.to < stretches.size
+  claim result is none or is_followed_across(move, series.times, stretches, times_of(controls))
 
-  before = transition.before(stretches[transition.from])
-  after = transition.after(stretches[transition.to])
+  before = move.before(stretches[move.from])
+  after = move.after(stretches[move.to])
   own = try border_change(series, before, after, options.min_builds)
   size = as_change(own).size
   readings =
@@ -324,15 +311,15 @@ fn shown_by(
   from: Size,
   to: Size,
   min_builds: MinBuilds,
-) -> Transition? {
-  claim if result is some(move) { move.from == from and move.to == to }
+) -> Move? {
+  claim if result is some(shown) { shown.from == from and shown.to == to }
 
   (first, last) = (stretches[from], stretches[to])
   (start, end) = try find_move(control, first, last, log_change(first, last).value)
   if series.measured_in(start.latest, end.earliest) >= max_builds { return none }
 
-  transition = Transition { from, to, start: start.earliest, end: end.latest }
-  (before, after) = (transition.before(first), transition.after(last))
+  move = Move { from, to, start: start.earliest, end: end.latest }
+  (before, after) = (move.before(first), move.after(last))
   is_shown = is_mostly_kept(before, series)
     and is_mostly_kept(after, series)
     and prominence(control, before, after) >= control_prominence
@@ -343,7 +330,7 @@ fn shown_by(
     )
     and not end.is_far_from(onset.suspects(series, stretches[to - 1], last), series, min_builds)
 
-  if is_shown { transition } else { none }
+  if is_shown { move } else { none }
 }
 
 // Whether a stretch that's been cut short has most of its builds. If not, its median is in the

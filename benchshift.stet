@@ -293,9 +293,9 @@ fn Benchmark.subject(self, rule: WarmUp) -> Subject {
 
   var times = List<Time?>(), discarded = List<Size>()
   for build in 0..@measurements.size {
-    level = @level_in(build, rule)
-    times.push(level?.time)
-    discarded.push(level?.discarded else 0)
+    warm = @time_in(build, rule)
+    times.push(warm?.time)
+    discarded.push(warm?.discarded else 0)
   }
 
   if times.all(time => time is none) { fail @problem(:never_measured) }
@@ -303,17 +303,17 @@ fn Benchmark.subject(self, rule: WarmUp) -> Subject {
 }
 
 // Returns none if the benchmark wasn't run in that build.
-fn Benchmark.level_in(self, build: Size, rule: WarmUp) -> warm_up.Level? {
+fn Benchmark.time_in(self, build: Size, rule: WarmUp) -> warm_up.WarmTime? {
   claim succeeds == can_reduce(@measurements[build], rule)
   claim if succeeds {
     is_warm_time(result?.time, result?.discarded else 0, @measurements[build], rule)
-      and identical(result, warm_up.level_of(@measurements[build], rule))
+      and identical(result, warm_up.without_warm_up(@measurements[build], rule))
   }
 
   timings = @measurements[build]
   if timings.is_empty() { return none }
   if timings.any(timing => Time.of(timing) is none) { fail @problem(:bad_timing(build)) }
-  warm_up.level_of(timings, rule) else fail @problem(:only_warm_up(build))
+  warm_up.without_warm_up(timings, rule) else fail @problem(:only_warm_up(build))
 }
 
 fn Benchmark.problem(self, reason: Reason) -> Problem { Problem { benchmark: @name, reason } }
@@ -340,7 +340,7 @@ spec fn can_reduce(timings: [F64], rule: WarmUp) -> Bool {
 
 // The time that a usable benchmark has in each build.
 spec fn warm_times(benchmark: Benchmark, rule: WarmUp) -> [Time?] {
-  benchmark.measurements.map(timings => Time.of(try warm_up.level_of(timings, rule)?.time))
+  benchmark.measurements.map(timings => Time.of(try warm_up.without_warm_up(timings, rule)?.time))
 }
 
 pub spec fn are_warm_times(

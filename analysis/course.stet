@@ -7,14 +7,18 @@ import ./moves { Move }
 import ./series { Estimate }
 import ./stretches { Stretch, change, log_change }
 
-pub type Course { pub readonly stretches: List<Stretch>, points: List<Point>, moves: List<Move?> }
+pub type Course {
+  pub readonly stretches: List<Stretch>,
+  states: List<MachineState>,
+  moves: List<Move?>,
+}
   // Only a move changes what the machine has done.
-  claim every to, point in @points {
-    every from in point.last_move..to { @points[from].standing == point.standing }
+  claim every to, state in @states {
+    every from in state.last_move..to { @states[from].standing == state.standing }
   }
 
 // What the machine had done by one stretch.
-data Point {
+data MachineState {
   // The latest step that was in a move, or 0 if there's been none.
   last_move: Size = 0,
   // The stretch whose speed that move went back to, if it did.
@@ -81,34 +85,38 @@ pub fn Course.new(stretches: [Stretch], effects: [MoveEffect?], moves: [Move?] =
     every step in result.last_move(to) + 1..=to { effects[step] is none }
   }
 
-  var points: List<Point> = [Point {}]
+  var states: List<MachineState> = [MachineState {}]
   for step in 1..stretches.size {
-    invariant points.size == step and every to, point in points {
-      every from in point.last_move..to { points[from].standing == point.standing }
+    invariant states.size == step and every to, state in states {
+      every from in state.last_move..to { states[from].standing == state.standing }
     }
 
-    invariant every at, point in points {
-      identical(point.machine, machine_at(stretches, effects, at))
+    invariant every at, state in states {
+      identical(state.machine, machine_at(stretches, effects, at))
     }
 
-    invariant every at, point in points {
-      every later in point.last_move + 1..=at { effects[later] is none }
+    invariant every at, state in states {
+      every later in state.last_move + 1..=at { effects[later] is none }
     }
 
-    points.push(match effects[step] {
-      none => points[step - 1]
-      some(:midway) => Point { ..points[step - 1], last_move: step, is_midway: true }
-      some(:back_to(stretch)) => Point { ..points[stretch], last_move: step, back_to: stretch }
+    states.push(match effects[step] {
+      none => states[step - 1]
+      some(:midway) => MachineState { ..states[step - 1], last_move: step, is_midway: true }
+      some(:back_to(stretch)) => MachineState {
+        ..states[stretch],
+        last_move: step,
+        back_to: stretch,
+      }
       some(:by(moved)) => {
         ratio = factor(moved, stretches[step - 1], stretches[step])
-        machine = points[step - 1].machine * ratio
-        is_precise = points[step - 1].is_precise and is_normal(ratio) and is_normal(machine)
-        Point { last_move: step, standing: step, error: moved.error, machine, is_precise }
+        machine = states[step - 1].machine * ratio
+        is_precise = states[step - 1].is_precise and is_normal(ratio) and is_normal(machine)
+        MachineState { last_move: step, standing: step, error: moved.error, machine, is_precise }
       }
     })
   }
 
-  Course { stretches, points, moves }
+  Course { stretches, states, moves }
 }
 
 // Starting from the medians keeps this exact when the machine made the whole step, so that a total
@@ -119,7 +127,7 @@ fn factor(moved: Estimate, before: Stretch, after: Stretch) -> F64 {
 
 fn is_normal(ratio: F64) -> Bool { F64.smallest_normal() <= ratio <= F64.max_value() }
 
-pub fn Course.last_move(self, at: Size) -> Size { @points[at].last_move }
+pub fn Course.last_move(self, at: Size) -> Size { @states[at].last_move }
 
 // Whether any step on the way from one stretch to a later one is in a move.
 pub fn Course.has_move(self, from: Size, to: Size) -> Bool { @last_move(to) > from }
@@ -137,8 +145,8 @@ pub fn Course.has_move_in(self, first: Int, last: Int) -> Bool {
 // stretch.
 pub fn Course.back_to(self, step: Size) -> Size? {
   var last = step
-  while @points[last].is_midway { last += 1 }
-  if @is_in_move(step) { @points[last].back_to } else { none }
+  while @states[last].is_midway { last += 1 }
+  if @is_in_move(step) { @states[last].back_to } else { none }
 }
 
 // Returns a stretch without its last builds, if the machine had begun a move in them.
@@ -167,12 +175,12 @@ pub fn Course.size(self, from: Size, to: Size) -> F64 {
 // if either stretch is partway through one.
 pub fn Course.can_measure(self, from: Size, to: Size) -> Bool {
   not @has_move(from, to)
-    or (@points[from].has_level() and @points[to].has_level() and @level(to).is_finite())
+    or (@states[from].has_level() and @states[to].has_level() and @level(to).is_finite())
 }
 
-fn Point.has_level(self) -> Bool { @is_precise and not @is_midway }
+fn MachineState.has_level(self) -> Bool { @is_precise and not @is_midway }
 
-fn Course.level(self, at: Size) -> F64 { @stretches[at].median / @points[at].machine }
+fn Course.level(self, at: Size) -> F64 { @stretches[at].median / @states[at].machine }
 
 // Returns that change with its error, which grows with each move that has to be measured.
 pub fn Course.change(self, from: Size, to: Size) -> Change {
@@ -186,19 +194,19 @@ pub fn Course.change(self, from: Size, to: Size) -> Change {
 pub fn Course.left_out(self, from: Size, to: Size) -> List<LeftOut> {
   claim if from <= to and not @has_move(from, to) { result.is_empty() }
 
-  var found = List<LeftOut>(), earlier = @points[from].standing, later = @points[to].standing
+  var found = List<LeftOut>(), earlier = @states[from].standing, later = @states[to].standing
   while earlier != later {
     step = max(earlier, later)
     var start = step - 1
-    while @points[start].is_midway { start -= 1 }
+    while @states[start].is_midway { start -= 1 }
     found.push(LeftOut {
       before: @until_move(start),
       after: @since_move(step),
-      error: @points[step].error,
+      error: @states[step].error,
       is_reversed: step == earlier,
     })
 
-    previous = @points[start].standing
+    previous = @states[start].standing
     if step == earlier { earlier = previous } else { later = previous }
   }
 

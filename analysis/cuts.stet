@@ -19,16 +19,16 @@ const calm_share = 0.5
 data Candidate { start: Size, end: Size, cut: Size, score: F64 }
 
 // Returns the positions where a new level seems to begin, in order. Each piece between them has at
-// least `min_size` values, and each cut scored at least `threshold` standard errors.
-pub fn propose_cuts(values: [F64], min_size: Size, threshold: F64) -> List<Size> {
-  require min_size > 0
+// least `min_builds` values, and each cut scored at least `threshold` standard errors.
+pub fn propose_cuts(values: [F64], min_builds: Size, threshold: F64) -> List<Size> {
+  require min_builds > 0
 
-  if values.size / 2 < min_size { return [] }
+  if values.size / 2 < min_builds { return [] }
   noises = local_noises(values)
-  sums = running_sums(without_spikes(values, min_size, noises))
-  var candidates = windows(values.size, min_size)
+  sums = running_sums(without_spikes(values, min_builds, noises))
+  var candidates = windows(values.size, min_builds)
     .map(((start, end)) => best_cut(sums, start, end))
-    .filter(candidate => candidate.leaves(min_size) and candidate.is_clear(noises, threshold))
+    .filter(candidate => candidate.leaves(min_builds) and candidate.is_clear(noises, threshold))
 
   candidates.sort_by(candidate => -candidate.score)
 
@@ -39,15 +39,15 @@ pub fn propose_cuts(values: [F64], min_size: Size, threshold: F64) -> List<Size>
     if at == cuts.size or cuts[at] >= candidate.end { cuts.insert(at, candidate.cut) }
   }
 
-  if (cuts.first() else values.size) >= 2 * min_size
-      and has_short_start(values, min_size, noises[0], threshold) {
-    cuts.insert(0, min_size)
+  if (cuts.first() else values.size) >= 2 * min_builds
+      and has_short_start(values, min_builds, noises[0], threshold) {
+    cuts.insert(0, min_builds)
   }
 
   for i in 0..cuts.size {
     start = if i == 0 { 0 } else { cuts[i - 1] }
     end = if i == cuts.size - 1 { values.size } else { cuts[i + 1] }
-    cuts[i] = start + sharpened(values[start..end], cuts[i] - start, min_size, noises[cuts[i]])
+    cuts[i] = start + sharpened(values[start..end], cuts[i] - start, min_builds, noises[cuts[i]])
   }
 
   cuts
@@ -80,23 +80,23 @@ fn local_noises(values: [F64]) -> List<F64> {
 }
 
 // A first level that's only just long enough is flattened as a spike if it has an outlier. This
-// says whether the first `min_size` values have a level of their own. If the one at either end is
+// says whether the first `min_builds` values have a level of their own. If the one at either end is
 // at the next level, the others are just an excursion.
-fn has_short_start(values: [F64], min_size: Size, noise: F64, threshold: F64) -> Bool {
-  before = stats.median(values[..min_size])
-  after = stats.median(values[min_size..].first_items(2 * min_size - 1))
-  (after - before).abs() * (F64(min_size) / 2.0).sqrt() >= threshold * noise
-    and [values[0], values[min_size - 1]].all(end => {
+fn has_short_start(values: [F64], min_builds: Size, noise: F64, threshold: F64) -> Bool {
+  before = stats.median(values[..min_builds])
+  after = stats.median(values[min_builds..].first_items(2 * min_builds - 1))
+  (after - before).abs() * (F64(min_builds) / 2.0).sqrt() >= threshold * noise
+    and [values[0], values[min_builds - 1]].all(end => {
       misfit(end - before, noise) <= misfit(end - after, noise)
     })
 }
 
 // Flattening a spike that's near a step can move the step by a few builds. This returns the nearby
 // cut that best fits the real values.
-fn sharpened(values: [F64], cut: Size, min_size: Size, noise: F64) -> Size {
+fn sharpened(values: [F64], cut: Size, min_builds: Size, noise: F64) -> Size {
   (before, after) = (stats.median(values[..cut]), stats.median(values[cut..]))
-  first = max(cut - (min_size - 1), min_size)
-  last = min(cut + (min_size - 1), values.size - min_size)
+  first = max(cut - (min_builds - 1), min_builds)
+  last = min(cut + (min_builds - 1), values.size - min_builds)
 
   // Item i is the misfit that's added by cutting at first + i, and not at first.
   var costs: List<F64> = [0.0]
@@ -112,12 +112,12 @@ fn sharpened(values: [F64], cut: Size, min_size: Size, noise: F64) -> Size {
   best
 }
 
-// Flattens each excursion of fewer than `min_size` values, so that it can't drag a mean. A running
-// median of this width passes anything longer through, with its edges sharp.
-fn without_spikes(values: [F64], min_size: Size, noises: [F64]) -> List<F64> {
-  width = 2 * min_size - 1
+// Flattens each excursion of fewer than `min_builds` values, so that it can't drag a mean. A
+// running median of this width passes anything longer through, with its edges sharp.
+fn without_spikes(values: [F64], min_builds: Size, noises: [F64]) -> List<F64> {
+  width = 2 * min_builds - 1
   List.filled_by(values.size, i => {
-    first = (i - (min_size - 1)).clamp(0, values.size - width)
+    first = (i - (min_builds - 1)).clamp(0, values.size - width)
     around = stats.median(values[first..first + width])
     values[i].clamp(around - pull_deviations * noises[i], around + pull_deviations * noises[i])
   })
@@ -131,8 +131,8 @@ fn running_sums(values: [F64]) -> List<F64> {
 }
 
 // Returns windows from the smallest that can be cut, at every position, up to the whole history.
-fn windows(count: Size, min_size: Size) -> List<(Size, Size)> {
-  var found = List<(Size, Size)>(), width = 2 * min_size, stride = 1
+fn windows(count: Size, min_builds: Size) -> List<(Size, Size)> {
+  var found = List<(Size, Size)>(), width = 2 * min_builds, stride = 1
   while width < count {
     var start = 0
     while start + width < count {
@@ -167,6 +167,6 @@ fn Candidate.is_clear(self, noises: [F64], threshold: F64) -> Bool {
 
 // A cut that's too near its window's edge is left for another window to find. Settling for the best
 // one further in would put a cut where there's no step.
-fn Candidate.leaves(self, min_size: Size) -> Bool {
-  @cut - @start >= min_size and @end - @cut >= min_size
+fn Candidate.leaves(self, min_builds: Size) -> Bool {
+  @cut - @start >= min_builds and @end - @cut >= min_builds
 }

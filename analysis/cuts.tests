@@ -13,13 +13,13 @@ test "exact steps are all cut, at just the right places" (pieces: List<(Length, 
   expect propose_cuts(values, 3, 4.0) == steps
 }
 
-type MinSize = Int where 1 <= it <= 6
+type Least = Int where 1 <= it <= 6
 
-test "no piece is too short" (heights: List<u8>, min_size: MinSize) {
-  cuts = propose_cuts(heights.map(height => F64(height)), min_size, 0.5)
+test "no piece is too short" (heights: List<u8>, min_builds: Least) {
+  cuts = propose_cuts(heights.map(height => F64(height)), min_builds, 0.5)
   for i, cut in cuts {
-    expect cut - (if i == 0 { 0 } else { cuts[i - 1] }) >= min_size
-    expect heights.size - cut >= min_size
+    expect cut - (if i == 0 { 0 } else { cuts[i - 1] }) >= min_builds
+    expect heights.size - cut >= min_builds
   }
 }
 

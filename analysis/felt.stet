@@ -8,12 +8,12 @@ import ./options { MinSize }
 import ./pieces { Piece, are_level, cut_into_pieces, parting_errors }
 import ./series { Estimate, Series, has_same_logs, never_moves }
 import ./shares { Share, running_shares }
-import ./slowest { Level, Slowest }
+import ./slowest { CodeLevel, Slowest }
 import ./stretches { Stretch, level_error, threshold }
 
 pub type Felt {
   // One for each piece.
-  points: List<Point>,
+  checkpoints: List<Checkpoint>,
   // One for each of the benchmark's stretches.
   places: List<Place>,
   // The stretches at which the benchmark fell, and the control didn't clearly fall too.
@@ -21,7 +21,7 @@ pub type Felt {
 }
 
 // What the machine had done by one piece, in logarithms.
-data Point {
+data Checkpoint {
   // The control's level, and the benchmark's lead over it.
   control: Estimate,
   lead: Estimate,
@@ -34,7 +34,14 @@ data Point {
 // control wasn't run in it enough to have seen it, they're the slowest and the fastest of those
 // around it, and the code's level is only known to be between two. A brief stretch could be partway
 // through a quick move.
-data Place { is_seen: Bool, is_brief: Bool, from: Size, to: Size, least: Level, most: Level }
+data Place {
+  is_seen: Bool,
+  is_brief: Bool,
+  from: Size,
+  to: Size,
+  least: CodeLevel,
+  most: CodeLevel,
+}
 
 // Returns none if the control was hardly ever run.
 pub fn follow(control: Series, series: Series, stretches: [Stretch], min_size: MinSize) -> Felt? {
@@ -45,24 +52,24 @@ pub fn follow(control: Series, series: Series, stretches: [Stretch], min_size: M
   pieces = cut_into_pieces(control, own, stretches, threshold(series))
   if pieces.is_empty() { return none }
 
-  points = points_of(pieces, min_size)
-  places = stretches.map(stretch => place_of(stretch, control, pieces, points))
+  checkpoints = checkpoints_of(pieces, min_size)
+  places = stretches.map(stretch => place_of(stretch, control, pieces, checkpoints))
   var lone_falls = List<Size>()
   for to in 1..stretches.size {
-    step = points[places[to].to].control.minus(points[places[to - 1].from].control)
+    step = checkpoints[places[to].to].control.minus(checkpoints[places[to - 1].from].control)
     fell_too = step.value < 0.0 and step.is_clear()
     if stretches[to].median < stretches[to - 1].median and not fell_too { lone_falls.push(to) }
   }
 
-  Felt { points, places, lone_falls }
+  Felt { checkpoints, places, lone_falls }
 }
 
 // The control has one level throughout, and so has never moved.
-pub spec fn Felt.is_still(self) -> Bool { are_still(@points) }
+pub spec fn Felt.is_still(self) -> Bool { are_still(@checkpoints) }
 
-spec fn are_still(points: [Point]) -> Bool {
-  every point in points {
-    point.moves == 0 and identical(point.control.value, points[0].control.value)
+spec fn are_still(checkpoints: [Checkpoint]) -> Bool {
+  every checkpoint in checkpoints {
+    checkpoint.moves == 0 and identical(checkpoint.control.value, checkpoints[0].control.value)
   }
 }
 
@@ -73,7 +80,7 @@ pub fn Felt.has_seen(self, stretch: Size) -> Bool { @places[stretch].is_seen }
 pub fn Felt.change(self, from: Size, to: Size, min_size: MinSize) -> F64? {
   claim if @is_still() and result is some(log) { log == 0.0 }
 
-  (first, last) = (@points[@places[from].from], @points[@places[to].to])
+  (first, last) = (@checkpoints[@places[from].from], @checkpoints[@places[to].to])
   moved = last.control.minus(first.control)
   is_vague = clear_errors * moved.error > min_size
   if not first.has_moved_by(last) {
@@ -108,7 +115,7 @@ pub fn Felt.slowest_since(self, stretch: Size) -> Slowest {
 pub fn Felt.shows_way_back(self, from: Size, to: Size, edit slowest: Slowest) -> Bool {
   claim if @is_still() { result }
 
-  (first, last) = (@points[@places[from].from], @points[@places[to].to])
+  (first, last) = (@checkpoints[@places[from].from], @checkpoints[@places[to].to])
   if not first.has_moved_by(last) { return true }
   while slowest.next < to { slowest.add(@places[slowest.next].least) }
   if slowest.is_above(@places[to].most) { return true }
@@ -123,19 +130,24 @@ pub fn Felt.has_lone_fall(self, from: Size, to: Size) -> Bool {
   @lone_falls.get(next) is some(fall) and fall <= to
 }
 
-fn Point.has_moved_by(self, later: Point) -> Bool {
+fn Checkpoint.has_moved_by(self, later: Checkpoint) -> Bool {
   later.moves != @moves or later.control.minus(@control).is_clear()
 }
 
 // Returns the code's level, if the benchmark has that lead and the machine is as it was here.
-fn Point.level_at(self, lead: Estimate) -> Level {
-  Level {
+fn Checkpoint.level_at(self, lead: Estimate) -> CodeLevel {
+  CodeLevel {
     code: Estimate { ..lead, value: lead.value + @control.value - @total.felt - @total.beyond },
     lead: Estimate { ..lead, value: lead.value + @total.alone },
   }
 }
 
-fn place_of(stretch: Stretch, control: Series, pieces: [Piece], points: [Point]) -> Place {
+fn place_of(
+  stretch: Stretch,
+  control: Series,
+  pieces: [Piece],
+  checkpoints: [Checkpoint],
+) -> Place {
   (start, end) = (control.position(stretch.start), control.position(stretch.end))
   first = pieces.partition_point(piece => piece.end <= start)
   next = pieces.partition_point(piece => piece.start < end)
@@ -147,17 +159,17 @@ fn place_of(stretch: Stretch, control: Series, pieces: [Piece], points: [Point])
     nearest =
       List.filled_by(gaps.size, i => first + i).filter(i => gaps[i - first] <= least + least_noise)
     (from, to) = (nearest[nearest.size - 1], nearest[0])
-    level = points[to].level_at(points[to].lead)
+    level = checkpoints[to].level_at(checkpoints[to].lead)
     return Place { is_seen: true, is_brief, from, to, least: level, most: level }
   }
 
   low = max(first - 1, 0)
-  around = points[low..min(next + 1, points.size)]
+  around = checkpoints[low..min(next + 1, checkpoints.size)]
   order = around.sorted_indexes(
     (a, b) => (a.total.felt, a.control.value) < (b.total.felt, b.control.value)
   )
   own = Estimate { value: stretch.median.ln(), error: level_error(stretch) }
-  levels = around.map(point => point.level_at(own.minus(point.control)))
+  levels = around.map(checkpoint => checkpoint.level_at(own.minus(checkpoint.control)))
   codes = levels.map(level => level.code).sorted_by(code => code.value)
   leads = levels.map(level => level.lead).sorted_by(lead => lead.value)
   Place {
@@ -165,19 +177,19 @@ fn place_of(stretch: Stretch, control: Series, pieces: [Piece], points: [Point])
     is_brief,
     from: low + order[order.size - 1],
     to: low + order[0],
-    least: Level { code: codes[0], lead: leads[0] },
-    most: Level { code: codes[codes.size - 1], lead: leads[leads.size - 1] },
+    least: CodeLevel { code: codes[0], lead: leads[0] },
+    most: CodeLevel { code: codes[codes.size - 1], lead: leads[leads.size - 1] },
   }
 }
 
-fn points_of(pieces: [Piece], min_size: MinSize) -> List<Point> {
+fn checkpoints_of(pieces: [Piece], min_size: MinSize) -> List<Checkpoint> {
   claim if are_level(pieces) { are_still(result) }
 
   totals = running_shares(pieces, min_size)
-  var points = List<Point>(), moves = 0
+  var checkpoints = List<Checkpoint>(), moves = 0
   for i, piece in pieces {
     if i > 0 and pieces[i - 1].change_to(piece).control.is_clear() { moves += 1 }
-    points.push(Point {
+    checkpoints.push(Checkpoint {
       control: piece.control_level(),
       lead: piece.lead(),
       moves,
@@ -185,5 +197,5 @@ fn points_of(pieces: [Piece], min_size: MinSize) -> List<Point> {
     })
   }
 
-  points
+  checkpoints
 }

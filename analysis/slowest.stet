@@ -9,7 +9,7 @@ import ./series { Estimate }
 // benchmark felt of the machine. That's a judgment at each step, so its errors can add up. `lead`
 // is the benchmark's lead over the control, less what the control did by itself in between steps.
 // That doesn't stray, but it also falls if the control jumps up further than the benchmark.
-pub data Level { code: Estimate, lead: Estimate }
+pub data CodeLevel { code: Estimate, lead: Estimate }
 
 pub type Slowest {
   // The regression's own stretch, and the first one that hasn't been added.
@@ -22,7 +22,7 @@ pub type Slowest {
 // The stretches that are most surely slow, and those that have come after them.
 data Peak { slow: Estimate, later: Estimate? = none }
 
-pub fn Slowest.new(stretch: Size, level: Level) -> Slowest {
+pub fn Slowest.new(stretch: Size, level: CodeLevel) -> Slowest {
   Slowest {
     since: stretch,
     next: stretch + 1,
@@ -31,12 +31,12 @@ pub fn Slowest.new(stretch: Size, level: Level) -> Slowest {
   }
 }
 
-pub fn Slowest.add(edit self, level: Level) {
+pub fn Slowest.add(edit self, level: CodeLevel) {
   (@next, @code, @lead) = (@next + 1, @code.then(level.code), @lead.then(level.lead))
 }
 
 // Whether the next stretch is clearly faster by both measures, if it has that level.
-pub fn Slowest.is_above(self, level: Level) -> Bool {
+pub fn Slowest.is_above(self, level: CodeLevel) -> Bool {
   // An error is only estimated, so the bar rises faster than it would for a known one.
   errors = clear_errors + F64(@next - @since).ln() / 2.0
   @code.is_above(level.code, errors) and @lead.is_above(level.lead, errors)

@@ -1,4 +1,4 @@
-// Reduces one build's repeated measurements to a single level, leaving out the warm-up.
+// Reduces one build's repeated measurements to a single time, leaving out the warm-up.
 import ./stats
 
 // How to find the warm-up. `automatic` discards the slow measurements that a build starts with, up
@@ -10,18 +10,18 @@ const cold_deviations = 3.0
 
 // What one benchmark took in one build. `time` is the median of all but the first `discarded`
 // measurements.
-pub data Level { time: F64, discarded: Size }
+pub data WarmTime { time: F64, discarded: Size }
 
 // Returns none if there are no measurements, or if `first(n)` would discard them all.
-pub fn level_of(measurements: [F64], warm_up: WarmUp) -> Level? {
+pub fn without_warm_up(measurements: [F64], warm_up: WarmUp) -> WarmTime? {
   claim (result is none)
     == (measurements.size == 0 or warm_up is :first(n) and n >= measurements.size)
-  claim if result is some(level) {
-    level.discarded < measurements.size
-      and identical(level.time, stats.median(measurements[level.discarded..]))
+  claim if result is some(warm) {
+    warm.discarded < measurements.size
+      and identical(warm.time, stats.median(measurements[warm.discarded..]))
       and match warm_up {
-        :automatic => 2 * level.discarded <= measurements.size
-        :first(n) => level.discarded == n
+        :automatic => 2 * warm.discarded <= measurements.size
+        :first(n) => warm.discarded == n
       }
   }
 
@@ -32,7 +32,7 @@ pub fn level_of(measurements: [F64], warm_up: WarmUp) -> Level? {
   }
 
   if discarded >= measurements.size { return none }
-  Level { time: stats.median(measurements[discarded..]), discarded }
+  WarmTime { time: stats.median(measurements[discarded..]), discarded }
 }
 
 // The second half of the measurements shows what the benchmark takes once it has settled.

@@ -1,8 +1,6 @@
 // Decides whether a shift came from the code or from the environment.
+import ./estimates { Estimate, clear_errors }
 import ./options { MinSize }
-
-// A control's change counts as real from this many standard errors.
-pub const clear_errors = 3.0
 
 // How one control compares with a shift.
 pub type Verdict =
@@ -37,9 +35,6 @@ pub type Cause =
   // There's no control that can tell.
   | unknown
 
-// A change as a fraction of the earlier time, and the standard error of its logarithm.
-pub data Change { size: F64, error: F64 }
-
 // The control really moved, in the shift's direction and by at least half as much.
 pub spec fn follows(control: F64, shift: F64) -> Bool {
   if shift > 0.0 {
@@ -49,28 +44,34 @@ pub spec fn follows(control: F64, shift: F64) -> Bool {
   }
 }
 
-pub fn judge(shift: Change, control: Change, min_size: MinSize) -> Verdict {
+// Compares a control's change with a shift of that size, whose logarithm has that standard error.
+// Both sizes are taken just as they're reported, so that rounding can't make the verdict differ
+// from what a user sees.
+pub fn judge(shift: F64, error: F64, control: Estimate, min_size: MinSize) -> Verdict {
   // A control that didn't move with the shift never excuses it.
-  claim if result is :matched { follows(control.size, shift.size) }
+  claim if result is :matched { follows(control.size(), shift) }
 
   // One that clearly moved at least as far always does.
-  claim if control.is_clear()
-      and (0.0 < shift.size <= control.size or control.size <= shift.size < 0.0) {
+  claim if Estimate.of_size(control.size(), control.error).is_clear()
+      and (0.0 < shift <= control.size() or control.size() <= shift < 0.0) {
     result is :matched
   }
 
+  size = control.size()
+  reported = Estimate.of_size(size, control.error)
+
   // From here on, a positive amount is in the shift's direction.
-  is_slower = shift.size > 0.0
-  shortfall = toward(is_slower, shift.size.log1p() - control.size.log1p())
-  if control.is_clear() {
-    if reaches(is_slower, control.size, shift.size) { return :matched }
-    if is_halfway(control.size, shift.size) {
-      left_over = toward(is_slower, (shift.size - control.size) / (1.0 + control.size))
-      is_noise = shortfall < clear_errors * shift.error.hypot(control.error)
+  is_slower = shift > 0.0
+  shortfall = toward(is_slower, shift.log1p() - reported.value)
+  if reported.is_clear() {
+    if reaches(is_slower, size, shift) { return :matched }
+    if is_halfway(size, shift) {
+      left_over = toward(is_slower, (shift - size) / (1.0 + size))
+      is_noise = shortfall < clear_errors * error.hypot(control.error)
       return if left_over < min_size or is_noise { :matched } else { :partly_matched }
     }
 
-    if toward(is_slower, control.size) >= min_size { return :partly_matched }
+    if toward(is_slower, size) >= min_size { return :partly_matched }
   }
 
   if shortfall >= clear_errors * control.error { :unmatched } else { :unclear }
@@ -85,8 +86,6 @@ fn toward(is_slower: Bool, amount: F64) -> F64 {
 fn reaches(is_slower: Bool, size: F64, target: F64) -> Bool {
   if is_slower { size > 0.0 and size >= target } else { size < 0.0 and size <= target }
 }
-
-pub fn Change.is_clear(self) -> Bool { @size.log1p().abs() >= clear_errors * @error }
 
 // More of the controls matched the shift than fell short of it.
 pub spec fn most_match(readings: [Reading]) -> Bool {

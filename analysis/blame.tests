@@ -1,6 +1,6 @@
 // Judges changes that both have this error, with a minimum size of 5%.
 fn verdict(shift: F64, control: F64, error: F64 = 0.001) -> Verdict {
-  judge(Change { size: shift, error }, Change { size: control, error }, 0.05)
+  judge(shift, error, Estimate.of_size(control, error), 0.05)
 }
 
 test "a control that moved about as far, or further, matches" {

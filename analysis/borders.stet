@@ -1,8 +1,8 @@
 // Judges how much of a control's change the benchmark felt, at a border between two of its
 // stretches where the control has left it. The code may have made some of the benchmark's step
 // there, so the step is split into the creep on both sides and the jump that's left.
-import ./blame { Change, clear_errors, is_halfway, judge }
-import ./controls { as_change }
+import ./blame { is_halfway, judge }
+import ./estimates { clear_errors }
 import ./lone_creeps { lone_creep_into }
 import ./options { MinSize }
 import ./pieces { Both, Piece, parting_errors }
@@ -104,14 +104,14 @@ fn share_of_parting(step: Both, creep: Both, min_size: MinSize) -> Share {
 
 // Returns the share of a jump, of which the benchmark was seen to feel that much.
 fn share_of_jump(jump: Both, seen: F64, min_size: MinSize) -> Share {
-  (own, control) = (Change { size: jump.own.expm1(), error: 0.0 }, as_change(jump.control))
+  (own, control) = (jump.own.expm1(), jump.control)
 
   // A machine that got faster just as the code got slower may have hidden some of that.
-  felt = if own.size >= min_size and control.size < 0.0 { jump.control.value } else { seen }
+  felt = if own >= min_size and control.size() < 0.0 { control.value } else { seen }
 
   // If the control matches, then whatever more the benchmark did was the machine's too.
   Share {
     felt,
-    beyond: if judge(own, control, min_size) is :matched { jump.own - felt } else { 0.0 },
+    beyond: if judge(own, 0.0, control, min_size) is :matched { jump.own - felt } else { 0.0 },
   }
 }

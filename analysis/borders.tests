@@ -1,5 +1,5 @@
+import ./estimates { Estimate }
 import ./pieces { unmoved }
-import ./series { Estimate }
 
 // The benchmark and the control changed by those logarithms, give or take 0.01.
 fn both(own: F64, control: F64) -> Both {

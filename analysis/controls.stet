@@ -1,10 +1,9 @@
 // Measures how a control changed across another benchmark's shift.
-import ./blame { Change, Reading, Verdict, follows, judge }
+import ./blame { Reading, Verdict, follows, judge }
+import ./estimates { Estimate, estimate_level }
 import ./onset
 import ./options { MinBuilds, Options }
-import ./series {
-  Estimate, Series, Subject, Time, estimate_level, logs_of, never_moves, same_logs_of,
-}
+import ./series { Series, Subject, Time, logs_of, never_moves, same_logs_of }
 import ./stats
 import ./stretches { Stretch, log_change }
 
@@ -208,9 +207,8 @@ fn read_control(control: Subject, shift: Comparison, own: Views, left_out: [Left
   // The errors in measuring the moves can hide a shortfall. So a control that's known to have
   // fallen behind isn't let off for noise.
   if falls_behind(control.series, shift) {
-    exact = Change { ..as_change(estimate), error: 0.0 }
-    is_short =
-      judge(Change { size: shift.size, error: 0.0 }, exact, options.min_size) is not :matched
+    exact = Estimate { ..estimate, error: 0.0 }
+    is_short = judge(shift.size, 0.0, exact, options.min_size) is not :matched
     if reading.verdict is :matched and is_short {
       return Reading { ..reading, verdict: :partly_matched }
     }
@@ -243,16 +241,11 @@ fn falls_behind(control: Series, shift: Comparison) -> Bool {
 }
 
 fn reading_of(control: Str, estimate: Estimate, shift: Comparison) -> Reading {
-  moved = as_change(estimate)
-  Reading { control, size: moved.size, verdict: shift.verdict_on(moved) }
+  Reading { control, size: estimate.size(), verdict: shift.verdict_on(estimate) }
 }
 
-pub fn Comparison.verdict_on(self, control: Change) -> Verdict {
-  judge(Change { size: @size, error: @error }, control, @options.min_size)
-}
-
-pub fn as_change(estimate: Estimate) -> Change {
-  Change { size: estimate.value.expm1(), error: estimate.error }
+pub fn Comparison.verdict_on(self, control: Estimate) -> Verdict {
+  judge(@size, @error, control, @options.min_size)
 }
 
 // Returns how many builds a control has to hold a level for, across that shift. It may have moved

@@ -1,10 +1,9 @@
 // Follows a benchmark's level from stretch to stretch, leaving out the machine's moves. Step i is
 // the one into stretch i.
-import ./blame { Change }
 import ./controls { LeftOut }
+import ./estimates { Estimate }
 import ./move_effects { MoveEffect }
 import ./moves { Move }
-import ./series { Estimate }
 import ./stretches { Stretch, change, log_change }
 
 pub type Course {
@@ -182,11 +181,11 @@ fn MachineState.has_level(self) -> Bool { @is_precise and not @is_midway }
 
 fn Course.level(self, at: Size) -> F64 { @stretches[at].median / @states[at].machine }
 
-// Returns that change with its error, which grows with each move that has to be measured.
-pub fn Course.change(self, from: Size, to: Size) -> Change {
+// Estimates that change, with an error that grows with each move that has to be measured.
+pub fn Course.change(self, from: Size, to: Size) -> Estimate {
   var error = log_change(@stretches[from], @stretches[to]).error
   for move in @left_out(from, to) { error = error.hypot(move.error) }
-  Change { size: @size(from, to), error }
+  Estimate.of_size(@size(from, to), error)
 }
 
 // Returns the moves that `size` leaves out, so that the controls can leave out just the same.

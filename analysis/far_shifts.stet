@@ -1,7 +1,7 @@
 // Keeps a control from excusing a sudden shift with one that it made at another time. In noise, a
 // control's change is read from many builds, which can reach past such a shift.
 import ./blame { Reading, judge }
-import ./controls { Comparison, Sides, as_change, control_change, least_builds, sides }
+import ./controls { Comparison, Sides, control_change, least_builds, sides }
 import ./onset { Suspects }
 import ./series { Series }
 import ./shifts { Shift }
@@ -40,14 +40,14 @@ pub fn discount_far_shifts(
   if not (own.can_tell() and theirs.can_tell()) { return Reading { ..reading, verdict: :unclear } }
 
   views = own.views(least_builds(shift, options.min_builds))
-  moved = as_change(control_change(views, theirs))
+  moved = control_change(views, theirs)
 
   size = reading.size else panic("a control that matches has a size")
-  was_helped = (size - moved.size) * shift.size > 0.0
+  was_helped = (size - moved.size()) * shift.size > 0.0
   if not was_helped { return reading }
 
-  rest = as_change(own.change(max(own.before.size, own.after.size)))
-  match judge(rest, moved, options.min_size) {
+  rest = own.change(max(own.before.size, own.after.size))
+  match judge(rest.size(), rest.error, moved, options.min_size) {
     :matched => reading
     :partly_matched | :unmatched => Reading { ..reading, verdict: :partly_matched }
     :unclear => Reading { ..reading, verdict: :unclear }

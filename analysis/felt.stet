@@ -1,12 +1,12 @@
 // Says how far the machine has moved a benchmark from one stretch to another, going by one control.
 // pieces.stet cuts up the history, and shares.stet adds up what the benchmark felt at each step.
-import ./blame { clear_errors }
 import ./controls { min_control_builds }
+import ./estimates { Estimate, clear_errors }
 import ./moves { max_builds }
 import ./noise { least_noise }
 import ./options { MinSize }
 import ./pieces { Piece, are_level, cut_into_pieces, parting_errors }
-import ./series { Estimate, Series, has_same_logs, never_moves }
+import ./series { Series, has_same_logs, never_moves }
 import ./shares { Share, running_shares }
 import ./slowest { CodeLevel, Slowest }
 import ./stretches { Stretch, level_error, threshold }

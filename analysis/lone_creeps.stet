@@ -1,5 +1,5 @@
 // Finds where a control is creeping by itself, which the benchmark clearly isn't going with.
-import ./blame { clear_errors }
+import ./estimates { clear_errors }
 import ./moves { max_builds }
 import ./pieces { Both, Piece, unmoved }
 

@@ -1,11 +1,12 @@
 // Keeps a control from excusing a gradual shift with steps that it made by itself. Such a shift
 // spans many builds, so a control can jump partway for some reason that the benchmark never felt.
-import ./blame { Change, Reading, clear_errors }
+import ./blame { Reading }
 import ./controls { Comparison, Sides, border_change, control_change, least_view, sides }
 import ./course { Course }
+import ./estimates { Estimate, clear_errors }
 import ./onset
 import ./options { Options }
-import ./series { Estimate, Series }
+import ./series { Series }
 import ./stretches { Stretch, divide, threshold }
 
 // Returns the control's reading, which is only a partial match if it falls short of the shift
@@ -40,7 +41,7 @@ pub fn discount_lone_steps(
 
   whole = control_change(own, theirs)
   lone = whole.value - control_change(own, felt).value
-  rest = Change { size: (size.log1p() - lone).expm1(), error: whole.error.hypot(steps_error) }
+  rest = Estimate.of_size(size, whole.error).minus(Estimate { value: lone, error: steps_error })
   falls_short = shift.verdict_on(rest) is :partly_matched | :unmatched
   if lone * shift.size > 0.0 and falls_short {
     Reading { ..reading, verdict: :partly_matched }

@@ -4,11 +4,12 @@
 // them, and any small step that the code made at the same time. Those belong to a gradual shift.
 // But a benchmark may feel the machine more or less than the controls do. So a move is measured in
 // the benchmark's own times, and the controls' move is only used where something bears it out.
-import ./blame { Cause, Reading, clear_errors }
+import ./blame { Cause, Reading }
 import ./controls { border_change, is_change_in, is_within }
+import ./estimates { Estimate, clear_errors }
 import ./moves { Move, are_runs, is_change_across }
 import ./options { MinSize, Options }
-import ./series { Estimate, Series, Time }
+import ./series { Series, Time }
 import ./stats
 import ./stretches { Stretch, cover, log_change }
 

@@ -5,9 +5,7 @@
 // would take a decline in the code with them. So a control has to show that the machine was at rest
 // on both sides.
 import ./blame { Cause, Reading, cause_from, follows }
-import ./controls {
-  Comparison, as_change, border_change, is_change_in, never_changes, read_controls,
-}
+import ./controls { Comparison, border_change, is_change_in, never_changes, read_controls }
 import ./onset
 import ./options { MinBuilds, Options }
 import ./rest { find_move, prominence }
@@ -290,7 +288,7 @@ fn matching_readings(
   before = move.before(stretches[move.from])
   after = move.after(stretches[move.to])
   own = try border_change(series, before, after, options.min_builds)
-  size = as_change(own).size
+  size = own.size()
   readings =
     read_controls(controls, Comparison { series, before, after, size, error: own.error, options })
   if cause_from(readings) is not :environment { return none }

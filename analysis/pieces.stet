@@ -1,11 +1,11 @@
 // Cuts a history into pieces, in each of which a benchmark and one control are steady or keep
 // together, and measures how the two changed from one piece to another.
-import ./blame { clear_errors }
 import ./controls { min_control_builds }
 import ./cuts { may_have_cut, propose_cuts }
+import ./estimates { Estimate, clear_errors, median_error }
 import ./moves { max_builds }
 import ./noise { least_noise, noise_of, wild_deviations }
-import ./series { Estimate, Series, median_error, noise_around }
+import ./series { Series, noise_around }
 import ./stats
 import ./stretches { Stretch }
 

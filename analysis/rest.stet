@@ -1,7 +1,8 @@
 // Tells a quick move from a slope, by whether a series was at rest on both sides of it.
 import ./controls { sides }
+import ./estimates { median_error }
 import ./onset { Suspects }
-import ./series { Series, median_error }
+import ./series { Series }
 import ./stats
 import ./stretches { Stretch }
 

@@ -3,13 +3,14 @@ part machine
 
 import ./blame { Reading, cause_from }
 import ./course { Course }
+import ./estimates { Estimate }
 import ./fixes { is_sound_fix, mark_fixes }
 import ./move_effects { MoveEffect, is_small, measure_effects }
 import ./moves { Move, find_moves, have_builds }
 import ./noise { least_noise }
 import ./onset { Suspects }
 import ./options { MinSize, Options }
-import ./series { Estimate, Subject }
+import ./series { Subject }
 import ./shifts { Shift }
 import ./spans { Span, gradual_spans }
 import ./stretches { Stretch, change, cover, cover_is_ordered, log_change, threshold }

@@ -4,7 +4,6 @@
 // difference of 0.01 is about 1%.
 part proofs/ranges
 
-import ./blame { clear_errors }
 import ./noise { noise_among }
 import ./stats
 
@@ -13,9 +12,6 @@ const noise_sample = 30
 
 // This many builds beyond a range are enough to have one at the next level, despite an outlier.
 const border_sample = 3
-
-// A median of normal noise is this much less certain than a mean: the square root of pi / 2.
-const median_error_ratio = 1.2533
 
 pub type Time = F64 where 0.0 < it <= F64.max_value()
 
@@ -61,20 +57,6 @@ pub data Subject {
 
 // A control, with its own time in each build.
 pub data Yardstick { name: Text, times: List<Time?> }
-
-// A quantity in logarithms, and its standard error.
-pub data Estimate { value: F64, error: F64 }
-
-pub fn Estimate.plus(self, other: Estimate) -> Estimate {
-  Estimate { value: @value + other.value, error: @error.hypot(other.error) }
-}
-
-pub fn Estimate.minus(self, other: Estimate) -> Estimate {
-  Estimate { value: @value - other.value, error: @error.hypot(other.error) }
-}
-
-// Whether the quantity is too far from 0 to be noise.
-pub fn Estimate.is_clear(self) -> Bool { @value != 0.0 and @value.abs() >= clear_errors * @error }
 
 pub fn Series.new(take times: List<Time?>) -> Series {
   claim identical(result.times, old times)
@@ -188,16 +170,4 @@ pub fn noise_around(logs: [F64], from: Size, to: Size) -> F64 {
   first = ((from + to - count) / 2).clamp(0, logs.size - count)
   nearby = logs[max(first - border_sample, 0)..min(first + count + border_sample, logs.size)]
   noise_among(logs[first..first + count], nearby)
-}
-
-// Estimates the level of some builds from their logarithms.
-pub fn estimate_level(logs: [F64], noise: F64) -> Estimate {
-  require logs.size > 0
-
-  Estimate { value: stats.median(logs), error: median_error(noise, logs.size) }
-}
-
-// Returns the standard error of the median of `count` builds.
-pub fn median_error(noise: F64, count: Size) -> F64 {
-  median_error_ratio * noise / F64(count).sqrt()
 }

@@ -18,11 +18,6 @@ test "a range has the noise of the builds around it, and not of distant ones" {
   expect series.noise_in(197, 200) > 0.05
 }
 
-test "errors add up as squares" {
-  difference = Estimate { value: 5.0, error: 3.0 }.minus(Estimate { value: 1.0, error: 4.0 })
-  expect difference == Estimate { value: 4.0, error: 5.0 }
-}
-
 test "a control keeps its first time from each of the benchmark's on" {
   series = Series([1.0, 2.0, 3.0, none, 5.0, 6.0, none, 8.0])
   control = Subject { name: "spin", is_control: true, series, discarded: [] }

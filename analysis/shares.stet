@@ -5,8 +5,8 @@
 // 1. It ends a spell of the machine's, and so undoes all that was felt in the spell.
 // 2. It's a border at which the control left the benchmark, which borders.stet judges by itself.
 // 3. It's part of a run of like steps, which is judged as a whole.
-import ./blame { clear_errors }
 import ./borders { share_at_border }
+import ./estimates { clear_errors }
 import ./options { MinSize }
 import ./pieces { Piece, parting_errors }
 

@@ -2,8 +2,7 @@
 //
 // Some stretch is bound to look slower than another, and the more there are, the further apart they
 // look. So those that agree are pooled, and each one raises the bar for a way back.
-import ./blame { clear_errors }
-import ./series { Estimate }
+import ./estimates { Estimate, clear_errors }
 
 // The code's time in one stretch, as a logarithm, measured in two ways. `code` leaves out what the
 // benchmark felt of the machine. That's a judgment at each step, so its errors can add up. `lead`

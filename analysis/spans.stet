@@ -116,7 +116,7 @@ pub fn Span.is_big(self, course: Course, min_size: MinSize) -> Bool {
 fn Span.is_clear(self, course: Course, threshold: F64) -> Bool {
   if @to - @from == 1 and not course.is_in_move(@to) { return true }
   change = course.change(@from, @to)
-  change.size.log1p().abs() >= threshold * change.error
+  change.value.abs() >= threshold * change.error
 }
 
 // Whether a longer span carries this one on, further in the same direction and without a long

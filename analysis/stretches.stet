@@ -1,8 +1,9 @@
 // Divides a benchmark's history into steady stretches.
 import ./cuts { propose_cuts }
+import ./estimates { Estimate, median_error }
 import ./noise { wild_deviations }
 import ./options { MinBuilds }
-import ./series { Estimate, Series, Time, median_error }
+import ./series { Series, Time }
 import ./stats
 
 // This many builds in a row that are nearer to a level show that the benchmark is at it.

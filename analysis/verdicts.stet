@@ -47,8 +47,8 @@ pub fn readings_of(
   }
 
   (before, after) = (course.stretches[span.from], course.stretches[span.to])
-  moved = course.change(span.from, span.to)
-  shift = Comparison { series, before, after, size: moved.size, error: moved.error, options }
+  (size, error) = (course.size(span.from, span.to), course.change(span.from, span.to).error)
+  shift = Comparison { series, before, after, size, error, options }
   left_out = course.left_out(span.from, span.to)
   ends_spell = left_out.any(move => move.is_reversed)
 

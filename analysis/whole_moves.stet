@@ -5,8 +5,8 @@
 // control that kept pace can seem to have fallen short.
 import ./blame { Reading, follows, is_halfway, judge }
 import ./controls {
-  Comparison, Sides, as_change, control_change, is_read, is_size_in, is_within, least_view,
-  min_control_builds, sides,
+  Comparison, Sides, control_change, is_read, is_size_in, is_within, least_view, min_control_builds,
+  sides,
 }
 import ./moves { is_one_way, max_builds }
 import ./onset { Suspects }
@@ -178,12 +178,13 @@ fn read_across(control: Subject, shift: Comparison, before: Stretch, after: Stre
   var own = leads.views(options.min_builds)
   for i, change in theirs.views(options.min_builds).changes { own.changes[i].value += change.value }
 
-  moved = as_change(control_change(own, theirs))
-  verdict = judge(as_change(own.changes[own.changes.size - 1]), moved, options.min_size)
-  is_short = verdict is :matched and not is_halfway(moved.size, shift.size)
+  moved = control_change(own, theirs)
+  whole = own.changes[own.changes.size - 1]
+  verdict = judge(whole.size(), whole.error, moved, options.min_size)
+  is_short = verdict is :matched and not is_halfway(moved.size(), shift.size)
   Reading {
     control: control.name,
-    size: moved.size,
+    size: moved.size(),
     verdict: if is_short { :partly_matched } else { verdict },
     is_of_whole_move: true,
   }

@@ -7,12 +7,13 @@ pub module
 
 part histories, input
 part proofs/input_terms, proofs/report_terms, proofs/yardstick_terms
-part proofs/readings, proofs/steady
+part proofs/from_subjects, proofs/steady_controls
 
 import ./analysis/blame
-import ./analysis/controls as readings { is_reading_of, is_within }
+import ./analysis/controls { is_change_in, is_reading_of, is_size_in, is_within }
 import ./analysis/fixes { is_plain_fix, is_sound_fix }
 import ./analysis/groups { are_groups_of, group_shifts }
+import ./analysis/moves { is_followed }
 import ./analysis/options as choices
 import ./analysis/search { find_shifts }
 import ./analysis/series { Series, Subject, never_moves, times_alongside }
@@ -25,9 +26,10 @@ import ./analysis/yardsticks {
   are_quotients, can_divide, count_left_out, find_bad_quotient, is_own_change, keeps_ratio,
   lost_builds, relative, share_a_build, were_run_together,
 }
+import ./proofs/flat_times { follow_nothing, never_changes }
 import ./proofs/shift_terms {
-  Evidence, are_apart, are_steady, crosses_move, crosses_no_move, evidence, has_every_step,
-  is_attributed, is_between, is_of, is_read_in, is_sized, is_still, leave_out_moves, miss_no_fix,
+  Evidence, are_apart, crosses_move, evidence, has_every_step, is_attributed, is_between, is_of,
+  is_sized, leave_out_moves, miss_no_fix,
 }
 
 // Analyzes every benchmark. `builds` names the builds, oldest first.

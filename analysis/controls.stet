@@ -3,7 +3,7 @@ import ./blame { Reading, Verdict, follows, judge }
 import ./estimates { Estimate, estimate_level }
 import ./onset
 import ./options { MinBuilds, Options }
-import ./series { Series, Subject, Time, logs_of, never_moves, same_logs_of }
+import ./series { Series, Subject, Time, logs_of }
 import ./stats
 import ./stretches { Stretch, log_change }
 
@@ -40,7 +40,7 @@ pub data Views { min_builds: MinBuilds, changes: List<Estimate> }
 pub data LeftOut { before: Stretch, after: Stretch, error: F64, is_reversed: Bool }
 
 // Returns the logarithms of those of the times that were measured in the stretch's builds.
-spec fn logs_during(stretch: Stretch, times: [Time?]) -> [F64] {
+pub spec fn logs_during(stretch: Stretch, times: [Time?]) -> [F64] {
   if stretch.start <= stretch.end <= times.size {
     logs_of(times[stretch.start..stretch.end])
   } else {
@@ -69,7 +69,7 @@ pub spec fn is_change_in(times: [Time?], before: Stretch, after: Stretch, log: F
   }
 }
 
-spec fn nearest_change(before: [F64], after: [F64], builds: Int) -> F64 {
+pub spec fn nearest_change(before: [F64], after: [F64], builds: Int) -> F64 {
   if builds < 1 or before.size == 0 or after.size == 0 { return 0.0 }
   stats.middle_of(after[..min(builds, after.size)])
     - stats.middle_of(before[max(before.size - builds, 0)..])
@@ -106,39 +106,6 @@ pub spec fn is_size_around(size: F64, times: [Time?], before: Stretch, after: St
       first.start <= before.start
         and after.start <= last.start
         and is_size_in(size, times, first, last)
-    }
-  }
-}
-
-// Times that never move have no change, between any two stretches.
-pub proof fn never_changes(times: [Time?]) {
-  require never_moves(times)
-  claim every before: Stretch {
-    every after: Stretch {
-      every log: F64 {
-        if is_change_in(times, before, after, log) { not (log < 0.0 or log > 0.0) }
-      }
-    }
-  } by {
-    has_no_change(times, before, after, log)
-  }
-}
-
-proof fn has_no_change(times: [Time?], before: Stretch, after: Stretch, log: F64) {
-  require never_moves(times)
-  claim if is_change_in(times, before, after, log) { not (log < 0.0 or log > 0.0) }
-
-  if is_change_in(times, before, after, log) {
-    spec earlier = logs_during(before, times)
-    spec later = logs_during(after, times)
-    same_logs_of(times[before.start..before.end])
-    same_logs_of(times[after.start..after.end])
-    prove identical(earlier[0], later[0])
-    prove every builds: Size {
-      builds < 1 or identical(nearest_change(earlier, later, builds), later[0] - earlier[0])
-    } by {
-      stats.middle_of_same(later[..min(builds, later.size)])
-      stats.middle_of_same(earlier[max(earlier.size - builds, 0)..])
     }
   }
 }

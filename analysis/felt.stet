@@ -6,10 +6,11 @@ import ./moves { max_builds }
 import ./noise { least_noise }
 import ./options { MinSize }
 import ./pieces { Piece, are_level, cut_into_pieces, parting_errors }
-import ./series { Series, has_same_logs, never_moves }
+import ./series { Series, never_moves }
 import ./shares { Share, running_shares }
 import ./slowest { CodeLevel, Slowest }
 import ./stretches { Stretch, level_error, threshold }
+import ../proofs/flat_times { has_same_logs }
 
 pub type Felt {
   // One for each piece.

@@ -9,7 +9,8 @@ import ./options { MinSize }
 import ./series { Series, Subject, never_moves }
 import ./shifts { Shift }
 import ./slowest { Slowest }
-import ./stretches { Stretch, change, cover, cover_is_ordered }
+import ./stretches { Stretch, change, cover }
+import ../proofs/ranges { cover_is_ordered }
 import ../proofs/shift_terms { is_between }
 
 // The stretch comes after the shift's own. Its median is no higher than the one before the shift,

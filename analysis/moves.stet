@@ -5,11 +5,11 @@
 // would take a decline in the code with them. So a control has to show that the machine was at rest
 // on both sides.
 import ./blame { Cause, Reading, cause_from, follows }
-import ./controls { Comparison, border_change, is_change_in, never_changes, read_controls }
+import ./controls { Comparison, border_change, is_change_in, read_controls }
 import ./onset
 import ./options { MinBuilds, Options }
 import ./rest { find_move, prominence }
-import ./series { Series, Subject, Time, never_moves }
+import ./series { Series, Subject, Time }
 import ./shifts { Shift }
 import ./stretches { Stretch, cover, log_change }
 
@@ -67,21 +67,6 @@ spec fn is_followed_across(
         is_change_across(move, controls[k], stretches, log) and follows(log.expm1(), own.expm1())
       }
     }
-  }
-}
-
-pub proof fn follow_nothing(step: Int, times: [Time?], stretches: [Stretch], controls: [[Time?]]) {
-  require controls.all(control => control.size <= Size.max_items() and never_moves(control))
-  claim not is_followed(step, times, stretches, controls)
-
-  prove every control in controls {
-    every move: Move {
-      every log: F64 {
-        if is_change_across(move, control, stretches, log) { not (log < 0.0 or log > 0.0) }
-      }
-    }
-  } by {
-    never_changes(control)
   }
 }
 

@@ -8,6 +8,7 @@ import ./noise { least_noise, noise_of, wild_deviations }
 import ./series { Series, noise_around }
 import ./stats
 import ./stretches { Stretch }
+import ../proofs/flat_times { middle_of_same }
 
 // It takes `clear_errors` to show that the benchmark and the control have parted. Once that's
 // known, this many standard errors are enough to say how.
@@ -90,7 +91,7 @@ pub fn cut_into_pieces(
     for i, from in borders {
       to = borders.get(i + 1) else end
       control_median = stats.median(control.logs[from..to])
-      proof stats.middle_of_same(control.logs[from..to])
+      proof middle_of_same(control.logs[from..to])
       own_median = control_median + stats.median(leads[from..to])
       creep = Both {
         own: half_rise(own[from..to], own_median),

@@ -13,9 +13,10 @@ import ./options { MinSize, Options }
 import ./series { Subject }
 import ./shifts { Shift }
 import ./spans { Span, gradual_spans }
-import ./stretches { Stretch, change, cover, cover_is_ordered, log_change, threshold }
+import ./stretches { Stretch, change, cover, log_change, threshold }
 import ./verdicts { Kind, fits, readings_of }
 import ./yardsticks { yardstick_change }
+import ../proofs/ranges { cover_is_ordered }
 import ../proofs/shift_terms {
   adds_steps, apart_in_any_order, are_all_apart, are_apart, are_at_moves, are_described,
   are_whole_steps, crosses_move, each_apart, evidence, has_every_step, is_attributed, is_between,

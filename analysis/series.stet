@@ -2,10 +2,8 @@
 //
 // Shifts and noise are proportions, so they're worked out on the logarithms of the times. There, a
 // difference of 0.01 is about 1%.
-part proofs/ranges
-
 import ./noise { noise_among }
-import ./stats
+import ../proofs/ranges { finds_range }
 
 // The noise of a range is estimated from at least this many builds, where there are that many.
 const noise_sample = 30
@@ -38,7 +36,7 @@ pub spec fn never_moves(times: [Time?]) -> Bool {
 }
 
 // `logs` has all of those, and counting the `builds` before a build gives its position there.
-spec fn is_index_of(times: [Time?], builds: [Size], logs: [F64]) -> Bool {
+pub spec fn is_index_of(times: [Time?], builds: [Size], logs: [F64]) -> Bool {
   opaque
   identical(logs, logs_of(times)) and every end in 0..=times.size {
     builds.count(build => build < end) == logs_of(times[..end]).size

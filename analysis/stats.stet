@@ -21,10 +21,6 @@ pub spec fn are_same(values: [F64]) -> Bool {
   every value in values { identical(value, values[0]) }
 }
 
-pub proof fn middle_of_same(values: [F64]) {
-  claim if values.size > 0 and are_same(values) { identical(middle_of(values), values[0]) }
-}
-
 // Returns the middle value, or the point halfway between the two middle ones.
 pub fn median(values: [F64]) -> F64 {
   require values.size > 0

@@ -5,6 +5,7 @@ import ./noise { wild_deviations }
 import ./options { MinBuilds }
 import ./series { Series, Time }
 import ./stats
+import ../proofs/ranges { counts_agree }
 
 // This many builds in a row that are nearer to a level show that the benchmark is at it.
 const firm_run = 3
@@ -151,15 +152,6 @@ fn summarize(series: Series, start: Size, end: Size) -> Stretch {
   Stretch { start, end, measured: times.size, median, noise }
 }
 
-// Leaving out the builds that weren't measured changes no count of those that were.
-proof fn counts_agree(times: [Time?], level: F64) {
-  spec measured = times.filter_map(time => time)
-  claim measured.count(t => t <= level) == times.count(time => time is some(t) and t <= level)
-  claim measured.count(t => t >= level) == times.count(time => time is some(t) and t >= level)
-
-  if times.size > 0 { counts_agree(times[..times.size - 1], level) }
-}
-
 // How many standard errors two medians have to differ by. A longer history gives chance more tries,
 // and the largest of n normal values is about the square root of 2 ln n.
 pub fn threshold(series: Series) -> F64 {
@@ -298,15 +290,4 @@ fn surprise(own: [Bool], other: [Bool]) -> F64 {
   }
 
   (2.0 * F64(own.size) * divergence).sqrt()
-}
-
-// Stretches that follow one another are in order, so no build is in two of them.
-pub proof fn cover_is_ordered(stretches: [Stretch]) {
-  require every stretch in stretches { stretch.start < stretch.end }
-  require every i in 1..stretches.size { stretches[i - 1].end == stretches[i].start }
-  claim every j in 0..stretches.size {
-    every i in 0..j { stretches[i].end <= stretches[j].start }
-  }
-
-  if stretches.size > 1 { cover_is_ordered(stretches[..stretches.size - 1]) }
 }

@@ -14,7 +14,8 @@ import ./rest { find_move }
 import ./series { Series, Subject }
 import ./spans { Span }
 import ./stats
-import ./stretches { Stretch, cover, cover_is_ordered }
+import ./stretches { Stretch, cover }
+import ../proofs/ranges { cover_is_ordered }
 
 // A control's reading across one quick move.
 data Look {

@@ -1,12 +1,12 @@
 // The terms in which the claims describe one benchmark's shifts.
-part fixes_marked, shifts_apart, steady_shifts
+part fixes_marked, shifts_apart
 
-import ../analysis/blame { Reading, follows, most_match }
-import ../analysis/controls { is_change_in, is_reading_of, is_size_in, is_within, never_changes }
+import ../analysis/blame { follows, most_match }
+import ../analysis/controls { is_reading_of, is_within }
 import ../analysis/course { size_without }
 import ../analysis/fixes { differ_by_fixes, is_plain_fix }
 import ../analysis/move_effects { MoveEffect, are_effects_in }
-import ../analysis/moves { follow_nothing, is_followed, times_of }
+import ../analysis/moves { is_followed, times_of }
 import ../analysis/series { Subject, Time, never_moves }
 import ../analysis/shifts { Shift }
 import ../analysis/stretches { Stretch, change }

@@ -1,7 +1,9 @@
-// This file is only here for its proofs. It has no "pub module" line, so the package's users can't
-// import it.
-import ./analysis/stretches { describes }
-import ./benchshift {
+// Two laws about `analyze`, each claimed of a function that only calls it. This file has no
+// "pub module" line, so the package's users can't import it.
+part one_outlier
+
+import ../analysis/stretches { describes }
+import ../benchshift {
   Benchmark, History, Options, Report, Stretch, Time, analyze, goes_by_medians, has_steady_controls,
   is_based_on, is_flagged, judged, leaves_nothing_out,
 }
@@ -74,67 +76,6 @@ pub fn analyze_with_outlier(
   }
 
   report
-}
-
-proof fn no_room_for_a_shift(
-  history: History,
-  histories: [History],
-  options: Options,
-  low: F64,
-  high: F64,
-) {
-  require is_flagged(history, options), is_based_on(history, histories, options)
-  require is_narrow(low, high, options.min_size)
-  require history.stretches.size <= 1
-    or every stretch in history.stretches { low <= stretch.median <= high }
-  claim is_quiet(history, histories)
-
-  prove every shift in history.shifts {
-    ((shift.after.median - shift.before.median) / shift.before.median).abs() < options.min_size
-  }
-}
-
-proof fn medians_within(stretches: [Stretch], times: [Time?], odd: Int, low: F64, high: F64) {
-  claim every stretch in stretches {
-    if describes(stretch, times)
-        and stretch.measured >= 3
-        and others_within(times, odd, low, high) {
-      low <= stretch.median <= high
-    }
-  } by {
-    median_within(stretch, times, odd, low, high)
-  }
-}
-
-// At least two builds are on each side of the median, and only one of them can be the odd one.
-proof fn median_within(stretch: Stretch, times: [Time?], odd: Int, low: F64, high: F64) {
-  claim if describes(stretch, times)
-      and stretch.measured >= 3
-      and others_within(times, odd, low, high) {
-    low <= stretch.median <= high
-  }
-
-  if describes(stretch, times) and others_within(times, odd, low, high) {
-    at_most_one_beyond(
-      times[stretch.start..stretch.end],
-      odd - stretch.start,
-      low,
-      high,
-      stretch.median,
-    )
-  }
-}
-
-proof fn at_most_one_beyond(times: [Time?], odd: Int, low: F64, high: F64, level: F64) {
-  require others_within(times, odd, low, high)
-
-  spec allowed = if 0 <= odd < times.size { 1 } else { 0 }
-  claim low <= level or times.count(time => time is some(t) and t <= level) <= allowed
-  claim level <= high or times.count(time => time is some(t) and t >= level) <= allowed
-
-  if times.size > 0 {
-    at_most_one_beyond(times[..times.size - 1], odd, low, high, level)
-  }
 }
 
 // With controls that never move, the medians say everything: each shift's size, and where each

@@ -7,20 +7,27 @@ pub fn steps(pieces: [(Size, F64)]) -> List<F64> {
   pieces.flat_map(((builds, level)) => List.filled(builds, level))
 }
 
-// Returns times that go evenly from one level toward another.
-pub fn ramp(builds: Size, from: F64, to: F64) -> List<F64> {
-  List.filled_by(builds, i => from + (to - from) * F64(i) / F64(builds))
-}
+// Whether each build of a slope adds the same amount, or multiplies by the same factor.
+pub type Shape = straight | compound
 
-// Returns times that go in equal steps from the level before them, and reach the other in the last.
-pub fn ramp_to(builds: Size, from: F64, to: F64) -> List<F64> {
-  List.filled_by(builds, i => from + (to - from) * F64(i + 1) / F64(builds))
-}
-
-// Returns factors that go by equal ratios from 1 in build `start` to that factor `over` builds
-// later.
-pub fn slide(builds: Size, start: Int, over: Int, factor: F64) -> List<F64> {
-  List.filled_by(builds, build => factor.pow(F64(Int(build - start).clamp(0, over)) / F64(over)))
+// Returns times that go from one level to another, and then stay there. They first move in build
+// `start`, and take `over` builds to get there, or else all the rest.
+pub fn slope(
+  builds: Size,
+  from: F64,
+  to: F64,
+  start: Size = 0,
+  over: Size? = none,
+  shape: Shape = :straight,
+) -> List<F64> {
+  length: Int = over else builds - start
+  List.filled_by(builds, build => {
+    done = F64(Int(build + 1 - start).clamp(0, length))
+    match shape {
+      :straight => from + (to - from) * done / F64(length)
+      :compound => from * (to / from).pow(done / F64(length))
+    }
+  })
 }
 
 // Adds noise whose standard deviation is that fraction of each time.

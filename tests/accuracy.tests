@@ -2,7 +2,7 @@
 // leaves a little room for changes that only move the borderline cases.
 import benchshift { Cause, MinBuilds, Options, Report }
 import random
-import ../analysis/samples { noisy, ramp, ramp_to, slide, steps }
+import ../analysis/samples { noisy, slope, steps }
 import ./helpers {
   benchmark, control, ever_regressed, fixed_at, on_machine, one_in, report_on, rotating, scaled,
   with_yardstick,
@@ -72,7 +72,9 @@ test "an 8% decline over 200 builds in 1% noise is nearly always found" {
   set_time_limit(120s)
   var found = 0
   for seed in 0..trials {
-    report = report_on([benchmark("parse", noisy(ramp(200, 100.0, 108.0), 0.01, seed))])
+    report = report_on([
+      benchmark("parse", noisy(slope(200, 100.0, 108.0, start: 1, over: 200), 0.01, seed)),
+    ])
     found += Int(report.regressions() is [shift] and shift.is_gradual)
   }
 
@@ -97,7 +99,7 @@ test "a 12% decline in 1% noise is nearly always found, however the machine shif
   machine = factors(each(Machine.all))
   var found = 0
   for seed in 0..trials {
-    report = on_machine(ramp(299, 100.0, 112.0) + [112.0], machine, 0.01, seed)
+    report = on_machine(slope(300, 100.0, 112.0, start: 1), machine, 0.01, seed)
     found += Int(report.regressions().any(shift => shift.is_gradual))
   }
 
@@ -161,7 +163,7 @@ test "nor is a machine that creeps as well as jumps" {
   set_time_limit(120s)
   (machine, most) =
     each((Machine.ten_spells, trials * 4 / 100), (Machine.three_speeds, trials / 10))
-  (jumps, creep) = (factors(machine), ramp(300, 1.0, 1.12))
+  (jumps, creep) = (factors(machine), slope(300, 1.0, 1.12, start: 1, over: 300))
   both = List.filled_by(300, build => jumps[build] * creep[build])
   var alarms = 0
   for seed in 0..trials {
@@ -179,7 +181,7 @@ test "a 12% decline in 3% noise is mostly found on a machine that keeps coming b
   machine = factors(each(Machine.two_spells, Machine.ten_spells, Machine.three_speeds))
   var found = 0
   for seed in 0..trials {
-    report = on_machine(ramp(299, 100.0, 112.0) + [112.0], machine, 0.03, seed)
+    report = on_machine(slope(300, 100.0, 112.0, start: 1), machine, 0.03, seed)
     found += Int(report.regressions().any(shift => shift.is_gradual))
   }
 
@@ -192,7 +194,7 @@ test "a 12% decline in 1% noise is nearly always a regression, though a control 
   for seed in 0..trials {
     at = 50 + seed
     report = report_on([
-      benchmark("parse", noisy(ramp(300, 100.0, 112.0), 0.01, seed)),
+      benchmark("parse", noisy(slope(300, 100.0, 112.0, start: 1, over: 300), 0.01, seed)),
       control("spin", noisy(steps([(at, 100.0), (300 - at, 120.0)]), 0.01, trials + seed)),
     ])
 
@@ -285,11 +287,11 @@ test "one that steps in the same build nearly always does" {
 // from 100, on a machine that makes those jumps and also creeps by that factor. A real decline has
 // to be still listed, while a false alarm counts whatever became of it.
 fn regressions_on_creeping(machine: Machine, cost: F64, factor: F64 = 1.12) -> Int {
-  (jumps, creep) = (factors(machine), ramp(299, 1.0, factor) + [factor])
+  (jumps, creep) = (factors(machine), slope(300, 1.0, factor, start: 1))
   both = List.filled_by(300, build => jumps[build] * creep[build])
   var found = 0
   for seed in 0..1000 {
-    report = on_machine(ramp(299, 100.0, cost) + [cost], both, 0.03, seed)
+    report = on_machine(slope(300, 100.0, cost, start: 1), both, 0.03, seed)
     regressions = if cost > 100.0 { report.regressions() } else { ever_regressed(report) }
     found += Int(not regressions.is_empty())
   }
@@ -341,7 +343,12 @@ test "the steps that a creep is cut into aren't taken for moves, so a decline be
   noise = each(0.002, 0.01)
   var found = 0
   for seed in 0..trials {
-    report = on_machine(ramp(300, 100.0, 108.0), ramp(300, 1.0, 1.12), noise, seed)
+    report = on_machine(
+      slope(300, 100.0, 108.0, start: 1, over: 300),
+      slope(300, 1.0, 1.12, start: 1, over: 300),
+      noise,
+      seed,
+    )
     found += Int(not report.regressions().is_empty())
   }
 
@@ -350,10 +357,10 @@ test "the steps that a creep is cut into aren't taken for moves, so a decline be
 
 test "a 12% decline in 1% noise is nearly always found if the machine takes several builds to move" {
   set_time_limit(120s)
-  machine = slide(300, 146, each(6, 12), each(0.75, 1.25))
+  machine = slope(300, 1.0, each(0.75, 1.25), start: 147, over: each(6, 12), shape: :compound)
   var found = 0, alarms = 0
   for seed in 0..trials {
-    regressions = on_machine(ramp(299, 100.0, 112.0) + [112.0], machine, 0.01, seed).regressions()
+    regressions = on_machine(slope(300, 100.0, 112.0, start: 1), machine, 0.01, seed).regressions()
     found += Int(regressions.any(shift => shift.is_gradual and shift.size < 0.15))
     alarms += Int(
       not ever_regressed(on_machine(steps([(300, 100.0)]), machine, 0.01, seed)).is_empty()
@@ -408,7 +415,7 @@ test "a 10% step on runners of three speeds is found within five builds, but onl
 
 test "so is a 12% decline on those runners" {
   set_time_limit(120s)
-  costs = ramp(299, 100.0, 112.0) + [112.0]
+  costs = slope(300, 100.0, 112.0, start: 1)
   expect on_three_runners(costs, "spin", report => not report.regressions().is_empty()) >= 980
   expect on_three_runners(costs, none, has_regressed) <= 80
 }
@@ -420,7 +427,7 @@ test "steady code on those runners seldom has a regression against its yardstick
 
 test "a machine that creeps by 15% in 4% noise is seldom a regression if there's a yardstick" {
   set_time_limit(120s)
-  (costs, machine) = (steps([(300, 100.0)]), ramp(300, 1.0, 1.15))
+  (costs, machine) = (steps([(300, 100.0)]), slope(300, 1.0, 1.15, start: 1, over: 300))
   var without = 0, alarms = 0
   for seed in 0..1000 {
     without += Int(not ever_regressed(on_machine(costs, machine, 0.04, seed)).is_empty())
@@ -447,8 +454,8 @@ test "on a machine that gets faster, a 20% regression is nearly always listed un
   noise = each(0.01, 0.03)
   machine = each(
     steps([(120, 1.0), (180, 0.8)]),
-    slide(300, 120, 12, 0.75),
-    ramp(300, 1.0, 0.8),
+    slope(300, 1.0, 0.75, start: 121, over: 12, shape: :compound),
+    slope(300, 1.0, 0.8, start: 1, over: 300),
     factors(:ten_spells).map(factor => 1.0 / factor),
     factors(:three_speeds),
     factors(:four_shifts_one_way),
@@ -471,12 +478,12 @@ fn listed_in_3_percent_noise(machine: [F64], last_cost: F64) -> Size {
 
 test "a 10% regression in 3% noise stays listed on a machine that creeps 10% faster" {
   set_time_limit(120s)
-  expect listed_in_3_percent_noise(ramp_to(300, 1.0, 0.9), 110.0) >= trials * 90 / 100
+  expect listed_in_3_percent_noise(slope(300, 1.0, 0.9), 110.0) >= trials * 90 / 100
 }
 
 test "its revert is seen on a machine that gets 10% slower, by creeping or at once" {
   set_time_limit(120s)
-  machine = each(ramp_to(300, 1.0, 1.1), steps([(150, 1.0), (150, 1.1)]))
+  machine = each(slope(300, 1.0, 1.1), steps([(150, 1.0), (150, 1.1)]))
   expect listed_in_3_percent_noise(machine, 100.0) <= trials * 5 / 100
 }
 
@@ -484,7 +491,7 @@ test "its revert is seen on a machine that gets 10% slower, by creeping or at on
 test "an 8% regression in 1% noise isn't fixed on the way down a slide of the machine" {
   set_time_limit(120s)
   costs = steps([(50, 100.0), (250, 108.0)])
-  machine = steps([(146, 1.0)]) + ramp_to(10, 1.0, 0.75) + steps([(144, 0.75)])
+  machine = slope(300, 1.0, 0.75, start: 146, over: 10)
   var listed = 0
   for seed in 0..trials {
     listed += Int(not on_machine(costs, machine, 0.01, seed).regressions().is_empty())
@@ -513,14 +520,14 @@ const lasting_step: List<F64> = steps([(83, 100.0), (217, 107.0)])
 
 test "code that only gets slower is seldom fixed by the noise, however the machine moves" {
   set_time_limit(120s)
-  costs = each(lasting_step, ramp_to(100, 100.0, 108.0) + steps([(200, 108.0)]))
+  costs = each(lasting_step, slope(300, 100.0, 108.0, over: 100))
   machine = each(
     rotating(300),
     factors(:ten_spells),
     factors(:four_shifts_one_way),
     wandering(1),
-    ramp_to(300, 1.0, 0.9),
-    scaled(rotating(300), ramp_to(300, 1.0, 0.88)),
+    slope(300, 1.0, 0.9),
+    scaled(rotating(300), slope(300, 1.0, 0.88)),
   )
 
   expect wrongly_fixed(scaled(costs, machine), machine, each(0.01, 0.03)) <= trials * 3 / 100

@@ -1,6 +1,6 @@
 // Telling slower code from a slower machine.
 import benchshift { Benchmark, Cause, Options, Shift }
-import ../analysis/samples { noisy, ramp, steps }
+import ../analysis/samples { noisy, slope, steps }
 import ./helpers { benchmark, control, ever_regressed, report_on }
 
 // Returns 100 builds with a little noise, which change by that factor at that build.
@@ -89,7 +89,7 @@ test "a control that's only run now and then still tells" {
 }
 
 test "a slow decline is the environment's only if the control declines too" {
-  decline = ramp(200, 100.0, 115.0)
+  decline = slope(200, 100.0, 115.0, start: 1, over: 200)
   times = noisy(decline, 0.005, 1)
   expect cause(times, [noisy(decline, each(0.001, 0.01), 2)]) == :environment
   expect cause(times, [noisy(steps([(200, 100.0)]), 0.005, 2)]) == :code

@@ -1,5 +1,5 @@
 // A control that creeps by itself neither makes a fix nor holds one up.
-import ../analysis/samples { noisy, ramp_to, steps }
+import ../analysis/samples { noisy, slope, steps }
 import ./helpers { benchmark, control, one_in, report_on, scaled }
 
 const trials = 200
@@ -24,12 +24,12 @@ fn listed(parse: [F64], spin: [F64], noise: F64 = 0.03) -> Size {
 
 test "a control that creeps faster by itself doesn't hold up a revert" {
   set_time_limit(120s)
-  expect listed(reverted, ramp_to(300, 50.0, 35.0)) <= trials * 5 / 100
+  expect listed(reverted, slope(300, 50.0, 35.0)) <= trials * 5 / 100
 }
 
 test "one that creeps slower doesn't finish a revert that only went partway" {
   set_time_limit(120s)
-  expect listed(partly_reverted, ramp_to(300, 50.0, 65.0)) >= trials * 95 / 100
+  expect listed(partly_reverted, slope(300, 50.0, 65.0)) >= trials * 95 / 100
 }
 
 // Counts the histories that end with the wrong answer, for a full revert and for a partial one,
@@ -46,20 +46,20 @@ fn thinned(times: [F64], step: Size) -> List<F64> {
 
 test "nor does a creep of any size, either way" {
   set_time_limit(120s)
-  expect misjudged(ramp_to(300, 1.0, each(0.5, 0.8, 1.2, 1.6))) <= trials * 2 / 100
+  expect misjudged(slope(300, 1.0, each(0.5, 0.8, 1.2, 1.6))) <= trials * 2 / 100
 }
 
 test "a creep of a tenth over the whole history is too faint to be sure of" {
   set_time_limit(120s)
-  expect misjudged(ramp_to(300, 1.0, each(0.9, 1.1))) <= trials * 8 / 100
+  expect misjudged(slope(300, 1.0, each(0.9, 1.1))) <= trials * 8 / 100
 }
 
 test "a creep needn't be straight, or last for the whole history" {
   set_time_limit(120s)
   factor = each(0.7, 1.3)
   spin = each(
-    steps([(120, 1.0)]) + ramp_to(120, 1.0, factor) + steps([(60, factor)]),
-    ramp_to(150, 1.0, factor) + ramp_to(150, factor, 1.0),
+    slope(300, 1.0, factor, start: 120, over: 120),
+    slope(150, 1.0, factor) + slope(150, factor, 1.0),
     List.filled_by(300, build => factor.pow((F64(build) / 40.0).sin() / 3.0)),
   )
 
@@ -68,14 +68,14 @@ test "a creep needn't be straight, or last for the whole history" {
 
 test "it shows in a third of the builds" {
   set_time_limit(120s)
-  creep = ramp_to(300, 1.0, each(0.7, 1.3))
+  creep = slope(300, 1.0, each(0.7, 1.3))
   expect misjudged(one_in(3, creep)) <= trials * 5 / 100
   expect misjudged(creep, step: 3) <= trials * 5 / 100
 }
 
 test "it's told from the machine's own jumps, and from any part of it that the benchmark feels" {
   set_time_limit(120s)
-  creep = ramp_to(300, 1.0, each(0.7, 1.3))
+  creep = slope(300, 1.0, each(0.7, 1.3))
   jumps = steps([(40, 1.0), (100, 1.2), (110, 1.0), (50, 0.8)])
   expect misjudged(scaled(creep, jumps), jumps) <= trials * 8 / 100
   expect misjudged(creep, creep.map(factor => factor.pow(0.25))) <= trials * 5 / 100
@@ -83,27 +83,27 @@ test "it's told from the machine's own jumps, and from any part of it that the b
 
 test "it doesn't hold up a revert that's only a few builds old" {
   set_time_limit(120s)
-  expect listed(reverted[..208], ramp_to(208, 50.0, 35.0)) <= trials * 8 / 100
+  expect listed(reverted[..208], slope(208, 50.0, 35.0)) <= trials * 8 / 100
 }
 
 test "it shows in stretches of 50 builds, taken together" {
   set_time_limit(120s)
   costs = steps([100.0, 120.0, 135.0, 120.0, 135.0, 100.0].map(cost => (Size(50), cost)))
-  expect listed(costs, ramp_to(300, 50.0, 35.0)) <= trials * 5 / 100
+  expect listed(costs, slope(300, 50.0, 35.0)) <= trials * 5 / 100
 }
 
 test "a way back of 5% is mostly seen, though the control falls further meanwhile" {
   set_time_limit(120s)
   costs = steps([(100, 100.0), (100, 107.0), (100, 102.0)])
-  expect listed(costs, ramp_to(300, 50.0, 35.0)) <= trials * 30 / 100
+  expect listed(costs, slope(300, 50.0, 35.0)) <= trials * 30 / 100
 }
 
 // The slide is cut into brief stretches, each of which can take a little of the creep for the
 // machine. So code that ends only just above the minimum size can still be misjudged.
 test "a slow way back is judged by the code, though the control creeps the other way" {
   set_time_limit(120s)
-  spin = ramp_to(300, 50.0, 65.0)
+  spin = slope(300, 50.0, 65.0)
   (last, expected) = each((103.0, 0), (110.0, trials))
-  costs = steps([(60, 100.0), (60, 130.0)]) + ramp_to(100, 130.0, last) + steps([(80, last)])
+  costs = steps([(60, 100.0), (60, 130.0)]) + slope(100, 130.0, last) + steps([(80, last)])
   expect (listed(costs, spin, 0.003) - expected).abs() <= trials * 3 / 100
 }

@@ -1,6 +1,6 @@
 // Slow declines on a machine that shifts partway through them.
 import benchshift { Report }
-import ../analysis/samples { noisy, ramp, slide, steps }
+import ../analysis/samples { noisy, slope, steps }
 import ./helpers { benchmark, control, ever_regressed, on_machine, report_on }
 
 const stairs: List<F64> = steps([(10, 100.0), (10, 102.0), (20, 104.0), (10, 106.0), (10, 108.0)])
@@ -71,7 +71,7 @@ test "a machine that creeps and jumps is no regression" {
 }
 
 test "a slope is found across a move that's only flagged with the slope's help" {
-  report = on_machine(ramp(39, 100.0, 112.0) + [112.0], steps([(20, 1.0), (20, 1.04)]))
+  report = on_machine(slope(40, 100.0, 112.0, start: 1), steps([(20, 1.0), (20, 1.04)]))
   [shift] = report.regressions() else panic("not one regression")
   expect shift.is_gradual and shift.cause == :code and 0.09 <= shift.size <= 0.12
 }
@@ -198,7 +198,7 @@ test "a step that the code makes as a spell starts isn't pinned on the spell's e
 }
 
 test "a decline on a machine that creeps further is still a regression" {
-  report = on_machine(ramp(299, 100.0, 108.0) + [108.0], ramp(299, 1.0, 1.12) + [1.12])
+  report = on_machine(slope(300, 100.0, 108.0, start: 1), slope(300, 1.0, 1.12, start: 1))
   expect regressions(report) == ["parse gradual 4 20.7 mixed"]
 }
 
@@ -231,7 +231,7 @@ test "small moves that add up are the machine's own shift, inside the code's" {
 }
 
 test "a machine that creeps is no regression, if the benchmark barely feels a move partway" {
-  creep = ramp(120, 1.0, 1.08)
+  creep = slope(120, 1.0, 1.08, start: 1, over: 120)
   report = report_on([
     benchmark("parse", List.filled_by(120, build => creep[build] * from_60(1.02)[build])),
     control("spin", List.filled_by(120, build => creep[build] * from_60(1.2)[build])),
@@ -296,30 +296,44 @@ test "a control with the same timings matches a shift that reaches back to a sho
 
 test "a move of the machine that takes six builds is left out of a decline" {
   (factor, size, began) = each((0.75, "-25.0%", 60), (1.25, "+25.0%", 59))
-  expect "{on_machine(long_stairs, slide(120, 56, 6, factor))}" == """
-    Gradually, from b20 to b100:
-      parse +8.0% since b20, due to the code (spin 0.0%)
-    Somewhere from b57 to b62:
-      parse {size} since b{began}, due to the environment (spin {size})
-      spin {size} since b60, due to the environment
-    """
+  expect "{on_machine(long_stairs, slope(120, 1.0, factor, start: 57, over: 6, shape: :compound))}"
+    == """
+      Gradually, from b20 to b100:
+        parse +8.0% since b20, due to the code (spin 0.0%)
+      Somewhere from b57 to b62:
+        parse {size} since b{began}, due to the environment (spin {size})
+        spin {size} since b60, due to the environment
+      """
 }
 
 test "a machine that moves again before a stretch can settle is no regression" {
-  (up, down, creep) = (slide(58, 11, 4, 1.12), slide(58, 20, 14, 0.7), slide(58, 37, 15, 1.01))
+  (up, down, creep) = (
+    slope(58, 1.0, 1.12, start: 12, over: 4, shape: :compound),
+    slope(58, 1.0, 0.7, start: 21, over: 14, shape: :compound),
+    slope(58, 1.0, 1.01, start: 38, over: 15, shape: :compound),
+  )
   machine = List.filled_by(58, build => up[build] * down[build] * creep[build])
   expect ever_regressed(on_machine(steps([(58, 100.0)]), machine)).is_empty()
 }
 
 test "an exact, even rise is found wherever the machine gets faster over several builds" {
-  machine = slide(300, each(100, 146, 171), each(6, 12), each(0.75, 0.96))
-  expect on_machine(ramp(300, 100.0, 112.0), machine).regressions() is [shift]
+  machine = slope(
+    300,
+    1.0,
+    each(0.75, 0.96),
+    start: each(100, 146, 171) + 1,
+    over: each(6, 12),
+    shape: :compound,
+  )
+  expect on_machine(slope(300, 100.0, 112.0, start: 1, over: 300), machine).regressions() is [shift]
     and shift.cause == :code
     and shift.size.is_near(0.12, 0.015)
 }
 
 test "a small move doesn't make one stretch of an exact rise's first hundred builds" {
-  [shift] = on_machine(ramp(300, 100.0, 112.0), slide(300, 37, 4, 0.98)).regressions()
-    else panic("not one regression")
+  [shift] = on_machine(
+    slope(300, 100.0, 112.0, start: 1, over: 300),
+    slope(300, 1.0, 0.98, start: 38, over: 4, shape: :compound),
+  ).regressions() else panic("not one regression")
   expect shift.size.is_near(0.12, 0.005)
 }

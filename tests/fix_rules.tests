@@ -1,6 +1,6 @@
 // The rules in NOTES.md about fixes, on generated histories.
 import benchshift { Benchmark, History, Options, Report, Shift, Stretch }
-import ../analysis/samples { noisy, ramp_to, slide, steps }
+import ../analysis/samples { noisy, slope, steps }
 import ./helpers { benchmark, control, fixed_at, on_machine, one_in, report_on, scaled }
 
 type Length = Size where 3 <= it <= 12
@@ -75,7 +75,14 @@ fn play(rounds: [(Level, Quick, Swing)]) -> (List<F64>, List<F64>) {
   for (level, over, percent) in rounds {
     costs.grow_by(24 + over, 100.0 * (1.08).powi(level - 3))
     speed = factors[factors.size - 1]
-    factors += slide(24 + over, 12, over, 1.0 + F64(percent) / 100.0).map(factor => speed * factor)
+    factors += slope(
+      24 + over,
+      1.0,
+      1.0 + F64(percent) / 100.0,
+      start: 13,
+      over: over,
+      shape: :compound,
+    ).map(factor => speed * factor)
   }
 
   (costs, factors)
@@ -131,7 +138,7 @@ fn play_felt(rounds: [(Level, Pace, Swing, Felt)]) -> (List<F64>, List<F64>, Lis
     // If a control came back to just where it was, that would be the end of a spell. So no two
     // moves quite cancel.
     factor = 1.0 + F64(percent) / (100.0 + F64(at + 2).sqrt() / 100.0)
-    move = slide(24 + over, 12, over, factor)
+    move = slope(24 + over, 1.0, factor, start: 13, over: over, shape: :compound)
     (speed, their_speed) = (own[own.size - 1], theirs[theirs.size - 1])
     own += move.map(part => speed * part.pow(felt.power))
     theirs += move.map(part => their_speed * part)
@@ -190,9 +197,9 @@ test "nor is it if the code and the machine slide over the same builds" (
   var costs = steps([(20, 100.0)]), factors = steps([(20, 1.0)])
   for (builds, rise, is_gradual, speed, over) in rounds {
     (cost, factor) = (costs[costs.size - 1] + F64(rise), (1.11).powi(speed))
-    if is_gradual { costs += ramp_to(builds, costs[costs.size - 1], cost) }
+    if is_gradual { costs += slope(builds, costs[costs.size - 1], cost) }
     costs.grow_to(factors.size + builds, cost)
-    factors += ramp_to(min(over, builds), factors[factors.size - 1], factor)
+    factors += slope(min(over, builds), factors[factors.size - 1], factor)
     factors.grow_to(costs.size, factor)
   }
 

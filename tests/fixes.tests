@@ -1,6 +1,6 @@
 // Regressions that have been fixed.
 import benchshift { Options, Report }
-import ../analysis/samples { noisy, ramp, ramp_to, slide, steps }
+import ../analysis/samples { noisy, slope, steps }
 import ./helpers {
   benchmark, control, fixed_at, held, on_machine, one_in, report_on, scaled, with_yardstick,
 }
@@ -146,8 +146,8 @@ test "nor does one that gets faster afterward, in any way that's put down to it"
     steps([(60, 1.0), (120, 0.96)]),
     steps([(60, 1.0), (5, 0.8), (115, 1.0)]),
     steps([(30, 1.25), (150, 1.0)]),
-    slide(180, 60, 12, 0.75),
-    steps([(60, 1.0)]) + ramp(120, 1.0, 0.8),
+    slope(180, 1.0, 0.75, start: 61, over: 12, shape: :compound),
+    slope(180, 1.0, 0.8, start: 61, over: 120),
   )
 
   expect fixed_at(on_machine(steps([(20, 100.0), (160, 108.0)]), machine)) == [none]
@@ -228,10 +228,10 @@ fn slower_from_30(cost: F64, factors: [F64]) -> Report {
 }
 
 test "a machine that creeps faster fixes nothing, whether or not that's reported" {
-  spell = steps([(30, 1.25)]) + ramp_to(60, 1.25, 1.0) + steps([(30, 1.0), (30, 0.8)])
-  dip = ramp_to(100, 1.0, 0.75) + ramp_to(10, 0.75, 0.96) + steps([(40, 0.96)])
-  faint = ramp_to(100, 1.0, 0.96) + steps([(40, 0.96)])
-  teeth = List.filled(5, ramp_to(20, 1.0, 0.96)).join([]) + steps([(30, 1.0), (30, 0.8)])
+  spell = steps([(30, 1.25)]) + slope(60, 1.25, 1.0) + steps([(30, 1.0), (30, 0.8)])
+  dip = slope(100, 1.0, 0.75) + slope(10, 0.75, 0.96) + steps([(40, 0.96)])
+  faint = slope(140, 1.0, 0.96, over: 100)
+  teeth = List.filled(5, slope(20, 1.0, 0.96)).join([]) + steps([(30, 1.0), (30, 0.8)])
   (cost, factors) = each((120.0, spell), (120.0, dip), (108.0, faint), (120.0, teeth))
   report = slower_from_30(cost, factors)
   expect fixed_at(report) == [none]
@@ -249,14 +249,20 @@ test "a control that jumps or creeps by itself neither makes a fix nor holds one
   (last, fix) = each((104.0, some(40)), (106.0, none))
   report = report_on([
     benchmark("parse", held([100.0, 120.0, last])),
-    control("spin", each(slide(60, at, over, factor), ramp(60, 1.0, factor))),
+    control(
+      "spin",
+      each(
+        slope(60, 1.0, factor, start: at + 1, over: over, shape: :compound),
+        slope(60, 1.0, factor, start: 1, over: 60),
+      ),
+    ),
   ])
 
   expect fixed_at(report) == [fix]
 }
 
 test "nor does one that a faster machine takes back through its old level" {
-  creep = steps([(80, 1.0)]) + ramp_to(40, 1.0, 0.6)
+  creep = slope(120, 1.0, 0.6, start: 80)
   report = report_on([
     benchmark("parse", scaled(steps([(20, 100.0), (100, 110.0)]), creep)),
     control("spin", scaled(steps([(50, 1.0), (70, 1.3)]), creep)),
@@ -281,7 +287,7 @@ test "a revert just as the machine gets slower waits for the machine to come bac
   spell = held([1.0, 1.0, each(1.1, 1.2, 1.3), 1.0])
   expect fixed_at(on_machine(held([100.0, 120.0, 104.0, 104.0]), spell)) == [60]
 
-  slow_end = held([1.0, 1.0, 1.3]) + ramp_to(20, 1.3, 1.0) + held([1.0])
+  slow_end = held([1.0, 1.0, 1.3]) + slope(20, 1.3, 1.0) + held([1.0])
   expect listed(on_machine(held([100.0, 120.0, 100.0, 100.0, 100.0]), slow_end)).is_empty()
 }
 
@@ -313,7 +319,7 @@ test "with no control that can tell, the medians decide" {
 
 test "a control that's only run now and then still shows a machine that slides faster" {
   (gap, over) = (each(2, 3, 5), each(10, 100))
-  machine = steps([(60, 1.0)]) + ramp_to(over, 1.0, 0.75) + steps([(40, 0.75)])
+  machine = slope(100 + over, 1.0, 0.75, start: 60, over: over)
   report = report_on([
     benchmark("parse", scaled(steps([(30, 100.0), (70 + over, 120.0)]), machine)),
     control("spin", one_in(gap, machine)),

@@ -1,6 +1,6 @@
 // The rules in NOTES.md, on generated histories.
 import benchshift { Benchmark, Cause, MinSize, Options, Reading, Shift, Time, Verdict }
-import ../analysis/samples { noisy, ramp, slide, steps }
+import ../analysis/samples { noisy, slope, steps }
 import ./helpers { benchmark, control, ever_regressed, on_machine, report_on }
 
 type Length = Size where 3 <= it <= 12
@@ -194,7 +194,14 @@ test "a move of any size that's over within a dozen builds changes none of the c
     nudges += if is_improving { -nudge } else { nudge }
     costs.grow_by(builds, 100.0 * (1.02).powi(nudges))
     speed = factors[factors.size - 1]
-    factors += slide(builds, 12, over, 1.0 + F64(percent) / 100.0).map(factor => speed * factor)
+    factors += slope(
+      builds,
+      1.0,
+      1.0 + F64(percent) / 100.0,
+      start: 13,
+      over: over,
+      shape: :compound,
+    ).map(factor => speed * factor)
   }
 
   shifts = on_machine(costs, factors).histories[0].shifts
@@ -210,7 +217,7 @@ test "the machine's moves alone are no regression, however long each takes" (
   var factors = steps([(3, 1.0)])
   for (builds, over, percent) in moves {
     speed = factors[factors.size - 1]
-    factors += slide(over + builds, -1, over, 1.0 + F64(percent) / 100.0)
+    factors += slope(over + builds, 1.0, 1.0 + F64(percent) / 100.0, over: over, shape: :compound)
       .map(factor => speed * factor)
   }
 
@@ -411,8 +418,9 @@ test "an exact rise is found in full, whatever move of a dozen builds the machin
   percent: Swing,
 ) {
   set_time_limit(120s)
-  machine = slide(300, start, over, 1.0 + F64(percent) / 100.0)
-  found = on_machine(ramp(300, 100.0, 112.0), machine).regressions()
+  machine =
+    slope(300, 1.0, 1.0 + F64(percent) / 100.0, start: start + 1, over: over, shape: :compound)
+  found = on_machine(slope(300, 100.0, 112.0, start: 1, over: 300), machine).regressions()
 
   // A small move against the rise takes it over the same levels again, and now and then those make
   // one stretch. Then the move has no step to leave out, which is a limit in README.md.

@@ -1,6 +1,6 @@
 // Finding shifts in one benchmark.
 import benchshift { Options, Shift, Time }
-import ../analysis/samples { noisy, ramp, steps }
+import ../analysis/samples { noisy, slope, steps }
 import ./helpers { benchmark, control, report_on }
 
 fn shifts_in(times: [F64], options: Options = Options {}) -> List<Shift> {
@@ -64,7 +64,7 @@ test "an outlier doesn't hide a shift, or change its size" {
 }
 
 test "a slow decline is one gradual shift" {
-  times = steps([(50, 100.0)]) + ramp(150, 100.0, 115.0) + steps([(50, 115.0)])
+  times = slope(250, 100.0, 115.0, start: 51, over: 150)
   [shift] = shifts_in(noisy(times, each(0.0, 0.005), 1)) else panic("not one shift")
   expect shift.is_gradual and shift.size.is_near(0.15, 0.01)
   expect 50 <= shift.began <= 70 and 180 <= shift.latest <= 210
@@ -103,7 +103,7 @@ test "benchmarks that moved in the same build are grouped, whichever way they we
 }
 
 test "a steep, noisy slope isn't pinned on one build" {
-  times = steps([(15, 100.0)]) + ramp(30, 100.0, 115.0) + steps([(15, 115.0)])
+  times = slope(60, 100.0, 115.0, start: 16, over: 30)
   var whole = 0
   for seed in 0..100 {
     whole += Int(shifts_in(noisy(times, 0.01, seed)) is [shift] and shift.is_gradual)

@@ -1,12 +1,7 @@
 // Machines that take several builds to move, where some timings are missing or wild.
 import benchshift { Report }
-import ../analysis/samples { noisy, ramp_to, steps }
+import ../analysis/samples { noisy, slope, steps }
 import ./helpers { benchmark, control, ever_regressed, one_in, report_on, scaled }
-
-// Returns a level that slides by that factor in builds start..start + over, and stays to `end`.
-fn sliding(start: Size, over: Size, factor: F64, end: Size) -> List<F64> {
-  steps([(start, 1.0)]) + ramp_to(over, 1.0, factor) + steps([(end - start - over, factor)])
-}
 
 fn beside(parse: [F64], spin: [F64], noise: F64 = 0.0, seed: Int = 0) -> Report {
   report_on([
@@ -26,14 +21,15 @@ fn alarms_in_noise(parse: [F64], spin: [F64]) -> Size {
 }
 
 test "a control that's run in every other build can tell that a slide is the machine's" {
-  machine = sliding(60, 10, 1.25, 120)
+  machine = slope(120, 1.0, 1.25, start: 60, over: 10)
   shifts = beside(machine, one_in(2, machine)).histories[0].shifts
   expect not shifts.is_empty() and shifts.all(shift => shift.cause == :environment)
   expect alarms_in_noise(machine, one_in(2, machine)) <= 500 * 5 / 100
 }
 
 test "or that it's the code's" {
-  regressions = beside(sliding(60, 10, 1.25, 120), one_in(2, steps([(120, 1.0)]))).regressions()
+  regressions =
+    beside(slope(120, 1.0, 1.25, start: 60, over: 10), one_in(2, steps([(120, 1.0)]))).regressions()
   expect not regressions.is_empty() and regressions.all(shift => shift.cause == :code)
 }
 
@@ -50,7 +46,7 @@ test "a control that misses any builds still tells whose a move of up to a dozen
   is_run: [Bool; 32],
   is_machines: Bool,
 ) {
-  times = sliding(40, over, 1.0 + F64(percent) / 100.0, 90)
+  times = slope(90, 1.0, 1.0 + F64(percent) / 100.0, start: 40, over: over)
   machine = if is_machines { times } else { times.map(_ => 1.0) }
   spin = if gap > 1 {
     one_in(gap, machine, over)
@@ -66,7 +62,7 @@ test "a control that misses any builds still tells whose a move of up to a dozen
 }
 
 test "with fewer than three builds on one side of the move, it abstains" {
-  machine = sliding(60, 10, 1.25, 120)
+  machine = slope(120, 1.0, 1.25, start: 60, over: 10)
   (start, end) = each((59, 120), (0, 72))
   spin =
     one_in(2, List.filled_by(120, build => if start <= build < end { machine[build] } else { 0.0 }))
@@ -75,7 +71,7 @@ test "with fewer than three builds on one side of the move, it abstains" {
 }
 
 test "a shift that runs across a step of the same move is read across all of it" {
-  machine = sliding(40, 10, 1.15, 90)
+  machine = slope(90, 1.0, 1.15, start: 40, over: 10)
   spin = machine[..3] + steps([(84, 0.0)]) + machine[87..]
   shifts = beside(machine, spin).histories[0].shifts
   expect shifts.map(shift => (shift.is_gradual, shift.cause.name))
@@ -85,25 +81,25 @@ test "a shift that runs across a step of the same move is read across all of it"
 
 test "a slide is left out of a decline, however seldom the control is run" {
   costs = steps([(50, 1.0), (50, 1.02), (100, 1.04), (50, 1.06), (50, 1.08)])
-  machine = sliding(146, 10, each(0.75, 1.25), 300)
+  machine = slope(300, 1.0, each(0.75, 1.25), start: 146, over: 10)
   [shift] = beside(scaled(costs, machine), one_in(each(2, 3, 7), machine)).regressions()
     else panic("not one regression")
   expect shift.size.is_near(0.08, 1e-9) and shift.cause == :code
 }
 
 test "and it's no regression if the machine then comes back at once" {
-  machine = sliding(60, 10, each(0.75, 1.25), 100) + steps([(60, 1.0)])
+  machine = slope(100, 1.0, each(0.75, 1.25), start: 60, over: 10) + steps([(60, 1.0)])
   expect ever_regressed(beside(machine, one_in(each(2..=10), machine))).is_empty()
 }
 
 test "a control that slides at another time excuses nothing" {
-  spin = one_in(2, sliding(each(30, 90), 10, 1.25, 140))
-  regressions = beside(sliding(60, 10, 1.25, 140), spin).regressions()
+  spin = one_in(2, slope(140, 1.0, 1.25, start: each(30, 90), over: 10))
+  regressions = beside(slope(140, 1.0, 1.25, start: 60, over: 10), spin).regressions()
   expect regressions.size == 3 and regressions.all(shift => shift.cause == :code)
 }
 
 test "one outlier just before a slide of the machine makes no regression of it" {
-  machine = sliding(25, 6, 1.25, 60)
+  machine = slope(60, 1.0, 1.25, start: 25, over: 6)
   parse = machine[..24] + [1.25] + machine[25..]
   expect beside(parse, machine).histories[0].shifts.map(shift => shift.cause.name)
     == ["environment"]
@@ -114,7 +110,7 @@ test "one outlier just before a slide of the machine makes no regression of it" 
 test "nor does one of any size in any build of any slide, in the benchmark or in the control" {
   set_time_limit(120s)
   (over, factor) = (each(1..=12), each(0.6, 0.9, 1.08, 1.25, 1.6))
-  machine = sliding(30, over, factor, 70)
+  machine = slope(70, 1.0, factor, start: 30, over: over)
   for at in 26..34 + over {
     for time in [factor, 1.0, 0.5, 0.9, 1.1, 2.0] {
       odd = machine[..at] + [time] + machine[at + 1..]
@@ -127,7 +123,7 @@ test "nor does one of any size in any build of any slide, in the benchmark or in
 
 test "a step of the code's is still a regression beside a slide that the control makes more of" {
   (at, gap) = (each(34, 36, 49, 52), each(1, 2))
-  machine = sliding(40, 6, 1.2, 90)
+  machine = slope(90, 1.0, 1.2, start: 40, over: 6)
   parse = scaled(steps([(at, 1.0), (90 - at, 1.1)]), machine)
   spin = one_in(gap, machine.map(factor => factor.pow(if gap == 1 { 2.0 } else { 1.0 })))
   expect beside(parse, spin).regressions().any(shift => shift.earliest <= at <= shift.latest)

@@ -1,5 +1,5 @@
 // A regression is only fixed if the code has got faster since.
-import ../analysis/samples { ramp_to, steps }
+import ../analysis/samples { slope, steps }
 import ./helpers {
   benchmark, control, fixed_at, held, is_lost, on_machine, report_on, rotating, scaled,
 }
@@ -26,7 +26,7 @@ test "nor if the machine's moves come between its steps" {
 test "an 8% decline is seldom lost on a machine that rotates" {
   set_time_limit(120s)
   (noise, percent) = each((0.01, 2), (0.03, 10))
-  costs = [100.0] + ramp_to(99, 100.0, 108.0) + steps([(200, 108.0)])
+  costs = slope(300, 100.0, 108.0, start: 1, over: 99)
   var lost = 0
   for seed in 0..trials {
     lost += Int(is_lost(on_machine(costs, rotating(300), noise, seed)))

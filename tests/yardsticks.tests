@@ -1,6 +1,6 @@
 // Benchmarks that are measured against a yardstick.
 import benchshift { Benchmark, History, Options, Reading, Report }
-import ../analysis/samples { noisy, slide, steps }
+import ../analysis/samples { noisy, slope, steps }
 import ./helpers {
   against, benchmark, control, ever_regressed, on_machine, report_on, scaled, with_yardstick,
 }
@@ -60,7 +60,7 @@ test "code can have a regression though its own timings fell" {
 
 test "a decline is found on a machine that creeps the other way" {
   costs = steps([(20, 100.0), (20, 102.0), (40, 104.0), (20, 106.0), (20, 108.0)])
-  factors = slide(120, 0, 119, 0.8)
+  factors = slope(120, 1.0, 0.8, start: 1, over: 119, shape: :compound)
   [shift] = with_yardstick(costs, factors).regressions() else panic("not one regression")
   expect shift.is_gradual and shift.size.is_near(0.08, 1e-12)
   expect shift.began == 20 and shift.cause == :code

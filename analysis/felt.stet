@@ -189,6 +189,13 @@ fn checkpoints_of(pieces: [Piece], min_size: MinSize) -> List<Checkpoint> {
   totals = running_shares(pieces, min_size)
   var checkpoints = List<Checkpoint>(), moves = 0
   for i, piece in pieces {
+    invariant checkpoints.size == i
+    invariant if are_level(pieces) {
+      moves == 0 and every checkpoint in checkpoints {
+        checkpoint.moves == 0 and identical(checkpoint.control.value, pieces[0].control_median)
+      }
+    }
+
     if i > 0 and pieces[i - 1].change_to(piece).control.is_clear() { moves += 1 }
     checkpoints.push(Checkpoint {
       control: piece.control_level(),

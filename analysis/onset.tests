@@ -22,16 +22,12 @@ test "an outlier at the border could be on either side" {
 }
 
 test "a faint step gets a range that nearly always holds it" {
-  var held = 0, widths = 0
-  for seed in 0..100 {
+  ranges = List.filled_by(100, seed => {
     series = series_of(noisy(steps([(60, 100.0), (60, 106.0)]), 0.03, seed))
     stretches = divide(series, 3)
-    (before, after) = (stretches[0], stretches[1])
-    (first, last) = (earliest(series, before, after), latest(series, before, after))
-    held += Int(first <= 60 <= last)
-    widths += last - first + 1
-  }
+    suspects(series, stretches[0], stretches[1])
+  })
 
-  expect held >= 97
-  expect widths <= 100 * 10
+  expect ranges.count(range => range.earliest <= 60 <= range.latest) >= 97
+  expect ranges.sum(range => range.latest - range.earliest + 1) <= 100 * 10
 }

@@ -36,5 +36,12 @@ pub fn noisy(times: [F64], noise: F64, seed: Int) -> List<F64> {
   times.map(time => time * (noise * rng.normal()).exp())
 }
 
+// Counts the seeds, from 0 to just below `trials`, that pass.
+pub fn count_seeds<E>(trials: Size, passes: fn(Size) -> Bool fails E) -> Size fails E {
+  var count = 0
+  for seed in 0..trials { count += Int(passes(seed)) }
+  count
+}
+
 // A time of 0 stands for a build that wasn't measured.
 pub fn series_of(times: [F64]) -> Series { Series(times.map(time => Time.of(time))) }

@@ -2,10 +2,10 @@
 // leaves a little room for changes that only move the borderline cases.
 import benchshift { Cause, MinBuilds, Options, Report }
 import random
-import ../analysis/samples { noisy, slope, steps }
+import ../analysis/samples { count_seeds, noisy, slope, steps }
 import ./helpers {
-  benchmark, control, ever_regressed, fixed_at, on_machine, one_in, report_on, rotating, scaled,
-  with_yardstick,
+  benchmark, beside, count_beside, count_on_machine, ever_regressed, has_fix, has_regressed,
+  has_shift, is_listed, on_machine, one_in, report_on, rotating, scaled, with_yardstick,
 }
 
 const trials = 200
@@ -25,61 +25,61 @@ fn steady(builds: Size, noise: Noise, seed: Int) -> List<F64> {
   })
 }
 
-fn has_alarm(times: [F64]) -> Bool { not report_on([benchmark("parse", times)]).groups.is_empty() }
+fn has_alarm(times: [F64]) -> Bool { has_shift(report_on([benchmark("parse", times)])) }
 
 test "a steady history seldom raises an alarm, whatever its noise" {
   set_time_limit(120s)
   noise = each(Noise.all)
-  var alarms = 0
-  for seed in 0..trials { alarms += Int(has_alarm(steady(200, noise, seed))) }
+  expect count_seeds(trials, seed => has_alarm(steady(200, noise, seed))) <= trials * 3 / 100
+}
 
-  expect alarms <= trials * 3 / 100
+// Counts the steady histories of 6 to 15 builds that raise an alarm, if one build has that time.
+fn short_alarms(outlier: F64?) -> Size {
+  count_seeds(20_000, seed => {
+    var times = noisy(steps([(6 + seed % 10, 100.0)]), 0.03, seed)
+    if outlier is some(time) { times[seed / 10 % times.size] = time }
+    has_alarm(times)
+  })
 }
 
 // Short histories are where one build has the most say. About one in 500 raises an alarm anyway.
 test "one outlier makes a steady history no likelier to raise an alarm" {
   set_time_limit(120s)
-  var without = 0, too_slow = 0, too_fast = 0
-  for seed in 0..20_000 {
-    times = noisy(steps([(6 + seed % 10, 100.0)]), 0.03, seed)
-    at = seed / 10 % times.size
-    without += Int(has_alarm(times))
-    too_slow += Int(has_alarm(times[..at] + [1000.0] + times[at + 1..]))
-    too_fast += Int(has_alarm(times[..at] + [10.0] + times[at + 1..]))
-  }
-
-  expect max(too_slow, too_fast) <= without + without / 5
+  without = short_alarms(none)
+  expect max(short_alarms(1000.0), short_alarms(10.0)) <= without + without / 5
 }
 
 test "a 10% step in 3% noise is nearly always found, placed and blamed rightly" {
   set_time_limit(120s)
   (machine, expected) = each((100.0, Cause.code), (110.0, Cause.environment))
-  var right = 0
-  for seed in 0..trials {
-    report = report_on([
-      benchmark("parse", noisy(steps([(50, 100.0), (50, 110.0)]), 0.03, seed)),
-      control("spin", noisy(steps([(50, 100.0), (50, machine)]), 0.03, trials + seed)),
-    ])
+  right = count_seeds(trials, seed => {
+    report = beside(
+      noisy(steps([(50, 100.0), (50, 110.0)]), 0.03, seed),
+      noisy(steps([(50, 100.0), (50, machine)]), 0.03, trials + seed),
+    )
 
-    [shift] = report.histories[0].shifts else continue
-    right += Int(shift.earliest <= 50 <= shift.latest and shift.cause == expected)
-  }
+    [shift] = report.histories[0].shifts else return false
+    shift.earliest <= 50 <= shift.latest and shift.cause == expected
+  })
 
   expect right >= trials * 98 / 100
 }
 
 test "an 8% decline over 200 builds in 1% noise is nearly always found" {
   set_time_limit(120s)
-  var found = 0
-  for seed in 0..trials {
-    report = report_on([
-      benchmark("parse", noisy(slope(200, 100.0, 108.0, start: 1, over: 200), 0.01, seed)),
-    ])
-    found += Int(report.regressions() is [shift] and shift.is_gradual)
-  }
+  times = slope(200, 100.0, 108.0, start: 1, over: 200)
+  found = count_seeds(trials, seed => {
+    report = report_on([benchmark("parse", noisy(times, 0.01, seed))])
+    report.regressions() is [shift] and shift.is_gradual
+  })
 
   expect found >= trials * 98 / 100
 }
+
+const steady_costs: List<F64> = steps([(300, 100.0)])
+const decline: List<F64> = slope(300, 100.0, 112.0, start: 1)
+
+fn lists_decline(report: Report) -> Bool { report.regressions().any(shift => shift.is_gradual) }
 
 type Machine = one_shift | two_spells | ten_spells | four_shifts_one_way | three_speeds
 
@@ -97,36 +97,22 @@ fn factors(machine: Machine) -> List<F64> {
 test "a 12% decline in 1% noise is nearly always found, however the machine shifts" {
   set_time_limit(120s)
   machine = factors(each(Machine.all))
-  var found = 0
-  for seed in 0..trials {
-    report = on_machine(slope(300, 100.0, 112.0, start: 1), machine, 0.01, seed)
-    found += Int(report.regressions().any(shift => shift.is_gradual))
-  }
-
-  expect found >= trials * 95 / 100
+  expect count_on_machine(trials, decline, machine, 0.01, lists_decline) >= trials * 95 / 100
 }
 
 test "the machine's shifts alone are seldom a regression" {
   set_time_limit(120s)
   (machine, noise) = (factors(each(Machine.all)), each(0.01, 0.03))
-  var alarms = 0
-  for seed in 0..trials {
-    report = on_machine(steps([(300, 100.0)]), machine, noise, seed)
-    alarms += Int(not ever_regressed(report).is_empty())
-  }
-
-  expect alarms <= trials * 3 / 100
+  expect count_on_machine(trials, steady_costs, machine, noise, has_regressed) <= trials * 3 / 100
 }
 
 test "nor are shifts that leave the machine near an earlier speed, but not at it" {
   set_time_limit(120s)
-  var alarms = 0
-  for seed in 0..trials {
+  alarms = count_seeds(trials, seed => {
     var rng = random.new(1000 + seed)
     machine = steps(List.filled_by(10, i => (30, 1.0 + 0.15 * rng.float() + 0.25 * F64(i % 2))))
-    report = on_machine(steps([(300, 100.0)]), machine, 0.03, seed)
-    alarms += Int(not ever_regressed(report).is_empty())
-  }
+    has_regressed(on_machine(steady_costs, machine, 0.03, seed))
+  })
 
   expect alarms <= trials * 3 / 100
 }
@@ -148,58 +134,37 @@ fn wandering(seed: Int) -> List<F64> {
 test "a machine that wanders from speed to speed is seldom a regression" {
   set_time_limit(120s)
   (noise, most_gradual, most_sudden) = each((0.01, 10, 1), (0.03, 20, 30))
-  var gradual = 0, sudden = 0
-  for seed in 0..1000 {
-    regressions = ever_regressed(on_machine(steps([(300, 100.0)]), wandering(seed), noise, seed))
-    gradual += Int(regressions.any(shift => shift.is_gradual))
-    sudden += Int(regressions.any(shift => not shift.is_gradual))
-  }
+  alarms = List.filled_by(
+    1000,
+    seed => ever_regressed(on_machine(steady_costs, wandering(seed), noise, seed)),
+  )
 
-  expect gradual <= most_gradual
-  expect sudden <= most_sudden
+  expect alarms.count(shifts => shifts.any(shift => shift.is_gradual)) <= most_gradual
+  expect alarms.count(shifts => shifts.any(shift => not shift.is_gradual)) <= most_sudden
 }
 
 test "nor is a machine that creeps as well as jumps" {
   set_time_limit(120s)
   (machine, most) =
     each((Machine.ten_spells, trials * 4 / 100), (Machine.three_speeds, trials / 10))
-  (jumps, creep) = (factors(machine), slope(300, 1.0, 1.12, start: 1, over: 300))
-  both = List.filled_by(300, build => jumps[build] * creep[build])
-  var alarms = 0
-  for seed in 0..trials {
-    alarms += Int(
-      not ever_regressed(on_machine(steps([(300, 100.0)]), both, 0.03, seed)).is_empty()
-    )
-  }
-
-  expect alarms <= most
+  both = scaled(factors(machine), slope(300, 1.0, 1.12, start: 1, over: 300))
+  expect count_on_machine(trials, steady_costs, both, 0.03, has_regressed) <= most
 }
 
 // This is the other side of the last two: the machine mustn't get the blame for the code.
 test "a 12% decline in 3% noise is mostly found on a machine that keeps coming back" {
   set_time_limit(120s)
   machine = factors(each(Machine.two_spells, Machine.ten_spells, Machine.three_speeds))
-  var found = 0
-  for seed in 0..trials {
-    report = on_machine(slope(300, 100.0, 112.0, start: 1), machine, 0.03, seed)
-    found += Int(report.regressions().any(shift => shift.is_gradual))
-  }
-
-  expect found >= trials * 92 / 100
+  expect count_on_machine(trials, decline, machine, 0.03, lists_decline) >= trials * 92 / 100
 }
 
 test "a 12% decline in 1% noise is nearly always a regression, though a control jumps by itself" {
   set_time_limit(120s)
-  var found = 0
-  for seed in 0..trials {
-    at = 50 + seed
-    report = report_on([
-      benchmark("parse", noisy(slope(300, 100.0, 112.0, start: 1, over: 300), 0.01, seed)),
-      control("spin", noisy(steps([(at, 100.0), (300 - at, 120.0)]), 0.01, trials + seed)),
-    ])
-
-    found += Int(not report.regressions().is_empty())
-  }
+  times = slope(300, 100.0, 112.0, start: 1, over: 300)
+  found = count_seeds(trials, seed => {
+    spin = steps([(50 + seed, 100.0), (250 - seed, 120.0)])
+    is_listed(beside(noisy(times, 0.01, seed), noisy(spin, 0.01, trials + seed)))
+  })
 
   expect found >= trials * 95 / 100
 }
@@ -207,16 +172,13 @@ test "a 12% decline in 1% noise is nearly always a regression, though a control 
 test "a brief shift in the calm part of a history is found, however noisy the rest is" {
   set_time_limit(120s)
   (noise, is_calm_first) = (each(0.002, 0.03, 0.1), each(false, true))
-  var found = 0
-  for seed in 0..trials {
+  found = count_seeds(trials, seed => {
     (lead, builds) = (70 + seed % 30, 3 + seed % 4)
     calm = noisy(steps([(lead, 100.0), (builds, 108.0), (70, 100.0)]), 0.002, seed)
     rest = noisy(steps([(300, 200.0)]), noise, trials + seed)
     (times, at) = if is_calm_first { (calm + rest, lead) } else { (rest + calm, rest.size + lead) }
-    found += Int(
-      ever_regressed(report_on([benchmark("parse", times)])).any(shift => shift.began == at)
-    )
-  }
+    ever_regressed(report_on([benchmark("parse", times)])).any(shift => shift.began == at)
+  })
 
   expect found >= trials * 95 / 100
 }
@@ -224,85 +186,56 @@ test "a brief shift in the calm part of a history is found, however noisy the re
 test "whatever min_builds is, a level is found if it lasts well past that, and not if it's short" {
   set_time_limit(120s)
   (min_builds, noise) = (each(6, 10, 20, 30), each(0.01, 0.03, 0.05))
-  var long = 0, short = 0
-  for seed in 0..trials {
-    long += Int(has_spell(100, min_builds, noise, seed))
-    short += Int(has_spell(min_builds / 2, min_builds, noise, seed))
-  }
-
-  expect long >= trials * 98 / 100
-  expect short <= trials * 3 / 100
+  expect count_seeds(trials, seed => has_spell(100, min_builds, noise, seed)) >= trials * 98 / 100
+  expect count_seeds(trials, seed => has_spell(min_builds / 2, min_builds, noise, seed))
+    <= trials * 3 / 100
 }
 
 // Whether a spell that's 10% slower for that many builds is a regression.
 fn has_spell(builds: Size, min_builds: MinBuilds, noise: F64, seed: Int) -> Bool {
   times = noisy(steps([(100, 100.0), (builds, 110.0), (100, 100.0)]), noise, seed)
-  not ever_regressed(report_on([benchmark("parse", times)], Options { min_builds })).is_empty()
+  has_regressed(report_on([benchmark("parse", times)], Options { min_builds }))
 }
 
 test "the machine's move is no regression if it's in the builds to suspect, and the control is calm" {
   set_time_limit(120s)
   (noise, control_noise) = (each(0.03, 0.05), each(0.0, 0.01))
   machine = steps([(100, 1.0), (100, 1.08)])
-  var alarms = 0
-  for seed in 0..1000 {
-    report = report_on([
-      benchmark("parse", noisy(machine, noise, 2 * seed)),
-      control("spin", noisy(machine, control_noise, 2 * seed + 1)),
-    ])
-
-    alarms += Int(ever_regressed(report).any(shift => shift.earliest <= 100 <= shift.latest))
-  }
+  alarms = count_seeds(1000, seed => {
+    report = beside(noisy(machine, noise, 2 * seed), noisy(machine, control_noise, 2 * seed + 1))
+    ever_regressed(report).any(shift => shift.earliest <= 100 <= shift.latest)
+  })
 
   expect alarms == 0
 }
 
-// Counts the histories, of 500, in which an 8% step at build 100 is a regression in 3% noise. The
-// control takes a step of 8% too, at that build.
-fn regressions_beside_step(at: Size) -> Int {
-  var found = 0
-  for seed in 0..500 {
-    report = report_on([
-      benchmark("parse", noisy(steps([(100, 100.0), (100, 108.0)]), 0.03, 2 * seed)),
-      control("spin", noisy(steps([(at, 50.0), (200 - at, 54.0)]), 0.03, 2 * seed + 1)),
-    ])
-
-    found += Int(not ever_regressed(report).is_empty())
-  }
-
-  found
-}
+const step_at_100: List<F64> = steps([(100, 100.0), (100, 108.0)])
 
 test "a control that steps ten or twenty builds away seldom excuses a regression" {
   set_time_limit(120s)
-  expect regressions_beside_step(each(80, 90, 110, 120)) >= 500 * 90 / 100
+  at = each(80, 90, 110, 120)
+  spin = steps([(at, 50.0), (200 - at, 54.0)])
+  expect count_beside(500, step_at_100, spin, 0.03, has_regressed) >= 500 * 90 / 100
 }
 
 test "one that steps in the same build nearly always does" {
   set_time_limit(120s)
-  expect regressions_beside_step(100) <= 500 / 100
+  spin = steps([(100, 50.0), (100, 54.0)])
+  expect count_beside(500, step_at_100, spin, 0.03, has_regressed) <= 500 / 100
 }
 
-// Counts the histories, of 1,000, that have a regression in 3% noise. The code's cost rises evenly
-// from 100, on a machine that makes those jumps and also creeps by that factor. A real decline has
-// to be still listed, while a false alarm counts whatever became of it.
-fn regressions_on_creeping(machine: Machine, cost: F64, factor: F64 = 1.12) -> Int {
-  (jumps, creep) = (factors(machine), slope(300, 1.0, factor, start: 1))
-  both = List.filled_by(300, build => jumps[build] * creep[build])
-  var found = 0
-  for seed in 0..1000 {
-    report = on_machine(slope(300, 100.0, cost, start: 1), both, 0.03, seed)
-    regressions = if cost > 100.0 { report.regressions() } else { ever_regressed(report) }
-    found += Int(not regressions.is_empty())
-  }
-
-  found
+// Returns the factors of a machine that makes those jumps, and also creeps by that factor.
+fn creeping(machine: Machine, factor: F64) -> List<F64> {
+  scaled(factors(machine), slope(300, 1.0, factor, start: 1))
 }
+
+const faint_decline: List<F64> = slope(300, 100.0, 108.0, start: 1)
 
 test "an 8% decline in 3% noise is mostly found on a machine that creeps and rotates" {
   set_time_limit(120s)
-  expect regressions_on_creeping(:three_speeds, 108.0) >= 720
-  expect regressions_on_creeping(:three_speeds, 100.0) <= 100
+  machine = creeping(:three_speeds, 1.12)
+  expect count_on_machine(1000, faint_decline, machine, 0.03, is_listed) >= 720
+  expect count_on_machine(1000, steady_costs, machine, 0.03, has_regressed) <= 100
 }
 
 // Each count is how many were found before a control could match by keeping pace.
@@ -319,7 +252,7 @@ test "letting a noisy control match loses none of the 8% declines that are found
     (Machine.three_speeds, 1.12, 767),
   )
 
-  expect regressions_on_creeping(machine, 108.0, creep) >= least
+  expect count_on_machine(1000, faint_decline, creeping(machine, creep), 0.03, is_listed) >= least
 }
 
 test "a 4% move in 0.5% noise is nearly always left out, whichever way it goes" {
@@ -327,48 +260,31 @@ test "a 4% move in 0.5% noise is nearly always left out, whichever way it goes" 
   machine = steps([(60, 1.0), (60, each(0.96, 1.04))])
   large = steps([(20, 100.0), (20, 102.0), (40, 104.0), (20, 106.0), (20, 108.0)])
   small = steps([(30, 100.0), (60, 102.0), (30, 104.0)])
-  var right = 0, alarms = 0
-  for seed in 0..trials {
-    found = on_machine(large, machine, 0.005, seed).regressions()
-    right += Int(found is [shift] and shift.size.is_near(0.08, 0.015))
-    alarms += Int(not ever_regressed(on_machine(small, machine, 0.005, seed)).is_empty())
-  }
+  right = count_on_machine(trials, large, machine, 0.005, report => {
+    report.regressions() is [shift] and shift.size.is_near(0.08, 0.015)
+  })
 
   expect right >= trials * 95 / 100
-  expect alarms <= trials * 3 / 100
+  expect count_on_machine(trials, small, machine, 0.005, has_regressed) <= trials * 3 / 100
 }
 
 test "the steps that a creep is cut into aren't taken for moves, so a decline beside it is found" {
   set_time_limit(120s)
-  noise = each(0.002, 0.01)
-  var found = 0
-  for seed in 0..trials {
-    report = on_machine(
-      slope(300, 100.0, 108.0, start: 1, over: 300),
-      slope(300, 1.0, 1.12, start: 1, over: 300),
-      noise,
-      seed,
-    )
-    found += Int(not report.regressions().is_empty())
-  }
-
-  expect found >= trials * 98 / 100
+  costs = slope(300, 100.0, 108.0, start: 1, over: 300)
+  machine = slope(300, 1.0, 1.12, start: 1, over: 300)
+  expect count_on_machine(trials, costs, machine, each(0.002, 0.01), is_listed) >= trials * 98 / 100
 }
 
 test "a 12% decline in 1% noise is nearly always found if the machine takes several builds to move" {
   set_time_limit(120s)
-  machine = slope(300, 1.0, each(0.75, 1.25), start: 147, over: each(6, 12), shape: :compound)
-  var found = 0, alarms = 0
-  for seed in 0..trials {
-    regressions = on_machine(slope(300, 100.0, 112.0, start: 1), machine, 0.01, seed).regressions()
-    found += Int(regressions.any(shift => shift.is_gradual and shift.size < 0.15))
-    alarms += Int(
-      not ever_regressed(on_machine(steps([(300, 100.0)]), machine, 0.01, seed)).is_empty()
-    )
-  }
+  (over, factor) = (each(6, 12), each(0.75, 1.25))
+  machine = slope(300, 1.0, factor, start: 147, over: over, shape: :compound)
+  found = count_on_machine(trials, decline, machine, 0.01, report => {
+    report.regressions().any(shift => shift.is_gradual and shift.size < 0.15)
+  })
 
   expect found >= trials * 90 / 100
-  expect alarms <= trials * 3 / 100
+  expect count_on_machine(trials, steady_costs, machine, 0.01, has_regressed) <= trials * 3 / 100
 }
 
 // Only some of these moves stand out enough to be left out, and the rest pass for a creep.
@@ -380,27 +296,17 @@ test "a machine that only goes back and forth by a little seldom has a gradual s
     (List.filled_by(300, build => 1.0 + 0.04 * F64(build % 50) / 50.0), 0.005),
   )
 
-  var alarms = 0
-  for seed in 0..trials {
-    alarms += Int(not on_machine(steps([(300, 100.0)]), machine, noise, seed).groups.is_empty())
-  }
-
-  expect alarms <= trials * 3 / 100
+  expect count_on_machine(trials, steady_costs, machine, noise, has_shift) <= trials * 3 / 100
 }
 
 // Counts the histories that pass, out of a thousand. Each build's runner has one of three speeds.
 fn on_three_runners(costs: [F64], yardstick: Text?, passes: fn(Report) -> Bool) -> Size {
-  var count = 0
-  for seed in 0..1000 {
+  count_seeds(1000, seed => {
     var rng = random.new(-1 - seed)
     machine = costs.map(_ => [1.0, 1.15, 1.35][rng.below(3)])
-    count += Int(passes(on_machine(costs, machine, 0.01, seed, yardstick)))
-  }
-
-  count
+    passes(on_machine(costs, machine, 0.01, seed, yardstick))
+  })
 }
-
-fn has_regressed(report: Report) -> Bool { not ever_regressed(report).is_empty() }
 
 test "a 10% step on runners of three speeds is found within five builds, but only by a yardstick" {
   set_time_limit(120s)
@@ -415,38 +321,22 @@ test "a 10% step on runners of three speeds is found within five builds, but onl
 
 test "so is a 12% decline on those runners" {
   set_time_limit(120s)
-  costs = slope(300, 100.0, 112.0, start: 1)
-  expect on_three_runners(costs, "spin", report => not report.regressions().is_empty()) >= 980
-  expect on_three_runners(costs, none, has_regressed) <= 80
+  expect on_three_runners(decline, "spin", is_listed) >= 980
+  expect on_three_runners(decline, none, has_regressed) <= 80
 }
 
 test "steady code on those runners seldom has a regression against its yardstick" {
   set_time_limit(120s)
-  expect on_three_runners(steps([(300, 100.0)]), "spin", has_regressed) <= 10
+  expect on_three_runners(steady_costs, "spin", has_regressed) <= 10
 }
 
 test "a machine that creeps by 15% in 4% noise is seldom a regression if there's a yardstick" {
   set_time_limit(120s)
-  (costs, machine) = (steps([(300, 100.0)]), slope(300, 1.0, 1.15, start: 1, over: 300))
-  var without = 0, alarms = 0
-  for seed in 0..1000 {
-    without += Int(not ever_regressed(on_machine(costs, machine, 0.04, seed)).is_empty())
-    alarms += Int(not ever_regressed(with_yardstick(costs, machine, 0.04, seed)).is_empty())
-  }
-
-  expect without <= 100 and alarms <= 10
-}
-
-// Counts the histories that end with a regression listed. The code is 20% slower from build 82, and
-// at its last cost from build 202.
-fn still_listed(machine: [F64], noise: F64, last_cost: F64) -> Size {
-  costs = steps([(82, 100.0), (120, 120.0), (98, last_cost)])
-  var listed = 0
-  for seed in 0..trials {
-    listed += Int(not on_machine(costs, machine, noise, seed).regressions().is_empty())
-  }
-
-  listed
+  machine = slope(300, 1.0, 1.15, start: 1, over: 300)
+  alarms =
+    count_seeds(1000, seed => has_regressed(with_yardstick(steady_costs, machine, 0.04, seed)))
+  expect alarms <= 10
+  expect count_on_machine(1000, steady_costs, machine, 0.04, has_regressed) <= 100
 }
 
 test "on a machine that gets faster, a 20% regression is nearly always listed until it's reverted" {
@@ -461,30 +351,23 @@ test "on a machine that gets faster, a 20% regression is nearly always listed un
     factors(:four_shifts_one_way),
   )
 
-  expect still_listed(machine, noise, 120.0) >= trials * 97 / 100
-  expect still_listed(machine, noise, 100.0) <= trials * 2 / 100
-}
-
-// Does the same for code that's 10% slower from build 80, and at its last cost from build 200.
-fn listed_in_3_percent_noise(machine: [F64], last_cost: F64) -> Size {
-  costs = steps([(80, 100.0), (120, 110.0), (100, last_cost)])
-  var listed = 0
-  for seed in 0..trials {
-    listed += Int(not on_machine(costs, machine, 0.03, seed).regressions().is_empty())
-  }
-
-  listed
+  lasting = steps([(82, 100.0), (218, 120.0)])
+  undone = steps([(82, 100.0), (120, 120.0), (98, 100.0)])
+  expect count_on_machine(trials, lasting, machine, noise, is_listed) >= trials * 97 / 100
+  expect count_on_machine(trials, undone, machine, noise, is_listed) <= trials * 2 / 100
 }
 
 test "a 10% regression in 3% noise stays listed on a machine that creeps 10% faster" {
   set_time_limit(120s)
-  expect listed_in_3_percent_noise(slope(300, 1.0, 0.9), 110.0) >= trials * 90 / 100
+  costs = steps([(80, 100.0), (220, 110.0)])
+  expect count_on_machine(trials, costs, slope(300, 1.0, 0.9), 0.03, is_listed) >= trials * 90 / 100
 }
 
 test "its revert is seen on a machine that gets 10% slower, by creeping or at once" {
   set_time_limit(120s)
   machine = each(slope(300, 1.0, 1.1), steps([(150, 1.0), (150, 1.1)]))
-  expect listed_in_3_percent_noise(machine, 100.0) <= trials * 5 / 100
+  costs = steps([(80, 100.0), (120, 110.0), (100, 100.0)])
+  expect count_on_machine(trials, costs, machine, 0.03, is_listed) <= trials * 5 / 100
 }
 
 // A few builds partway down a slide say little about how far the benchmark and the control differ.
@@ -492,28 +375,7 @@ test "an 8% regression in 1% noise isn't fixed on the way down a slide of the ma
   set_time_limit(120s)
   costs = steps([(50, 100.0), (250, 108.0)])
   machine = slope(300, 1.0, 0.75, start: 146, over: 10)
-  var listed = 0
-  for seed in 0..trials {
-    listed += Int(not on_machine(costs, machine, 0.01, seed).regressions().is_empty())
-  }
-
-  expect listed >= trials * 99 / 100
-}
-
-// Counts the histories in which `parse` has a regression that's marked as fixed, though it takes
-// those times. The control takes the others.
-fn wrongly_fixed(own: [F64], theirs: [F64], noise: F64) -> Size {
-  var count = 0
-  for seed in 0..trials {
-    report = report_on([
-      benchmark("parse", noisy(own, noise, 2 * seed)),
-      control("spin", noisy(theirs, noise, 2 * seed + 1)),
-    ])
-
-    count += Int(fixed_at(report).any(fix => fix is not none))
-  }
-
-  count
+  expect count_on_machine(trials, costs, machine, 0.01, is_listed) >= trials * 99 / 100
 }
 
 const lasting_step: List<F64> = steps([(83, 100.0), (217, 107.0)])
@@ -530,21 +392,27 @@ test "code that only gets slower is seldom fixed by the noise, however the machi
     scaled(rotating(300), slope(300, 1.0, 0.88)),
   )
 
-  expect wrongly_fixed(scaled(costs, machine), machine, each(0.01, 0.03)) <= trials * 3 / 100
+  expect count_beside(trials, scaled(costs, machine), machine, each(0.01, 0.03), has_fix)
+    <= trials * 3 / 100
 }
 
 test "that's so if the machine goes on for five times as long" {
   set_time_limit(120s)
   machine = rotating(1500)
   own = scaled(lasting_step + steps([(1200, 107.0)]), machine)
-  expect wrongly_fixed(own, machine, 0.03) <= trials * 5 / 100
+  expect count_beside(trials, own, machine, 0.03, has_fix) <= trials * 5 / 100
 }
 
 test "or if the control is only run in every third build" {
   set_time_limit(120s)
   machine = rotating(300)
-  expect wrongly_fixed(scaled(lasting_step, machine), one_in(3, machine), each(0.01, 0.03))
-    <= trials * 3 / 100
+  expect count_beside(
+    trials,
+    scaled(lasting_step, machine),
+    one_in(3, machine),
+    each(0.01, 0.03),
+    has_fix,
+  ) <= trials * 3 / 100
 }
 
 // Each of these moves leaves some of the control's change over, which mustn't add up to a way back.
@@ -555,5 +423,5 @@ test "or if the benchmark only ever goes half as far as the control" {
   // stretch seems to be back, and one misjudged slope is enough.
   (machine, percent) = each((rotating(300), 3), (wandering(1), 6))
   own = scaled(lasting_step, machine.map(factor => factor.sqrt()))
-  expect wrongly_fixed(own, machine, 0.01) <= trials * percent / 100
+  expect count_beside(trials, own, machine, 0.01, has_fix) <= trials * percent / 100
 }

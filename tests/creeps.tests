@@ -1,42 +1,40 @@
 // A control that creeps by itself neither makes a fix nor holds one up.
-import ../analysis/samples { noisy, slope, steps }
-import ./helpers { benchmark, control, one_in, report_on, scaled }
+import ../analysis/samples { slope, steps }
+import ./helpers { count_beside, is_listed, one_in, scaled }
 
 const trials = 200
 
 const reverted: List<F64> = steps([(80, 100.0), (120, 120.0), (100, 100.0)])
 const partly_reverted: List<F64> = steps([(80, 100.0), (120, 130.0), (100, 110.0)])
 
-// Counts the histories that end with a regression listed.
-fn listed(parse: [F64], spin: [F64], noise: F64 = 0.03) -> Size {
-  var count = 0
-  for seed in 0..trials {
-    report = report_on([
-      benchmark("parse", noisy(parse, noise, 2 * seed)),
-      control("spin", noisy(spin, noise, 2 * seed + 1)),
-    ])
-
-    count += Int(not report.regressions().is_empty())
-  }
-
-  count
-}
-
 test "a control that creeps faster by itself doesn't hold up a revert" {
   set_time_limit(120s)
-  expect listed(reverted, slope(300, 50.0, 35.0)) <= trials * 5 / 100
+  expect count_beside(trials, reverted, slope(300, 50.0, 35.0), 0.03, is_listed) <= trials * 5 / 100
 }
 
 test "one that creeps slower doesn't finish a revert that only went partway" {
   set_time_limit(120s)
-  expect listed(partly_reverted, slope(300, 50.0, 65.0)) >= trials * 95 / 100
+  expect count_beside(trials, partly_reverted, slope(300, 50.0, 65.0), 0.03, is_listed)
+    >= trials * 95 / 100
 }
 
 // Counts the histories that end with the wrong answer, for a full revert and for a partial one,
 // whichever has more. The benchmark feels the factors `felt`. Only one build in `step` is kept.
 fn misjudged(spin: [F64], felt: [F64] = steps([(300, 1.0)]), step: Size = 1) -> Size {
-  held_up = listed(thinned(scaled(reverted, felt), step), thinned(spin, step))
-  kept = listed(thinned(scaled(partly_reverted, felt), step), thinned(spin, step))
+  held_up = count_beside(
+    trials,
+    thinned(scaled(reverted, felt), step),
+    thinned(spin, step),
+    0.03,
+    is_listed,
+  )
+  kept = count_beside(
+    trials,
+    thinned(scaled(partly_reverted, felt), step),
+    thinned(spin, step),
+    0.03,
+    is_listed,
+  )
   max(held_up, trials - kept)
 }
 
@@ -83,19 +81,20 @@ test "it's told from the machine's own jumps, and from any part of it that the b
 
 test "it doesn't hold up a revert that's only a few builds old" {
   set_time_limit(120s)
-  expect listed(reverted[..208], slope(208, 50.0, 35.0)) <= trials * 8 / 100
+  expect count_beside(trials, reverted[..208], slope(208, 50.0, 35.0), 0.03, is_listed)
+    <= trials * 8 / 100
 }
 
 test "it shows in stretches of 50 builds, taken together" {
   set_time_limit(120s)
   costs = steps([100.0, 120.0, 135.0, 120.0, 135.0, 100.0].map(cost => (Size(50), cost)))
-  expect listed(costs, slope(300, 50.0, 35.0)) <= trials * 5 / 100
+  expect count_beside(trials, costs, slope(300, 50.0, 35.0), 0.03, is_listed) <= trials * 5 / 100
 }
 
 test "a way back of 5% is mostly seen, though the control falls further meanwhile" {
   set_time_limit(120s)
   costs = steps([(100, 100.0), (100, 107.0), (100, 102.0)])
-  expect listed(costs, slope(300, 50.0, 35.0)) <= trials * 30 / 100
+  expect count_beside(trials, costs, slope(300, 50.0, 35.0), 0.03, is_listed) <= trials * 30 / 100
 }
 
 // The slide is cut into brief stretches, each of which can take a little of the creep for the
@@ -105,5 +104,5 @@ test "a slow way back is judged by the code, though the control creeps the other
   spin = slope(300, 50.0, 65.0)
   (last, expected) = each((103.0, 0), (110.0, trials))
   costs = steps([(60, 100.0), (60, 130.0)]) + slope(100, 130.0, last) + steps([(80, last)])
-  expect (listed(costs, spin, 0.003) - expected).abs() <= trials * 3 / 100
+  expect (count_beside(trials, costs, spin, 0.003, is_listed) - expected).abs() <= trials * 3 / 100
 }

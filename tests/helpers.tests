@@ -1,5 +1,5 @@
 import benchshift { Benchmark, Options, Report, Shift }
-import ../analysis/samples { noisy, steps }
+import ../analysis/samples { count_seeds, noisy, steps }
 
 // Makes a benchmark with one measurement in each build. A time of 0 stands for none.
 pub fn benchmark(name: Str, times: [F64]) -> Benchmark {
@@ -36,10 +36,18 @@ pub fn fixed_at(report: Report) -> List<Size?> {
   report.histories[0].shifts.filter(shift => shift.is_regression()).map(shift => shift.fixed_at)
 }
 
+pub fn has_shift(report: Report) -> Bool { not report.groups.is_empty() }
+
+// Whether there has been a regression, even one that's fixed.
+pub fn has_regressed(report: Report) -> Bool { not ever_regressed(report).is_empty() }
+
+// Whether a regression is still listed, so that the build fails.
+pub fn is_listed(report: Report) -> Bool { not report.regressions().is_empty() }
+
+pub fn has_fix(report: Report) -> Bool { fixed_at(report).any(fix => fix is not none) }
+
 // Whether a regression has been marked as fixed, and the build passes.
-pub fn is_lost(report: Report) -> Bool {
-  report.regressions().is_empty() and not ever_regressed(report).is_empty()
-}
+pub fn is_lost(report: Report) -> Bool { has_regressed(report) and not is_listed(report) }
 
 // Returns each level for 20 builds.
 pub fn held(levels: [F64]) -> List<F64> { steps(levels.map(level => (Size(20), level))) }
@@ -54,13 +62,33 @@ pub fn scaled(times: [F64], factors: [F64]) -> List<F64> {
   List.filled_by(times.size, build => times[build] * factors[build])
 }
 
+pub fn multiplied(unit: F64, factors: [F64]) -> List<F64> { factors.map(factor => unit * factor) }
+
 // Leaves just one build in every `gap` measured, starting from that one.
 pub fn one_in(gap: Size, times: [F64], first: Size = 0) -> List<F64> {
   List.filled_by(times.size, build => if build % gap == first % gap { times[build] } else { 0.0 })
 }
 
-// Analyzes `parse`, whose code has those costs, and the control `spin`, on a machine that
-// multiplies each build's times by that factor. Each benchmark has noise of its own.
+// Analyzes `parse` beside the control `spin`. Each gets noise of its own.
+pub fn beside(
+  parse: [F64],
+  spin: [F64],
+  noise: F64 = 0.0,
+  seed: Int = 0,
+  yardstick: Text? = none,
+  options: Options = Options {},
+) -> Report {
+  own = Benchmark { ..benchmark("parse", noisy(parse, noise, 2 * seed)), yardstick }
+  report_on([own, control("spin", noisy(spin, noise, 2 * seed + 1))], options)
+}
+
+// Does the same, where `spin` takes 50 in every build.
+pub fn on_steady_machine(parse: [F64], options: Options = Options {}) -> Report {
+  beside(parse, parse.map(_ => 50.0), options: options)
+}
+
+// Does the same, where the code of `parse` has those costs, and the machine multiplies both times
+// in each build by that factor.
 pub fn on_machine(
   costs: [F64],
   factors: [F64],
@@ -68,14 +96,33 @@ pub fn on_machine(
   seed: Int = 0,
   yardstick: Text? = none,
 ) -> Report {
-  parse = benchmark("parse", noisy(scaled(costs, factors), noise, 2 * seed))
-  report_on([
-    Benchmark { ..parse, yardstick },
-    control("spin", noisy(factors.map(factor => 50.0 * factor), noise, 2 * seed + 1)),
-  ])
+  beside(scaled(costs, factors), multiplied(50.0, factors), noise, seed, yardstick)
 }
 
 // Does the same, with `spin` as the yardstick of `parse`.
 pub fn with_yardstick(costs: [F64], factors: [F64], noise: F64 = 0.0, seed: Int = 0) -> Report {
   on_machine(costs, factors, noise, seed, "spin")
+}
+
+// Counts the histories that pass, among that many of `parse` beside `spin` that differ in their
+// noise.
+pub fn count_beside(
+  trials: Size,
+  parse: [F64],
+  spin: [F64],
+  noise: F64,
+  passes: fn(Report) -> Bool,
+) -> Size {
+  count_seeds(trials, seed => passes(beside(parse, spin, noise, seed)))
+}
+
+// Does the same, for code with those costs on a machine with those factors.
+pub fn count_on_machine(
+  trials: Size,
+  costs: [F64],
+  factors: [F64],
+  noise: F64,
+  passes: fn(Report) -> Bool,
+) -> Size {
+  count_seeds(trials, seed => passes(on_machine(costs, factors, noise, seed)))
 }

@@ -1,7 +1,7 @@
 // Finding shifts in one benchmark.
 import benchshift { Options, Shift, Time }
-import ../analysis/samples { noisy, slope, steps }
-import ./helpers { benchmark, control, report_on }
+import ../analysis/samples { count_seeds, noisy, slope, steps }
+import ./helpers { benchmark, beside, report_on }
 
 fn shifts_in(times: [F64], options: Options = Options {}) -> List<Shift> {
   report_on([benchmark("parse", times)], options).histories[0].shifts
@@ -104,11 +104,8 @@ test "benchmarks that moved in the same build are grouped, whichever way they we
 
 test "a steep, noisy slope isn't pinned on one build" {
   times = slope(60, 100.0, 115.0, start: 16, over: 30)
-  var whole = 0
-  for seed in 0..100 {
-    whole += Int(shifts_in(noisy(times, 0.01, seed)) is [shift] and shift.is_gradual)
-  }
-
+  whole =
+    count_seeds(100, seed => shifts_in(noisy(times, 0.01, seed)) is [shift] and shift.is_gradual)
   expect whole >= 85
 }
 
@@ -156,23 +153,13 @@ test "outliers before a regression don't hide it" {
 
   (noise, trials) = each((0.0, 1), (0.01, 100))
   times = earlier + steps([(later, 120.0)])
-  var right = 0
-  for seed in 0..trials {
-    report = report_on(
-      [
-        benchmark("parse", noisy(times, noise, 2 * seed)),
-        control("spin", noisy(times.map(_ => 50.0), noise, 2 * seed + 1)),
-      ],
-      Options { min_builds },
-    )
-
-    [shift] = report.regressions() else continue
-    right += Int(
-      shift.began == earlier.size
-        and shift.cause == :code
-        and shift.size.is_near(0.2, 1e-9 + 3.0 * noise)
-    )
-  }
+  right = count_seeds(trials, seed => {
+    report = beside(times, times.map(_ => 50.0), noise, seed, options: Options { min_builds })
+    [shift] = report.regressions() else return false
+    shift.began == earlier.size
+      and shift.cause == :code
+      and shift.size.is_near(0.2, 1e-9 + 3.0 * noise)
+  })
 
   expect 100 * right >= 95 * trials
 }

@@ -1,35 +1,34 @@
 // Machines that take several builds to move, where some timings are missing or wild.
 import benchshift { Report }
 import ../analysis/samples { noisy, slope, steps }
-import ./helpers { benchmark, control, ever_regressed, one_in, report_on, scaled }
-
-fn beside(parse: [F64], spin: [F64], noise: F64 = 0.0, seed: Int = 0) -> Report {
-  report_on([
-    benchmark("parse", noisy(parse.map(time => 100.0 * time), noise, 2 * seed)),
-    control("spin", noisy(spin.map(time => 50.0 * time), noise, 2 * seed + 1)),
-  ])
+import ./helpers {
+  benchmark, beside, control, count_beside, ever_regressed, has_regressed, multiplied, one_in,
+  report_on, scaled,
 }
 
-// Counts the histories, of 500, that have a regression in 1% noise.
-fn alarms_in_noise(parse: [F64], spin: [F64]) -> Size {
-  var alarms = 0
-  for seed in 0..500 {
-    alarms += Int(not ever_regressed(beside(parse, spin, 0.01, seed)).is_empty())
-  }
-
-  alarms
+// Analyzes `parse` and `spin`, whose times are those multiples of 100 and of 50.
+fn at_factors(own: [F64], theirs: [F64]) -> Report {
+  beside(multiplied(100.0, own), multiplied(50.0, theirs))
 }
 
 test "a control that's run in every other build can tell that a slide is the machine's" {
   machine = slope(120, 1.0, 1.25, start: 60, over: 10)
-  shifts = beside(machine, one_in(2, machine)).histories[0].shifts
+  shifts = at_factors(machine, one_in(2, machine)).histories[0].shifts
   expect not shifts.is_empty() and shifts.all(shift => shift.cause == :environment)
-  expect alarms_in_noise(machine, one_in(2, machine)) <= 500 * 5 / 100
+  expect count_beside(
+    500,
+    multiplied(100.0, machine),
+    multiplied(50.0, one_in(2, machine)),
+    0.01,
+    has_regressed,
+  ) <= 500 * 5 / 100
 }
 
 test "or that it's the code's" {
-  regressions =
-    beside(slope(120, 1.0, 1.25, start: 60, over: 10), one_in(2, steps([(120, 1.0)]))).regressions()
+  regressions = at_factors(
+    slope(120, 1.0, 1.25, start: 60, over: 10),
+    one_in(2, steps([(120, 1.0)])),
+  ).regressions()
   expect not regressions.is_empty() and regressions.all(shift => shift.cause == :code)
 }
 
@@ -56,7 +55,7 @@ test "a control that misses any builds still tells whose a move of up to a dozen
     })
   }
 
-  for shift in beside(times, spin).histories[0].shifts {
+  for shift in at_factors(times, spin).histories[0].shifts {
     expect shift.cause == if is_machines { :environment } else { :code }
   }
 }
@@ -66,14 +65,14 @@ test "with fewer than three builds on one side of the move, it abstains" {
   (start, end) = each((59, 120), (0, 72))
   spin =
     one_in(2, List.filled_by(120, build => if start <= build < end { machine[build] } else { 0.0 }))
-  regressions = beside(machine, spin).regressions()
+  regressions = at_factors(machine, spin).regressions()
   expect regressions.size == 3 and regressions.all(shift => shift.cause == :unknown)
 }
 
 test "a shift that runs across a step of the same move is read across all of it" {
   machine = slope(90, 1.0, 1.15, start: 40, over: 10)
   spin = machine[..3] + steps([(84, 0.0)]) + machine[87..]
-  shifts = beside(machine, spin).histories[0].shifts
+  shifts = at_factors(machine, spin).histories[0].shifts
   expect shifts.map(shift => (shift.is_gradual, shift.cause.name))
     == [(true, "environment"), (false, "environment")]
   expect shifts.all(shift => shift.controls[0].size is some(size) and size.is_near(0.15, 1e-9))
@@ -82,28 +81,29 @@ test "a shift that runs across a step of the same move is read across all of it"
 test "a slide is left out of a decline, however seldom the control is run" {
   costs = steps([(50, 1.0), (50, 1.02), (100, 1.04), (50, 1.06), (50, 1.08)])
   machine = slope(300, 1.0, each(0.75, 1.25), start: 146, over: 10)
-  [shift] = beside(scaled(costs, machine), one_in(each(2, 3, 7), machine)).regressions()
+  [shift] = at_factors(scaled(costs, machine), one_in(each(2, 3, 7), machine)).regressions()
     else panic("not one regression")
   expect shift.size.is_near(0.08, 1e-9) and shift.cause == :code
 }
 
 test "and it's no regression if the machine then comes back at once" {
   machine = slope(100, 1.0, each(0.75, 1.25), start: 60, over: 10) + steps([(60, 1.0)])
-  expect ever_regressed(beside(machine, one_in(each(2..=10), machine))).is_empty()
+  expect ever_regressed(at_factors(machine, one_in(each(2..=10), machine))).is_empty()
 }
 
 test "a control that slides at another time excuses nothing" {
   spin = one_in(2, slope(140, 1.0, 1.25, start: each(30, 90), over: 10))
-  regressions = beside(slope(140, 1.0, 1.25, start: 60, over: 10), spin).regressions()
+  regressions = at_factors(slope(140, 1.0, 1.25, start: 60, over: 10), spin).regressions()
   expect regressions.size == 3 and regressions.all(shift => shift.cause == :code)
 }
 
 test "one outlier just before a slide of the machine makes no regression of it" {
   machine = slope(60, 1.0, 1.25, start: 25, over: 6)
   parse = machine[..24] + [1.25] + machine[25..]
-  expect beside(parse, machine).histories[0].shifts.map(shift => shift.cause.name)
+  expect at_factors(parse, machine).histories[0].shifts.map(shift => shift.cause.name)
     == ["environment"]
-  expect alarms_in_noise(parse, machine) <= 500 * 3 / 100
+  expect count_beside(500, multiplied(100.0, parse), multiplied(50.0, machine), 0.01, has_regressed)
+    <= 500 * 3 / 100
 }
 
 // The harm takes a narrow input, which drawing at random seldom finds. So this tries every build.
@@ -114,7 +114,7 @@ test "nor does one of any size in any build of any slide, in the benchmark or in
   for at in 26..34 + over {
     for time in [factor, 1.0, 0.5, 0.9, 1.1, 2.0] {
       odd = machine[..at] + [time] + machine[at + 1..]
-      for report in [beside(odd, machine), beside(machine, odd)] {
+      for report in [at_factors(odd, machine), at_factors(machine, odd)] {
         expect report.histories[0].shifts.all(shift => shift.cause == :environment)
       }
     }
@@ -126,7 +126,7 @@ test "a step of the code's is still a regression beside a slide that the control
   machine = slope(90, 1.0, 1.2, start: 40, over: 6)
   parse = scaled(steps([(at, 1.0), (90 - at, 1.1)]), machine)
   spin = one_in(gap, machine.map(factor => factor.pow(if gap == 1 { 2.0 } else { 1.0 })))
-  expect beside(parse, spin).regressions().any(shift => shift.earliest <= at <= shift.latest)
+  expect at_factors(parse, spin).regressions().any(shift => shift.earliest <= at <= shift.latest)
 }
 
 test "nor does noise that makes a step look like a slide let a control's far step excuse it" {

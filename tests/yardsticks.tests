@@ -1,6 +1,6 @@
 // Benchmarks that are measured against a yardstick.
 import benchshift { Benchmark, History, Options, Reading, Report }
-import ../analysis/samples { noisy, slope, steps }
+import ../analysis/samples { count_seeds, noisy, slope, steps }
 import ./helpers {
   against, benchmark, control, ever_regressed, on_machine, report_on, scaled, with_yardstick,
 }
@@ -69,13 +69,13 @@ test "a decline is found on a machine that creeps the other way" {
 }
 
 // The code gets 20% slower at build 20.
-fn beside(spin: [F64], others: List<Benchmark> = []) -> Report {
+fn step_against(spin: [F64], others: List<Benchmark> = []) -> Report {
   parse = against("spin", "parse", steps([(20, 100.0), (20, 120.0)]))
   report_on([parse, control("spin", spin)] + others)
 }
 
 test "a build without the yardstick has no relative time, and borrows none" {
-  report = beside(steps([(18, 50.0), (4, 0.0), (18, 50.0)]))
+  report = step_against(steps([(18, 50.0), (4, 0.0), (18, 50.0)]))
   parse = report.histories[0]
   expect parse.times[17..23].filter_map(time => time).size == 6
   expect parse.relative_times[17..23] == [some(2.0), none, none, none, none, some(2.4)]
@@ -88,7 +88,7 @@ test "a build without the yardstick has no relative time, and borrows none" {
 }
 
 test "the text says that builds were left out even if there's no shift" {
-  expect "{beside(steps([(20, 50.0), (20, 0.0)]))}" == """
+  expect "{step_against(steps([(20, 50.0), (20, 0.0)]))}" == """
     No lasting shifts.
     parse: 20 builds left out, where spin wasn't run
     """
@@ -165,7 +165,7 @@ test "each has its own warm-up, and one wild build in the yardstick is no shift"
 test "a control that was never run with the yardstick abstains" {
   spin = List.filled_by(40, build => if build % 2 == 0 { 50.0 } else { 0.0 })
   disk = control("disk", spin.map(time => 50.0 - time))
-  expect "{beside(spin, [disk])}".lines()[1]
+  expect "{step_against(spin, [disk])}".lines()[1]
     == "  parse +20.0% against spin since b20, due to the code "
       + "(spin itself 0.0%, disk not measured enough)"
 }
@@ -207,8 +207,7 @@ test "each benchmark goes by its own yardstick" {
 test "a control's far shift is looked for in its divided times, where the runners don't hide it" {
   factors = three_runners(120)
   spin = control("spin", factors)
-  var helped = 0
-  for seed in 0..20 {
+  helped = count_seeds(20, seed => {
     own = noisy(steps([(50, 100.0), (70, 108.0)]), 0.03, seed)
     theirs = noisy(steps([(60, 10.0), (60, 10.8)]), 0.03, 100 + seed)
     report = report_on([
@@ -219,8 +218,8 @@ test "a control's far shift is looked for in its divided times, where the runner
 
     readings = report.histories[0].shifts.map(shift => shift.controls[1])
     expect readings.all(reading => reading.verdict != :matched)
-    helped += readings.count(reading => reading.size is some(size) and size > 0.06)
-  }
+    readings.any(reading => reading.size is some(size) and size > 0.06)
+  })
 
   // These are the ones that would have matched.
   expect helped > 0

@@ -1,7 +1,7 @@
 // Telling slower code from a slower machine.
 import benchshift { Benchmark, Cause, Options, Shift }
 import ../analysis/samples { noisy, slope, steps }
-import ./helpers { benchmark, control, ever_regressed, report_on }
+import ./helpers { benchmark, beside, control, ever_regressed, report_on }
 
 // Returns 100 builds with a little noise, which change by that factor at that build.
 fn step(at: Size, factor: F64, seed: Int) -> List<F64> {
@@ -120,7 +120,7 @@ test "what the machine did while a benchmark wasn't run excuses nothing" {
 
 test "a machine whose moves are too big to divide out is no regression" {
   times = steps([(5, 1e300), (5, 1e-300), (5, 1e300)])
-  expect ever_regressed(report_on([benchmark("parse", times), control("spin", times)])).is_empty()
+  expect ever_regressed(beside(times, times)).is_empty()
 }
 
 test "a control that moved in one of the builds to suspect matches" {
@@ -141,9 +141,6 @@ test "a control's far shift is no help, but takes nothing from a move that it di
 
 test "a far shift that made no difference to a control's change makes none to its verdict" {
   times = steps([(3, 100.0), (6, 120.0), (3, 180.0)])
-  report = report_on([
-    benchmark("parse", times),
-    control("spin", steps([(6, 100.0), (3, 140.0), (3, 200.0)])),
-  ])
+  report = beside(times, steps([(6, 100.0), (3, 140.0), (3, 200.0)]))
   expect report.histories[0].shifts[1].cause == :environment
 }

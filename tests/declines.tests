@@ -1,7 +1,7 @@
 // Slow declines on a machine that shifts partway through them.
 import benchshift { Report }
 import ../analysis/samples { noisy, slope, steps }
-import ./helpers { benchmark, control, ever_regressed, on_machine, report_on }
+import ./helpers { benchmark, beside, control, ever_regressed, on_machine, report_on, scaled }
 
 const stairs: List<F64> = steps([(10, 100.0), (10, 102.0), (20, 104.0), (10, 106.0), (10, 108.0)])
 
@@ -81,28 +81,21 @@ test "a total of exactly the minimum size is flagged" {
   expect report.regressions().map(shift => shift.size) == [0.05]
 }
 
-// Analyzes 60 builds in which the benchmark and the control needn't jump as far as each other.
-fn jumping(costs: [F64], own: [F64], controls: [F64]) -> Report {
-  report_on([
-    benchmark("parse", List.filled_by(60, build => costs[build] * own[build])),
-    control("spin", controls),
-  ])
-}
-
 test "a sudden shift that isn't the environment's still ends a gradual one" {
   (spin, cause) = each((from_30(1.0), "code"), (from_30(1.1), "mixed"), (from_30(0.0), "unknown"))
-  expect regressions(jumping(stairs, from_30(1.25), spin)) == ["parse sudden 30 25.0 {cause}"]
+  expect regressions(beside(scaled(stairs, from_30(1.25)), spin))
+    == ["parse sudden 30 25.0 {cause}"]
 }
 
 test "a control that jumps further than the benchmark takes nothing from a decline" {
   (own, spin) = each((1.25, 1.3), (1.25, 2.0), (0.75, 0.5))
-  report = jumping(stairs, from_30(own), from_30(spin))
+  report = beside(scaled(stairs, from_30(own)), from_30(spin))
   expect regressions(report) == ["parse gradual 10 8.0 code"]
 }
 
 test "a control that wasn't measured around the machine's move abstains from the decline" {
   report = report_on([
-    benchmark("parse", List.filled_by(60, build => stairs[build] * from_30(1.25)[build])),
+    benchmark("parse", scaled(stairs, from_30(1.25))),
     control("spin", from_30(1.25)),
     control("patchy", steps([(20, 1.0), (20, 0.0), (20, 1.25)])),
   ])
@@ -114,7 +107,7 @@ test "a control that wasn't measured around the machine's move abstains from the
 test "a control that's outvoted has no say in how far the machine moved" {
   machine = steps([(20, 1.0), (40, 1.25)])
   report = report_on([
-    benchmark("parse", List.filled_by(60, build => stairs[build] * machine[build])),
+    benchmark("parse", scaled(stairs, machine)),
     control("spin", machine),
     control("sleep", machine.map(factor => factor.pow(1.02))),
     control("deaf", from_30(1.0)),
@@ -150,15 +143,15 @@ test "a decline is found wherever a slow spell falls" {
 test "a benchmark that feels the machine more than the control does is no regression" {
   creep = each(steps([(60, 1.0)]), steps([(20, 1.0), (20, 1.01), (20, 1.02)]))
   jumps = each(from_30(1.25), steps([(15, 1.0), (15, 1.2), (15, 1.44), (15, 1.728)]))
-  machine = List.filled_by(60, build => creep[build] * jumps[build])
-  report = jumping(steps([(60, 100.0)]), machine.map(factor => factor.pow(1.17)), machine)
+  machine = scaled(creep, jumps)
+  report = beside(scaled(steps([(60, 100.0)]), machine.map(factor => factor.pow(1.17))), machine)
   expect regressions(report).is_empty()
 }
 
 test "nor does a spell that it feels more carry a small decline past the minimum size" {
   spell = steps([(20, 1.0), (30, 1.25), (10, 1.0)])
   costs = steps([(15, 100.0), (30, 102.0), (15, 104.0)])
-  expect regressions(jumping(costs, spell.map(factor => factor.pow(1.1)), spell)).is_empty()
+  expect regressions(beside(scaled(costs, spell.map(factor => factor.pow(1.1))), spell)).is_empty()
 }
 
 test "one outlying build near the machine's shift changes no decline" {
@@ -170,18 +163,18 @@ test "one outlying build near the machine's shift changes no decline" {
 test "a machine that only comes partway back is no regression, even if noise makes it a spell" {
   tail = steps([(11, 220.0), (7, 120.0), (4, 220.0), (8, 200.0), (11, 100.0), (4, 220.0)])
   times = noisy(steps([(563, 100.0)]) + tail, 0.02, 142)
-  report = report_on([benchmark("parse", times), control("spin", times.map(time => time / 7.0))])
+  report = beside(times, times.map(time => time / 7.0))
   expect report.histories[0].shifts.all(shift => shift.cause == :environment)
 }
 
 test "a control that jumps by itself doesn't excuse a decline" {
   spin = each(from_30(1.2), steps([(50, 1.0), (4, 1.2), (6, 1.0)]))
-  expect regressions(jumping(stairs, from_30(1.0), spin)) == ["parse gradual 10 8.0 mixed"]
+  expect regressions(beside(scaled(stairs, from_30(1.0)), spin)) == ["parse gradual 10 8.0 mixed"]
 }
 
 test "nor does it get the credit for the code's steps just before and after it" {
   costs = steps([(3, 100.0), (6, 102.0), (51, 106.0)])
-  report = jumping(costs, from_30(1.0), steps([(6, 1.0), (54, 1.2)]))
+  report = beside(scaled(costs, from_30(1.0)), steps([(6, 1.0), (54, 1.2)]))
   expect regressions(report) == ["parse gradual 3 6.0 mixed"]
 }
 
@@ -232,20 +225,14 @@ test "small moves that add up are the machine's own shift, inside the code's" {
 
 test "a machine that creeps is no regression, if the benchmark barely feels a move partway" {
   creep = slope(120, 1.0, 1.08, start: 1, over: 120)
-  report = report_on([
-    benchmark("parse", List.filled_by(120, build => creep[build] * from_60(1.02)[build])),
-    control("spin", List.filled_by(120, build => creep[build] * from_60(1.2)[build])),
-  ])
+  report = beside(scaled(creep, from_60(1.02)), scaled(creep, from_60(1.2)))
 
   expect report.histories[0].shifts.map(shift => shift.cause.name) == ["environment"]
 }
 
 test "nor are small moves that the benchmark feels more, however far they take it" {
   machine = List.filled_by(120, build => (1.03).powi(build / 10))
-  report = report_on([
-    benchmark("parse", machine.map(factor => factor.pow(1.4))),
-    control("spin", machine),
-  ])
+  report = beside(machine.map(factor => factor.pow(1.4)), machine)
   expect report.histories[0].shifts.map(shift => shift.cause.name) == ["environment"]
 }
 
@@ -290,7 +277,7 @@ test "a control with the same timings matches a shift that reaches back to a sho
   spells = steps([(6, 220.0), (3, 200.0), (9, 180.0), (5, 140.0), (4, 160.0), (3, 180.0)])
     + steps([(11, 100.0), (13, 160.0), (18, 100.0), (7, 180.0), (3, 160.0)])
   times = noisy(steps([(100, 100.0)]) + spells + steps([(64, 100.0)]), 0.02, 63)
-  report = report_on([benchmark("parse", times), control("spin", times.map(time => time / 7.0))])
+  report = beside(times, times.map(time => time / 7.0))
   expect report.histories[0].shifts.all(shift => shift.cause == :environment)
 }
 

@@ -1,7 +1,7 @@
 // The rules in NOTES.md about fixes, on generated histories.
 import benchshift { Benchmark, History, Options, Report, Shift, Stretch }
 import ../analysis/samples { noisy, slope, steps }
-import ./helpers { benchmark, control, fixed_at, on_machine, one_in, report_on, scaled }
+import ./helpers { benchmark, beside, control, fixed_at, on_machine, one_in, report_on, scaled }
 
 type Length = Size where 3 <= it <= 12
 type Level = Int where 0 <= it <= 8
@@ -151,7 +151,7 @@ test "so it is however slowly a control moves, and however little of that the be
   rounds: List<(Level, Pace, Swing, Felt)>,
 ) {
   (costs, own, theirs) = play_felt(rounds)
-  report = report_on([benchmark("parse", scaled(costs, own)), control("spin", theirs)])
+  report = beside(scaled(costs, own), theirs)
   expect_fixes_by_cost(report, costs)
 }
 
@@ -166,7 +166,7 @@ test "and if the machine, or else the control alone, goes on creeping as the cod
   costs = steps([(30, 100.0)] + levels.map(level => (Size(30), 100.0 * (1.08).powi(level - 3))))
   factors = List.filled_by(costs.size, build => (1.0 + F64(creep) / 1e4).powi(build))
   times = if is_felt { scaled(costs, factors) } else { costs }
-  expect_fixes_by_cost(report_on([benchmark("parse", times), control("spin", factors)]), costs)
+  expect_fixes_by_cost(beside(times, factors), costs)
 }
 
 type Hold = Size where 5 <= it <= 30

@@ -2,13 +2,8 @@
 import benchshift { Options, Report }
 import ../analysis/samples { noisy, slope, steps }
 import ./helpers {
-  benchmark, control, fixed_at, held, on_machine, one_in, report_on, scaled, with_yardstick,
-}
-
-// `parse` takes each of those times for 20 builds, and `spin` never moves.
-fn holding(levels: [F64], options: Options = Options {}) -> Report {
-  times = held(levels)
-  report_on([benchmark("parse", times), control("spin", times.map(_ => 50.0))], options)
+  benchmark, beside, control, fixed_at, held, on_machine, on_steady_machine, one_in, report_on,
+  scaled, with_yardstick,
 }
 
 // Says where each of the first benchmark's shifts began, and where it was fixed.
@@ -24,7 +19,7 @@ fn listed(report: Report) -> List<Text> {
 }
 
 test "a regression that's reverted is fixed there, and the speedup isn't" {
-  report = holding([100.0, 120.0, 100.0])
+  report = on_steady_machine(held([100.0, 120.0, 100.0]))
   expect fixes(report) == ["20 fixed 40", "40"]
   expect listed(report).is_empty()
   expect report.groups.flat_map(group => group.shifts) == report.histories[0].shifts
@@ -37,48 +32,49 @@ test "a regression that's reverted is fixed there, and the speedup isn't" {
 }
 
 test "it's fixed if it ends up faster, or slower by less than the minimum size" {
-  report = holding([100.0, 120.0, each(104.0, 80.0)])
+  report = on_steady_machine(held([100.0, 120.0, each(104.0, 80.0)]))
   expect fixes(report) == ["20 fixed 40", "40"]
   expect listed(report).is_empty()
 }
 
 test "it isn't if what's left reaches the minimum size" {
-  report = holding([100.0, 120.0, each(105.0, 106.0)])
+  report = on_steady_machine(held([100.0, 120.0, each(105.0, 106.0)]))
   expect fixes(report) == ["20", "40"]
   expect listed(report) == ["parse 20 20.0"]
 }
 
 test "with a minimum size of 0, it's fixed by coming back exactly" {
-  report = holding([100.0, 120.0, 100.0], Options { min_size: 0.0 })
+  report = on_steady_machine(held([100.0, 120.0, 100.0]), Options { min_size: 0.0 })
   expect fixes(report) == ["20 fixed 40", "40"]
   expect listed(report).is_empty()
-  expect fixes(holding([100.0, 120.0, 100.001], Options { min_size: 0.0 })) == ["20", "40"]
+  expect fixes(on_steady_machine(held([100.0, 120.0, 100.001]), Options { min_size: 0.0 }))
+    == ["20", "40"]
 }
 
 test "it stays fixed, and a later slowdown is a new regression" {
-  report = holding([100.0, 120.0, 100.0, 130.0])
+  report = on_steady_machine(held([100.0, 120.0, 100.0, 130.0]))
   expect fixes(report) == ["20 fixed 40", "40", "60"]
   expect listed(report) == ["parse 60 30.0"]
 }
 
 test "each regression has its own level to come back to" {
-  report = holding([100.0, 120.0, 150.0, 120.0])
+  report = on_steady_machine(held([100.0, 120.0, 150.0, 120.0]))
   expect fixes(report) == ["20", "40 fixed 60", "60"]
   expect listed(report) == ["parse 20 20.0"]
 
-  later = holding([100.0, 120.0, 150.0, 120.0, 100.0])
+  later = on_steady_machine(held([100.0, 120.0, 150.0, 120.0, 100.0]))
   expect fixes(later) == ["20 fixed 80", "40 fixed 60", "60", "80"]
   expect listed(later).is_empty()
 }
 
 test "one stretch can fix several" {
-  report = holding([100.0, 120.0, 150.0, 100.0])
+  report = on_steady_machine(held([100.0, 120.0, 150.0, 100.0]))
   expect fixes(report) == ["20 fixed 60", "40 fixed 60", "60"]
   expect listed(report).is_empty()
 }
 
 test "the way back needn't be flagged" {
-  report = holding([100.0, 106.0, 103.0])
+  report = on_steady_machine(held([100.0, 106.0, 103.0]))
   expect listed(report).is_empty()
   expect "{report}" == """
     At b20:
@@ -87,7 +83,7 @@ test "the way back needn't be flagged" {
 }
 
 test "a gradual shift is only fixed after its last step" {
-  report = holding([100.0, 102.0, 104.0, 106.0, 108.0, 100.0])
+  report = on_steady_machine(held([100.0, 102.0, 104.0, 106.0, 108.0, 100.0]))
   shift = report.histories[0].shifts[0]
   expect shift.is_gradual and shift.size == 0.08
   expect fixes(report) == ["20 fixed 100", "100"]
@@ -130,7 +126,7 @@ test "one fast build fixes nothing" {
 
 test "a slow spell of the machine's is never marked, in a benchmark or in a control" {
   times = held([100.0, 120.0, 100.0])
-  for history in report_on([benchmark("parse", times), control("spin", times)]).histories {
+  for history in beside(times, times).histories {
     expect history.shifts.map(shift => shift.fixed_at) == [none, none]
   }
 }
@@ -179,10 +175,7 @@ test "a regression that came with a slow spell can be fixed after it" {
 }
 
 test "a control that wasn't there before the regression still shows a faster machine" {
-  report = report_on([
-    benchmark("parse", held([100.0, 120.0, 96.0])),
-    control("spin", held([0.0, 50.0, 40.0])),
-  ])
+  report = beside(held([100.0, 120.0, 96.0]), held([0.0, 50.0, 40.0]))
 
   expect fixed_at(report) == [none]
 }
@@ -212,14 +205,9 @@ test "that's so if the machine stays slower, as long as the code is back" {
   expect listed(on_machine(held([100.0, 120.0, 120.0, 106.0]), machine)) == ["parse 20 20.0"]
 }
 
-// `parse` and `spin` take each of their times for 20 builds.
-fn beside(parse: [F64], spin: [F64]) -> Report {
-  report_on([benchmark("parse", held(parse)), control("spin", held(spin))])
-}
-
 test "a control that moves further than the benchmark neither makes a fix nor holds one up" {
-  expect fixed_at(beside([100.0, 120.0, 126.0], [50.0, 50.0, 65.0])) == [none]
-  expect fixed_at(beside([100.0, 120.0, 108.0, 90.0], [50.0, 50.0, 35.0, 35.0])) == [60]
+  expect fixed_at(beside(held([100.0, 120.0, 126.0]), held([50.0, 50.0, 65.0]))) == [none]
+  expect fixed_at(beside(held([100.0, 120.0, 108.0, 90.0]), held([50.0, 50.0, 35.0, 35.0]))) == [60]
 }
 
 // The code has that cost from build 30 on, and the machine goes through those factors from 60.
@@ -263,16 +251,17 @@ test "a control that jumps or creeps by itself neither makes a fix nor holds one
 
 test "nor does one that a faster machine takes back through its old level" {
   creep = slope(120, 1.0, 0.6, start: 80)
-  report = report_on([
-    benchmark("parse", scaled(steps([(20, 100.0), (100, 110.0)]), creep)),
-    control("spin", scaled(steps([(50, 1.0), (70, 1.3)]), creep)),
-  ])
+  report = beside(
+    scaled(steps([(20, 100.0), (100, 110.0)]), creep),
+    scaled(steps([(50, 1.0), (70, 1.3)]), creep),
+  )
 
   expect fixed_at(report) == [none]
 }
 
 test "nor does one that a faster machine takes back to just its old level" {
-  expect fixed_at(beside([100.0, 120.0, 120.0, 96.0], [50.0, 50.0, 62.5, 50.0])) == [none]
+  expect fixed_at(beside(held([100.0, 120.0, 120.0, 96.0]), held([50.0, 50.0, 62.5, 50.0])))
+    == [none]
 }
 
 test "a regression that a fast spell hid fixes no earlier one when it's reverted" {
@@ -313,17 +302,14 @@ test "it takes most of the controls to show a fix, of those that can tell" {
 test "with no control that can tell, the medians decide" {
   spin = each(noisy(held([1.0, 1.0, 1.0]), 0.5, 1), held([1.0, 0.0, 0.0]), held([0.0, 0.0, 1.0]))
   (last, fix) = each((104.0, some(40)), (105.0, none))
-  report = report_on([benchmark("parse", held([100.0, 120.0, last])), control("spin", spin)])
+  report = beside(held([100.0, 120.0, last]), spin)
   expect fixed_at(report) == [fix]
 }
 
 test "a control that's only run now and then still shows a machine that slides faster" {
   (gap, over) = (each(2, 3, 5), each(10, 100))
   machine = slope(100 + over, 1.0, 0.75, start: 60, over: over)
-  report = report_on([
-    benchmark("parse", scaled(steps([(30, 100.0), (70 + over, 120.0)]), machine)),
-    control("spin", one_in(gap, machine)),
-  ])
+  report = beside(scaled(steps([(30, 100.0), (70 + over, 120.0)]), machine), one_in(gap, machine))
 
   expect fixed_at(report) == [none]
 }

@@ -1,19 +1,13 @@
 // Answers that a user wouldn't want, and that the documents give as limits. If a change mends one,
 // take it out of the documents too.
-import benchshift { Benchmark, Cause, Report }
+import benchshift { Benchmark, Cause }
 import ../analysis/samples { steps }
-import ./helpers { against, benchmark, control, fixed_at, held, report_on }
-
-// Analyzes `parse` beside the control `spin`, which takes 50 in every build.
-fn on_steady_machine(times: [F64]) -> Report {
-  report_on([benchmark("parse", times), control("spin", times.map(_ => 50.0))])
+import ./helpers {
+  against, benchmark, beside, control, fixed_at, held, on_steady_machine, report_on,
 }
 
 test "a control that rises alone and falls back with the benchmark makes a fix" {
-  report = report_on([
-    benchmark("parse", held([100.0, 120.0, 120.0, 100.0])),
-    control("spin", held([50.0, 50.0, 60.0, 50.0])),
-  ])
+  report = beside(held([100.0, 120.0, 120.0, 100.0]), held([50.0, 50.0, 60.0, 50.0]))
 
   expect report.histories[0].shifts[0].began == 20 and fixed_at(report) == [60]
 }
@@ -44,20 +38,14 @@ test "more builds can take a fix back" {
 }
 
 test "code that gets slower by just as much as a slow spell ends is excused for good" {
-  report = report_on([
-    benchmark("parse", held([100.0, 125.0, 125.0])),
-    control("spin", held([50.0, 62.5, 50.0])),
-  ])
+  report = beside(held([100.0, 125.0, 125.0]), held([50.0, 62.5, 50.0]))
 
   expect report.histories[0].shifts is [shift] and shift.began == 20 and shift.cause == :environment
   expect report.regressions().is_empty()
 }
 
 test "three slow builds of a control excuse a regression for good" {
-  report = report_on([
-    benchmark("parse", steps([(40, 100.0), (200, 120.0)])),
-    control("spin", steps([(40, 50.0), (3, 60.0), (197, 50.0)])),
-  ])
+  report = beside(steps([(40, 100.0), (200, 120.0)]), steps([(40, 50.0), (3, 60.0), (197, 50.0)]))
 
   expect report.histories[0].shifts is [shift] and shift.began == 40 and shift.cause == :environment
   expect report.regressions().is_empty()

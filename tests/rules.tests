@@ -1,7 +1,7 @@
 // The rules in NOTES.md, on generated histories.
 import benchshift { Benchmark, Cause, MinSize, Options, Reading, Shift, Time, Verdict }
 import ../analysis/samples { noisy, slope, steps }
-import ./helpers { benchmark, control, ever_regressed, on_machine, report_on }
+import ./helpers { benchmark, beside, control, ever_regressed, on_machine, report_on, scaled }
 
 type Length = Size where 3 <= it <= 12
 type Level = Int where 0 <= it <= 6
@@ -30,22 +30,18 @@ test "a control that does just what the benchmark does leaves no regression" (
   seed: u8,
 ) {
   times = noisy(staircase(pieces), 0.02, seed)
-  report = report_on([benchmark("parse", times), control("spin", times.map(time => time / 7.0))])
+  report = beside(times, times.map(time => time / 7.0))
   expect report.histories[0].shifts.all(shift => shift.cause == :environment)
   expect ever_regressed(report).is_empty()
 }
 
 test "a control that never moves excuses nothing" (pieces: List<(Length, Level)>, seed: u8) {
   times = noisy(staircase(pieces), 0.02, seed)
-  report = report_on([benchmark("parse", times), control("spin", steps([(times.size, 5.0)]))])
+  report = beside(times, steps([(times.size, 5.0)]))
   expect report.histories[0].shifts.all(shift => shift.cause == :code)
 }
 
 type Gap = Size where it <= 6
-
-fn shifts_beside(own: [F64], theirs: [F64]) -> List<Shift> {
-  report_on([benchmark("parse", own), control("spin", theirs)]).histories[0].shifts
-}
 
 fn sudden_blame(shifts: [Shift]) -> List<(F64, Cause, List<Reading>)> {
   sudden = shifts.filter(shift => not shift.is_gradual)
@@ -68,12 +64,12 @@ test "builds in which a benchmark wasn't run have no say in why it shifted" (
     }
   }
 
-  shifts = shifts_beside(sparse, busy)
+  shifts = beside(sparse, busy).histories[0].shifts
   idle = List.filled_by(busy.size, build => if sparse[build] == 0.0 { 0.0 } else { busy[build] })
-  expect shifts == shifts_beside(sparse, idle)
+  expect shifts == beside(sparse, idle).histories[0].shifts
 
   // Taking the gaps out shortens the pauses too, which can join two gradual shifts.
-  expect sudden_blame(shifts) == sudden_blame(shifts_beside(own, theirs))
+  expect sudden_blame(shifts) == sudden_blame(beside(own, theirs).histories[0].shifts)
 }
 
 // The verdict that NOTES.md asks for if there's no noise, with both changes in percent.
@@ -162,7 +158,7 @@ fn play_with_slips(events: [(Length, Event, Slip)], is_improving: Bool) -> (List
     slips += steps([(builds, speed), (builds, speed * (1.0 + F64(slip) / 100.0))])
   }
 
-  (costs, List.filled_by(slips.size, build => factors[build] * slips[build]))
+  (costs, scaled(factors, slips))
 }
 
 test "they are too if the machine also makes moves that are below the minimum size" (
@@ -229,7 +225,7 @@ test "a control's jumps that the benchmark doesn't make excuse none of the code'
   is_improving: Bool,
 ) {
   (costs, factors) = play(events, is_improving)
-  report = report_on([benchmark("parse", costs), control("spin", factors)])
+  report = beside(costs, factors)
   expect report.histories[0].shifts.all(shift => shift.cause != :environment)
 }
 
@@ -246,10 +242,7 @@ test "a gradual shift is just the code's small steps inside it, or else just the
     is_improving,
   )
 
-  report = report_on([
-    benchmark("parse", List.filled_by(jumps.size, build => small_steps[build] * jumps[build])),
-    control("spin", List.filled_by(jumps.size, build => creep[build] * jumps[build])),
-  ])
+  report = beside(scaled(small_steps, jumps), scaled(creep, jumps))
 
   for shift in report.histories[0].shifts.filter(shift => shift.is_gradual) {
     (from, to) = (shift.before.start, shift.after.start)
@@ -317,7 +310,7 @@ test "the machine's shifts alone are no regression, however much the benchmark f
 ) {
   (_, factors) = play(pieces.map(((builds, level)) => (builds, Event.machine(level))), false)
   times = factors.map(factor => factor.pow(F64(sensitivity) / 100.0))
-  report = report_on([benchmark("parse", times), control("spin", factors)])
+  report = beside(times, factors)
   expect report.histories[0].shifts.all(
     shift => shift.cause == :environment and not shift.is_gradual
   )
@@ -331,7 +324,7 @@ test "nor are they if the benchmark feels them so little that they only add up s
 ) {
   (_, factors) = play(pieces.map(((builds, level)) => (builds, Event.machine(level))), false)
   times = factors.map(factor => factor.pow(F64(sensitivity) / 100.0))
-  expect ever_regressed(report_on([benchmark("parse", times), control("spin", factors)])).is_empty()
+  expect ever_regressed(beside(times, factors)).is_empty()
 }
 
 test "any timings at all get a sound report" (
@@ -344,7 +337,7 @@ test "any timings at all get a sound report" (
     theirs.grow_by(builds, control_time else 0.0)
   }
 
-  report = report_on([benchmark("parse", own), control("spin", theirs)], Options { min_size })
+  report = beside(own, theirs, options: Options { min_size })
   expect not "{report}".contains("NaN")
   expect report.groups.sum(group => group.shifts.size)
     == report.histories.sum(history => history.shifts.size)
@@ -362,7 +355,7 @@ test "whatever the timings, a control that has the same ones leaves no regressio
   pieces: List<(Length, Time)>,
 ) {
   times = steps([(3, 1.0)] + pieces.map(((builds, time)) => (Size(builds), F64(time))))
-  expect ever_regressed(report_on([benchmark("parse", times), control("spin", times)])).is_empty()
+  expect ever_regressed(beside(times, times)).is_empty()
 }
 
 test "any measurements at all get a time that's among them" (first: Time, rest: List<Time>) {
@@ -396,10 +389,7 @@ test "a control only matches a sudden shift if it has one of its own nearby" (
     if build % spacing == 0 { cost } else { 0.0 }
   })
 
-  report = report_on(
-    [benchmark("parse", noisy(own, 0.04, seed)), control("spin", theirs)],
-    Options { min_builds },
-  )
+  report = beside(noisy(own, 0.04, seed), theirs, options: Options { min_builds })
 
   for shift in report.histories[0].shifts {
     if shift.is_gradual or shift.controls[0].verdict != :matched { continue }

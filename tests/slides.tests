@@ -1,10 +1,7 @@
 // Machines that take several builds to move, where some timings are missing or wild.
 import benchshift { Report }
 import ../analysis/samples { noisy, slope, steps }
-import ./helpers {
-  benchmark, beside, control, count_beside, ever_regressed, has_regressed, multiplied, one_in,
-  report_on, scaled,
-}
+import ./helpers { beside, count_beside, ever_regressed, has_regressed, multiplied, one_in, scaled }
 
 // Analyzes `parse` and `spin`, whose times are those multiples of 100 and of 50.
 fn at_factors(own: [F64], theirs: [F64]) -> Report {
@@ -132,6 +129,6 @@ test "a step of the code's is still a regression beside a slide that the control
 test "nor does noise that makes a step look like a slide let a control's far step excuse it" {
   parse = one_in(3, steps([(129, 100.0), (111, 112.0)]))
   spin = steps([(120, 160.0), (120, 200.0)])
-  report = report_on([benchmark("parse", noisy(parse, 0.04, 39)), control("spin", spin)])
+  report = beside(noisy(parse, 0.04, 39), spin)
   expect report.histories[0].shifts.map(shift => shift.is_regression()) == [true]
 }

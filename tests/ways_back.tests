@@ -1,8 +1,7 @@
 // A regression is only fixed if the code has got faster since.
 import ../analysis/samples { slope, steps }
 import ./helpers {
-  benchmark, control, count_on_machine, fixed_at, held, is_listed, is_lost, on_machine, report_on,
-  rotating, scaled,
+  beside, count_on_machine, fixed_at, held, is_listed, is_lost, on_machine, rotating, scaled,
 }
 
 const trials = 500
@@ -55,10 +54,7 @@ test "it can come in small steps, between the machine's" {
 }
 
 test "a control that falls in the very build of a regression leaves it listed" {
-  report = report_on([
-    benchmark("parse", held([100.0, 120.0, 100.0])),
-    control("spin", held([50.0, 40.0, 40.0])),
-  ])
+  report = beside(held([100.0, 120.0, 100.0]), held([50.0, 40.0, 40.0]))
 
   expect report.regressions().map(shift => shift.began) == [20]
 }
@@ -78,5 +74,5 @@ test "a step of the code's partway down a slide of the machine is no way back" {
 test "a second spell like the first doesn't take back what the first one showed" {
   machine = held([1.0, 0.9, 1.0, 0.9, 1.1])
   parse = scaled(held([100.0, 105.2, 105.2, 105.2, 105.2]), machine.map(factor => factor.sqrt()))
-  expect fixed_at(report_on([benchmark("parse", parse), control("spin", machine)])) == [none]
+  expect fixed_at(beside(parse, machine)) == [none]
 }

@@ -1,16 +1,16 @@
 // A report as text.
-import ../analysis/samples { noisy, steps }
-import ./helpers { benchmark, control, report_on }
+import ../analysis/samples { steps }
+import ./helpers { benchmark, beside, control, report_on }
 
 test "a steady history says so" {
   expect "{report_on([benchmark("parse", [1.0, 1.0])])}" == "No lasting shifts."
 }
 
 test "each group has a heading, and each shift a line" {
-  report = report_on([
-    benchmark("parse", steps([(10, 100.0), (2, 0.0), (8, 80.0), (10, 120.0)])),
-    control("spin", steps([(20, 100.0), (10, 120.0)])),
-  ])
+  report = beside(
+    steps([(10, 100.0), (2, 0.0), (8, 80.0), (10, 120.0)]),
+    steps([(20, 100.0), (10, 120.0)]),
+  )
 
   expect "{report}" == """
     Somewhere from b10 to b12:

@@ -1,5 +1,5 @@
 // The rules in NOTES.md about yardsticks, on generated histories.
-import benchshift { Benchmark, History, Options, Report, Shift, Time }
+import benchshift { Benchmark, History, Report, Shift, Time }
 import random
 import ../analysis/samples { noisy, steps }
 import ./helpers { against, benchmark, control, report_on, scaled, with_yardstick }

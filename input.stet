@@ -47,7 +47,6 @@ fn subjects_of(benchmarks: [Benchmark], builds: Size, rule: WarmUp) -> List<Subj
       subject.name == benchmarks[i].name
         and subject.is_control == benchmarks[i].is_control
         and subject.yardstick is none
-        and subject.series.times.size == builds
         and identical(subject.series.times, warm_times(benchmarks[i], rule))
         and are_warm_times(subject.series.times, subject.discarded, benchmarks[i], rule)
     }

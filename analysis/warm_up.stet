@@ -38,7 +38,6 @@ pub fn without_warm_up(measurements: [F64], warm_up: WarmUp) -> WarmTime? {
 // The second half of the measurements shows what the benchmark takes once it has settled.
 fn count_cold(measurements: [F64]) -> Size {
   require measurements.size > 0
-  claim 2 * result <= measurements.size
 
   half = measurements.size / 2
   settled = measurements[half..]

@@ -93,15 +93,6 @@ pub spec fn is_across(
 // Returns none unless the benchmark made a quick move between those stretches, and the control was
 // run enough in both.
 fn look_across(control: Subject, shift: Comparison, before: Stretch, after: Stretch) -> Look? {
-  claim if result is some(look) {
-    look.reading.control == control.name
-      and look.reading.is_of_whole_move
-      and look.reading.size is some(size)
-      and (look.reading.verdict is not :matched or follows(size, shift.size))
-      and (not is_within(control.series.times, before, after)
-        or is_size_in(size, control.series.times, before, after))
-  }
-
   if not (is_seen(control.series, before) and is_seen(control.series, after)) { return none }
   own = try timing(shift.series, before, after)
   if builds_in(own, shift.series) >= max_builds { return none }

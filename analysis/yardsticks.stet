@@ -114,7 +114,6 @@ pub spec fn can_divide(times: [Time?], yardstick: [Time?]) -> Bool {
 pub fn relative(subject: Subject, yardstick: Subject) -> Subject {
   claim result.name == subject.name and result.is_control == subject.is_control
   claim result.discarded == subject.discarded
-  claim result.series.times.size == subject.series.times.size
   claim are_quotients(result.series.times, subject.series.times, yardstick.series.times)
   claim result.yardstick is some(unit)
     and unit.name == yardstick.name

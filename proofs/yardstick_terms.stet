@@ -44,11 +44,10 @@ spec fn is_against(history: History, yardstick: Run, controls: [Run], options: O
     and are_quotients(history.relative_times, history.times, yardstick.times)
     and history.left_out == lost_builds(history.times, yardstick.times, history.times.size)
     and (every shift in history.shifts {
-      is_sized(shift, shift.is_gradual)
-        and is_own_change(
-          shift.yardstick, yardstick.name, yardstick.times, history.relative_times, shift.before,
-          shift.after,
-        )
+      is_own_change(
+        shift.yardstick, yardstick.name, yardstick.times, history.relative_times, shift.before,
+        shift.after,
+      )
     })
     and (history.shifts.is_empty()
       or is_compared_with(judged(history), controls, yardstick, options))

@@ -164,7 +164,7 @@ The proofs say that what's reported is sound. That a real shift is found is only
 
 Indexes and arithmetic that the compiler couldn't prove safe are checked at run time.
 
-On made-up histories (tests/accuracy.tests), where a decline only counts as found if it's still listed at the end:
+On made-up histories (tests/rates.tests), where a decline only counts as found if it's still listed at the end:
 - At most 3% of steady histories of 200 builds raise an alarm, whether their noise is normal, spiky, skewed, from two speeds or from a coarse timer.
 - In steady histories of 6 to 15 builds with 3% noise, about one in 500 raises an alarm, and a wild outlier adds at most a fifth to that.
 - At least 98% of 10% steps in 3% noise, with 50 builds on each side, are found, placed and blamed rightly. The same share of 8% declines over 200 builds in 1% noise are found.
@@ -180,9 +180,9 @@ On made-up histories (tests/accuracy.tests), where a decline only counts as foun
 - With steady code on a machine that moves by 6% to 35% every 10 to 30 builds, at most 1.1% of histories of 300 builds have a regression in 1% noise, and 5% in 3% noise. If it creeps by 12% in 3% noise, at most 4% do with ten slow spells, and 10% with three speeds.
 - On a machine that gets faster by steps, in spells or by creeping, in 1% or 3% noise, at least 97% of 20% regressions are still listed if they stay, and at most 2% if they're reverted.
 - In 3% noise, at least 90% of lasting 10% regressions stay listed on a machine that creeps 10% faster. At most 5% of reverted ones do on a machine that gets 10% slower, by creeping or at once. In 1% noise, at least 99% of 8% regressions stay listed if the machine slides 25% faster.
-- In 1% or 3% noise, at most 3% of lasting 7% steps and 8% declines are marked as fixed, on a machine that rotates, has slow spells, gets faster by steps, wanders or creeps faster. Over 1,500 builds of rotating, at most 5% of those steps are. At most 3% of reverted 10% regressions stay listed on the machine that rotates (tests/ways_back.tests).
-- In 3% noise, with about a hundred builds at each level, a control that creeps by itself by 20% to 50% over 300 builds leaves at most 2% of full or partial reverts misjudged. That's at most 8% if the creep bends, or if the machine jumps too (tests/creeps.tests).
-- In 1% noise, at least 95% of 20% regressions are found after a level with outliers (tests/shifts.tests). A slide of the machine by 25% is a regression in at most 5% of histories if the control is run in every other build, and 3% if there's an outlier just before it (tests/slides.tests).
+- In 1% or 3% noise, at most 3% of lasting 7% steps and 8% declines are marked as fixed, on a machine that rotates, has slow spells, gets faster by steps, wanders or creeps faster. Over 1,500 builds of rotating, at most 5% of those steps are. At most 3% of reverted 10% regressions stay listed on the machine that rotates.
+- In 3% noise, with about a hundred builds at each level, a control that creeps by itself by 20% to 50% over 300 builds leaves at most 2% of full or partial reverts misjudged. That's at most 8% if the creep bends, or if the machine jumps too.
+- In 1% noise, at least 95% of 20% regressions are found after a level with outliers. A slide of the machine by 25% is a regression in at most 5% of histories if the control is run in every other build, and 3% if there's an outlier just before it.
 - On runners of three speeds in 1% noise, a yardstick finds at least 98% of 10% steps within five builds, and of 12% declines over 300. Without it, at most 1% and 8% are found. With steady code, at most 1% of histories have a regression against a yardstick, there or on a machine that creeps by 15% in 4% noise.
 
 A thousand benchmarks with 2,000 builds of ten timings take about six seconds, or fifteen if they all creep along with five controls. One benchmark with a million builds takes one or two. With a control, on a machine that shifts 20,000 times, a million builds take about eight. That time grows with the square of the number of shifts. If every benchmark has a regression that may have been fixed, following five controls adds about a third.

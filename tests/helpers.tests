@@ -104,6 +104,11 @@ pub fn with_yardstick(costs: [F64], factors: [F64], noise: F64 = 0.0, seed: Int 
   on_machine(costs, factors, noise, seed, "spin")
 }
 
+// Analyzes `parse` and `spin`, whose times are those multiples of 100 and of 50.
+pub fn at_factors(own: [F64], theirs: [F64]) -> Report {
+  beside(multiplied(100.0, own), multiplied(50.0, theirs))
+}
+
 // Counts the histories that pass, among that many of `parse` beside `spin` that differ in their
 // noise.
 pub fn count_beside(

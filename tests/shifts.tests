@@ -1,7 +1,7 @@
 // Finding shifts in one benchmark.
 import benchshift { Options, Shift, Time }
-import ../analysis/samples { count_seeds, noisy, slope, steps }
-import ./helpers { benchmark, beside, report_on }
+import ../analysis/samples { noisy, slope, steps }
+import ./helpers { benchmark, report_on }
 
 fn shifts_in(times: [F64], options: Options = Options {}) -> List<Shift> {
   report_on([benchmark("parse", times)], options).histories[0].shifts
@@ -102,13 +102,6 @@ test "benchmarks that moved in the same build are grouped, whichever way they we
   expect second.earliest == 40 and second.shifts.map(shift => shift.benchmark) == ["late"]
 }
 
-test "a steep, noisy slope isn't pinned on one build" {
-  times = slope(60, 100.0, 115.0, start: 16, over: 30)
-  whole =
-    count_seeds(100, seed => shifts_in(noisy(times, 0.01, seed)) is [shift] and shift.is_gradual)
-  expect whole >= 85
-}
-
 test "two outliers don't hide a shift in exact timings" {
   var times = steps([(40, 100.0), (40, 110.0)])
   (times[10], times[20]) = (300.0, 300.0)
@@ -141,27 +134,6 @@ test "old noise doesn't hide a shift once the benchmark has calmed down" {
 test "a long, clear shift is found if a level has to last for many builds" {
   times = noisy(steps([(100, 100.0), (100, 110.0)]), 0.05, 1)
   expect shifts_in(times, Options { min_builds: 30 }).size == 1
-}
-
-test "outliers before a regression don't hide it" {
-  set_time_limit(120s)
-  (min_builds, earlier, later) = each(
-    (3, List.filled_by(5, build => if build == 2 { 150.0 } else { 100.0 }), 100),
-    (10, List.filled_by(19, build => if build == 9 { 150.0 } else { 100.0 }), 200),
-    (20, List.filled_by(200, build => if build % 20 == 10 { 150.0 } else { 100.0 }), 200),
-  )
-
-  (noise, trials) = each((0.0, 1), (0.01, 100))
-  times = earlier + steps([(later, 120.0)])
-  right = count_seeds(trials, seed => {
-    report = beside(times, times.map(_ => 50.0), noise, seed, options: Options { min_builds })
-    [shift] = report.regressions() else return false
-    shift.began == earlier.size
-      and shift.cause == :code
-      and shift.size.is_near(0.2, 1e-9 + 3.0 * noise)
-  })
-
-  expect 100 * right >= 95 * trials
 }
 
 type Least = Size where 3 <= it <= 20

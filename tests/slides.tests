@@ -1,24 +1,11 @@
 // Machines that take several builds to move, where some timings are missing or wild.
-import benchshift { Report }
 import ../analysis/samples { noisy, slope, steps }
-import ./helpers { beside, count_beside, ever_regressed, has_regressed, multiplied, one_in, scaled }
-
-// Analyzes `parse` and `spin`, whose times are those multiples of 100 and of 50.
-fn at_factors(own: [F64], theirs: [F64]) -> Report {
-  beside(multiplied(100.0, own), multiplied(50.0, theirs))
-}
+import ./helpers { at_factors, beside, ever_regressed, one_in, scaled }
 
 test "a control that's run in every other build can tell that a slide is the machine's" {
   machine = slope(120, 1.0, 1.25, start: 60, over: 10)
   shifts = at_factors(machine, one_in(2, machine)).histories[0].shifts
   expect not shifts.is_empty() and shifts.all(shift => shift.cause == :environment)
-  expect count_beside(
-    500,
-    multiplied(100.0, machine),
-    multiplied(50.0, one_in(2, machine)),
-    0.01,
-    has_regressed,
-  ) <= 500 * 5 / 100
 }
 
 test "or that it's the code's" {
@@ -99,8 +86,6 @@ test "one outlier just before a slide of the machine makes no regression of it" 
   parse = machine[..24] + [1.25] + machine[25..]
   expect at_factors(parse, machine).histories[0].shifts.map(shift => shift.cause.name)
     == ["environment"]
-  expect count_beside(500, multiplied(100.0, parse), multiplied(50.0, machine), 0.01, has_regressed)
-    <= 500 * 3 / 100
 }
 
 // The harm takes a narrow input, which drawing at random seldom finds. So this tries every build.

@@ -1,10 +1,6 @@
 // A regression is only fixed if the code has got faster since.
-import ../analysis/samples { slope, steps }
-import ./helpers {
-  beside, count_on_machine, fixed_at, held, is_listed, is_lost, on_machine, rotating, scaled,
-}
-
-const trials = 500
+import ../analysis/samples { steps }
+import ./helpers { beside, fixed_at, held, on_machine, rotating, scaled }
 
 test "a decline isn't fixed by a benchmark that only falls with the control" {
   costs = held([100.0, 102.0, 104.0, 106.0, 106.0])
@@ -21,26 +17,6 @@ test "nor if the machine's moves come between its steps" {
   )
 
   expect report.regressions().map(shift => shift.began) == [10]
-}
-
-test "an 8% decline is seldom lost on a machine that rotates" {
-  set_time_limit(120s)
-  (noise, percent) = each((0.01, 2), (0.03, 10))
-  costs = slope(300, 100.0, 108.0, start: 1, over: 99)
-  expect count_on_machine(trials, costs, rotating(300), noise, is_lost) <= trials * percent / 100
-}
-
-test "nor is a 7% step in 3% noise" {
-  set_time_limit(120s)
-  costs = steps([(83, 100.0), (217, 107.0)])
-  expect count_on_machine(trials, costs, rotating(300), 0.03, is_lost) <= trials * 10 / 100
-}
-
-test "a revert of 10% is nearly always seen there" {
-  set_time_limit(120s)
-  noise = each(0.01, 0.03)
-  costs = steps([(83, 100.0), (120, 110.0), (97, 100.0)])
-  expect count_on_machine(trials, costs, rotating(300), noise, is_listed) <= trials * 3 / 100
 }
 
 test "the way back can be less than the minimum size, on a machine that has moved" {

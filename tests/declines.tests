@@ -1,7 +1,10 @@
 // Slow declines on a machine that shifts partway through them.
-import benchshift { Report }
+import benchshift { Report, Shift }
 import ../analysis/samples { noisy, slope, steps }
-import ./helpers { benchmark, beside, control, ever_regressed, on_machine, report_on, scaled }
+import ./helpers {
+  at_factors, benchmark, beside, control, ever_regressed, on_machine, one_in, report_on, scaled,
+}
+import ./generated { Event, Length, Level, Nudge, Quick, Swing, play }
 
 const stairs: List<F64> = steps([(10, 100.0), (10, 102.0), (20, 104.0), (10, 106.0), (10, 108.0)])
 
@@ -323,4 +326,182 @@ test "a small move doesn't make one stretch of an exact rise's first hundred bui
     slope(300, 1.0, 0.98, start: 38, over: 4, shape: :compound),
   ).regressions() else panic("not one regression")
   expect shift.size.is_near(0.12, 0.005)
+}
+
+test "a slide is left out of a decline, however seldom the control is run" {
+  costs = steps([(50, 1.0), (50, 1.02), (100, 1.04), (50, 1.06), (50, 1.08)])
+  machine = slope(300, 1.0, each(0.75, 1.25), start: 146, over: 10)
+  [shift] = at_factors(scaled(costs, machine), one_in(each(2, 3, 7), machine)).regressions()
+    else panic("not one regression")
+  expect shift.size.is_near(0.08, 1e-9) and shift.cause == :code
+}
+
+// ---- On generated histories ----
+
+fn outline(shifts: [Shift]) -> List<Text> {
+  shifts.map(shift => {
+    "{shift.began}-{shift.latest} {shift.size.to_fixed(6)} {shift.is_gradual} {shift.cause.name}"
+  })
+}
+
+test "the code's shifts and the machine's are each reported just as they'd be alone" (
+  events: List<(Length, Event)>,
+  is_improving: Bool,
+) {
+  (costs, factors) = play(events, is_improving)
+  code_alone = on_machine(costs, factors.map(_ => 1.0)).histories[0].shifts
+  machine_alone = on_machine(costs.map(_ => 100.0), factors).histories[0].shifts
+  expect machine_alone.all(shift => shift.cause == :environment)
+  expect outline(on_machine(costs, factors).histories[0].shifts)
+    == outline((code_alone + machine_alone).sorted_by(shift => shift.began))
+}
+
+// The machine gets this many percent slower or faster, which is never a shift by itself.
+type Slip = Int where -4 <= it <= 4
+
+// Each event comes with a small move of the machine's, which is the same number of builds later.
+fn play_with_slips(events: [(Length, Event, Slip)], is_improving: Bool) -> (List<F64>, List<F64>) {
+  (costs, factors) = play(
+    events
+      .map(((builds, event, _)) => (builds, event))
+      .flat_map(pair => [pair, (pair.0, Event.code(0))]),
+    is_improving,
+  )
+  var slips = steps([(3, 1.0)])
+  for (builds, _, slip) in events {
+    speed = slips[slips.size - 1]
+    slips += steps([(builds, speed), (builds, speed * (1.0 + F64(slip) / 100.0))])
+  }
+
+  (costs, scaled(factors, slips))
+}
+
+test "they are too if the machine also makes moves that are below the minimum size" (
+  events: List<(Length, Event, Slip)>,
+  is_improving: Bool,
+) {
+  (costs, factors) = play_with_slips(events, is_improving)
+  code_alone = on_machine(costs, factors.map(_ => 1.0)).histories[0].shifts
+  machine_alone = on_machine(costs.map(_ => 100.0), factors).histories[0].shifts
+  expect machine_alone.all(shift => shift.cause == :environment)
+
+  report = on_machine(costs, factors)
+  expect outline(report.histories[1].shifts) == outline(machine_alone)
+  expect outline(report.histories[0].shifts)
+    == outline((code_alone + machine_alone).sorted_by(shift => shift.began))
+}
+
+test "a move of any size that's over within a dozen builds changes none of the code's shifts" (
+  events: List<(Nudge, Quick, Swing)>,
+  is_improving: Bool,
+) {
+  // In each round the code takes a small step, and then the machine moves by that many percent.
+  var costs = steps([(12, 100.0)]), factors = steps([(12, 1.0)]), nudges = 0
+  for (nudge, over, percent) in events {
+    builds = 24 + over
+    nudges += if is_improving { -nudge } else { nudge }
+    costs.grow_by(builds, 100.0 * (1.02).powi(nudges))
+    speed = factors[factors.size - 1]
+    factors += slope(
+      builds,
+      1.0,
+      1.0 + F64(percent) / 100.0,
+      start: 13,
+      over: over,
+      shape: :compound,
+    ).map(factor => speed * factor)
+  }
+
+  shifts = on_machine(costs, factors).histories[0].shifts
+  expect outline(shifts.filter(shift => shift.cause != :environment))
+    == outline(on_machine(costs, factors.map(_ => 1.0)).histories[0].shifts)
+}
+
+test "a gradual shift is just the code's small steps inside it, or else just the machine's" (
+  events: List<(Length, Event, Bool)>,
+  is_improving: Bool,
+) {
+  // Each small step is either the code's or the machine's.
+  (small_steps, jumps) = play(events.map(((builds, event, _)) => (builds, event)), is_improving)
+  (creep, _) = play(
+    events.map(((builds, event, is_machine)) => {
+      (builds, if is_machine { event } else { Event.code(0) })
+    }),
+    is_improving,
+  )
+
+  report = beside(scaled(small_steps, jumps), scaled(creep, jumps))
+
+  for shift in report.histories[0].shifts.filter(shift => shift.is_gradual) {
+    (from, to) = (shift.before.start, shift.after.start)
+    machines = creep[to] / creep[from]
+    is_machines = shift.cause == :environment
+    own = if is_machines { machines } else { small_steps[to] / small_steps[from] / machines }
+    expect shift.size.is_near(own - 1.0, 1e-9)
+    size = shift.controls[0].size else panic("not measured")
+    expect size.is_near(if is_machines { machines - 1.0 } else { 0.0 }, 1e-9)
+  }
+}
+
+// The machine is this many times 1.7% slower, so its moves fall on both sides of the minimum size.
+type Speed = Int where 0 <= it <= 8
+type Moves = Size where 2 <= it <= 30
+
+test "a machine that goes round the same speeds has no gradual shift beyond one lap's small moves" (
+  others: List<Speed>,
+  builds: Length,
+  moves: Moves,
+) {
+  lap = [1.0] + others.first_items(3).map(speed => (1.017).powi(speed))
+  var up = 0.0, down = 0.0
+  for i, speed in lap {
+    size = lap[(i + 1) % lap.size] / speed - 1.0
+    if 0.0 < size < 0.05 { up += size.log1p() }
+    if -0.05 < size < 0.0 { down += size.log1p() }
+  }
+
+  machine = List.filled_by(moves * builds, build => lap[build / builds % lap.size])
+  for history in on_machine(machine.map(_ => 100.0), machine).histories {
+    expect history.shifts.all(shift => {
+      not shift.is_gradual or down - 1e-9 <= shift.size.log1p() <= up + 1e-9
+    })
+  }
+}
+
+type Percent = Int where 6 <= it <= 80
+
+test "a step of the code's at either end of a spell is a regression, among its builds to suspect" (
+  builds: Length,
+  level: Level,
+  percent: Percent,
+  is_at_start: Bool,
+) {
+  (factor, cost) = ((1.2).pow(F64(level - 3)), 1.0 + F64(percent) / 100.0)
+  at = if is_at_start { 20 } else { 20 + builds }
+
+  // If the two cancel, the benchmark doesn't shift there. NOTES.md has that rule.
+  jump = if is_at_start { cost * factor } else { cost / factor }
+  if 0.949 < jump < 1.051 { return }
+
+  costs = steps([(at, 1.0), (60 - at, cost)])
+  report = on_machine(costs, steps([(20, 1.0), (builds, factor), (40 - builds, 1.0)]))
+  expect report.regressions().any(shift => shift.earliest <= at <= shift.latest)
+}
+
+type Start = Int where 20 <= it <= 260
+
+test "an exact rise is found in full, whatever move of a dozen builds the machine makes in it" (
+  start: Start,
+  over: Quick,
+  percent: Swing,
+) {
+  set_time_limit(120s)
+  machine =
+    slope(300, 1.0, 1.0 + F64(percent) / 100.0, start: start + 1, over: over, shape: :compound)
+  found = on_machine(slope(300, 100.0, 112.0, start: 1, over: 300), machine).regressions()
+
+  // A small move against the rise takes it over the same levels again, and now and then those make
+  // one stretch. Then the move has no step to leave out, which is a limit in README.md.
+  hidden = if -3 <= percent < 0 { F64(-percent) / 100.0 } else { 0.0 }
+  expect found.any(shift => shift.is_gradual and 0.105 - hidden <= shift.size <= 0.135)
 }

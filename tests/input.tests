@@ -1,5 +1,5 @@
 // What `analyze` accepts, and what it refuses.
-import benchshift { Benchmark, Options, Problem, Reason, analyze }
+import benchshift { Benchmark, Options, Problem, Reason, Time, analyze }
 import ./helpers { against, benchmark, control, report_on }
 
 test "a history has each build's warm time" {
@@ -11,6 +11,14 @@ test "a history has each build's warm time" {
   expect history.stretches.map(stretch => (stretch.start, stretch.end)) == [(0, 3)]
   expect history.stretches[0].median == 11.0
   expect report.history("render") is none
+}
+
+test "any measurements at all get a time that's among them" (first: Time, rest: List<Time>) {
+  timings = [F64(first)] + rest.map(time => F64(time))
+  history = report_on([Benchmark { name: "parse", measurements: [timings] }]).histories[0]
+  time = history.times[0] else panic("no time")
+  warm = timings[history.discarded[0]..]
+  expect warm.any(timing => timing <= time) and warm.any(timing => timing >= time)
 }
 
 test "no benchmarks make an empty report" {

@@ -1,7 +1,8 @@
 // Finding shifts in one benchmark.
-import benchshift { Options, Shift, Time }
+import benchshift { MinSize, Options, Shift, Time }
 import ../analysis/samples { noisy, slope, steps }
-import ./helpers { benchmark, report_on }
+import ./helpers { benchmark, beside, report_on }
+import ./generated { Length, Level, staircase }
 
 fn shifts_in(times: [F64], options: Options = Options {}) -> List<Shift> {
   report_on([benchmark("parse", times)], options).histories[0].shifts
@@ -76,8 +77,8 @@ test "the unit doesn't matter" {
   expect shifts_in(times).map(shift => shift.began) == [30]
 }
 
-type Level = Int where 0 <= it <= 8
-type Length = Int where 1 <= it <= 8
+type Height = Int where 0 <= it <= 8
+type Few = Int where 1 <= it <= 8
 
 test "a shift's start is within its range" (pieces: List<(Length, Level)>, seed: u8) {
   times = [100.0] + steps(pieces.map(((builds, level)) => {
@@ -114,7 +115,7 @@ type Percent = Int where 6 <= it <= 60
 test "nor do any number that are apart, however wild" (
   outliers: List<(Slot, Time)>,
   percent: Percent,
-  place: Length,
+  place: Few,
 ) {
   later = 100.0 + F64(percent)
   var times = steps([(80, 100.0), (80, later)])
@@ -161,4 +162,42 @@ test "a new level that holds is found after any level of min_builds, whichever b
   [shift] = shifts_in(times, Options { min_builds }) else panic("not one shift")
   expect shift.earliest <= builds <= shift.latest + 1
   expect (shift.before.median, shift.after.median) == (100.0, later)
+}
+
+test "with exact timings, the shifts are just the builds that differ from the one before" (
+  pieces: List<(Length, Level)>,
+) {
+  times = staircase(pieces)
+  var expected = List<(Size, F64)>()
+  for build in 1..times.size {
+    (before, after) = (times[build - 1], times[build])
+    if after != before { expected.push((build, (after - before) / before)) }
+  }
+
+  shifts = report_on([benchmark("parse", times)]).histories[0].shifts
+  expect shifts.map(shift => (shift.began, shift.size)) == expected
+}
+
+test "any timings at all get a sound report" (
+  pieces: List<(Length, Time?, Time?)>,
+  min_size: MinSize,
+) {
+  var own: List<F64> = [1.0], theirs: List<F64> = [1.0]
+  for (builds, time, control_time) in pieces {
+    own.grow_by(builds, time else 0.0)
+    theirs.grow_by(builds, control_time else 0.0)
+  }
+
+  report = beside(own, theirs, options: Options { min_size })
+  expect not "{report}".contains("NaN")
+  expect report.groups.sum(group => group.shifts.size)
+    == report.histories.sum(history => history.shifts.size)
+
+  for history in report.histories {
+    for build in 0..own.size {
+      expect history.stretches.count(stretch => stretch.start <= build < stretch.end) == 1
+    }
+
+    expect history.shifts.all(shift => shift.size.abs() >= min_size)
+  }
 }

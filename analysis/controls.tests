@@ -40,12 +40,12 @@ test "a control that kept pace with the benchmark matches, though the jumps blur
   expect read_across_moves(0.08, jumping(1.2, 0.07)) == (:matched, "0.07")
 }
 
-test "one that fell behind excuses nothing" {
+test "a control that fell behind the benchmark across the machine's moves excuses nothing" {
   expect read_across_moves(0.08, jumping(1.2, 0.05)) == (:unclear, "0.05")
   expect read_across_moves(0.08, jumping(1.2, 0.0)) == (:unclear, "0.00")
 }
 
-test "nor does one that only kept pace by jumping further" {
+test "a control that only kept pace by jumping further excuses nothing" {
   expect read_across_moves(0.12, jumping(1.2 * (1.12).pow(0.25), 0.0)) == (:unmatched, "0.00")
   expect read_across_moves(0.02, jumping(1.2 * (1.02).pow(0.25), 0.0)) == (:unclear, "0.00")
 }

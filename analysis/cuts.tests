@@ -15,7 +15,7 @@ test "exact steps are all cut, at just the right places" (pieces: List<(Length, 
 
 type Least = Int where 1 <= it <= 6
 
-test "no piece is too short" (heights: List<u8>, min_builds: Least) {
+test "no cut leaves a piece that's shorter than min_builds" (heights: List<u8>, min_builds: Least) {
   cuts = propose_cuts(heights.map(height => F64(height)), min_builds, 0.5)
   for i, cut in cuts {
     expect cut - (if i == 0 { 0 } else { cuts[i - 1] }) >= min_builds

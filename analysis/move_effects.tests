@@ -12,11 +12,13 @@ test "a move undoes another if the benchmark is back, and the controls nearly ar
   expect not is_return(-0.2, each(-0.26, -0.14))
 }
 
-test "or if the controls are back, wherever the benchmark is" {
+test "a move undoes another if the controls are back, wherever the benchmark is" {
   expect is_return(each(-0.11, -0.29, -0.09, -0.31), -0.2)
 }
 
-test "it doesn't if neither is quite back" { expect not is_return(-0.18, -0.18) }
+test "a move doesn't undo another if neither the benchmark nor the controls are quite back" {
+  expect not is_return(-0.18, -0.18)
+}
 
 // Whether the move hides a step of the code's. It comes after a step of that size, which is the
 // code's, and before one of 1% with that cause.
@@ -33,7 +35,7 @@ test "what the controls leave over is the code's, beside a step that's at least 
   expect not hides(moved(0.23, 0.2), each(0.014, -0.03))
 }
 
-test "it isn't if it's within the noise, or big, or the machine is creeping there" {
+test "what the controls leave over isn't the code's if it's noise, or big, or beside a creep" {
   expect not hides(moved(0.23, 0.2, error: 0.011), 0.03)
   expect not hides(moved(0.26, 0.2), 0.04)
   expect not hides(moved(0.23, 0.2), 0.03, next: :environment)

@@ -5,7 +5,7 @@ fn normal_noise(count: Size, deviation: F64) -> List<F64> {
   List.filled_by(count, _ => deviation * rng.normal())
 }
 
-test "it measures normal noise" {
+test "normal noise is measured as its standard deviation" {
   expect noise_of(normal_noise(2000, 0.02)).is_near(0.02, 0.001)
 }
 

@@ -31,7 +31,7 @@ test "outliers that fall close together aren't a stretch" {
   expect ranges(calm + [150.0, 150.0, 100.0, 150.0, 150.0] + calm) == [(0, 85)]
 }
 
-test "nor are they a new level at the end of a history, or if they fall short of a longer min_builds" {
+test "close outliers aren't a new level at the end of a history, or short of a longer min_builds" {
   (min_builds, run) = each((MinBuilds(3), 2), (MinBuilds(5), 4))
   burst = steps([(run, 150.0), (1, 100.0), (run, 150.0)])
   calm = steps([(40, 100.0)])

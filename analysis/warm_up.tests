@@ -24,7 +24,7 @@ test "a fixed warm-up is discarded whatever it looks like" {
   expect without_warm_up([9.0, 9.0, 1.0], :first(0)) == WarmTime { time: 9.0, discarded: 0 }
 }
 
-test "there's no time if nothing is left" {
+test "a build has no time if the warm-up leaves nothing" {
   expect without_warm_up([], each(WarmUp.automatic, WarmUp.first(0))) is none
   expect without_warm_up([1.0, 2.0], :first(2)) is none
 }

@@ -59,7 +59,7 @@ test "two slow builds in a control don't excuse a regression" {
   expect cause(step(50, 1.2, 1), [times]) == :code
 }
 
-test "nor do four, if a level has to last for five" {
+test "four slow builds in a control don't excuse a regression, if a level has to last for five" {
   var times = step(50, 1.0, 2)
   times[50..54].fill(130.0)
   benchmarks: List<Benchmark> = [benchmark("parse", step(50, 1.2, 1)), control("spin", times)]
@@ -156,7 +156,7 @@ test "a control that's run in every other build can tell that a slide is the mac
   expect not shifts.is_empty() and shifts.all(shift => shift.cause == :environment)
 }
 
-test "or that it's the code's" {
+test "a control that's run in every other build can tell that a slide is the code's" {
   regressions = at_factors(
     slope(120, 1.0, 1.25, start: 60, over: 10),
     one_in(2, steps([(120, 1.0)])),
@@ -190,7 +190,7 @@ test "a control that misses any builds still tells whose a move of up to a dozen
   }
 }
 
-test "with fewer than three builds on one side of the move, it abstains" {
+test "a control abstains if it has fewer than three builds on one side of a slide" {
   machine = slope(120, 1.0, 1.25, start: 60, over: 10)
   (start, end) = each((59, 120), (0, 72))
   spin =
@@ -208,7 +208,7 @@ test "a shift that runs across a step of the same move is read across all of it"
   expect shifts.all(shift => shift.controls[0].size is some(size) and size.is_near(0.15, 1e-9))
 }
 
-test "and it's no regression if the machine then comes back at once" {
+test "a slide that the machine undoes at once is no regression, however seldom the control is run" {
   machine = slope(100, 1.0, each(0.75, 1.25), start: 60, over: 10) + steps([(60, 1.0)])
   expect ever_regressed(at_factors(machine, one_in(each(2..=10), machine))).is_empty()
 }
@@ -227,7 +227,7 @@ test "one outlier just before a slide of the machine makes no regression of it" 
 }
 
 // The harm takes a narrow input, which drawing at random seldom finds. So this tries every build.
-test "nor does one of any size in any build of any slide, in the benchmark or in the control" {
+test "no single outlier makes a regression of a slide, in the benchmark or in the control" {
   set_time_limit(120s)
   (over, factor) = (each(1..=12), each(0.6, 0.9, 1.08, 1.25, 1.6))
   machine = slope(70, 1.0, factor, start: 30, over: over)
@@ -249,7 +249,7 @@ test "a step of the code's is still a regression beside a slide that the control
   expect at_factors(parse, spin).regressions().any(shift => shift.earliest <= at <= shift.latest)
 }
 
-test "nor does noise that makes a step look like a slide let a control's far step excuse it" {
+test "noise that makes a step look like a slide doesn't let a control's far step excuse it" {
   parse = one_in(3, steps([(129, 100.0), (111, 112.0)]))
   spin = steps([(120, 160.0), (120, 200.0)])
   report = beside(noisy(parse, 0.04, 39), spin)
@@ -377,7 +377,7 @@ test "the machine's shifts alone are no regression, however much the benchmark f
 
 type Faint = Int where 5 <= it < 60
 
-test "nor are they if the benchmark feels them so little that they only add up slowly" (
+test "the machine's shifts are no regression if they're felt so little that they only add up slowly" (
   pieces: List<(Length, Level)>,
   sensitivity: Faint,
 ) {

@@ -126,7 +126,7 @@ test "a step that the code makes just as the machine shifts still counts" {
   expect report.regressions().map(shift => shift.size.to_fixed(3)) == ["0.080"]
 }
 
-test "so do steps at the ends of slow spells" {
+test "steps that the code makes at the ends of slow spells count toward a decline" {
   factors = each(
     steps([(20, 1.0), (20, 1.25), (20, 1.0)]),
     steps([(10, 1.0), (10, 1.25), (20, 1.0), (10, 1.25), (10, 1.0)]),
@@ -151,7 +151,7 @@ test "a benchmark that feels the machine more than the control does is no regres
   expect regressions(report).is_empty()
 }
 
-test "nor does a spell that it feels more carry a small decline past the minimum size" {
+test "a spell that the benchmark feels more doesn't carry a small decline past the minimum size" {
   spell = steps([(20, 1.0), (30, 1.25), (10, 1.0)])
   costs = steps([(15, 100.0), (30, 102.0), (15, 104.0)])
   expect regressions(beside(scaled(costs, spell.map(factor => factor.pow(1.1))), spell)).is_empty()
@@ -175,7 +175,7 @@ test "a control that jumps by itself doesn't excuse a decline" {
   expect regressions(beside(scaled(stairs, from_30(1.0)), spin)) == ["parse gradual 10 8.0 mixed"]
 }
 
-test "nor does it get the credit for the code's steps just before and after it" {
+test "a control's lone jump doesn't get the credit for the code's steps on either side of it" {
   costs = steps([(3, 100.0), (6, 102.0), (51, 106.0)])
   report = beside(scaled(costs, from_30(1.0)), steps([(6, 1.0), (54, 1.2)]))
   expect regressions(report) == ["parse gradual 3 6.0 mixed"]
@@ -210,7 +210,7 @@ test "a move of the machine that's below the minimum size is left out of a decli
     """
 }
 
-test "so it doesn't carry a small decline past the minimum size" {
+test "a small move of the machine doesn't carry a small decline past the minimum size" {
   report = on_machine(steps([(30, 100.0), (60, 102.0), (30, 104.0)]), from_60(1.04))
   expect report.groups.is_empty()
 }
@@ -233,7 +233,7 @@ test "a machine that creeps is no regression, if the benchmark barely feels a mo
   expect report.histories[0].shifts.map(shift => shift.cause.name) == ["environment"]
 }
 
-test "nor are small moves that the benchmark feels more, however far they take it" {
+test "small moves that the benchmark feels more are no regression, however far they take it" {
   machine = List.filled_by(120, build => (1.03).powi(build / 10))
   report = beside(machine.map(factor => factor.pow(1.4)), machine)
   expect report.histories[0].shifts.map(shift => shift.cause.name) == ["environment"]
@@ -260,7 +260,7 @@ test "a machine that goes up by 5.1% and back has no gradual shift" {
   }
 }
 
-test "one that comes back in two small moves has a gradual shift for each time" {
+test "a machine that comes back in two small moves has a gradual shift for each time" {
   machine = List.filled_by(90, build => [1.0, 1.1, 1.049][build / 10 % 3])
   for history in on_machine(steps([(90, 100.0)]), machine).histories {
     gradual = history.shifts.filter(shift => shift.is_gradual)
@@ -269,7 +269,7 @@ test "one that comes back in two small moves has a gradual shift for each time" 
   }
 }
 
-test "and its other small moves still add up across those that are undone" {
+test "a machine's small moves add up across others that are undone" {
   machine = steps([(10, 1.0), (10, 0.97), (10, 0.97 * 1.051), (10, 0.97), (10, 0.94)])
   for history in on_machine(steps([(50, 100.0)]), machine).histories {
     expect history.shifts.map(shift => shift.size.to_fixed(3)) == ["-0.060", "0.051"]
@@ -376,7 +376,7 @@ fn play_with_slips(events: [(Length, Event, Slip)], is_improving: Bool) -> (List
   (costs, scaled(factors, slips))
 }
 
-test "they are too if the machine also makes moves that are below the minimum size" (
+test "the code's shifts and the machine's are each as they'd be alone, with small moves among them" (
   events: List<(Length, Event, Slip)>,
   is_improving: Bool,
 ) {

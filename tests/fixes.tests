@@ -33,19 +33,19 @@ test "a regression that's reverted is fixed there, and the speedup isn't" {
     """
 }
 
-test "it's fixed if it ends up faster, or slower by less than the minimum size" {
+test "a regression is fixed if it ends up faster, or slower by less than the minimum size" {
   report = on_steady_machine(held([100.0, 120.0, each(104.0, 80.0)]))
   expect fixes(report) == ["20 fixed 40", "40"]
   expect listed(report).is_empty()
 }
 
-test "it isn't if what's left reaches the minimum size" {
+test "a regression isn't fixed if what's left reaches the minimum size" {
   report = on_steady_machine(held([100.0, 120.0, each(105.0, 106.0)]))
   expect fixes(report) == ["20", "40"]
   expect listed(report) == ["parse 20 20.0"]
 }
 
-test "with a minimum size of 0, it's fixed by coming back exactly" {
+test "with a minimum size of 0, a regression is fixed by coming back exactly" {
   report = on_steady_machine(held([100.0, 120.0, 100.0]), Options { min_size: 0.0 })
   expect fixes(report) == ["20 fixed 40", "40"]
   expect listed(report).is_empty()
@@ -53,7 +53,7 @@ test "with a minimum size of 0, it's fixed by coming back exactly" {
     == ["20", "40"]
 }
 
-test "it stays fixed, and a later slowdown is a new regression" {
+test "a fixed regression stays fixed, and a later slowdown is a new one" {
   report = on_steady_machine(held([100.0, 120.0, 100.0, 130.0]))
   expect fixes(report) == ["20 fixed 40", "40", "60"]
   expect listed(report) == ["parse 60 30.0"]
@@ -69,13 +69,13 @@ test "each regression has its own level to come back to" {
   expect listed(later).is_empty()
 }
 
-test "one stretch can fix several" {
+test "one stretch can fix several regressions" {
   report = on_steady_machine(held([100.0, 120.0, 150.0, 100.0]))
   expect fixes(report) == ["20 fixed 60", "40 fixed 60", "60"]
   expect listed(report).is_empty()
 }
 
-test "the way back needn't be flagged" {
+test "the way back from a regression needn't be a flagged shift" {
   report = on_steady_machine(held([100.0, 106.0, 103.0]))
   expect listed(report).is_empty()
   expect "{report}" == """
@@ -103,7 +103,7 @@ test "a fix needs no control, and is at a build that was measured" {
     """
 }
 
-test "with a yardstick, it's the relative times that come back" {
+test "with a yardstick, a regression is fixed when the relative times come back" {
   runners = List.filled_by(60, build => [1.0, 1.15, 1.35][build % 3])
   report = with_yardstick(held([100.0, 120.0, 100.0]), runners)
   expect listed(report).is_empty()
@@ -111,7 +111,7 @@ test "with a yardstick, it's the relative times that come back" {
     == "  parse +20.0% against spin since b20, due to the code (spin itself 0.0%), fixed at b40"
 }
 
-test "the rest of the list keeps its order" {
+test "the regressions that aren't fixed keep their order in the list" {
   report = report_on([
     benchmark("render", held([100.0, 100.0, 120.0, 100.0, 110.0])),
     benchmark("parse", held([100.0, 120.0, 150.0, 120.0, 180.0])),
@@ -140,7 +140,7 @@ test "a machine that gets faster partway through a decline doesn't fix it" {
   expect fixed_at(on_machine(costs, held([1.0, 1.0, 1.0, 0.75, 0.75, 0.75, 0.77]))) == [none]
 }
 
-test "nor does one that gets faster afterward, in any way that's put down to it" {
+test "a machine that gets faster after a regression doesn't fix it, whichever way it does so" {
   machine = each(
     steps([(60, 1.0), (120, 0.8)]),
     steps([(60, 1.0), (120, 0.96)]),
@@ -153,14 +153,14 @@ test "nor does one that gets faster afterward, in any way that's put down to it"
   expect fixed_at(on_machine(steps([(20, 100.0), (160, 108.0)]), machine)) == [none]
 }
 
-test "on a faster machine, it's fixed once the code is back too" {
+test "on a faster machine, a regression is fixed once the code is back too" {
   (cost, min_size) = each((100.0, 0.05), (104.0, 0.05), (100.0, 0.0))
   machine = steps([(40, 1.0), (40, F64(each(50..80)) / 100.0)])
   parse = benchmark("parse", scaled(held([100.0, 120.0, 120.0, cost]), machine))
   expect fixed_at(report_on([parse, control("spin", machine)], Options { min_size })) == [60]
 }
 
-test "that's so however much the benchmark felt the machine" {
+test "a revert on a faster machine is a fix, however much the benchmark felt the machine" {
   felt = steps([(40, 1.0), (40, each(0.77, 0.8, 0.9, 1.0))])
   parse = benchmark("parse", scaled(held([100.0, 108.0, 108.0, 100.0]), felt))
   expect fixed_at(report_on([parse, control("spin", held([1.0, 1.0, 0.8, 0.8]))])) == [60]
@@ -184,7 +184,7 @@ test "a revert on a slower machine is a fix, with a yardstick or without" {
   expect fixed_at(with_yardstick(costs, machine)) == [60]
 }
 
-test "that's so if the machine stays slower, as long as the code is back" {
+test "on a machine that stays slower, a regression is fixed just if the code is back" {
   machine = held([1.0, 1.0, 1.3, 1.3])
   report = on_machine(held([100.0, 120.0, 120.0, 100.0]), machine)
   expect fixed_at(report) == [60] and listed(report).is_empty()
@@ -245,7 +245,7 @@ test "a decline isn't fixed by a benchmark that only falls with the control" {
   expect fixed_at(on_machine(costs + held([100.0]), machine + held([0.65]))) == [100]
 }
 
-test "nor if the machine's moves come between its steps" {
+test "a decline isn't fixed by a machine that gets faster between its steps" {
   report = on_machine(
     steps([(10, 100.0), (10, 102.0), (20, 104.0), (10, 106.0), (10, 108.0)]),
     steps([(38, 1.0), (11, 0.8), (11, 0.65)]),
@@ -259,7 +259,7 @@ test "the way back can be less than the minimum size, on a machine that has move
   expect fixed_at(report) == [60]
 }
 
-test "it can come in small steps, between the machine's" {
+test "a way back can come in small steps, between the machine's" {
   costs = steps([(22, 100.0)] + List.filled_by(8, i => (Size(15), 110.5 - F64(i))))
   expect fixed_at(on_machine(costs, rotating(costs.size))) == [112]
 }
@@ -306,7 +306,7 @@ test "a control that jumps or creeps by itself neither makes a fix nor holds one
   expect fixed_at(report) == [fix]
 }
 
-test "nor does one that a faster machine takes back through its old level" {
+test "a control that rose alone makes no fix as a faster machine takes it through its old level" {
   creep = slope(120, 1.0, 0.6, start: 80)
   report = beside(
     scaled(steps([(20, 100.0), (100, 110.0)]), creep),
@@ -316,7 +316,7 @@ test "nor does one that a faster machine takes back through its old level" {
   expect fixed_at(report) == [none]
 }
 
-test "nor does one that a faster machine takes back to just its old level" {
+test "a control that rose alone makes no fix when a faster machine takes it to just its old level" {
   expect fixed_at(beside(held([100.0, 120.0, 120.0, 96.0]), held([50.0, 50.0, 62.5, 50.0])))
     == [none]
 }
@@ -354,7 +354,7 @@ test "a control that's outvoted can't deny that the machine is faster" {
   expect fixed_at(report) == [none]
 }
 
-test "with no control that can tell, the medians decide" {
+test "with no control that can tell, the medians decide whether a regression is fixed" {
   spin = each(noisy(held([1.0, 1.0, 1.0]), 0.5, 1), held([1.0, 0.0, 0.0]), held([0.0, 0.0, 1.0]))
   (last, fix) = each((104.0, some(40)), (105.0, none))
   report = beside(held([100.0, 120.0, last]), spin)
@@ -521,7 +521,7 @@ fn play_felt(rounds: [(Level, Pace, Swing, Felt)]) -> (List<F64>, List<F64>, Lis
   (costs, own, theirs)
 }
 
-test "so it is however slowly a control moves, and however little of that the benchmark feels" (
+test "a fix is just where the code is back, however slowly a control moves or little that's felt" (
   rounds: List<(Level, Pace, Swing, Felt)>,
 ) {
   (costs, own, theirs) = play_felt(rounds)
@@ -532,7 +532,7 @@ test "so it is however slowly a control moves, and however little of that the be
 // The machine changes by this many hundredths of a percent in every build.
 type Creep = Int where -50 <= it <= 50
 
-test "and if the machine, or else the control alone, goes on creeping as the code changes" (
+test "a fix is just where the code is back, while the machine or the control alone keeps creeping" (
   levels: List<Level>,
   creep: Creep,
   is_felt: Bool,
@@ -565,7 +565,7 @@ test "code that never gets faster is never fixed, whatever the machine does" (
 type Brief = Size where 3 <= it <= 15
 
 // In each round the code gets slower and the machine changes speed, each at once or by a slide.
-test "nor is it if the code and the machine slide over the same builds" (
+test "code that never gets faster is never fixed, if it and the machine slide over the same builds" (
   rounds: List<(Brief, Rise, Bool, Speed, Quick)>,
 ) {
   var costs = steps([(20, 100.0)]), factors = steps([(20, 1.0)])

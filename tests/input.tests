@@ -50,7 +50,7 @@ test "a benchmark has to have something to measure" {
   }
 }
 
-test "a problem says where it is" {
+test "a problem's text names the benchmark and the build" {
   problem = Problem { benchmark: "parse", reason: :bad_timing(4) }
   expect "{problem}"
     == `benchmark "parse" has a timing that isn't positive and finite, at build index 4`

@@ -185,7 +185,7 @@ test "the machine's shifts alone are seldom a regression" {
   expect count_on_machine(trials, steady_costs, machine, noise, has_regressed) <= trials * 3 / 100
 }
 
-test "nor are shifts that leave the machine near an earlier speed, but not at it" {
+test "shifts that leave the machine near an earlier speed, but not at it, are seldom a regression" {
   set_time_limit(120s)
   alarms = count_seeds(trials, seed => {
     var rng = random.new(1000 + seed)
@@ -210,7 +210,7 @@ test "a machine that wanders from speed to speed is seldom a regression" {
   expect alarms.count(shifts => shifts.any(shift => not shift.is_gradual)) <= most_sudden
 }
 
-test "nor is a machine that creeps as well as jumps" {
+test "a machine that creeps as well as jumps is seldom a regression" {
   set_time_limit(120s)
   (machine, most) =
     each((Machine.ten_spells, trials * 4 / 100), (Machine.three_speeds, trials / 10))
@@ -263,7 +263,7 @@ test "a control that steps ten or twenty builds away seldom excuses a regression
   expect count_beside(500, step_at_100, spin, 0.03, has_regressed) >= 500 * 90 / 100
 }
 
-test "one that steps in the same build nearly always does" {
+test "a control that steps in the same build as the benchmark nearly always excuses it" {
   set_time_limit(120s)
   spin = steps([(100, 50.0), (100, 54.0)])
   expect count_beside(500, step_at_100, spin, 0.03, has_regressed) <= 500 / 100
@@ -302,8 +302,9 @@ test "an 8% decline in 3% noise is mostly found on a machine that creeps and rot
   expect count_on_machine(1000, steady_costs, machine, 0.03, has_regressed) <= 100
 }
 
-// Each count is how many were found before a control could match by keeping pace.
-test "letting a noisy control match loses none of the 8% declines that are found without that" {
+// A noisy control can match by keeping pace, which could excuse a decline as faint as this. So
+// these bounds leave no room. Each is a count out of 1,000.
+test "8% declines in 3% noise keep their rate of being found, on eight mixes of jumps and creep" {
   set_time_limit(120s)
   (machine, creep, least) = each(
     (Machine.one_shift, 1.12, 555),
@@ -377,7 +378,7 @@ test "a 10% regression in 3% noise stays listed on a machine that creeps 10% fas
   expect count_on_machine(trials, costs, slope(300, 1.0, 0.9), 0.03, is_listed) >= trials * 90 / 100
 }
 
-test "its revert is seen on a machine that gets 10% slower, by creeping or at once" {
+test "a 10% revert in 3% noise is seen on a machine that gets 10% slower, by creeping or at once" {
   set_time_limit(120s)
   machine = each(slope(300, 1.0, 1.1), steps([(150, 1.0), (150, 1.1)]))
   costs = steps([(80, 100.0), (120, 110.0), (100, 100.0)])
@@ -410,14 +411,14 @@ test "code that only gets slower is seldom fixed by the noise, however the machi
     <= trials * 3 / 100
 }
 
-test "that's so if the machine goes on for five times as long" {
+test "a lasting 7% step is seldom fixed by the noise, over 1,500 builds of a machine that rotates" {
   set_time_limit(120s)
   machine = rotating(1500)
   own = scaled(lasting_step + steps([(1200, 107.0)]), machine)
   expect count_beside(trials, own, machine, 0.03, has_fix) <= trials * 5 / 100
 }
 
-test "or if the control is only run in every third build" {
+test "a lasting 7% step is seldom fixed by the noise, if the control is run in every third build" {
   set_time_limit(120s)
   machine = rotating(300)
   expect count_beside(
@@ -430,7 +431,7 @@ test "or if the control is only run in every third build" {
 }
 
 // Each of these moves leaves some of the control's change over, which mustn't add up to a way back.
-test "or if the benchmark only ever goes half as far as the control" {
+test "a lasting 7% step is seldom fixed, if the benchmark only goes half as far as the control" {
   set_time_limit(120s)
 
   // The wandering machine slows down just as the code does. That hides the step, so every later
@@ -447,12 +448,12 @@ test "an 8% decline is seldom lost on a machine that rotates" {
   expect count_on_machine(500, costs, rotating(300), noise, is_lost) <= 500 * percent / 100
 }
 
-test "nor is a 7% step in 3% noise" {
+test "a 7% step in 3% noise is seldom lost on a machine that rotates" {
   set_time_limit(120s)
   expect count_on_machine(500, lasting_step, rotating(300), 0.03, is_lost) <= 500 * 10 / 100
 }
 
-test "a revert of 10% is nearly always seen there" {
+test "a revert of 10% is nearly always seen on a machine that rotates" {
   set_time_limit(120s)
   noise = each(0.01, 0.03)
   costs = steps([(83, 100.0), (120, 110.0), (97, 100.0)])
@@ -469,7 +470,7 @@ test "a control that creeps faster by itself doesn't hold up a revert" {
   expect count_beside(trials, reverted, slope(300, 50.0, 35.0), 0.03, is_listed) <= trials * 5 / 100
 }
 
-test "one that creeps slower doesn't finish a revert that only went partway" {
+test "a control that creeps slower by itself doesn't finish a revert that only went partway" {
   set_time_limit(120s)
   expect count_beside(trials, partly_reverted, slope(300, 50.0, 65.0), 0.03, is_listed)
     >= trials * 95 / 100
@@ -499,17 +500,17 @@ fn thinned(times: [F64], step: Size) -> List<F64> {
   List.filled_by(times.size / step, build => times[build * step])
 }
 
-test "nor does a creep of any size, either way" {
+test "a control's own creep of a fifth or more, either way, seldom misjudges a revert" {
   set_time_limit(120s)
   expect misjudged(slope(300, 1.0, each(0.5, 0.8, 1.2, 1.6))) <= trials * 2 / 100
 }
 
-test "a creep of a tenth over the whole history is too faint to be sure of" {
+test "a control's own creep of a tenth is too faint to be sure of, and misjudges a few reverts" {
   set_time_limit(120s)
   expect misjudged(slope(300, 1.0, each(0.9, 1.1))) <= trials * 8 / 100
 }
 
-test "a creep needn't be straight, or last for the whole history" {
+test "a control's own creep seldom misjudges a revert, even if it bends or stops" {
   set_time_limit(120s)
   factor = each(0.7, 1.3)
   spin = each(
@@ -521,14 +522,14 @@ test "a creep needn't be straight, or last for the whole history" {
   expect misjudged(spin) <= trials * 8 / 100
 }
 
-test "it shows in a third of the builds" {
+test "a control's own creep seldom misjudges a revert, with only a third of the builds" {
   set_time_limit(120s)
   creep = slope(300, 1.0, each(0.7, 1.3))
   expect misjudged(one_in(3, creep)) <= trials * 5 / 100
   expect misjudged(creep, step: 3) <= trials * 5 / 100
 }
 
-test "it's told from the machine's own jumps, and from any part of it that the benchmark feels" {
+test "a control's own creep is told from the machine's jumps, and from any part that's felt" {
   set_time_limit(120s)
   creep = slope(300, 1.0, each(0.7, 1.3))
   jumps = steps([(40, 1.0), (100, 1.2), (110, 1.0), (50, 0.8)])
@@ -536,13 +537,13 @@ test "it's told from the machine's own jumps, and from any part of it that the b
   expect misjudged(creep, creep.map(factor => factor.pow(0.25))) <= trials * 5 / 100
 }
 
-test "it doesn't hold up a revert that's only a few builds old" {
+test "a control's own creep seldom holds up a revert that's only a few builds old" {
   set_time_limit(120s)
   expect count_beside(trials, reverted[..208], slope(208, 50.0, 35.0), 0.03, is_listed)
     <= trials * 8 / 100
 }
 
-test "it shows in stretches of 50 builds, taken together" {
+test "a control's own creep seldom holds up a revert, in stretches of only 50 builds" {
   set_time_limit(120s)
   costs = steps([100.0, 120.0, 135.0, 120.0, 135.0, 100.0].map(cost => (Size(50), cost)))
   expect count_beside(trials, costs, slope(300, 50.0, 35.0), 0.03, is_listed) <= trials * 5 / 100
@@ -586,13 +587,13 @@ test "a 10% step on runners of three speeds is found within five builds, but onl
   expect on_three_runners(costs, none, has_regressed) <= 10
 }
 
-test "so is a 12% decline on those runners" {
+test "a 12% decline on runners of three speeds is found, but only by a yardstick" {
   set_time_limit(120s)
   expect on_three_runners(decline, "spin", is_listed) >= 980
   expect on_three_runners(decline, none, has_regressed) <= 80
 }
 
-test "steady code on those runners seldom has a regression against its yardstick" {
+test "steady code on runners of three speeds seldom has a regression against its yardstick" {
   set_time_limit(120s)
   expect on_three_runners(steady_costs, "spin", has_regressed) <= 10
 }

@@ -71,7 +71,7 @@ test "a slow decline is one gradual shift" {
   expect 50 <= shift.began <= 70 and 180 <= shift.latest <= 210
 }
 
-test "the unit doesn't matter" {
+test "a shift is found whatever unit the timings are in" {
   unit = each(1e-300, 1e-9, 1e9, 1e300)
   times = noisy(steps([(30, 100.0 * unit), (30, 120.0 * unit)]), 0.01, 1)
   expect shifts_in(times).map(shift => shift.began) == [30]
@@ -112,7 +112,7 @@ test "two outliers don't hide a shift in exact timings" {
 type Slot = Int where 0 <= it <= 15
 type Percent = Int where 6 <= it <= 60
 
-test "nor do any number that are apart, however wild" (
+test "outliers that are apart don't hide a shift, however many and however wild" (
   outliers: List<(Slot, Time)>,
   percent: Percent,
   place: Few,

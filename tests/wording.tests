@@ -2,7 +2,7 @@
 import ../analysis/samples { steps }
 import ./helpers { benchmark, beside, control, report_on }
 
-test "a steady history says so" {
+test "the text of a steady history says that there are no lasting shifts" {
   expect "{report_on([benchmark("parse", [1.0, 1.0])])}" == "No lasting shifts."
 }
 
@@ -21,7 +21,7 @@ test "each group has a heading, and each shift a line" {
     """
 }
 
-test "it says why a control can't tell" {
+test "the text says why a control can't tell" {
   report = report_on([
     benchmark("parse", steps([(10, 100.0), (10, 103.0), (10, 106.0)])),
     control("retired", steps([(10, 100.0), (20, 0.0)])),

@@ -143,7 +143,7 @@ test "it takes two other controls to outvote a yardstick that moved by itself" {
   expect report.histories[2..].all(history => history.shifts.is_empty())
 }
 
-test "each has its own warm-up, and one wild build in the yardstick is no shift" {
+test "a yardstick has its own warm-up, and one wild build in it is no shift" {
   parse = Benchmark {
     name: "parse",
     measurements: List.filled(20, [300.0, 100.0].list()),
@@ -226,7 +226,7 @@ test "a control's far shift is looked for in its divided times, where the runner
   expect helped > 0
 }
 
-test "the example in README.md" {
+test "the example of a yardstick in README.md" {
   builds: List<Text> = ["r1", "r2", "r3", "r4", "r5", "r6", "r7"]
   parse = Benchmark {
     name: "parse",
@@ -340,7 +340,7 @@ fn without_own_change(shifts: [Shift]) -> List<Shift> {
 
 // Exact timings can tie, as when a level is just halfway between two others, and then rounding
 // decides. So these factors are powers of two.
-test "if nothing rounds, it changes none at all, whatever the timings are like" (
+test "if nothing rounds, the runners' speeds change no stretch or shift, whatever the timings" (
   pieces: List<Piece>,
   own: Texture,
   theirs: Texture,
@@ -375,13 +375,13 @@ test "rounding neither parts relative times that are equal, nor joins ones that 
   }
 }
 
-test "so a coarse timer's flicker is still noise, on runners of any speeds" {
+test "a coarse timer's flicker is still noise against a yardstick, on runners of any speeds" {
   costs = List.filled_by(200, build => if build % 10 == 5 { 11.0 } else { 10.0 })
   expect outline(with_yardstick(costs, runners(200, each(0..10))).histories[0])
     == outline(with_yardstick(costs, costs.map(_ => 1.0)).histories[0])
 }
 
-test "and a gradual shift doesn't grow to take in a cost that only comes back" {
+test "on runners of any speeds, a gradual shift doesn't grow to take in a cost that only comes back" {
   costs = steps([100.0, 102.3, 104.6, 106.9, 104.6, 106.9].map(cost => (Size(5), cost)))
   expect outline(with_yardstick(costs, runners(30, each(0..50))).histories[0])
     == outline(with_yardstick(costs, costs.map(_ => 1.0)).histories[0])

@@ -1,9 +1,10 @@
 // Answers that a user wouldn't want, and that the documents give as limits. If a change mends one,
 // take it out of the documents too.
 import benchshift { Benchmark, Cause }
-import ../analysis/samples { steps }
+import ../analysis/samples { slope, steps }
 import ./helpers {
-  against, benchmark, beside, control, fixed_at, held, on_steady_machine, report_on,
+  against, benchmark, beside, control, fixed_at, has_shift, held, is_listed, on_machine,
+  on_steady_machine, report_on,
 }
 
 test "a control that rises alone and falls back with the benchmark makes a fix" {
@@ -82,4 +83,21 @@ test "a group's heading can be narrower than a shift's own builds to suspect" {
     """
 
   expect report.histories[0].shifts is [shift] and (shift.earliest, shift.latest) == (20, 40)
+}
+
+test "a yardstick that's no longer run hides a regression, and only left_out shows that" {
+  report = beside(held([100.0, 100.0, 200.0]), held([50.0, 50.0, 0.0]), yardstick: "spin")
+  expect not has_shift(report) and report.histories[0].left_out == 20
+}
+
+test "a long creep that comes back quickly is reported by its way back alone" {
+  machine = slope(160, 1.0, 0.75, start: 60) + slope(50, 0.75, 0.96, over: 10)
+  [shift] =
+    on_machine(steps([(210, 100.0)]), machine).histories[0].shifts else panic("not one shift")
+  expect shift.began >= 160 and shift.size > 0.25 and shift.cause == :environment
+}
+
+test "a shift of exactly the minimum size can be lost to rounding" {
+  expect is_listed(on_steady_machine(held([20.0, 21.0])))
+  expect not has_shift(on_steady_machine(held([6.0, 6.3])))
 }

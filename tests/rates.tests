@@ -5,7 +5,7 @@ import random
 import ../analysis/samples { count_seeds, noisy, slope, steps }
 import ./helpers {
   benchmark, beside, count_beside, count_on_machine, ever_regressed, has_fix, has_regressed,
-  has_shift, is_listed, is_lost, multiplied, on_machine, one_in, report_on, rotating, scaled,
+  has_shift, held, is_listed, is_lost, multiplied, on_machine, one_in, report_on, rotating, scaled,
   with_yardstick,
 }
 
@@ -302,8 +302,8 @@ test "an 8% decline in 3% noise is mostly found on a machine that creeps and rot
   expect count_on_machine(1000, steady_costs, machine, 0.03, has_regressed) <= 100
 }
 
-// A noisy control can match by keeping pace, which could excuse a decline as faint as this. So
-// these bounds leave no room. Each is a count out of 1,000.
+// A noisy control can match by keeping pace with the benchmark, which mustn't come to excuse more
+// of these. Each bound is a count out of 1,000.
 test "8% declines in 3% noise keep their rate of being found, on eight mixes of jumps and creep" {
   set_time_limit(120s)
   (machine, creep, least) = each(
@@ -458,6 +458,25 @@ test "a revert of 10% is nearly always seen on a machine that rotates" {
   noise = each(0.01, 0.03)
   costs = steps([(83, 100.0), (120, 110.0), (97, 100.0)])
   expect count_on_machine(500, costs, rotating(300), noise, is_listed) <= 500 * 3 / 100
+}
+
+test "with a minimum size of 0, a revert in noise is a coin toss" {
+  set_time_limit(120s)
+  (times, options) = (held([100.0, 120.0, 100.0]), Options { min_size: 0.0 })
+  listed = count_seeds(trials, seed => {
+    is_listed(beside(times, times.map(_ => 50.0), 0.01, seed, options: options))
+  })
+
+  expect trials * 40 / 100 <= listed <= trials * 60 / 100
+}
+
+test "a slow revert on a machine that creeps slower mostly stays listed, unless there's a yardstick" {
+  set_time_limit(120s)
+  costs = steps([(50, 100.0)]) + slope(250, 110.0, 100.0, start: 50, over: 120)
+  machine = slope(300, 1.0, 1.1)
+  listed = count_on_machine(trials, costs, machine, 0.01, is_listed)
+  expect trials * 85 / 100 <= listed <= trials * 95 / 100
+  expect count_seeds(trials, seed => is_listed(with_yardstick(costs, machine, 0.01, seed))) == 0
 }
 
 // ---- Fixes beside a control that creeps by itself ----

@@ -1,9 +1,8 @@
 # Where the proofs are
-The top README.md says what's proved. A claim stands at the top of the function that it's about, so start with those on `analyze` and `Report.regressions` in benchshift.stet. A term that describes the work of just one module is defined in that module. Everything else is here, including every lemma.
+The top README.md says what's proved. A claim stands at the top of the function that it's about, so start with those on `analyze` and `Report.regressions` in benchshift.stet. proved.stet, beside it, has two more laws: one for a single outlying build, and one for controls that never move. A term that describes the work of just one module is defined in that module. Everything else is here, including every lemma.
 
 | File | What it has |
 |-|-|
-| proved.stet | Two more laws about `analyze`: one for a single outlying build, and one for controls that never move. |
 | input_terms.stet | The terms for what `analyze` accepts, and for each build's time. |
 | report_terms.stet | The terms for a history in a report. |
 | yardstick_terms.stet | The terms for a history that has a yardstick. |

@@ -1,9 +1,11 @@
-// Two laws about `analyze`, each claimed of a function that only calls it. This file has no
-// "pub module" line, so the package's users can't import it.
-part one_outlier
+// Two laws about `analyze`, each claimed of a function that only calls it. proofs/ has the rest.
+//
+// This file has to be here, or `stet add` leaves it out of a user's copy. It has no "pub module"
+// line, so users can't import it.
+part proofs/one_outlier
 
-import ../analysis/stretches { describes }
-import ../benchshift {
+import ./analysis/stretches { describes }
+import ./benchshift {
   Benchmark, History, Options, Report, Stretch, Time, analyze, goes_by_medians, has_steady_controls,
   is_based_on, is_flagged, judged, leaves_nothing_out,
 }

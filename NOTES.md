@@ -29,9 +29,9 @@ they're divided by the yardstick's too.
 ## Other rules that a user would notice
 
 ### Stretches
-- The 4 standard errors that two stretches have to be apart rise slowly with the length of the history, so
-  adding builds can change a borderline result. A step that's that clear divides two stretches however small
-  it is.
+- Two stretches' medians have to be at least 4 standard errors apart. That rises slowly with the length of the
+  history, so adding builds can change a borderline result. A step that's that clear divides two stretches
+  however small it is.
 - A stretch's outliers are its builds that are more than 3.5 times the noise from its median. They count
   toward the median that a size is taken from.
 - A new level is held from three builds in a row that are nearer to it than to the other level, to the last
@@ -45,12 +45,16 @@ they're divided by the yardstick's too.
 
 ### Gradual shifts and the machine's moves
 - A gradual shift doesn't take in a step that comes after a long pause, counting unmeasured builds too.
-- For a quick move of the machine to be left out, one control has to have made it at the same time, by 2.5
-  standard errors more than its slope on either side explains. It's measured from the builds on each side.
+- The machine's quick moves are its sudden shifts, and any other move that's over within a dozen of the
+  benchmark's measured builds, is clear of the noise and is matched by the controls, however small it is. One
+  control has to have made it at the same time, by 2.5 standard errors more than its slope on either side
+  explains.
+- Such a move is measured from the builds on each side of it. It's left out of a gradual shift's controls'
+  changes as well as its size, and the minimum size applies to what's left.
 - A control's own gradual shift runs across its sudden ones and its quick moves, as a benchmark's does.
-- The gradual shift that such moves add up to leaves out sudden shifts, the code's steps and any steps that
-  are in another shift. The controls only have to have gone half as far. If they haven't, only its big steps
-  are reported.
+- Such moves add up to a gradual shift of their own, which is the environment's and may overlap another. It
+  leaves out sudden shifts, the code's steps and any steps that are in another shift. The controls only have
+  to have gone half as far. If they haven't, only its big steps are reported.
 - Moves that undo each other cancel even if some are sudden shifts. If the small ones reach the minimum size
   by themselves, they're a gradual shift, which stops where the machine goes back. A creep of the machine's
   isn't reported if its quick moves bring it back to within the minimum size.
@@ -64,7 +68,8 @@ they're divided by the yardstick's too.
 
 ### A control's verdict
 - A control is only read where the benchmark was run. For each of the benchmark's measured builds, that's the
-  control's time in the same build, or else its next one before the benchmark is run again.
+  control's time in the same build, or else its next one before the benchmark is run again. Its change is
+  from at least five of those on each side of the shift, or all that there are.
 - A control matches if it clearly moved the same way by at least half as much, and what's left of the shift is
   below the minimum size or within the noise. Moving further than the shift matches too.
 - A control's move counts as at the same time if it's fewer than `min_builds` builds from the shift, if it's
@@ -77,8 +82,9 @@ they're divided by the yardstick's too.
   make. Such a step counts for just as much as the benchmark can have moved there.
 - A control abstains from a gradual shift if it has fewer than three measured builds on either side of a move
   of the machine's that has to be measured to leave it out.
-- A control that missed a shift's own stretches is only read across the whole move if that goes one way. It's
-  judged against the benchmark's change in the same builds.
+- If a shift is part of a move that goes one way and is over within a dozen builds, three builds on each side
+  of the whole move are enough for a control to tell. It's judged against the benchmark's change in the same
+  builds.
 - A control that fell short of a shift in such a move matches if it matches the whole move, and in the builds
   nearest to the shift, the benchmark gained less than half of the shift on it. Both have to have taken more
   than two builds to move.
@@ -95,9 +101,9 @@ they're divided by the yardstick's too.
 - More than half of the controls that can tell have to show both that a stretch is back and that there was a
   way back. A control can tell if it was run three times in both stretches, and its change is either clear of
   its noise or known to within the minimum size.
-- If none can tell, a control that missed one of the two stretches holds up a fix if it saw the machine get
-  faster on the way. It holds one up too, as a noisy control does, if it shows no way back and clearly fell
-  wherever the benchmark did.
+- If none can tell, the medians decide. But a control that missed one of the two stretches holds up a fix if
+  it saw the machine get faster on the way. It holds one up too, as a noisy control does, if it shows no way
+  back and clearly fell wherever the benchmark did.
 - A control shows a way back if the code is faster than at its slowest since the regression's `after` stretch,
   by 3 standard errors. That rises with the stretches in between, to about 4.5 for twenty. The benchmark has
   to have gained that much on the control too. Stretches that agree are pooled for this, so a faint way back
@@ -107,9 +113,10 @@ they're divided by the yardstick's too.
   as much as the benchmark felt of a clear change, if that's less.
 - If a control and the benchmark both stay at their old times for over a dozen builds, that control shows that
   the stretch is back, however they got there.
-- Beside a step of the code's, a control's creep on both sides and its jump at the border each count as far as
-  the benchmark went with them. If the benchmark falls a little further in a jump that the control matches,
-  the rest is the machine's. So costs of 100, 108, 104 on a machine of 1, 1, 0.8 stay listed.
+- A control's change is the machine's however small it is, reported or not, but only as far as the benchmark
+  went with it. Beside a step of the code's, the creep on both sides and the jump at the border are each
+  judged that way. If the benchmark falls a little further in a jump that the control matches, the rest is the
+  machine's. So costs of 100, 108, 104 on a machine of 1, 1, 0.8 stay listed.
 - A control is creeping by itself at a step if its slope is clear, and goes at least 3 standard errors beyond
   the benchmark's. That's in the part on either side, or in five on each side together, leaving out any of up
   to a dozen builds. It then only counts as having jumped at that step too by 4 standard errors, or if the
@@ -123,8 +130,9 @@ they're divided by the yardstick's too.
   builds.
 
 ### Yardsticks
-- A yardstick's reading in `shift.controls` is 0, and the text gives its own change instead. That change
-  leaves nothing out, even for a gradual shift.
+- A yardstick votes as a control that didn't move, so it takes two others to put a shift down to the
+  environment. Its reading in `shift.controls` is 0. Its own change is between its medians in the shift's two
+  stretches, and leaves nothing out, even for a gradual shift.
 - The first benchmark with a faulty yardstick is refused, for the first of these: its yardstick isn't a
   control's name, it's a control itself, it shares no build with its yardstick, or a quotient is out of range.
   That includes a control's quotient in a build where the benchmark wasn't run.

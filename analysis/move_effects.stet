@@ -102,7 +102,7 @@ pub fn measure_effects(
     move = try moves[step]
     change = measured[step] else return some(MoveEffect.midway)
     if returns[step] is some(undone) {
-      some(MoveEffect.back_to(moves[undone]?.from else panic("a effect has a move")))
+      some(MoveEffect.back_to(moves[undone]?.from else panic("a step that was measured is in a move")))
     } else if lasting.has(step)
         and change.hides_step(step, stretches, options.min_size, cause_of, step - move.from) {
       some(MoveEffect.by(Estimate { ..change.own, value: change.controls }))

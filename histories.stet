@@ -146,10 +146,7 @@ fn relative_history(
   spec run = Run { name: yardstick.name, times: yardstick.series.times }
   prove identical(judged(history), plain)
   prove plain.shifts.is_empty() or is_read_against(plain, divided, runs_of(controls), run, options)
-  prove plain.shifts.is_empty() or is_compared_with(plain, runs_of(controls), run, options)
   prove is_against(history, run, runs_of(controls), options)
-  spec at = controls.find_where(control => identical(control, yardstick)) else 0
-  prove at < controls.size and identical(runs_of(controls)[at], run)
   history
 }
 

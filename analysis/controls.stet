@@ -156,9 +156,6 @@ fn read_control(control: Subject, shift: Comparison, own: Views, left_out: [Left
   if not theirs.can_tell() { return unmeasured }
 
   whole = control_change(own, theirs)
-  prove if is_within(control.series.times, before, after) {
-    is_change_in(control.series.times, before, after, whole.value)
-  }
 
   var estimate = whole
   for move in left_out {

@@ -86,6 +86,7 @@ pub fn Course.new(stretches: [Stretch], effects: [MoveEffect?], moves: [Move?] =
 
   var states: List<MachineState> = [MachineState {}]
   for step in 1..stretches.size {
+    // This is the claim on Course, for the stretches so far.
     invariant states.size == step and every to, state in states {
       every from in state.last_move..to { states[from].standing == state.standing }
     }

@@ -48,6 +48,7 @@ data Place {
 pub fn follow(control: Series, series: Series, stretches: [Stretch], min_size: MinSize) -> Felt? {
   claim if never_moves(control.times) and result is some(felt) { felt.is_still() }
 
+  // If the control never moves, its logarithms are all the same, and so the pieces are level.
   proof has_same_logs(control)
   own = series.logs_beside(control, 0, series.times.size)
   pieces = cut_into_pieces(control, own, stretches, threshold(series))
@@ -189,7 +190,6 @@ fn checkpoints_of(pieces: [Piece], min_size: MinSize) -> List<Checkpoint> {
   totals = running_shares(pieces, min_size)
   var checkpoints = List<Checkpoint>(), moves = 0
   for i, piece in pieces {
-    invariant checkpoints.size == i
     invariant if are_level(pieces) {
       moves == 0 and every checkpoint in checkpoints {
         checkpoint.moves == 0 and identical(checkpoint.control.value, pieces[0].control_median)

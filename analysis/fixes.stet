@@ -122,7 +122,6 @@ fn find_fix(shift: Shift, stretches: [Stretch], machine: [Felt], min_size: MinSi
   proof cover_is_ordered(stretches)
   start = try first_candidate(shift, stretches, min_size)
   from = stretches.partition_point(stretch => stretch.start < shift.before.start)
-  prove from < stretches.size and identical(stretches[from], shift.before)
   since = stretches.partition_point(stretch => stretch.start < shift.after.start)
   var slowest = machine.map(felt => felt.slowest_since(since))
   for to in start..stretches.size {

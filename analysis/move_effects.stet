@@ -102,7 +102,9 @@ pub fn measure_effects(
     move = try moves[step]
     change = measured[step] else return some(MoveEffect.midway)
     if returns[step] is some(undone) {
-      some(MoveEffect.back_to(moves[undone]?.from else panic("a step that was measured is in a move")))
+      some(
+        MoveEffect.back_to(moves[undone]?.from else panic("a step that was measured is in a move"))
+      )
     } else if lasting.has(step)
         and change.hides_step(step, stretches, options.min_size, cause_of, step - move.from) {
       some(MoveEffect.by(Estimate { ..change.own, value: change.controls }))
@@ -111,7 +113,6 @@ pub fn measure_effects(
     }
   })
 
-  prove every step, effect in effects { (effect is none) == (moves[step] is none) }
   prove every step, effect in effects {
     effect is not some(:by(moved))
       or (moves[step] is some(move)

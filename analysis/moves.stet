@@ -169,8 +169,6 @@ fn short_runs(stretches: [Stretch], big_steps: [Shift?]) -> List<(Size, Size)> {
   for from in 0..stretches.size {
     var between = 0
     for to in from + 1..stretches.size {
-      invariant every step in from + 1..to { may_be_machines(big_steps[step]) }
-
       if not may_be_machines(big_steps[to]) { break }
       runs.push((from, to))
 

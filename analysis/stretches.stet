@@ -98,7 +98,6 @@ pub fn divide(series: Series, min_builds: MinBuilds) -> List<Stretch> {
     }
   }
 
-  prove every j in 0..strengths.size { strengths[j] != 0.0 }
   prove every j in 1..stretches.size { stretches[j].measured >= min_builds }
   stretches
 }

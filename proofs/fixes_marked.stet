@@ -48,17 +48,12 @@ pub proof fn keeps_descriptions(
   controls: [Subject],
   min_size: F64,
 ) {
-  spec seen = evidence(subject, stretches, controls)
-
   require differ_by_fixes(marked, shifts),
     are_described(shifts, subject, stretches, controls, min_size)
 
   claim are_described(marked, subject, stretches, controls, min_size)
 
   keeps_machines_steps(marked, shifts, subject, stretches, controls)
-  prove every i, shift in marked {
-    crosses_move(shift, marked, seen) == crosses_move(shifts[i], shifts, seen)
-  }
 }
 
 pub proof fn keeps_steps(marked: [Shift], shifts: [Shift], stretches: [Stretch], min_size: F64) {

@@ -38,9 +38,6 @@ proof fn needs_no_controls(
       and is_found_for(history, subject, [], options) {
     is_found_for(history, subject, controls, options)
   }
-
-  prove not history.is_control
-    or identical(evidence_of(history, []), evidence_of(history, controls))
 }
 
 spec fn is_read_of(history: History, controls: [Subject]) -> Bool {
@@ -117,18 +114,6 @@ proof fn reads_histories(
 
   prove every control in histories.filter(other => other.is_control) {
     control.times.size == builds
-  }
-
-  prove every history in histories {
-    history.yardstick is not none or every shift in history.shifts {
-      shift.before.start <= shift.before.end <= builds
-        and shift.after.start <= shift.after.end <= builds
-    }
-  }
-
-  prove every history in histories {
-    history.yardstick is not none
-      or (is_read_from(history, histories) and is_measured(history, histories, options))
   }
 }
 

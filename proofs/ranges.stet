@@ -17,6 +17,7 @@ pub proof fn finds_range(times: [Time?], builds: [Size], logs: [F64], start: Siz
       unfold is_index_of(times, builds, logs) 1
     }
 
+    // The logarithms split at both ends of the range, just as the times do.
     logs_join(times[..start], times[start..end])
     logs_join(times[..end], times[end..])
   }
